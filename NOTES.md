@@ -1,0 +1,15 @@
+# Notes
+
+## Open questions
+- **Are fractional lengths wanted?** SPEC.md speaks of "integer answers", and of no others. Lengths are whole numbers, so that every bound and tie is exact. A caller scales fractions, as from kilometers to meters.
+- **Do links have a direction?** "Disconnected pieces" suggests not, so every link goes both ways.
+- **Are "the most central nodes" a top ten?** They're taken to be all the nodes that tie for the smallest total distance, here called the median.
+
+## Rules that must always hold
+1. The true value is always within the bounds that I'm given, however early the work stops.
+2. More work never widens a bound.
+3. A node is left out of the center, the rim or the median only when its bounds prove that it can't belong.
+4. A finished answer is the one that a search from every node would give.
+5. Each disconnected piece is measured as if it were the whole network.
+6. The diameter's path is a real shortest path, and is as long as the diameter's lower bound.
+7. A run never makes more searches than my budget.
