@@ -126,3 +126,12 @@ pub fn Search.longest_path(self) -> List<Int> {
 
   path.reversed()
 }
+
+pub spec fn Search.distances_in_order(self) -> [Int] {
+  @order.map(node => @distances.get(node) else 0)
+}
+
+// Whether going through `order` meets each node's distance once.
+pub spec fn Search.has_each_node_once(self) -> Bool {
+  is_permutation(@distances_in_order(), @distances)
+}
