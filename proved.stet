@@ -1,8 +1,8 @@
 // The laws that span several functions. The package's users can't import this file.
-import ./core/adjacency { Search }
-import ./core/bounds { Bounds, encloses, is_no_wider }
-import ./core/ranking { Extreme }
-import ./core/triangle { narrow_eccentricities, narrow_totals, total_by_source, total_of_gaps }
+import ./adjacency { Search }
+import ./bounds { Bounds, encloses, is_no_wider }
+import ./ranking { Extreme }
+import ./triangle { narrow_eccentricities, narrow_totals, total_by_source, total_of_gaps }
 
 // Whether `apart[a][b]` could be the distance from a to b. The true distances in any connected
 // network with two-way links obey these rules.
