@@ -1,0 +1,196 @@
+// Checks the package against Floyd and Warshall's all-pairs algorithm, after every search.
+import netcenter { Bounds, Goal, Link, Network, NodeSet, Report, Survey, measure }
+import random
+
+// The plain version. `direct` has the shortest link between two nodes, and `apart` their distance.
+type Model { direct: List<List<Int?>>, apart: List<List<Int?>> }
+
+fn Model.new(size: Int, links: [Link]) -> Model {
+  var direct = List.filled(size, List<Int?>.filled(size, none))
+  for link in links {
+    length = min(link.length, direct[link.from][link.to] else link.length)
+    direct[link.from][link.to] = length
+    direct[link.to][link.from] = length
+  }
+
+  var apart = direct
+  for node in 0..size { apart[node][node] = 0 }
+  for via in 0..size {
+    for a in 0..size {
+      for b in 0..size {
+        if apart[a][via] is some(first) and apart[via][b] is some(second) {
+          apart[a][b] = min(first + second, apart[a][b] else (first + second))
+        }
+      }
+    }
+  }
+
+  Model { direct, apart }
+}
+
+fn Model.piece(self, node: Int) -> List<Int> {
+  List.filled_by(@apart.size, other => other).filter(other => @apart[node][other] is not none)
+}
+
+fn Model.eccentricity(self, node: Int) -> Int { greatest(@apart[node].filter_map(d => d)) }
+
+fn Model.total(self, node: Int) -> Int { @apart[node].filter_map(d => d).sum() }
+
+fn greatest(values: [Int]) -> Int { values.max() else panic("a piece has a node") }
+
+fn least(values: [Int]) -> Int { values.min() else panic("a piece has a node") }
+
+fn Model.check(self, survey: Survey) {
+  reports = survey.reports()
+  expect reports.sum(report => report.nodes.size) == @apart.size
+  expect reports.sum(report => report.searches) == survey.searches
+  for node in 0..@apart.size {
+    expect reports[survey.piece_of(node)].nodes == @piece(node)
+    expect survey.eccentricity(node).has(@eccentricity(node))
+    expect survey.total(node).has(@total(node))
+  }
+
+  for report in reports {
+    eccentricities = report.nodes.map(node => @eccentricity(node))
+    totals = report.nodes.map(node => @total(node))
+    check_answer(
+      report.diameter,
+      report.rim,
+      report.nodes,
+      eccentricities,
+      greatest(eccentricities),
+    )
+    check_answer(report.radius, report.center, report.nodes, eccentricities, least(eccentricities))
+    check_answer(report.least_total, report.median, report.nodes, totals, least(totals))
+    @check_path(report)
+    expect report.searches <= report.nodes.size
+  }
+}
+
+fn check_answer(bounds: Bounds, set: NodeSet, nodes: [Int], values: [Int], best: Int) {
+  expect bounds.low <= best <= bounds.high
+  var members = List<Int>()
+  for at, node in nodes {
+    if values[at] == best { members.push(node) }
+  }
+
+  expect set.certain == members.filter(node => not set.undecided.has(node))
+  expect set.undecided == nodes.filter(node => set.undecided.has(node))
+}
+
+fn Model.check_path(self, report: Report) {
+  path = report.path
+  var length = 0
+  for at in 1..path.size {
+    length += @direct[path[at - 1]][path[at]] else panic("no such link")
+  }
+
+  expect report.nodes.has(path[0]) and Set.of(path).size == path.size
+  expect length == report.diameter.low
+  expect @apart[path[0]][path[path.size - 1]] == length
+}
+
+fn is_within(after: Bounds, before: Bounds) -> Bool {
+  before.low <= after.low and after.high <= before.high
+}
+
+fn is_as_decided(after: NodeSet, before: NodeSet) -> Bool {
+  before.certain.all(node => after.certain.has(node))
+    and after.undecided.all(node => before.undecided.has(node))
+}
+
+fn check_nothing_widened(after: Survey, before: Survey) {
+  earlier = before.reports()
+  for at, now in after.reports() {
+    was = earlier[at]
+    expect is_within(now.diameter, was.diameter) and is_as_decided(now.rim, was.rim)
+    expect is_within(now.radius, was.radius) and is_as_decided(now.center, was.center)
+    expect is_within(now.least_total, was.least_total) and is_as_decided(now.median, was.median)
+    for node in now.nodes {
+      expect is_within(after.eccentricity(node), before.eccentricity(node))
+      expect is_within(after.total(node), before.total(node))
+    }
+  }
+}
+
+fn is_answered(report: Report, goal: Goal) -> Bool {
+  match goal {
+    :diameter => report.diameter.is_exact()
+    :radius => report.radius.is_exact()
+    :rim => report.diameter.is_exact() and report.rim.undecided.is_empty()
+    :center => report.radius.is_exact() and report.center.undecided.is_empty()
+    :median => report.least_total.is_exact() and report.median.undecided.is_empty()
+  }
+}
+
+// Makes one run, and checks all the rules in NOTES.md. Returns whether it finished.
+fn checked_run(edit survey: Survey, model: Model, goals: [Goal], budget: Size) -> Bool {
+  before = survey
+  is_finished = survey.run(goals, budget) == :finished
+  spent = survey.searches - before.searches
+  expect if is_finished { spent <= budget } else { spent == budget }
+  expect is_finished == survey.reports().all(report => goals.all(goal => is_answered(report, goal)))
+  model.check(survey)
+  check_nothing_widened(survey, before)
+  is_finished
+}
+
+fn check_search_by_search(size: Int, links: [Link], goals: [Goal]) {
+  model = Model.new(size, links)
+  network = Network.weighted(size, links)
+  var survey = Survey.new(network)
+  model.check(survey)
+  while not checked_run(edit survey, model, goals, 1) {}
+  expect survey.reports() == measure(network, goals)
+}
+
+// Each pair of nodes is either not linked, or linked at one of the lengths.
+fn check_every_network(size: Int, lengths: [Int]) {
+  for code in 0..(lengths.size + 1).pow(size * (size - 1) / 2) {
+    var links = List<Link>(), rest = code
+    for from in 0..size {
+      for to in 0..from {
+        if lengths.get(rest % (lengths.size + 1)) is some(length) {
+          links.push(Link { from, to, length })
+        }
+
+        rest /= lengths.size + 1
+      }
+    }
+
+    check_search_by_search(size, links, Goal.all)
+  }
+}
+
+test "every unweighted network of up to five nodes" { check_every_network(each(0..6), [1]) }
+
+test "every network of four nodes with lengths of 0, 1 and 2" { check_every_network(4, [0, 1, 2]) }
+
+test "larger random networks, for each goal alone" {
+  (shortest, spread) = each((1, 1), (7, 1), (0, 3), (20, 3), (1, 1_000_000_000_000))
+  for seed in 0..20 {
+    var rng = random.new(u64(seed))
+    size = 10 + rng.below(40)
+    links = List.filled_by(size / 2 + rng.below(3 * size), _ => Link {
+      from: rng.below(size),
+      to: rng.below(size),
+      length: shortest + rng.below(spread),
+    })
+
+    check_search_by_search(size, links, [Goal.all[seed % Goal.all.size]])
+  }
+}
+
+type Node = Int where 0 <= it < 10
+type Budget = Int where 0 <= it <= 3
+
+test "any links, under any series of goals and budgets" (
+  drawn: List<(Node, Node, u32)>,
+  runs: List<(List<Goal>, Budget)>,
+) {
+  links = drawn.map(((from, to, length)) => Link { from, to, length })
+  model = Model.new(10, links)
+  var survey = Survey.new(Network.weighted(10, links))
+  for (goals, budget) in runs { _ = checked_run(edit survey, model, goals, budget) }
+  expect checked_run(edit survey, model, Goal.all, 10)
+}
