@@ -1,0 +1,32 @@
+// Prints how many searches each goal takes in the largest piece of some made-up networks.
+import netcenter { Goal, Network, Survey }
+import ./shapes { Shape }
+
+fn cost(network: Network, goals: [Goal], budget: Size) -> Text {
+  start = Clock.monotonic()
+  var survey = Survey.new(network)
+  mark = if survey.run(goals, budget) is :finished { "" } else { "over " }
+  "{mark}{survey.reports()[0].searches} ({(Clock.monotonic() - start).ms()} ms)"
+}
+
+fn main() -> u8 {
+  numbers = Env.args().map(arg => arg.to_int())
+  [some(size), some(max_length), some(budget)] = numbers else return usage()
+  if size < 1 or max_length < 1 or budget < 0 { return usage() }
+
+  for shape in Shape.all {
+    links = shape.links(size, max_length)
+    start = Clock.monotonic()
+    network = Network.weighted(size, links)
+    built = "built in {(Clock.monotonic() - start).ms()} ms"
+    costs = Goal.all.map(goal => "{goal.name} {cost(network, [goal], budget)}")
+    Console.print("{shape.name}: {built}, {costs.join(", ")}")
+  }
+
+  0
+}
+
+fn usage() -> u8 {
+  Log.line("usage: bench NODES MAX_LENGTH BUDGET")
+  2
+}
