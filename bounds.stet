@@ -26,6 +26,13 @@ internal fn Bounds.narrowed(self, low: Int, high: Int) -> Bounds {
   Bounds { low: max(@low, low), high: min(@high, high) }
 }
 
+pub fn raise_lows(edit known: [Bounds], lows: [Int]) {
+  require known.size == lows.size
+  claim is_no_wider(known, old known)
+
+  for node, low in lows { known[node] = known[node].narrowed(low, known[node].high) }
+}
+
 // Whether there's a value for each node, and each is within that node's bounds.
 pub spec fn encloses(bounds: [Bounds], values: [Int]) -> Bool {
   values.size == bounds.size

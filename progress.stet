@@ -2,8 +2,9 @@
 //
 // The choice of source decides how many searches are needed, but can't make an answer wrong.
 import ./adjacency { Search }
-import ./bounds { Bounds, is_no_wider }
+import ./bounds { Bounds, is_no_wider, raise_lows }
 import ./goals { Goal, Measure }
+import ./neighborhoods { least_totals }
 import ./network { Piece }
 import ./triangle { narrow_eccentricities, narrow_totals }
 
@@ -14,6 +15,7 @@ pub type Progress {
   pub readonly searches: Size = 0,
   longest_distance: Int = 0,
   is_searched: List<Bool>,
+  has_counted_neighborhoods: Bool = false,
   turn: Size = 0,  // The goals take turns, and this is the position in Goal.all of the next one.
   follow_up: Step? = none,
 }
@@ -65,6 +67,12 @@ fn Progress.candidate(self, goal: Goal, wanted: [Goal]) -> Int? {
 pub fn Progress.advance(edit self, piece: Piece, step: Step) {
   claim @is_within(old self)
   claim @searches == old @searches + 1
+
+  // This costs several passes over the links, so it waits until the median is wanted.
+  if step.goal is :median and not @has_counted_neighborhoods {
+    raise_lows(edit @totals, least_totals(piece.links))
+    @has_counted_neighborhoods = true
+  }
 
   search = piece.links.search(step.source)
   expected = @eccentricities[step.source]

@@ -1,0 +1,27 @@
+// A poor choice of sources gives the right answers slowly, so only these tests would notice one.
+import netcenter { Goal, Network, measure }
+import ../bench/shapes { Shape }
+
+const size = 2500
+
+fn searches(shape: Shape, max_length: Int, goals: [Goal]) -> Int {
+  measure(Network.weighted(size, shape.links(size, max_length)), goals)[0].searches
+}
+
+test "the diameter and radius take searches from under 2% of the nodes" {
+  shape = each(Shape.line, :grid, :streets, :tree, :social)
+  expect searches(shape, each(1, 100), [:diameter, :radius]) < size / 50
+}
+
+test "so do the center and rim of a wide network" {
+  shape = each(Shape.line, :grid, :streets, :tree)
+  expect searches(shape, each(1, 100), [:center, :rim]) < size / 50
+}
+
+test "so does the median of a social network or a tree" {
+  expect searches(each(Shape.social, :tree), 1, [:median]) < size / 50
+}
+
+test "the median of a street map takes under 10%" {
+  expect searches(:streets, each(1, 100), [:median]) < size / 10
+}
