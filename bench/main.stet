@@ -5,8 +5,8 @@ import ./shapes { Shape }
 fn cost(network: Network, goals: [Goal], budget: Size) -> Text {
   start = Clock.monotonic()
   var survey = Survey.new(network)
-  mark = if survey.run(goals, budget) is :finished { "" } else { "over " }
-  "{mark}{survey.reports()[0].searches} ({(Clock.monotonic() - start).ms()} ms)"
+  mark = if survey.run(goals, budget) is :finished { "" } else { ", out of budget" }
+  "{survey.reports()[0].searches} ({(Clock.monotonic() - start).ms()} ms{mark})"
 }
 
 fn main() -> u8 {
