@@ -17,16 +17,16 @@ import ./network as networks { Piece }
 import ./progress { Progress }
 import ./ranking
 
-pub type Extreme = ranking.Extreme
-
-pub type Measure = questions.Measure
-
 pub type Bounds = bounds.Bounds
 pub type Goal = questions.Goal
 pub type InvalidNetwork = networks.InvalidNetwork
 pub type Link = adjacency.Link
 pub type Network = networks.Network
 pub type NodeSet = ranking.NodeSet
+
+// The types of Goal's columns.
+pub type Extreme = ranking.Extreme
+pub type Measure = questions.Measure
 
 // What's known about one connected piece. Every list but `path` is in ascending order.
 pub data Report {

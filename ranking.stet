@@ -30,7 +30,7 @@ pub spec fn Extreme.is_at(self, values: [Int], node: Int) -> Bool {
 }
 
 // Returns bounds on the least or the greatest of the nodes' values.
-pub fn Extreme.value(self, bounds: [Bounds]) -> Bounds {
+internal fn Extreme.value(self, bounds: [Bounds]) -> Bounds {
   require bounds.size > 0
   claim every node in 0..bounds.size {
     if self is :least {
@@ -66,7 +66,7 @@ fn Extreme.of(self, a: Int, b: Int) -> Int {
 }
 
 // Returns the nodes that have the least or the greatest value, as far as the bounds can tell.
-pub fn Extreme.nodes(self, bounds: [Bounds]) -> NodeSet {
+internal fn Extreme.nodes(self, bounds: [Bounds]) -> NodeSet {
   require bounds.size > 0
   claim every node in 0..bounds.size {
     result.may_have(node) == can_tie(bounds[node], @value(bounds))
