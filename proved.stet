@@ -1,6 +1,7 @@
 // The laws that span several functions. The package's users can't import this file.
 import ./adjacency { Search }
 import ./bounds { Bounds, encloses, is_no_wider }
+import ./goals { Goal }
 import ./ranking { Extreme }
 import ./triangle { narrow_eccentricities, narrow_totals, total_by_source, total_of_gaps }
 
@@ -60,7 +61,8 @@ pub fn totals_stay_within_bounds(
   narrow_totals(edit known, search)
 }
 
-// In the next four laws, `values` are the nodes' true eccentricities or their true total distances.
+// In the next three laws, `values` are the nodes' true eccentricities or their true total
+// distances.
 
 // The true diameter, radius and least total are within the bounds that are reported for them.
 pub proof fn the_extreme_is_within_its_bounds(
@@ -83,6 +85,13 @@ pub proof fn no_member_is_ruled_out(extreme: Extreme, known: [Bounds], values: [
 pub proof fn the_certain_are_members(extreme: Extreme, known: [Bounds], values: [Int]) {
   require known.size > 0, encloses(known, values)
   claim every node in extreme.nodes(known).certain { extreme.is_at(values, node) }
+}
+
+// Once a goal is met, no node is undecided. So the two laws above make its set exactly the true
+// one.
+pub proof fn a_met_goal_is_decided(goal: Goal, known: [Bounds]) {
+  require goal.is_met(known), goal.needs_nodes
+  claim goal.extreme.nodes(known).undecided.is_empty()
 }
 
 // Narrowing the nodes' bounds never widens the extreme's, or brings back a node that was ruled out.

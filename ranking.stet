@@ -76,6 +76,10 @@ internal fn Extreme.nodes(self, bounds: [Bounds]) -> NodeSet {
     0 <= node < bounds.size and bounds[node].is_exact() and bounds[node] == @value(bounds)
   }
 
+  claim every node in result.undecided {
+    0 <= node < bounds.size and not (bounds[node].is_exact() and @value(bounds).is_exact())
+  }
+
   best = @value(bounds)
   var certain = List<Int>(), undecided = List<Int>()
   for node, known in bounds {
