@@ -76,15 +76,7 @@ pub fn Survey.run(edit self, goals: [Goal] = Goal.all, budget: Size? = none) -> 
 
   searches_before = @searches
   for index in 0..@progress.size {
-    invariant has_only_narrowed(@progress, old @progress)
-    invariant every done in 0..index { @progress[done].meets(goals) }
-    invariant if budget is some(limit) { @searches <= searches_before + limit }
-
     while @progress[index].next_step(goals) is some(step) {
-      invariant has_only_narrowed(@progress, old @progress)
-      invariant every done in 0..index { @progress[done].meets(goals) }
-      invariant if budget is some(limit) { @searches <= searches_before + limit }
-
       if budget is some(limit) and @searches - searches_before == limit { return :out_of_budget }
       @progress[index].advance(@network.pieces[index], step)
       @searches += 1

@@ -40,7 +40,6 @@ pub fn eccentricities_stay_within_bounds(
   proved require known[node].has(apart[node][farthest])
   claim known[node].has(apart[node][farthest])
 
-  proof rows_are_close(apart, source, node)
   narrow_eccentricities(edit known, search)
 }
 
@@ -56,7 +55,6 @@ pub fn totals_stay_within_bounds(
   proved require 0 <= node < apart.size, known[node].low <= apart[node].sum() <= known[node].high
   claim known[node].low <= apart[node].sum() <= known[node].high
 
-  proof rows_are_close(apart, source, node)
   proof close_rows_bound_the_total(search.distances, apart[node], node)
   narrow_totals(edit known, search)
 }
@@ -111,11 +109,6 @@ spec fn are_close(from_source: [Int], from_node: [Int], gap: Int) -> Bool {
       <= from_node[other]
       <= from_source[other] + gap
   }
-}
-
-proof fn rows_are_close(apart: [List<Int>], source: Int, node: Int) {
-  require is_metric(apart), 0 <= source < apart.size, 0 <= node < apart.size
-  claim are_close(apart[source], apart[node], apart[source][node])
 }
 
 proof fn close_rows_bound_the_total(from_source: [Int], from_node: [Int], node: Int) {

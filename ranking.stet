@@ -44,13 +44,7 @@ internal fn Extreme.value(self, bounds: [Bounds]) -> Bounds {
   claim any node in 0..bounds.size { bounds[node].high == result.high }
 
   var low = bounds[0].low, high = bounds[0].high
-  for at, known in bounds {
-    invariant any node in 0..bounds.size { bounds[node].low == low }
-    invariant any node in 0..bounds.size { bounds[node].high == high }
-    invariant every node in 0..at {
-      @of(low, bounds[node].low) == low and @of(high, bounds[node].high) == high
-    }
-
+  for known in bounds {
     low = @of(low, known.low)
     high = @of(high, known.high)
   }

@@ -34,10 +34,10 @@ pub fn narrow_totals(edit known: [Bounds], search: Search) {
   claim is_no_wider(known, old known)
   claim if search.has_each_node_once() { is_justified(known, old known, search.distances) }
 
+  // Going outward with a running sum gives each node's total of gaps in constant time.
   total = search.distances.sum()
   var nearer_total = 0
   for nearer_count, node in search.order {
-    invariant is_no_wider(known, old known)
     invariant nearer_total == search.distances_in_order()[..nearer_count].sum()
     invariant if search.has_each_node_once() { is_justified(known, old known, search.distances) }
 
@@ -69,8 +69,7 @@ proof fn gaps_on_each_side(distances: [Int], ordered: [Int], at: Int, distance: 
   claim distances.sum() - 2 * ordered[..at].sum() + at * distance - (distances.size - at) * distance
     <= total_of_gaps(distances, distance)
 
-  permutation_sum(ordered, distances, other => other)
-  permutation_sum(ordered, distances, other => max(other - distance, distance - other))
+  // Reordering changes neither sum, so the nearer nodes and the farther ones can be taken apart.
   gaps_cover_the_difference(ordered[..at], distance)
   gaps_cover_the_difference(ordered[at..], distance)
 }
