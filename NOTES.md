@@ -13,3 +13,12 @@
 5. Each disconnected piece is measured as if it were the whole network.
 6. The diameter's path is a real shortest path, and is as long as the diameter's lower bound.
 7. A run never makes more searches than my budget.
+
+## Other rules
+- A budget is for one run, and all the pieces share it. Larger pieces are finished first, so a small budget may leave the small ones with only their starting bounds.
+- Two kinds of preparation don't count against a budget. Building a network searches each piece once, for its starting bounds. The first search for a piece's median also makes up to 32 passes over its links.
+- The same network and goals give the same reports, however the work is split into runs.
+- A lone node is a piece, with a diameter of 0. A network with no nodes has no pieces.
+- A link from a node to itself is ignored, and only the shortest link between two nodes counts.
+- So that sums fit in 64 bits, a piece is refused if its links add up to more than 10^18, or if its size times its lowest node's eccentricity does. A network can have up to 2^31 nodes.
+- A negative budget, or asking a survey about a node that doesn't exist, is the caller's bug, and panics.
