@@ -1,0 +1,66 @@
+// Times the package as a caller uses it: builds a network from a list of links, measures it with no
+// budget and reads the reports. Answers go to standard output, so that two builds can be compared,
+// and times go to standard error. Name some of the jobs to run only those.
+import netcenter { Goal, Link, Network, NodeSet, Report, measure }
+import random
+import ../shapes { Shape }
+
+table Job         | shape: Shape | size: Int | max_length: Int | wants_median: Bool {
+  large_streets   | :streets     | 1_000_000 | 100             | false
+  large_social    | :social      | 1_000_000 | 1               | false
+  streets         | :streets     | 100_000   | 100             | true
+  social          | :social      | 100_000   | 1               | true
+  weighted_social | :social      | 20_000    | 100             | true
+  tree            | :tree        | 50_000    | 100             | true
+}
+
+// The shapes number nearby nodes alike, which real data seldom does.
+fn shuffled_links(job: Job) -> List<Link> {
+  var rng = random.new(2), names = List.filled_by(job.size, node => u32(node))
+  rng.shuffle(edit names)
+  var links = job.shape.links(job.size, job.max_length)
+  for edit link in links { (link.from, link.to) = (names[link.from], names[link.to]) }
+  links
+}
+
+fn members(set: NodeSet) -> Int { (set.exact() else panic("there's no budget")).sum() }
+
+// Adds up each answer over all the pieces.
+fn summary(reports: [Report], wants_median: Bool) -> Text {
+  var text = "{reports.size} pieces, {reports[0].nodes.size} nodes in the largest"
+  text.add(", diameters {reports.sum(piece => piece.diameter.low)}")
+  text.add(", radii {reports.sum(piece => piece.radius.low)}")
+  text.add(", centers {reports.sum(piece => members(piece.center))}")
+  text.add(", rims {reports.sum(piece => members(piece.rim))}")
+  if wants_median {
+    text.add(", least totals {reports.sum(piece => piece.least_total.low)}")
+    text.add(", medians {reports.sum(piece => members(piece.median))}")
+  }
+
+  text
+}
+
+fn run(job: Job) {
+  links = shuffled_links(job)
+  goals = Goal.all.filter(goal => job.wants_median or goal is not :median)
+
+  start = Clock.monotonic()
+  network = Network.weighted(job.size, links)
+  built = Clock.monotonic()
+  reports = measure(network, goals)
+  answers = summary(reports, job.wants_median)
+  end = Clock.monotonic()
+
+  Console.print("{job.name}: {answers}")
+  building = (built - start).ms()
+  Log.line(
+    "{job.name}: {(end - start).ms()} ms, {building} to build, {reports[0].searches} searches"
+  )
+}
+
+fn main() {
+  names = Env.args()
+  for job in Job.all {
+    if names.is_empty() or names.any(name => name == job.name) { run(job) }
+  }
+}
