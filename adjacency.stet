@@ -1,137 +1,127 @@
-// The links of one connected piece, laid out for searching, and the search itself.
+// Links, laid out for searching: each node has a row of arcs, one for each of its neighbors.
+import parallel
 
 // A link goes both ways, so `from` and `to` can be swapped.
 pub data Link { from: Int, to: Int, length: Int = 1 }
 
-// A node's links are at `starts[node]..starts[node + 1]` in `targets` and in `lengths`.
-pub type Adjacency {
-  pub readonly node_count: Size,
-  pub readonly shortest_link: Int,
+pub type LengthBits = Int where 0 <= it < 32
+
+// A node's row is at `starts[node]..starts[node + 1]` in `arcs`. An arc has its length in its low
+// `length_bits`, and its target above them. If the two don't fit in 32 bits, `length_bits` is 0,
+// and the lengths are in `long_lengths` instead.
+pub data Adjacency {
+  node_count: Size,
+  shortest_link: Int,
   longest_link: Int,
   starts: List<Int>,
-  targets: List<u32>,
-  lengths: List<Int>,
+  arcs: List<u32>,
+  length_bits: LengthBits,
+  long_lengths: List<Int>,
 }
 
-// What a search from one node found.
-pub data Search {
-  distances: List<Int>,
-  order: List<u32>,    // The nodes, nearest first, starting with the source.
-  parents: List<u32>,  // Each node's next step toward the source.
+// A parallel loop gives each core this many nodes at a time.
+pub const part_size = 1 << 14
+
+pub inline fn Adjacency.row(self, node: Int) -> [u32] { @arcs[@starts[node]..@starts[node + 1]] }
+
+pub inline fn Adjacency.degree(self, node: Int) -> Int { @starts[node + 1] - @starts[node] }
+
+pub inline fn Adjacency.target(self, arc: u32) -> u32 { arc >> @length_bits }
+
+pub inline fn Adjacency.length_mask(self) -> u32 { (u32(1) << @length_bits) - 1 }
+
+pub inline fn Adjacency.length_at(self, at: Int) -> Int {
+  if @is_packed() { @arcs[at] & @length_mask() } else { @long_lengths[at] }
 }
 
-// The links have to connect all the nodes, and their total length has to fit in an Int twice over.
-pub fn Adjacency.new(node_count: Size, links: [Link]) -> Adjacency {
-  var starts = List.filled(node_count + 1, 0)
-  for link in links {
-    starts[link.from + 1] += 1
-    starts[link.to + 1] += 1
-  }
+// Whether the lengths are in the arcs. If so, the length of any path fits in 32 bits too.
+pub fn Adjacency.is_packed(self) -> Bool { @long_lengths.is_empty() }
 
-  for node in 0..node_count { starts[node + 1] += starts[node] }
+pub fn Adjacency.has_equal_links(self) -> Bool { @shortest_link == @longest_link }
 
-  var next_free = copy starts
-  var targets = List.filled(2 * links.size, u32(0)), lengths = List.filled(2 * links.size, 0)
-  for link in links {
-    for (from, to) in [(link.from, link.to), (link.to, link.from)] {
-      targets[next_free[from]] = u32(to)
-      lengths[next_free[from]] = link.length
-      next_free[from] += 1
+pub fn Adjacency.link_count(self) -> Int { @starts[@node_count] / 2 }
+
+pub fn Adjacency.total_length(self) -> i128 {
+  if @has_equal_links() { return i128(@link_count()) * @shortest_link }
+  if not @is_packed() { return @long_lengths.sum(length => i128(length)) / 2 }
+  mask = @length_mask()
+  @arcs.sum(arc => Int(arc & mask)) / 2
+}
+
+// Returns the links of a piece that's made of `nodes`. `positions` says where each node is in that
+// list, which becomes its new number.
+pub fn Adjacency.renumbered(self, nodes: [u32], positions: [u32]) -> Adjacency {
+  var starts = List.filled(nodes.size + 1, 0)
+  starts[1..].parallel_chunks(part_size, (first, edit sizes) => {
+    for at in 0..sizes.size { sizes[at] = @degree(nodes[first + at]) }
+  })
+
+  for node in 0..nodes.size { starts[node + 1] += starts[node] }
+
+  var bounds = List.filled_by(nodes.size.ceil_div(part_size), part => starts[part * part_size])
+  bounds.push(starts[nodes.size])
+  var arcs = List.filled(starts[nodes.size], u32(0))
+  ranges = parallel.map_parts(edit arcs, bounds, (part, edit out) => {
+    @copy_rows(nodes.chunk_up_to(part, part_size), edit out)
+    renumber(edit out, positions, @length_bits)
+  })
+
+  var long_lengths = List<Int>()
+  if not @is_packed() {
+    long_lengths.reserve_exact(arcs.size)
+    for node in nodes {
+      long_lengths.extend(@long_lengths[@starts[node]..@starts[node + 1]])
     }
   }
 
-  shortest_link = lengths.min() else 0
-  longest_link = lengths.max() else 0
-  Adjacency { node_count, shortest_link, longest_link, starts, targets, lengths }
+  longest_link = long_lengths.max() else (ranges.map(range => range.1).max() else 0)
+  shortest_link = long_lengths.min() else (ranges.map(range => range.0).min() else 0)
+  Adjacency {
+    node_count: nodes.size,
+    shortest_link: min(shortest_link, longest_link),
+    longest_link,
+    starts,
+    arcs,
+    length_bits: @length_bits,
+    long_lengths,
+  }
 }
 
-pub fn Adjacency.neighbors(self, node: Int) -> [u32] { @targets[@starts[node]..@starts[node + 1]] }
-
-// Finds the shortest paths from `source` to every node.
-pub fn Adjacency.search(self, source: Int) -> Search {
-  var search = Search {
-    distances: List.filled(@node_count, unreached),
-    order: [],
-    parents: List.filled(@node_count, u32(source)),
+// Starts loading the rows that a loop over `nodes` will need soon after the one at `at`.
+pub inline fn Adjacency.prefetch_rows(self, nodes: [u32], at: Int) {
+  if at + 32 < nodes.size {
+    @starts.prefetch(nodes[at + 32])
+    @arcs.prefetch(@starts[nodes[at + 16]])
   }
-
-  search.order.reserve(@node_count)
-  search.distances[source] = 0
-  if @shortest_link == @longest_link {
-    @breadth_first(u32(source), edit search)
-  } else {
-    @dijkstra(u32(source), edit search)
-  }
-
-  if search.order.size != @node_count { panic("a piece is connected") }
-  search
 }
 
-const unreached = Int.max_value()
+fn Adjacency.copy_rows(self, nodes: [u32], edit out: [u32]) {
+  var size = 0
+  for at, node in nodes {
+    @prefetch_rows(nodes, at)
+    (start, degree) = (@starts[node], @degree(node))
 
-fn Adjacency.breadth_first(self, source: u32, edit search: Search) {
-  search.order.push(source)
-  for at in 0..@node_count {
-    node = search.order[at]
-    distance = search.distances[node] + @shortest_link
-    for neighbor in @neighbors(node) {
-      if search.distances[neighbor] == unreached {
-        search.distances[neighbor] = distance
-        search.parents[neighbor] = node
-        search.order.push(neighbor)
-      }
+    // Copying a fixed number avoids a branch that's hard to predict. The next row covers the
+    // excess.
+    if degree <= 8 and start + 8 <= @arcs.size and size + 8 <= out.size {
+      out[size..size + 8].copy_from(@arcs[start..start + 8])
+    } else {
+      out[size..size + degree].copy_from(@arcs[start..start + degree])
     }
+
+    size += degree
   }
 }
 
-type Arrival { distance: Int, node: u32 }
-
-fn is_sooner(a: Arrival, b: Arrival) -> Bool { a.distance < b.distance }
-
-fn Adjacency.dijkstra(self, source: u32, edit search: Search) {
-  var arrivals = Heap<Arrival>()
-  arrivals.push(Arrival { distance: 0, node: source }, is_sooner)
-
-  // After the source's, there's at most one arrival along each direction of each link.
-  for _ in 0..=@targets.size {
-    Arrival { distance, node } = arrivals.pop(is_sooner) else return
-    if distance > search.distances[node] { continue }
-    search.order.push(node)
-    for at in @starts[node]..@starts[node + 1] {
-      next = Arrival { distance: distance + @lengths[at], node: @targets[at] }
-      if next.distance < search.distances[next.node] {
-        search.distances[next.node] = next.distance
-        search.parents[next.node] = node
-        arrivals.push(next, is_sooner)
-      }
-    }
-  }
-}
-
-pub fn Search.source(self) -> Int { @order[0] }
-
-pub fn Search.farthest(self) -> Int { @order[@order.size - 1] }
-
-// The source's greatest distance to any node.
-pub fn Search.eccentricity(self) -> Int { @distances[@farthest()] }
-
-// Returns a shortest path from the source to the farthest node, including both.
-pub fn Search.longest_path(self) -> List<Int> {
-  var path: List<Int> = [@farthest()]
-
-  // A parent comes before its child in `order`, so going backward meets each in turn.
-  for node in reverse @order[..@order.size - 1] {
-    if node == @parents[path[path.size - 1]] { path.push(node) }
+// Replaces each arc's target by its position, and returns the least and the greatest length.
+fn renumber(edit arcs: [u32], positions: [u32], length_bits: LengthBits) -> (Int, Int) {
+  mask = (u32(1) << length_bits) - 1
+  var shortest = mask, longest = u32(0)
+  for edit arc in arcs {
+    length = arc & mask
+    (shortest, longest) = (min(shortest, length), max(longest, length))
+    arc = (positions[arc >> length_bits] << length_bits) | length
   }
 
-  path.reversed()
-}
-
-pub spec fn Search.distances_in_order(self) -> [Int] {
-  @order.map(node => @distances.get(node) else 0)
-}
-
-// Whether going through `order` meets each node's distance once.
-pub spec fn Search.has_each_node_once(self) -> Bool {
-  is_permutation(@distances_in_order(), @distances)
+  (shortest, longest)
 }

@@ -17,7 +17,7 @@ pub fn least_totals(links: Adjacency) -> List<Int> {
 
   // The most nodes that can be within some number of steps of each node, and within one more.
   var inner = List.filled(size, 1)
-  var outer = List.filled_by(size, node => min(size, 1 + links.neighbors(node).size))
+  var outer = List.filled_by(size, node => min(size, 1 + links.degree(node)))
   for _ in 0..max_steps {
     if outer.all(count => count == size) { break }
 
@@ -34,7 +34,7 @@ pub fn least_totals(links: Adjacency) -> List<Int> {
 // reaches in k - 1 steps.
 fn grown(links: Adjacency, inner: [Int], outer: [Int]) -> List<Int> {
   List.filled_by(links.node_count, node => {
-    beyond = links.neighbors(node).sum(neighbor => outer[neighbor] - inner[node])
+    beyond = links.row(node).sum(arc => outer[links.target(arc)] - inner[node])
     min(links.node_count, inner[node] + beyond)
   })
 }

@@ -1,13 +1,15 @@
 import random
 import ./adjacency { Link }
+import ./helpers { connected }
+import ./search { Search }
 
 fn true_totals(links: Adjacency) -> List<Int> {
-  List.filled_by(links.node_count, node => links.search(node).distances.sum())
+  List.filled_by(links.node_count, node => Search.new(links, node).distances.sum())
 }
 
 test "the bounds are exact for a shallow tree" {
   var rng = random.new(u64(each(0..20)))
-  tree = Adjacency.new(100, List.filled_by(99, node => Link {
+  tree = connected(100, List.filled_by(99, node => Link {
     from: node + 1,
     to: rng.below(node + 1),
     length: 3,
@@ -20,7 +22,7 @@ type Node = Int where 0 <= it < 80
 
 test "the bounds hold for a long line with any shortcuts" (shortcuts: List<(Node, Node)>) {
   pairs = List.filled_by(79, node => (node, node + 1)) + shortcuts.map(((a, b)) => (Int(a), Int(b)))
-  links = Adjacency.new(80, pairs.map(((from, to)) => Link { from, to }))
+  links = connected(80, pairs.map(((from, to)) => Link { from, to }))
   totals = true_totals(links)
   for node, low in least_totals(links) { expect 79 <= low <= totals[node] }
 }

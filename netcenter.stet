@@ -100,14 +100,14 @@ pub fn Survey.reports(self) -> List<Report> {
 pub fn Survey.piece_of(self, node: Int) -> Int {
   require 0 <= node < @network.node_count()
 
-  @network.places[node].piece
+  @network.place(node).piece
 }
 
 // Bounds on a node's greatest distance to any node of its piece.
 pub fn Survey.eccentricity(self, node: Int) -> Bounds {
   require 0 <= node < @network.node_count()
 
-  place = @network.places[node]
+  place = @network.place(node)
   @progress[place.piece].eccentricities[place.position]
 }
 
@@ -115,13 +115,13 @@ pub fn Survey.eccentricity(self, node: Int) -> Bounds {
 pub fn Survey.total(self, node: Int) -> Bounds {
   require 0 <= node < @network.node_count()
 
-  place = @network.places[node]
+  place = @network.place(node)
   @progress[place.piece].totals[place.position]
 }
 
 fn report(piece: Piece, known: Progress) -> Report {
   Report {
-    nodes: piece.nodes,
+    nodes: ascending(piece.nodes.map(node => Int(node))),
     diameter: Extreme.greatest.value(known.eccentricities),
     radius: Extreme.least.value(known.eccentricities),
     least_total: Extreme.least.value(known.totals),
@@ -134,11 +134,19 @@ fn report(piece: Piece, known: Progress) -> Report {
 }
 
 // Turns positions in a piece back into the caller's node numbers.
-fn nodes_at(piece: Piece, positions: [Int]) -> List<Int> { positions.map(at => piece.nodes[at]) }
+fn nodes_at(piece: Piece, positions: [Int]) -> List<Int> {
+  positions.map(at => Int(piece.nodes[at]))
+}
 
 fn set_at(piece: Piece, positions: NodeSet) -> NodeSet {
   NodeSet {
-    certain: nodes_at(piece, positions.certain),
-    undecided: nodes_at(piece, positions.undecided),
+    certain: ascending(nodes_at(piece, positions.certain)),
+    undecided: ascending(nodes_at(piece, positions.undecided)),
   }
+}
+
+fn ascending(take nodes: List<Int>) -> List<Int> {
+  var sorted = take nodes
+  sorted.sort_by_int(node => node)
+  sorted
 }

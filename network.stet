@@ -1,8 +1,11 @@
 // Checks a caller's links, and splits the network into its connected pieces.
-import graph { UnionFind }
-import ./adjacency { Adjacency, Link }
+import parallel
+import ./adjacency { Adjacency, Link, part_size }
+import ./rows { rows_of }
+import ./search { Search }
+import ./walk { Walk }
 
-// A node's number is stored in 32 bits, and a pair of them in an Int.
+// A node's number is stored in 32 bits, with one to spare for a length.
 const max_nodes = 1 << 31
 
 // Working out a bound adds up at most eight numbers of this size, which fits in an Int.
@@ -26,97 +29,137 @@ InvalidNetwork is Shown {
   }
 }
 
-// A connected piece. Its links refer to nodes by their positions in `nodes`, which is sorted.
+// From this size up, a piece is worth laying out for the cache.
+const large_size = 4096
+
+// A connected piece. Its links refer to nodes by their positions in `nodes`, which is sorted unless
+// the piece is large.
 pub data Piece {
-  nodes: List<Int>,
+  nodes: List<u32>,
   links: Adjacency,
+  kind: Kind,
   distance_limit: Int,  // No two of its nodes are farther apart than this.
 }
+
+// In a shallow piece, such as a social network, every node is a few links from every other. A
+// street map is deep.
+pub type Kind = small | shallow | deep
 
 // Where a node of the network is among the pieces.
 pub data Place { piece: u32, position: u32 }
 
 // Nodes that are numbered from 0, and the two-way links between them.
-pub type Network { internal pieces: List<Piece>, internal places: List<Place> }
+pub type Network { internal pieces: List<Piece>, piece_numbers: List<u32>, positions: List<u32> }
 
 // Builds a network whose links all have a length of 1.
 pub fn Network.unweighted(node_count: Int, links: [(Int, Int)]) -> Network fails InvalidNetwork {
-  Network.weighted(node_count, links.map(((from, to)) => Link { from, to }))
+  Network.build(node_count, links, large_size, ((from, to)) => Link { from, to })
 }
 
 // Builds a network whose links have lengths of 0 or more. A link may be repeated, or join a node to
 // itself.
 pub fn Network.weighted(node_count: Int, links: [Link]) -> Network fails InvalidNetwork {
+  Network.build(node_count, links, large_size, link => link)
+}
+
+// Tests lower `large`, to try what's meant for large pieces on small ones.
+internal fn Network.build<T>(
+  node_count: Int,
+  items: [T],
+  large: Size,
+  link_of: pure fn(T) -> Link,
+) -> Network fails InvalidNetwork {
   if not 0 <= node_count <= max_nodes { fail :bad_node_count(node_count) }
-  for link in links {
-    if not (0 <= link.from < node_count and 0 <= link.to < node_count) { fail :unknown_node(link) }
-    if link.length < 0 { fail :negative_length(link) }
-  }
+  longest = parallel.filled_by(items.size.ceil_div(part_size), part => {
+    var most = 0
+    for item in items.chunk_up_to(part, part_size) {
+      most = max(most, checked_length(link_of(item), node_count))
+    }
 
-  groups = connected_groups(node_count, links)
-  var places = List.filled(node_count, Place { piece: 0, position: 0 })
-  for piece, nodes in groups {
+    most
+  })
+
+  rows = rows_of(node_count, items, longest.max() else 0, link_of)
+  (order, groups) = connected_groups(rows, large)
+  var piece_numbers = List.filled(node_count, u32(0)), positions = List.filled(node_count, u32(0))
+  for piece, group in groups {
+    nodes = order[group.start..group.end]
     for position, node in nodes {
-      places[node] = Place { piece: u32(piece), position: u32(position) }
+      if position + 32 < nodes.size { positions.prefetch(nodes[position + 32]) }
+      positions[node] = u32(position)
+      if piece > 0 { piece_numbers[node] = u32(piece) }
     }
   }
 
-  var links_of = List.filled(groups.size, List<Link>())
-  for link in without_redundant(links) {
-    (from, to) = (places[link.from], places[link.to])
-    links_of[from.piece].push(Link { from: from.position, to: to.position, length: link.length })
-  }
-
-  var pieces = List<Piece>()
-  for piece, nodes in take groups { pieces.push(Piece.new(nodes, links_of[piece])) }
-  Network { pieces, places }
+  pieces =
+    parallel.map(groups, group => Piece.new(rows, order[group.start..group.end], group, positions))
+  Network { pieces, piece_numbers, positions }
 }
 
-pub fn Network.node_count(self) -> Size { @places.size }
+// A link from a node to itself is dropped, so its length doesn't count.
+inline fn checked_length(link: Link, node_count: Int) -> Int fails InvalidNetwork {
+  if not (0 <= link.from < node_count and 0 <= link.to < node_count) { fail :unknown_node(link) }
+  if link.length < 0 { fail :negative_length(link) }
+  if link.from == link.to { 0 } else { link.length }
+}
 
-// Returns each piece's nodes in order. The largest piece is first, and ties go by lowest node.
-fn connected_groups(node_count: Size, links: [Link]) -> List<List<Int>> {
-  var sets = UnionFind.new()
-  for link in links { _ = sets.union(link.from, link.to) }
+pub fn Network.node_count(self) -> Size { @positions.size }
 
-  var groups = List<List<Int>>(), group_of = List.filled(node_count, 0)
-  for node, lowest in sets.labels(node_count) {
-    if node == lowest {
-      group_of[node] = groups.size
-      groups.push([])
+internal fn Network.place(self, node: Int) -> Place {
+  Place { piece: @piece_numbers[node], position: @positions[node] }
+}
+
+// Where a piece's nodes are in a list of them all.
+type Group { start: u32, end: u32, lowest: u32, kind: Kind }
+
+// Returns all the nodes, piece by piece. The largest group is first, and ties go by lowest node.
+fn connected_groups(rows: Adjacency, large: Size) -> (List<u32>, List<Group>) {
+  var walk = Walk.new(rows.node_count), groups = List<Group>()
+  for lowest in 0..rows.node_count {
+    if walk.has_met(lowest) { continue }
+    start = walk.size
+    levels = walk.cover(rows, lowest, (_, _) => {})
+    size = walk.size - start
+    is_shallow = levels <= 2 * u64(size).bit_width()
+    kind: Kind = if size < large { :small } else if is_shallow { :shallow } else { :deep }
+    groups.push(Group { start: u32(start), end: u32(walk.size), lowest: u32(lowest), kind })
+  }
+
+  var order = copy walk.order
+  for group in groups {
+    edit nodes = order[group.start..group.end]
+    match group.kind {
+      :small => nodes.sort()
+      :shallow => put_hubs_first(rows, edit nodes)
+      :deep => {}
     }
-
-    groups[group_of[lowest]].push(node)
   }
 
-  groups.sort_by_int(nodes => -nodes.size)
-  groups
+  groups.sort_by_int(group => Int(group.start) - group.end)
+  (order, groups)
 }
 
-// Drops the links from a node to itself, and all but the shortest between each pair of nodes.
-fn without_redundant(links: [Link]) -> List<Link> {
-  var kept = links.filter(link => link.from != link.to)
-  kept.sort_by_int(link => link.length)
-  kept.sort_by_int(pair_key)
-  kept.dedup_by(pair_key)
-  kept
-}
-
-fn pair_key(link: Link) -> Int {
-  min(link.from, link.to) * max_nodes + max(link.from, link.to)
-}
-
-fn Piece.new(take nodes: List<Int>, links: [Link]) -> Piece fails InvalidNetwork {
-  var total_length = 0
-  for link in links {
-    if link.length > max_sum - total_length { fail :too_long(nodes[0]) }
-    total_length += link.length
+// Most arcs lead to a hub, so keeping the hubs together keeps them in the cache. And a loop over a
+// row is well predicted if the row before it was as long.
+fn put_hubs_first(rows: Adjacency, edit nodes: [u32]) {
+  ranks = parallel.map(nodes, node => u8(255 - min(255, rows.degree(node))))
+  var next = [0; 256], size = 0
+  for rank in ranks { next[rank] += 1 }
+  for edit count in next { (count, size) = (size, size + count) }
+  unsorted = copy nodes
+  for at, rank in ranks {
+    nodes[next[rank]] = unsorted[at]
+    next[rank] += 1
   }
+}
 
-  adjacency = Adjacency.new(nodes.size, links)
-  reach = adjacency.search(0).eccentricity()
-  if reach > max_sum / nodes.size { fail :too_long(nodes[0]) }
+fn Piece.new(rows: Adjacency, nodes: [u32], group: Group, positions: [u32]) -> Piece
+    fails InvalidNetwork {
+  links = rows.renumbered(nodes, positions)
+  if links.total_length() > max_sum { fail :too_long(group.lowest) }
+  reach = Search.new(links, positions[group.lowest]).eccentricity()
+  if reach > max_sum / nodes.size { fail :too_long(group.lowest) }
 
-  // Any two nodes can meet by way of the first.
-  Piece { nodes, links: adjacency, distance_limit: 2 * reach }
+  // Any two nodes can meet by way of the lowest.
+  Piece { nodes: copy nodes, links, kind: group.kind, distance_limit: 2 * reach }
 }

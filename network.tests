@@ -1,7 +1,7 @@
 test "pieces come largest first, and then by their lowest nodes" {
   network = Network.unweighted(8, [(7, 5), (6, 1), (3, 5), (4, 0)])
   expect network.pieces.map(piece => piece.nodes) == [[3, 5, 7], [0, 4], [1, 6], [2]]
-  expect network.places[6] == Place { piece: 2, position: 1 }
+  expect network.place(6) == Place { piece: 2, position: 1 }
   expect network.node_count() == 8
 }
 
@@ -16,8 +16,9 @@ test "loops are dropped, and only the shortest of repeated links is kept" {
   ]
 
   network = Network.weighted(2, links)
-  expect network.pieces[0].links.neighbors(0) == [1]
-  expect network.pieces[0].links.search(0).distances == [0, 4]
+  links_kept = network.pieces[0].links
+  expect links_kept.row(0).map(arc => links_kept.target(arc)) == [1]
+  expect Search.new(links_kept, 0).distances == [0, 4]
 }
 
 test "bad counts, nodes and lengths are refused" {

@@ -1,7 +1,7 @@
 // What's been learned about one piece, and where to search next.
 //
 // The choice of source decides how many searches are needed, but can't make an answer wrong.
-import ./adjacency { Search }
+import ./search { Search }
 import ./bounds { Bounds, is_no_wider, raise_lows }
 import ./goals { Goal, Measure }
 import ./neighborhoods { least_totals }
@@ -74,7 +74,7 @@ pub fn Progress.advance(edit self, piece: Piece, step: Step) {
     @has_counted_neighborhoods = true
   }
 
-  search = piece.links.search(step.source)
+  search = Search.new(piece.links, step.source)
   expected = @eccentricities[step.source]
   narrow_eccentricities(edit @eccentricities, search)
   narrow_totals(edit @totals, search)

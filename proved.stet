@@ -1,5 +1,5 @@
 // The laws that span several functions. The package's users can't import this file.
-import ./adjacency { Search }
+import ./search { Search }
 import ./bounds { Bounds, encloses, is_no_wider }
 import ./goals { Goal }
 import ./ranking { Extreme }

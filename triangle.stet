@@ -2,7 +2,7 @@
 //
 // If the source is `a` from one node and `b` from another, those two are at least |a - b| and at
 // most a + b apart. All the bounds here follow from that.
-import ./adjacency { Search }
+import ./search { Search }
 import ./bounds { Bounds, is_no_wider }
 
 pub fn narrow_eccentricities(edit known: [Bounds], search: Search) {

@@ -1,7 +1,8 @@
-import ./adjacency { Adjacency, Link }
+import ./adjacency { Link }
+import ./helpers { connected }
 
 fn search_line(source: Int) -> Search {
-  Adjacency.new(5, List.filled_by(4, node => Link { from: node, to: node + 1 })).search(source)
+  Search.new(connected(5, List.filled_by(4, node => Link { from: node, to: node + 1 })), source)
 }
 
 fn unknown() -> List<Bounds> { List.filled(5, Bounds { low: 0, high: 99 }) }

@@ -1,6 +1,7 @@
 // Checks the package against Floyd and Warshall's all-pairs algorithm, after every search.
 import netcenter { Bounds, Goal, Link, Network, NodeSet, Report, Survey, measure }
 import random
+import ../helpers { build }
 
 // The plain version. `direct` has the shortest link between two nodes, and `apart` their distance.
 type Model { direct: List<List<Int?>>, apart: List<List<Int?>> }
@@ -137,11 +138,13 @@ fn checked_run(edit survey: Survey, model: Model, goals: [Goal], budget: Size) -
 
 fn check_search_by_search(size: Int, links: [Link], goals: [Goal]) {
   model = Model.new(size, links)
-  network = Network.weighted(size, links)
-  var survey = Survey.new(network)
-  model.check(survey)
-  while not checked_run(edit survey, model, goals, 1) {}
-  expect survey.reports() == measure(network, goals)
+  for large in [size + 1, 2] {
+    network = build(size, links, large)
+    var survey = Survey.new(network)
+    model.check(survey)
+    while not checked_run(edit survey, model, goals, 1) {}
+    expect survey.reports() == measure(network, goals)
+  }
 }
 
 // Each pair of nodes is either not linked, or linked at one of the lengths.
@@ -187,10 +190,11 @@ type Budget = Int where 0 <= it <= 3
 test "any links, under any series of goals and budgets" (
   drawn: List<(Node, Node, u32)>,
   runs: List<(List<Goal>, Budget)>,
+  large: Node,
 ) {
   links = drawn.map(((from, to, length)) => Link { from, to, length })
   model = Model.new(10, links)
-  var survey = Survey.new(Network.weighted(10, links))
+  var survey = Survey.new(build(10, links, large))
   for (goals, budget) in runs { _ = checked_run(edit survey, model, goals, budget) }
   expect checked_run(edit survey, model, Goal.all, 10)
 }

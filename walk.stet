@@ -1,0 +1,97 @@
+// Visits nodes breadth first, taking no account of lengths.
+import ./adjacency { Adjacency, part_size }
+
+// A walk can go through one piece after another. `order[..size]` is the nodes that it has met.
+pub type Walk { pub readonly order: List<u32>, pub readonly size: Size = 0, seen: List<u64> }
+
+pub fn Walk.new(node_count: Size) -> Walk {
+  // `order` has a spare place, since a node is written there before it's known to be new.
+  Walk {
+    order: List.filled(node_count + 1, u32(0)),
+    seen: List.filled(node_count.ceil_div(64), u64(0)),
+  }
+}
+
+pub fn Walk.has_met(self, node: Int) -> Bool { has_bit(@seen, node) }
+
+inline fn has_bit(bits: [u64], at: Int) -> Bool { (bits[at >> 6] >> (at & 63)) & 1 == 1 }
+
+// Meets all of the piece that `source` is in. Calls `on_level` with the nodes that are no links
+// away from it, then those that are one away, and so on. Returns how many levels there were.
+pub fn Walk.cover(edit self, links: Adjacency, source: Int, on_level: fn(Int, [u32])) -> Int {
+  var start: Int = @size, level = 0
+  @order[start] = u32(source)
+  @seen[source >> 6] |= u64(1) << (source & 63)
+  @size += 1
+  while start < @size {
+    end = @size
+    on_level(level, @order[start..end])
+    if is_crowded(links, @order[start..end], links.node_count - end) {
+      @pull(links)
+    } else {
+      @size = push(links, edit @order, edit @seen, start, end)
+    }
+
+    (start, level) = (end, level + 1)
+  }
+
+  level
+}
+
+// Whether a level has so many arcs that it's quicker to start from the nodes that are left. This is
+// from Beamer, Asanović and Patterson's direction-optimizing search.
+fn is_crowded(links: Adjacency, level: [u32], nodes_left: Int) -> Bool {
+  enough = nodes_left / 8 + links.node_count / 64 + 64
+  level.size >= enough
+    or level.size >= enough / 16 and level.sum(node => links.degree(node)) >= 4 * enough
+}
+
+// Adds the new neighbors of `order[start..end]` after it, and returns where they end.
+fn push(links: Adjacency, edit order: [u32], edit seen: [u64], start: Int, end: Int) -> Int {
+  var size = end
+  for at in start..end {
+    links.prefetch_rows(order[..size], at)
+    for arc in links.row(order[at]) {
+      next = links.target(arc)
+      (word, bit) = (seen[next >> 6], u64(1) << (next & 63))
+      seen[next >> 6] = word | bit
+      order[size] = next
+      size += Int(word & bit == 0)
+    }
+  }
+
+  size
+}
+
+// Adds each new node that has a neighbor which has been met.
+fn Walk.pull(edit self, links: Adjacency) {
+  var found = List.filled(@seen.size, u64(0))
+  found.parallel_chunks(part_size / 64, (first, edit words) => {
+    for at, edit word in words { word = pull_word(links, @seen, first + at) }
+  })
+
+  for at, word in found {
+    @seen[at] |= word
+    var rest = word
+    while rest != 0 {
+      @order[@size] = u32(64 * at + rest.trailing_zeros())
+      @size += 1
+      rest &= rest - 1
+    }
+  }
+}
+
+inline fn pull_word(links: Adjacency, seen: [u64], at: Int) -> u64 {
+  var found = u64(0), rest = ~seen[at]
+  while rest != 0 {
+    bit = rest.trailing_zeros()
+    if 64 * at + bit >= links.node_count { break }
+    if links.row(64 * at + bit).any(arc => has_bit(seen, links.target(arc))) {
+      found |= u64(1) << bit
+    }
+
+    rest &= rest - 1
+  }
+
+  found
+}
