@@ -13,7 +13,7 @@ pub data Adjacency {
   node_count: Size,
   shortest_link: Int,
   longest_link: Int,
-  starts: List<Int>,
+  starts: List<Size>,
   arcs: List<u32>,
   length_bits: LengthBits,
   long_lengths: List<Int>,
@@ -51,14 +51,14 @@ pub fn Adjacency.total_length(self) -> i128 {
 // Returns the links of a piece that's made of `nodes`. `positions` says where each node is in that
 // list, which becomes its new number.
 pub fn Adjacency.renumbered(self, nodes: [u32], positions: [u32]) -> Adjacency {
-  var starts = List.filled(nodes.size + 1, 0)
+  var starts = List<Size>.filled(nodes.size + 1, 0)
   starts[1..].parallel_chunks(part_size, (first, edit sizes) => {
     for at in 0..sizes.size { sizes[at] = @degree(nodes[first + at]) }
   })
 
   for node in 0..nodes.size { starts[node + 1] += starts[node] }
 
-  var bounds = List.filled_by(nodes.size.ceil_div(part_size), part => starts[part * part_size])
+  var bounds = List.filled_by(nodes.size.ceil_div(part_size), part => Int(starts[part * part_size]))
   bounds.push(starts[nodes.size])
   var arcs = List.filled(starts[nodes.size], u32(0))
   ranges = parallel.map_parts(edit arcs, bounds, (part, edit out) => {

@@ -1,5 +1,6 @@
 import ./adjacency { Adjacency, Link }
 import ./network { Network }
+import ./search { Search }
 
 // Builds a network in which a piece counts as large from `large` nodes up.
 pub fn build(size: Int, links: [Link], large: Size) -> Network {
@@ -9,4 +10,27 @@ pub fn build(size: Int, links: [Link], large: Size) -> Network {
 // Lays out links that connect all the nodes, and keeps the nodes' numbers.
 pub fn connected(size: Size, links: [Link]) -> Adjacency {
   build(size, links, size + 1).pieces[0].links
+}
+
+pub fn distances(search: Search) -> List<Int> {
+  List.filled_by(search.size(), node => search.distance(node))
+}
+
+// The plain version of a search, which follows every link until no distance shrinks.
+pub fn plain_distances(size: Size, links: [Link], source: Int) -> List<Int> {
+  var found = List.filled(size, Int.max_value()), has_shrunk = true
+  found[source] = 0
+  while has_shrunk {
+    has_shrunk = false
+    for link in links {
+      for (from, to) in [(link.from, link.to), (link.to, link.from)] {
+        if found[from] < found[to] - link.length {
+          found[to] = found[from] + link.length
+          has_shrunk = true
+        }
+      }
+    }
+  }
+
+  found
 }

@@ -1,10 +1,10 @@
 import random
 import ./adjacency { Link }
-import ./helpers { connected }
+import ./helpers { connected, distances }
 import ./search { Search }
 
 fn true_totals(links: Adjacency) -> List<Int> {
-  List.filled_by(links.node_count, node => Search.new(links, node).distances.sum())
+  List.filled_by(links.node_count, node => distances(Search.new(links, node)).sum())
 }
 
 test "the bounds are exact for a shallow tree" {

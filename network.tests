@@ -18,7 +18,7 @@ test "loops are dropped, and only the shortest of repeated links is kept" {
   network = Network.weighted(2, links)
   links_kept = network.pieces[0].links
   expect links_kept.row(0).map(arc => links_kept.target(arc)) == [1]
-  expect Search.new(links_kept, 0).distances == [0, 4]
+  expect Search.new(links_kept, 0).distance(1) == 4
 }
 
 test "bad counts, nodes and lengths are refused" {

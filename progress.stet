@@ -6,7 +6,7 @@ import ./bounds { Bounds, is_no_wider, raise_lows }
 import ./goals { Goal, Measure }
 import ./neighborhoods { least_totals }
 import ./network { Piece }
-import ./triangle { narrow_eccentricities, narrow_totals }
+import ./triangle { Bands, narrow_eccentricities, narrow_totals }
 
 pub type Progress {
   pub readonly eccentricities: List<Bounds>,
@@ -76,37 +76,43 @@ pub fn Progress.advance(edit self, piece: Piece, step: Step) {
 
   search = Search.new(piece.links, step.source)
   expected = @eccentricities[step.source]
-  narrow_eccentricities(edit @eccentricities, search)
-  narrow_totals(edit @totals, search)
+  narrow_eccentricities(edit @eccentricities, 0, search)
+  narrow_totals(edit @totals, 0, search, Bands.new(search))
   if search.eccentricity() > @longest_distance {
     @longest_distance = search.eccentricity()
-    @longest_path = search.longest_path()
+    @longest_path = search.longest_path(piece.links)
   }
 
   @is_searched[step.source] = true
   @searches += 1
   @turn = (Int(step.goal) + 1) % Goal.all.size
-  @follow_up = @follow_up_source(step, search, expected)
+  @follow_up = @follow_up_source(piece, step, search, expected)
     .map(source => Step { source, goal: step.goal, is_follow_up: true })
 }
 
 // A candidate that falls short of its bounds usually has many others like it. This returns a node
 // whose search would have shown that, and so may settle them all. The idea is from Dragan, Habib
 // and Viennot's work on certificates for the radius and the diameter.
-fn Progress.follow_up_source(self, step: Step, search: Search, expected: Bounds) -> Int? {
+fn Progress.follow_up_source(
+  self,
+  piece: Piece,
+  step: Step,
+  search: Search,
+  expected: Bounds,
+) -> Int? {
   if step.is_follow_up or step.goal.measure is :total { return none }
   reach = search.eccentricity()
-  if step.goal.extreme is :greatest and reach < expected.high { return @inward_from(search) }
-  if reach > expected.low { search.farthest() } else { none }
+  if step.goal.extreme is :greatest and reach < expected.high { return @inward_from(piece, search) }
+  if reach > expected.low { search.farthest } else { none }
 }
 
 // Returns the most central-looking node that could give the source its exact upper bound.
-fn Progress.inward_from(self, search: Search) -> Int? {
+fn Progress.inward_from(self, piece: Piece, search: Search) -> Int? {
   reach = search.eccentricity()
-  var chosen: Int? = none, chosen_rank = (0, 0)
+  var chosen: Int? = none, chosen_rank = (0, 0, 0)
   for node, known in @eccentricities {
-    if @is_searched[node] or search.distances[node] + known.low > reach { continue }
-    rank = (known.low, @totals[node].high)
+    if @is_searched[node] or search.distance(node) + known.low > reach { continue }
+    rank = (known.low, -piece.links.degree(node), @totals[node].high)
     if chosen is none or rank < chosen_rank { (chosen, chosen_rank) = (some(node), rank) }
   }
 

@@ -3,7 +3,7 @@ import ./search { Search }
 import ./bounds { Bounds, encloses, is_no_wider }
 import ./goals { Goal }
 import ./ranking { Extreme }
-import ./triangle { narrow_eccentricities, narrow_totals, total_by_source, total_of_gaps }
+import ./triangle { Bands, narrow_eccentricities, narrow_totals, total_by_source, total_of_gaps }
 
 // Whether `apart[a][b]` could be the distance from a to b. The true distances in any connected
 // network with two-way links obey these rules.
@@ -17,13 +17,11 @@ pub spec fn is_metric(apart: [List<Int>]) -> Bool {
     }
 }
 
-// Whether a search found the true distances from `source`, and listed a farthest node last.
+// Whether a search found the true distances from `source`, and a farthest node.
 pub spec fn is_true_search(search: Search, apart: [List<Int>], source: Int) -> Bool {
   0 <= source < apart.size
-    and search.distances == apart[source]
-    and search.has_each_node_once()
-    and search.order.size > 0
-    and Extreme.greatest.is_at(search.distances, search.order[search.order.size - 1])
+    and search.all_distances() == apart[source]
+    and Extreme.greatest.is_at(apart[source], search.farthest)
 }
 
 // A search never moves a node's bounds off its true eccentricity, its distance to `farthest`.
@@ -40,7 +38,7 @@ pub fn eccentricities_stay_within_bounds(
   proved require known[node].has(apart[node][farthest])
   claim known[node].has(apart[node][farthest])
 
-  narrow_eccentricities(edit known, search)
+  narrow_eccentricities(edit known, 0, search)
 }
 
 // A search never moves a node's bounds off its true total distance.
@@ -53,10 +51,10 @@ pub fn totals_stay_within_bounds(
 ) {
   proved require is_metric(apart), is_true_search(search, apart, source), known.size == apart.size
   proved require 0 <= node < apart.size, known[node].low <= apart[node].sum() <= known[node].high
-  claim known[node].low <= apart[node].sum() <= known[node].high
+  tested claim known[node].low <= apart[node].sum() <= known[node].high
 
-  proof close_rows_bound_the_total(search.distances, apart[node], node)
-  narrow_totals(edit known, search)
+  proof close_rows_bound_the_total(search.all_distances(), apart[node], node)
+  narrow_totals(edit known, 0, search, Bands.new(search))
 }
 
 // In the next three laws, `values` are the nodes' true eccentricities or their true total

@@ -125,7 +125,7 @@ fn Sorted.span(self, batch: Int, block: Int) -> (Int, Int) {
 }
 
 // Returns where each row starts, and the rows.
-fn Sorted.into_rows(take self) -> (List<Int>, List<A>) {
+fn Sorted.into_rows(take self) -> (List<Size>, List<A>) {
   var bounds: List<Int> = [0]
   for block in 0..@block_count {
     var end = bounds[block]
@@ -149,7 +149,7 @@ fn Sorted.into_rows(take self) -> (List<Int>, List<A>) {
     out.copy_from(rows[bounds[block]..bounds[block] + out.size])
   })
 
-  var starts = List.filled(node_count + 1, 0)
+  var starts = List<Size>.filled(node_count + 1, 0)
   starts[1..].parallel_chunks(part_size, (first, edit out) => {
     block = first / part_size
     for at, end in ends[block] { out[at] = kept_bounds[block] + end }

@@ -1,103 +1,139 @@
 // Finds the shortest paths from one node of a piece to all the others.
 import ./adjacency { Adjacency }
+import ./buckets { bucket_search, suits_buckets }
+import ./walk { Walk }
 
-// What a search from one node found.
-pub data Search {
-  distances: List<Int>,
-  order: List<u32>,    // The nodes, nearest first, starting with the source.
-  parents: List<u32>,  // Each node's next step toward the source.
-}
+// What a search from one node found. `eccentricity` is the distance to `farthest`.
+pub data Search { source: Int, farthest: Int, distances: Distances }
 
-// Finds the shortest paths from `source` to every node.
+pub type Distances = short(List<u32>) | long(List<Int>)
+
+// The links have to connect all the nodes, and their total length has to fit in an Int twice over.
 pub fn Search.new(links: Adjacency, source: Int) -> Search {
-  var search = Search {
-    distances: List.filled(links.node_count, unreached),
-    order: [],
-    parents: List.filled(links.node_count, u32(source)),
-  }
-
-  search.order.reserve(links.node_count)
-  search.distances[source] = 0
-  if links.shortest_link == links.longest_link {
-    breadth_first(links, u32(source), edit search)
+  if links.is_packed() and links.has_equal_links() {
+    (distances, farthest) = breadth_first(links, source, distance => u32(distance))
+    Search { source, farthest, distances: :short(distances) }
+  } else if links.has_equal_links() {
+    (distances, farthest) = breadth_first(links, source, distance => distance)
+    Search { source, farthest, distances: :long(distances) }
+  } else if suits_buckets(links) {
+    (distances, farthest) = bucket_search(links, source)
+    Search { source, farthest, distances: :short(distances) }
   } else {
-    dijkstra(links, u32(source), edit search)
+    (distances, farthest) = dijkstra(links, source)
+    Search { source, farthest, distances: :long(distances) }
   }
-
-  if search.order.size != links.node_count { panic("a piece is connected") }
-  search
 }
 
-const unreached = Int.max_value()
-
-fn breadth_first(links: Adjacency, source: u32, edit search: Search) {
-  search.order.push(source)
-  for at in 0..links.node_count {
-    node = search.order[at]
-    distance = search.distances[node] + links.shortest_link
-    for arc in links.row(node) {
-      neighbor = links.target(arc)
-      if search.distances[neighbor] == unreached {
-        search.distances[neighbor] = distance
-        search.parents[neighbor] = node
-        search.order.push(neighbor)
-      }
-    }
+pub inline fn Search.distance(self, node: Int) -> Int {
+  match @distances {
+    :short(distances) => distances[node]
+    :long(distances) => distances[node]
   }
+}
+
+pub fn Search.size(self) -> Size {
+  match @distances {
+    :short(distances) => distances.size
+    :long(distances) => distances.size
+  }
+}
+
+pub spec fn Search.all_distances(self) -> [Int] {
+  range_list(0, @size()).map(node => @distance(node))
+}
+
+// The source's greatest distance to any node.
+pub fn Search.eccentricity(self) -> Int { @distance(@farthest) }
+
+fn breadth_first<D: Plain>(links: Adjacency, source: Int, stored: fn(Int) -> D) -> (List<D>, Int) {
+  var distances = List.filled(links.node_count, stored(0))
+  var walk = Walk.new(links.node_count)
+  _ = walk.cover(links, source, (level, nodes) => {
+    distance = stored(level * links.shortest_link)
+    for node in nodes { distances[node] = distance }
+  })
+
+  if walk.size != links.node_count { panic("a piece is connected") }
+  (distances, walk.order[walk.size - 1])
 }
 
 type Arrival { distance: Int, node: u32 }
 
 fn is_sooner(a: Arrival, b: Arrival) -> Bool { a.distance < b.distance }
 
-fn dijkstra(links: Adjacency, source: u32, edit search: Search) {
+fn dijkstra(links: Adjacency, source: Int) -> (List<Int>, Int) {
+  var distances = List.filled(links.node_count, Int.max_value()), farthest = source
   var arrivals = Heap<Arrival>()
-  arrivals.push(Arrival { distance: 0, node: source }, is_sooner)
-
-  // After the source's, there's at most one arrival along each direction of each link.
-  for _ in 0..=links.arcs.size {
-    Arrival { distance, node } = arrivals.pop(is_sooner) else return
-    if distance > search.distances[node] { continue }
-    search.order.push(node)
+  distances[source] = 0
+  arrivals.push(Arrival { distance: 0, node: u32(source) }, is_sooner)
+  while arrivals.pop(is_sooner) is some(Arrival { distance, node }) {
+    if distance > distances[node] { continue }
+    farthest = node
     for at in links.starts[node]..links.starts[node + 1] {
       next = Arrival {
         distance: distance + links.length_at(at),
         node: links.target(links.arcs[at]),
       }
 
-      if next.distance < search.distances[next.node] {
-        search.distances[next.node] = next.distance
-        search.parents[next.node] = node
+      if next.distance < distances[next.node] {
+        distances[next.node] = next.distance
         arrivals.push(next, is_sooner)
       }
     }
   }
+
+  (distances, farthest)
 }
-
-pub fn Search.source(self) -> Int { @order[0] }
-
-pub fn Search.farthest(self) -> Int { @order[@order.size - 1] }
-
-// The source's greatest distance to any node.
-pub fn Search.eccentricity(self) -> Int { @distances[@farthest()] }
 
 // Returns a shortest path from the source to the farthest node, including both.
-pub fn Search.longest_path(self) -> List<Int> {
-  var path: List<Int> = [@farthest()]
+pub fn Search.longest_path(self, links: Adjacency) -> List<Int> {
+  var path: List<Int> = [@farthest], node = @farthest
+  while node != @source {
+    if @step_back(links, node) is some(nearer) {
+      path.push(nearer)
+    } else {
+      path.extend(@way_out(links, node))
+    }
 
-  // A parent comes before its child in `order`, so going backward meets each in turn.
-  for node in reverse @order[..@order.size - 1] {
-    if node == @parents[path[path.size - 1]] { path.push(node) }
+    node = path[path.size - 1]
   }
 
-  path.reversed()
+  path.reverse()
+  path
 }
 
-pub spec fn Search.distances_in_order(self) -> [Int] {
-  @order.map(node => @distances.get(node) else 0)
+// Returns a nearer neighbor that a shortest path to `node` can come from.
+fn Search.step_back(self, links: Adjacency, node: Int) -> Int? {
+  for at in links.starts[node]..links.starts[node + 1] {
+    (next, length) = (Int(links.target(links.arcs[at])), links.length_at(at))
+    if length > 0 and @distance(next) + length == @distance(node) { return next }
+  }
+
+  none
 }
 
-// Whether going through `order` meets each node's distance once.
-pub spec fn Search.has_each_node_once(self) -> Bool {
-  is_permutation(@distances_in_order(), @distances)
+// Links of no length can lead in a circle or to a dead end. This returns the nodes after `start` on
+// the fewest of them that lead to the source, or to a node that has a step back.
+fn Search.way_out(self, links: Adjacency, start: Int) -> List<Int> {
+  var queue: List<Int> = [start], came_from = Map.of_pairs([(start, start)]), done = 0
+  while queue[done] != @source and @step_back(links, queue[done]) is none {
+    for at in links.starts[queue[done]]..links.starts[queue[done] + 1] {
+      next = Int(links.target(links.arcs[at]))
+      if links.length_at(at) == 0 and not came_from.has(next) {
+        came_from[next] = queue[done]
+        queue.push(next)
+      }
+    }
+
+    done += 1
+  }
+
+  var way = List<Int>(), node = queue[done]
+  while node != start {
+    way.push(node)
+    node = came_from[node]
+  }
+
+  way.reversed()
 }

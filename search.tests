@@ -1,25 +1,51 @@
+import random
 import ./adjacency { Link }
-import ./helpers { connected }
+import ./helpers { connected, distances, plain_distances }
 
 fn link(from: Int, to: Int, length: Int) -> Link { Link { from, to, length } }
 
 test "a search over equal links counts each at its length" {
-  search = Search.new(connected(4, [link(0, 1, 5), link(2, 1, 5), link(2, 3, 5)]), 1)
-  expect search.distances == [5, 0, 5, 10]
-  expect search.source() == 1 and search.eccentricity() == 10
-  expect search.longest_path() == [1, 2, 3]
+  links = connected(4, [link(0, 1, 5), link(2, 1, 5), link(2, 3, 5)])
+  search = Search.new(links, 1)
+  expect distances(search) == [5, 0, 5, 10]
+  expect search.source == 1 and search.eccentricity() == 10
+  expect search.longest_path(links) == [1, 2, 3]
 }
 
 test "a search takes two short links over one long one" {
-  search = Search.new(connected(3, [link(0, 2, 9), link(0, 1, 3), link(1, 2, 4)]), 0)
-  expect search.distances == [0, 3, 7]
-  expect search.order == [0, 1, 2]
-  expect search.longest_path() == [0, 1, 2]
+  links = connected(3, [link(0, 2, 9), link(0, 1, 3), link(1, 2, 4)])
+  search = Search.new(links, 0)
+  expect distances(search) == [0, 3, 7]
+  expect search.farthest == 2
+  expect search.longest_path(links) == [0, 1, 2]
 }
 
 test "a path doesn't circle among links of no length" {
-  links = [link(0, 1, 0), link(1, 2, 0), link(2, 0, 0), link(2, 3, 1)]
-  expect Search.new(connected(4, links), 0).longest_path() == [0, 2, 3]
+  links = connected(4, [link(0, 1, 0), link(1, 2, 0), link(2, 0, 0), link(2, 3, 1)])
+  expect Search.new(links, 0).longest_path(links) == [0, 2, 3]
 }
 
-expect Search.new(connected(1, []), 0).longest_path() == [0]
+test "nor does it stay in a dead end of them" {
+  links = connected(4, [link(0, 1, 0), link(1, 2, 1), link(1, 3, 1)])
+  expect Search.new(links, 3).longest_path(links) == [3, 1, 2]
+}
+
+expect Search.new(connected(1, []), 0).longest_path(connected(1, [])) == [0]
+
+test "each way of searching agrees with the plain one" (seed: u64) {
+  // The lengths choose the way: equal, few enough for buckets, too many, or too long to pack.
+  (shortest, spread) =
+    each((3, 1), (1 << 40, 1), (0, 2), (0, 64), (1, 299), (1, 5000), (0, 1 << 40))
+  var rng = random.new(seed)
+  size = 300
+  links = List.filled_by(size - 1 + rng.below(3 * size), at => Link {
+    from: if at < size - 1 { at + 1 } else { rng.below(size) },
+    to: rng.below(min(at + 1, size)),
+    length: shortest + rng.below(spread),
+  })
+
+  source = rng.below(size)
+  search = Search.new(connected(size, links), source)
+  expect distances(search) == plain_distances(size, links, source)
+  expect search.eccentricity() == distances(search).max()
+}

@@ -2,20 +2,25 @@
 //
 // If the source is `a` from one node and `b` from another, those two are at least |a - b| and at
 // most a + b apart. All the bounds here follow from that.
-import ./search { Search }
+//
+// `known` can be a part of a piece's bounds, which starts at the node `first`, so that each core
+// can narrow its own part.
 import ./bounds { Bounds, is_no_wider }
+import ./search { Search }
 
-pub fn narrow_eccentricities(edit known: [Bounds], search: Search) {
-  require known.size == search.distances.size
+pub fn narrow_eccentricities(edit known: [Bounds], first: Int, search: Search) {
+  require 0 <= first, first + known.size <= search.size()
   claim is_no_wider(known, old known)
-  claim every node, distance in search.distances {
-    known[node].low == max((old known)[node].low, max(distance, search.eccentricity() - distance))
-      and known[node].high == min((old known)[node].high, search.eccentricity() + distance)
+  claim every at in 0..known.size {
+    distance = search.distance(first + at)
+    known[at].low == max((old known)[at].low, max(distance, search.eccentricity() - distance))
+      and known[at].high == min((old known)[at].high, search.eccentricity() + distance)
   }
 
   reach = search.eccentricity()
-  for node, distance in search.distances {
-    known[node] = known[node].narrowed(max(distance, reach - distance), reach + distance)
+  for at in 0..known.size {
+    distance = search.distance(first + at)
+    known[at] = known[at].narrowed(max(distance, reach - distance), reach + distance)
   }
 }
 
@@ -29,52 +34,43 @@ pub spec fn total_by_source(distances: [Int], distance: Int) -> Int {
   distances.sum() + (distances.size - 2) * distance
 }
 
-pub fn narrow_totals(edit known: [Bounds], search: Search) {
-  require known.size == search.distances.size
-  claim is_no_wider(known, old known)
-  claim if search.has_each_node_once() { is_justified(known, old known, search.distances) }
+// A search's distances, sorted into bands that are `1 << shift` wide. `nearer` has a tally for each
+// band, of the nodes in the bands before it.
+pub data Bands { shift: Int where 0 <= it < 64, nearer: List<Tally>, total: Int }
 
-  // Going outward with a running sum gives each node's total of gaps in constant time.
-  total = search.distances.sum()
-  var nearer_total = 0
-  for nearer_count, node in search.order {
-    invariant nearer_total == search.distances_in_order()[..nearer_count].sum()
-    invariant if search.has_each_node_once() { is_justified(known, old known, search.distances) }
+pub data Tally { count: Int = 0, sum: Int = 0 }
 
-    distance = search.distances[node]
-    gaps_to_nearer = nearer_count * distance - nearer_total
-    gaps_to_farther = total - nearer_total - (known.size - nearer_count) * distance
-    low = gaps_to_nearer + gaps_to_farther
-    prove if search.has_each_node_once() { low <= total_of_gaps(search.distances, distance) } by {
-      gaps_on_each_side(search.distances, search.distances_in_order(), nearer_count, distance)
-    }
-
-    known[node] = known[node].narrowed(low, total + (known.size - 2) * distance)
-    nearer_total += distance
+pub fn Bands.new(search: Search) -> Bands {
+  // With about a band for each node, few nodes share one.
+  shift = u64(search.eccentricity() / (2 * search.size() + 64)).bit_width()
+  var nearer = List.filled((search.eccentricity() >> shift) + 1, Tally {})
+  for node in 0..search.size() {
+    distance = search.distance(node)
+    edit band = nearer[distance >> shift]
+    band.count += 1
+    band.sum += distance
   }
+
+  var so_far = Tally {}
+  for edit band in nearer {
+    (band, so_far) =
+      (so_far, Tally { count: so_far.count + band.count, sum: so_far.sum + band.sum })
+  }
+
+  Bands { shift, nearer, total: so_far.sum }
 }
 
-// Whether no bound on a total has moved further than the source's distances allow.
-pub spec fn is_justified(after: [Bounds], before: [Bounds], distances: [Int]) -> Bool {
-  after.size == distances.size
-    and before.size == distances.size
-    and every node in 0..distances.size {
-      after[node].low <= max(before[node].low, total_of_gaps(distances, distances[node]))
-        and after[node].high >= min(before[node].high, total_by_source(distances, distances[node]))
-    }
-}
+pub fn narrow_totals(edit known: [Bounds], first: Int, search: Search, bands: Bands) {
+  require 0 <= first, first + known.size <= search.size()
+  claim is_no_wider(known, old known)
 
-proof fn gaps_on_each_side(distances: [Int], ordered: [Int], at: Int, distance: Int) {
-  require is_permutation(ordered, distances), 0 <= at <= ordered.size
-  claim distances.sum() - 2 * ordered[..at].sum() + at * distance - (distances.size - at) * distance
-    <= total_of_gaps(distances, distance)
+  size = search.size()
+  for at in 0..known.size {
+    distance = search.distance(first + at)
+    nearer = bands.nearer[distance >> bands.shift]
 
-  // Reordering changes neither sum, so the nearer nodes and the farther ones can be taken apart.
-  gaps_cover_the_difference(ordered[..at], distance)
-  gaps_cover_the_difference(ordered[at..], distance)
-}
-
-proof fn gaps_cover_the_difference(distances: [Int], distance: Int) {
-  claim distances.sum() - distances.size * distance <= total_of_gaps(distances, distance)
-  claim distances.size * distance - distances.sum() <= total_of_gaps(distances, distance)
+    // This is the total of gaps, but that a nearer node in the same band counts as a negative one.
+    low = (2 * nearer.count - size) * distance + bands.total - 2 * nearer.sum
+    known[at] = known[at].narrowed(low, bands.total + (size - 2) * distance)
+  }
 }
