@@ -16,6 +16,7 @@ import ./goals as questions
 import ./network as networks { Piece }
 import ./progress { Progress }
 import ./ranking
+import ./sorting { ascending, ascending_nodes }
 
 pub type Bounds = bounds.Bounds
 pub type Goal = questions.Goal
@@ -69,18 +70,22 @@ pub fn Survey.new(take network: Network) -> Survey {
 // Searches until the goals are met in every piece, or this call has made `budget` searches. Larger
 // pieces are finished first.
 pub fn Survey.run(edit self, goals: [Goal] = Goal.all, budget: Size? = none) -> Outcome {
-  claim if budget is some(limit) { @searches <= old @searches + limit }
-  claim if result is :out_of_budget { budget is some(limit) and @searches == old @searches + limit }
-  claim (result is :finished) == every known in @progress { known.meets(goals) }
-  claim has_only_narrowed(@progress, old @progress)
+  tested claim if budget is some(limit) { @searches <= old @searches + limit }
+  tested claim if result is :out_of_budget {
+    budget is some(limit) and @searches == old @searches + limit
+  }
 
-  searches_before = @searches
-  for index in 0..@progress.size {
-    while @progress[index].next_step(goals) is some(step) {
-      if budget is some(limit) and @searches - searches_before == limit { return :out_of_budget }
-      @progress[index].advance(@network.pieces[index], step)
-      @searches += 1
-    }
+  tested claim (result is :finished) == every piece in @progress { piece.known.meets(goals) }
+  tested claim has_only_narrowed(@progress, old @progress)
+
+  var left = budget
+  for index, edit progress in @progress {
+    searches_before = progress.searches
+    is_met = progress.pursue(@network.pieces[index], goals, left)
+    spent = progress.searches - searches_before
+    @searches += spent
+    if left is some(limit) { left = limit - spent }
+    if not is_met { return :out_of_budget }
   }
 
   :finished
@@ -88,7 +93,7 @@ pub fn Survey.run(edit self, goals: [Goal] = Goal.all, budget: Size? = none) -> 
 
 spec fn has_only_narrowed(after: [Progress], before: [Progress]) -> Bool {
   after.size == before.size
-    and every index in 0..after.size { after[index].is_within(before[index]) }
+    and every index in 0..after.size { after[index].known.is_within(before[index].known) }
 }
 
 // Returns a report on each connected piece. The largest is first, and ties go by lowest node.
@@ -108,7 +113,7 @@ pub fn Survey.eccentricity(self, node: Int) -> Bounds {
   require 0 <= node < @network.node_count()
 
   place = @network.place(node)
-  @progress[place.piece].eccentricities[place.position]
+  @progress[place.piece].known.eccentricities[place.position]
 }
 
 // Bounds on the sum of a node's distances to all the nodes of its piece.
@@ -116,37 +121,39 @@ pub fn Survey.total(self, node: Int) -> Bounds {
   require 0 <= node < @network.node_count()
 
   place = @network.place(node)
-  @progress[place.piece].totals[place.position]
+  @progress[place.piece].known.total(place.position)
 }
 
-fn report(piece: Piece, known: Progress) -> Report {
+fn report(piece: Piece, progress: Progress) -> Report {
+  known = progress.known
+  nodes = ascending(piece, piece.nodes)
+  least_total = Extreme.least.value(known.totals)
+
+  // While the nodes share their bounds, they're all certain or all undecided.
+  median = if known.has_totals() {
+    set_at(piece, Extreme.least.nodes(known.totals))
+  } else if least_total.is_exact() {
+    NodeSet { certain: nodes, undecided: [] }
+  } else {
+    NodeSet { certain: [], undecided: nodes }
+  }
+
   Report {
-    nodes: ascending(piece.nodes.map(node => Int(node))),
+    nodes,
     diameter: Extreme.greatest.value(known.eccentricities),
     radius: Extreme.least.value(known.eccentricities),
-    least_total: Extreme.least.value(known.totals),
-    path: nodes_at(piece, known.longest_path),
+    least_total,
+    path: known.longest_path.map(at => Int(piece.nodes[at])),
     rim: set_at(piece, Extreme.greatest.nodes(known.eccentricities)),
     center: set_at(piece, Extreme.least.nodes(known.eccentricities)),
-    median: set_at(piece, Extreme.least.nodes(known.totals)),
-    searches: known.searches,
+    median,
+    searches: progress.searches,
   }
-}
-
-// Turns positions in a piece back into the caller's node numbers.
-fn nodes_at(piece: Piece, positions: [Int]) -> List<Int> {
-  positions.map(at => Int(piece.nodes[at]))
 }
 
 fn set_at(piece: Piece, positions: NodeSet) -> NodeSet {
   NodeSet {
-    certain: ascending(nodes_at(piece, positions.certain)),
-    undecided: ascending(nodes_at(piece, positions.undecided)),
+    certain: ascending_nodes(piece, positions.certain),
+    undecided: ascending_nodes(piece, positions.undecided),
   }
-}
-
-fn ascending(take nodes: List<Int>) -> List<Int> {
-  var sorted = take nodes
-  sorted.sort_by_int(node => node)
-  sorted
 }

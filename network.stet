@@ -38,7 +38,17 @@ pub data Piece {
   nodes: List<u32>,
   links: Adjacency,
   kind: Kind,
-  distance_limit: Int,  // No two of its nodes are farther apart than this.
+  lowest: Int,                 // The position of its lowest node.
+  distance_limit: Int,         // No two of its nodes are farther apart than this.
+  first_search: Box<Search>?,  // A large piece keeps the one that gave that limit.
+}
+
+pub fn Piece.search(self, source: Int) -> Search {
+  if source == @lowest and @first_search is some(search) {
+    search.value
+  } else {
+    Search.new(@links, source)
+  }
 }
 
 // In a shallow piece, such as a social network, every node is a few links from every other. A
@@ -157,9 +167,17 @@ fn Piece.new(rows: Adjacency, nodes: [u32], group: Group, positions: [u32]) -> P
     fails InvalidNetwork {
   links = rows.renumbered(nodes, positions)
   if links.total_length() > max_sum { fail :too_long(group.lowest) }
-  reach = Search.new(links, positions[group.lowest]).eccentricity()
+  search = Search.new(links, positions[group.lowest])
+  reach = search.eccentricity()
   if reach > max_sum / nodes.size { fail :too_long(group.lowest) }
 
   // Any two nodes can meet by way of the lowest.
-  Piece { nodes: copy nodes, links, kind: group.kind, distance_limit: 2 * reach }
+  Piece {
+    nodes: copy nodes,
+    links,
+    kind: group.kind,
+    lowest: search.source,
+    distance_limit: 2 * reach,
+    first_search: if group.kind is :small { none } else { Box.of(search) },
+  }
 }

@@ -1,120 +1,85 @@
-// What's been learned about one piece, and where to search next.
+// Makes a piece's searches, a round at a time.
 //
-// The choice of source decides how many searches are needed, but can't make an answer wrong.
-import ./search { Search }
-import ./bounds { Bounds, is_no_wider, raise_lows }
-import ./goals { Goal, Measure }
+// A small piece has one search in each round, and a large one has several that run at once. What's
+// searched next depends only on whole rounds, so it doesn't matter where a budget cuts one.
+import parallel
+import ./goals { Goal }
+import ./known { Finding, Known }
 import ./neighborhoods { least_totals }
 import ./network { Piece }
-import ./triangle { Bands, narrow_eccentricities, narrow_totals }
+import ./planner { Planner, Step }
 
 pub type Progress {
-  pub readonly eccentricities: List<Bounds>,
-  pub readonly totals: List<Bounds>,
-  pub readonly longest_path: List<Int> = [0],
+  pub readonly known: Known,
   pub readonly searches: Size = 0,
-  longest_distance: Int = 0,
-  is_searched: List<Bool>,
+  planner: Planner,
   has_counted_neighborhoods: Bool = false,
-  turn: Size = 0,  // The goals take turns, and this is the position in Goal.all of the next one.
-  follow_up: Step? = none,
+  round: Box<Round>? = none,  // One that a budget cut short.
 }
 
-// A search to make, and the goal that it's for.
-pub data Step { source: Int, goal: Goal, is_follow_up: Bool = false }
+type Round { goals: List<Goal>, steps: List<Step>, findings: List<Finding> = [], shown: Size = 0 }
 
 pub fn Progress.new(piece: Piece) -> Progress {
-  size = piece.nodes.size
-  Progress {
-    eccentricities: List.filled(size, Bounds { low: 0, high: piece.distance_limit }),
-    totals: List.filled(size, Bounds { low: 0, high: (size - 1) * piece.distance_limit }),
-    is_searched: List.filled(size, false),
+  Progress { known: Known.new(piece), planner: Planner.new(piece) }
+}
+
+// Searches until the goals are met, or it has made `budget` searches. Returns whether they're met.
+pub fn Progress.pursue(edit self, piece: Piece, goals: [Goal], budget: Size?) -> Bool {
+  last_search = budget.map(limit => @searches + limit) else Int.max_value()
+  while @searches < last_search {
+    var round = @next_round(piece, goals) else return true
+    @advance(piece, edit round, last_search - @searches)
+    if round.findings.size == round.steps.size {
+      @finish(piece, round)
+    } else {
+      @round = Box.of(round)
+    }
+  }
+
+  @known.meets(goals)
+}
+
+// Returns none if the goals are met.
+fn Progress.next_round(edit self, piece: Piece, goals: [Goal]) -> Round? {
+  if @round.take() is some(cut) {
+    if cut.goals == goals { return cut.value }
+    @finish(piece, cut.value)
+  }
+
+  if goals.has(:median) { @known.keep_totals() }
+  steps = @planner.next_steps(piece, @known, goals)
+  if steps.is_empty() { none } else { Round { goals: copy goals, steps } }
+}
+
+// Makes as many of a round's searches as the budget allows.
+fn Progress.advance(edit self, piece: Piece, edit round: Round, budget: Int) {
+  steps = round.steps[round.findings.size..].first_items(budget)
+  has_totals = @known.has_totals()
+  findings = parallel.map(steps, step => Finding.new(piece.search(step.source), has_totals))
+  @searches += steps.size
+  round.findings.append(findings)
+  if round.findings.size < round.steps.size { @show_early(piece, edit round) }
+}
+
+// Shows a caller what a round has found so far. It stops before a search that would meet the goals,
+// or the run would end at a point that a larger budget would have passed.
+fn Progress.show_early(edit self, piece: Piece, edit round: Round) {
+  while round.shown < round.findings.size {
+    var known = @known
+    known.learn(piece, round.findings[round.shown..round.shown + 1])
+    if known.meets(round.goals) { return }
+    @known = known
+    round.shown += 1
   }
 }
 
-pub fn Progress.bounds(self, measure: Measure) -> [Bounds] {
-  match measure {
-    :eccentricity => @eccentricities
-    :total => @totals
-  }
-}
-
-pub spec fn Progress.meets(self, goals: [Goal]) -> Bool {
-  every goal in goals { goal.is_met(@bounds(goal.measure)) }
-}
-
-pub spec fn Progress.is_within(self, before: Progress) -> Bool {
-  is_no_wider(@eccentricities, before.eccentricities) and is_no_wider(@totals, before.totals)
-}
-
-// Returns the search to make next, or none if all the goals are met.
-pub fn Progress.next_step(self, goals: [Goal]) -> Step? {
-  claim (result is none) == @meets(goals)
-
-  if @follow_up is some(step) and @candidate(step.goal, goals) is not none { return step }
-  for goal in Goal.all[@turn..] + Goal.all[..@turn] {
-    if @candidate(goal, goals) is some(source) { return Step { source, goal } }
-  }
-
-  none
-}
-
-fn Progress.candidate(self, goal: Goal, wanted: [Goal]) -> Int? {
-  if wanted.has(goal) { goal.best_candidate(@bounds(goal.measure), @totals) } else { none }
-}
-
-// Makes one search, which narrows the bounds for every goal and not just its own.
-pub fn Progress.advance(edit self, piece: Piece, step: Step) {
-  claim @is_within(old self)
-  claim @searches == old @searches + 1
-
+fn Progress.finish(edit self, piece: Piece, round: Round) {
   // This costs several passes over the links, so it waits until the median is wanted.
-  if step.goal is :median and not @has_counted_neighborhoods {
-    raise_lows(edit @totals, least_totals(piece.links))
+  if not @has_counted_neighborhoods and round.steps.any(step => step.goal is :median) {
+    @known.raise_totals(least_totals(piece.links))
     @has_counted_neighborhoods = true
   }
 
-  search = Search.new(piece.links, step.source)
-  expected = @eccentricities[step.source]
-  narrow_eccentricities(edit @eccentricities, 0, search)
-  narrow_totals(edit @totals, 0, search, Bands.new(search))
-  if search.eccentricity() > @longest_distance {
-    @longest_distance = search.eccentricity()
-    @longest_path = search.longest_path(piece.links)
-  }
-
-  @is_searched[step.source] = true
-  @searches += 1
-  @turn = (Int(step.goal) + 1) % Goal.all.size
-  @follow_up = @follow_up_source(piece, step, search, expected)
-    .map(source => Step { source, goal: step.goal, is_follow_up: true })
-}
-
-// A candidate that falls short of its bounds usually has many others like it. This returns a node
-// whose search would have shown that, and so may settle them all. The idea is from Dragan, Habib
-// and Viennot's work on certificates for the radius and the diameter.
-fn Progress.follow_up_source(
-  self,
-  piece: Piece,
-  step: Step,
-  search: Search,
-  expected: Bounds,
-) -> Int? {
-  if step.is_follow_up or step.goal.measure is :total { return none }
-  reach = search.eccentricity()
-  if step.goal.extreme is :greatest and reach < expected.high { return @inward_from(piece, search) }
-  if reach > expected.low { search.farthest } else { none }
-}
-
-// Returns the most central-looking node that could give the source its exact upper bound.
-fn Progress.inward_from(self, piece: Piece, search: Search) -> Int? {
-  reach = search.eccentricity()
-  var chosen: Int? = none, chosen_rank = (0, 0, 0)
-  for node, known in @eccentricities {
-    if @is_searched[node] or search.distance(node) + known.low > reach { continue }
-    rank = (known.low, -piece.links.degree(node), @totals[node].high)
-    if chosen is none or rank < chosen_rank { (chosen, chosen_rank) = (some(node), rank) }
-  }
-
-  chosen
+  @known.learn(piece, round.findings)
+  @planner.review(piece, @known, round.steps, round.findings)
 }

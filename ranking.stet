@@ -1,5 +1,7 @@
 // Given bounds on a value for each node, says what the least or greatest value can be, and which
 // nodes can have it.
+import parallel
+import ./adjacency { part_size }
 import ./bounds { Bounds }
 
 pub type Extreme = least | greatest
@@ -43,6 +45,16 @@ internal fn Extreme.value(self, bounds: [Bounds]) -> Bounds {
   claim any node in 0..bounds.size { bounds[node].low == result.low }
   claim any node in 0..bounds.size { bounds[node].high == result.high }
 
+  if bounds.size <= part_size { return @value_of_part(bounds) }
+  @value_of_part(
+    parallel.filled_by(
+      bounds.size.ceil_div(part_size),
+      part => @value_of_part(bounds.chunk_up_to(part, part_size)),
+    )
+  )
+}
+
+fn Extreme.value_of_part(self, bounds: [Bounds]) -> Bounds {
   var low = bounds[0].low, high = bounds[0].high
   for known in bounds {
     low = @of(low, known.low)

@@ -43,6 +43,14 @@ pub spec fn Search.all_distances(self) -> [Int] {
   range_list(0, @size()).map(node => @distance(node))
 }
 
+// The sum of the source's distances to all the nodes.
+pub fn Search.total(self) -> Int {
+  match @distances {
+    :short(distances) => distances.sum(distance => Int(distance))
+    :long(distances) => distances.sum()
+  }
+}
+
 // The source's greatest distance to any node.
 pub fn Search.eccentricity(self) -> Int { @distance(@farthest) }
 

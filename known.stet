@@ -1,0 +1,105 @@
+// What's been learned about one piece.
+import ./adjacency { part_size }
+import ./bounds { Bounds, is_no_wider, raise_lows }
+import ./goals { Goal, Measure }
+import ./network { Piece }
+import ./search { Search }
+import ./triangle { Bands, narrow_eccentricities, narrow_totals }
+
+pub type Known {
+  pub readonly eccentricities: List<Bounds>,
+
+  // Bounding the totals takes a third of a search's time, so in a large piece all the nodes share
+  // one entry until the median is wanted. Till then, the sources' totals wait in `early_totals`.
+  pub readonly totals: List<Bounds>,
+  early_totals: List<(Int, Int)> = [],
+  pub readonly longest_path: List<Int> = [0],
+  longest_distance: Int = 0,
+}
+
+// A search, with what's best worked out on the core that made it.
+pub data Finding { search: Search, bands: Bands?, total: Int }
+
+pub fn Finding.new(take search: Search, has_totals: Bool) -> Finding {
+  if not has_totals {
+    return Finding { total: search.total(), bands: none, search }
+  }
+
+  bands = Bands.new(search)
+  Finding { total: bands.total, bands, search }
+}
+
+pub fn Known.new(piece: Piece) -> Known {
+  size = piece.nodes.size
+  total = Bounds { low: 0, high: (size - 1) * piece.distance_limit }
+  Known {
+    eccentricities: List.filled(size, Bounds { low: 0, high: piece.distance_limit }),
+    totals: List.filled(if piece.kind is :small { size } else { 1 }, total),
+  }
+}
+
+pub fn Known.has_totals(self) -> Bool { @totals.size == @eccentricities.size }
+
+pub fn Known.total(self, node: Int) -> Bounds {
+  @totals[if @has_totals() { node } else { 0 }]
+}
+
+pub fn Known.bounds(self, measure: Measure) -> [Bounds] {
+  match measure {
+    :eccentricity => @eccentricities
+    :total => @totals
+  }
+}
+
+pub fn Known.meets(self, goals: [Goal]) -> Bool {
+  goals.all(goal => goal.open_nodes(@bounds(goal.measure)) == 0)
+}
+
+pub spec fn Known.is_within(self, before: Known) -> Bool {
+  is_no_wider(@eccentricities, before.eccentricities) and every node in 0..@eccentricities.size {
+    before.total(node).low <= @total(node).low and @total(node).high <= before.total(node).high
+  }
+}
+
+// Gives each node its own bounds on its total.
+pub fn Known.keep_totals(edit self) {
+  if @has_totals() { return }
+  @totals = List.filled(@eccentricities.size, @totals[0])
+  for (node, total) in @early_totals.take() { @totals[node] = @totals[node].narrowed(total, total) }
+}
+
+pub fn Known.raise_totals(edit self, lows: [Int]) { raise_lows(edit @totals, lows) }
+
+// Narrows every node's bounds by each search. Learning the same thing twice does no harm.
+pub fn Known.learn(edit self, piece: Piece, findings: [Finding]) {
+  @eccentricities.parallel_chunks(part_size / 4, (first, edit part) => {
+    for finding in findings { narrow_eccentricities(edit part, first, finding.search) }
+  })
+
+  if @has_totals() {
+    @totals.parallel_chunks(part_size / 4, (first, edit part) => {
+      for finding in findings {
+        if finding.bands is some(bands) { narrow_totals(edit part, first, finding.search, bands) }
+      }
+    })
+  }
+
+  for finding in findings {
+    @settle_total(finding.search.source, finding.total)
+    @offer_path(piece, finding.search)
+  }
+}
+
+fn Known.settle_total(edit self, node: Int, total: Int) {
+  if @has_totals() {
+    @totals[node] = @totals[node].narrowed(total, total)
+  } else {
+    @early_totals.push((node, total))
+  }
+}
+
+fn Known.offer_path(edit self, piece: Piece, search: Search) {
+  if search.eccentricity() <= @longest_distance { return }
+  @longest_distance = search.eccentricity()
+  @longest_path = search.longest_path(piece.links)
+}
