@@ -41,6 +41,9 @@ pub fn Adjacency.has_equal_links(self) -> Bool { @shortest_link == @longest_link
 
 pub fn Adjacency.link_count(self) -> Int { @starts[@node_count] / 2 }
 
+// For the links of one piece.
+pub fn Adjacency.is_tree(self) -> Bool { @link_count() == @node_count - 1 }
+
 pub fn Adjacency.total_length(self) -> i128 {
   if @has_equal_links() { return i128(@link_count()) * @shortest_link }
   if not @is_packed() { return @long_lengths.sum(length => i128(length)) / 2 }

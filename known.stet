@@ -90,7 +90,7 @@ pub fn Known.learn(edit self, piece: Piece, findings: [Finding]) {
   }
 }
 
-fn Known.settle_total(edit self, node: Int, total: Int) {
+pub fn Known.settle_total(edit self, node: Int, total: Int) {
   if @has_totals() {
     @totals[node] = @totals[node].narrowed(total, total)
   } else {

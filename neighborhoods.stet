@@ -3,6 +3,7 @@
 // In a social network nearly everyone is the same few steps from a source, so a search says little
 // about anyone else's total. But a node with few others close by must have a large one. The idea is
 // from Bergamini and others' work on the top k nodes by closeness.
+import parallel
 import ./adjacency { Adjacency }
 
 // Each step takes a pass over the links. Stopping early only weakens the bounds, and in a network
@@ -33,7 +34,7 @@ pub fn least_totals(links: Adjacency) -> List<Int> {
 // cycles, which can only count too many. Then all that the neighbors share is what the node itself
 // reaches in k - 1 steps.
 fn grown(links: Adjacency, inner: [Int], outer: [Int]) -> List<Int> {
-  List.filled_by(links.node_count, node => {
+  parallel.filled_by(links.node_count, node => {
     beyond = links.row(node).sum(arc => outer[links.target(arc)] - inner[node])
     min(links.node_count, inner[node] + beyond)
   })

@@ -3,17 +3,19 @@
 // A small piece has one search in each round, and a large one has several that run at once. What's
 // searched next depends only on whole rounds, so it doesn't matter where a budget cuts one.
 import parallel
+import ./branches { tree_totals }
 import ./goals { Goal }
 import ./known { Finding, Known }
 import ./neighborhoods { least_totals }
 import ./network { Piece }
 import ./planner { Planner, Step }
+import ./search { Search }
 
 pub type Progress {
   pub readonly known: Known,
   pub readonly searches: Size = 0,
   planner: Planner,
-  has_counted_neighborhoods: Bool = false,
+  has_prepared_median: Bool = false,
   round: Box<Round>? = none,  // One that a budget cut short.
 }
 
@@ -74,12 +76,30 @@ fn Progress.show_early(edit self, piece: Piece, edit round: Round) {
 }
 
 fn Progress.finish(edit self, piece: Piece, round: Round) {
-  // This costs several passes over the links, so it waits until the median is wanted.
-  if not @has_counted_neighborhoods and round.steps.any(step => step.goal is :median) {
-    @known.raise_totals(least_totals(piece.links))
-    @has_counted_neighborhoods = true
+  @known.learn(piece, round.findings)
+  if round.goals.has(:median) and not @has_prepared_median {
+    @prepare_median(piece, round.findings[0].search)
   }
 
-  @known.learn(piece, round.findings)
   @planner.review(piece, @known, round.steps, round.findings)
+}
+
+// Gets what it can from the piece's shape. That takes passes over the links, so it waits until the
+// median is wanted.
+fn Progress.prepare_median(edit self, piece: Piece, search: Search) {
+  @has_prepared_median = true
+  if piece.links.is_tree() {
+    for node, total in tree_totals(piece.links, search) { @known.settle_total(node, total) }
+  } else if suits_neighborhoods(piece) {
+    @known.raise_totals(least_totals(piece.links))
+  }
+}
+
+// Those bounds count each link as the shortest, and only look a few links out.
+fn suits_neighborhoods(piece: Piece) -> Bool {
+  match piece.kind {
+    :small => true
+    :shallow => piece.links.longest_link / 4 < piece.links.shortest_link
+    :deep => false
+  }
 }

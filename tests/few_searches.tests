@@ -22,6 +22,10 @@ test "so does the median of a social network or a tree" {
   expect searches(each(Shape.social, :tree), 1, [:median]) < size / 50
 }
 
+test "the median of a tree takes one search, whatever its lengths" {
+  expect searches(each(Shape.line, :tree), each(1, 100), [:median]) == 1
+}
+
 test "the median of a street map takes under 10%" {
   expect searches(:streets, each(1, 100), [:median]) < size / 10
 }
