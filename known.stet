@@ -1,5 +1,6 @@
 // What's been learned about one piece.
 import ./adjacency { part_size }
+import ./batch { Batch }
 import ./bounds { Bounds, is_no_wider, raise_lows }
 import ./goals { Goal, Measure }
 import ./network { Piece }
@@ -15,6 +16,9 @@ pub type Known {
   early_totals: List<(Int, Int)> = [],
   pub readonly longest_path: List<Int> = [0],
   longest_distance: Int = 0,
+
+  // No node is farther from one of these than the low bound on its eccentricity.
+  pub readonly is_searched: List<Bool>,
 }
 
 // A search, with what's best worked out on the core that made it.
@@ -35,6 +39,7 @@ pub fn Known.new(piece: Piece) -> Known {
   Known {
     eccentricities: List.filled(size, Bounds { low: 0, high: piece.distance_limit }),
     totals: List.filled(if piece.kind is :small { size } else { 1 }, total),
+    is_searched: List.filled(size, false),
   }
 }
 
@@ -85,8 +90,45 @@ pub fn Known.learn(edit self, piece: Piece, findings: [Finding]) {
   }
 
   for finding in findings {
+    @is_searched[finding.search.source] = true
     @settle_total(finding.search.source, finding.total)
     @offer_path(piece, finding.search)
+  }
+}
+
+// Narrows every node's eccentricity by its nearest and farthest sources, and settles theirs.
+pub fn Known.learn_batch(edit self, piece: Piece, batch: Batch) {
+  length = piece.links.shortest_link
+  longest = batch.lanes.max_by(lane => lane.eccentricity) else return
+  least = batch.lanes.map(lane => lane.eccentricity).min() else return
+  var central = u64(0)
+  for at, lane in batch.lanes { central |= u64(lane.eccentricity == least) << at }
+
+  @eccentricities.parallel_chunks(part_size, (first, edit part) => {
+    for at, edit known in part {
+      nearest = batch.nearest[first + at]
+      reach = if nearest & central != 0 {
+        least
+      } else {
+        batch.lanes[nearest.trailing_zeros()].eccentricity
+      }
+
+      fewest = batch.fewest[first + at]
+      known = known.narrowed(
+        max(batch.most[first + at], reach - fewest) * length,
+        (reach + fewest) * length,
+      )
+    }
+  })
+
+  for lane in batch.lanes {
+    @is_searched[lane.source] = true
+    @settle_total(lane.source, lane.total * length)
+  }
+
+  // A batch keeps no distances, so tracing a path means going over that lane again.
+  if longest.eccentricity * length > @longest_distance {
+    @offer_path(piece, piece.search(longest.source))
   }
 }
 

@@ -1,18 +1,21 @@
 // Chooses where to search next.
 //
 // The choice of source decides how many searches are needed, but can't make an answer wrong.
+import ./batch { Lane, batch_size }
 import ./bounds { Bounds }
 import ./goals { Goal }
 import ./known { Finding, Known }
 import ./network { Piece }
+import ./ranking { Extreme }
 import ./search { Search }
 import ./shortlist { Rank, Shortlist, shortlist }
 
 // A search to make, and the goal that it's for. `expected` is the source's eccentricity beforehand.
 pub data Step { source: Int, goal: Goal, expected: Bounds, is_follow_up: Bool = false }
 
+pub type Plan = finished | singles(List<Step>) | batch(List<Step>)
+
 pub type Planner {
-  is_searched: List<Bool>,
   turn: Size = 0,  // The goals take turns, and this is the position in Goal.all of the next one.
   rounds: Size = 0,
   follow_ups: List<Step> = [],
@@ -22,35 +25,59 @@ pub type Planner {
 // reports differ between machines.
 const round_size = 4
 
-pub fn Planner.new(piece: Piece) -> Planner {
-  Planner { is_searched: List.filled(piece.nodes.size, false) }
-}
+pub fn Planner.new() -> Planner { Planner {} }
 
-// Returns the next round's searches, or no searches if all the goals are met.
-pub fn Planner.next_steps(self, piece: Piece, known: Known, goals: [Goal]) -> List<Step> {
+// Returns the next round's searches, unless all the goals are met.
+pub fn Planner.next_plan(self, piece: Piece, known: Known, goals: [Goal]) -> Plan {
   size = if piece.kind is :small or @rounds == 0 { 1 } else { round_size }
+  can_batch = piece.kind is :shallow and piece.links.has_equal_links()
   var open = List<(Goal, Shortlist)>()
   for offset in 0..Goal.all.size {
     goal = Goal.all[(@turn + offset) % Goal.all.size]
     if not goals.has(goal) or goals.any(other => other.includes(goal)) { continue }
-    best = candidates(piece, known, goal, size)
+    best = candidates(piece, known, goal, if can_batch { batch_size } else { size })
     if best.count > 0 { open.push((goal, best)) }
   }
 
-  var steps = @follow_ups.filter(step => open.any(((goal, _)) => goal == step.goal))
-  if @rounds == 0 and open.first() is some((goal, _)) {
-    steps.push(step_from(piece.lowest, goal, known))
+  (first_goal, _) = open.first() else return :finished
+  if @rounds == 0 {
+    return :singles([step_from(piece.lowest, first_goal, known)])
+  }
+
+  follow_ups = @follow_ups.filter(step => open.any(((goal, _)) => goal == step.goal))
+
+  var steps = follow_ups
+  if can_batch and @is_batch_due(piece, known, open.sum(((_, best)) => best.count)) {
+    // A batch is quickest if its sources are alike, so this doesn't mix the goals until it has to.
+    for (goal, best) in open { add_steps(edit steps, best.nodes, goal, known) }
+    steps.truncate(batch_size)
+    return :batch(steps)
   }
 
   for place in 0..size {
     for (goal, best) in open {
-      source = best.nodes.get(place) else continue
-      if not steps.any(step => step.source == source) { steps.push(step_from(source, goal, known)) }
+      if place < best.nodes.size {
+        add_steps(edit steps, best.nodes[place..place + 1], goal, known)
+      }
     }
   }
 
   steps.truncate(size)
-  steps
+  :singles(steps)
+}
+
+// A batch takes a pass for each level, so the more levels there are, the longer single searches are
+// given to finish the job.
+fn Planner.is_batch_due(self, piece: Piece, known: Known, open_count: Int) -> Bool {
+  if @rounds < 2 or open_count <= round_size { return false }
+  levels = Extreme.least.value(known.eccentricities).high / max(1, piece.links.shortest_link)
+  @rounds >= levels / 3
+}
+
+fn add_steps(edit steps: List<Step>, sources: [Int], goal: Goal, known: Known) {
+  for source in sources {
+    if not steps.any(step => step.source == source) { steps.push(step_from(source, goal, known)) }
+  }
 }
 
 fn step_from(source: Int, goal: Goal, known: Known) -> Step {
@@ -82,38 +109,60 @@ inline fn remoteness(known: Known, node: Int) -> Int {
 
 // Takes in a round's searches, after `known` has.
 pub fn Planner.review(edit self, piece: Piece, known: Known, steps: [Step], findings: [Finding]) {
-  for finding in findings { @is_searched[finding.search.source] = true }
-  @rounds += 1
-  @turn = (Int(steps[findings.size - 1].goal) + 1) % Goal.all.size
-  @follow_ups.clear()
+  @end_round(steps[..findings.size])
   for at, finding in findings {
-    source = @follow_up(piece, known, steps[at], finding.search) else continue
-    if @is_searched[source] or @follow_ups.any(step => step.source == source) { continue }
-    @follow_ups.push(Step { ..step_from(source, steps[at].goal, known), is_follow_up: true })
+    source = follow_up(piece, known, steps[at], finding.search) else continue
+    @add_follow_up(source, steps[at].goal, known)
   }
+}
+
+pub fn Planner.review_batch(edit self, piece: Piece, known: Known, steps: [Step], lanes: [Lane]) {
+  @end_round(steps[..lanes.size])
+
+  // A node that several central candidates turned out to be too far from may rule out many more.
+  var misses = Map<Int, Int>()
+  for at, lane in lanes {
+    is_miss = lane.eccentricity * piece.links.shortest_link > steps[at].expected.low
+    if is_miss and steps[at].goal is :center | :radius { misses.increment(lane.farthest) }
+  }
+
+  for source, count in misses {
+    if count >= 4 { @add_follow_up(source, steps[0].goal, known) }
+  }
+}
+
+fn Planner.end_round(edit self, steps: [Step]) {
+  @rounds += 1
+  @turn = (Int(steps[steps.size - 1].goal) + 1) % Goal.all.size
+  @follow_ups.clear()
+}
+
+fn Planner.add_follow_up(edit self, source: Int, goal: Goal, known: Known) {
+  if known.is_searched[source] or @follow_ups.any(step => step.source == source) { return }
+  @follow_ups.push(Step { ..step_from(source, goal, known), is_follow_up: true })
 }
 
 // A candidate that falls short of its bounds usually has many others like it. This returns a node
 // whose search would have shown that, and so may settle them all. The idea is from Dragan, Habib
 // and Viennot's work on certificates for the radius and the diameter.
-fn Planner.follow_up(self, piece: Piece, known: Known, step: Step, search: Search) -> Int? {
+fn follow_up(piece: Piece, known: Known, step: Step, search: Search) -> Int? {
   if step.is_follow_up or step.goal.measure is :total { return none }
   reach = search.eccentricity()
   if step.goal.extreme is :greatest and reach < step.expected.high {
-    return @inward_from(piece, known, search)
+    return inward_from(piece, known, search)
   }
 
   if reach > step.expected.low { search.farthest } else { none }
 }
 
 // Returns the most central-looking node that could give the source its exact upper bound.
-fn Planner.inward_from(self, piece: Piece, known: Known, search: Search) -> Int? {
+fn inward_from(piece: Piece, known: Known, search: Search) -> Int? {
   reach = search.eccentricity()
   bounds = known.eccentricities
   best = shortlist(
     bounds.size,
     1,
-    node => search.distance(node) + bounds[node].low <= reach and not @is_searched[node],
+    node => search.distance(node) + bounds[node].low <= reach and not known.is_searched[node],
     node => (bounds[node].low, -piece.links.degree(node), remoteness(known, node)),
   )
 

@@ -3,6 +3,7 @@
 // A small piece has one search in each round, and a large one has several that run at once. What's
 // searched next depends only on whole rounds, so it doesn't matter where a budget cuts one.
 import parallel
+import ./batch { Batch }
 import ./branches { tree_totals }
 import ./goals { Goal }
 import ./known { Finding, Known }
@@ -19,10 +20,13 @@ pub type Progress {
   round: Box<Round>? = none,  // One that a budget cut short.
 }
 
-type Round { goals: List<Goal>, steps: List<Step>, findings: List<Finding> = [], shown: Size = 0 }
+type Round { goals: List<Goal>, steps: List<Step>, done: Size = 0, work: Work }
+
+// What a round has found so far. The first `shown` of some single searches have been learned from.
+type Work = singles(findings: List<Finding>, shown: Size) | batch(Batch)
 
 pub fn Progress.new(piece: Piece) -> Progress {
-  Progress { known: Known.new(piece), planner: Planner.new(piece) }
+  Progress { known: Known.new(piece), planner: Planner.new() }
 }
 
 // Searches until the goals are met, or it has made `budget` searches. Returns whether they're met.
@@ -31,11 +35,7 @@ pub fn Progress.pursue(edit self, piece: Piece, goals: [Goal], budget: Size?) ->
   while @searches < last_search {
     var round = @next_round(piece, goals) else return true
     @advance(piece, edit round, last_search - @searches)
-    if round.findings.size == round.steps.size {
-      @finish(piece, round)
-    } else {
-      @round = Box.of(round)
-    }
+    if round.done == round.steps.size { @finish(piece, round) } else { @round = Box.of(round) }
   }
 
   @known.meets(goals)
@@ -49,39 +49,61 @@ fn Progress.next_round(edit self, piece: Piece, goals: [Goal]) -> Round? {
   }
 
   if goals.has(:median) { @known.keep_totals() }
-  steps = @planner.next_steps(piece, @known, goals)
-  if steps.is_empty() { none } else { Round { goals: copy goals, steps } }
+  match take @planner.next_plan(piece, @known, goals) {
+    :finished => none
+    :singles(steps) => Round { goals: copy goals, steps, work: :singles([], 0) }
+    :batch(steps) => Round { goals: copy goals, steps, work: :batch(Batch.new(piece.nodes.size)) }
+  }
 }
 
 // Makes as many of a round's searches as the budget allows.
 fn Progress.advance(edit self, piece: Piece, edit round: Round, budget: Int) {
-  steps = round.steps[round.findings.size..].first_items(budget)
-  has_totals = @known.has_totals()
-  findings = parallel.map(steps, step => Finding.new(piece.search(step.source), has_totals))
+  steps = round.steps[round.done..].first_items(budget)
   @searches += steps.size
-  round.findings.append(findings)
-  if round.findings.size < round.steps.size { @show_early(piece, edit round) }
+  round.done += steps.size
+  match edit round.work {
+    :singles(findings, shown) => {
+      has_totals = @known.has_totals()
+      findings.append(
+        parallel.map(steps, step => Finding.new(piece.search(step.source), has_totals))
+      )
+      if round.done < round.steps.size {
+        shown += @show_early(piece, round.goals, findings[shown..])
+      }
+    }
+    :batch(batch) => batch.search(piece.links, steps.map(step => step.source))
+  }
 }
 
-// Shows a caller what a round has found so far. It stops before a search that would meet the goals,
-// or the run would end at a point that a larger budget would have passed.
-fn Progress.show_early(edit self, piece: Piece, edit round: Round) {
-  while round.shown < round.findings.size {
+// Shows a caller what a round has found so far, and returns how many findings that was. It stops
+// before one that would meet the goals, or the run would end where a larger budget would have gone
+// on.
+fn Progress.show_early(edit self, piece: Piece, goals: [Goal], findings: [Finding]) -> Size {
+  for at in 0..findings.size {
     var known = @known
-    known.learn(piece, round.findings[round.shown..round.shown + 1])
-    if known.meets(round.goals) { return }
+    known.learn(piece, findings[at..at + 1])
+    if known.meets(goals) { return at }
     @known = known
-    round.shown += 1
   }
+
+  findings.size
 }
 
 fn Progress.finish(edit self, piece: Piece, round: Round) {
-  @known.learn(piece, round.findings)
-  if round.goals.has(:median) and not @has_prepared_median {
-    @prepare_median(piece, round.findings[0].search)
-  }
+  match round.work {
+    :singles(findings, shown) => {
+      @known.learn(piece, findings[shown..])
+      if round.goals.has(:median) and not @has_prepared_median {
+        @prepare_median(piece, findings[0].search)
+      }
 
-  @planner.review(piece, @known, round.steps, round.findings)
+      @planner.review(piece, @known, round.steps, findings)
+    }
+    :batch(batch) => {
+      @known.learn_batch(piece, batch)
+      @planner.review_batch(piece, @known, round.steps, batch.lanes)
+    }
+  }
 }
 
 // Gets what it can from the piece's shape. That takes passes over the links, so it waits until the

@@ -1,5 +1,5 @@
 // Visits nodes breadth first, taking no account of lengths.
-import ./adjacency { Adjacency, part_size }
+import ./adjacency { Adjacency, LengthBits, part_size }
 
 // A walk can go through one piece after another. `order[..size]` is the nodes that it has met.
 pub type Walk { pub readonly order: List<u32>, pub readonly size: Size = 0, seen: List<u64> }
@@ -86,12 +86,21 @@ inline fn pull_word(links: Adjacency, seen: [u64], at: Int) -> u64 {
   while rest != 0 {
     bit = rest.trailing_zeros()
     if 64 * at + bit >= links.node_count { break }
-    if links.row(64 * at + bit).any(arc => has_bit(seen, links.target(arc))) {
-      found |= u64(1) << bit
-    }
-
+    found |= u64(leads_to_any(links.row(64 * at + bit), seen, links.length_bits)) << bit
     rest &= rest - 1
   }
 
   found
+}
+
+inline fn leads_to_any(row: [u32], nodes: [u64], length_bits: LengthBits) -> Bool {
+  if row.size > 8 { return row.any(arc => has_bit(nodes, arc >> length_bits)) }
+
+  // In a short row, stopping early saves less than guessing wrongly where.
+  var bits = u64(0)
+  for arc in row {
+    bits |= nodes[arc >> length_bits >> 6] >> ((arc >> length_bits) & 63)
+  }
+
+  bits & 1 == 1
 }
