@@ -4,6 +4,7 @@
 // much as about ten single ones. It's from Then and others' multi-source search.
 import parallel
 import ./adjacency { Adjacency, part_size }
+import ./shortlist { nodes_where }
 
 pub const batch_size = 64
 
@@ -17,7 +18,13 @@ pub type Batch {
   pub readonly fewest: List<u8>,
   pub readonly most: List<u8>,
   pub readonly nearest: List<u64>,
+
+  // For each level, the nodes that some lanes haven't reached by then, in order, or none if that's
+  // more than an eighth of them. There are no stragglers at later levels.
+  pub readonly stragglers: List<List<Straggler>?> = [],
 }
+
+pub data Straggler { node: u32, lacks: u64 }
 
 pub fn Batch.new(size: Size) -> Batch {
   Batch {
@@ -39,21 +46,46 @@ pub fn Batch.search(edit self, links: Adjacency, sources: [Int]) {
   }
 
   // The lanes that have reached each node.
-  var seen = List.filled(links.node_count, u64(0)), level = u8(0)
+  var seen = List.filled(links.node_count, u64(0)), level = u8(0), arrival_count = 0
   for arrival in arrivals { seen[arrival.node] |= arrival.lanes }
   loop {
-    @record(arrivals, level)
     if arrivals.is_empty() { return }
+    @record(arrivals, level)
+    arrival_count += arrivals.size
+    @add_stragglers(seen, active, level, links.node_count - arrival_count)
     level += 1
     if arrivals.sum(arrival => links.degree(arrival.node)) > links.arcs.size / 16 { break }
     arrivals = push(links, arrivals, edit seen)
   }
 
   var next = List.filled(links.node_count, u64(0))
-  while @pull(links, seen, edit next, active, level) {
+  loop {
+    left = @pull(links, seen, edit next, active, level)
+    if left == 0 { return }
+    @add_stragglers(next, active, level, left)
     swap(edit seen, edit next)
     level += 1
   }
+}
+
+// Adds a level's stragglers to those of earlier lanes. There are known to be `at_least` so many.
+fn Batch.add_stragglers(edit self, seen: [u64], active: u64, level: u8, at_least: Int) {
+  nodes = if at_least > seen.size / 8 {
+    none
+  } else {
+    some(nodes_where(seen.size, node => seen[node] != active))
+  }
+
+  if nodes is some([]) { return }
+  if @stragglers.size == level { @stragglers.push(List<Straggler>()) }
+  some(earlier) = @stragglers[level].take() else return
+  some(found) = nodes else return
+  var all = earlier + found.map(node => Straggler { node: u32(node), lacks: active & ~seen[node] })
+  all.sort_by_int(straggler => straggler.node)
+  merged = all
+    .chunks_by(straggler => straggler.node)
+    .map(same => Straggler { node: same[0].node, lacks: same[0].lacks | same[same.size - 1].lacks })
+  if merged.size <= seen.size / 8 { @stragglers[level] = merged }
 }
 
 // Some lanes reach a node for the first time.
@@ -100,16 +132,17 @@ inline fn Lane.reach(edit self, count: Int, highest: Int, level: u8) {
 }
 
 // For each lane, how many of a part's nodes it has just reached, and the highest of them.
+// `left` is how many nodes still lack a lane.
 type Tally {
   counts: [Int; batch_size] = [0; batch_size],
   highest: [Int; batch_size] = [0; batch_size],
-  is_done: Bool = true,
+  left: Int = 0,
 }
 
 const pull_size = part_size / 4
 
 // Takes every lane one level further, starting from the nodes that it hasn't reached. Returns
-// whether there are still some.
+// how many are still left.
 fn Batch.pull(
   edit self,
   links: Adjacency,
@@ -117,7 +150,7 @@ fn Batch.pull(
   edit next: [u64],
   active: u64,
   level: u8,
-) -> Bool {
+) -> Int {
   var tallies = List.filled(seen.size.ceil_div(pull_size), Tally {})
   edit fewest = @fewest
   edit most = @most
@@ -144,7 +177,7 @@ fn Batch.pull(
     }
   }
 
-  not tallies.all(found => found.is_done)
+  tallies.sum(found => found.left)
 }
 
 // Gives each of a part's nodes the lanes that it or a neighbor has.
@@ -185,13 +218,13 @@ simd fn tally(before: [u64], after: [u64], first: Int, active: u64) -> Tally {
   var found = Tally {}, unplaced = active
   for block in reverse 0..after.size.ceil_div(255) {
     (start, end) = (255 * block, min(255 * block + 255, after.size))
-    var reached = u64(0), common = active
+    var reached = u64(0), left = 0
     for at in start..end {
       reached |= after[at] & ~before[at]
-      common &= after[at]
+      left += Int(after[at] != active)
     }
 
-    found.is_done &= common == active
+    found.left += left
     if reached == 0 { continue }
 
     // Each byte of a sum counts one lane, and has room for the block's 255 nodes.

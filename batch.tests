@@ -22,6 +22,13 @@ fn check_batch(size: Int, sources: [Int], cut: Int) {
     expect lane.eccentricity == apart[at].max() and apart[at][lane.farthest] == lane.eccentricity
   }
 
+  for level, listed in batch.stragglers {
+    behind = List.filled_by(size, node => node).filter(node => apart.any(row => row[node] > level))
+    expect listed.map(found => found.map(straggler => Int(straggler.node)))
+      == if behind.size > size / 8 { none } else { some(behind) }
+  }
+
+  expect batch.stragglers.size == batch.lanes.map(lane => lane.eccentricity).max()
   for node in 0..size {
     from_each = apart.map(row => row[node])
     expect Int(batch.fewest[node]) == from_each.min() and Int(batch.most[node]) == from_each.max()

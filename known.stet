@@ -4,7 +4,9 @@ import ./batch { Batch }
 import ./bounds { Bounds, is_no_wider, raise_lows }
 import ./goals { Goal, Measure }
 import ./network { Piece }
+import ./ranking { Extreme }
 import ./search { Search }
+import ./shortlist { nodes_where }
 import ./triangle { Bands, narrow_eccentricities, narrow_totals }
 
 pub type Known {
@@ -60,6 +62,26 @@ pub fn Known.meets(self, goals: [Goal]) -> Bool {
   goals.all(goal => goal.open_nodes(@bounds(goal.measure)) == 0)
 }
 
+pub data Extremes { radius: Bounds, diameter: Bounds }
+
+pub fn Known.extremes(self) -> Extremes {
+  Extremes {
+    radius: Extreme.least.value(@eccentricities),
+    diameter: Extreme.greatest.value(@eccentricities),
+  }
+}
+
+// Whether a node with this eccentricity has yet to be placed in or out of the center or the rim.
+pub inline fn Extremes.leave_open(self, eccentricity: Bounds) -> Bool {
+  Goal.center.is_held_up_by(eccentricity, @radius)
+    or Goal.rim.is_held_up_by(eccentricity, @diameter)
+}
+
+pub fn Known.open_eccentricities(self) -> List<Int> {
+  extremes = @extremes()
+  nodes_where(@eccentricities.size, node => extremes.leave_open(@eccentricities[node]))
+}
+
 pub spec fn Known.is_within(self, before: Known) -> Bool {
   is_no_wider(@eccentricities, before.eccentricities) and every node in 0..@eccentricities.size {
     before.total(node).low <= @total(node).low and @total(node).high <= before.total(node).high
@@ -71,6 +93,10 @@ pub fn Known.keep_totals(edit self) {
   if @has_totals() { return }
   @totals = List.filled(@eccentricities.size, @totals[0])
   for (node, total) in @early_totals.take() { @totals[node] = @totals[node].narrowed(total, total) }
+}
+
+pub fn Known.lower_eccentricity(edit self, node: Int, high: Int) {
+  @eccentricities[node] = @eccentricities[node].narrowed(0, high)
 }
 
 pub fn Known.raise_totals(edit self, lows: [Int]) { raise_lows(edit @totals, lows) }

@@ -3,6 +3,7 @@
 // The choice of source decides how many searches are needed, but can't make an answer wrong.
 import ./batch { Lane, batch_size }
 import ./bounds { Bounds }
+import ./cover { Cover }
 import ./goals { Goal }
 import ./known { Finding, Known }
 import ./network { Piece }
@@ -13,12 +14,15 @@ import ./shortlist { Rank, Shortlist, shortlist }
 // A search to make, and the goal that it's for. `expected` is the source's eccentricity beforehand.
 pub data Step { source: Int, goal: Goal, expected: Bounds, is_follow_up: Bool = false }
 
-pub type Plan = finished | singles(List<Step>) | batch(List<Step>)
+pub type Plan = finished | singles(List<Step>) | hubs(List<Step>) | batch(List<Step>)
 
 pub type Planner {
   turn: Size = 0,  // The goals take turns, and this is the position in Goal.all of the next one.
   rounds: Size = 0,
   follow_ups: List<Step> = [],
+
+  // How many eccentricities were open before the last batch of remote nodes.
+  open_before_remote: Int = Int.max_value(),
 }
 
 // How many searches a large piece makes at once. Taking it from the number of cores would make the
@@ -28,7 +32,13 @@ const round_size = 4
 pub fn Planner.new() -> Planner { Planner {} }
 
 // Returns the next round's searches, unless all the goals are met.
-pub fn Planner.next_plan(self, piece: Piece, known: Known, goals: [Goal]) -> Plan {
+pub fn Planner.next_plan(
+  edit self,
+  piece: Piece,
+  known: Known,
+  cover: Box<Cover>?,
+  goals: [Goal],
+) -> Plan {
   size = if piece.kind is :small or @rounds == 0 { 1 } else { round_size }
   can_batch = piece.kind is :shallow and piece.links.has_equal_links()
   var open = List<(Goal, Shortlist)>()
@@ -48,6 +58,8 @@ pub fn Planner.next_plan(self, piece: Piece, known: Known, goals: [Goal]) -> Pla
 
   var steps = follow_ups
   if can_batch and @is_batch_due(piece, known, open.sum(((_, best)) => best.count)) {
+    if @indirect_batch(piece, known, cover, open) is some(plan) { return plan }
+
     // A batch is quickest if its sources are alike, so this doesn't mix the goals until it has to.
     for (goal, best) in open { add_steps(edit steps, best.nodes, goal, known) }
     steps.truncate(batch_size)
@@ -64,6 +76,38 @@ pub fn Planner.next_plan(self, piece: Piece, known: Known, goals: [Goal]) -> Pla
 
   steps.truncate(size)
   :singles(steps)
+}
+
+// While too many eccentricities are open for one batch, the hubs and then the most remote nodes
+// settle far more of them than the candidates would. The remote ones go on for as long as they do.
+fn Planner.indirect_batch(
+  edit self,
+  piece: Piece,
+  known: Known,
+  cover: Box<Cover>?,
+  open: [(Goal, Shortlist)],
+) -> Plan? {
+  (goal, _) = try open.first_where(((other, _)) => other.measure is :eccentricity)
+  count = open.sum(((other, best)) => if other.measure is :eccentricity { best.count } else { 0 })
+  if count <= batch_size { return none }
+  var steps = List<Step>()
+  some(hubs) = cover else {
+    for node in 0..piece.nodes.size {
+      if steps.size == batch_size { break }
+      if not known.is_searched[node] { steps.push(step_from(node, goal, known)) }
+    }
+
+    return :hubs(steps)
+  }
+
+  if count > @open_before_remote - batch_size {
+    @open_before_remote = 0
+    return none
+  }
+
+  @open_before_remote = count
+  add_steps(edit steps, hubs.most_remote(known, batch_size), :rim, known)
+  if steps.is_empty() { none } else { :batch(steps) }
 }
 
 // A batch takes a pass for each level, so the more levels there are, the longer single searches are
@@ -131,7 +175,7 @@ pub fn Planner.review_batch(edit self, piece: Piece, known: Known, steps: [Step]
   }
 }
 
-fn Planner.end_round(edit self, steps: [Step]) {
+pub fn Planner.end_round(edit self, steps: [Step]) {
   @rounds += 1
   @turn = (Int(steps[steps.size - 1].goal) + 1) % Goal.all.size
   @follow_ups.clear()

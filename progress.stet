@@ -5,6 +5,7 @@
 import parallel
 import ./batch { Batch }
 import ./branches { tree_totals }
+import ./cover { Cover }
 import ./goals { Goal }
 import ./known { Finding, Known }
 import ./neighborhoods { least_totals }
@@ -17,13 +18,14 @@ pub type Progress {
   pub readonly searches: Size = 0,
   planner: Planner,
   has_prepared_median: Bool = false,
+  cover: Box<Cover>? = none,
   round: Box<Round>? = none,  // One that a budget cut short.
 }
 
 type Round { goals: List<Goal>, steps: List<Step>, done: Size = 0, work: Work }
 
 // What a round has found so far. The first `shown` of some single searches have been learned from.
-type Work = singles(findings: List<Finding>, shown: Size) | batch(Batch)
+type Work = singles(findings: List<Finding>, shown: Size) | hubs(Batch) | batch(Batch)
 
 pub fn Progress.new(piece: Piece) -> Progress {
   Progress { known: Known.new(piece), planner: Planner.new() }
@@ -49,9 +51,10 @@ fn Progress.next_round(edit self, piece: Piece, goals: [Goal]) -> Round? {
   }
 
   if goals.has(:median) { @known.keep_totals() }
-  match take @planner.next_plan(piece, @known, goals) {
+  match take @planner.next_plan(piece, @known, @cover, goals) {
     :finished => none
     :singles(steps) => Round { goals: copy goals, steps, work: :singles([], 0) }
+    :hubs(steps) => Round { goals: copy goals, steps, work: :hubs(Batch.new(piece.nodes.size)) }
     :batch(steps) => Round { goals: copy goals, steps, work: :batch(Batch.new(piece.nodes.size)) }
   }
 }
@@ -71,7 +74,7 @@ fn Progress.advance(edit self, piece: Piece, edit round: Round, budget: Int) {
         shown += @show_early(piece, round.goals, findings[shown..])
       }
     }
-    :batch(batch) => batch.search(piece.links, steps.map(step => step.source))
+    :hubs(batch) | :batch(batch) => batch.search(piece.links, steps.map(step => step.source))
   }
 }
 
@@ -99,11 +102,18 @@ fn Progress.finish(edit self, piece: Piece, round: Round) {
 
       @planner.review(piece, @known, round.steps, findings)
     }
+    :hubs(batch) => {
+      @known.learn_batch(piece, batch)
+      @planner.end_round(round.steps[..round.done])
+      @cover = Box.of(Cover.new(batch, @known))
+    }
     :batch(batch) => {
       @known.learn_batch(piece, batch)
       @planner.review_batch(piece, @known, round.steps, batch.lanes)
     }
   }
+
+  if edit @cover is some(cover) { cover.apply(piece, edit @known) }
 }
 
 // Gets what it can from the piece's shape. That takes passes over the links, so it waits until the

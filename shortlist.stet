@@ -1,6 +1,20 @@
-// Finds the best few of many nodes in one pass, on all cores.
+// Picks out some of many nodes in one pass, on all cores.
 import parallel
 import ./adjacency { part_size }
+
+// Returns the nodes in `0..size` that pass a test, in order.
+pub fn nodes_where(size: Size, test: pure fn(Int) -> Bool) -> List<Int> {
+  parts = parallel.filled_by(size.ceil_div(part_size), part => {
+    var nodes = List<Int>()
+    for node in part * part_size..min(size, (part + 1) * part_size) {
+      if test(node) { nodes.push(node) }
+    }
+
+    nodes
+  })
+
+  parts.flatten()
+}
 
 // The lower a rank is, the better.
 pub type Rank = (Int, Int, Int)

@@ -1,7 +1,8 @@
 // Checks networks that are too large for all_pairs.tests, against the graph library's searches.
 import graph
-import netcenter { Network, measure }
+import netcenter { Goal, Link, Network, Report, Survey, measure }
 import ../bench/shapes { Shape }
+import ../helpers { build }
 
 const size = 500
 
@@ -19,7 +20,8 @@ test "each kind of network gets the answers that a search from every node gives"
     totals.push(distances.sum())
   }
 
-  for piece in measure(Network.weighted(size, links)) {
+  for piece in measure(Network.weighted(size, links))
+      + measure_as_large(links, eccentricities, totals) {
     diameter = piece.nodes.map(node => eccentricities[node]).max()
     radius = piece.nodes.map(node => eccentricities[node]).min()
     least_total = piece.nodes.map(node => totals[node]).min()
@@ -29,6 +31,26 @@ test "each kind of network gets the answers that a search from every node gives"
     expect piece.center.exact() == piece.nodes.filter(node => eccentricities[node] == radius)
     expect piece.median.exact() == piece.nodes.filter(node => totals[node] == least_total)
   }
+}
+
+// Treats every piece as a large one, and checks each node's bounds under budgets that cut its
+// rounds.
+fn measure_as_large(links: [Link], eccentricities: [Int], totals: [Int]) -> List<Report> {
+  network = build(size, links, 2)
+  var survey = Survey.new(network), budget = 1
+  loop {
+    outcome = survey.run(Goal.all, budget)
+    for node in 0..size {
+      expect survey.eccentricity(node).has(eccentricities[node])
+        and survey.total(node).has(totals[node])
+    }
+
+    if outcome is :finished { break }
+    budget += 2
+  }
+
+  expect survey.reports() == measure(network)
+  survey.reports()
 }
 
 test "a line of a million nodes" {
