@@ -82,6 +82,14 @@ pub fn Known.open_eccentricities(self) -> List<Int> {
   nodes_where(@eccentricities.size, node => extremes.leave_open(@eccentricities[node]))
 }
 
+pub fn Known.least_total(self) -> Bounds { Extreme.least.value(@totals) }
+
+// Returns the nodes that have yet to be placed in or out of the median.
+pub fn Known.open_totals(self) -> List<Int> {
+  least = @least_total()
+  nodes_where(@totals.size, node => Goal.median.is_held_up_by(@totals[node], least))
+}
+
 pub spec fn Known.is_within(self, before: Known) -> Bool {
   is_no_wider(@eccentricities, before.eccentricities) and every node in 0..@eccentricities.size {
     before.total(node).low <= @total(node).low and @total(node).high <= before.total(node).high
@@ -97,6 +105,10 @@ pub fn Known.keep_totals(edit self) {
 
 pub fn Known.lower_eccentricity(edit self, node: Int, high: Int) {
   @eccentricities[node] = @eccentricities[node].narrowed(0, high)
+}
+
+pub fn Known.raise_total(edit self, node: Int, low: Int) {
+  @totals[node] = @totals[node].narrowed(low, @totals[node].high)
 }
 
 pub fn Known.raise_totals(edit self, lows: [Int]) { raise_lows(edit @totals, lows) }

@@ -66,6 +66,15 @@ pub fn Planner.next_plan(
     return :batch(steps)
   }
 
+  // The candidates for the median are the nodes that least is known of, and few are ruled out until
+  // a good one is found. The center is usually near one.
+  if piece.kind is :deep
+      and @rounds < 5
+      and goals.has(:median)
+      and not open.any(((goal, _)) => goal is :center | :radius) {
+    add_steps(edit steps, candidates(piece, known, :center, 1).nodes, :center, known)
+  }
+
   for place in 0..size {
     for (goal, best) in open {
       if place < best.nodes.size {

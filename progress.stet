@@ -4,14 +4,12 @@
 // searched next depends only on whole rounds, so it doesn't matter where a budget cuts one.
 import parallel
 import ./batch { Batch }
-import ./branches { tree_totals }
 import ./cover { Cover }
 import ./goals { Goal }
 import ./known { Finding, Known }
-import ./neighborhoods { least_totals }
+import ./medians { Medians, prepare_median }
 import ./network { Piece }
 import ./planner { Planner, Step }
-import ./search { Search }
 
 pub type Progress {
   pub readonly known: Known,
@@ -19,6 +17,7 @@ pub type Progress {
   planner: Planner,
   has_prepared_median: Bool = false,
   cover: Box<Cover>? = none,
+  medians: Box<Medians>? = none,
   round: Box<Round>? = none,  // One that a budget cut short.
 }
 
@@ -96,10 +95,7 @@ fn Progress.finish(edit self, piece: Piece, round: Round) {
   match round.work {
     :singles(findings, shown) => {
       @known.learn(piece, findings[shown..])
-      if round.goals.has(:median) and not @has_prepared_median {
-        @prepare_median(piece, findings[0].search)
-      }
-
+      if round.goals.has(:median) { @bound_totals(piece, findings) }
       @planner.review(piece, @known, round.steps, findings)
     }
     :hubs(batch) => {
@@ -116,22 +112,14 @@ fn Progress.finish(edit self, piece: Piece, round: Round) {
   if edit @cover is some(cover) { cover.apply(piece, edit @known) }
 }
 
-// Gets what it can from the piece's shape. That takes passes over the links, so it waits until the
-// median is wanted.
-fn Progress.prepare_median(edit self, piece: Piece, search: Search) {
-  @has_prepared_median = true
-  if piece.links.is_tree() {
-    for node, total in tree_totals(piece.links, search) { @known.settle_total(node, total) }
-  } else if suits_neighborhoods(piece) {
-    @known.raise_totals(least_totals(piece.links))
+fn Progress.bound_totals(edit self, piece: Piece, findings: [Finding]) {
+  if not @has_prepared_median {
+    @has_prepared_median = true
+    prepare_median(piece, findings[0].search, edit @known)
+    if piece.kind is not :small and not piece.links.is_tree() {
+      @medians = Box.of(Medians.new(findings[0]))
+    }
   }
-}
 
-// Those bounds count each link as the shortest, and only look a few links out.
-fn suits_neighborhoods(piece: Piece) -> Bool {
-  match piece.kind {
-    :small => true
-    :shallow => piece.links.longest_link / 4 < piece.links.shortest_link
-    :deep => false
-  }
+  if edit @medians is some(medians) { medians.review(piece, findings, edit @known) }
 }

@@ -1,0 +1,20 @@
+import ./bench/shapes { Shape }
+import ./helpers { build }
+
+test "a few searches together rule out more than they do apart, and keep every true total" {
+  // The longer lengths make the scale negative.
+  piece = build(900, Shape.streets.links(900, each(1, 100, 1 << 40)), 2).pieces[0]
+  size = piece.nodes.size
+  all = List.filled_by(size, node => Finding.new(piece.search(node), true))
+  central = all.min_by(finding => finding.total) else panic("a piece has a node")
+  findings = List.filled_by(12, at => all[at * size / 12]) + [central]
+
+  var known = Known.new(piece)
+  known.keep_totals()
+  known.learn(piece, findings)
+  open_before = known.open_totals()
+  var sectors = Sectors.new(piece, central.search, open_before)
+  sectors.apply(findings, edit known)
+  expect known.open_totals().size < open_before.size / 2
+  for node, finding in all { expect known.totals[node].has(finding.total) }
+}
