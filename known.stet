@@ -18,8 +18,6 @@ pub type Known {
   early_totals: List<(Int, Int)> = [],
   pub readonly longest_path: List<Int> = [0],
   longest_distance: Int = 0,
-
-  // No node is farther from one of these than the low bound on its eccentricity.
   pub readonly is_searched: List<Bool>,
 }
 
@@ -90,6 +88,16 @@ pub fn Known.open_totals(self) -> List<Int> {
   nodes_where(@totals.size, node => Goal.median.is_held_up_by(@totals[node], least))
 }
 
+// How many nodes might yet need a search of their own, for any goal.
+pub fn Known.open_count(self) -> Int {
+  (extremes, least) = (@extremes(), @least_total())
+  nodes_where(
+    @eccentricities.size,
+    node => extremes.leave_open(@eccentricities[node])
+      or Goal.median.is_held_up_by(@total(node), least),
+  ).size
+}
+
 pub spec fn Known.is_within(self, before: Known) -> Bool {
   is_no_wider(@eccentricities, before.eccentricities) and every node in 0..@eccentricities.size {
     before.total(node).low <= @total(node).low and @total(node).high <= before.total(node).high
@@ -137,7 +145,6 @@ pub fn Known.learn(edit self, piece: Piece, findings: [Finding]) {
 // Narrows every node's eccentricity by its nearest and farthest sources, and settles theirs.
 pub fn Known.learn_batch(edit self, piece: Piece, batch: Batch) {
   length = piece.links.shortest_link
-  longest = batch.lanes.max_by(lane => lane.eccentricity) else return
   least = batch.lanes.map(lane => lane.eccentricity).min() else return
   var central = u64(0)
   for at, lane in batch.lanes { central |= u64(lane.eccentricity == least) << at }
@@ -159,15 +166,19 @@ pub fn Known.learn_batch(edit self, piece: Piece, batch: Batch) {
     }
   })
 
-  for lane in batch.lanes {
-    @is_searched[lane.source] = true
-    @settle_total(lane.source, lane.total * length)
+  // The longest goes first, so that no other path is traced.
+  for lane in batch.lanes.sorted_by(lane => -lane.eccentricity) {
+    @settle(piece, lane.source, lane.eccentricity * length, lane.total * length)
   }
+}
 
-  // A batch keeps no distances, so tracing a path means going over that lane again.
-  if longest.eccentricity * length > @longest_distance {
-    @offer_path(piece, piece.search(longest.source))
-  }
+// Takes in a search that kept no distances. If it found a longer path than any yet, tracing that
+// means going over it again.
+pub fn Known.settle(edit self, piece: Piece, source: Int, eccentricity: Int, total: Int) {
+  @eccentricities[source] = @eccentricities[source].narrowed(eccentricity, eccentricity)
+  @is_searched[source] = true
+  @settle_total(source, total)
+  if eccentricity > @longest_distance { @offer_path(piece, piece.search(source)) }
 }
 
 pub fn Known.settle_total(edit self, node: Int, total: Int) {

@@ -1,14 +1,24 @@
 // Raises the low bounds on totals further than single searches can, in whatever way suits the
 // piece.
 import ./branches { tree_totals }
+import ./fan { Fan }
+import ./goals { Goal }
 import ./known { Finding, Known }
 import ./neighborhoods { least_totals }
 import ./network { Piece }
 import ./search { Search }
 import ./sectors { Sectors }
+import ./sweep { Sweep, sweep_size }
 
 // `central` is the search with the least total so far.
-pub type Medians { central: Search, central_total: Int, sectors: Sectors? = none }
+pub type Medians {
+  central: Search,
+  central_total: Int,
+  waiting: List<Search> = [],
+  sectors: Sectors? = none,
+  fan: Fan? = none,
+  span: Int = Int.max_value(),  // How many nodes the next groups may cover.
+}
 
 // Gets what it can from the piece's shape. That takes passes over the links, so it waits until the
 // median is wanted.
@@ -39,11 +49,58 @@ pub fn Medians.review(edit self, piece: Piece, findings: [Finding], edit known: 
     (@central, @central_total) = (best.search, best.total)
   }
 
-  // By the time that most nodes are ruled out, the sources are central and the sectors are cheap.
-  if piece.kind is :deep and @sectors is none {
-    nodes = known.open_totals()
-    if 0 < nodes.size <= piece.nodes.size / 2 { @sectors = Sectors.new(piece, @central, nodes) }
+  if piece.kind is not :deep { return }
+  @waiting.append(findings.map(finding => finding.search))
+  if edit @sectors is some(sectors) {
+    sectors.add_searches(@waiting.take(), edit known)
+  } else if @waiting.size >= max_waiting {
+    @sectors = Sectors.start(piece, @central, @waiting.take(), edit known)
+  }
+}
+
+// Sectors start once there are enough searches to rule out most nodes, from all directions.
+const max_waiting = 16
+
+// With fewer open nodes than this near the central one, single searches are quicker than a fan.
+const min_sweep = 12
+
+// Returns a sweep of the open nodes near the central one, if there are enough. A search from a
+// group may settle nothing, so there are only groups if `spare` searches allow for that.
+pub fn Medians.next_sweep(edit self, piece: Piece, known: Known, spare: fn() -> Int) -> Sweep? {
+  if piece.kind is :deep and @sectors is none { return none }
+  nodes = known.open_totals()
+  if nodes.size < min_sweep { return none }
+  if not (@fan is some(fan) and fan.ranks[@central.source] < fan.near_count) {
+    // In a deep piece, paths from distant sources cross, and a fan would pass over them many times.
+    size = piece.nodes.size
+    @fan =
+      Fan.new(piece.links, @central, if piece.kind is :deep { size.ceil_div(16) } else { size })
   }
 
-  if edit @sectors is some(sectors) { sectors.apply(findings, edit known) }
+  fan = try @fan
+  var open = nodes.map(node => Int(fan.ranks[node])).filter(rank => rank < fan.near_count)
+  if open.size < min_sweep { return none }
+  open.sort_by_int(rank => rank)
+  @span = min(@span, open.size)
+  if piece.kind is :shallow and @span > sweep_size and spare() >= sweep_size {
+    Sweep.of_groups(open, @span)
+  } else {
+    Sweep.of_nodes(open)
+  }
+}
+
+pub fn Medians.search(self, edit sweep: Sweep, count: Int) {
+  sweep.search(@fan else panic("a sweep has a fan"), @sectors, count)
+}
+
+pub fn Medians.review_sweep(edit self, piece: Piece, sweep: Sweep, edit known: Known) {
+  fan = @fan else panic("a sweep has a fan")
+  sweep.teach(piece, fan, edit @sectors, edit known)
+
+  // Groups that mostly fail are made smaller, and any others larger.
+  least = known.least_total()
+  members = sweep.groups.flatten()
+  settled =
+    members.count(rank => not Goal.median.is_held_up_by(known.totals[fan.nodes[rank]], least))
+  @span = if settled < members.size / 4 { @span / 4 } else { 2 * max(@span, sweep_size) }
 }

@@ -20,6 +20,7 @@ pub type Planner {
   turn: Size = 0,  // The goals take turns, and this is the position in Goal.all of the next one.
   rounds: Size = 0,
   follow_ups: List<Step> = [],
+  pub has_grouped: Bool = false,  // Whether any search has been from a group of nodes.
 
   // How many eccentricities were open before the last batch of remote nodes.
   open_before_remote: Int = Int.max_value(),
@@ -38,6 +39,7 @@ pub fn Planner.next_plan(
   known: Known,
   cover: Box<Cover>?,
   goals: [Goal],
+  searches: Int,
 ) -> Plan {
   size = if piece.kind is :small or @rounds == 0 { 1 } else { round_size }
   can_batch = piece.kind is :shallow and piece.links.has_equal_links()
@@ -54,9 +56,31 @@ pub fn Planner.next_plan(
     return :singles([step_from(piece.lowest, first_goal, known)])
   }
 
-  follow_ups = @follow_ups.filter(step => open.any(((goal, _)) => goal == step.goal))
+  // The candidates for the median are the nodes that least is known of, and few are ruled out until
+  // a good one is found. So at first the center is sought too, since it's usually near one.
+  if piece.kind is :deep
+      and @rounds < 5
+      and goals.has(:median)
+      and not open.any(((goal, _)) => goal is :center | :radius) {
+    best = candidates(piece, known, :center, 1)
+    if best.count > 0 and open.any(((goal, _)) => goal is :median) {
+      open.insert(0, (:center, best))
+    }
+  }
 
+  follow_ups = @follow_ups.filter(
+    step => open.any(((goal, _)) => goal == step.goal or step.goal.includes(goal))
+  )
+
+  // A follow-up may be from a node that needed no search. Once searches have been spent on groups,
+  // that could take a run past one for each node.
   var steps = follow_ups
+  if @has_grouped
+      and not steps.is_empty()
+      and searches + known.open_count() + size > piece.nodes.size {
+    steps.clear()
+  }
+
   if can_batch and @is_batch_due(piece, known, open.sum(((_, best)) => best.count)) {
     if @indirect_batch(piece, known, cover, open) is some(plan) { return plan }
 
@@ -66,13 +90,11 @@ pub fn Planner.next_plan(
     return :batch(steps)
   }
 
-  // The candidates for the median are the nodes that least is known of, and few are ruled out until
-  // a good one is found. The center is usually near one.
-  if piece.kind is :deep
-      and @rounds < 5
-      and goals.has(:median)
-      and not open.any(((goal, _)) => goal is :center | :radius) {
-    add_steps(edit steps, candidates(piece, known, :center, 1).nodes, :center, known)
+  // In a shallow piece, the hubs are the best guess at both, and the rim is far from them.
+  if piece.kind is :shallow and @rounds == 1 {
+    steps = []
+    add_steps(edit steps, [0, 1].filter(node => not known.is_searched[node]), :center, known)
+    add_steps(edit steps, candidates(piece, known, :rim, 2).nodes, :rim, known)
   }
 
   for place in 0..size {

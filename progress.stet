@@ -9,7 +9,8 @@ import ./goals { Goal }
 import ./known { Finding, Known }
 import ./medians { Medians, prepare_median }
 import ./network { Piece }
-import ./planner { Planner, Step }
+import ./planner { Plan, Planner, Step }
+import ./sweep { Sweep }
 
 pub type Progress {
   pub readonly known: Known,
@@ -21,10 +22,14 @@ pub type Progress {
   round: Box<Round>? = none,  // One that a budget cut short.
 }
 
-type Round { goals: List<Goal>, steps: List<Step>, done: Size = 0, work: Work }
+type Round { goals: List<Goal>, size: Size, done: Size = 0, steps: List<Step> = [], work: Work }
 
 // What a round has found so far. The first `shown` of some single searches have been learned from.
-type Work = singles(findings: List<Finding>, shown: Size) | hubs(Batch) | batch(Batch)
+type Work =
+  | singles(findings: List<Finding>, shown: Size)
+  | hubs(Batch)
+  | batch(Batch)
+  | sweep(Sweep)
 
 pub fn Progress.new(piece: Piece) -> Progress {
   Progress { known: Known.new(piece), planner: Planner.new() }
@@ -36,7 +41,7 @@ pub fn Progress.pursue(edit self, piece: Piece, goals: [Goal], budget: Size?) ->
   while @searches < last_search {
     var round = @next_round(piece, goals) else return true
     @advance(piece, edit round, last_search - @searches)
-    if round.done == round.steps.size { @finish(piece, round) } else { @round = Box.of(round) }
+    if round.done == round.size { @finish(piece, round) } else { @round = Box.of(round) }
   }
 
   @known.meets(goals)
@@ -50,30 +55,57 @@ fn Progress.next_round(edit self, piece: Piece, goals: [Goal]) -> Round? {
   }
 
   if goals.has(:median) { @known.keep_totals() }
-  match take @planner.next_plan(piece, @known, @cover, goals) {
-    :finished => none
-    :singles(steps) => Round { goals: copy goals, steps, work: :singles([], 0) }
-    :hubs(steps) => Round { goals: copy goals, steps, work: :hubs(Batch.new(piece.nodes.size)) }
-    :batch(steps) => Round { goals: copy goals, steps, work: :batch(Batch.new(piece.nodes.size)) }
+  plan = @planner.next_plan(piece, @known, @cover, goals, @searches)
+  if @is_sweep_due(piece, plan) and edit @medians is some(medians) {
+    if medians.next_sweep(piece, @known, () => piece.nodes.size - @searches - @known.open_count())
+        is some(sweep) {
+      @planner.has_grouped |= sweep.groups.any(group => group.size > 1)
+      return Round { goals: copy goals, size: sweep.groups.size, work: :sweep(sweep) }
+    }
   }
+
+  match take plan {
+    :finished => none
+    :singles(steps) => Round { goals: copy goals, size: steps.size, steps, work: :singles([], 0) }
+    :hubs(steps) => Round {
+      goals: copy goals,
+      size: steps.size,
+      steps,
+      work: :hubs(Batch.new(piece.nodes.size)),
+    }
+    :batch(steps) => Round {
+      goals: copy goals,
+      size: steps.size,
+      steps,
+      work: :batch(Batch.new(piece.nodes.size)),
+    }
+  }
+}
+
+// A sweep says little of eccentricities, so it waits until only the median is left, and the planner
+// has had time to find a central node.
+fn Progress.is_sweep_due(self, piece: Piece, plan: Plan) -> Bool {
+  :singles(steps) = plan else return false
+  if piece.kind is :shallow and piece.links.has_equal_links() { return false }
+  steps.all(step => step.goal is :median) and @searches >= 5
 }
 
 // Makes as many of a round's searches as the budget allows.
 fn Progress.advance(edit self, piece: Piece, edit round: Round, budget: Int) {
-  steps = round.steps[round.done..].first_items(budget)
-  @searches += steps.size
-  round.done += steps.size
+  count = min(budget, round.size - round.done)
+  sources = round.steps.slice(round.done, round.done + count) else []
+  @searches += count
+  round.done += count
   match edit round.work {
     :singles(findings, shown) => {
       has_totals = @known.has_totals()
       findings.append(
-        parallel.map(steps, step => Finding.new(piece.search(step.source), has_totals))
+        parallel.map(sources, step => Finding.new(piece.search(step.source), has_totals))
       )
-      if round.done < round.steps.size {
-        shown += @show_early(piece, round.goals, findings[shown..])
-      }
+      if round.done < round.size { shown += @show_early(piece, round.goals, findings[shown..]) }
     }
-    :hubs(batch) | :batch(batch) => batch.search(piece.links, steps.map(step => step.source))
+    :hubs(batch) | :batch(batch) => batch.search(piece.links, sources.map(step => step.source))
+    :sweep(sweep) => (@medians else panic("a sweep is for the median")).search(edit sweep, count)
   }
 }
 
@@ -106,6 +138,10 @@ fn Progress.finish(edit self, piece: Piece, round: Round) {
     :batch(batch) => {
       @known.learn_batch(piece, batch)
       @planner.review_batch(piece, @known, round.steps, batch.lanes)
+    }
+    :sweep(sweep) => {
+      edit medians = @medians else panic("a sweep is for the median")
+      medians.review_sweep(piece, sweep, edit @known)
     }
   }
 

@@ -1,5 +1,6 @@
 import ./bench/shapes { Shape }
 import ./helpers { build }
+import ./known { Finding }
 
 test "a few searches together rule out more than they do apart, and keep every true total" {
   // The longer lengths make the scale negative.
@@ -13,8 +14,8 @@ test "a few searches together rule out more than they do apart, and keep every t
   known.keep_totals()
   known.learn(piece, findings)
   open_before = known.open_totals()
-  var sectors = Sectors.new(piece, central.search, open_before)
-  sectors.apply(findings, edit known)
+  searches = findings.map(finding => finding.search)
+  expect Sectors.start(piece, central.search, searches, edit known) is not none
   expect known.open_totals().size < open_before.size / 2
   for node, finding in all { expect known.totals[node].has(finding.total) }
 }

@@ -29,3 +29,8 @@ test "the median of a tree takes one search, whatever its lengths" {
 test "the median of a street map takes under 10%" {
   expect searches(:streets, each(1, 100), [:median]) < size / 10
 }
+
+test "in a large piece, so does that of a weighted social network" {
+  links = Shape.social.links(2 * size, 100)
+  expect measure(Network.weighted(2 * size, links), [:median])[0].searches < 2 * size / 10
+}
