@@ -43,6 +43,8 @@ pub data Piece {
   first_search: Box<Search>?,  // A large piece keeps the one that gave that limit.
 }
 
+pub fn Piece.suits_batches(self) -> Bool { @kind is :shallow and @links.has_equal_links() }
+
 pub fn Piece.search(self, source: Int) -> Search {
   if source == @lowest and @first_search is some(search) {
     search.value

@@ -42,7 +42,7 @@ pub fn Planner.next_plan(
   searches: Int,
 ) -> Plan {
   size = if piece.kind is :small or @rounds == 0 { 1 } else { round_size }
-  can_batch = piece.kind is :shallow and piece.links.has_equal_links()
+  can_batch = piece.suits_batches()
   var open = List<(Goal, Shortlist)>()
   for offset in 0..Goal.all.size {
     goal = Goal.all[(@turn + offset) % Goal.all.size]
@@ -221,9 +221,12 @@ fn Planner.add_follow_up(edit self, source: Int, goal: Goal, known: Known) {
 // whose search would have shown that, and so may settle them all. The idea is from Dragan, Habib
 // and Viennot's work on certificates for the radius and the diameter.
 fn follow_up(piece: Piece, known: Known, step: Step, search: Search) -> Int? {
-  if step.is_follow_up or step.goal.measure is :total { return none }
+  if step.goal.measure is :total { return none }
   reach = search.eccentricity()
-  if step.goal.extreme is :greatest and reach < step.expected.high {
+  if step.is_follow_up {
+    // With several searches to a round, there's room to follow these up too.
+    if piece.kind is not :deep or known.eccentricities[search.farthest].is_exact() { return none }
+  } else if step.goal.extreme is :greatest and reach < step.expected.high {
     return inward_from(piece, known, search)
   }
 

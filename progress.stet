@@ -9,7 +9,9 @@ import ./goals { Goal }
 import ./known { Finding, Known }
 import ./medians { Medians, prepare_median }
 import ./network { Piece }
+import ./pairs { Pairs }
 import ./planner { Plan, Planner, Step }
+import ./search { Search }
 import ./sweep { Sweep }
 
 pub type Progress {
@@ -19,6 +21,7 @@ pub type Progress {
   has_prepared_median: Bool = false,
   cover: Box<Cover>? = none,
   medians: Box<Medians>? = none,
+  pairs: Box<Pairs>? = none,
   round: Box<Round>? = none,  // One that a budget cut short.
 }
 
@@ -86,7 +89,7 @@ fn Progress.next_round(edit self, piece: Piece, goals: [Goal]) -> Round? {
 // has had time to find a central node.
 fn Progress.is_sweep_due(self, piece: Piece, plan: Plan) -> Bool {
   :singles(steps) = plan else return false
-  if piece.kind is :shallow and piece.links.has_equal_links() { return false }
+  if piece.suits_batches() { return false }
   steps.all(step => step.goal is :median) and @searches >= 5
 }
 
@@ -123,12 +126,21 @@ fn Progress.show_early(edit self, piece: Piece, goals: [Goal], findings: [Findin
   findings.size
 }
 
-fn Progress.finish(edit self, piece: Piece, round: Round) {
-  match round.work {
+fn Progress.finish(edit self, piece: Piece, take round: Round) {
+  match take round.work {
     :singles(findings, shown) => {
       @known.learn(piece, findings[shown..])
       if round.goals.has(:median) { @bound_totals(piece, findings) }
       @planner.review(piece, @known, round.steps, findings)
+      if piece.kind is not :small
+          and not piece.suits_batches()
+          and round.goals.any(goal => goal.extreme is :greatest) {
+        var searches = List<Search>()
+        for finding in take findings { searches.push(take finding.search) }
+        var pairs = @pairs.take() else Box.of(Pairs.new())
+        pairs.apply(searches, edit @known)
+        @pairs = pairs
+      }
     }
     :hubs(batch) => {
       @known.learn_batch(piece, batch)

@@ -1,0 +1,21 @@
+import ./bench/shapes { Shape }
+import ./goals { Goal }
+import ./helpers { build }
+import ./known { Finding }
+
+test "pairs rule more nodes off the rim than the searches do alone, and keep every true value" {
+  piece = build(900, Shape.streets.links(900, 100), 2).pieces[0]
+  size = piece.nodes.size
+  all = List.filled_by(size, node => Finding.new(piece.search(node), false))
+  central = all.min_by(finding => finding.search.eccentricity()) else panic("a piece has a node")
+  findings = List.filled_by(4, at => all[all[at * (size - 1) / 3].search.farthest]) + [central]
+  var known = Known.new(piece), pairs = Pairs.new()
+  known.learn(piece, findings)
+  open_before = Goal.rim.open_nodes(known.eccentricities)
+
+  pairs.apply(findings.map(finding => finding.search), edit known)
+  expect Goal.rim.open_nodes(known.eccentricities) < open_before
+  for node, finding in all {
+    expect known.eccentricities[node].has(finding.search.eccentricity())
+  }
+}
