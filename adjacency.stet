@@ -1,4 +1,5 @@
 // Links, laid out for searching: each node has a row of arcs, one for each of its neighbors.
+import hint
 import parallel
 
 // A link goes both ways, so `from` and `to` can be swapped.
@@ -65,7 +66,12 @@ pub fn Adjacency.renumbered(self, nodes: [u32], positions: [u32]) -> Adjacency {
   bounds.push(starts[nodes.size])
   var arcs = List.filled(starts[nodes.size], u32(0))
   ranges = parallel.map_parts(edit arcs, bounds, (part, edit out) => {
-    @copy_rows(nodes.chunk_up_to(part, part_size), edit out)
+    var size = 0
+    for some_nodes in nodes.chunk_up_to(part, part_size).chunks(128) {
+      @prefetch_rows(some_nodes)
+      size += @copy_rows(some_nodes, edit out[size..]).1
+    }
+
     renumber(edit out, positions, @length_bits)
   })
 
@@ -90,30 +96,51 @@ pub fn Adjacency.renumbered(self, nodes: [u32], positions: [u32]) -> Adjacency {
   }
 }
 
-// Starts loading the rows that a loop over `nodes` will need soon after the one at `at`.
-pub inline fn Adjacency.prefetch_rows(self, nodes: [u32], at: Int) {
-  if at + 32 < nodes.size {
-    @starts.prefetch(nodes[at + 32])
-    @arcs.prefetch(@starts[nodes[at + 16]])
-  }
+// Copies the nodes' rows to `out`, one after another, for as long as they fit. Returns how many
+// nodes and how many arcs that was. One loop over those arcs has no branch at each row's end to
+// mispredict.
+pub inline fn Adjacency.copy_rows(self, nodes: [u32], edit out: [u32]) -> (Int, Int) {
+  copy_rows(@starts, @arcs, nodes, edit out)
 }
 
-fn Adjacency.copy_rows(self, nodes: [u32], edit out: [u32]) {
-  var size = 0
+fn copy_rows(starts: [Size], arcs: [u32], nodes: [u32], edit out: [u32]) -> (Int, Int) {
+  hint.no_inline()
+  var size: Size = 0
   for at, node in nodes {
-    @prefetch_rows(nodes, at)
-    (start, degree) = (@starts[node], @degree(node))
+    (start, end) = (starts[node], starts[Int(node) + 1])
 
-    // Copying a fixed number avoids a branch that's hard to predict. The next row covers the
-    // excess.
-    if degree <= 8 and start + 8 <= @arcs.size and size + 8 <= out.size {
-      out[size..size + 8].copy_from(@arcs[start..start + 8])
+    // Copying a fixed number avoids that branch here too. The next row covers the excess.
+    if 0 <= end - start <= 4 and start + 4 <= arcs.size and size + 4 <= out.size {
+      out[size..size + 4].copy_from(arcs[start..start + 4])
+    } else if size + end - start <= out.size {
+      out[size..size + end - start].copy_from(arcs[start..end])
     } else {
-      out[size..size + degree].copy_from(@arcs[start..start + degree])
+      return (at, size)
     }
 
-    size += degree
+    size += end - start
   }
+
+  (nodes.size, size)
+}
+
+// Starts loading the rows of nodes that are scattered through memory.
+pub fn Adjacency.prefetch_rows(self, nodes: [u32]) {
+  for node in nodes { @starts.prefetch(node) }
+  for node in nodes { @arcs.prefetch(@starts[node]) }
+}
+
+// Copies the nodes' rows to the front of `out`, which grows to fit, and returns how many arcs they
+// have.
+pub inline fn Adjacency.gather_rows(self, nodes: [u32], edit out: List<u32>) -> Int {
+  var done = 0, size = 0
+  while done < nodes.size {
+    (more, arcs) = @copy_rows(nodes[done..], edit out[size..])
+    (done, size) = (done + more, size + arcs)
+    if done < nodes.size { out.grow_to(2 * out.size + 64, 0) }
+  }
+
+  size
 }
 
 // Replaces each arc's target by its position, and returns the least and the greatest length.

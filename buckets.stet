@@ -2,6 +2,7 @@
 //
 // Whether an arc shortens a path is a coin toss, and a wrong guess at a branch costs more than all
 // the rest of the work. So each bucket goes through a few flat loops that don't branch on the data.
+import hint
 import ./adjacency { Adjacency, LengthBits }
 
 // The buckets have to be few enough to stay in the cache, and to be worth setting up.
@@ -16,7 +17,7 @@ pub fn bucket_search(links: Adjacency, source: Int) -> (List<u32>, Int) {
   var distances = List.filled(links.node_count, unreached), farthest = source
   var ring = Ring.new(links.longest_link), arcs = List<u32>()
   distances[source] = 0
-  ring.add(0, u32(source))
+  ring.add_all([u32(source) << links.length_bits], 0, links)
 
   var distance = 0
   while ring.next_filled(distance) is some(next) {
@@ -24,15 +25,12 @@ pub fn bucket_search(links: Adjacency, source: Int) -> (List<u32>, Int) {
     edit bucket = ring.bucket(distance)
     settled = bucket[..keep_settled(edit bucket, distances, u32(distance))]
     farthest = settled.last() else farthest
-    arc_count = gather_rows(links, settled, edit arcs)
+    for node in settled { links.arcs.prefetch(links.starts[node]) }
+    arc_count = links.gather_rows(settled, edit arcs)
     ring.empty(distance)
 
     improved = relax(edit arcs[..arc_count], edit distances, u32(distance), links.length_bits)
-    for arc in arcs[..improved] {
-      node = links.target(arc)
-      links.arcs.prefetch(links.starts[node])
-      ring.add(distance + (arc & links.length_mask()), node)
-    }
+    ring.add_all(arcs[..improved], u32(distance), links)
   }
 
   (distances, farthest)
@@ -46,24 +44,6 @@ inline fn keep_settled(edit nodes: [u32], distances: [u32], distance: u32) -> In
     node = nodes[at]
     nodes[size] = node
     size += Int(distances[node] == distance)
-  }
-
-  size
-}
-
-// Copies the nodes' rows to the front of `out`, and returns how many arcs they have.
-inline fn gather_rows(links: Adjacency, nodes: [u32], edit out: List<u32>) -> Int {
-  var size = 0
-  for node in nodes {
-    (start, degree) = (links.starts[node], links.degree(node))
-    if size + degree + 4 > out.size { out.grow_to(2 * (size + degree + 4), 0) }
-    if degree <= 4 and start + 4 <= links.arcs.size {
-      out[size..size + 4].copy_from(links.arcs[start..start + 4])
-    } else {
-      out[size..size + degree].copy_from(links.arcs[start..start + degree])
-    }
-
-    size += degree
   }
 
   size
@@ -102,10 +82,29 @@ inline fn Ring.slot(self, distance: Int) -> Int { distance & (@buckets.size - 1)
 
 inline fn Ring.bucket(self, distance: Int) -> edit List<u32> { @buckets[@slot(distance)] }
 
-inline fn Ring.add(edit self, distance: Int, node: u32) {
-  slot = @slot(distance)
-  @buckets[slot].push(node)
-  @filled[slot >> 6] |= u64(1) << (slot & 63)
+// Adds the targets of arcs from nodes that are `distance` away.
+inline fn Ring.add_all(edit self, arcs: [u32], distance: u32, links: Adjacency) {
+  add_all(edit @buckets, edit @filled, arcs, distance, links.length_bits, links.starts)
+}
+
+fn add_all(
+  edit buckets: [List<u32>],
+  edit filled: [u64],
+  arcs: [u32],
+  distance: u32,
+  length_bits: LengthBits,
+  starts: [Size],
+) {
+  require buckets.size > 0, filled.size * 64 == buckets.size
+
+  hint.no_inline()
+  mask = (u32(1) << length_bits) - 1
+  for arc in arcs {
+    slot = (Int(distance) + (arc & mask)) & (buckets.size - 1)
+    starts.prefetch(arc >> length_bits)
+    buckets[slot].push(arc >> length_bits)
+    filled[slot >> 6] |= u64(1) << (slot & 63)
+  }
 }
 
 inline fn Ring.empty(edit self, distance: Int) {

@@ -2,7 +2,12 @@
 import ./adjacency { Adjacency, LengthBits, part_size }
 
 // A walk can go through one piece after another. `order[..size]` is the nodes that it has met.
-pub type Walk { pub readonly order: List<u32>, pub readonly size: Size = 0, seen: List<u64> }
+pub type Walk {
+  pub readonly order: List<u32>,
+  pub readonly size: Size = 0,
+  seen: List<u64>,
+  arcs: List<u32> = [],
+}
 
 pub fn Walk.new(node_count: Size) -> Walk {
   // `order` has a spare place, since a node is written there before it's known to be new.
@@ -29,7 +34,7 @@ pub fn Walk.cover(edit self, links: Adjacency, source: Int, on_level: fn(Int, [u
     if is_crowded(links, @order[start..end], links.node_count - end) {
       @pull(links)
     } else {
-      @size = push(links, edit @order, edit @seen, start, end)
+      @size = push(links, edit @order, edit @seen, edit @arcs, start, end)
     }
 
     (start, level) = (end, level + 1)
@@ -47,11 +52,20 @@ fn is_crowded(links: Adjacency, level: [u32], nodes_left: Int) -> Bool {
 }
 
 // Adds the new neighbors of `order[start..end]` after it, and returns where they end.
-fn push(links: Adjacency, edit order: [u32], edit seen: [u64], start: Int, end: Int) -> Int {
+fn push(
+  links: Adjacency,
+  edit order: [u32],
+  edit seen: [u64],
+  edit arcs: List<u32>,
+  start: Int,
+  end: Int,
+) -> Int {
   var size = end
-  for at in start..end {
-    links.prefetch_rows(order[..size], at)
-    for arc in links.row(order[at]) {
+  for first in start..end by 128 {
+    nodes = order[first..min(end, first + 128)]
+    links.prefetch_rows(nodes)
+    count = links.gather_rows(nodes, edit arcs)
+    for arc in arcs[..count] {
       next = links.target(arc)
       (word, bit) = (seen[next >> 6], u64(1) << (next & 63))
       seen[next >> 6] = word | bit
