@@ -54,7 +54,7 @@ pub fn Batch.search(edit self, links: Adjacency, sources: [Int]) {
     arrival_count += arrivals.size
     @add_stragglers(seen, active, level, links.node_count - arrival_count)
     level += 1
-    if arrivals.sum(arrival => links.degree(arrival.node)) > links.arcs.size / 16 { break }
+    if arrivals.sum(arrival => links.degree(arrival.node)) > links.arcs.size / 40 { break }
     arrivals = push(links, arrivals, edit seen)
   }
 

@@ -29,13 +29,13 @@ internal fn Goal.includes(self, other: Goal) -> Bool {
   @needs_nodes and not other.needs_nodes and @measure == other.measure and @extreme == other.extreme
 }
 
-// Returns how many nodes have bounds that are too wide for the goal.
-internal fn Goal.open_nodes(self, bounds: [Bounds]) -> Int {
+// The same as `is_met`, for code that runs.
+internal fn Goal.is_settled(self, bounds: [Bounds]) -> Bool {
   require bounds.size > 0
-  claim (result == 0) == @is_met(bounds)
+  claim result == @is_met(bounds)
 
   best = @extreme.value(bounds)
-  bounds.count(known => @is_held_up_by(known, best))
+  best.is_exact() and not bounds.any(known => @is_held_up_by(known, best))
 }
 
 // For a value, only a node that could beat the best so far matters. For a set, so does a tie.

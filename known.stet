@@ -1,12 +1,11 @@
 // What's been learned about one piece.
-import ./adjacency { part_size }
 import ./batch { Batch }
 import ./bounds { Bounds, is_no_wider, raise_lows }
 import ./goals { Goal, Measure }
 import ./network { Piece }
 import ./ranking { Extreme }
 import ./search { Search }
-import ./shortlist { nodes_where }
+import ./shortlist { nodes_where, scan_size }
 import ./triangle { Bands, narrow_eccentricities, narrow_totals }
 
 pub type Known {
@@ -17,7 +16,7 @@ pub type Known {
   pub readonly totals: List<Bounds>,
   early_totals: List<(Int, Int)> = [],
   pub readonly longest_path: List<Int> = [0],
-  longest_distance: Int = 0,
+  pub readonly longest_distance: Int = 0,
   pub readonly is_searched: List<Bool>,
 }
 
@@ -57,7 +56,7 @@ pub fn Known.bounds(self, measure: Measure) -> [Bounds] {
 }
 
 pub fn Known.meets(self, goals: [Goal]) -> Bool {
-  goals.all(goal => goal.open_nodes(@bounds(goal.measure)) == 0)
+  goals.all(goal => goal.is_settled(@bounds(goal.measure)))
 }
 
 pub data Extremes { radius: Bounds, diameter: Bounds }
@@ -123,12 +122,12 @@ pub fn Known.raise_totals(edit self, lows: [Int]) { raise_lows(edit @totals, low
 
 // Narrows every node's bounds by each search. Learning the same thing twice does no harm.
 pub fn Known.learn(edit self, piece: Piece, findings: [Finding]) {
-  @eccentricities.parallel_chunks(part_size / 4, (first, edit part) => {
+  @eccentricities.parallel_chunks(scan_size, (first, edit part) => {
     for finding in findings { narrow_eccentricities(edit part, first, finding.search) }
   })
 
   if @has_totals() {
-    @totals.parallel_chunks(part_size / 4, (first, edit part) => {
+    @totals.parallel_chunks(scan_size, (first, edit part) => {
       for finding in findings {
         if finding.bands is some(bands) { narrow_totals(edit part, first, finding.search, bands) }
       }
@@ -149,7 +148,7 @@ pub fn Known.learn_batch(edit self, piece: Piece, batch: Batch) {
   var central = u64(0)
   for at, lane in batch.lanes { central |= u64(lane.eccentricity == least) << at }
 
-  @eccentricities.parallel_chunks(part_size, (first, edit part) => {
+  @eccentricities.parallel_chunks(scan_size, (first, edit part) => {
     for at, edit known in part {
       nearest = batch.nearest[first + at]
       reach = if nearest & central != 0 {

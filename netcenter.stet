@@ -10,6 +10,7 @@
 
 pub module
 
+import parallel
 import ./adjacency
 import ./bounds
 import ./goals as questions
@@ -51,6 +52,16 @@ pub fn measure(
   goals: [Goal] = Goal.all,
   budget: Size? = none,
 ) -> List<Report> {
+  if budget is none {
+    // With no budget to share, the pieces can be measured at once, and each forgotten when it's
+    // done.
+    return parallel.map(network.pieces, piece => {
+      var progress = Progress.new(piece)
+      _ = progress.pursue(piece, goals, none)
+      report(piece, progress)
+    })
+  }
+
   var survey = Survey.new(network)
   _ = survey.run(goals, budget)
   survey.reports()

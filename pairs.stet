@@ -6,7 +6,6 @@
 // use.
 import parallel
 import ./known { Known }
-import ./ranking { Extreme }
 import ./search { Search }
 import ./shortlist { nodes_where }
 
@@ -28,7 +27,7 @@ pub fn Pairs.new() -> Pairs { Pairs {} }
 // Takes in a round of searches, after `known` has.
 pub fn Pairs.apply(edit self, take searches: List<Search>, edit known: Known) {
   size = known.eccentricities.size
-  least_diameter = Extreme.greatest.value(known.eccentricities).low
+  least_diameter = known.longest_distance
   earlier =
     @nodes.take() else nodes_where(size, node => known.eccentricities[node].high >= least_diameter)
   if earlier.size > size / 16 + 16 {

@@ -1,5 +1,4 @@
 import ./bench/shapes { Shape }
-import ./goals { Goal }
 import ./helpers { build }
 import ./known { Finding }
 
@@ -11,10 +10,10 @@ test "pairs rule more nodes off the rim than the searches do alone, and keep eve
   findings = List.filled_by(4, at => all[all[at * (size - 1) / 3].search.farthest]) + [central]
   var known = Known.new(piece), pairs = Pairs.new()
   known.learn(piece, findings)
-  open_before = Goal.rim.open_nodes(known.eccentricities)
+  open_before = known.open_eccentricities().size
 
   pairs.apply(findings.map(finding => finding.search), edit known)
-  expect Goal.rim.open_nodes(known.eccentricities) < open_before
+  expect known.open_eccentricities().size < open_before
   for node, finding in all {
     expect known.eccentricities[node].has(finding.search.eccentricity())
   }

@@ -9,7 +9,7 @@ import ./known { Finding, Known }
 import ./network { Piece }
 import ./ranking { Extreme }
 import ./search { Search }
-import ./shortlist { Rank, Shortlist, shortlist }
+import ./shortlist { Shortlist, shortlist }
 
 // A search to make, and the goal that it's for. `expected` is the source's eccentricity beforehand.
 pub data Step { source: Int, goal: Goal, expected: Bounds, is_follow_up: Bool = false }
@@ -32,6 +32,9 @@ const round_size = 4
 
 pub fn Planner.new() -> Planner { Planner {} }
 
+// A goal that isn't met, and its best candidates.
+type Need { goal: Goal, best: Shortlist }
+
 // Returns the next round's searches, unless all the goals are met.
 pub fn Planner.next_plan(
   edit self,
@@ -41,72 +44,93 @@ pub fn Planner.next_plan(
   goals: [Goal],
   searches: Int,
 ) -> Plan {
-  size = if piece.kind is :small or @rounds == 0 { 1 } else { round_size }
-  can_batch = piece.suits_batches()
-  var open = List<(Goal, Shortlist)>()
-  for offset in 0..Goal.all.size {
-    goal = Goal.all[(@turn + offset) % Goal.all.size]
-    if not goals.has(goal) or goals.any(other => other.includes(goal)) { continue }
-    best = candidates(piece, known, goal, if can_batch { batch_size } else { size })
-    if best.count > 0 { open.push((goal, best)) }
+  if @rounds == 0 or @rounds == 1 and piece.kind is :shallow {
+    return @opening(piece, known, goals)
   }
 
-  (first_goal, _) = open.first() else return :finished
-  if @rounds == 0 {
-    return :singles([step_from(piece.lowest, first_goal, known)])
-  }
-
-  // The candidates for the median are the nodes that least is known of, and few are ruled out until
-  // a good one is found. So at first the center is sought too, since it's usually near one.
-  if piece.kind is :deep
-      and @rounds < 5
-      and goals.has(:median)
-      and not open.any(((goal, _)) => goal is :center | :radius) {
-    best = candidates(piece, known, :center, 1)
-    if best.count > 0 and open.any(((goal, _)) => goal is :median) {
-      open.insert(0, (:center, best))
-    }
-  }
-
-  follow_ups = @follow_ups.filter(
-    step => open.any(((goal, _)) => goal == step.goal or step.goal.includes(goal))
-  )
+  size = if piece.kind is :small { 1 } else { round_size }
+  needs = @needs(piece, known, goals, if piece.suits_batches() { batch_size } else { size })
+  if needs.is_empty() { return :finished }
 
   // A follow-up may be from a node that needed no search. Once searches have been spent on groups,
   // that could take a run past one for each node.
-  var steps = follow_ups
+  var steps = @follow_ups.filter(
+    step => needs.any(need => need.goal == step.goal or step.goal.includes(need.goal))
+  )
   if @has_grouped
       and not steps.is_empty()
       and searches + known.open_count() + size > piece.nodes.size {
     steps.clear()
   }
 
-  if can_batch and @is_batch_due(piece, known, open.sum(((_, best)) => best.count)) {
-    if @indirect_batch(piece, known, cover, open) is some(plan) { return plan }
+  if piece.suits_batches() and @is_batch_due(piece, known, needs) {
+    if @indirect_batch(piece, known, cover, needs) is some(plan) { return plan }
 
     // A batch is quickest if its sources are alike, so this doesn't mix the goals until it has to.
-    for (goal, best) in open { add_steps(edit steps, best.nodes, goal, known) }
+    for need in needs { add_steps(edit steps, need.best.nodes, need.goal, known) }
     steps.truncate(batch_size)
     return :batch(steps)
   }
 
-  // In a shallow piece, the hubs are the best guess at both, and the rim is far from them.
-  if piece.kind is :shallow and @rounds == 1 {
-    steps = []
-    add_steps(edit steps, [0, 1].filter(node => not known.is_searched[node]), :center, known)
-    add_steps(edit steps, candidates(piece, known, :rim, 2).nodes, :rim, known)
-  }
-
   for place in 0..size {
-    for (goal, best) in open {
-      if place < best.nodes.size {
-        add_steps(edit steps, best.nodes[place..place + 1], goal, known)
-      }
+    for need in needs {
+      add_steps(edit steps, need.best.nodes.slice(place, place + 1) else [], need.goal, known)
     }
   }
 
   steps.truncate(size)
   :singles(steps)
+}
+
+// At first the bounds say too little to be worth ranking the nodes by.
+fn Planner.opening(self, piece: Piece, known: Known, goals: [Goal]) -> Plan {
+  goal = Goal.all.first_where(goal => is_distinct(goal, goals) and not known.meets([goal]))
+    else return :finished
+  if @rounds == 0 { return :singles([step_from(piece.lowest, goal, known)]) }
+
+  // In a shallow piece the hubs are central, and the rim has few links and is far from any source.
+  var steps = List<Step>()
+  reach = known.eccentricities[piece.lowest].low
+  add_steps(edit steps, [0, 1].filter(node => not known.is_searched[node]), :center, known)
+  for node in reverse 0..piece.nodes.size {
+    if steps.size == round_size { break }
+    if known.eccentricities[node].high > 2 * reach - max(1, reach / 16) {
+      add_steps(edit steps, [node].filter(_ => not known.is_searched[node]), :rim, known)
+    }
+  }
+
+  :singles(steps)
+}
+
+// Whether a goal is wanted, and isn't part of another that is.
+fn is_distinct(goal: Goal, wanted: [Goal]) -> Bool {
+  wanted.has(goal) and not wanted.any(other => other.includes(goal))
+}
+
+// Returns the goals that aren't met, starting with the one whose turn it is.
+fn Planner.needs(self, piece: Piece, known: Known, goals: [Goal], limit: Int) -> List<Need> {
+  var needs = List<Need>()
+  for offset in 0..Goal.all.size {
+    goal = Goal.all[(@turn + offset) % Goal.all.size]
+    if not is_distinct(goal, goals) { continue }
+    best = candidates(piece, known, goal, limit)
+    if best.count > 0 { needs.push(Need { goal, best }) }
+
+    // Only a small piece's first need gets a search, unless there's a follow-up for another.
+    if piece.kind is :small and not needs.is_empty() and @follow_ups.is_empty() { break }
+  }
+
+  // The candidates for the median are the nodes that least is known of, and few are ruled out until
+  // a good one is found. So at first the center is sought too, since it's usually near one.
+  if piece.kind is :deep
+      and @rounds < 5
+      and needs.any(need => need.goal is :median)
+      and not goals.any(goal => goal is :center | :radius) {
+    best = candidates(piece, known, :center, 1)
+    if best.count > 0 { needs.insert(0, Need { goal: :center, best }) }
+  }
+
+  needs
 }
 
 // While too many eccentricities are open for one batch, the hubs and then the most remote nodes
@@ -116,16 +140,15 @@ fn Planner.indirect_batch(
   piece: Piece,
   known: Known,
   cover: Box<Cover>?,
-  open: [(Goal, Shortlist)],
+  needs: [Need],
 ) -> Plan? {
-  (goal, _) = try open.first_where(((other, _)) => other.measure is :eccentricity)
-  count = open.sum(((other, best)) => if other.measure is :eccentricity { best.count } else { 0 })
+  count = needs.sum(need => if need.goal.measure is :eccentricity { need.best.count } else { 0 })
   if count <= batch_size { return none }
   var steps = List<Step>()
   some(hubs) = cover else {
     for node in 0..piece.nodes.size {
       if steps.size == batch_size { break }
-      if not known.is_searched[node] { steps.push(step_from(node, goal, known)) }
+      if not known.is_searched[node] { steps.push(step_from(node, :center, known)) }
     }
 
     return :hubs(steps)
@@ -143,8 +166,8 @@ fn Planner.indirect_batch(
 
 // A batch takes a pass for each level, so the more levels there are, the longer single searches are
 // given to finish the job.
-fn Planner.is_batch_due(self, piece: Piece, known: Known, open_count: Int) -> Bool {
-  if @rounds < 2 or open_count <= round_size { return false }
+fn Planner.is_batch_due(self, piece: Piece, known: Known, needs: [Need]) -> Bool {
+  if needs.sum(need => need.best.count) <= round_size { return false }
   levels = Extreme.least.value(known.eccentricities).high / max(1, piece.links.shortest_link)
   @rounds >= levels / 3
 }
@@ -163,17 +186,23 @@ fn step_from(source: Int, goal: Goal, known: Known) -> Step {
 fn candidates(piece: Piece, known: Known, goal: Goal, limit: Int) -> Shortlist {
   bounds = known.bounds(goal.measure)
   best = goal.extreme.value(bounds)
-  shortlist(
-    bounds.size,
-    limit,
-    node => goal.is_held_up_by(bounds[node], best),
-    node => {
-      match goal.extreme {
-        :least => (bounds[node].low, remoteness(known, node), -piece.links.degree(node))
-        :greatest => (-bounds[node].high, -remoteness(known, node), piece.links.degree(node))
-      }
-    },
-  )
+  links = piece.links
+  match goal.extreme {
+    :least => shortlist(
+      bounds.size,
+      limit,
+      node => bounds[node].low <= best.high and goal.is_held_up_by(bounds[node], best),
+      node => bounds[node].low,
+      node => (remoteness(known, node), -links.degree(node)),
+    )
+    :greatest => shortlist(
+      bounds.size,
+      limit,
+      node => bounds[node].high >= best.low and goal.is_held_up_by(bounds[node], best),
+      node => -bounds[node].high,
+      node => (-remoteness(known, node), links.degree(node)),
+    )
+  }
 }
 
 // A guess at how far out a node is, to break ties.
@@ -241,7 +270,8 @@ fn inward_from(piece: Piece, known: Known, search: Search) -> Int? {
     bounds.size,
     1,
     node => search.distance(node) + bounds[node].low <= reach and not known.is_searched[node],
-    node => (bounds[node].low, -piece.links.degree(node), remoteness(known, node)),
+    node => bounds[node].low,
+    node => (-piece.links.degree(node), remoteness(known, node)),
   )
 
   best.nodes.first()

@@ -1,8 +1,8 @@
 // Given bounds on a value for each node, says what the least or greatest value can be, and which
 // nodes can have it.
 import parallel
-import ./adjacency { part_size }
 import ./bounds { Bounds }
+import ./shortlist { scan_size }
 
 pub type Extreme = least | greatest
 
@@ -45,30 +45,24 @@ internal fn Extreme.value(self, bounds: [Bounds]) -> Bounds {
   claim any node in 0..bounds.size { bounds[node].low == result.low }
   claim any node in 0..bounds.size { bounds[node].high == result.high }
 
-  if bounds.size <= part_size { return @value_of_part(bounds) }
+  if bounds.size <= scan_size { return @value_of_part(bounds) }
   @value_of_part(
     parallel.filled_by(
-      bounds.size.ceil_div(part_size),
-      part => @value_of_part(bounds.chunk_up_to(part, part_size)),
+      bounds.size.ceil_div(scan_size),
+      part => @value_of_part(bounds.chunk_up_to(part, scan_size)),
     )
   )
 }
 
-fn Extreme.value_of_part(self, bounds: [Bounds]) -> Bounds {
+simd fn Extreme.value_of_part(self, bounds: [Bounds]) -> Bounds {
   var low = bounds[0].low, high = bounds[0].high
-  for known in bounds {
-    low = @of(low, known.low)
-    high = @of(high, known.high)
+  if self is :least {
+    for known in bounds { (low, high) = (min(low, known.low), min(high, known.high)) }
+  } else {
+    for known in bounds { (low, high) = (max(low, known.low), max(high, known.high)) }
   }
 
   Bounds { low, high }
-}
-
-fn Extreme.of(self, a: Int, b: Int) -> Int {
-  match self {
-    :least => min(a, b)
-    :greatest => max(a, b)
-  }
 }
 
 // Returns the nodes that have the least or the greatest value, as far as the bounds can tell.

@@ -1,12 +1,14 @@
 // Picks out some of many nodes in one pass, on all cores.
 import parallel
-import ./adjacency { part_size }
+
+// A parallel scan gives each core this many nodes at a time.
+pub const scan_size = 4096
 
 // Returns the nodes in `0..size` that pass a test, in order.
 pub fn nodes_where(size: Size, test: pure fn(Int) -> Bool) -> List<Int> {
-  parts = parallel.filled_by(size.ceil_div(part_size), part => {
+  parts = parallel.filled_by(size.ceil_div(scan_size), part => {
     var nodes = List<Int>()
-    for node in part * part_size..min(size, (part + 1) * part_size) {
+    for node in part * scan_size..min(size, (part + 1) * scan_size) {
       if test(node) { nodes.push(node) }
     }
 
@@ -16,32 +18,34 @@ pub fn nodes_where(size: Size, test: pure fn(Int) -> Bool) -> List<Int> {
   parts.flatten()
 }
 
-// The lower a rank is, the better.
-pub type Rank = (Int, Int, Int)
-
 // `nodes` is the best few, best first, and `count` is how many there were to choose from.
 pub data Shortlist { nodes: List<Int>, count: Int }
 
-type Entry { rank: Rank, node: Int }
+type Entry { score: Int, tie_break: (Int, Int), node: Int }
 
-// Lists up to `limit` of the nodes in `0..size` that are eligible. Ties go by lowest node.
+fn Entry.rank(self) -> (Int, (Int, Int)) { (@score, @tie_break) }
+
+// Lists up to `limit` of the nodes in `0..size` that are eligible, lowest score first. Ties go by
+// `tie_break`, and then by lowest node.
 pub fn shortlist(
   size: Size,
   limit: Int,
   is_eligible: pure fn(Int) -> Bool,
-  rank_of: pure fn(Int) -> Rank,
+  score: pure fn(Int) -> Int,
+  tie_break: pure fn(Int) -> (Int, Int),
 ) -> Shortlist {
   require limit > 0
 
-  if size <= part_size {
-    (best, count) = best_in(0, size, limit, is_eligible, rank_of)
+  if size <= scan_size {
+    (best, count) = best_in(0, size, limit, is_eligible, score, tie_break)
     return Shortlist { nodes: best.map(entry => entry.node), count }
   }
 
-  parts = parallel.filled_by(size.ceil_div(part_size), part => {
-    best_in(part * part_size, min(size, (part + 1) * part_size), limit, is_eligible, rank_of)
-  })
-
+  // Each part starts its list afresh, so they're kept few.
+  parts = parallel.filled_by(
+    16,
+    part => best_in(part * size / 16, (part + 1) * size / 16, limit, is_eligible, score, tie_break),
+  )
   var best = List<Entry>()
   for (entries, _) in parts {
     for entry in entries { offer(edit best, entry, limit) }
@@ -55,13 +59,16 @@ fn best_in(
   end: Int,
   limit: Int,
   is_eligible: pure fn(Int) -> Bool,
-  rank_of: pure fn(Int) -> Rank,
+  score: pure fn(Int) -> Int,
+  tie_break: pure fn(Int) -> (Int, Int),
 ) -> (List<Entry>, Int) {
-  var best = List<Entry>(), count = 0
+  var best = List<Entry>(), count = 0, cutoff = Int.max_value()
   for node in start..end {
     if not is_eligible(node) { continue }
     count += 1
-    offer(edit best, Entry { rank: rank_of(node), node }, limit)
+    if score(node) > cutoff { continue }
+    offer(edit best, Entry { score: score(node), tie_break: tie_break(node), node }, limit)
+    if best.size == limit { cutoff = best[limit - 1].score }
   }
 
   (best, count)
@@ -69,9 +76,9 @@ fn best_in(
 
 inline fn offer(edit best: List<Entry>, entry: Entry, limit: Int) {
   if best.size == limit {
-    if entry.rank >= best[limit - 1].rank { return }
+    if entry.rank() >= best[limit - 1].rank() { return }
     best.pop()
   }
 
-  best.insert(best.partition_point(other => other.rank <= entry.rank), entry)
+  best.insert(best.partition_point(other => other.rank() <= entry.rank()), entry)
 }
