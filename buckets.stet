@@ -7,7 +7,9 @@ import ./adjacency { Adjacency, LengthBits }
 
 // The buckets have to be few enough to stay in the cache, and to be worth setting up.
 pub fn suits_buckets(links: Adjacency) -> Bool {
-  links.is_packed() and links.longest_link < min(4096, links.node_count)
+  links.is_packed()
+    and links.node_count >= 256
+    and links.longest_link < min(4096, 4 * links.node_count)
 }
 
 const unreached = u32.max_value()

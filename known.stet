@@ -48,6 +48,15 @@ pub fn Known.total(self, node: Int) -> Bounds {
   @totals[if @has_totals() { node } else { 0 }]
 }
 
+// A guess at how far out a node is, to break ties.
+pub inline fn Known.remoteness(self, node: Int) -> Int {
+  if @has_totals() {
+    @totals[node].high
+  } else {
+    @eccentricities[node].low + @eccentricities[node].high
+  }
+}
+
 pub fn Known.bounds(self, measure: Measure) -> [Bounds] {
   match measure {
     :eccentricity => @eccentricities
@@ -122,12 +131,12 @@ pub fn Known.raise_totals(edit self, lows: [Int]) { raise_lows(edit @totals, low
 
 // Narrows every node's bounds by each search. Learning the same thing twice does no harm.
 pub fn Known.learn(edit self, piece: Piece, findings: [Finding]) {
-  @eccentricities.parallel_chunks(scan_size, (first, edit part) => {
+  @eccentricities.parallel_chunks(scan_size / 4, (first, edit part) => {
     for finding in findings { narrow_eccentricities(edit part, first, finding.search) }
   })
 
   if @has_totals() {
-    @totals.parallel_chunks(scan_size, (first, edit part) => {
+    @totals.parallel_chunks(scan_size / 4, (first, edit part) => {
       for finding in findings {
         if finding.bands is some(bands) { narrow_totals(edit part, first, finding.search, bands) }
       }
@@ -148,7 +157,7 @@ pub fn Known.learn_batch(edit self, piece: Piece, batch: Batch) {
   var central = u64(0)
   for at, lane in batch.lanes { central |= u64(lane.eccentricity == least) << at }
 
-  @eccentricities.parallel_chunks(scan_size, (first, edit part) => {
+  @eccentricities.parallel_chunks(scan_size / 4, (first, edit part) => {
     for at, edit known in part {
       nearest = batch.nearest[first + at]
       reach = if nearest & central != 0 {

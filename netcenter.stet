@@ -10,7 +10,6 @@
 
 pub module
 
-import parallel
 import ./adjacency
 import ./bounds
 import ./goals as questions
@@ -55,11 +54,15 @@ pub fn measure(
   if budget is none {
     // With no budget to share, the pieces can be measured at once, and each forgotten when it's
     // done.
-    return parallel.map(network.pieces, piece => {
+    var reports = List.filled(network.pieces.size, blank_report)
+    reports.parallel_each((index, edit found) => {
+      piece = network.pieces[index]
       var progress = Progress.new(piece)
       _ = progress.pursue(piece, goals, none)
-      report(piece, progress)
+      found = report(piece, progress)
     })
+
+    return reports
   }
 
   var survey = Survey.new(network)
@@ -91,9 +94,9 @@ pub fn Survey.run(edit self, goals: [Goal] = Goal.all, budget: Size? = none) -> 
 
   var left = budget
   for index, edit progress in @progress {
-    searches_before = progress.searches
+    searches_before = progress.searches()
     is_met = progress.pursue(@network.pieces[index], goals, left)
-    spent = progress.searches - searches_before
+    spent = progress.searches() - searches_before
     @searches += spent
     if left is some(limit) { left = limit - spent }
     if not is_met { return :out_of_budget }
@@ -135,6 +138,18 @@ pub fn Survey.total(self, node: Int) -> Bounds {
   @progress[place.piece].known.total(place.position)
 }
 
+const blank_report = Report {
+  nodes: [],
+  diameter: Bounds { low: 0, high: 0 },
+  radius: Bounds { low: 0, high: 0 },
+  least_total: Bounds { low: 0, high: 0 },
+  path: [],
+  rim: NodeSet { certain: [], undecided: [] },
+  center: NodeSet { certain: [], undecided: [] },
+  median: NodeSet { certain: [], undecided: [] },
+  searches: 0,
+}
+
 fn report(piece: Piece, progress: Progress) -> Report {
   known = progress.known
   nodes = ascending(piece, piece.nodes)
@@ -158,7 +173,7 @@ fn report(piece: Piece, progress: Progress) -> Report {
     rim: set_at(piece, Extreme.greatest.nodes(known.eccentricities)),
     center: set_at(piece, Extreme.least.nodes(known.eccentricities)),
     median,
-    searches: progress.searches,
+    searches: progress.searches(),
   }
 }
 

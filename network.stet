@@ -38,6 +38,7 @@ pub data Piece {
   nodes: List<u32>,
   links: Adjacency,
   kind: Kind,
+  is_thin: Bool,
   lowest: Int,                 // The position of its lowest node.
   distance_limit: Int,         // No two of its nodes are farther apart than this.
   first_search: Box<Search>?,  // A large piece keeps the one that gave that limit.
@@ -49,7 +50,7 @@ pub fn Piece.search(self, source: Int) -> Search {
   if source == @lowest and @first_search is some(search) {
     search.value
   } else {
-    Search.new(@links, source)
+    Search.new(@links, source, @is_thin)
   }
 }
 
@@ -122,7 +123,7 @@ internal fn Network.place(self, node: Int) -> Place {
 }
 
 // Where a piece's nodes are in a list of them all.
-type Group { start: u32, end: u32, lowest: u32, kind: Kind }
+type Group { start: u32, end: u32, lowest: u32, kind: Kind, is_thin: Bool }
 
 // Returns all the nodes, piece by piece. The largest group is first, and ties go by lowest node.
 fn connected_groups(rows: Adjacency, large: Size) -> (List<u32>, List<Group>) {
@@ -134,7 +135,13 @@ fn connected_groups(rows: Adjacency, large: Size) -> (List<u32>, List<Group>) {
     size = walk.size - start
     is_shallow = levels <= 2 * u64(size).bit_width()
     kind: Kind = if size < large { :small } else if is_shallow { :shallow } else { :deep }
-    groups.push(Group { start: u32(start), end: u32(walk.size), lowest: u32(lowest), kind })
+    groups.push(Group {
+      start: u32(start),
+      end: u32(walk.size),
+      lowest: u32(lowest),
+      kind,
+      is_thin: size < 6 * levels,
+    })
   }
 
   var order = copy walk.order
@@ -169,7 +176,7 @@ fn Piece.new(rows: Adjacency, nodes: [u32], group: Group, positions: [u32]) -> P
     fails InvalidNetwork {
   links = rows.renumbered(nodes, positions)
   if links.total_length() > max_sum { fail :too_long(group.lowest) }
-  search = Search.new(links, positions[group.lowest])
+  search = Search.new(links, positions[group.lowest], group.is_thin)
   reach = search.eccentricity()
   if reach > max_sum / nodes.size { fail :too_long(group.lowest) }
 
@@ -178,6 +185,7 @@ fn Piece.new(rows: Adjacency, nodes: [u32], group: Group, positions: [u32]) -> P
     nodes: copy nodes,
     links,
     kind: group.kind,
+    is_thin: group.is_thin,
     lowest: search.source,
     distance_limit: 2 * reach,
     first_search: if group.kind is :small { none } else { Box.of(search) },

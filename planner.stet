@@ -1,20 +1,16 @@
-// Chooses where to search next.
+// Chooses the sources for a large piece's next round of searches.
 //
 // The choice of source decides how many searches are needed, but can't make an answer wrong.
 import ./batch { Lane, batch_size }
-import ./bounds { Bounds }
 import ./cover { Cover }
+import ./follow_ups { Step, follow_up }
 import ./goals { Goal }
 import ./known { Finding, Known }
 import ./network { Piece }
 import ./ranking { Extreme }
-import ./search { Search }
 import ./shortlist { Shortlist, shortlist }
 
-// A search to make, and the goal that it's for. `expected` is the source's eccentricity beforehand.
-pub data Step { source: Int, goal: Goal, expected: Bounds, is_follow_up: Bool = false }
-
-pub type Plan = finished | singles(List<Step>) | hubs(List<Step>) | batch(List<Step>)
+pub type Plan = finished | singles(List<Step>) | batch(steps: List<Step>, is_of_hubs: Bool)
 
 pub type Planner {
   turn: Size = 0,  // The goals take turns, and this is the position in Goal.all of the next one.
@@ -40,7 +36,7 @@ pub fn Planner.next_plan(
   edit self,
   piece: Piece,
   known: Known,
-  cover: Box<Cover>?,
+  cover: read Cover?,
   goals: [Goal],
   searches: Int,
 ) -> Plan {
@@ -48,8 +44,7 @@ pub fn Planner.next_plan(
     return @opening(piece, known, goals)
   }
 
-  size = if piece.kind is :small { 1 } else { round_size }
-  needs = @needs(piece, known, goals, if piece.suits_batches() { batch_size } else { size })
+  needs = @needs(piece, known, goals, if piece.suits_batches() { batch_size } else { round_size })
   if needs.is_empty() { return :finished }
 
   // A follow-up may be from a node that needed no search. Once searches have been spent on groups,
@@ -59,7 +54,7 @@ pub fn Planner.next_plan(
   )
   if @has_grouped
       and not steps.is_empty()
-      and searches + known.open_count() + size > piece.nodes.size {
+      and searches + known.open_count() + round_size > piece.nodes.size {
     steps.clear()
   }
 
@@ -69,16 +64,16 @@ pub fn Planner.next_plan(
     // A batch is quickest if its sources are alike, so this doesn't mix the goals until it has to.
     for need in needs { add_steps(edit steps, need.best.nodes, need.goal, known) }
     steps.truncate(batch_size)
-    return :batch(steps)
+    return :batch(steps, false)
   }
 
-  for place in 0..size {
+  for place in 0..round_size {
     for need in needs {
       add_steps(edit steps, need.best.nodes.slice(place, place + 1) else [], need.goal, known)
     }
   }
 
-  steps.truncate(size)
+  steps.truncate(round_size)
   :singles(steps)
 }
 
@@ -86,7 +81,7 @@ pub fn Planner.next_plan(
 fn Planner.opening(self, piece: Piece, known: Known, goals: [Goal]) -> Plan {
   goal = Goal.all.first_where(goal => is_distinct(goal, goals) and not known.meets([goal]))
     else return :finished
-  if @rounds == 0 { return :singles([step_from(piece.lowest, goal, known)]) }
+  if @rounds == 0 { return :singles([Step.new(piece.lowest, goal, known)]) }
 
   // In a shallow piece the hubs are central, and the rim has few links and is far from any source.
   var steps = List<Step>()
@@ -115,9 +110,6 @@ fn Planner.needs(self, piece: Piece, known: Known, goals: [Goal], limit: Int) ->
     if not is_distinct(goal, goals) { continue }
     best = candidates(piece, known, goal, limit)
     if best.count > 0 { needs.push(Need { goal, best }) }
-
-    // Only a small piece's first need gets a search, unless there's a follow-up for another.
-    if piece.kind is :small and not needs.is_empty() and @follow_ups.is_empty() { break }
   }
 
   // The candidates for the median are the nodes that least is known of, and few are ruled out until
@@ -139,7 +131,7 @@ fn Planner.indirect_batch(
   edit self,
   piece: Piece,
   known: Known,
-  cover: Box<Cover>?,
+  cover: read Cover?,
   needs: [Need],
 ) -> Plan? {
   count = needs.sum(need => if need.goal.measure is :eccentricity { need.best.count } else { 0 })
@@ -148,10 +140,10 @@ fn Planner.indirect_batch(
   some(hubs) = cover else {
     for node in 0..piece.nodes.size {
       if steps.size == batch_size { break }
-      if not known.is_searched[node] { steps.push(step_from(node, :center, known)) }
+      if not known.is_searched[node] { steps.push(Step.new(node, :center, known)) }
     }
 
-    return :hubs(steps)
+    return :batch(steps, true)
   }
 
   if count > @open_before_remote - batch_size {
@@ -161,7 +153,7 @@ fn Planner.indirect_batch(
 
   @open_before_remote = count
   add_steps(edit steps, hubs.most_remote(known, batch_size), :rim, known)
-  if steps.is_empty() { none } else { :batch(steps) }
+  if steps.is_empty() { none } else { :batch(steps, false) }
 }
 
 // A batch takes a pass for each level, so the more levels there are, the longer single searches are
@@ -174,12 +166,8 @@ fn Planner.is_batch_due(self, piece: Piece, known: Known, needs: [Need]) -> Bool
 
 fn add_steps(edit steps: List<Step>, sources: [Int], goal: Goal, known: Known) {
   for source in sources {
-    if not steps.any(step => step.source == source) { steps.push(step_from(source, goal, known)) }
+    if not steps.any(step => step.source == source) { steps.push(Step.new(source, goal, known)) }
   }
-}
-
-fn step_from(source: Int, goal: Goal, known: Known) -> Step {
-  Step { source, goal, expected: known.eccentricities[source] }
 }
 
 // Returns the most promising of the nodes whose bounds are too wide for the goal.
@@ -193,22 +181,16 @@ fn candidates(piece: Piece, known: Known, goal: Goal, limit: Int) -> Shortlist {
       limit,
       node => bounds[node].low <= best.high and goal.is_held_up_by(bounds[node], best),
       node => bounds[node].low,
-      node => (remoteness(known, node), -links.degree(node)),
+      node => (known.remoteness(node), -links.degree(node)),
     )
     :greatest => shortlist(
       bounds.size,
       limit,
       node => bounds[node].high >= best.low and goal.is_held_up_by(bounds[node], best),
       node => -bounds[node].high,
-      node => (-remoteness(known, node), links.degree(node)),
+      node => (-known.remoteness(node), links.degree(node)),
     )
   }
-}
-
-// A guess at how far out a node is, to break ties.
-inline fn remoteness(known: Known, node: Int) -> Int {
-  if known.has_totals() { return known.totals[node].high }
-  known.eccentricities[node].low + known.eccentricities[node].high
 }
 
 // Takes in a round's searches, after `known` has.
@@ -243,36 +225,5 @@ pub fn Planner.end_round(edit self, steps: [Step]) {
 
 fn Planner.add_follow_up(edit self, source: Int, goal: Goal, known: Known) {
   if known.is_searched[source] or @follow_ups.any(step => step.source == source) { return }
-  @follow_ups.push(Step { ..step_from(source, goal, known), is_follow_up: true })
-}
-
-// A candidate that falls short of its bounds usually has many others like it. This returns a node
-// whose search would have shown that, and so may settle them all. The idea is from Dragan, Habib
-// and Viennot's work on certificates for the radius and the diameter.
-fn follow_up(piece: Piece, known: Known, step: Step, search: Search) -> Int? {
-  if step.goal.measure is :total { return none }
-  reach = search.eccentricity()
-  if step.is_follow_up {
-    // With several searches to a round, there's room to follow these up too.
-    if piece.kind is not :deep or known.eccentricities[search.farthest].is_exact() { return none }
-  } else if step.goal.extreme is :greatest and reach < step.expected.high {
-    return inward_from(piece, known, search)
-  }
-
-  if reach > step.expected.low { search.farthest } else { none }
-}
-
-// Returns the most central-looking node that could give the source its exact upper bound.
-fn inward_from(piece: Piece, known: Known, search: Search) -> Int? {
-  reach = search.eccentricity()
-  bounds = known.eccentricities
-  best = shortlist(
-    bounds.size,
-    1,
-    node => search.distance(node) + bounds[node].low <= reach and not known.is_searched[node],
-    node => bounds[node].low,
-    node => (-piece.links.degree(node), remoteness(known, node)),
-  )
-
-  best.nodes.first()
+  @follow_ups.push(Step { ..Step.new(source, goal, known), is_follow_up: true })
 }

@@ -54,7 +54,7 @@ internal fn Extreme.value(self, bounds: [Bounds]) -> Bounds {
   )
 }
 
-simd fn Extreme.value_of_part(self, bounds: [Bounds]) -> Bounds {
+fn Extreme.value_of_part(self, bounds: [Bounds]) -> Bounds {
   var low = bounds[0].low, high = bounds[0].high
   if self is :least {
     for known in bounds { (low, high) = (min(low, known.low), min(high, known.high)) }

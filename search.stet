@@ -9,14 +9,15 @@ pub data Search { source: Int, farthest: Int, distances: Distances }
 pub type Distances = short(List<u32>) | long(List<Int>)
 
 // The links have to connect all the nodes, and their total length has to fit in an Int twice over.
-pub fn Search.new(links: Adjacency, source: Int) -> Search {
+// A thin piece, such as a ring, has only a few nodes waiting at a time, so a heap is quicker.
+pub fn Search.new(links: Adjacency, source: Int, is_thin: Bool = false) -> Search {
   if links.is_packed() and links.has_equal_links() {
     (distances, farthest) = breadth_first(links, source, distance => u32(distance))
     Search { source, farthest, distances: :short(distances) }
   } else if links.has_equal_links() {
     (distances, farthest) = breadth_first(links, source, distance => distance)
     Search { source, farthest, distances: :long(distances) }
-  } else if suits_buckets(links) {
+  } else if suits_buckets(links) and not is_thin {
     (distances, farthest) = bucket_search(links, source)
     Search { source, farthest, distances: :short(distances) }
   } else {

@@ -2,8 +2,8 @@
 import ./network { Piece }
 
 pub fn ascending_nodes(piece: Piece, positions: [Int]) -> List<Int> {
-  nodes = positions.map(at => piece.nodes[at])
-  ascending(piece, nodes)
+  if piece.kind is :small { return positions.map(at => Int(piece.nodes[at])) }
+  ascending(piece, positions.map(at => piece.nodes[at]))
 }
 
 pub fn ascending(piece: Piece, nodes: [u32]) -> List<Int> {

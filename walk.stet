@@ -61,17 +61,39 @@ fn push(
   end: Int,
 ) -> Int {
   var size = end
+  if end - start < 8 {
+    for at in start..end {
+      size = meet(links, links.row(order[at]), edit order, edit seen, size)
+    }
+
+    return size
+  }
+
   for first in start..end by 128 {
     nodes = order[first..min(end, first + 128)]
     links.prefetch_rows(nodes)
     count = links.gather_rows(nodes, edit arcs)
-    for arc in arcs[..count] {
-      next = links.target(arc)
-      (word, bit) = (seen[next >> 6], u64(1) << (next & 63))
-      seen[next >> 6] = word | bit
-      order[size] = next
-      size += Int(word & bit == 0)
-    }
+    size = meet(links, arcs[..count], edit order, edit seen, size)
+  }
+
+  size
+}
+
+// Adds the new targets of some arcs to `order[..end]`, and returns where they end.
+inline fn meet(
+  links: Adjacency,
+  arcs: [u32],
+  edit order: [u32],
+  edit seen: [u64],
+  end: Int,
+) -> Int {
+  var size = end
+  for arc in arcs {
+    next = links.target(arc)
+    (word, bit) = (seen[next >> 6], u64(1) << (next & 63))
+    seen[next >> 6] = word | bit
+    order[size] = next
+    size += Int(word & bit == 0)
   }
 
   size

@@ -1,0 +1,168 @@
+// Makes a large piece's searches, in rounds of several that run at once.
+//
+// What's searched next depends only on whole rounds, so it doesn't matter where a budget cuts one.
+import parallel
+import ./batch { Batch }
+import ./cover { Cover }
+import ./follow_ups { Step }
+import ./goals { Goal }
+import ./known { Finding, Known }
+import ./medians { Medians, prepare_median }
+import ./network { Piece }
+import ./pairs { Pairs }
+import ./planner { Plan, Planner }
+import ./search { Search }
+import ./sweep { Sweep }
+
+pub type Rounds {
+  pub readonly searches: Size = 0,
+  planner: Planner,
+  pairs: Pairs,
+  cover: Cover? = none,
+  medians: Medians? = none,
+  cut: Round? = none,  // One that a budget cut short.
+}
+
+type Round { goals: List<Goal>, size: Size, done: Size = 0, work: Work }
+
+// A round's searches, and what they've found so far. The first `shown` of some single searches have
+// been learned from.
+type Work =
+  | singles(steps: List<Step>, findings: List<Finding>, shown: Size)
+  | batch(steps: List<Step>, batch: Batch, is_of_hubs: Bool)
+  | sweep(Sweep)
+
+pub fn Rounds.new() -> Rounds { Rounds { planner: Planner.new(), pairs: Pairs.new() } }
+
+// Searches until the goals are met, or it has made `limit` searches in all. Returns whether they're
+// met.
+pub fn Rounds.pursue(
+  edit self,
+  piece: Piece,
+  edit known: Known,
+  goals: [Goal],
+  limit: Int,
+) -> Bool {
+  while @searches < limit {
+    var round = @next_round(piece, edit known, goals) else return true
+    @advance(piece, edit known, edit round, min(limit - @searches, round.size - round.done))
+    if round.done == round.size { @finish(piece, edit known, round) } else { @cut = round }
+  }
+
+  known.meets(goals)
+}
+
+// Returns none if the goals are met.
+fn Rounds.next_round(edit self, piece: Piece, edit known: Known, goals: [Goal]) -> Round? {
+  if take @cut.take() is some(cut) {
+    if cut.goals == goals { return cut }
+    @finish(piece, edit known, cut)
+  }
+
+  if goals.has(:median) { known.keep_totals() }
+  plan = @planner.next_plan(piece, known, @cover, goals, @searches)
+  if @next_sweep(piece, known, plan) is some(sweep) {
+    return Round { goals: copy goals, size: sweep.groups.size, work: :sweep(sweep) }
+  }
+
+  match take plan {
+    :finished => none
+    :singles(steps) => Round { goals: copy goals, size: steps.size, work: :singles(steps, [], 0) }
+    :batch(steps, is_of_hubs) => Round {
+      goals: copy goals,
+      size: steps.size,
+      work: :batch(steps, Batch.new(piece.nodes.size), is_of_hubs),
+    }
+  }
+}
+
+// A sweep says little of eccentricities, so it only replaces a plan that's all for the median, and
+// waits until the planner has had time to find a central node.
+fn Rounds.next_sweep(edit self, piece: Piece, known: Known, plan: Plan) -> Sweep? {
+  :singles(steps) = plan else return none
+  if piece.suits_batches() or @searches < 5 or steps.any(step => step.goal is not :median) {
+    return none
+  }
+
+  unspent = piece.nodes.size - @searches
+  edit medians = @medians else return none
+  sweep = try medians.next_sweep(piece, known, () => unspent - known.open_count())
+  @planner.has_grouped |= sweep.groups.any(group => group.size > 1)
+  sweep
+}
+
+// Makes the next `count` of a round's searches.
+fn Rounds.advance(edit self, piece: Piece, edit known: Known, edit round: Round, count: Int) {
+  (start, end) = (round.done, round.done + count)
+  @searches += count
+  round.done = end
+  match edit round.work {
+    :singles(steps, findings, shown) => {
+      has_totals = known.has_totals()
+      findings.append(
+        parallel.map(steps[start..end], step => Finding.new(piece.search(step.source), has_totals))
+      )
+      if end < round.size {
+        shown += show_early(piece, edit known, round.goals, findings[shown..])
+      }
+    }
+    :batch(steps, batch, _) => batch.search(piece.links, steps[start..end].map(step => step.source))
+    :sweep(sweep) => (@medians else panic("a sweep is for the median")).search(edit sweep, count)
+  }
+}
+
+// Shows a caller what a round has found so far, and returns how many findings that was. It stops
+// before one that would meet the goals, or the run would end where a larger budget would have gone
+// on.
+fn show_early(piece: Piece, edit known: Known, goals: [Goal], findings: [Finding]) -> Size {
+  for at in 0..findings.size {
+    var tried = known
+    tried.learn(piece, findings[at..at + 1])
+    if tried.meets(goals) { return at }
+    known = tried
+  }
+
+  findings.size
+}
+
+// Learns from the searches that a round has made, which are all of them unless the goals changed.
+fn Rounds.finish(edit self, piece: Piece, edit known: Known, take round: Round) {
+  match take round.work {
+    :singles(steps, findings, shown) => {
+      known.learn(piece, findings[shown..])
+      if round.goals.has(:median) { @bound_totals(piece, edit known, findings) }
+      @planner.review(piece, known, steps, findings)
+      if not piece.suits_batches() and round.goals.any(goal => goal.extreme is :greatest) {
+        var searches = List<Search>()
+        for finding in take findings { searches.push(take finding.search) }
+        @pairs.apply(searches, edit known)
+      }
+    }
+    :batch(steps, batch, is_of_hubs) => {
+      known.learn_batch(piece, batch)
+      if is_of_hubs {
+        @planner.end_round(steps[..round.done])
+        @cover = Cover.new(batch, known)
+      } else {
+        @planner.review_batch(piece, known, steps, batch.lanes)
+      }
+    }
+    :sweep(sweep) => {
+      edit medians = @medians else panic("a sweep is for the median")
+      medians.review_sweep(piece, sweep, edit known)
+    }
+  }
+
+  if edit @cover is some(cover) { cover.apply(piece, edit known) }
+}
+
+fn Rounds.bound_totals(edit self, piece: Piece, edit known: Known, findings: [Finding]) {
+  if @medians is none {
+    prepare_median(piece, findings[0].search, edit known)
+    @medians = Medians.new(findings[0])
+  }
+
+  if not piece.links.is_tree() and edit @medians is some(medians) {
+    medians.review(piece, findings, edit known)
+  }
+}

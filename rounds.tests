@@ -1,0 +1,36 @@
+import ./adjacency { Link }
+import ./helpers { build }
+
+fn ring() -> Piece {
+  build(41, List.filled_by(41, node => Link { from: node, to: (node + 1) % 41 }), 2).pieces[0]
+}
+
+test "a ring takes one search from each node, four at once after the first" {
+  piece = ring()
+  var rounds = Rounds.new(), known = Known.new(piece), sizes = List<Int>()
+  while rounds.next_round(piece, edit known, Goal.all) is some(planned) {
+    var round = copy planned
+    sizes.push(round.size)
+    rounds.advance(piece, edit known, edit round, round.size)
+    rounds.finish(piece, edit known, round)
+  }
+
+  expect sizes[..3] == [1, 4, 4] and sizes.sum() == 41
+  expect known.is_searched.all(is_searched => is_searched)
+}
+
+test "a search that a budget cuts off from its round is shown at once" {
+  piece = ring()
+  var rounds = Rounds.new(), known = Known.new(piece)
+  for searches in 1..10 {
+    expect not rounds.pursue(piece, edit known, [:rim], searches)
+    expect known.eccentricities.count(bounds => bounds.is_exact()) >= searches
+  }
+}
+
+test "totals that weren't wanted at first don't need a second search" {
+  piece = ring()
+  var rounds = Rounds.new(), known = Known.new(piece)
+  expect rounds.pursue(piece, edit known, [:rim], 99) and not known.has_totals()
+  expect rounds.pursue(piece, edit known, [:median], 99) and rounds.searches == 41
+}

@@ -1,0 +1,63 @@
+// Makes a small piece's searches, one at a time.
+import ./follow_ups { Step, follow_up }
+import ./goals { Goal }
+import ./known { Finding, Known }
+import ./medians { prepare_median }
+import ./network { Piece }
+
+pub type Steps {
+  pub readonly searches: Size = 0,
+  turn: u8 = 0,  // The goals take turns, and this is the position in Goal.all of the next one.
+  has_prepared_median: Bool = false,
+  follow_up: (u32, Goal)? = none,
+}
+
+pub fn Steps.new() -> Steps { Steps {} }
+
+// Searches until the goals are met, or it has made `limit` searches in all. Returns whether they're
+// met.
+pub fn Steps.pursue(edit self, piece: Piece, edit known: Known, goals: [Goal], limit: Int) -> Bool {
+  while @next_step(known, goals) is some(step) {
+    if @searches >= limit { return false }
+    @advance(piece, edit known, step)
+  }
+
+  true
+}
+
+// Returns the search to make next, or none if all the goals are met.
+fn Steps.next_step(self, known: Known, goals: [Goal]) -> Step? {
+  if @follow_up is some((source, goal)) and candidate(known, goal, goals) is not none {
+    return Step { ..Step.new(source, goal, known), is_follow_up: true }
+  }
+
+  for offset in 0..Goal.all.size {
+    goal = Goal.all[(@turn + offset) % Goal.all.size]
+    if candidate(known, goal, goals) is some(source) { return Step.new(source, goal, known) }
+  }
+
+  none
+}
+
+fn candidate(known: Known, goal: Goal, wanted: [Goal]) -> Int? {
+  if wanted.has(goal) {
+    goal.best_candidate(known.bounds(goal.measure), known.totals)
+  } else {
+    none
+  }
+}
+
+// Makes one search, which narrows the bounds for every goal and not just its own.
+fn Steps.advance(edit self, piece: Piece, edit known: Known, step: Step) {
+  findings = [Finding.new(piece.search(step.source), true)]
+  known.learn(piece, findings)
+  if step.goal is :median and not @has_prepared_median {
+    prepare_median(piece, findings[0].search, edit known)
+    @has_prepared_median = true
+  }
+
+  @searches += 1
+  @turn = u8((Int(step.goal) + 1) % Goal.all.size)
+  @follow_up =
+    follow_up(piece, known, step, findings[0].search).map(source => (u32(source), step.goal))
+}
