@@ -39,9 +39,9 @@ pub data Piece {
   links: Adjacency,
   kind: Kind,
   is_thin: Bool,
-  lowest: Int,                 // The position of its lowest node.
-  distance_limit: Int,         // No two of its nodes are farther apart than this.
-  first_search: Box<Search>?,  // A large piece keeps the one that gave that limit.
+  lowest: Int,                        // The position of its lowest node.
+  distance_limit: Int = 0,            // No two of its nodes are farther apart than this.
+  first_search: Box<Search>? = none,  // A large piece keeps the one that gave that limit.
 }
 
 pub fn Piece.suits_batches(self) -> Bool { @kind is :shallow and @links.has_equal_links() }
@@ -92,9 +92,19 @@ internal fn Network.build<T>(
     most
   })
 
-  rows = rows_of(node_count, items, longest.max() else 0, link_of)
+  var network = Network.split(rows_of(node_count, items, longest.max() else 0, link_of), large)
+
+  // The whole network's rows have been freed by now, which leaves room for these searches.
+  network.pieces.parallel_each((_, edit piece) => piece.find_limit())
+  network
+}
+
+fn Network.split(take rows: Adjacency, large: Size) -> Network {
   (order, groups) = connected_groups(rows, large)
-  var piece_numbers = List.filled(node_count, u32(0)), positions = List.filled(node_count, u32(0))
+
+  // A list of zeros would get small pages, which are slow to read at random.
+  var positions = List.filled(rows.node_count, u32.max_value())
+  var piece_numbers = List.filled(rows.node_count, u32(0))
   for piece, group in groups {
     nodes = order[group.start..group.end]
     for position, node in nodes {
@@ -104,8 +114,18 @@ internal fn Network.build<T>(
     }
   }
 
-  pieces =
-    parallel.map(groups, group => Piece.new(rows, order[group.start..group.end], group, positions))
+  pieces = parallel.map(groups, group => {
+    nodes = order[group.start..group.end]
+    links = rows.renumbered(nodes, positions)
+    Piece {
+      nodes: copy nodes,
+      links,
+      kind: group.kind,
+      is_thin: group.is_thin,
+      lowest: positions[group.lowest],
+    }
+  })
+
   Network { pieces, piece_numbers, positions }
 }
 
@@ -144,7 +164,7 @@ fn connected_groups(rows: Adjacency, large: Size) -> (List<u32>, List<Group>) {
     })
   }
 
-  var order = copy walk.order
+  var order = walk.into_order()
   for group in groups {
     edit nodes = order[group.start..group.end]
     match group.kind {
@@ -172,22 +192,13 @@ fn put_hubs_first(rows: Adjacency, edit nodes: [u32]) {
   }
 }
 
-fn Piece.new(rows: Adjacency, nodes: [u32], group: Group, positions: [u32]) -> Piece
-    fails InvalidNetwork {
-  links = rows.renumbered(nodes, positions)
-  if links.total_length() > max_sum { fail :too_long(group.lowest) }
-  search = Search.new(links, positions[group.lowest], group.is_thin)
+fn Piece.find_limit(edit self) fails InvalidNetwork {
+  if @links.total_length() > max_sum { fail :too_long(@nodes[@lowest]) }
+  search = @search(@lowest)
   reach = search.eccentricity()
-  if reach > max_sum / nodes.size { fail :too_long(group.lowest) }
+  if reach > max_sum / @nodes.size { fail :too_long(@nodes[@lowest]) }
 
   // Any two nodes can meet by way of the lowest.
-  Piece {
-    nodes: copy nodes,
-    links,
-    kind: group.kind,
-    is_thin: group.is_thin,
-    lowest: search.source,
-    distance_limit: 2 * reach,
-    first_search: if group.kind is :small { none } else { Box.of(search) },
-  }
+  @distance_limit = 2 * reach
+  if @kind is not :small { @first_search = Box.of(search) }
 }

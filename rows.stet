@@ -134,32 +134,38 @@ fn Sorted.into_rows(take self) -> (List<Size>, List<A>) {
   }
 
   var rows = List.filled(bounds[@block_count], A.pack(0, 0, 0))
-  ends = parallel.map_parts(edit rows, bounds, (block, edit out) => @fill_block(block, edit out))
+  degrees = parallel.map_parts(edit rows, bounds, (block, edit out) => @fill_block(block, edit out))
 
   // Repeats left a gap after each block, which this closes.
   var kept_bounds: List<Int> = [0]
-  for block, row_ends in ends {
-    kept_bounds.push(kept_bounds[block] + row_ends[row_ends.size - 1])
+  for block, sizes in degrees {
+    kept_bounds.push(kept_bounds[block] + sizes.sum(size => Int(size)))
   }
 
   node_count = @node_count
+  @sources = []
   var kept = take @arcs
-  kept.truncate(kept_bounds[ends.size])
+  kept.truncate(kept_bounds[degrees.size])
   parallel.parts(edit kept, kept_bounds, (block, edit out) => {
     out.copy_from(rows[bounds[block]..bounds[block] + out.size])
   })
 
+  rows = []
   var starts = List<Size>.filled(node_count + 1, 0)
   starts[1..].parallel_chunks(part_size, (first, edit out) => {
     block = first / part_size
-    for at, end in ends[block] { out[at] = kept_bounds[block] + end }
+    var end = kept_bounds[block]
+    for at, degree in degrees[block] {
+      end += degree
+      out[at] = end
+    }
   })
 
   (starts, kept)
 }
 
-// Writes a block's rows to the start of `out`, and returns where each ends.
-fn Sorted.fill_block(self, block: Int, edit out: [A]) -> List<Int> {
+// Writes a block's rows to the start of `out`, and returns their sizes.
+fn Sorted.fill_block(self, block: Int, edit out: [A]) -> List<u32> {
   var ends = List.filled(min(part_size, @node_count - block * part_size), 0)
   for batch in 0..@batch_count {
     (start, end) = @span(batch, block)
@@ -179,7 +185,7 @@ fn Sorted.fill_block(self, block: Int, edit out: [A]) -> List<Int> {
   }
 
   drop_repeats(edit out, edit ends, @length_bits)
-  ends
+  List.filled_by(ends.size, row => u32(ends[row] - (ends.get(row - 1) else 0)))
 }
 
 // Keeps only the shortest of a row's arcs to each target, and moves the rows up to close the gaps.

@@ -17,6 +17,8 @@ pub fn Walk.new(node_count: Size) -> Walk {
   }
 }
 
+pub fn Walk.into_order(take self) -> List<u32> { take @order }
+
 pub fn Walk.has_met(self, node: Int) -> Bool { has_bit(@seen, node) }
 
 inline fn has_bit(bits: [u64], at: Int) -> Bool { (bits[at >> 6] >> (at & 63)) & 1 == 1 }
