@@ -46,6 +46,8 @@ pub fn Cover.most_remote(self, known: Known, limit: Int) -> List<Int> {
 
 // Lowers the high bounds of the candidates that are still open.
 pub fn Cover.apply(edit self, piece: Piece, edit known: Known) {
+  claim known.is_within(old known)
+
   length = piece.links.shortest_link
   extremes = known.extremes()
   @candidates.retain(candidate => extremes.leave_open(known.eccentricities[candidate.node]))

@@ -18,7 +18,7 @@ pub type Known {
   pub readonly longest_path: List<Int> = [0],
   pub readonly longest_distance: Int = 0,
   pub readonly is_searched: List<Bool>,
-}
+} where totals.size > 0
 
 // A search, with what's best worked out on the core that made it.
 pub data Finding { search: Search, bands: Bands?, total: Int }
@@ -64,7 +64,13 @@ pub fn Known.bounds(self, measure: Measure) -> [Bounds] {
   }
 }
 
+pub spec fn Known.has_met(self, goals: [Goal]) -> Bool {
+  every goal in goals { goal.is_met(@bounds(goal.measure)) }
+}
+
 pub fn Known.meets(self, goals: [Goal]) -> Bool {
+  claim result == @has_met(goals)
+
   goals.all(goal => goal.is_settled(@bounds(goal.measure)))
 }
 
@@ -114,23 +120,35 @@ pub spec fn Known.is_within(self, before: Known) -> Bool {
 
 // Gives each node its own bounds on its total.
 pub fn Known.keep_totals(edit self) {
+  claim @is_within(old self)
+
   if @has_totals() { return }
   @totals = List.filled(@eccentricities.size, @totals[0])
   for (node, total) in @early_totals.take() { @totals[node] = @totals[node].narrowed(total, total) }
 }
 
 pub fn Known.lower_eccentricity(edit self, node: Int, high: Int) {
+  claim @is_within(old self)
+
   @eccentricities[node] = @eccentricities[node].narrowed(0, high)
 }
 
 pub fn Known.raise_total(edit self, node: Int, low: Int) {
+  claim @is_within(old self)
+
   @totals[node] = @totals[node].narrowed(low, @totals[node].high)
 }
 
-pub fn Known.raise_totals(edit self, lows: [Int]) { raise_lows(edit @totals, lows) }
+pub fn Known.raise_totals(edit self, lows: [Int]) {
+  claim @is_within(old self)
+
+  raise_lows(edit @totals, lows)
+}
 
 // Narrows every node's bounds by each search. Learning the same thing twice does no harm.
 pub fn Known.learn(edit self, piece: Piece, findings: [Finding]) {
+  claim @is_within(old self)
+
   @eccentricities.parallel_chunks(scan_size / 4, (first, edit part) => {
     for finding in findings { narrow_eccentricities(edit part, first, finding.search) }
   })
@@ -152,6 +170,8 @@ pub fn Known.learn(edit self, piece: Piece, findings: [Finding]) {
 
 // Narrows every node's eccentricity by its nearest and farthest sources, and settles theirs.
 pub fn Known.learn_batch(edit self, piece: Piece, batch: Batch) {
+  claim @is_within(old self)
+
   length = piece.links.shortest_link
   least = batch.lanes.map(lane => lane.eccentricity).min() else return
   var central = u64(0)
@@ -183,6 +203,8 @@ pub fn Known.learn_batch(edit self, piece: Piece, batch: Batch) {
 // Takes in a search that kept no distances. If it found a longer path than any yet, tracing that
 // means going over it again.
 pub fn Known.settle(edit self, piece: Piece, source: Int, eccentricity: Int, total: Int) {
+  claim @is_within(old self)
+
   @eccentricities[source] = @eccentricities[source].narrowed(eccentricity, eccentricity)
   @is_searched[source] = true
   @settle_total(source, total)
@@ -190,6 +212,8 @@ pub fn Known.settle(edit self, piece: Piece, source: Int, eccentricity: Int, tot
 }
 
 pub fn Known.settle_total(edit self, node: Int, total: Int) {
+  claim @is_within(old self)
+
   if @has_totals() {
     @totals[node] = @totals[node].narrowed(total, total)
   } else {
@@ -198,6 +222,8 @@ pub fn Known.settle_total(edit self, node: Int, total: Int) {
 }
 
 fn Known.offer_path(edit self, piece: Piece, search: Search) {
+  claim @is_within(old self)
+
   if search.eccentricity() <= @longest_distance { return }
   @longest_distance = search.eccentricity()
   @longest_path = search.longest_path(piece.links)

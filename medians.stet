@@ -23,6 +23,8 @@ pub type Medians {
 // Gets what it can from the piece's shape. That takes passes over the links, so it waits until the
 // median is wanted.
 pub fn prepare_median(piece: Piece, search: Search, edit known: Known) {
+  claim known.is_within(old known)
+
   if piece.links.is_tree() {
     for node, total in tree_totals(piece.links, search) { known.settle_total(node, total) }
   } else if suits_neighborhoods(piece) {
@@ -45,6 +47,8 @@ pub fn Medians.new(finding: Finding) -> Medians {
 
 // Takes in a round of a large piece's single searches, after `known` has.
 pub fn Medians.review(edit self, piece: Piece, findings: [Finding], edit known: Known) {
+  claim known.is_within(old known)
+
   if findings.min_by(finding => finding.total) is some(best) and best.total < @central_total {
     (@central, @central_total) = (best.search, best.total)
   }
@@ -94,6 +98,8 @@ pub fn Medians.search(self, edit sweep: Sweep, count: Int) {
 }
 
 pub fn Medians.review_sweep(edit self, piece: Piece, sweep: Sweep, edit known: Known) {
+  claim known.is_within(old known)
+
   fan = @fan else panic("a sweep has a fan")
   sweep.teach(piece, fan, edit @sectors, edit known)
 

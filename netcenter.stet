@@ -84,21 +84,22 @@ pub fn Survey.new(take network: Network) -> Survey {
 // Searches until the goals are met in every piece, or this call has made `budget` searches. Larger
 // pieces are finished first.
 pub fn Survey.run(edit self, goals: [Goal] = Goal.all, budget: Size? = none) -> Outcome {
-  tested claim if budget is some(limit) { @searches <= old @searches + limit }
-  tested claim if result is :out_of_budget {
-    budget is some(limit) and @searches == old @searches + limit
-  }
+  claim if budget is some(limit) { @searches <= old @searches + limit }
+  claim if result is :out_of_budget { budget is some(limit) and @searches == old @searches + limit }
 
-  tested claim (result is :finished) == every piece in @progress { piece.known.meets(goals) }
-  tested claim has_only_narrowed(@progress, old @progress)
+  claim (result is :finished) == every piece in @progress { piece.known.has_met(goals) }
+  claim has_only_narrowed(@progress, old @progress)
 
-  var left = budget
-  for index, edit progress in @progress {
-    searches_before = progress.searches()
-    is_met = progress.pursue(@network.pieces[index], goals, left)
-    spent = progress.searches() - searches_before
+  searches_before = @searches
+  for index in 0..@progress.size {
+    invariant has_only_narrowed(@progress, old @progress)
+    invariant every later in index..@progress.size {
+      identical(@progress[later], (old @progress)[later])
+    }
+
+    left = budget.map(limit => Size(limit - (@searches - searches_before)))
+    (spent, is_met) = @progress[index].pursue(@network.pieces[index], goals, left)
     @searches += spent
-    if left is some(limit) { left = limit - spent }
     if not is_met { return :out_of_budget }
   }
 

@@ -26,6 +26,8 @@ pub fn Pairs.new() -> Pairs { Pairs {} }
 
 // Takes in a round of searches, after `known` has.
 pub fn Pairs.apply(edit self, take searches: List<Search>, edit known: Known) {
+  claim known.is_within(old known)
+
   size = known.eccentricities.size
   least_diameter = known.longest_distance
   earlier =

@@ -40,6 +40,8 @@ pub fn Planner.next_plan(
   goals: [Goal],
   searches: Int,
 ) -> Plan {
+  claim if result is :finished { known.has_met(goals) }
+
   if @rounds == 0 or @rounds == 1 and piece.kind is :shallow {
     return @opening(piece, known, goals)
   }
@@ -79,6 +81,8 @@ pub fn Planner.next_plan(
 
 // At first the bounds say too little to be worth ranking the nodes by.
 fn Planner.opening(self, piece: Piece, known: Known, goals: [Goal]) -> Plan {
+  claim if result is :finished { known.has_met(goals) }
+
   goal = Goal.all.first_where(goal => is_distinct(goal, goals) and not known.meets([goal]))
     else return :finished
   if @rounds == 0 { return :singles([Step.new(piece.lowest, goal, known)]) }
@@ -104,6 +108,8 @@ fn is_distinct(goal: Goal, wanted: [Goal]) -> Bool {
 
 // Returns the goals that aren't met, starting with the one whose turn it is.
 fn Planner.needs(self, piece: Piece, known: Known, goals: [Goal], limit: Int) -> List<Need> {
+  claim if result.is_empty() { known.has_met(goals) }
+
   var needs = List<Need>()
   for offset in 0..Goal.all.size {
     goal = Goal.all[(@turn + offset) % Goal.all.size]
@@ -172,6 +178,8 @@ fn add_steps(edit steps: List<Step>, sources: [Int], goal: Goal, known: Known) {
 
 // Returns the most promising of the nodes whose bounds are too wide for the goal.
 fn candidates(piece: Piece, known: Known, goal: Goal, limit: Int) -> Shortlist {
+  claim result.count > 0 or goal.is_met(known.bounds(goal.measure))
+
   bounds = known.bounds(goal.measure)
   best = goal.extreme.value(bounds)
   links = piece.links

@@ -27,11 +27,20 @@ pub fn Progress.searches(self) -> Size {
   }
 }
 
-// Searches until the goals are met, or it has made `budget` searches. Returns whether they're met.
-pub fn Progress.pursue(edit self, piece: Piece, goals: [Goal], budget: Size?) -> Bool {
-  limit = budget.map(more => @searches() + more) else Int.max_value()
-  match edit @method {
+// Searches until the goals are met, or it has made `budget` searches. Returns how many it made, and
+// whether the goals are met.
+pub fn Progress.pursue(edit self, piece: Piece, goals: [Goal], budget: Size?) -> (Size, Bool) {
+  claim if budget is some(limit) { result.0 <= limit }
+  claim result.1 or budget is some(limit) and result.0 == limit
+  claim result.1 == @known.has_met(goals)
+  claim @known.is_within(old @known)
+
+  before = @searches()
+  limit = budget.map(more => before + more) else Int.max_value()
+  is_met = match edit @method {
     :steps(steps) => steps.pursue(piece, edit @known, goals, limit)
     :rounds(rounds) => rounds.pursue(piece, edit @known, goals, limit)
   }
+
+  (@searches() - before, is_met)
 }

@@ -51,7 +51,7 @@ pub fn totals_stay_within_bounds(
 ) {
   proved require is_metric(apart), is_true_search(search, apart, source), known.size == apart.size
   proved require 0 <= node < apart.size, known[node].low <= apart[node].sum() <= known[node].high
-  tested claim known[node].low <= apart[node].sum() <= known[node].high
+  claim known[node].low <= apart[node].sum() <= known[node].high
 
   proof close_rows_bound_the_total(search.all_distances(), apart[node], node)
   narrow_totals(edit known, 0, search, Bands.new(search))

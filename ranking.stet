@@ -46,15 +46,34 @@ internal fn Extreme.value(self, bounds: [Bounds]) -> Bounds {
   claim any node in 0..bounds.size { bounds[node].high == result.high }
 
   if bounds.size <= scan_size { return @value_of_part(bounds) }
-  @value_of_part(
-    parallel.filled_by(
-      bounds.size.ceil_div(scan_size),
-      part => @value_of_part(bounds.chunk_up_to(part, scan_size)),
-    )
+  parts = parallel.filled_by(
+    bounds.size.ceil_div(scan_size),
+    part => @value_of_part(bounds[part * scan_size..min(bounds.size, (part + 1) * scan_size)]),
   )
+  prove every node in 0..bounds.size { @is_no_worse(parts[node / scan_size], bounds[node]) } by {
+    prove bounds[node]
+      == bounds[
+        node / scan_size * scan_size..min(bounds.size, (node / scan_size + 1) * scan_size)
+      ][node % scan_size]
+  }
+
+  @value_of_part(parts)
+}
+
+spec fn Extreme.is_no_worse(self, a: Bounds, b: Bounds) -> Bool {
+  if self is :least {
+    a.low <= b.low and a.high <= b.high
+  } else {
+    a.low >= b.low and a.high >= b.high
+  }
 }
 
 fn Extreme.value_of_part(self, bounds: [Bounds]) -> Bounds {
+  require bounds.size > 0
+  claim every node in 0..bounds.size { @is_no_worse(result, bounds[node]) }
+  claim any node in 0..bounds.size { bounds[node].low == result.low }
+  claim any node in 0..bounds.size { bounds[node].high == result.high }
+
   var low = bounds[0].low, high = bounds[0].high
   if self is :least {
     for known in bounds { (low, high) = (min(low, known.low), min(high, known.high)) }

@@ -43,6 +43,11 @@ pub fn Rounds.pursue(
   goals: [Goal],
   limit: Int,
 ) -> Bool {
+  claim old @searches <= @searches <= max(old @searches, limit)
+  claim result or @searches >= limit
+  claim result == known.has_met(goals)
+  claim known.is_within(old known)
+
   while @searches < limit {
     var round = @next_round(piece, edit known, goals) else return true
     @advance(piece, edit known, edit round, min(limit - @searches, round.size - round.done))
@@ -54,6 +59,10 @@ pub fn Rounds.pursue(
 
 // Returns none if the goals are met.
 fn Rounds.next_round(edit self, piece: Piece, edit known: Known, goals: [Goal]) -> Round? {
+  claim if result is none { known.has_met(goals) }
+  claim known.is_within(old known)
+  claim @searches == old @searches
+
   if take @cut.take() is some(cut) {
     if cut.goals == goals { return cut }
     @finish(piece, edit known, cut)
@@ -92,7 +101,10 @@ fn Rounds.next_sweep(edit self, piece: Piece, known: Known, plan: Plan) -> Sweep
 }
 
 // Makes the next `count` of a round's searches.
-fn Rounds.advance(edit self, piece: Piece, edit known: Known, edit round: Round, count: Int) {
+fn Rounds.advance(edit self, piece: Piece, edit known: Known, edit round: Round, count: Size) {
+  claim known.is_within(old known)
+  claim @searches == old @searches + count
+
   (start, end) = (round.done, round.done + count)
   @searches += count
   round.done = end
@@ -115,6 +127,8 @@ fn Rounds.advance(edit self, piece: Piece, edit known: Known, edit round: Round,
 // before one that would meet the goals, or the run would end where a larger budget would have gone
 // on.
 fn show_early(piece: Piece, edit known: Known, goals: [Goal], findings: [Finding]) -> Size {
+  claim known.is_within(old known)
+
   for at in 0..findings.size {
     var tried = known
     tried.learn(piece, findings[at..at + 1])
@@ -127,6 +141,9 @@ fn show_early(piece: Piece, edit known: Known, goals: [Goal], findings: [Finding
 
 // Learns from the searches that a round has made, which are all of them unless the goals changed.
 fn Rounds.finish(edit self, piece: Piece, edit known: Known, take round: Round) {
+  claim known.is_within(old known)
+  claim @searches == old @searches
+
   match take round.work {
     :singles(steps, findings, shown) => {
       known.learn(piece, findings[shown..])
@@ -157,6 +174,9 @@ fn Rounds.finish(edit self, piece: Piece, edit known: Known, take round: Round) 
 }
 
 fn Rounds.bound_totals(edit self, piece: Piece, edit known: Known, findings: [Finding]) {
+  claim known.is_within(old known)
+  claim @searches == old @searches
+
   if @medians is none {
     prepare_median(piece, findings[0].search, edit known)
     @medians = Medians.new(findings[0])

@@ -40,6 +40,8 @@ pub fn Sectors.start(
   searches: [Search],
   edit known: Known,
 ) -> Sectors? {
+  claim known.is_within(old known)
+
   var sectors = Sectors.new(piece, central)
   means = parallel.map(searches, search => sectors.means_from(search))
   nodes = known.open_totals()
@@ -75,6 +77,8 @@ fn Sectors.new(piece: Piece, central: Search) -> Sectors {
 pub fn Sectors.nodes(self) -> List<Int> { @candidates.map(candidate => candidate.node) }
 
 pub fn Sectors.add_searches(edit self, searches: [Search], edit known: Known) {
+  claim known.is_within(old known)
+
   means = parallel.map(searches, search => @means_from(search))
   @apply(means, edit known, (at, _, node) => searches[at].distance(node))
 }
@@ -87,6 +91,8 @@ pub fn Sectors.apply(
   edit known: Known,
   distance: pure fn(Int, Int, Int) -> Int,
 ) {
+  claim known.is_within(old known)
+
   (sizes, scale) = (@sizes, @scale)
   @candidates.parallel_each((place, edit candidate) => {
     node = candidate.node

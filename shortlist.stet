@@ -35,6 +35,7 @@ pub fn shortlist(
   tie_break: pure fn(Int) -> (Int, Int),
 ) -> Shortlist {
   require limit > 0
+  claim result.count > 0 or every node in 0..size { not is_eligible(node) }
 
   if size <= scan_size {
     (best, count) = best_in(0, size, limit, is_eligible, score, tie_break)
@@ -42,10 +43,19 @@ pub fn shortlist(
   }
 
   // Each part starts its list afresh, so they're kept few.
+  width = size.ceil_div(16)
   parts = parallel.filled_by(
     16,
-    part => best_in(part * size / 16, (part + 1) * size / 16, limit, is_eligible, score, tie_break),
+    part => best_in(
+      part * width,
+      min(size, (part + 1) * width),
+      limit,
+      is_eligible,
+      score,
+      tie_break,
+    ),
   )
+  prove every node in 0..size { parts[node / width].1 > 0 or not is_eligible(node) }
   var best = List<Entry>()
   for (entries, _) in parts {
     for entry in entries { offer(edit best, entry, limit) }
@@ -62,6 +72,11 @@ fn best_in(
   score: pure fn(Int) -> Int,
   tie_break: pure fn(Int) -> (Int, Int),
 ) -> (List<Entry>, Int) {
+  claim result.1 >= 0
+  claim if result.1 == 0 {
+    every node in start..end { not is_eligible(node) }
+  }
+
   var best = List<Entry>(), count = 0, cutoff = Int.max_value()
   for node in start..end {
     if not is_eligible(node) { continue }

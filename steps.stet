@@ -17,6 +17,11 @@ pub fn Steps.new() -> Steps { Steps {} }
 // Searches until the goals are met, or it has made `limit` searches in all. Returns whether they're
 // met.
 pub fn Steps.pursue(edit self, piece: Piece, edit known: Known, goals: [Goal], limit: Int) -> Bool {
+  claim old @searches <= @searches <= max(old @searches, limit)
+  claim result or @searches >= limit
+  claim result == known.has_met(goals)
+  claim known.is_within(old known)
+
   while @next_step(known, goals) is some(step) {
     if @searches >= limit { return false }
     @advance(piece, edit known, step)
@@ -27,6 +32,8 @@ pub fn Steps.pursue(edit self, piece: Piece, edit known: Known, goals: [Goal], l
 
 // Returns the search to make next, or none if all the goals are met.
 fn Steps.next_step(self, known: Known, goals: [Goal]) -> Step? {
+  claim (result is none) == known.has_met(goals)
+
   if @follow_up is some((source, goal)) and candidate(known, goal, goals) is not none {
     return Step { ..Step.new(source, goal, known), is_follow_up: true }
   }
@@ -49,6 +56,9 @@ fn candidate(known: Known, goal: Goal, wanted: [Goal]) -> Int? {
 
 // Makes one search, which narrows the bounds for every goal and not just its own.
 fn Steps.advance(edit self, piece: Piece, edit known: Known, step: Step) {
+  claim @searches == old @searches + 1
+  claim known.is_within(old known)
+
   findings = [Finding.new(piece.search(step.source), true)]
   known.learn(piece, findings)
   if step.goal is :median and not @has_prepared_median {

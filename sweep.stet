@@ -63,6 +63,8 @@ pub fn Sweep.search(edit self, fan: Fan, sectors: read Sectors?, count: Int) {
 }
 
 pub fn Sweep.teach(self, piece: Piece, fan: Fan, edit sectors: Sectors?, edit known: Known) {
+  claim known.is_within(old known)
+
   for at, node in @open { known.raise_total(fan.nodes[node], @least_totals[at]) }
 
   // The longest goes first, so that no other path is traced.
