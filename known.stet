@@ -15,7 +15,7 @@ pub type Known {
   // one entry until the median is wanted. Till then, the sources' totals wait in `early_totals`.
   pub readonly totals: List<Bounds>,
   early_totals: List<(Int, Int)> = [],
-  pub readonly longest_path: List<Int> = [0],
+  pub readonly longest_path: List<Int>,
   pub readonly longest_distance: Int = 0,
   pub readonly is_searched: List<Bool>,
 } where totals.size > 0
@@ -38,6 +38,7 @@ pub fn Known.new(piece: Piece) -> Known {
   Known {
     eccentricities: List.filled(size, Bounds { low: 0, high: piece.distance_limit }),
     totals: List.filled(if piece.kind is :small { size } else { 1 }, total),
+    longest_path: [piece.lowest],
     is_searched: List.filled(size, false),
   }
 }

@@ -1,56 +1,92 @@
 // Checks networks that are too large for all_pairs.tests, against the graph library's searches.
 import graph
 import netcenter { Goal, Link, Network, Report, Survey, measure }
+import random
 import ../bench/shapes { Shape }
 import ../helpers { build }
 
 const size = 500
 
-test "each kind of network gets the answers that a search from every node gives" {
-  links = each(Shape.all).links(size, each(1, 100))
+// Each node's eccentricity and total, from a plain search.
+type Truth { eccentricities: List<Int> = [], totals: List<Int> = [] }
+
+fn Truth.new(count: Int, links: [Link]) -> Truth {
   pairs = links.map(link => (link.from, link.to))
-  reference = graph.Network.undirected(size, pairs) else panic("the links are valid")
+  reference = graph.Network.undirected(count, pairs) else panic("the links are valid")
   costs = links.map(link => u32(link.length))
 
-  var eccentricities = List<Int>(), totals = List<Int>()
-  for source in 0..size {
+  var truth = Truth {}
+  for source in 0..count {
     paths = reference.shortest_paths([source], costs)
-    distances = List.filled_by(size, node => paths.cost(node)).filter_map(cost => cost)
-    eccentricities.push(distances.max() else panic("a node reaches itself"))
-    totals.push(distances.sum())
+    distances = List.filled_by(count, node => paths.cost(node)).filter_map(cost => cost)
+    truth.eccentricities.push(distances.max() else panic("a node reaches itself"))
+    truth.totals.push(distances.sum())
   }
 
-  for piece in measure(Network.weighted(size, links))
-      + measure_as_large(links, eccentricities, totals) {
-    diameter = piece.nodes.map(node => eccentricities[node]).max()
-    radius = piece.nodes.map(node => eccentricities[node]).min()
-    least_total = piece.nodes.map(node => totals[node]).min()
+  truth
+}
+
+fn Truth.check_answers(self, reports: [Report]) {
+  for piece in reports {
+    diameter = piece.nodes.map(node => @eccentricities[node]).max()
+    radius = piece.nodes.map(node => @eccentricities[node]).min()
+    least_total = piece.nodes.map(node => @totals[node]).min()
     expect piece.diameter.exact() == diameter and piece.radius.exact() == radius
     expect piece.least_total.exact() == least_total
-    expect piece.rim.exact() == piece.nodes.filter(node => eccentricities[node] == diameter)
-    expect piece.center.exact() == piece.nodes.filter(node => eccentricities[node] == radius)
-    expect piece.median.exact() == piece.nodes.filter(node => totals[node] == least_total)
+    expect piece.rim.exact() == piece.nodes.filter(node => @eccentricities[node] == diameter)
+    expect piece.center.exact() == piece.nodes.filter(node => @eccentricities[node] == radius)
+    expect piece.median.exact() == piece.nodes.filter(node => @totals[node] == least_total)
   }
 }
 
-// Treats every piece as a large one, and checks each node's bounds under budgets that cut its
-// rounds.
-fn measure_as_large(links: [Link], eccentricities: [Int], totals: [Int]) -> List<Report> {
+fn Truth.check_bounds(self, survey: Survey) {
+  for node, total in @totals {
+    expect survey.eccentricity(node).has(@eccentricities[node]) and survey.total(node).has(total)
+  }
+}
+
+test "each kind of network gets the answers that a search from every node gives" {
+  links = each(Shape.all).links(size, each(1, 100))
+  truth = Truth.new(size, links)
+  truth.check_answers(measure(Network.weighted(size, links)))
+
+  // So it does as a large piece, under budgets that cut its rounds.
   network = build(size, links, 2)
   var survey = Survey.new(network), budget = 1
-  loop {
-    outcome = survey.run(Goal.all, budget)
-    for node in 0..size {
-      expect survey.eccentricity(node).has(eccentricities[node])
-        and survey.total(node).has(totals[node])
-    }
-
-    if outcome is :finished { break }
+  while survey.run(Goal.all, budget) is :out_of_budget {
+    truth.check_bounds(survey)
     budget += 2
   }
 
+  truth.check_bounds(survey)
+  truth.check_answers(survey.reports())
   expect survey.reports() == measure(network)
-  survey.reports()
+}
+
+test "and so does any damaged one, if the goals change in the middle of its rounds" (seed: u64) {
+  set_time_limit(120s)
+  var rng = random.new(seed)
+  count = 100 + rng.below(200)
+  shape = Shape.all[rng.below(Shape.all.size)]
+  (max_length, less) = [(1, 0), (1, 0), (3, 1), (100, 0), (50_000, 0), (1 << 31, 0)][rng.below(6)]
+  kept = shape.links(count, max_length).filter(_ => rng.below(30) > 0)
+  links = kept.map(link => Link { ..link, length: link.length - less })
+  truth = Truth.new(count, links)
+
+  var survey = Survey.new(build(count, links, 2))
+  for _ in 0..8 {
+    _ = survey.run(Goal.all.filter(_ => rng.below(2) == 0), 1 << rng.below(7))
+    truth.check_bounds(survey)
+  }
+
+  expect survey.run(Goal.all, count) == :finished
+  truth.check_bounds(survey)
+  truth.check_answers(survey.reports())
+}
+
+test "before any search, a large piece's path is its lowest node" {
+  star = build(9, List.filled_by(8, leaf => Link { from: leaf, to: 8 }), 2)
+  expect measure(star, budget: 0)[0].path == [0]
 }
 
 test "a line of a million nodes" {

@@ -1,0 +1,23 @@
+#!/bin/sh
+# Runs bench/load, which has networks of up to a million nodes, through an optimized build. The
+# expected answers are from the plain version that the package had before it was tuned.
+set -e
+folder=$(mktemp -d)
+trap 'rm -rf "$folder"' EXIT
+stet build bench/load/main.stet -o "$folder/load"
+cat > "$folder/expected" <<'END'
+large_streets: 9735 pieces, 988230 nodes in the largest, diameters 166398, radii 115939, centers 5357409972, rims 5538694152
+large_social: 1 pieces, 1000000 nodes in the largest, diameters 13, radii 7, centers 123634976, rims 1274371
+streets: 1000 pieces, 98766 nodes in the largest, diameters 33729, radii 21011, centers 55308848, rims 57342472, least totals 590094808, medians 55482312
+social: 1 pieces, 100000 nodes in the largest, diameters 11, radii 6, centers 1738473, rims 62158, least totals 288228, medians 35035
+weighted_social: 1 pieces, 20000 nodes in the largest, diameters 456, radii 234, centers 18542, rims 9727, least totals 1318824, medians 13629
+tree: 1 pieces, 50000 nodes in the largest, diameters 2467, radii 1275, centers 20733, rims 79221, least totals 26701897, medians 42430
+END
+
+# How many cores there are mustn't change an answer, or how many searches it took.
+for cores in 1 4; do
+  STET_CORES=$cores "$folder/load" > "$folder/answers" 2> "$folder/times"
+  diff "$folder/expected" "$folder/answers"
+  sed 's/.*, //' "$folder/times" > "$folder/searches$cores"
+done
+diff "$folder/searches1" "$folder/searches4"
