@@ -1,5 +1,4 @@
 // Links, laid out for searching: each node has a row of arcs, one for each of its neighbors.
-import hint
 import parallel
 
 // A link goes both ways, so `from` and `to` can be swapped.
@@ -104,7 +103,6 @@ pub inline fn Adjacency.copy_rows(self, nodes: [u32], edit out: [u32]) -> (Int, 
 }
 
 fn copy_rows(starts: [Size], arcs: [u32], nodes: [u32], edit out: [u32]) -> (Int, Int) {
-  hint.no_inline()
   var size: Size = 0
   for at, node in nodes {
     (start, end) = (starts[node], starts[Int(node) + 1])

@@ -2,7 +2,6 @@
 //
 // Whether an arc shortens a path is a coin toss, and a wrong guess at a branch costs more than all
 // the rest of the work. So each bucket goes through a few flat loops that don't branch on the data.
-import hint
 import ./adjacency { Adjacency, LengthBits }
 
 // The buckets have to be few enough to stay in the cache, and to be worth setting up.
@@ -99,7 +98,6 @@ fn add_all(
 ) {
   require buckets.size > 0, filled.size * 64 == buckets.size
 
-  hint.no_inline()
   mask = (u32(1) << length_bits) - 1
   for arc in arcs {
     slot = (Int(distance) + (arc & mask)) & (buckets.size - 1)
