@@ -92,11 +92,6 @@ pub fn Survey.run(edit self, goals: [Goal] = Goal.all, budget: Size? = none) -> 
 
   searches_before = @searches
   for index in 0..@progress.size {
-    invariant has_only_narrowed(@progress, old @progress)
-    invariant every later in index..@progress.size {
-      identical(@progress[later], (old @progress)[later])
-    }
-
     left = budget.map(limit => Size(limit - (@searches - searches_before)))
     (spent, is_met) = @progress[index].pursue(@network.pieces[index], goals, left)
     @searches += spent

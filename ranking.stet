@@ -50,12 +50,7 @@ internal fn Extreme.value(self, bounds: [Bounds]) -> Bounds {
     bounds.size.ceil_div(scan_size),
     part => @value_of_part(bounds[part * scan_size..min(bounds.size, (part + 1) * scan_size)]),
   )
-  prove every node in 0..bounds.size { @is_no_worse(parts[node / scan_size], bounds[node]) } by {
-    prove bounds[node]
-      == bounds[
-        node / scan_size * scan_size..min(bounds.size, (node / scan_size + 1) * scan_size)
-      ][node % scan_size]
-  }
+  prove every node in 0..bounds.size { @is_no_worse(parts[node / scan_size], bounds[node]) }
 
   @value_of_part(parts)
 }
