@@ -43,25 +43,44 @@ Each measurement is a `Bounds`, with a `low` and a `high`. Each set is a `NodeSe
 `measure` and `Survey.run` both take a list of goals (all five by default) and a budget of searches (no limit by default). `run` returns `:finished` or `:out_of_budget`. A survey also has `eccentricity(node)`, `total(node)` and `piece_of(node)`.
 
 ## How many searches
-Ask for just the goals that you need, since the median usually costs far more than the rest. These counts are from bench/, for 20,000 nodes, with equal lengths and (in brackets) lengths from 1 to 100.
+Ask for just the goals that you need, since the median usually costs far more than the rest. These counts are from bench/main.stet, for 20,000 nodes, with equal lengths and (in brackets) lengths from 1 to 100.
 
 | Network | Diameter | Radius | Rim | Center | Median |
 |-|-:|-:|-:|-:|-:|
-| Street map | 4 (10) | 5 (7) | 4 (10) | 8 (7) | 546 (353) |
-| Tree | 4 (4) | 3 (5) | 4 (4) | 5 (5) | 2 (1,139) |
-| Social, with hubs | 27 (10) | 3 (6) | 620 (11) | 23 (6) | 2 (6,766) |
-| Uniformly random | 1,035 (261) | 41 (19) | 3,123 (266) | 56 (19) | 986 (5,720) |
+| Street map | 9 (13) | 13 (13) | 9 (13) | 14 (13) | 275 (290) |
+| Tree | 6 (5) | 7 (9) | 15 (5) | 11 (9) | 1 (1) |
+| Social, with hubs | 68 (5) | 3 (9) | 165 (5) | 131 (11) | 16 (1,038) |
+| Uniformly random | 252 (128) | 132 (25) | 2,565 (129) | 132 (25) | 987 (5,765) |
 
-At a million nodes, the diameter of the first three took from 0.2 to 3 seconds. The worst case is a network whose nodes are all alike, such as a ring, which takes a search from each.
+The worst case is a network whose nodes are all alike, such as a ring, which takes a search from each.
+
+A piece of 4,096 nodes or more makes its searches in rounds: four on separate cores, or up to 128 that share their passes over the links, and so cost far less each. All of them count against a budget. Those in a round of more than four only move the bounds once the round is over, so give such a piece a budget of some hundreds if you can. The reports are the same on any number of cores.
+
+## How fast
+These times are from bench/load, on four cores. They cover building the network from its links, measuring it and reading the reports.
+
+| Network | Nodes | Goals | Time |
+|-|-:|-|-:|
+| Street map, lengths from 1 to 100 | 1,000,000 | All but the median | 320 ms |
+| Social, equal lengths | 1,000,000 | All but the median | 330 ms |
+| Street map, lengths from 1 to 100 | 100,000 | All | 120 ms |
+| Social, equal lengths | 100,000 | All | 35 ms |
+| Social, lengths from 1 to 100 | 20,000 | All | 40 ms |
+| Tree, lengths from 1 to 100 | 50,000 | All | 15 ms |
+
+Short lengths are quickest, so scale fractions no further than you need to. Searches slow down once lengths pass 4,095, or the longest times the number of nodes nears 2^32.
 
 ## What's proved
-These hold for any call that returns. Most are in proved.stet.
+These hold for any call that returns. Most are in proved.stet, and the rest are on `Survey.run`.
 - A run never widens a node's bounds. Narrower bounds on the nodes never widen the diameter, radius or least total, or bring back a node that was ruled out.
-- If a search gives the true distances, the bounds that are drawn from it never exclude a node's true eccentricity or total.
+- If a single search gives the true distances, the bounds that are drawn from it alone never exclude a node's true eccentricity or total.
 - While the nodes' bounds are true, so are those on the diameter, radius and least total. No member of the center, rim or median is ruled out, and each certain node is a member.
 - A run says `:finished` exactly when the bounds settle all its goals. Its count of searches never passes the budget, and it only gives up when that's spent.
 
 ## What's only tested
-The searches themselves, the split into pieces, the starting bounds, the extra bounds on totals in neighborhoods.stet, the diameter's path, the code that joins the proved parts and fills in the reports, and that a run ends within one search for each node.
+- The searches themselves, the split into pieces, the starting bounds and the diameter's path.
+- That the other bounds are true. They come from a piece's shape (branches.stet, neighborhoods.stet), from searches that share their passes (batch.stet, fan.stet, sweep.stet), and from several searches together (cover.stet, pairs.stet, sectors.stet). A large piece's answers usually rest on some of these.
+- The code that joins the proved parts and fills in the reports, and that how the work is split into runs doesn't change them.
+- That a run ends within one search for each node.
 
-The tests compare the reports with an all-pairs search after every step, on every unweighted network of up to five nodes and on many weighted and random ones. They compare finished answers on larger networks too. Indexes and overflow are checked at run time where they aren't proved, as is that a low bound never passes a high one.
+The tests compare the reports with an all-pairs search after every step, on every unweighted network of up to five nodes and on many weighted and random ones, each both as a small piece and as a large one. They check networks of hundreds of nodes against the graph library's searches, and test/load.sh checks the answers for the table above. Indexes and overflow are checked at run time where they aren't proved, as is that a low bound never passes a high one.

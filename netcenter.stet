@@ -7,6 +7,9 @@
 // A node's eccentricity is its greatest distance to any node of its piece, and its total is the sum
 // of its distances to them all. Each search from one node narrows the bounds on both for every
 // node.
+//
+// network.stet builds the pieces. steps.stet measures a small one and rounds.stet a large one, and
+// both keep what they learn in known.stet.
 
 pub module
 
