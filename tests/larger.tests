@@ -1,49 +1,12 @@
-// Checks networks that are too large for all_pairs.tests, against the graph library's searches.
+// Checks networks that are too large for all_pairs.tests, against a search from every node.
 import graph
-import netcenter { Goal, Link, Network, Report, Survey, measure }
+import netcenter { Goal, Link, Network, Survey, measure }
 import random
 import ../bench/shapes { Shape }
 import ../helpers { build }
+import ./truth { Truth }
 
 const size = 500
-
-// Each node's eccentricity and total, from a plain search.
-type Truth { eccentricities: List<Int> = [], totals: List<Int> = [] }
-
-fn Truth.new(count: Int, links: [Link]) -> Truth {
-  pairs = links.map(link => (link.from, link.to))
-  reference = graph.Network.undirected(count, pairs) else panic("the links are valid")
-  costs = links.map(link => u32(link.length))
-
-  var truth = Truth {}
-  for source in 0..count {
-    paths = reference.shortest_paths([source], costs)
-    distances = List.filled_by(count, node => paths.cost(node)).filter_map(cost => cost)
-    truth.eccentricities.push(distances.max() else panic("a node reaches itself"))
-    truth.totals.push(distances.sum())
-  }
-
-  truth
-}
-
-fn Truth.check_answers(self, reports: [Report]) {
-  for piece in reports {
-    diameter = piece.nodes.map(node => @eccentricities[node]).max()
-    radius = piece.nodes.map(node => @eccentricities[node]).min()
-    least_total = piece.nodes.map(node => @totals[node]).min()
-    expect piece.diameter.exact() == diameter and piece.radius.exact() == radius
-    expect piece.least_total.exact() == least_total
-    expect piece.rim.exact() == piece.nodes.filter(node => @eccentricities[node] == diameter)
-    expect piece.center.exact() == piece.nodes.filter(node => @eccentricities[node] == radius)
-    expect piece.median.exact() == piece.nodes.filter(node => @totals[node] == least_total)
-  }
-}
-
-fn Truth.check_bounds(self, survey: Survey) {
-  for node, total in @totals {
-    expect survey.eccentricity(node).has(@eccentricities[node]) and survey.total(node).has(total)
-  }
-}
 
 test "each kind of network gets the answers that a search from every node gives" {
   links = each(Shape.all).links(size, each(1, 100))
@@ -82,6 +45,19 @@ test "and so does any damaged one, if the goals change in the middle of its roun
   expect survey.run(Goal.all, count) == :finished
   truth.check_bounds(survey)
   truth.check_answers(survey.reports())
+}
+
+test "the plain search that these rest on agrees with the graph library's" {
+  links = each(Shape.all).links(100, 100)
+  reference = graph.Network.undirected(100, links.map(link => (link.from, link.to)))
+    else panic("the links are valid")
+  truth = Truth.new(100, links)
+  for source in 0..100 {
+    paths = reference.shortest_paths([source], links.map(link => u32(link.length)))
+    distances = List.filled_by(100, node => paths.cost(node)).filter_map(cost => cost)
+    expect truth.eccentricities[source] == distances.max()
+      and truth.totals[source] == distances.sum()
+  }
 }
 
 test "before any search, a large piece's path is its lowest node" {
