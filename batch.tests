@@ -3,13 +3,17 @@ import ./adjacency { Link }
 import ./helpers { connected, distances }
 import ./search { Search }
 
-fn check_batch(size: Int, sources: [Int], cut: Int) {
+fn social(size: Int) -> Adjacency {
   var rng = random.new(u64(size))
-  links = connected(
+  connected(
     size,
     List.filled_by(2 * size, at => Link { from: at / 2, to: rng.below(at / 2 + 1) })
       + List.filled_by(size - 1, at => Link { from: at + 1, to: at / 3 }),
   )
+}
+
+fn check_batch(links: Adjacency, sources: [Int], cut: Int) {
+  size = links.node_count
   var batch = Batch.new(size), in_two = Batch.new(size)
   batch.search(links, sources)
   in_two.search(links, sources[..cut])
@@ -26,6 +30,11 @@ fn check_batch(size: Int, sources: [Int], cut: Int) {
     behind = List.filled_by(size, node => node).filter(node => apart.any(row => row[node] > level))
     expect listed.map(found => found.map(straggler => Int(straggler.node)))
       == if behind.size > size / 8 { none } else { some(behind) }
+    for straggler in listed else [] {
+      for lane, row in apart {
+        expect ((straggler.lacks >> lane) & 1 == 1) == (row[straggler.node] > level)
+      }
+    }
   }
 
   expect batch.stragglers.size == batch.lanes.map(lane => lane.eccentricity).max()
@@ -40,9 +49,27 @@ fn check_batch(size: Int, sources: [Int], cut: Int) {
 
 test "a batch finds what its searches would singly, however it's cut" {
   count = each(1, 9, batch_size)
-  check_batch(600, List.filled_by(count, lane => 599 - 9 * lane), each(0, 1, count / 2))
+  check_batch(social(600), List.filled_by(count, lane => 599 - 9 * lane), each(0, 1, count / 2))
 }
 
 test "and so it does over several parts" {
-  check_batch(pull_size + 300, [0, 7, pull_size + 299], 1)
+  check_batch(social(pull_size + 300), [0, 7, pull_size + 299], 1)
+}
+
+test "and when every lane reaches more nodes at once than a byte can count" {
+  size = each(255, 256, 257, 258, 600)
+  star = connected(size, List.filled_by(size - 1, leaf => Link { from: leaf, to: size - 1 }))
+  check_batch(star, List.filled_by(batch_size, lane => size - 1 - lane), 7)
+}
+
+test "and on any network, from any sources" (seed: u64) {
+  var rng = random.new(seed)
+  (size, spread) = (2 + rng.below(200), 1 << rng.below(8))
+  links = List.filled_by(size - 1 + rng.below(size), at => Link {
+    from: 1 + at % (size - 1),
+    to: max(0, at % (size - 1) - rng.below(spread)),
+  })
+
+  sources = List.filled_by(1 + rng.below(batch_size), _ => rng.below(size))
+  check_batch(connected(size, links), sources, rng.below(sources.size + 1))
 }

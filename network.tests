@@ -1,3 +1,5 @@
+import random
+
 test "pieces come largest first, and then by their lowest nodes" {
   network = Network.unweighted(8, [(7, 5), (6, 1), (3, 5), (4, 0)])
   expect network.pieces.map(piece => piece.nodes) == [[3, 5, 7], [0, 4], [1, 6], [2]]
@@ -37,4 +39,72 @@ test "a piece whose sums could overflow is refused" {
 test "a refusal names the link" {
   expect "{InvalidNetwork.unknown_node(Link { from: 0, to: 9 })}"
     == "the link from 0 to 9 names an unknown node"
+}
+
+// Checks all that the proofs take for granted of a piece, and that it's the caller's network.
+fn check_layout(size: Size, links: [Link], large: Size) {
+  network = Network.build(size, links, large, link => link)
+  var expected = Map<(Int, Int), Int>(), found = Map<(Int, Int), Int>()
+  for link in links.filter(link => link.from != link.to) {
+    for pair in [(link.from, link.to), (link.to, link.from)] {
+      expected[pair] = min(link.length, expected.get(pair) else link.length)
+    }
+  }
+
+  for index, piece in network.pieces {
+    rows = piece.links
+    var lengths = List<Int>(), is_met = List.filled(piece.nodes.size, false)
+    expect rows.node_count == piece.nodes.size and rows.starts.size == rows.node_count + 1
+    expect rows.starts[0] == 0 and rows.starts[rows.node_count] == rows.arcs.size
+    expect piece.nodes[piece.lowest] == piece.nodes.min()
+    expect (piece.kind is :small) == (piece.nodes.size < large)
+    expect piece.kind is not :small or piece.nodes.is_sorted()
+
+    // Following the rows from one node meets all the piece's nodes, and so all its arcs.
+    var waiting: List<Int> = [0]
+    while waiting.pop() is some(at) {
+      if replace(edit is_met[at], true) { continue }
+      expect network.place(piece.nodes[at]) == Place { piece: u32(index), position: u32(at) }
+      for arc in rows.starts[at]..rows.starts[at + 1] {
+        (next, length) = (rows.target(rows.arcs[arc]), rows.length_at(arc))
+        expect found.put((piece.nodes[at], piece.nodes[next]), length) is none
+        lengths.push(length)
+        waiting.push(next)
+      }
+    }
+
+    expect not is_met.has(false)
+    expect rows.shortest_link == (lengths.min() else 0)
+      and rows.longest_link == (lengths.max() else 0)
+    expect rows.total_length() == lengths.sum() / 2
+  }
+
+  expect found == expected
+  expect network.pieces.sum(piece => piece.nodes.size) == size
+  expect network.pieces.map(piece => (-piece.nodes.size, piece.nodes[piece.lowest])).is_sorted()
+}
+
+type Node = Int where 0 <= it < 12
+
+test "the pieces have the caller's links, and no others" (
+  drawn: List<(Node, Node, u32)>,
+  large: Node,
+) {
+  check_layout(12, drawn.map(((from, to, length)) => Link { from, to, length }), large)
+}
+
+test "and so they do over several parts, whether or not the lengths are packed" {
+  // 16 bits are left for a length. The links either go anywhere, or only to nearby nodes.
+  (size, longest) = (2 * part_size + 5, each(0xffff, 0x1_0000))
+  spread = each(size, 20)
+  var rng = random.new(1)
+  var links = List.filled_by(2 * size, at => Link {
+    from: at / 2,
+    to: (at / 2 + rng.below(spread)) % size,
+    length: 1 + rng.below(longest),
+  })
+
+  links.retain(link => link.from % 100 != 7 and link.to % 100 != 7)
+  links.push(Link { from: 7, to: 0, length: longest })
+  check_layout(size, links, large_size)
 }

@@ -49,3 +49,46 @@ test "each way of searching agrees with the plain one" (seed: u64) {
   expect distances(search) == plain_distances(size, links, source)
   expect search.eccentricity() == distances(search).max()
 }
+
+test "and so it does on each side of the limits of the buckets" {
+  // They take 256 nodes or more, and lengths under 4,096 and under four times the nodes.
+  (size, longest, has_buckets) = each(
+    (255, 63, false),
+    (256, 63, true),
+    (256, 64, true),
+    (256, 1023, true),
+    (256, 1024, false),
+    (1100, 4095, true),
+    (1100, 4096, false),
+  )
+
+  // The shortest and the longest links land at the two ends of the ring of buckets.
+  var rng = random.new(1)
+  links = List.filled_by(
+    2 * size,
+    at => link(
+      at / 2,
+      max(0, at / 2 - 1 - rng.below(3)),
+      [0, 1, longest - 1, longest, longest][rng.below(5)],
+    ),
+  )
+
+  laid_out = connected(size, links)
+  expect suits_buckets(laid_out) == has_buckets
+  source = each(0, size / 2)
+  search = Search.new(laid_out, source)
+  expect distances(search) == plain_distances(size, links, source)
+  expect search.eccentricity() == distances(search).max()
+}
+
+test "the longest line that's packed has distances just under 2^32" {
+  // 256 nodes leave 24 bits for a length, and one more node leaves 23.
+  (size, length) = (each(256, 257), each((1 << 24) - 1, 1 << 24))
+  less = each(0, 1)
+  links = List.filled_by(size - 1, at => link(at, at + 1, length - less * (at % 2)))
+  line = connected(size, links)
+  expect line.is_packed() == (size == 256 and length < 1 << 24)
+  search = Search.new(line, 0)
+  expect distances(search) == plain_distances(size, links, 0)
+  expect search.longest_path(line) == List.filled_by(size, node => node)
+}

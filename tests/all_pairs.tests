@@ -198,3 +198,35 @@ test "any links, under any series of goals and budgets" (
   for (goals, budget) in runs { _ = checked_run(edit survey, model, goals, budget) }
   expect checked_run(edit survey, model, Goal.all, 10)
 }
+
+test "each piece is measured as if it were the whole network" (
+  drawn: List<(Node, Node, u32)>,
+  goals: List<Goal>,
+  large: Node,
+) {
+  links = drawn.map(((from, to, length)) => Link { from, to, length })
+  for report in measure(build(10, links, large), goals) {
+    nodes = report.nodes
+    own = links.filter_map(link => Link {
+      ..link,
+      from: try nodes.find(link.from),
+      to: try nodes.find(link.to),
+    })
+
+    [alone] = measure(build(nodes.size, own, large), goals) else panic("a piece is connected")
+    Model.new(nodes.size, own).check_path(alone)
+    for goal in goals {
+      expect answer(report, goal, node => node) == answer(alone, goal, at => nodes[at])
+    }
+  }
+}
+
+fn answer(report: Report, goal: Goal, name: fn(Int) -> Int) -> (Bounds, List<Int>) {
+  match goal {
+    :diameter => (report.diameter, [])
+    :radius => (report.radius, [])
+    :rim => (report.diameter, report.rim.certain.map(name))
+    :center => (report.radius, report.center.certain.map(name))
+    :median => (report.least_total, report.median.certain.map(name))
+  }
+}
