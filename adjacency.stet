@@ -1,4 +1,6 @@
 // Links, laid out for searching: each node has a row of arcs, one for each of its neighbors.
+part truth, proofs/truth
+
 import parallel
 
 // A link goes both ways, so `from` and `to` can be swapped.

@@ -77,6 +77,7 @@ fn check_layout(size: Size, links: [Link], large: Size) {
     expect rows.shortest_link == (lengths.min() else 0)
       and rows.longest_link == (lengths.max() else 0)
     expect rows.total_length() == lengths.sum() / 2
+    expect not rows.is_packed() or rows.longest_link * rows.node_count < u32.max_value()
   }
 
   expect found == expected

@@ -1,0 +1,215 @@
+// What follows from the definitions in truth.stet.
+part of adjacency
+
+pub proof fn piece_has_rows(links: Adjacency) {
+  about links.is_piece()
+  claim if links.is_piece() { links.has_rows() }
+
+  unfold links.is_piece()
+}
+
+pub proof fn arc_is_link(links: Adjacency, node: Int, at: Int) {
+  require links.is_piece(), links.has_arc(node, at)
+  claim links.has_node(node), links.has_node(links.arc_target(at)), links.arc_target(at) != node
+  claim links.arc_between(node, links.arc_target(at)) == at, links.arc_length(at) >= 0
+  claim links.is_link(links.arc_target(at), node)
+  claim links.link_length(links.arc_target(at), node) == links.arc_length(at)
+
+  unfold links.is_piece()
+  unfold links.is_two_way()
+}
+
+pub proof fn link_goes_back(links: Adjacency, from: Int, to: Int) {
+  require links.is_piece(), links.is_link(from, to)
+  claim links.has_node(from), links.has_node(to), links.is_link(to, from)
+  claim links.link_length(to, from) == links.link_length(from, to)
+  claim links.shortest_link <= links.link_length(from, to) <= links.longest_link
+
+  arc_is_link(links, from, links.arc_between(from, to))
+}
+
+proof fn first_length_is_least(links: Adjacency, from: Int, to: Int, least: Int, length: Int) {
+  decreases max_distance + 1 - least
+  claim least <= links.first_length(from, to, least)
+  claim links.first_length(from, to, least) > max_distance
+    or links.has_path(from, to, links.first_length(from, to, least))
+  claim if least <= length and links.has_path(from, to, length) {
+    links.first_length(from, to, least) <= length
+  }
+
+  if least <= max_distance { first_length_is_least(links, from, to, least + 1, length) }
+}
+
+pub proof fn distance_is_not_negative(links: Adjacency, from: Int, to: Int) {
+  about links.distance(from, to)
+  claim links.distance(from, to) >= 0
+
+  unfold links.distance(from, to)
+  first_length_is_least(links, from, to, 0, 0)
+}
+
+// A number that no arc raises by more than its length can't rise by more along a path.
+proof fn path_limits_rise(
+  links: Adjacency,
+  path: [Int],
+  from: Int,
+  to: Int,
+  height: fn(Int) -> Int,
+) {
+  require links.is_piece(), links.is_path(path, from, to), links.is_gentle(height)
+  claim height(to) - height(from) <= links.path_length(path)
+
+  if path.size > 1 {
+    before = path[path.size - 2]
+    path_limits_rise(links, path[..path.size - 1], from, before, height)
+    arc_is_link(links, before, links.arc_between(before, to))
+  }
+}
+
+pub spec fn Adjacency.is_gentle(self, height: fn(Int) -> Int) -> Bool {
+  every node in 0..@node_count {
+    every at in 0..@arcs.size {
+      if @has_arc(node, at) { height(@arc_target(at)) <= height(node) + @arc_length(at) }
+    }
+  }
+}
+
+pub proof fn no_path_is_shorter(links: Adjacency, path: [Int], from: Int, to: Int) {
+  require links.is_piece(), links.is_path(path, from, to)
+  claim links.distance(from, to) <= links.path_length(path)
+
+  path_limits_rise(links, path, from, to, _ => 0)
+  route = Route { nodes: path }
+  prove links.is_path(route.nodes, from, to)
+  prove links.has_path(from, to, links.path_length(path)) by {
+    unfold links.has_path(from, to, links.path_length(path))
+  }
+
+  unfold links.distance(from, to)
+  first_length_is_least(links, from, to, 0, links.path_length(path))
+}
+
+pub proof fn distance_to_itself(links: Adjacency, node: Int) {
+  about links.distance(node, node)
+  claim if links.is_piece() { links.distance(node, node) == 0 }
+
+  if links.is_piece() { no_path_is_shorter(links, [node], node, node) }
+}
+
+pub proof fn distance_is_limited(links: Adjacency, from: Int, to: Int) {
+  require links.is_piece(), links.has_node(from), links.has_node(to)
+  claim links.distance(from, to) <= max_distance
+  claim if links.long_lengths.size == 0 { links.distance(from, to) < u32.max_value() }
+
+  unfold links.is_piece()
+  unfold links.is_connected()
+}
+
+proof fn some_path_is_as_short(links: Adjacency, from: Int, to: Int) {
+  require links.is_piece(), links.has_node(from), links.has_node(to)
+  claim any route: Route {
+    links.is_path(route.nodes, from, to)
+      and links.path_length(route.nodes) == links.distance(from, to)
+  }
+
+  distance_is_limited(links, from, to)
+  unfold links.distance(from, to)
+  first_length_is_least(links, from, to, 0, 0)
+  unfold links.has_path(from, to, links.distance(from, to))
+}
+
+pub proof fn distance_limits_rise(links: Adjacency, from: Int, to: Int, height: fn(Int) -> Int) {
+  require links.is_piece(), links.has_node(from), links.has_node(to), links.is_gentle(height)
+  claim height(to) - height(from) <= links.distance(from, to)
+
+  some_path_is_as_short(links, from, to)
+  prove every route: Route {
+    if links.is_path(route.nodes, from, to) {
+      height(to) - height(from) <= links.path_length(route.nodes)
+    }
+  } by {
+    path_limits_rise(links, route.nodes, from, to, height)
+  }
+}
+
+pub proof fn one_link_further(links: Adjacency, source: Int, from: Int, to: Int) {
+  require links.is_piece(), links.has_node(source), links.is_link(from, to)
+  claim links.distance(source, to) <= links.distance(source, from) + links.link_length(from, to)
+
+  some_path_is_as_short(links, source, from)
+  prove every route: Route {
+    if links.is_path(route.nodes, source, from) {
+      links.distance(source, to) <= links.path_length(route.nodes) + links.link_length(from, to)
+    }
+  } by {
+    longer = route.nodes + [to]
+    prove longer[..longer.size - 1] == route.nodes
+    no_path_is_shorter(links, longer, source, to)
+  }
+}
+
+pub proof fn one_arc_further(links: Adjacency, source: Int, node: Int, at: Int) {
+  require links.is_piece(), links.has_node(source), links.has_arc(node, at)
+  claim links.distance(source, links.arc_target(at))
+    <= links.distance(source, node) + links.arc_length(at)
+  claim links.distance(source, node)
+    <= links.distance(source, links.arc_target(at)) + links.arc_length(at)
+
+  arc_is_link(links, node, at)
+  one_link_further(links, source, node, links.arc_target(at))
+  one_link_further(links, source, links.arc_target(at), node)
+}
+
+proof fn distances_are_gentle(links: Adjacency, source: Int) {
+  require links.is_piece(), links.has_node(source)
+  claim links.is_gentle(node => links.distance(source, node))
+  claim links.is_gentle(node => -links.distance(source, node))
+
+  prove every node in 0..links.node_count {
+    every at in 0..links.arcs.size {
+      if links.has_arc(node, at) {
+        links.distance(source, links.arc_target(at))
+            <= links.distance(source, node) + links.arc_length(at)
+          and links.distance(source, node)
+            <= links.distance(source, links.arc_target(at)) + links.arc_length(at)
+      }
+    }
+  } by {
+    one_arc_further(links, source, node, at)
+  }
+}
+
+pub proof fn distance_goes_both_ways(links: Adjacency, a: Int, b: Int) {
+  require links.is_piece(), links.has_node(a), links.has_node(b)
+  claim links.distance(a, b) == links.distance(b, a)
+
+  distances_are_gentle(links, a)
+  distances_are_gentle(links, b)
+  distance_limits_rise(links, b, a, node => -links.distance(a, node))
+  distance_limits_rise(links, a, b, node => -links.distance(b, node))
+}
+
+// The triangle inequality, in each of the forms that the bounds use.
+pub proof fn by_way_of(links: Adjacency, source: Int, a: Int, b: Int) {
+  require links.is_piece(), links.has_node(source), links.has_node(a), links.has_node(b)
+  claim links.distance(a, b) <= links.distance(source, a) + links.distance(source, b)
+  claim links.distance(a, b) >= links.distance(source, a) - links.distance(source, b)
+  claim links.distance(a, b) >= links.distance(source, b) - links.distance(source, a)
+
+  distances_are_gentle(links, source)
+  distances_are_gentle(links, a)
+  distance_limits_rise(links, a, b, node => links.distance(source, node))
+  distance_limits_rise(links, a, b, node => -links.distance(source, node))
+  distance_limits_rise(links, source, b, node => links.distance(a, node))
+  distance_goes_both_ways(links, source, a)
+}
+
+pub proof fn eccentricity_is_greatest(links: Adjacency, node: Int) {
+  claim links.eccentricity(node) == links.distance(node, links.farthest(node))
+  claim every other in 0..links.node_count {
+    links.distance(node, other) <= links.eccentricity(node)
+  }
+
+  unfold links.eccentricity(node)
+  unfold links.farthest(node)
+}
