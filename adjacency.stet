@@ -33,6 +33,8 @@ pub inline fn Adjacency.target(self, arc: u32) -> u32 { arc >> @length_bits }
 pub inline fn Adjacency.length_mask(self) -> u32 { (u32(1) << @length_bits) - 1 }
 
 pub inline fn Adjacency.length_at(self, at: Int) -> Int {
+  claim result == @arc_length(at)
+
   if @is_packed() { @arcs[at] & @length_mask() } else { @long_lengths[at] }
 }
 

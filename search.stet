@@ -1,5 +1,7 @@
 // Finds the shortest paths from one node of a piece to all the others.
-import ./adjacency { Adjacency }
+part proofs/search
+
+import ./adjacency { Adjacency, distance_is_limited, one_arc_further, settled_distances_are_true }
 import ./buckets { bucket_search, suits_buckets }
 import ./walk { Walk }
 
@@ -72,23 +74,47 @@ type Arrival { distance: Int, node: u32 }
 fn is_sooner(a: Arrival, b: Arrival) -> Bool { a.distance < b.distance }
 
 fn dijkstra(links: Adjacency, source: Int) -> (List<Int>, Int) {
+  claim if links.is_piece() { links.are_distances(result.0, source, result.1) }
+
   var distances = List.filled(links.node_count, Int.max_value()), farthest = source
   var arrivals = Heap<Arrival>()
   distances[source] = 0
   arrivals.push(Arrival { distance: 0, node: u32(source) }, is_sooner)
   while arrivals.pop(is_sooner) is some(Arrival { distance, node }) {
+    invariant is_heap(arrivals.items(), is_sooner)
+    invariant if links.is_piece() {
+      is_under_way(links, source, distances, farthest, arrivals.items(), -1)
+    }
+
     if distance > distances[node] { continue }
     farthest = node
     for at in links.starts[node]..links.starts[node + 1] {
+      invariant is_heap(arrivals.items(), is_sooner)
+      invariant if links.is_piece() {
+        is_under_way(links, source, distances, node, arrivals.items(), node)
+          and distances[node] == distance
+          and every done in links.starts[node]..at {
+            distances[links.arc_target(done)] <= distance + links.arc_length(done)
+          }
+      }
+
       next = Arrival {
         distance: distance + links.length_at(at),
         node: links.target(links.arcs[at]),
       }
 
+      proof if links.is_piece() { one_arc_further(links, source, node, at) }
       if next.distance < distances[next.node] {
         distances[next.node] = next.distance
         arrivals.push(next, is_sooner)
       }
+    }
+  }
+
+  proof if links.is_piece() {
+    settled_distances_are_true(links, source, node => distances.get(node) else 0)
+    prove every node in 0..links.node_count { distances[node] < Int.max_value() } by {
+      distance_is_limited(links, source, node)
     }
   }
 

@@ -143,3 +143,13 @@ spec fn Adjacency.is_connected(self) -> Bool {
     }
   }
 }
+
+// Whether these are the true distances from `source`, and no node is farther than `farthest`.
+pub spec fn Adjacency.are_distances(self, found: [Int], source: Int, farthest: Int) -> Bool {
+  found.size == @node_count
+    and @has_node(source)
+    and @has_node(farthest)
+    and every node in 0..found.size {
+      found[node] == @distance(source, node) and found[node] <= found[farthest]
+    }
+}

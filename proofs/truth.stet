@@ -213,3 +213,11 @@ pub proof fn eccentricity_is_greatest(links: Adjacency, node: Int) {
   unfold links.eccentricity(node)
   unfold links.farthest(node)
 }
+
+// Distances that no arc can shorten, and that aren't too short, are the true ones.
+pub proof fn settled_distances_are_true(links: Adjacency, source: Int, found: fn(Int) -> Int) {
+  require links.is_piece(), links.has_node(source), links.is_gentle(found), found(source) == 0
+  claim every node in 0..links.node_count { found(node) <= links.distance(source, node) } by {
+    distance_limits_rise(links, source, node, found)
+  }
+}
