@@ -107,8 +107,13 @@ pub inline fn Adjacency.copy_rows(self, nodes: [u32], edit out: [u32]) -> (Int, 
 }
 
 fn copy_rows(starts: [Size], arcs: [u32], nodes: [u32], edit out: [u32]) -> (Int, Int) {
+  claim 0 <= result.0 <= nodes.size and 0 <= result.1 <= out.size
+  claim out[..result.1] == rows_in(starts, arcs, nodes[..result.0])
+
   var size: Size = 0
   for at, node in nodes {
+    invariant size <= out.size and out[..size] == rows_in(starts, arcs, nodes[..at])
+
     (start, end) = (starts[node], starts[Int(node) + 1])
 
     // Copying a fixed number avoids that branch here too. The next row covers the excess.
@@ -135,8 +140,16 @@ pub fn Adjacency.prefetch_rows(self, nodes: [u32]) {
 // Copies the nodes' rows to the front of `out`, which grows to fit, and returns how many arcs they
 // have.
 pub inline fn Adjacency.gather_rows(self, nodes: [u32], edit out: List<u32>) -> Int {
+  claim 0 <= result <= out.size
+  claim if @has_rows() { @are_rows_of(out[..result], nodes) }
+
+  proof if @has_rows() { rows_have_their_arcs(self, nodes) }
   var done = 0, size = 0
   while done < nodes.size {
+    invariant 0 <= done <= nodes.size
+      and 0 <= size <= out.size
+      and out[..size] == rows_in(@starts, @arcs, nodes[..done])
+
     (more, arcs) = @copy_rows(nodes[done..], edit out[size..])
     (done, size) = (done + more, size + arcs)
     if done < nodes.size { out.grow_to(2 * out.size + 64, 0) }

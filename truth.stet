@@ -153,3 +153,17 @@ pub spec fn Adjacency.are_distances(self, found: [Int], source: Int, farthest: I
       found[node] == @distance(source, node) and found[node] <= found[farthest]
     }
 }
+
+// Whether `arcs` has each arc in the rows of some nodes, and no others.
+pub spec fn Adjacency.are_rows_of(self, arcs: [u32], nodes: [u32]) -> Bool {
+  (every node in nodes {
+    every at in 0..@arcs.size {
+      if @has_arc(node, at) { arcs.has(@arcs[at]) }
+    }
+  })
+    and every arc in arcs {
+      any node in nodes {
+        any at in 0..@arcs.size { @has_arc(node, at) and @arcs[at] == arc }
+      }
+    }
+}
