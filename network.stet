@@ -151,7 +151,7 @@ fn connected_groups(rows: Adjacency, large: Size) -> (List<u32>, List<Group>) {
   for lowest in 0..rows.node_count {
     if walk.has_met(lowest) { continue }
     start = walk.size
-    levels = walk.cover(rows, lowest, (_, _) => {})
+    levels = walk.cover(rows, lowest)
     size = walk.size - start
     is_shallow = levels <= 2 * u64(size).bit_width()
     kind: Kind = if size < large { :small } else if is_shallow { :shallow } else { :deep }

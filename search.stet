@@ -59,11 +59,14 @@ pub fn Search.eccentricity(self) -> Int { @distance(@farthest) }
 
 fn breadth_first<D: Plain>(links: Adjacency, source: Int, stored: fn(Int) -> D) -> (List<D>, Int) {
   var distances = List.filled(links.node_count, stored(0))
-  var walk = Walk.new(links.node_count)
-  _ = walk.cover(links, source, (level, nodes) => {
+  var walk = Walk.new(links.node_count), start = 0, level = 0
+  walk.begin(source)
+  while start < walk.size {
     distance = stored(level * links.shortest_link)
-    for node in nodes { distances[node] = distance }
-  })
+    for node in walk.order[start..walk.size] { distances[node] = distance }
+    start = walk.spread(links, start)
+    level += 1
+  }
 
   if walk.size != links.node_count { panic("a piece is connected") }
   (distances, walk.order[walk.size - 1])

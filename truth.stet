@@ -167,3 +167,15 @@ pub spec fn Adjacency.are_rows_of(self, arcs: [u32], nodes: [u32]) -> Bool {
       }
     }
 }
+
+// Whether counting links gives the distances.
+pub spec fn Adjacency.has_hops(self) -> Bool { @is_piece() and 0 < @shortest_link == @longest_link }
+
+// How many links apart two nodes are, if the links are equal.
+pub spec fn Adjacency.hops(self, from: Int, to: Int) -> Int {
+  opaque
+
+  claim result >= 0
+
+  @distance(from, to) / max(1, @shortest_link)
+}

@@ -2,13 +2,14 @@ import ./adjacency { Link }
 import ./rows { rows_of }
 
 fn levels_from(edit walk: Walk, links: Adjacency, source: Int) -> List<List<u32>> {
-  var levels = List<List<u32>>()
-  count = walk.cover(links, source, (level, nodes) => {
-    expect level == levels.size
-    levels.push(nodes.sorted())
-  })
+  var levels = List<List<u32>>(), start: Int = walk.size, covered = copy walk
+  walk.begin(source)
+  while start < walk.size {
+    levels.push(walk.order[start..walk.size].sorted())
+    start = walk.spread(links, start)
+  }
 
-  expect count == levels.size
+  expect covered.cover(links, source) == levels.size and covered == walk
   levels
 }
 

@@ -254,3 +254,107 @@ proof fn rows_have_their_arcs(links: Adjacency, nodes: [u32]) {
     }
   }
 }
+
+// Some arc from any other node starts a shortest path back to the source.
+pub proof fn some_arc_leads_back(links: Adjacency, source: Int, node: Int) {
+  require links.is_piece(), links.has_node(source), links.has_node(node), node != source
+  claim any at in 0..links.arcs.size {
+    links.has_arc(node, at)
+      and links.distance(source, links.arc_target(at)) + links.arc_length(at)
+        == links.distance(source, node)
+  }
+
+  some_path_is_as_short(links, source, node)
+  prove every route: Route {
+    if links.is_path(route.nodes, source, node)
+        and links.path_length(route.nodes) == links.distance(source, node) {
+      any at in 0..links.arcs.size {
+        links.has_arc(node, at)
+          and links.distance(source, links.arc_target(at)) + links.arc_length(at)
+            == links.distance(source, node)
+      }
+    }
+  } by {
+    before = route.nodes[route.nodes.size - 2]
+    link_goes_back(links, before, node)
+    no_path_is_shorter(links, route.nodes[..route.nodes.size - 1], source, before)
+    one_arc_further(links, source, node, links.arc_between(node, before))
+  }
+}
+
+proof fn path_of_equal_links(links: Adjacency, path: [Int], from: Int, to: Int) {
+  require links.is_piece(), links.shortest_link == links.longest_link, links.is_path(path, from, to)
+  claim links.path_length(path) == (path.size - 1) * links.shortest_link
+
+  if path.size > 1 {
+    path_of_equal_links(links, path[..path.size - 1], from, path[path.size - 2])
+    link_goes_back(links, path[path.size - 2], to)
+  }
+}
+
+pub proof fn distance_counts_hops(links: Adjacency, from: Int, to: Int) {
+  require links.is_piece(),
+    links.shortest_link == links.longest_link,
+    links.has_node(from),
+    links.has_node(to)
+  claim links.distance(from, to) == links.hops(from, to) * links.shortest_link
+  claim if links.shortest_link > 0 { (links.hops(from, to) == 0) == (from == to) }
+
+  some_path_is_as_short(links, from, to)
+  unfold links.hops(from, to)
+  prove every route: Route {
+    if links.is_path(route.nodes, from, to)
+        and links.path_length(route.nodes) == links.distance(from, to) {
+      links.distance(from, to) == links.hops(from, to) * links.shortest_link
+        and (links.shortest_link == 0 or links.hops(from, to) == route.nodes.size - 1)
+    }
+  } by {
+    path_of_equal_links(links, route.nodes, from, to)
+  }
+}
+
+pub proof fn one_hop_further(links: Adjacency, source: Int, node: Int, at: Int) {
+  require links.has_hops(), links.has_node(source), links.has_arc(node, at)
+  claim links.hops(source, links.arc_target(at)) <= links.hops(source, node) + 1
+  claim links.hops(source, node) <= links.hops(source, links.arc_target(at)) + 1
+
+  one_arc_further(links, source, node, at)
+  distance_counts_hops(links, source, node)
+  distance_counts_hops(links, source, links.arc_target(at))
+}
+
+// Whether one of a node's neighbors is at most `level` links from the source.
+pub spec fn Adjacency.is_next_to(self, source: Int, level: Int, node: Int) -> Bool {
+  any at in 0..@arcs.size {
+    @has_arc(node, at) and @hops(source, @arc_target(at)) <= level
+  }
+}
+
+// Each level is the new neighbors of those before it.
+pub proof fn next_level(links: Adjacency, source: Int, level: Int, node: Int) {
+  require links.has_hops(), links.has_node(source), links.has_node(node), level >= 0
+  claim (links.hops(source, node) <= level + 1)
+    == (links.hops(source, node) <= level or links.is_next_to(source, level, node))
+
+  distance_counts_hops(links, source, node)
+  if node != source { some_arc_leads_back(links, source, node) }
+  prove every at in 0..links.arcs.size {
+    if links.has_arc(node, at) {
+      links.hops(source, node) <= links.hops(source, links.arc_target(at)) + 1
+        and (links.distance(source, links.arc_target(at)) + links.arc_length(at)
+            != links.distance(source, node)
+          or links.hops(source, links.arc_target(at)) < links.hops(source, node))
+    }
+  } by {
+    one_hop_further(links, source, node, at)
+    distance_counts_hops(links, source, links.arc_target(at))
+  }
+}
+
+pub proof fn row_has_its_arcs(links: Adjacency, node: u32) {
+  require links.has_rows(), links.has_node(node)
+  claim links.are_rows_of(links.row(node), [node])
+
+  rows_have_their_arcs(links, [node])
+  prove rows_in(links.starts, links.arcs, [node]) == links.row(node)
+}
