@@ -1,7 +1,10 @@
 // Finds the shortest paths from one node of a piece to all the others.
 part proofs/search
 
-import ./adjacency { Adjacency, distance_is_limited, one_arc_further, settled_distances_are_true }
+import ./adjacency {
+  Adjacency, distance_counts_hops, distance_is_limited, eccentricity_is_greatest, max_distance,
+  next_level, no_level_is_skipped, one_arc_further, settled_distances_are_true,
+}
 import ./buckets { bucket_search, suits_buckets }
 import ./walk { Walk }
 
@@ -13,6 +16,10 @@ pub type Distances = short(List<u32>) | long(List<Int>)
 // The links have to connect all the nodes, and their total length has to fit in an Int twice over.
 // A thin piece, such as a ring, has only a few nodes waiting at a time, so a heap is quicker.
 pub fn Search.new(links: Adjacency, source: Int, is_thin: Bool = false) -> Search {
+  claim result.source == source
+  claim if links.is_piece() and links.has_node(source) { result.is_true(links) }
+
+  proof eccentricity_is_greatest(links, source)
   if links.is_packed() and links.has_equal_links() {
     (distances, farthest) = breadth_first(links, source, distance => u32(distance))
     Search { source, farthest, distances: :short(distances) }
@@ -29,9 +36,28 @@ pub fn Search.new(links: Adjacency, source: Int, is_thin: Bool = false) -> Searc
 }
 
 pub inline fn Search.distance(self, node: Int) -> Int {
+  claim 0 <= node < @size() and result == @found(node)
+
   match @distances {
     :short(distances) => distances[node]
     :long(distances) => distances[node]
+  }
+}
+
+// Whether it has the true distances from its source, and a farthest node.
+pub spec fn Search.is_true(self, links: Adjacency) -> Bool {
+  @size() == links.node_count
+    and links.has_node(@source)
+    and links.has_node(@farthest)
+    and links.distance(@source, @farthest) == links.eccentricity(@source)
+    and every node in 0..links.node_count { @found(node) == links.distance(@source, node) }
+}
+
+// The same as `distance`, for any number.
+pub spec fn Search.found(self, node: Int) -> Int {
+  match @distances {
+    :short(distances) => distances.get(node) else 0
+    :long(distances) => distances.get(node) else 0
   }
 }
 
@@ -42,12 +68,12 @@ pub fn Search.size(self) -> Size {
   }
 }
 
-pub spec fn Search.all_distances(self) -> [Int] {
-  range_list(0, @size()).map(node => @distance(node))
-}
+pub spec fn Search.all_distances(self) -> [Int] { range_list(0, @size()).map(node => @found(node)) }
 
 // The sum of the source's distances to all the nodes.
 pub fn Search.total(self) -> Int {
+  claim result == @all_distances().sum()
+
   match @distances {
     :short(distances) => distances.sum(distance => Int(distance))
     :long(distances) => distances.sum()
@@ -58,17 +84,71 @@ pub fn Search.total(self) -> Int {
 pub fn Search.eccentricity(self) -> Int { @distance(@farthest) }
 
 fn breadth_first<D: Plain>(links: Adjacency, source: Int, stored: fn(Int) -> D) -> (List<D>, Int) {
+  spec is_suited = links.is_piece() and links.has_equal_links() and links.has_node(source)
+  claim if is_suited {
+    result.0.size == links.node_count
+      and links.has_node(result.1)
+      and every node in 0..links.node_count {
+        links.distance(source, node) <= links.distance(source, result.1)
+          and identical(result.0[node], stored(links.distance(source, node)))
+      }
+  }
+
   var distances = List.filled(links.node_count, stored(0))
   var walk = Walk.new(links.node_count), start = 0, level = 0
   walk.begin(source)
+  proof if is_suited { all_distances_count_hops(links, source) }
   while start < walk.size {
+    invariant if is_suited and links.shortest_link > 0 {
+      is_at_level(links, source, walk, start, level)
+    }
+
+    invariant if is_suited {
+      walk.is_in(links)
+        and walk.has_spread(links, start)
+        and walk.size > 0
+        and distances.size == links.node_count
+    }
+
+    invariant if is_suited {
+      every node in 0..links.node_count {
+        if links.shortest_link == 0 or links.hops(source, node) < level {
+          identical(distances[node], stored(links.distance(source, node)))
+        }
+      }
+    }
+
     distance = stored(level * links.shortest_link)
-    for node in walk.order[start..walk.size] { distances[node] = distance }
+    spec (walk_before, start_before, before) = (walk, start, distances)
+    nodes = walk.order[start..walk.size]
+    for done, node in nodes {
+      invariant distances.size == before.size and every other in 0..distances.size {
+        identical(
+          distances[other],
+          if nodes[..done].any(at => at == other) { distance } else { before[other] },
+        )
+      }
+
+      distances[node] = distance
+    }
+
+    proof if is_suited and links.shortest_link > 0 {
+      level_has_its_nodes(links, source, walk, start, level)
+    }
+
     start = walk.spread(links, start)
+    proof if is_suited and links.shortest_link > 0 {
+      walk_goes_up_a_level(links, source, walk_before, start_before, level, walk)
+    }
+
     level += 1
   }
 
   if walk.size != links.node_count { panic("a piece is connected") }
+  proof if is_suited and links.shortest_link > 0 {
+    last_level_is_farthest(links, source, walk, level)
+  }
+
   (distances, walk.order[walk.size - 1])
 }
 
@@ -174,4 +254,11 @@ fn Search.way_out(self, links: Adjacency, start: Int) -> List<Int> {
   }
 
   way.reversed()
+}
+
+pub proof fn true_search_has_the_total(search: Search, links: Adjacency) {
+  require search.is_true(links)
+  claim search.all_distances().sum() == links.total(search.source)
+
+  unfold links.total(search.source)
 }

@@ -36,3 +36,81 @@ spec fn is_under_way(
             })
     }
 }
+
+// The walk has met the nodes that are up to `level` links away, and those at that level are last.
+spec fn is_at_level(links: Adjacency, source: Int, walk: Walk, start: Int, level: Int) -> Bool {
+  0 <= level
+    and 0 <= start <= walk.size <= walk.order.size
+    and (every node in 0..links.node_count {
+      walk.has(node) == (links.hops(source, node) <= level)
+    })
+    and (every at in 0..walk.size {
+      (links.hops(source, walk.order[at]) == level) == (at >= start)
+    })
+    and (start == 0 or links.hops(source, walk.order[start - 1]) == level - 1)
+}
+
+proof fn all_distances_count_hops(links: Adjacency, source: Int) {
+  require links.is_piece(), links.has_equal_links(), links.has_node(source)
+  claim every node in 0..links.node_count {
+    links.distance(source, node) == links.hops(source, node) * links.shortest_link
+      and links.distance(source, node) <= max_distance
+      and if links.shortest_link > 0 { (links.hops(source, node) == 0) == (node == source) }
+  } by {
+    distance_counts_hops(links, source, node)
+    distance_is_limited(links, source, node)
+  }
+}
+
+proof fn level_has_its_nodes(links: Adjacency, source: Int, walk: Walk, start: Int, level: Int) {
+  require walk.is_in(links), is_at_level(links, source, walk, start, level)
+  claim every node in 0..links.node_count {
+    (links.hops(source, node) == level) == walk.order[start..walk.size].any(at => at == node)
+  }
+
+  prove every at in start..walk.size { walk.order[start..walk.size][at - start] == walk.order[at] }
+}
+
+proof fn walk_goes_up_a_level(
+  links: Adjacency,
+  source: Int,
+  before: Walk,
+  start: Int,
+  level: Int,
+  after: Walk,
+) {
+  require links.has_hops(), links.has_node(source), before.is_in(links), after.is_in(links)
+  require is_at_level(links, source, before, start, level), start < before.size <= after.size
+  require after.order[..before.size] == before.order[..before.size]
+  require every node in 0..links.node_count {
+    after.has(node) == (before.has(node) or before.is_next_to(links, node))
+  }
+
+  claim is_at_level(links, source, after, before.size, level + 1)
+
+  prove every node in 0..links.node_count {
+    after.has(node) == (links.hops(source, node) <= level + 1)
+  } by {
+    next_level(links, source, level, node)
+    prove before.is_next_to(links, node) == links.is_next_to(source, level, node)
+  }
+
+  prove every at in 0..before.size { after.order[at] == before.order[at] }
+  prove every at in before.size..after.size { not before.has(after.order[at]) }
+}
+
+proof fn last_level_is_farthest(links: Adjacency, source: Int, walk: Walk, level: Int) {
+  require links.has_hops(), links.has_node(source), walk.is_in(links), walk.size > 0
+  require is_at_level(links, source, walk, walk.size, level)
+  claim every node in 0..links.node_count { links.hops(source, node) < level }
+  claim every node in 0..links.node_count {
+    links.distance(source, node) <= links.distance(source, walk.order[walk.size - 1])
+  }
+
+  prove every node in 0..links.node_count { links.hops(source, node) != level }
+  prove every node in 0..links.node_count { links.hops(source, node) < level } by {
+    no_level_is_skipped(links, source, level, node)
+  }
+
+  all_distances_count_hops(links, source)
+}

@@ -358,3 +358,24 @@ pub proof fn row_has_its_arcs(links: Adjacency, node: u32) {
   rows_have_their_arcs(links, [node])
   prove rows_in(links.starts, links.arcs, [node]) == links.row(node)
 }
+
+pub proof fn no_level_is_skipped(links: Adjacency, source: Int, level: Int, node: Int) {
+  require links.has_hops(), links.has_node(source), links.has_node(node), level >= 0
+  require every other in 0..links.node_count { links.hops(source, other) != level }
+  decreases links.hops(source, node)
+  claim links.hops(source, node) < level
+
+  hops = links.hops(source, node)
+  if hops > level {
+    next_level(links, source, hops - 1, node)
+    prove every at in 0..links.arcs.size {
+      if links.has_arc(node, at) and links.hops(source, links.arc_target(at)) < hops {
+        links.hops(source, links.arc_target(at)) < level
+      }
+    } by {
+      no_level_is_skipped(links, source, level, links.arc_target(at))
+    }
+
+    next_level(links, source, level - 1 + Int(level == 0), node)
+  }
+}
