@@ -2,8 +2,9 @@
 part proofs/search
 
 import ./adjacency {
-  Adjacency, distance_counts_hops, distance_is_limited, eccentricity_is_greatest, max_distance,
-  next_level, no_level_is_skipped, one_arc_further, settled_distances_are_true,
+  Adjacency, arc_is_link, link_goes_back, one_link_further, distance_counts_hops,
+  distance_is_limited, eccentricity_is_greatest, max_distance, next_level, no_level_is_skipped,
+  one_arc_further, settled_distances_are_true,
 }
 import ./buckets { bucket_search, suits_buckets }
 import ./walk { Walk }
@@ -206,24 +207,40 @@ fn dijkstra(links: Adjacency, source: Int) -> (List<Int>, Int) {
 
 // Returns a shortest path from the source to the farthest node, including both.
 pub fn Search.longest_path(self, links: Adjacency) -> List<Int> {
+  spec is_true = links.is_piece() and @is_true(links)
+  claim if is_true { links.is_shortest_path(result, @source, @farthest) }
+
   var path: List<Int> = [@farthest], node = @farthest
   while node != @source {
+    invariant if is_true { leads_back(links, @source, path, @farthest, node) }
+
     if @step_back(links, node) is some(nearer) {
       path.push(nearer)
     } else {
-      path.extend(@way_out(links, node))
+      way = @way_out(links, node)
+      proof if is_true {
+        flat_way_leads_back(links, @source, path, @farthest, node, way)
+      }
+
+      path.extend(way)
     }
 
     node = path[path.size - 1]
   }
 
+  proof if is_true { way_back_is_shortest(links, @source, path, @farthest) }
   path.reverse()
   path
 }
 
 // Returns a nearer neighbor that a shortest path to `node` can come from.
 fn Search.step_back(self, links: Adjacency, node: Int) -> Int? {
+  claim if links.is_piece() and result is some(nearer) {
+    links.is_link(node, nearer) and @found(nearer) + links.link_length(node, nearer) == @found(node)
+  }
+
   for at in links.starts[node]..links.starts[node + 1] {
+    proof if links.is_piece() { arc_is_link(links, node, at) }
     (next, length) = (Int(links.target(links.arcs[at])), links.length_at(at))
     if length > 0 and @distance(next) + length == @distance(node) { return next }
   }
@@ -234,12 +251,20 @@ fn Search.step_back(self, links: Adjacency, node: Int) -> Int? {
 // Links of no length can lead in a circle or to a dead end. This returns the nodes after `start` on
 // the fewest of them that lead to the source, or to a node that has a step back.
 fn Search.way_out(self, links: Adjacency, start: Int) -> List<Int> {
+  claim if links.is_piece() { is_flat(links, [start] + result) }
+
   var queue: List<Int> = [start], came_from = Map.of_pairs([(start, start)]), done = 0
   while queue[done] != @source and @step_back(links, queue[done]) is none {
-    for at in links.starts[queue[done]]..links.starts[queue[done] + 1] {
+    invariant if links.is_piece() { are_flat_steps(links, came_from, start) }
+
+    from = queue[done]
+    for at in links.starts[from]..links.starts[from + 1] {
+      invariant if links.is_piece() { are_flat_steps(links, came_from, start) }
+
+      proof if links.is_piece() { arc_is_link(links, from, at) }
       next = Int(links.target(links.arcs[at]))
       if links.length_at(at) == 0 and not came_from.has(next) {
-        came_from[next] = queue[done]
+        came_from[next] = from
         queue.push(next)
       }
     }
@@ -249,6 +274,10 @@ fn Search.way_out(self, links: Adjacency, start: Int) -> List<Int> {
 
   var way = List<Int>(), node = queue[done]
   while node != start {
+    invariant if links.is_piece() {
+      every at in 0..way.size { is_flat_link(links, way.get(at + 1) else node, way[at]) }
+    }
+
     way.push(node)
     node = came_from[node]
   }

@@ -179,3 +179,7 @@ pub spec fn Adjacency.hops(self, from: Int, to: Int) -> Int {
 
   @distance(from, to) / max(1, @shortest_link)
 }
+
+pub spec fn Adjacency.is_shortest_path(self, path: [Int], from: Int, to: Int) -> Bool {
+  @is_path(path, from, to) and @path_length(path) == @distance(from, to)
+}

@@ -114,3 +114,65 @@ proof fn last_level_is_farthest(links: Adjacency, source: Int, walk: Walk, level
 
   all_distances_count_hops(links, source)
 }
+
+// Each link of the path brings it nearer to the source by the link's whole length.
+spec fn leads_back(links: Adjacency, source: Int, path: [Int], from: Int, to: Int) -> Bool {
+  links.is_path(path, from, to) and links.has_node(to) and every at in 1..path.size {
+    links.distance(source, path[at]) + links.link_length(path[at - 1], path[at])
+      == links.distance(source, path[at - 1])
+  }
+}
+
+spec fn is_flat_link(links: Adjacency, from: Int, to: Int) -> Bool {
+  links.is_link(from, to) and links.link_length(from, to) == 0
+}
+
+spec fn is_flat(links: Adjacency, path: [Int]) -> Bool {
+  every at in 1..path.size { is_flat_link(links, path[at - 1], path[at]) }
+}
+
+spec fn are_flat_steps(links: Adjacency, came_from: Map<Int, Int>, start: Int) -> Bool {
+  every to, from in came_from { to == start or is_flat_link(links, from, to) }
+}
+
+proof fn flat_way_leads_back(
+  links: Adjacency,
+  source: Int,
+  path: [Int],
+  from: Int,
+  to: Int,
+  way: [Int],
+) {
+  require links.is_piece(),
+    links.has_node(source),
+    leads_back(links, source, path, from, to),
+    is_flat(links, [to] + way)
+  claim leads_back(links, source, path + way, from, way.last() else to)
+
+  flat = [to] + way
+  prove every at in 0..way.size {
+    is_flat_link(links, flat[at], way[at])
+      and links.has_node(way[at])
+      and links.distance(source, flat[at]) == links.distance(source, way[at])
+  } by {
+    prove flat[at + 1] == way[at]
+    link_goes_back(links, flat[at], way[at])
+    one_link_further(links, source, flat[at], way[at])
+    one_link_further(links, source, way[at], flat[at])
+  }
+
+  prove every at in path.size..path.size + way.size {
+    (path + way)[at - 1] == flat[at - path.size] and (path + way)[at] == way[at - path.size]
+  }
+}
+
+proof fn way_back_is_shortest(links: Adjacency, source: Int, path: [Int], from: Int) {
+  require links.is_piece(), leads_back(links, source, path, from, source)
+  claim links.is_shortest_path(path.reversed(), source, from)
+
+  if path.size > 1 {
+    way_back_is_shortest(links, source, path[1..], path[1])
+    link_goes_back(links, from, path[1])
+    prove path.reversed()[..path.size - 1] == path[1..].reversed()
+  }
+}
