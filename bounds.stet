@@ -29,6 +29,10 @@ internal fn Bounds.narrowed(self, low: Int, high: Int) -> Bounds {
 pub fn raise_lows(edit known: [Bounds], lows: [Int]) {
   require known.size == lows.size
   claim is_no_wider(known, old known)
+  claim every node in 0..known.size {
+    known[node].low == max((old known)[node].low, lows[node])
+      and known[node].high == (old known)[node].high
+  }
 
   for node, low in lows { known[node] = known[node].narrowed(low, known[node].high) }
 }

@@ -1,12 +1,18 @@
 // What's been learned about one piece.
+part proofs/known
+
+import ./adjacency { Adjacency, distance_goes_both_ways, eccentricity_by_way_of, total_is_limited }
 import ./batch { Batch }
 import ./bounds { Bounds, is_no_wider, raise_lows }
 import ./goals { Goal, Measure }
 import ./network { Piece }
 import ./ranking { Extreme }
-import ./search { Search }
+import ./search { Search, true_search_has_the_total }
 import ./shortlist { nodes_where, scan_size }
-import ./triangle { Bands, narrow_eccentricities, narrow_totals }
+import ./triangle {
+  Bands, narrow_eccentricities, narrow_totals, search_bounds_the_total, total_by_source,
+  total_of_gaps,
+}
 
 pub type Known {
   pub readonly eccentricities: List<Bounds>,
@@ -23,7 +29,18 @@ pub type Known {
 // A search, with what's best worked out on the core that made it.
 pub data Finding { search: Search, bands: Bands?, total: Int }
 
+pub spec fn Finding.is_true(self, links: Adjacency) -> Bool {
+  @search.is_true(links)
+    and @total == @search.all_distances().sum()
+    and if @bands is some(bands) { bands.are_of(@search.all_distances()) }
+}
+
 pub fn Finding.new(take search: Search, has_totals: Bool) -> Finding {
+  claim result.search == search
+  claim every links: Adjacency {
+    if search.is_true(links) { result.is_true(links) }
+  }
+
   if not has_totals {
     return Finding { total: search.total(), bands: none, search }
   }
@@ -32,7 +49,63 @@ pub fn Finding.new(take search: Search, has_totals: Bool) -> Finding {
   Finding { total: bands.total, bands, search }
 }
 
+// Whether all that it says of the piece is so.
+pub spec fn Known.is_true(self, piece: Piece) -> Bool {
+  piece.is_laid_out()
+    and @has_true_eccentricities(piece.links)
+    and @has_true_totals(piece.links)
+    and @has_true_path(piece.links)
+    and @has_longest_path()
+    and if piece.suits_batches() { @has_searched_distances(piece.links) }
+}
+
+spec fn Known.has_true_eccentricities(self, links: Adjacency) -> Bool {
+  @eccentricities.size == links.node_count
+    and @is_searched.size == links.node_count
+    and every node in 0..links.node_count {
+      @eccentricities[node].low <= links.eccentricity(node) <= @eccentricities[node].high
+    }
+}
+
+spec fn Known.has_true_totals(self, links: Adjacency) -> Bool {
+  @eccentricities.size == links.node_count
+    and (@totals.size == 1 or @has_totals())
+    and (every node in 0..links.node_count {
+      @total(node).low <= links.total(node) <= @total(node).high
+    })
+    and every early in @early_totals { early.1 == links.total(early.0) }
+}
+
+// The path is a shortest one between its ends, and one of them has its length as a low bound.
+spec fn Known.has_true_path(self, links: Adjacency) -> Bool {
+  @longest_path.size > 0
+    and 0 <= @longest_path[0] < @eccentricities.size
+    and links.is_shortest_path(
+      @longest_path,
+      @longest_path[0],
+      @longest_path[@longest_path.size - 1],
+    )
+    and links.path_length(@longest_path) == @longest_distance
+    and @eccentricities[@longest_path[0]].low >= @longest_distance
+}
+
+spec fn Known.has_longest_path(self) -> Bool {
+  every bounds in @eccentricities { bounds.low <= @longest_distance }
+}
+
+// A node's low bound is at least its distance from each node that has been searched from.
+spec fn Known.has_searched_distances(self, links: Adjacency) -> Bool {
+  every source in 0..@is_searched.size {
+    every node in 0..@eccentricities.size {
+      if @is_searched[source] { links.distance(source, node) <= @eccentricities[node].low }
+    }
+  }
+}
+
 pub fn Known.new(piece: Piece) -> Known {
+  claim if piece.is_laid_out() { result.is_true(piece) }
+
+  proof if piece.is_laid_out() { limit_bounds_all(piece) }
   size = piece.nodes.size
   total = Bounds { low: 0, high: (size - 1) * piece.distance_limit }
   Known {
@@ -114,58 +187,136 @@ pub fn Known.open_count(self) -> Int {
 }
 
 pub spec fn Known.is_within(self, before: Known) -> Bool {
-  is_no_wider(@eccentricities, before.eccentricities) and every node in 0..@eccentricities.size {
-    before.total(node).low <= @total(node).low and @total(node).high <= before.total(node).high
-  }
+  is_no_wider(@eccentricities, before.eccentricities)
+    and (every node in 0..@eccentricities.size {
+      before.total(node).low <= @total(node).low and @total(node).high <= before.total(node).high
+    })
+    and before.longest_distance <= @longest_distance
+    and @is_searched.size == before.is_searched.size
+    and (every node in 0..@is_searched.size {
+      if before.is_searched[node] { @is_searched[node] }
+    })
+    and if before.has_totals() { @has_totals() }
 }
 
 // Gives each node its own bounds on its total.
 pub fn Known.keep_totals(edit self) {
-  claim @is_within(old self)
+  claim @is_within(old self) and @has_totals()
+  claim every piece: Piece {
+    if (old self).is_true(piece) { @is_true(piece) }
+  }
 
   if @has_totals() { return }
   @totals = List.filled(@eccentricities.size, @totals[0])
-  for (node, total) in @early_totals.take() { @totals[node] = @totals[node].narrowed(total, total) }
+  for (node, total) in @early_totals.take() {
+    invariant every piece: Piece {
+      if (old self).is_true(piece) { @has_true_totals(piece.links) }
+    }
+
+    @totals[node] = @totals[node].narrowed(total, total)
+  }
 }
 
 pub fn Known.lower_eccentricity(edit self, node: Int, high: Int) {
   claim @is_within(old self)
+  claim every piece: Piece {
+    if (old self).is_true(piece) and piece.links.eccentricity(node) <= high { @is_true(piece) }
+  }
 
   @eccentricities[node] = @eccentricities[node].narrowed(0, high)
 }
 
 pub fn Known.raise_total(edit self, node: Int, low: Int) {
   claim @is_within(old self)
+  claim every piece: Piece {
+    if (old self).is_true(piece) and @has_totals() and low <= piece.links.total(node) {
+      @is_true(piece)
+    }
+  }
 
   @totals[node] = @totals[node].narrowed(low, @totals[node].high)
 }
 
 pub fn Known.raise_totals(edit self, lows: [Int]) {
   claim @is_within(old self)
+  claim every piece: Piece {
+    if (old self).is_true(piece)
+        and @has_totals()
+        and (every node in 0..lows.size { lows[node] <= piece.links.total(node) }) {
+      @is_true(piece)
+    }
+  }
 
   raise_lows(edit @totals, lows)
 }
 
 // Narrows every node's bounds by each search. Learning the same thing twice does no harm.
 pub fn Known.learn(edit self, piece: Piece, findings: [Finding]) {
+  spec is_true = (old self).is_true(piece)
+    and every finding in findings { finding.is_true(piece.links) }
   claim @is_within(old self)
+  claim if is_true { @is_true(piece) }
 
-  @eccentricities.parallel_chunks(scan_size / 4, (first, edit part) => {
-    for finding in findings { narrow_eccentricities(edit part, first, finding.search) }
-  })
-
-  if @has_totals() {
-    @totals.parallel_chunks(scan_size / 4, (first, edit part) => {
-      for finding in findings {
-        if finding.bands is some(bands) { narrow_totals(edit part, first, finding.search, bands) }
-      }
-    })
+  @eccentricities.parallel_chunks(
+    scan_size / 4,
+    (first, edit part) => learn_eccentricities(edit part, first, findings),
+  )
+  prove every node in 0..@eccentricities.size {
+    is_eccentricity_from(findings, node, (old @eccentricities)[node], @eccentricities[node])
   }
 
-  for finding in findings {
+  if @has_totals() {
+    @totals.parallel_chunks(
+      scan_size / 4,
+      (first, edit part) => learn_totals(edit part, first, findings),
+    )
+    prove every node in 0..@totals.size {
+      is_total_from(findings, node, (old @totals)[node], @totals[node])
+    }
+  }
+
+  proof if is_true { findings_keep_the_truth(piece, findings, old self, self) }
+  for at, finding in findings {
+    invariant @is_within(old self)
+    invariant if is_true {
+      @has_true_totals(piece.links)
+        and @has_true_path(piece.links)
+        and (every done in findings[..at] { done.search.reach() <= @longest_distance })
+        and if piece.suits_batches() { @has_searched_distances(piece.links) }
+    }
+
+    proof if is_true { true_search_has_the_total(finding.search, piece.links) }
     @is_searched[finding.search.source] = true
     @settle_total(finding.search.source, finding.total)
     @offer_path(piece, finding.search)
+  }
+}
+
+fn learn_eccentricities(edit part: [Bounds], first: Int, findings: [Finding]) {
+  claim every at in 0..part.size {
+    is_eccentricity_from(findings, first + at, (old part)[at], part[at])
+  }
+
+  for done, finding in findings {
+    invariant every at in 0..part.size {
+      is_eccentricity_from(findings[..done], first + at, (old part)[at], part[at])
+    }
+
+    narrow_eccentricities(edit part, first, finding.search)
+  }
+}
+
+fn learn_totals(edit part: [Bounds], first: Int, findings: [Finding]) {
+  claim every at in 0..part.size {
+    is_total_from(findings, first + at, (old part)[at], part[at])
+  }
+
+  for finding in findings {
+    invariant every at in 0..part.size {
+      is_total_from(findings, first + at, (old part)[at], part[at])
+    }
+
+    if finding.bands is some(bands) { narrow_totals(edit part, first, finding.search, bands) }
   }
 }
 
@@ -214,6 +365,9 @@ pub fn Known.settle(edit self, piece: Piece, source: Int, eccentricity: Int, tot
 
 pub fn Known.settle_total(edit self, node: Int, total: Int) {
   claim @is_within(old self)
+  claim every links: Adjacency {
+    if (old self).has_true_totals(links) and total == links.total(node) { @has_true_totals(links) }
+  }
 
   if @has_totals() {
     @totals[node] = @totals[node].narrowed(total, total)
@@ -224,6 +378,14 @@ pub fn Known.settle_total(edit self, node: Int, total: Int) {
 
 fn Known.offer_path(edit self, piece: Piece, search: Search) {
   claim @is_within(old self)
+  claim @longest_distance == max(old @longest_distance, search.reach())
+  claim if piece.is_laid_out()
+      and search.is_true(piece.links)
+      and (old self).has_true_path(piece.links)
+      and @eccentricities.get(search.source) is some(bounds)
+      and bounds.low >= search.reach() {
+    @has_true_path(piece.links)
+  }
 
   if search.eccentricity() <= @longest_distance { return }
   @longest_distance = search.eccentricity()

@@ -1,6 +1,8 @@
 // Checks a caller's links, and splits the network into its connected pieces.
 import parallel
-import ./adjacency { Adjacency, Link, part_size }
+import ./adjacency {
+  Adjacency, Link, eccentricities_are_limited, eccentricity_by_way_of, max_distance, part_size,
+}
 import ./rows { rows_of }
 import ./search { Search }
 import ./walk { Walk }
@@ -34,19 +36,40 @@ const large_size = 4096
 
 // A connected piece. Its links refer to nodes by their positions in `nodes`, which is sorted unless
 // the piece is large.
-pub data Piece {
-  nodes: List<u32>,
-  links: Adjacency,
-  kind: Kind,
+pub type Piece {
+  pub readonly nodes: List<u32>,
+  pub readonly links: Adjacency,
+  pub readonly kind: Kind,
   is_thin: Bool,
-  lowest: Int,                        // The position of its lowest node.
-  distance_limit: Int = 0,            // No two of its nodes are farther apart than this.
-  first_search: Box<Search>? = none,  // A large piece keeps the one that gave that limit.
+  pub readonly lowest: Int,  // The position of its lowest node.
+
+  // No two of its nodes are farther apart than this. A large piece keeps the search that showed it.
+  pub readonly distance_limit: Int = max_distance,
+  first_search: Box<Search>? = none,
+}
+  claim if @is_laid_out() { @has_true_limit() }
+
+// What the proofs take for granted of a piece. That it's built this way is only tested.
+pub spec fn Piece.is_laid_out(self) -> Bool {
+  @links.is_piece() and @nodes.size == @links.node_count and @links.has_node(@lowest)
 }
 
-pub fn Piece.suits_batches(self) -> Bool { @kind is :shallow and @links.has_equal_links() }
+spec fn Piece.has_true_limit(self) -> Bool {
+  (every node in 0..@links.node_count { @links.eccentricity(node) <= @distance_limit })
+    and if @first_search is some(search) {
+      search.value.source == @lowest and search.value.is_true(@links)
+    }
+}
+
+pub fn Piece.suits_batches(self) -> Bool {
+  @kind is :shallow and @links.has_equal_links() and @links.shortest_link > 0
+}
 
 pub fn Piece.search(self, source: Int) -> Search {
+  claim if @is_laid_out() and @links.has_node(source) {
+    result.source == source and result.is_true(@links)
+  }
+
   if source == @lowest and @first_search is some(search) {
     search.value
   } else {
@@ -117,6 +140,7 @@ fn Network.split(take rows: Adjacency, large: Size) -> Network {
   pieces = parallel.map(groups, group => {
     nodes = order[group.start..group.end]
     links = rows.renumbered(nodes, positions)
+    proof if links.is_piece() { eccentricities_are_limited(links) }
     Piece {
       nodes: copy nodes,
       links,
@@ -194,11 +218,17 @@ fn put_hubs_first(rows: Adjacency, edit nodes: [u32]) {
 
 fn Piece.find_limit(edit self) fails InvalidNetwork {
   if @links.total_length() > max_sum { fail :too_long(@nodes[@lowest]) }
-  search = @search(@lowest)
+  search = Search.new(@links, @lowest, @is_thin)
   reach = search.eccentricity()
   if reach > max_sum / @nodes.size { fail :too_long(@nodes[@lowest]) }
 
   // Any two nodes can meet by way of the lowest.
+  prove every node in 0..@links.node_count {
+    if @is_laid_out() { @links.eccentricity(node) <= 2 * reach }
+  } by {
+    eccentricity_by_way_of(@links, @lowest, node)
+  }
+
   @distance_limit = 2 * reach
   if @kind is not :small { @first_search = Box.of(search) }
 }

@@ -62,6 +62,8 @@ pub spec fn Search.found(self, node: Int) -> Int {
   }
 }
 
+pub spec fn Search.reach(self) -> Int { @found(@farthest) }
+
 pub fn Search.size(self) -> Size {
   match @distances {
     :short(distances) => distances.size

@@ -5,6 +5,9 @@
 //
 // `known` can be a part of a piece's bounds, which starts at the node `first`, so that each core
 // can narrow its own part.
+part proofs/triangle
+
+import ./adjacency { Adjacency, by_way_of }
 import ./bounds { Bounds, is_no_wider }
 import ./search { Search }
 
@@ -12,9 +15,9 @@ pub fn narrow_eccentricities(edit known: [Bounds], first: Int, search: Search) {
   require 0 <= first, first + known.size <= search.size()
   claim is_no_wider(known, old known)
   claim every at in 0..known.size {
-    distance = search.distance(first + at)
-    known[at].low == max((old known)[at].low, max(distance, search.eccentricity() - distance))
-      and known[at].high == min((old known)[at].high, search.eccentricity() + distance)
+    (distance, reach) = (search.found(first + at), search.reach())
+    known[at].low == max((old known)[at].low, max(distance, reach - distance))
+      and known[at].high == min((old known)[at].high, reach + distance)
   }
 
   reach = search.eccentricity()
@@ -135,16 +138,4 @@ pub spec fn is_justified(after: [Bounds], before: [Bounds], first: Int, distance
         and after[at].high
           >= min(before[at].high, total_by_source(distances, distances[first + at]))
     }
-}
-
-// Wherever the nodes are split into nearer and farther ones, the differences can't pass the gaps.
-proof fn gaps_on_each_side(distances: [Int], shift: Shift, band: Int, distance: Int) {
-  claim (2 * count_before(distances, shift, band) - distances.size) * distance
-      + distances.sum()
-      - 2 * sum_before(distances, shift, band)
-    <= total_of_gaps(distances, distance)
-
-  if distances.size > 0 {
-    gaps_on_each_side(distances[..distances.size - 1], shift, band, distance)
-  }
 }

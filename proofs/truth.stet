@@ -379,3 +379,43 @@ pub proof fn no_level_is_skipped(links: Adjacency, source: Int, level: Int, node
     next_level(links, source, level - 1 + Int(level == 0), node)
   }
 }
+
+pub proof fn eccentricity_by_way_of(links: Adjacency, source: Int, node: Int) {
+  require links.is_piece(), links.has_node(source), links.has_node(node)
+
+  spec apart = links.distance(source, node)
+  claim apart <= links.eccentricity(source) and apart <= links.eccentricity(node)
+  claim links.eccentricity(source) - apart
+    <= links.eccentricity(node)
+    <= links.eccentricity(source) + apart
+
+  eccentricity_is_greatest(links, source)
+  eccentricity_is_greatest(links, node)
+  distance_goes_both_ways(links, source, node)
+  by_way_of(links, source, node, links.farthest(node))
+  by_way_of(links, source, node, links.farthest(source))
+}
+
+// The distances from a node to the first `count`, added up.
+pub spec fn Adjacency.total_to(self, node: Int, count: Int) -> Int {
+  range_list(0, count).sum(other => @distance(node, other))
+}
+
+pub proof fn total_is_limited(links: Adjacency, node: Int) {
+  require links.is_piece(), links.has_node(node)
+  claim 0 <= links.total(node) <= (links.node_count - 1) * links.eccentricity(node)
+
+  unfold links.total(node)
+  eccentricity_is_greatest(links, node)
+  prove every count in 0..links.node_count + 1 {
+    0 <= links.total_to(node, count) <= (count - Int(node < count)) * links.eccentricity(node)
+  }
+}
+
+pub proof fn eccentricities_are_limited(links: Adjacency) {
+  require links.is_piece()
+  claim every node in 0..links.node_count { links.eccentricity(node) <= max_distance } by {
+    eccentricity_is_greatest(links, node)
+    distance_is_limited(links, node, links.farthest(node))
+  }
+}
