@@ -12,7 +12,7 @@ test "pairs rule more nodes off the rim than the searches do alone, and keep eve
   known.learn(piece, findings)
   open_before = known.open_eccentricities().size
 
-  pairs.apply(findings.map(finding => finding.search), edit known)
+  pairs.apply(piece, findings.map(finding => finding.search), edit known)
   expect known.open_eccentricities().size < open_before
   for node, finding in all {
     expect known.eccentricities[node].has(finding.search.eccentricity())

@@ -152,7 +152,7 @@ fn Rounds.finish(edit self, piece: Piece, edit known: Known, take round: Round) 
       if not piece.suits_batches() and round.goals.any(goal => goal.extreme is :greatest) {
         var searches = List<Search>()
         for finding in take findings { searches.push(take finding.search) }
-        @pairs.apply(searches, edit known)
+        @pairs.apply(piece, searches, edit known)
       }
     }
     :batch(steps, batch, is_of_hubs) => {

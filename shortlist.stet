@@ -6,16 +6,34 @@ pub const scan_size = 4096
 
 // Returns the nodes in `0..size` that pass a test, in order.
 pub fn nodes_where(size: Size, test: pure fn(Int) -> Bool) -> List<Int> {
-  parts = parallel.filled_by(size.ceil_div(scan_size), part => {
-    var nodes = List<Int>()
-    for node in part * scan_size..min(size, (part + 1) * scan_size) {
-      if test(node) { nodes.push(node) }
-    }
+  claim every node in result { 0 <= node < size and test(node) }
+  claim every node in 0..size {
+    if test(node) { result.has(node) }
+  }
 
-    nodes
-  })
+  parts = parallel.filled_by(
+    size.ceil_div(scan_size),
+    part => nodes_in(part * scan_size, min(size, (part + 1) * scan_size), test),
+  )
+  prove every node in 0..size {
+    if test(node) { parts[node / scan_size].has(node) }
+  }
 
   parts.flatten()
+}
+
+fn nodes_in(start: Int, end: Int, test: pure fn(Int) -> Bool) -> List<Int> {
+  claim every node in result { start <= node < end and test(node) }
+  claim every node in start..end {
+    if test(node) { result.has(node) }
+  }
+
+  var nodes = List<Int>()
+  for node in start..end {
+    if test(node) { nodes.push(node) }
+  }
+
+  nodes
 }
 
 // `nodes` is the best few, best first, and `count` is how many there were to choose from.
