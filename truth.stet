@@ -183,3 +183,8 @@ pub spec fn Adjacency.hops(self, from: Int, to: Int) -> Int {
 pub spec fn Adjacency.is_shortest_path(self, path: [Int], from: Int, to: Int) -> Bool {
   @is_path(path, from, to) and @path_length(path) == @distance(from, to)
 }
+
+// The positions of the arcs in a node's row.
+pub spec fn Adjacency.arcs_from(self, node: Int) -> [Int] {
+  if 0 <= node < @starts.size - 1 { range_list(@starts[node], @starts[node + 1]) } else { [] }
+}
