@@ -1,22 +1,49 @@
 // A tree of shortest paths from a search's source.
-import ./adjacency { Adjacency }
-import ./search { Search }
+part proofs/branches
+
+import ./adjacency {
+  Adjacency, arc_is_in_one_row, arc_is_link, by_way_of, distance_limits_rise, link_goes_back,
+  one_arc_further, one_link_further, settled_distances_are_true,
+}
+import ./search { Search, true_search_has_the_total }
 
 // `order` starts with the source, and lists each node just before the others of its branch.
-pub data Branches { order: List<u32>, parents: List<u32> }
+// `ranks` is where each node is in that order.
+pub data Branches { order: List<u32>, parents: List<u32>, ranks: ProofOnly<List<Int>> }
 
 const no_parent = u32.max_value()
 
 pub fn Branches.new(links: Adjacency, search: Search) -> Branches {
+  spec is_true = links.is_piece() and search.is_true(links)
+  claim if is_true { result.spans(links, search.source) }
+
   var order = List<u32>(), parents = List.filled(links.node_count, no_parent)
   var waiting: List<u32> = [u32(search.source)]
+  spec var ranks = range_list(0, links.node_count).map(_ => -1)
   order.reserve_exact(links.node_count)
   parents[search.source] = u32(search.source)
   while waiting.pop() is some(node) {
+    invariant ranks.size == links.node_count and parents.size == links.node_count
+    invariant if is_true {
+      is_growing(links, search.source, order, parents, ranks, waiting)
+        and have_children(links, search.source, parents, ranks, -1)
+    }
+
+    spec ranks = if node < ranks.size { ranks.with_item_at(node, order.size) } else { ranks }
     order.push(node)
     distance = search.distance(node)
     for at in links.starts[node]..links.starts[node + 1] {
+      invariant parents.size == links.node_count
+      invariant if is_true {
+        is_growing(links, search.source, order, parents, ranks, waiting)
+          and have_children(links, search.source, parents, ranks, node)
+          and every done in links.starts[node]..at {
+            is_taken(links, search.source, parents, node, done)
+          }
+      }
+
       next = links.target(links.arcs[at])
+      proof if is_true { arc_is_link(links, node, at) }
       if search.distance(next) == distance + links.length_at(at) and parents[next] == no_parent {
         parents[next] = node
         waiting.push(next)
@@ -24,22 +51,57 @@ pub fn Branches.new(links: Adjacency, search: Search) -> Branches {
     }
   }
 
-  Branches { order, parents }
+  proof if is_true {
+    every_node_is_reached(links, search.source, order, parents, ranks)
+  }
+
+  Branches { order, parents, ranks: proof_only(ranks) }
 }
 
 // Returns each node's exact total, in a piece that has no cycles.
 pub fn tree_totals(links: Adjacency, search: Search) -> List<Int> {
   require links.is_tree()
+  spec is_true = links.is_piece() and search.is_true(links)
+  claim result.size == links.node_count
+  claim if is_true {
+    every node in 0..links.node_count { result[node] == links.total(node) }
+  }
 
-  Branches { order, parents } = Branches.new(links, search)
-  var sizes = List.filled(order.size, u32(1)), totals = List.filled(order.size, 0)
-  for node in reverse order[1..] { sizes[parents[node]] += sizes[node] }
+  branches = Branches.new(links, search)
+  (order, parents, size) = (branches.order[..], branches.parents[..], links.node_count)
+  var sizes = List.filled(size, u32(1)), totals = List.filled(size, 0)
+  proof if is_true { each_starts_alone(links, search.source, branches) }
+  for rank in reverse 1..order.size {
+    invariant sizes.size == size
+      and if is_true {
+        every node in 0..size { sizes[node] == branches.count_under(rank, node) }
+      }
+
+    proof if is_true {
+      branch_joins_its_parent(links, search.source, branches, rank)
+    }
+
+    sizes[parents[order[rank]]] += sizes[order[rank]]
+  }
 
   // A step out along a branch is a step toward its nodes, and away from all the others.
   totals[search.source] = search.total()
-  for node in order[1..] {
+  proof if is_true { true_search_has_the_total(search, links) }
+  for rank in 1..order.size {
+    invariant totals.size == size
+      and if is_true {
+        every node in 0..size {
+          if branches.ranks[node] < rank { totals[node] == links.total(node) }
+        }
+      }
+
+    node = order[rank]
+    proof if is_true {
+      total_follows_the_parent(links, search.source, branches, node)
+    }
+
     length = search.distance(node) - search.distance(parents[node])
-    totals[node] = totals[parents[node]] + length * (order.size - 2 * Int(sizes[node]))
+    totals[node] = totals[parents[node]] + length * (size - 2 * Int(sizes[node]))
   }
 
   totals

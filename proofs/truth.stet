@@ -419,3 +419,14 @@ pub proof fn eccentricities_are_limited(links: Adjacency) {
     distance_is_limited(links, node, links.farthest(node))
   }
 }
+
+pub proof fn arc_is_in_one_row(links: Adjacency, a: Int, b: Int, at: Int) {
+  require links.has_rows()
+  claim if links.has_arc(a, at) and links.has_arc(b, at) { a == b }
+
+  if links.has_arc(a, at) and links.has_arc(b, at) {
+    prove every node in min(a, b) + 1..max(a, b) + 1 {
+      links.starts[min(a, b) + 1] <= links.starts[node]
+    }
+  }
+}
