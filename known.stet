@@ -164,6 +164,8 @@ pub inline fn Extremes.leave_open(self, eccentricity: Bounds) -> Bool {
 }
 
 pub fn Known.open_eccentricities(self) -> List<Int> {
+  claim every node in result { 0 <= node < @eccentricities.size }
+
   extremes = @extremes()
   nodes_where(@eccentricities.size, node => extremes.leave_open(@eccentricities[node]))
 }
@@ -172,6 +174,8 @@ pub fn Known.least_total(self) -> Bounds { Extreme.least.value(@totals) }
 
 // Returns the nodes that have yet to be placed in or out of the median.
 pub fn Known.open_totals(self) -> List<Int> {
+  claim every node in result { 0 <= node < @totals.size }
+
   least = @least_total()
   nodes_where(@totals.size, node => Goal.median.is_held_up_by(@totals[node], least))
 }

@@ -56,7 +56,7 @@ pub fn Medians.review(edit self, piece: Piece, findings: [Finding], edit known: 
   if piece.kind is not :deep { return }
   @waiting.append(findings.map(finding => finding.search))
   if edit @sectors is some(sectors) {
-    sectors.add_searches(@waiting.take(), edit known)
+    sectors.add_searches(piece, @waiting.take(), edit known)
   } else if @waiting.size >= max_waiting {
     @sectors = Sectors.start(piece, @central, @waiting.take(), edit known)
   }

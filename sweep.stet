@@ -76,6 +76,8 @@ pub fn Sweep.teach(self, piece: Piece, fan: Fan, edit sectors: Sectors?, edit kn
   if edit sectors is some(found) {
     means = @lanes.map(lane => found.means(lane.sums))
     found.apply(
+      piece,
+      proof_only([]),
       means,
       edit known,
       (at, place, node) => fan.distance(fan.ranks[node], @lanes[at].labels[place]),
