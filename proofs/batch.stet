@@ -1,0 +1,540 @@
+// Why a batch finds what its searches would singly. The lanes from `first` on are under way.
+part of batch
+
+spec fn is_active(active: u64, first: Int, end: Int) -> Bool {
+  0 <= first <= end <= 64 and every lane in 0..64 { has_bit(active, lane) == (first <= lane < end) }
+}
+
+// Whether each node has the lanes that are at most `level` links from it.
+spec fn is_level(links: Adjacency, sources: [Int], first: Int, seen: [u64], level: Int) -> Bool {
+  seen.size == links.node_count
+    and (every source in sources { links.has_node(source) })
+    and every node in 0..seen.size {
+      every lane in 0..64 {
+        has_lane(seen, node, lane)
+          == (first <= lane < sources.size and links.hops(sources[lane], node) <= level)
+      }
+    }
+}
+
+// Whether a lane has reached a node, when those that are under way have done `levels` levels.
+spec fn is_reached(links: Adjacency, source: Int, is_over: Bool, levels: Int, node: Int) -> Bool {
+  is_over or links.hops(source, node) < levels
+}
+
+pub spec fn Lane.is_true_up_to(self, links: Adjacency, is_over: Bool, levels: Int) -> Bool {
+  links.has_node(@source)
+    and @total
+      == range_list(0, links.node_count)
+        .sum(node => if is_reached(links, @source, is_over, levels, node) {
+          links.hops(@source, node)
+        } else {
+          0
+        })
+    and (every node in 0..links.node_count {
+      if is_reached(links, @source, is_over, levels, node) {
+        links.hops(@source, node) <= @eccentricity
+      }
+    })
+    and (@eccentricity == 0
+      or any node in 0..links.node_count { links.hops(@source, node) == @eccentricity })
+}
+
+spec fn Marks.are_true(
+  self,
+  links: Adjacency,
+  sources: [Int],
+  first: Int,
+  levels: Int,
+  node: Int,
+) -> Bool {
+  (@nearest != 0 or @fewest == 255)
+    and (every lane in 0..64 {
+      if has_bit(@nearest, lane) {
+        lane < sources.size and links.hops(sources[lane], node) == @fewest
+      }
+    })
+    and (every lane in 0..sources.size {
+      if is_reached(links, sources[lane], lane < first, levels, node) {
+        @nearest != 0 and links.hops(sources[lane], node) <= @most
+      }
+    })
+    and (@most == 0 or any lane in 0..sources.size { links.hops(sources[lane], node) == @most })
+}
+
+spec fn Batch.is_true_up_to(self, links: Adjacency, first: Int, levels: Int) -> Bool {
+  @fits(links.node_count)
+    and (every at in 0..@lanes.size { @lanes[at].is_true_up_to(links, at < first, levels) })
+    and every node in 0..links.node_count {
+      @marks(node).are_true(links, @sources(), first, levels, node)
+    }
+}
+
+pub spec fn has_each_once(stragglers: [Straggler]) -> Bool {
+  every a in stragglers {
+    every b in stragglers {
+      if a.node == b.node { a.lacks == b.lacks }
+    }
+  }
+}
+
+pub spec fn lacks(stragglers: [Straggler], node: Int, lane: Int) -> Bool {
+  0 <= lane < 64
+    and any straggler in stragglers { straggler.node == node and has_bit(straggler.lacks, lane) }
+}
+
+spec fn includes(all: [Straggler], some_of: [Straggler]) -> Bool {
+  every straggler in some_of {
+    any entry in all {
+      entry.node == straggler.node and straggler.lacks & ~entry.lacks == 0
+    }
+  }
+}
+
+// Whether each lane that's over `level` links from a node is listed as one that it lacks.
+pub spec fn lists_stragglers(
+  links: Adjacency,
+  sources: [Int],
+  listed: [Straggler],
+  level: Int,
+  node: Int,
+) -> Bool {
+  every lane in 0..sources.size {
+    links.hops(sources[lane], node) <= level or lacks(listed, node, lane)
+  }
+}
+
+spec fn has_level(
+  links: Adjacency,
+  sources: [Int],
+  count: Int,
+  listed: [Straggler],
+  level: Int,
+) -> Bool {
+  count <= sources.size and has_each_once(listed) and every node in 0..links.node_count {
+    every lane in 0..count {
+      links.hops(sources[lane], node) <= level or lacks(listed, node, lane)
+    }
+  }
+}
+
+spec fn Batch.has_stragglers(self, links: Adjacency, first: Int, levels: Int) -> Bool {
+  0 <= first <= @lanes.size
+    and (every level in 0..@stragglers.size {
+      if @stragglers[level] is some(listed) {
+        has_level(
+          links,
+          @sources(),
+          if level < levels { @lanes.size } else { first },
+          listed,
+          level,
+        )
+      }
+    })
+    and every node in 0..links.node_count {
+      every lane in 0..@lanes.size {
+        if lane < first or @stragglers.size < levels {
+          links.hops(@sources()[lane], node) <= @stragglers.size
+        }
+      }
+    }
+}
+
+spec fn Batch.is_at_level(
+  self,
+  links: Adjacency,
+  sources: [Int],
+  first: Int,
+  active: u64,
+  before: [u64],
+  level: Int,
+) -> Bool {
+  @sources() == sources
+    and is_active(active, first, @lanes.size)
+    and is_level(links, sources, first, before, level - 1)
+    and @is_true_up_to(links, first, level)
+    and @has_stragglers(links, first, level)
+}
+
+// Whether lanes have been added for these sources, and nothing more.
+spec fn Batch.is_started(self, earlier: Batch, sources: [Int], active: u64, seen: [u64]) -> Bool {
+  first = earlier.lanes.size
+  @lanes.size == first + sources.size
+    and @lanes[..first] == earlier.lanes
+    and is_active(active, first, @lanes.size)
+    and (every at in first..@lanes.size {
+      @lanes[at].source == sources[at - first]
+        and 0 <= @lanes[at].source < seen.size
+        and @lanes[at].eccentricity == 0
+        and @lanes[at].total == 0
+    })
+    and every node in 0..seen.size {
+      every lane in 0..64 {
+        has_lane(seen, node, lane) == (first <= lane < @lanes.size and @lanes[lane].source == node)
+      }
+    }
+}
+
+proof fn sources_are_level_zero(
+  links: Adjacency,
+  earlier: Batch,
+  batch: Batch,
+  sources: [Int],
+  active: u64,
+  before: [u64],
+  seen: [u64],
+) {
+  require links.has_hops(), earlier.is_true(links), batch.is_started(earlier, sources, active, seen)
+  require batch.fewest == earlier.fewest,
+    batch.most == earlier.most,
+    batch.nearest == earlier.nearest,
+    batch.stragglers == earlier.stragglers
+  require seen.size == links.node_count,
+    before.size == seen.size,
+    every word in before { word == 0 }
+  claim batch.is_at_level(links, batch.sources(), earlier.lanes.size, active, before, 0)
+  claim is_level(links, batch.sources(), earlier.lanes.size, seen, 0)
+
+  first = earlier.lanes.size
+  prove every at in 0..first {
+    batch.lanes[at] == earlier.lanes[at] and batch.sources()[at] == earlier.sources()[at]
+  }
+
+  prove every at in 0..batch.lanes.size { batch.lanes[at].is_true_up_to(links, at < first, 0) }
+  prove every node in 0..seen.size {
+    every lane in first..batch.lanes.size {
+      (links.hops(batch.sources()[lane], node) == 0) == (batch.lanes[lane].source == node)
+    }
+  } by {
+    distance_counts_hops(links, batch.lanes[lane].source, node)
+  }
+
+  prove every node in 0..seen.size {
+    batch.marks(node).are_true(links, batch.sources(), first, 0, node)
+  } by {
+    prove earlier.marks(node) == batch.marks(node)
+  }
+
+  prove batch.has_stragglers(links, first, 0)
+}
+
+proof fn new_count_is_of_the_level(
+  links: Adjacency,
+  sources: [Int],
+  first: Int,
+  before: [u64],
+  after: [u64],
+  level: Int,
+  lane: Int,
+  end: Int,
+) {
+  require is_level(links, sources, first, before, level - 1),
+    is_level(links, sources, first, after, level)
+  require 0 <= lane < min(64, sources.size), 0 <= end <= links.node_count
+
+  spec source = sources.get(lane) else 0
+  spec count = count_new(before, after, 0, end, lane)
+  claim (count > 0) == (lane >= first and any node in 0..end { links.hops(source, node) == level })
+  claim range_list(0, end).sum(node => if is_reached(links, source, lane < first, level + 1, node) {
+    links.hops(source, node)
+  } else {
+    0
+  })
+    == range_list(0, end).sum(node => if is_reached(links, source, lane < first, level, node) {
+      links.hops(source, node)
+    } else {
+      0
+    }) + count * level
+
+  if end > 0 {
+    new_count_is_of_the_level(links, sources, first, before, after, level, lane, end - 1)
+  }
+}
+
+proof fn marks_stay_true(
+  links: Adjacency,
+  sources: [Int],
+  first: Int,
+  marks: Marks,
+  lanes: u64,
+  level: Int,
+  node: Int,
+) {
+  require marks.are_true(links, sources, first, level, node), sources.size <= 64, level <= 255
+  require every lane in 0..64 {
+    has_bit(lanes, lane)
+      == (first <= lane < sources.size and links.hops(sources[lane], node) == level)
+  }
+
+  claim marks.noted(lanes, level).are_true(links, sources, first, level + 1, node)
+
+  if lanes != 0 { lowest_bit_is_dropped(lanes) }
+}
+
+proof fn level_is_noted(
+  links: Adjacency,
+  earlier: Batch,
+  batch: Batch,
+  sources: [Int],
+  first: Int,
+  before: [u64],
+  after: [u64],
+  level: Int,
+) {
+  require earlier.sources() == sources,
+    earlier.is_true_up_to(links, first, level),
+    earlier.has_stragglers(links, first, level),
+    0 <= level <= 255
+  require is_level(links, sources, first, before, level - 1),
+    is_level(links, sources, first, after, level)
+  require batch.has_noted(earlier, before, after, level)
+  claim batch.sources() == sources,
+    batch.is_true_up_to(links, first, level + 1),
+    batch.has_stragglers(links, first, level)
+
+  prove batch.sources() == sources
+  prove every at in 0..batch.lanes.size {
+    batch.lanes[at].is_true_up_to(links, at < first, level + 1)
+  } by {
+    prove earlier.lanes[at].is_true_up_to(links, at < first, level)
+      and sources[at] == earlier.lanes[at].source
+    new_count_is_of_the_level(links, sources, first, before, after, level, at, links.node_count)
+  }
+
+  prove every node in 0..links.node_count {
+    batch.marks(node).are_true(links, sources, first, level + 1, node)
+  } by {
+    prove every lane in 0..64 {
+      has_bit(after[node] & ~before[node], lane)
+        == (has_lane(after, node, lane) and not has_lane(before, node, lane))
+    }
+
+    marks_stay_true(
+      links,
+      sources,
+      first,
+      earlier.marks(node),
+      after[node] & ~before[node],
+      level,
+      node,
+    )
+  }
+}
+
+proof fn stragglers_are_merged(
+  links: Adjacency,
+  sources: [Int],
+  first: Int,
+  active: u64,
+  seen: [u64],
+  level: Int,
+  earlier: [Straggler],
+  later: [Straggler],
+  all: [Straggler],
+) {
+  require is_level(links, sources, first, seen, level),
+    is_active(active, first, sources.size),
+    has_level(links, sources, first, earlier, level)
+  require every node in 0..seen.size {
+    seen[node] == active or any straggler in later {
+      straggler.node == node and straggler.lacks == active & ~seen[node]
+    }
+  }
+
+  require has_each_once(all), includes(all, earlier + later)
+  claim has_level(links, sources, sources.size, all, level)
+
+  prove includes(all, earlier) and includes(all, later)
+  prove every node in 0..seen.size {
+    every lane in 0..sources.size {
+      links.hops(sources[lane], node) <= level or lacks(all, node, lane)
+    }
+  } by {
+    if lane < first {
+      prove lacks(earlier, node, lane)
+    } else {
+      prove not has_lane(seen, node, lane) and lacks(later, node, lane)
+    }
+  }
+}
+
+proof fn pushing_goes_up_a_level(
+  links: Adjacency,
+  sources: [Int],
+  first: Int,
+  arrivals: [Arrival],
+  before: [u64],
+  seen: [u64],
+  after: [u64],
+  level: Int,
+) {
+  require links.has_hops(),
+    level > 0,
+    is_level(links, sources, first, before, level - 2),
+    is_level(links, sources, first, seen, level - 1)
+  require are_arrivals(arrivals, before, seen), is_pushed(links, arrivals, seen, after)
+  claim is_level(links, sources, first, after, level)
+
+  prove every node in 0..seen.size {
+    every lane in 0..64 {
+      (any arrival in arrivals { arrival.node == node and has_bit(arrival.lanes, lane) })
+        == (first <= lane < sources.size and links.hops(sources[lane], node) == level - 1)
+    }
+  } by {
+    lanes_are_from_arrivals(arrivals, node, lane)
+    prove has_bit(lanes_at(arrivals, node), lane)
+      == (has_lane(seen, node, lane) and not has_lane(before, node, lane))
+  }
+
+  prove every node in 0..seen.size {
+    every lane in 0..64 {
+      has_lane(after, node, lane)
+        == (first <= lane < sources.size and links.hops(sources[lane], node) <= level)
+    }
+  } by {
+    if first <= lane < sources.size { level_is_pushed_to(links, sources[lane], level, node) }
+  }
+}
+
+proof fn level_is_pushed_to(links: Adjacency, source: Int, level: Int, node: Int) {
+  require links.has_hops(), links.has_node(source), links.has_node(node), level > 0
+  claim (links.hops(source, node) <= level)
+    == (links.hops(source, node) < level or any from in 0..links.node_count {
+      links.hops(source, from) == level - 1 and leads_to(links, from, node)
+    })
+
+  next_level(links, source, level - 1, node)
+  prove every from in 0..links.node_count {
+    every at in 0..links.arcs.size {
+      if links.has_arc(from, at) {
+        leads_to(links, links.arc_target(at), from)
+          and links.hops(source, links.arc_target(at)) <= links.hops(source, from) + 1
+          and links.hops(source, from) <= links.hops(source, links.arc_target(at)) + 1
+      }
+    }
+  } by {
+    arc_is_link(links, from, at)
+    one_hop_further(links, source, from, at)
+  }
+}
+
+proof fn pulling_goes_up_a_level(
+  links: Adjacency,
+  sources: [Int],
+  first: Int,
+  active: u64,
+  seen: [u64],
+  after: [u64],
+  level: Int,
+) {
+  require links.has_hops(),
+    level > 0,
+    is_level(links, sources, first, seen, level - 1),
+    is_active(active, first, sources.size)
+  require after.size == seen.size,
+    every node in 0..seen.size { is_gathered(links, seen, active, node, after[node]) }
+  claim is_level(links, sources, first, after, level)
+
+  prove every node in 0..seen.size {
+    every lane in 0..64 {
+      has_lane(after, node, lane)
+        == (first <= lane < sources.size and links.hops(sources[lane], node) <= level)
+    }
+  } by {
+    prove has_lane(seen, node, lane) == has_bit(seen[node], lane)
+    if first <= lane < sources.size {
+      next_level(links, sources[lane], level - 1, node)
+      prove every at in 0..links.arcs.size {
+        has_lane(seen, links.arc_target(at), lane)
+          == (links.hops(sources[lane], links.arc_target(at)) <= level - 1)
+      }
+    }
+  }
+}
+
+proof fn all_levels_are_done(
+  links: Adjacency,
+  batch: Batch,
+  first: Int,
+  levels: Int,
+  listed_levels: Int,
+) {
+  require batch.is_true_up_to(links, first, levels),
+    batch.has_stragglers(links, first, listed_levels)
+  require every lane in first..batch.lanes.size {
+    every node in 0..links.node_count {
+      links.hops(batch.sources()[lane], node) < levels
+        and links.hops(batch.sources()[lane], node) <= listed_levels
+    }
+  }
+
+  claim batch.is_true(links)
+
+  prove every at in 0..batch.lanes.size { batch.lanes[at].is_true_up_to(links, true, 0) } by {
+    prove batch.sources()[at] == batch.lanes[at].source
+      and batch.lanes[at].is_true_up_to(links, at < first, levels)
+  }
+
+  prove every node in 0..links.node_count {
+    batch.marks(node).are_true(links, batch.sources(), batch.lanes.size, 0, node)
+  }
+
+  prove batch.has_stragglers(links, batch.lanes.size, 0)
+}
+
+proof fn empty_level_is_the_last(
+  links: Adjacency,
+  batch: Batch,
+  sources: [Int],
+  first: Int,
+  active: u64,
+  before: [u64],
+  seen: [u64],
+  level: Int,
+) {
+  require links.has_hops(),
+    level >= 0,
+    batch.is_at_level(links, sources, first, active, before, level)
+  require is_level(links, sources, first, seen, level), are_arrivals([], before, seen)
+  claim batch.is_true(links)
+
+  prove every lane in first..sources.size {
+    every node in 0..links.node_count { links.hops(sources[lane], node) != level }
+  } by {
+    prove has_lane(seen, node, lane) == has_lane(before, node, lane)
+  }
+
+  prove every lane in first..sources.size {
+    every node in 0..links.node_count { links.hops(sources[lane], node) < level }
+  } by {
+    no_level_is_skipped(links, sources[lane], level, node)
+  }
+
+  all_levels_are_done(links, batch, first, level, level)
+}
+
+proof fn full_level_is_the_last(
+  links: Adjacency,
+  batch: Batch,
+  sources: [Int],
+  first: Int,
+  active: u64,
+  seen: [u64],
+  level: Int,
+) {
+  require batch.sources() == sources,
+    batch.is_true_up_to(links, first, level + 1),
+    batch.has_stragglers(links, first, level)
+  require is_active(active, first, sources.size),
+    is_level(links, sources, first, seen, level),
+    every word in seen { word == active }
+  claim batch.is_true(links)
+
+  prove every lane in first..sources.size {
+    every node in 0..links.node_count { links.hops(sources[lane], node) <= level }
+  } by {
+    prove has_lane(seen, node, lane)
+  }
+
+  all_levels_are_done(links, batch, first, level + 1, level)
+}
