@@ -6,8 +6,8 @@ part proofs/batch, proofs/lanes
 
 import parallel
 import ./adjacency {
-  Adjacency, arc_is_link, distance_counts_hops, next_level, no_level_is_skipped, one_hop_further,
-  part_size, row_has_its_arcs,
+  Adjacency, arc_is_link, distance_counts_hops, eccentricity_is_greatest, next_level,
+  no_level_is_skipped, one_hop_further, part_size, row_has_its_arcs,
 }
 import ./bits { lowest_bit_is_dropped }
 import ./shortlist { nodes_where }

@@ -1,8 +1,12 @@
 // What's been learned about one piece.
 part proofs/known
 
-import ./adjacency { Adjacency, distance_goes_both_ways, eccentricity_by_way_of, total_is_limited }
-import ./batch { Batch }
+import ./adjacency {
+  Adjacency, distance_counts_hops, distance_goes_both_ways, eccentricity_by_way_of,
+  total_is_limited,
+}
+import ./batch { Batch, lane_is_true, marks_are_true }
+import ./bits { lowest_bit_is_dropped }
 import ./bounds { Bounds, is_no_wider, raise_lows }
 import ./goals { Goal, Measure }
 import ./network { Piece }
@@ -94,11 +98,15 @@ spec fn Known.has_longest_path(self) -> Bool {
 }
 
 // A node's low bound is at least its distance from each node that has been searched from.
-spec fn Known.has_searched_distances(self, links: Adjacency) -> Bool {
+pub spec fn Known.has_searched_distances(self, links: Adjacency) -> Bool {
   every source in 0..@is_searched.size {
-    every node in 0..@eccentricities.size {
-      if @is_searched[source] { links.distance(source, node) <= @eccentricities[node].low }
-    }
+    if @is_searched[source] { @has_distances_from(links, source) }
+  }
+}
+
+spec fn Known.has_distances_from(self, links: Adjacency, source: Int) -> Bool {
+  every node in 0..@eccentricities.size {
+    links.distance(source, node) <= @eccentricities[node].low
   }
 }
 
@@ -326,45 +334,100 @@ fn learn_totals(edit part: [Bounds], first: Int, findings: [Finding]) {
 
 // Narrows every node's eccentricity by its nearest and farthest sources, and settles theirs.
 pub fn Known.learn_batch(edit self, piece: Piece, batch: Batch) {
+  spec links = piece.links
+  spec is_true = (old self).is_true(piece) and links.has_hops() and batch.is_true(links)
   claim @is_within(old self)
+  claim if is_true { @is_true(piece) }
 
   length = piece.links.shortest_link
   least = batch.lanes.map(lane => lane.eccentricity).min() else return
-  var central = u64(0)
-  for at, lane in batch.lanes { central |= u64(lane.eccentricity == least) << at }
+  longest = batch.lanes.min_by(lane => -lane.eccentricity) else return
+  proof if is_true { lanes_are_true(links, batch) }
+  @retrace(piece, longest.source, longest.eccentricity * length)
 
+  var central = u64(0)
+  for at, lane in batch.lanes {
+    invariant is_central(batch, central, least)
+
+    central |= u64(lane.eccentricity == least) << at
+  }
+
+  spec before = self
   @eccentricities.parallel_chunks(scan_size / 4, (first, edit part) => {
     for at, edit known in part {
-      nearest = batch.nearest[first + at]
-      reach = if nearest & central != 0 {
-        least
-      } else {
-        batch.lanes[nearest.trailing_zeros()].eccentricity
-      }
-
-      fewest = batch.fewest[first + at]
-      known = known.narrowed(
-        max(batch.most[first + at], reach - fewest) * length,
-        (reach + fewest) * length,
-      )
+      known = narrowed_by_batch(known, batch, first + at, central, least, length)
     }
   })
 
-  // The longest goes first, so that no other path is traced.
-  for lane in batch.lanes.sorted_by(lane => -lane.eccentricity) {
-    @settle(piece, lane.source, lane.eccentricity * length, lane.total * length)
+  prove every node in 0..@eccentricities.size {
+    is_from_batch(batch, node, length, before.eccentricities[node], @eccentricities[node])
+  }
+
+  proof if is_true { batch_keeps_the_truth(piece, batch, before, self) }
+  spec narrowed = self
+  for lane in batch.lanes {
+    invariant @is_within(old self) and @is_within(narrowed) and if is_true { @is_true(piece) }
+
+    @settle(lane.source, lane.eccentricity * length, lane.total * length)
   }
 }
 
-// Takes in a search that kept no distances. If it found a longer path than any yet, tracing that
-// means going over it again.
-pub fn Known.settle(edit self, piece: Piece, source: Int, eccentricity: Int, total: Int) {
+// `central` has a bit for each lane whose eccentricity is the `least`.
+inline fn narrowed_by_batch(
+  known: Bounds,
+  batch: Batch,
+  node: Int,
+  central: u64,
+  least: Int,
+  length: Int,
+) -> Bounds {
+  claim if is_central(batch, central, least) { is_from_batch(batch, node, length, known, result) }
+
+  nearest = batch.nearest[node]
+  reach = if nearest & central != 0 {
+    least
+  } else {
+    batch.lanes[nearest.trailing_zeros()].eccentricity
+  }
+
+  proof if nearest & central != 0 { lowest_bit_is_dropped(nearest & central) }
+  proof if nearest != 0 { lowest_bit_is_dropped(nearest) }
+  fewest = batch.fewest[node]
+  known.narrowed(max(batch.most[node], reach - fewest) * length, (reach + fewest) * length)
+}
+
+// If a search that kept no distances found a longer path than any yet, this goes over it again to
+// trace that path.
+pub fn Known.retrace(edit self, piece: Piece, source: Int, eccentricity: Int) {
   claim @is_within(old self)
+  claim if (old self).is_true(piece)
+      and piece.links.has_node(source)
+      and eccentricity == piece.links.eccentricity(source) {
+    @is_true(piece) and eccentricity <= @longest_distance
+  }
+
+  if eccentricity <= @longest_distance { return }
+  @eccentricities[source] = @eccentricities[source].narrowed(eccentricity, eccentricity)
+  @offer_path(piece, piece.search(source))
+}
+
+// Takes in a search that kept no distances, after the longest of its round has been retraced.
+pub fn Known.settle(edit self, source: Int, eccentricity: Int, total: Int) {
+  claim @is_within(old self)
+  claim every piece: Piece {
+    links = piece.links
+    if (old self).is_true(piece)
+        and eccentricity == links.eccentricity(source)
+        and eccentricity <= @longest_distance
+        and total == links.total(source)
+        and (not piece.suits_batches() or (old self).has_distances_from(links, source)) {
+      @is_true(piece)
+    }
+  }
 
   @eccentricities[source] = @eccentricities[source].narrowed(eccentricity, eccentricity)
   @is_searched[source] = true
   @settle_total(source, total)
-  if eccentricity > @longest_distance { @offer_path(piece, piece.search(source)) }
 }
 
 pub fn Known.settle_total(edit self, node: Int, total: Int) {

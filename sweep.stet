@@ -4,6 +4,7 @@ import ./fan { Fan, lane_count }
 import ./known { Known }
 import ./network { Piece }
 import ./sectors { Sectors, sector_count }
+import ./shortlist { nodes_where }
 
 pub const sweep_size = 4 * lane_count
 
@@ -67,10 +68,14 @@ pub fn Sweep.teach(self, piece: Piece, fan: Fan, edit sectors: Sectors?, edit kn
 
   for at, node in @open { known.raise_total(fan.nodes[node], @least_totals[at]) }
 
-  // The longest goes first, so that no other path is traced.
-  for at in @lanes.sorted_indexes((a, b) => a.eccentricity > b.eccentricity) {
-    [node] = @groups[at] else continue
-    known.settle(piece, fan.nodes[node], @lanes[at].eccentricity, @lanes[at].sums.sum())
+  // A search from a group doesn't give any one node's eccentricity or total.
+  singles = nodes_where(@lanes.size, at => @groups[at].size == 1)
+  if singles.min_by(at => -@lanes[at].eccentricity) is some(at) {
+    known.retrace(piece, fan.nodes[@groups[at][0]], @lanes[at].eccentricity)
+  }
+
+  for at in singles {
+    known.settle(fan.nodes[@groups[at][0]], @lanes[at].eccentricity, @lanes[at].sums.sum())
   }
 
   if edit sectors is some(found) {

@@ -538,3 +538,47 @@ proof fn full_level_is_the_last(
 
   all_levels_are_done(links, batch, first, level + 1, level)
 }
+
+// What a true batch says of a source, in lengths.
+pub proof fn lane_is_true(links: Adjacency, batch: Batch, at: Int) {
+  require links.has_hops(), batch.is_true(links), 0 <= at < batch.lanes.size
+  claim links.has_node(batch.lanes[at].source)
+  claim batch.lanes[at].eccentricity * links.shortest_link
+    == links.eccentricity(batch.lanes[at].source)
+  claim batch.lanes[at].total * links.shortest_link == links.total(batch.lanes[at].source)
+
+  lane = batch.lanes[at]
+  prove lane.is_true_up_to(links, true, 0)
+  prove every node in 0..links.node_count {
+    links.distance(lane.source, node) == links.hops(lane.source, node) * links.shortest_link
+  } by {
+    distance_counts_hops(links, lane.source, node)
+  }
+
+  eccentricity_is_greatest(links, lane.source)
+  sum_scaled(
+    range_list(0, links.node_count),
+    links.shortest_link,
+    node => links.hops(lane.source, node),
+    node => links.distance(lane.source, node),
+  )
+  unfold links.total(lane.source)
+}
+
+// And of any node.
+pub proof fn marks_are_true(links: Adjacency, batch: Batch, node: Int) {
+  require links.has_hops(), batch.is_true(links), links.has_node(node), batch.lanes.size > 0
+  claim batch.lanes.size <= 64 and batch.nearest[node] != 0
+  claim every at in 0..64 {
+    if has_bit(batch.nearest[node], at) {
+      at < batch.lanes.size and links.hops(batch.lanes[at].source, node) == batch.fewest[node]
+    }
+  }
+
+  claim every lane in batch.lanes { links.hops(lane.source, node) <= batch.most[node] }
+  claim any lane in batch.lanes { links.hops(lane.source, node) == batch.most[node] }
+
+  prove batch.marks(node).are_true(links, batch.sources(), batch.lanes.size, 0, node)
+  prove every at in 0..batch.lanes.size { batch.sources()[at] == batch.lanes[at].source }
+  prove links.hops(batch.sources()[0], node) <= batch.most[node]
+}

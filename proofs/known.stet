@@ -99,3 +99,103 @@ proof fn findings_keep_the_truth(piece: Piece, findings: [Finding], before: Know
     search_bounds_the_total(links, finding.search, node)
   }
 }
+
+spec fn is_central(batch: Batch, central: u64, least: Int) -> Bool {
+  every at in 0..64 {
+    if has_bit(central, at) {
+      at < batch.lanes.size and batch.lanes[at].eccentricity == least
+    }
+  }
+}
+
+// The bounds have what the node's farthest source and one of its nearest say of it.
+spec fn is_from_batch(batch: Batch, node: Int, length: Int, before: Bounds, after: Bounds) -> Bool {
+  (fewest, most, nearest) =
+    (batch.fewest.get(node) else 0, batch.most.get(node) else 0, batch.nearest.get(node) else 0)
+  before.low <= after.low
+    and after.high <= before.high
+    and if nearest != 0 {
+      any at in 0..min(64, batch.lanes.size) {
+        reach = batch.lanes[at].eccentricity
+        has_bit(nearest, at)
+          and after.low == max(before.low, max(most, reach - fewest) * length)
+          and after.high == min(before.high, (reach + fewest) * length)
+      }
+    }
+}
+
+proof fn lanes_are_true(links: Adjacency, batch: Batch) {
+  require links.has_hops(), batch.is_true(links)
+  claim every at, lane in batch.lanes {
+    links.has_node(lane.source)
+      and lane.eccentricity * links.shortest_link == links.eccentricity(lane.source)
+      and lane.total * links.shortest_link == links.total(lane.source)
+  } by {
+    lane_is_true(links, batch, at)
+  }
+}
+
+proof fn batch_bounds_a_node(
+  links: Adjacency,
+  batch: Batch,
+  node: Int,
+  longest: Int,
+  before: Bounds,
+  after: Bounds,
+) {
+  require links.has_hops(), batch.is_true(links), batch.lanes.size > 0, links.has_node(node)
+  require every lane in batch.lanes { links.eccentricity(lane.source) <= longest }
+  require before.low <= links.eccentricity(node) <= before.high, before.low <= longest
+  require is_from_batch(batch, node, links.shortest_link, before, after)
+  claim after.low <= links.eccentricity(node) <= after.high, after.low <= longest
+  claim every lane in batch.lanes { links.distance(lane.source, node) <= after.low }
+
+  marks_are_true(links, batch, node)
+  lanes_are_true(links, batch)
+  prove every lane in batch.lanes {
+    (apart, reach) = (links.distance(lane.source, node), links.eccentricity(lane.source))
+    apart == links.hops(lane.source, node) * links.shortest_link
+      and apart <= reach
+      and max(apart, reach - apart) <= links.eccentricity(node) <= reach + apart
+  } by {
+    distance_counts_hops(links, lane.source, node)
+    eccentricity_by_way_of(links, lane.source, node)
+  }
+}
+
+proof fn batch_keeps_the_truth(piece: Piece, batch: Batch, before: Known, after: Known) {
+  spec links = piece.links
+
+  require before.is_true(piece), links.has_hops(), batch.is_true(links), batch.lanes.size > 0
+  require every lane in batch.lanes { links.eccentricity(lane.source) <= before.longest_distance }
+  require after.eccentricities.size == links.node_count,
+    identical(after, Known { ..before, eccentricities: after.eccentricities })
+  require every node in 0..links.node_count {
+    is_from_batch(
+      batch,
+      node,
+      links.shortest_link,
+      before.eccentricities[node],
+      after.eccentricities[node],
+    )
+  }
+
+  claim after.is_true(piece),
+    every lane in batch.lanes { after.has_distances_from(links, lane.source) }
+
+  prove every node in 0..links.node_count {
+    bounds = after.eccentricities[node]
+    bounds.low <= links.eccentricity(node) <= bounds.high
+      and bounds.low <= before.longest_distance
+      and every lane in batch.lanes { links.distance(lane.source, node) <= bounds.low }
+  } by {
+    batch_bounds_a_node(
+      links,
+      batch,
+      node,
+      before.longest_distance,
+      before.eccentricities[node],
+      after.eccentricities[node],
+    )
+  }
+}
