@@ -8,7 +8,7 @@ test "the hubs and the most remote nodes leave few eccentricities open, and none
   var known = Known.new(piece), hubs = Batch.new(size), remote = Batch.new(size)
   hubs.search(piece.links, List.filled_by(64, node => node))
   known.learn_batch(piece, hubs)
-  var cover = Cover.new(hubs, known)
+  var cover = Cover.new(piece, hubs, known)
   remote.search(piece.links, cover.most_remote(known, 64))
   known.learn_batch(piece, remote)
   open_before = known.open_eccentricities()

@@ -159,7 +159,7 @@ fn Rounds.finish(edit self, piece: Piece, edit known: Known, take round: Round) 
       known.learn_batch(piece, batch)
       if is_of_hubs {
         @planner.end_round(steps[..round.done])
-        @cover = Cover.new(batch, known)
+        @cover = Cover.new(piece, batch, known)
       } else {
         @planner.review_batch(piece, known, steps, batch.lanes)
       }

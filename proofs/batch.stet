@@ -582,3 +582,20 @@ pub proof fn marks_are_true(links: Adjacency, batch: Batch, node: Int) {
   prove every at in 0..batch.lanes.size { batch.sources()[at] == batch.lanes[at].source }
   prove links.hops(batch.sources()[0], node) <= batch.most[node]
 }
+
+pub proof fn stragglers_are_true(links: Adjacency, batch: Batch) {
+  require batch.is_true(links)
+  claim batch.lanes.size <= 64
+  claim every source in batch.sources() {
+    links.has_node(source)
+      and every node in 0..links.node_count { links.hops(source, node) <= batch.stragglers.size }
+  }
+
+  claim every level in 0..batch.stragglers.size {
+    if batch.stragglers[level] is some(listed) {
+      has_each_once(listed) and every node in 0..links.node_count {
+        lists_stragglers(links, batch.sources(), listed, level, node)
+      }
+    }
+  }
+}
