@@ -1,5 +1,5 @@
 // Links, laid out for searching: each node has a row of arcs, one for each of its neighbors.
-part truth, proofs/truth
+part truth, proofs/truth, proofs/rows
 
 import parallel
 
@@ -58,37 +58,62 @@ pub fn Adjacency.total_length(self) -> i128 {
 // Returns the links of a piece that's made of `nodes`. `positions` says where each node is in that
 // list, which becomes its new number.
 pub fn Adjacency.renumbered(self, nodes: [u32], positions: [u32]) -> Adjacency {
+  spec is_ready = @has_rows() and every node in nodes { @has_node(node) }
+  claim if is_ready { result.is_copy_of(self, nodes, positions) }
+
   var starts = List<Size>.filled(nodes.size + 1, 0)
   starts[1..].parallel_chunks(part_size, (first, edit sizes) => {
     for at in 0..sizes.size { sizes[at] = @degree(nodes[first + at]) }
   })
 
-  for node in 0..nodes.size { starts[node + 1] += starts[node] }
+  for node in 0..nodes.size {
+    invariant starts.size == nodes.size + 1
+      and if is_ready {
+        (every at in 0..node + 1 { starts[at] == start_among(self, nodes, at) })
+          and every at in node..nodes.size {
+            starts[at + 1] == row_in(@starts, @arcs, nodes[at]).size
+          }
+      }
+
+    starts[node + 1] += starts[node]
+  }
 
   var bounds = List.filled_by(nodes.size.ceil_div(part_size), part => Int(starts[part * part_size]))
   bounds.push(starts[nodes.size])
   var arcs = List.filled(starts[nodes.size], u32(0))
+  spec whole = rows_in(@starts, @arcs, nodes)
+  proof rows_are_in_place(self, @arcs, nodes, 0, nodes.size)
   ranges = parallel.map_parts(edit arcs, bounds, (part, edit out) => {
-    var size = 0
-    for some_nodes in nodes.chunk_up_to(part, part_size).chunks(128) {
-      @prefetch_rows(some_nodes)
-      size += @copy_rows(some_nodes, edit out[size..]).1
+    invariant if is_ready {
+      arcs.size == whole.size and every at in 0..bounds[part] {
+        at < arcs.size and is_renumbered(arcs[at], whole[at], positions, @length_bits)
+      }
     }
 
+    proof rows_are_in_place(
+      self,
+      @arcs,
+      nodes,
+      min(nodes.size, part * part_size),
+      min(nodes.size, (part + 1) * part_size),
+    )
+    @copy_all_rows(nodes.chunk_up_to(part, part_size), edit out)
     renumber(edit out, positions, @length_bits)
   })
 
   var long_lengths = List<Int>()
   if not @is_packed() {
     long_lengths.reserve_exact(arcs.size)
-    for node in nodes {
+    for done, node in nodes {
+      invariant long_lengths == rows_in(@starts, @long_lengths, nodes[..done])
+
       long_lengths.extend(@long_lengths[@starts[node]..@starts[node + 1]])
     }
   }
 
   longest_link = long_lengths.max() else (ranges.map(range => range.1).max() else 0)
   shortest_link = long_lengths.min() else (ranges.map(range => range.0).min() else 0)
-  Adjacency {
+  copied = Adjacency {
     node_count: nodes.size,
     shortest_link: min(shortest_link, longest_link),
     longest_link,
@@ -96,6 +121,35 @@ pub fn Adjacency.renumbered(self, nodes: [u32], positions: [u32]) -> Adjacency {
     arcs,
     length_bits: @length_bits,
     long_lengths,
+  }
+
+  proof if is_ready { copied_rows_are_the_same(self, nodes, positions, copied) }
+  copied
+}
+
+fn Adjacency.copy_all_rows(self, nodes: [u32], edit out: [u32]) {
+  spec has_room = @has_rows()
+    and (every node in nodes { @has_node(node) })
+    and old out.size == rows_in(@starts, @arcs, nodes).size
+  claim if has_room { out == rows_in(@starts, @arcs, nodes) }
+
+  var done = 0, size = 0
+  while done < nodes.size {
+    invariant 0 <= done <= nodes.size
+      and 0 <= size <= out.size
+      and if has_room { out[..size] == rows_in(@starts, @arcs, nodes[..done]) }
+
+    end = min(nodes.size, done + 128)
+    @prefetch_rows(nodes[done..end])
+    (count, arcs) = @copy_rows(nodes[done..end], edit out[size..])
+    proof {
+      rows_join(self, @arcs, nodes, done, min(end, done + count + 1))
+      rows_join(self, @arcs, nodes, min(end, done + count + 1), nodes.size)
+      prove nodes[done..end][..min(end - done, count + 1)]
+        == nodes[done..min(end, done + count + 1)]
+    }
+
+    (done, size) = (end, size + arcs)
   }
 }
 
@@ -109,6 +163,9 @@ pub inline fn Adjacency.copy_rows(self, nodes: [u32], edit out: [u32]) -> (Int, 
 fn copy_rows(starts: [Size], arcs: [u32], nodes: [u32], edit out: [u32]) -> (Int, Int) {
   claim 0 <= result.0 <= nodes.size and 0 <= result.1 <= out.size
   claim out[..result.1] == rows_in(starts, arcs, nodes[..result.0])
+  claim result.0 == nodes.size
+    or rows_in(starts, arcs, nodes[..result.0 + 1]).size > out.size
+    or starts[Int(nodes[result.0]) + 1] > arcs.size
 
   var size: Size = 0
   for at, node in nodes {
@@ -160,6 +217,8 @@ pub inline fn Adjacency.gather_rows(self, nodes: [u32], edit out: List<u32>) -> 
 
 // Replaces each arc's target by its position, and returns the least and the greatest length.
 fn renumber(edit arcs: [u32], positions: [u32], length_bits: LengthBits) -> (Int, Int) {
+  claim are_renumbered(arcs, old arcs, positions, length_bits)
+
   mask = (u32(1) << length_bits) - 1
   var shortest = mask, longest = u32(0)
   for edit arc in arcs {

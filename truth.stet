@@ -188,3 +188,29 @@ pub spec fn Adjacency.is_shortest_path(self, path: [Int], from: Int, to: Int) ->
 pub spec fn Adjacency.arcs_from(self, node: Int) -> [Int] {
   if 0 <= node < @starts.size - 1 { range_list(@starts[node], @starts[node + 1]) } else { [] }
 }
+
+// Whether these are the rows of some nodes, with `positions` in place of the old numbers.
+pub spec fn Adjacency.is_copy_of(self, links: Adjacency, nodes: [u32], positions: [u32]) -> Bool {
+  @node_count == nodes.size
+    and @starts.size == nodes.size + 1
+    and every place in 0..nodes.size { @has_row_of(links, place, nodes[place], positions) }
+}
+
+pub spec fn Adjacency.has_row_of(
+  self,
+  links: Adjacency,
+  place: Int,
+  node: Int,
+  positions: [u32],
+) -> Bool {
+  0 <= place < @starts.size - 1
+    and 0 <= node < links.starts.size - 1
+    and @starts[place + 1] <= @arcs.size
+    and @starts[place + 1] - @starts[place] == links.starts[node + 1] - links.starts[node]
+    and every at in @starts[place]..@starts[place + 1] {
+      from = links.starts[node] + at - @starts[place]
+      positions.get(links.arc_target(from)) is some(position)
+        and position == @arc_target(at)
+        and @arc_length(at) == links.arc_length(from)
+    }
+}

@@ -222,39 +222,6 @@ pub proof fn settled_distances_are_true(links: Adjacency, source: Int, found: fn
   }
 }
 
-spec fn row_in(starts: [Size], arcs: [u32], node: Int) -> [u32] {
-  if 0 <= node < starts.size - 1 and starts[node] <= starts[node + 1] <= arcs.size {
-    arcs[starts[node]..starts[node + 1]]
-  } else {
-    []
-  }
-}
-
-spec fn rows_in(starts: [Size], arcs: [u32], nodes: [u32]) -> [u32] {
-  nodes.flat_map(node => row_in(starts, arcs, node))
-}
-
-proof fn rows_have_their_arcs(links: Adjacency, nodes: [u32]) {
-  require links.has_rows()
-  claim links.are_rows_of(rows_in(links.starts, links.arcs, nodes), nodes)
-
-  if nodes.size > 0 {
-    rows_have_their_arcs(links, nodes[..nodes.size - 1])
-    last = nodes[nodes.size - 1]
-    row = row_in(links.starts, links.arcs, last)
-    prove rows_in(links.starts, links.arcs, nodes)
-      == rows_in(links.starts, links.arcs, nodes[..nodes.size - 1]) + row
-    prove every at in 0..links.arcs.size {
-      if links.has_arc(last, at) { row[at - links.starts[last]] == links.arcs[at] }
-    }
-
-    prove every at in 0..row.size {
-      links.has_arc(last, links.starts[last] + at)
-        and row[at] == links.arcs[links.starts[last] + at]
-    }
-  }
-}
-
 // Some arc from any other node starts a shortest path back to the source.
 pub proof fn some_arc_leads_back(links: Adjacency, source: Int, node: Int) {
   require links.is_piece(), links.has_node(source), links.has_node(node), node != source
@@ -349,14 +316,6 @@ pub proof fn next_level(links: Adjacency, source: Int, level: Int, node: Int) {
     one_hop_further(links, source, node, at)
     distance_counts_hops(links, source, links.arc_target(at))
   }
-}
-
-pub proof fn row_has_its_arcs(links: Adjacency, node: u32) {
-  require links.has_rows(), links.has_node(node)
-  claim links.are_rows_of(links.row(node), [node])
-
-  rows_have_their_arcs(links, [node])
-  prove rows_in(links.starts, links.arcs, [node]) == links.row(node)
 }
 
 pub proof fn no_level_is_skipped(links: Adjacency, source: Int, level: Int, node: Int) {
