@@ -110,3 +110,13 @@ pub proof fn lowest_bit_is_dropped(word: u64) {
 
   claim (word & (word - 1)).trailing_zeros() > word.trailing_zeros()
 }
+
+pub inline fn add_if(edit words: [u64], at: Int, is_added: Bool) {
+  claim every other in 0..64 * words.size {
+    is_set(words, other) == (is_set(old words, other) or is_added and other == at)
+  }
+
+  claim 0 <= at < 64 * words.size
+
+  words[at >> 6] |= u64(is_added) << (at & 63)
+}

@@ -7,7 +7,7 @@ import ./network { Piece }
 fn check_fan(piece: Piece, fan: Fan, groups: [List<Int>], effort: Int) {
   labels = fan.search(groups, effort)
   eccentricities = fan.eccentricities(labels)
-  sums = fan.sums(labels, node => u8(node % 2))
+  sums = fan.sums(labels, List.filled_by(piece.nodes.size, node => u8(node % 2)))
   for lane, group in groups {
     apart = group.map(rank => distances(piece.search(fan.nodes[rank])))
     nearest = List.filled_by(piece.nodes.size, node => apart.map(row => row[node]).min() else 0)

@@ -45,7 +45,7 @@ pub fn Sweep.search(edit self, fan: Fan, sectors: read Sectors?, count: Int) {
   results = parallel.map(groups, some_groups => {
     labels = fan.search(some_groups)
     eccentricities = fan.eccentricities(labels)
-    sums = fan.sums(labels, node => if sectors is some(found) { found.sector_of[node] } else { 0 })
+    sums = fan.sums(labels, if sectors is some(found) { found.sector_of } else { [] })
     watched_labels = watched.map(node => labels[node])
     lanes = List.filled_by(some_groups.size, lane => Lane {
       eccentricity: eccentricities[lane],
