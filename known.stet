@@ -241,7 +241,7 @@ pub fn Known.lower_eccentricity(edit self, node: Int, high: Int) {
 pub fn Known.raise_total(edit self, node: Int, low: Int) {
   claim @is_within(old self)
   claim every piece: Piece {
-    if (old self).is_true(piece) and @has_totals() and low <= piece.links.total(node) {
+    if (old self).is_true(piece) and @has_totals() and low <= max(0, piece.links.total(node)) {
       @is_true(piece)
     }
   }

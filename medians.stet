@@ -1,5 +1,6 @@
 // Raises the low bounds on totals further than single searches can, in whatever way suits the
 // piece.
+import ./adjacency { Adjacency }
 import ./branches { tree_totals }
 import ./fan { Fan }
 import ./goals { Goal }
@@ -8,7 +9,7 @@ import ./neighborhoods { least_totals }
 import ./network { Piece }
 import ./search { Search }
 import ./sectors { Sectors }
-import ./sweep { Sweep, sweep_size }
+import ./sweep { Sweep, are_true, sweep_size }
 
 // `central` is the search with the least total so far.
 pub type Medians {
@@ -20,13 +21,34 @@ pub type Medians {
   span: Int = Int.max_value(),  // How many nodes the next groups may cover.
 }
 
+// Whether all that it keeps is true of the piece.
+pub spec fn Medians.is_true(self, piece: Piece) -> Bool {
+  @central.is_true(piece.links)
+    and (every search in @waiting { search.is_true(piece.links) })
+    and are_true(piece.links, @sectors)
+    and (@sectors is none or piece.kind is :deep)
+    and if @fan is some(fan) { fan.is_true(piece.links) }
+}
+
+// Whether a sweep is true of the fan and the sectors as they are now.
+pub spec fn Medians.has_true_sweep(self, links: Adjacency, sweep: Sweep) -> Bool {
+  @fan is some(fan) and sweep.is_true(links, fan, @sectors)
+}
+
 // Gets what it can from the piece's shape. That takes passes over the links, so it waits until the
 // median is wanted.
 pub fn prepare_median(piece: Piece, search: Search, edit known: Known) {
+  spec is_true =
+    (old known).is_true(piece) and (old known).has_totals() and search.is_true(piece.links)
   claim known.is_within(old known)
+  claim if is_true { known.is_true(piece) }
 
   if piece.links.is_tree() {
-    for node, total in tree_totals(piece.links, search) { known.settle_total(node, total) }
+    for node, total in tree_totals(piece.links, search) {
+      invariant known.is_within(old known) and if is_true { known.is_true(piece) }
+
+      known.settle_total(node, total)
+    }
   } else if suits_neighborhoods(piece) {
     known.raise_totals(least_totals(piece.links))
   }
@@ -48,6 +70,12 @@ pub fn Medians.new(finding: Finding) -> Medians {
 // Takes in a round of a large piece's single searches, after `known` has.
 pub fn Medians.review(edit self, piece: Piece, findings: [Finding], edit known: Known) {
   claim known.is_within(old known)
+  claim if (old known).is_true(piece)
+      and (old known).has_totals()
+      and (old self).is_true(piece)
+      and (every finding in findings { finding.is_true(piece.links) }) {
+    known.is_true(piece) and @is_true(piece)
+  }
 
   if findings.min_by(finding => finding.total) is some(best) and best.total < @central_total {
     (@central, @central_total) = (best.search, best.total)
@@ -71,6 +99,10 @@ const min_sweep = 12
 // Returns a sweep of the open nodes near the central one, if there are enough. A search from a
 // group may settle nothing, so there are only groups if `spare` searches allow for that.
 pub fn Medians.next_sweep(edit self, piece: Piece, known: Known, spare: fn() -> Int) -> Sweep? {
+  claim if piece.is_laid_out() and (old self).is_true(piece) {
+    @is_true(piece) and if result is some(sweep) { @has_true_sweep(piece.links, sweep) }
+  }
+
   if piece.kind is :deep and @sectors is none { return none }
   nodes = known.open_totals()
   if nodes.size < min_sweep { return none }
@@ -93,12 +125,23 @@ pub fn Medians.next_sweep(edit self, piece: Piece, known: Known, spare: fn() -> 
   }
 }
 
-pub fn Medians.search(self, edit sweep: Sweep, count: Int) {
-  sweep.search(@fan else panic("a sweep has a fan"), @sectors, count)
+pub fn Medians.search(self, piece: Piece, edit sweep: Sweep, count: Int) {
+  claim if @is_true(piece) and @has_true_sweep(piece.links, old sweep) {
+    @has_true_sweep(piece.links, sweep)
+  }
+
+  sweep.search(piece, @fan else panic("a sweep has a fan"), @sectors, count)
 }
 
 pub fn Medians.review_sweep(edit self, piece: Piece, sweep: Sweep, edit known: Known) {
   claim known.is_within(old known)
+  claim if (old known).is_true(piece)
+      and (old known).has_totals()
+      and not piece.suits_batches()
+      and (old self).is_true(piece)
+      and (old self).has_true_sweep(piece.links, sweep) {
+    known.is_true(piece) and @is_true(piece)
+  }
 
   fan = @fan else panic("a sweep has a fan")
   sweep.teach(piece, fan, edit @sectors, edit known)

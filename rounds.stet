@@ -119,7 +119,8 @@ fn Rounds.advance(edit self, piece: Piece, edit known: Known, edit round: Round,
       }
     }
     :batch(steps, batch, _) => batch.search(piece.links, steps[start..end].map(step => step.source))
-    :sweep(sweep) => (@medians else panic("a sweep is for the median")).search(edit sweep, count)
+    :sweep(sweep) =>
+      (@medians else panic("a sweep is for the median")).search(piece, edit sweep, count)
   }
 }
 

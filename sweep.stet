@@ -1,9 +1,12 @@
 // A round of searches for the median, made in the lanes of a fan on each core.
+part proofs/sweep
+
 import parallel
-import ./fan { Fan, lane_count }
+import ./adjacency { Adjacency, eccentricity_is_greatest }
+import ./fan { Fan, Label, label_in, lane_count }
 import ./known { Known }
 import ./network { Piece }
-import ./sectors { Sectors, sector_count }
+import ./sectors { Sectors, sector_count, sector_total }
 import ./shortlist { nodes_where }
 
 pub const sweep_size = 4 * lane_count
@@ -20,8 +23,30 @@ pub type Sweep {
 // What one search found. `labels` is for the nodes that the sectors keep a record of.
 type Lane { eccentricity: Int, sums: [Int; sector_count], labels: List<u16> }
 
+// Whether what its searches have found so far is true. Sectors can only use those from single
+// nodes.
+pub spec fn Sweep.is_true(self, links: Adjacency, fan: Fan, sectors: Sectors?) -> Bool {
+  @lanes.size <= @groups.size
+    and are_low(links, fan, @open, @least_totals)
+    and (sectors is none or @is_of_nodes())
+    and every at in 0..@lanes.size { @lanes[at].is_true(links, fan, sectors, @groups[at]) }
+}
+
+pub spec fn Sweep.is_of_nodes(self) -> Bool {
+  every group in @groups { group.size == 1 }
+}
+
+// Whether it has yet to search.
+pub spec fn Sweep.is_new(self) -> Bool {
+  @lanes.size == 0
+    and @least_totals.size == @open.size
+    and every least in @least_totals { least == 0 }
+}
+
 // Searches from single nodes, spread evenly through the open ones.
 pub fn Sweep.of_nodes(take open: List<Int>) -> Sweep {
+  claim result.is_new() and result.is_of_nodes()
+
   count = min(open.size, sweep_size)
   groups = List.filled_by(count, at => [open[at * open.size / count]].list())
   Sweep { groups, least_totals: List.filled(open.size, 0), open }
@@ -31,6 +56,7 @@ pub fn Sweep.of_nodes(take open: List<Int>) -> Sweep {
 // than the median is, so is each member. That takes smaller groups the more central they are.
 pub fn Sweep.of_groups(take open: List<Int>, span: Int) -> Sweep {
   require sweep_size <= span <= open.size
+  claim result.is_new()
 
   ends =
     List.filled_by(sweep_size + 1, at => at + (span - sweep_size) * at * at / sweep_size.pow(2))
@@ -39,34 +65,94 @@ pub fn Sweep.of_groups(take open: List<Int>, span: Int) -> Sweep {
 }
 
 // Searches from the next `count` groups.
-pub fn Sweep.search(edit self, fan: Fan, sectors: read Sectors?, count: Int) {
-  groups = @groups[@lanes.size..@lanes.size + count].chunks(lane_count).list()
-  watched = if sectors is some(found) { found.nodes().map(node => fan.ranks[node]) } else { [] }
-  results = parallel.map(groups, some_groups => {
-    labels = fan.search(some_groups)
-    eccentricities = fan.eccentricities(labels)
-    sums = fan.sums(labels, if sectors is some(found) { found.sector_of } else { [] })
-    watched_labels = watched.map(node => labels[node])
-    lanes = List.filled_by(some_groups.size, lane => Lane {
-      eccentricity: eccentricities[lane],
-      sums: sums[lane],
-      labels: watched_labels.map(label => label[lane]),
-    })
+pub fn Sweep.search(edit self, piece: Piece, fan: Fan, sectors: read Sectors?, count: Int) {
+  spec links = piece.links
+  spec is_true =
+    fan.is_true(links) and are_true(links, sectors) and (old self).is_true(links, fan, sectors)
+  claim if is_true { @is_true(links, fan, sectors) }
 
-    totals = lanes.map(lane => lane.sums.sum())
-    (lanes, @open.map(node => fan.least_total(node, labels[node], totals)))
-  })
+  start = @lanes.size
+  groups = @groups[start..start + count]
+  results = parallel.filled_by(
+    count.ceil_div(lane_count),
+    part => search_fan(piece, fan, sectors, groups.chunk_up_to(part, lane_count), @open),
+  )
+  for part, (lanes, least_totals) in results {
+    invariant @lanes.size == start + min(count, part * lane_count)
+      and if is_true { @is_true(links, fan, sectors) }
 
-  for (lanes, least_totals) in take results {
-    @lanes.append(lanes)
-    for at, least in least_totals { @least_totals[at] = max(@least_totals[at], least) }
+    @lanes.extend(lanes)
+    for at, least in least_totals {
+      invariant if is_true { are_low(links, fan, @open, @least_totals) }
+
+      @least_totals[at] = max(@least_totals[at], least)
+    }
   }
 }
 
-pub fn Sweep.teach(self, piece: Piece, fan: Fan, edit sectors: Sectors?, edit known: Known) {
-  claim known.is_within(old known)
+// Returns what each group's search found, and a low bound on the total of each open node.
+fn search_fan(
+  piece: Piece,
+  fan: Fan,
+  sectors: read Sectors?,
+  groups: [List<Int>],
+  open: [Int],
+) -> (List<Lane>, List<Int>) {
+  spec links = piece.links
+  spec is_true = fan.is_true(links) and are_true(links, sectors)
+  claim result.0.size == groups.size
+  claim if is_true {
+    are_low(links, fan, open, result.1)
+      and every at in 0..groups.size { result.0[at].is_true(links, fan, sectors, groups[at]) }
+  }
 
-  for at, node in @open { known.raise_total(fan.nodes[node], @least_totals[at]) }
+  labels = fan.search(groups)
+  eccentricities = fan.eccentricities(labels)
+  sums = fan.sums(labels, sector_of(sectors))
+  watched = watched_nodes(sectors).map(node => labels[fan.ranks[node]])
+  lanes = List.filled_by(groups.size, lane => Lane {
+    eccentricity: eccentricities[lane],
+    sums: sums[lane],
+    labels: watched.map(label => label[lane]),
+  })
+
+  totals = lanes.map(lane => lane.sums.sum())
+  prove every lane in 0..groups.size {
+    if is_true {
+      lanes[lane].is_true(links, fan, sectors, groups[lane])
+        and is_total_of(links, fan, labels, lane, totals[lane])
+    }
+  } by {
+    lane_is_true(links, fan, sectors, labels, lane, groups[lane], lanes[lane])
+  }
+
+  (lanes, open.map(node => fan.least_total(node, labels[node], totals)))
+}
+
+inline fn sector_of(sectors: read Sectors?) -> [u8] {
+  if sectors is some(found) { found.sector_of } else { [] }
+}
+
+inline fn watched_nodes(sectors: read Sectors?) -> List<Int> {
+  if sectors is some(found) { found.nodes() } else { [] }
+}
+
+pub fn Sweep.teach(self, piece: Piece, fan: Fan, edit sectors: Sectors?, edit known: Known) {
+  spec links = piece.links
+  spec is_true = (old known).is_true(piece)
+    and (old known).has_totals()
+    and not piece.suits_batches()
+    and fan.is_true(links)
+    and are_true(links, old sectors)
+    and @is_true(links, fan, old sectors)
+  claim known.is_within(old known) and (sectors is none) == (old sectors is none)
+  claim if is_true { known.is_true(piece) and are_true(links, sectors) }
+
+  for at, node in @open {
+    invariant known.is_within(old known) and if is_true { known.is_true(piece) }
+
+    known.raise_total(fan.nodes[node], @least_totals[at])
+  }
 
   // A search from a group doesn't give any one node's eccentricity or total.
   singles = nodes_where(@lanes.size, at => @groups[at].size == 1)
@@ -75,14 +161,27 @@ pub fn Sweep.teach(self, piece: Piece, fan: Fan, edit sectors: Sectors?, edit kn
   }
 
   for at in singles {
+    invariant known.is_within(old known)
+    invariant if is_true {
+      known.is_true(piece)
+        and every other in singles { @lanes[other].eccentricity <= known.longest_distance }
+    }
+
     known.settle(fan.nodes[@groups[at][0]], @lanes[at].eccentricity, @lanes[at].sums.sum())
   }
 
   if edit sectors is some(found) {
     means = @lanes.map(lane => found.means(lane.sums))
+    spec sources = range_list(0, @lanes.size).map(at => source_of(fan, @groups.get(at) else []))
+    prove every at in 0..means.size {
+      if is_true { found.are_means(links, sources[at], means[at]) }
+    } by {
+      prove @lanes[at].is_true(links, fan, old sectors, @groups[at]) and @groups[at].size == 1
+    }
+
     found.apply(
       piece,
-      proof_only([]),
+      proof_only(sources),
       means,
       edit known,
       (at, place, node) => fan.distance(fan.ranks[node], @lanes[at].labels[place]),
