@@ -112,6 +112,7 @@ spec fn Known.has_distances_from(self, links: Adjacency, source: Int) -> Bool {
 
 pub fn Known.new(piece: Piece) -> Known {
   claim if piece.is_laid_out() { result.is_true(piece) }
+  claim if piece.kind is :small { result.has_totals() }
 
   proof if piece.is_laid_out() { limit_bounds_all(piece) }
   size = piece.nodes.size

@@ -66,9 +66,8 @@ pub fn Piece.suits_batches(self) -> Bool {
 }
 
 pub fn Piece.search(self, source: Int) -> Search {
-  claim if @is_laid_out() and @links.has_node(source) {
-    result.source == source and result.is_true(@links)
-  }
+  require 0 <= source < @nodes.size
+  claim if @is_laid_out() { result.source == source and result.is_true(@links) }
 
   if source == @lowest and @first_search is some(search) {
     search.value

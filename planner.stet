@@ -41,6 +41,7 @@ pub fn Planner.next_plan(
   searches: Int,
 ) -> Plan {
   claim if result is :finished { known.has_met(goals) }
+  claim if result is :batch(_, _) { piece.suits_batches() }
 
   if @rounds == 0 or @rounds == 1 and piece.kind is :shallow {
     return @opening(piece, known, goals)
@@ -82,6 +83,7 @@ pub fn Planner.next_plan(
 // At first the bounds say too little to be worth ranking the nodes by.
 fn Planner.opening(self, piece: Piece, known: Known, goals: [Goal]) -> Plan {
   claim if result is :finished { known.has_met(goals) }
+  claim result is not :batch(_, _)
 
   goal = Goal.all.first_where(goal => is_distinct(goal, goals) and not known.meets([goal]))
     else return :finished

@@ -10,7 +10,16 @@ pub type Progress { pub readonly known: Known, method: Method }
 // A network can have millions of small pieces, so what only a large one needs is kept apart.
 type Method = steps(Steps) | rounds(Box<Rounds>)
 
+pub spec fn Progress.is_true(self, piece: Piece) -> Bool {
+  match @method {
+    :steps(_) => @known.is_true(piece) and @known.has_totals()
+    :rounds(rounds) => rounds.value.is_true(piece, @known)
+  }
+}
+
 pub fn Progress.new(piece: Piece) -> Progress {
+  claim if piece.is_laid_out() { result.is_true(piece) }
+
   method: Method = if piece.kind is :small {
     :steps(Steps.new())
   } else {
@@ -34,6 +43,7 @@ pub fn Progress.pursue(edit self, piece: Piece, goals: [Goal], budget: Size?) ->
   claim result.1 or budget is some(limit) and result.0 == limit
   claim result.1 == @known.has_met(goals)
   claim @known.is_within(old @known)
+  claim if (old self).is_true(piece) { @is_true(piece) }
 
   before = @searches()
   limit = budget.map(more => before + more) else Int.max_value()

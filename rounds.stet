@@ -32,6 +32,31 @@ type Work =
   | batch(steps: List<Step>, batch: Batch, is_of_hubs: Bool)
   | sweep(Sweep)
 
+// Whether what's known of the piece is true, and so is all that's kept for later rounds.
+pub spec fn Rounds.is_true(self, piece: Piece, known: Known) -> Bool {
+  @has_true_parts(piece, known) and if @cut is some(cut) { cut.is_true(piece, known, @medians) }
+}
+
+spec fn Rounds.has_true_parts(self, piece: Piece, known: Known) -> Bool {
+  known.is_true(piece)
+    and @pairs.is_true(piece.links, known.longest_distance)
+    and (if @cover is some(cover) {
+      piece.suits_batches() and cover.is_true(piece.links, known.is_searched)
+    })
+    and if @medians is some(medians) { known.has_totals() and medians.is_true(piece) }
+}
+
+spec fn Round.is_true(self, piece: Piece, known: Known, medians: Medians?) -> Bool {
+  (not @goals.has(:median) or known.has_totals()) and match @work {
+    :singles(_, findings, _) => every finding in findings { finding.is_true(piece.links) }
+    :batch(_, batch, _) =>
+      piece.suits_batches() and batch.is_true(piece.links) and batch.lanes.size == @done
+    :sweep(sweep) => not piece.suits_batches()
+      and medians is some(found)
+      and found.has_true_sweep(piece.links, sweep)
+  }
+}
+
 pub fn Rounds.new() -> Rounds { Rounds { planner: Planner.new(), pairs: Pairs.new() } }
 
 // Searches until the goals are met, or it has made `limit` searches in all. Returns whether they're
@@ -47,8 +72,12 @@ pub fn Rounds.pursue(
   claim result or @searches >= limit
   claim result == known.has_met(goals)
   claim known.is_within(old known)
+  claim if (old self).is_true(piece, old known) { @is_true(piece, known) }
 
   while @searches < limit {
+    invariant known.is_within(old known)
+      and if (old self).is_true(piece, old known) { @is_true(piece, known) }
+
     var round = @next_round(piece, edit known, goals) else return true
     @advance(piece, edit known, edit round, min(limit - @searches, round.size - round.done))
     if round.done == round.size { @finish(piece, edit known, round) } else { @cut = round }
@@ -61,7 +90,11 @@ pub fn Rounds.pursue(
 fn Rounds.next_round(edit self, piece: Piece, edit known: Known, goals: [Goal]) -> Round? {
   claim if result is none { known.has_met(goals) }
   claim known.is_within(old known)
-  claim @searches == old @searches
+  claim @searches == old @searches and @cut is none
+  claim if (old self).is_true(piece, old known) {
+    @has_true_parts(piece, known)
+      and if result is some(round) { round.is_true(piece, known, @medians) }
+  }
 
   if take @cut.take() is some(cut) {
     if cut.goals == goals { return cut }
@@ -88,6 +121,15 @@ fn Rounds.next_round(edit self, piece: Piece, edit known: Known, goals: [Goal]) 
 // A sweep says little of eccentricities, so it only replaces a plan that's all for the median, and
 // waits until the planner has had time to find a central node.
 fn Rounds.next_sweep(edit self, piece: Piece, known: Known, plan: Plan) -> Sweep? {
+  claim if (old self).has_true_parts(piece, known) {
+    @has_true_parts(piece, known)
+      and if result is some(sweep) {
+        not piece.suits_batches()
+          and @medians is some(medians)
+          and medians.has_true_sweep(piece.links, sweep)
+      }
+  }
+
   :singles(steps) = plan else return none
   if piece.suits_batches() or @searches < 5 or steps.any(step => step.goal is not :median) {
     return none
@@ -104,6 +146,10 @@ fn Rounds.next_sweep(edit self, piece: Piece, known: Known, plan: Plan) -> Sweep
 fn Rounds.advance(edit self, piece: Piece, edit known: Known, edit round: Round, count: Size) {
   claim known.is_within(old known)
   claim @searches == old @searches + count
+  claim if (old self).has_true_parts(piece, old known)
+      and (old round).is_true(piece, old known, @medians) {
+    @has_true_parts(piece, known) and round.is_true(piece, known, @medians)
+  }
 
   (start, end) = (round.done, round.done + count)
   @searches += count
@@ -129,6 +175,10 @@ fn Rounds.advance(edit self, piece: Piece, edit known: Known, edit round: Round,
 // on.
 fn show_early(piece: Piece, edit known: Known, goals: [Goal], findings: [Finding]) -> Size {
   claim known.is_within(old known)
+  claim if (old known).is_true(piece)
+      and (every finding in findings { finding.is_true(piece.links) }) {
+    known.is_true(piece)
+  }
 
   for at in 0..findings.size {
     var tried = known
@@ -144,6 +194,10 @@ fn show_early(piece: Piece, edit known: Known, goals: [Goal], findings: [Finding
 fn Rounds.finish(edit self, piece: Piece, edit known: Known, take round: Round) {
   claim known.is_within(old known)
   claim @searches == old @searches
+  claim if (old self).has_true_parts(piece, old known)
+      and round.is_true(piece, old known, old @medians) {
+    @has_true_parts(piece, known)
+  }
 
   match take round.work {
     :singles(steps, findings, shown) => {
@@ -151,9 +205,7 @@ fn Rounds.finish(edit self, piece: Piece, edit known: Known, take round: Round) 
       if round.goals.has(:median) { @bound_totals(piece, edit known, findings) }
       @planner.review(piece, known, steps, findings)
       if not piece.suits_batches() and round.goals.any(goal => goal.extreme is :greatest) {
-        var searches = List<Search>()
-        for finding in take findings { searches.push(take finding.search) }
-        @pairs.apply(piece, searches, edit known)
+        @pairs.apply(piece, searches_of(findings), edit known)
       }
     }
     :batch(steps, batch, is_of_hubs) => {
@@ -177,6 +229,11 @@ fn Rounds.finish(edit self, piece: Piece, edit known: Known, take round: Round) 
 fn Rounds.bound_totals(edit self, piece: Piece, edit known: Known, findings: [Finding]) {
   claim known.is_within(old known)
   claim @searches == old @searches
+  claim if (old self).has_true_parts(piece, old known)
+      and (old known).has_totals()
+      and (every finding in findings { finding.is_true(piece.links) }) {
+    @has_true_parts(piece, known)
+  }
 
   if @medians is none {
     prepare_median(piece, findings[0].search, edit known)
@@ -186,4 +243,12 @@ fn Rounds.bound_totals(edit self, piece: Piece, edit known: Known, findings: [Fi
   if not piece.links.is_tree() and edit @medians is some(medians) {
     medians.review(piece, findings, edit known)
   }
+}
+
+fn searches_of(take findings: List<Finding>) -> List<Search> {
+  claim result == findings.map(finding => finding.search)
+
+  var searches = List<Search>()
+  for finding in take findings { searches.push(take finding.search) }
+  searches
 }

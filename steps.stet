@@ -21,6 +21,7 @@ pub fn Steps.pursue(edit self, piece: Piece, edit known: Known, goals: [Goal], l
   claim result or @searches >= limit
   claim result == known.has_met(goals)
   claim known.is_within(old known)
+  claim if (old known).is_true(piece) and (old known).has_totals() { known.is_true(piece) }
 
   while @next_step(known, goals) is some(step) {
     if @searches >= limit { return false }
@@ -58,6 +59,7 @@ fn candidate(known: Known, goal: Goal, wanted: [Goal]) -> Int? {
 fn Steps.advance(edit self, piece: Piece, edit known: Known, step: Step) {
   claim @searches == old @searches + 1
   claim known.is_within(old known)
+  claim if (old known).is_true(piece) and (old known).has_totals() { known.is_true(piece) }
 
   findings = [Finding.new(piece.search(step.source), true)]
   known.learn(piece, findings)
