@@ -13,8 +13,10 @@
 
 pub module
 
+part reports
+
 import ./adjacency
-import ./bounds
+import ./bounds { encloses }
 import ./goals as questions
 import ./network as networks { Piece }
 import ./progress { Progress }
@@ -54,15 +56,23 @@ pub fn measure(
   goals: [Goal] = Goal.all,
   budget: Size? = none,
 ) -> List<Report> {
+  claim result.size == network.pieces.size
+  claim every index, piece in network.pieces {
+    if piece.is_laid_out() { result[index].is_true(piece) }
+  }
+
+  claim every index, piece in network.pieces {
+    if piece.is_laid_out() and budget is none {
+      every goal in goals { result[index].answers(goal) }
+    }
+  }
+
   if budget is none {
     // With no budget to share, the pieces can be measured at once, and each forgotten when it's
     // done.
     var reports = List.filled(network.pieces.size, blank_report)
     reports.parallel_each((index, edit found) => {
-      piece = network.pieces[index]
-      var progress = Progress.new(piece)
-      _ = progress.pursue(piece, goals, none)
-      found = report(piece, progress)
+      found = measure_piece(network.pieces[index], goals)
     })
 
     return reports
@@ -73,14 +83,31 @@ pub fn measure(
   survey.reports()
 }
 
+fn measure_piece(piece: Piece, goals: [Goal]) -> Report {
+  claim if piece.is_laid_out() {
+    result.is_true(piece) and every goal in goals { result.answers(goal) }
+  }
+
+  var progress = Progress.new(piece)
+  _ = progress.pursue(piece, goals, none)
+  report(piece, progress)
+}
+
 // A measurement that can be read at any point, and then continued.
 pub type Survey {
   network: Network,
   progress: List<Progress>,  // One for each of the network's pieces.
   pub readonly searches: Size = 0,
 }
+  // However early the work stops, all that's known of each piece is true.
+  claim @progress.size == @network.pieces.size
+  claim every index, piece in @network.pieces {
+    if piece.is_laid_out() { @progress[index].is_true(piece) }
+  }
 
 pub fn Survey.new(take network: Network) -> Survey {
+  claim identical(result.network, network)
+
   Survey { progress: network.pieces.map(piece => Progress.new(piece)), network }
 }
 
@@ -92,6 +119,7 @@ pub fn Survey.run(edit self, goals: [Goal] = Goal.all, budget: Size? = none) -> 
 
   claim (result is :finished) == every piece in @progress { piece.known.has_met(goals) }
   claim has_only_narrowed(@progress, old @progress)
+  claim identical(@network, old @network)
 
   searches_before = @searches
   for index in 0..@progress.size {
@@ -111,6 +139,20 @@ spec fn has_only_narrowed(after: [Progress], before: [Progress]) -> Bool {
 
 // Returns a report on each connected piece. The largest is first, and ties go by lowest node.
 pub fn Survey.reports(self) -> List<Report> {
+  claim result.size == @network.pieces.size
+  claim every index, piece in @network.pieces {
+    if piece.is_laid_out() { result[index].is_true(piece) }
+  }
+
+  // So a run that has finished leaves exact answers to its goals.
+  claim every index, piece in @network.pieces {
+    every goal: Goal {
+      if piece.is_laid_out() and goal.is_met(@progress[index].known.bounds(goal.measure)) {
+        result[index].answers(goal)
+      }
+    }
+  }
+
   List.filled_by(@progress.size, index => report(@network.pieces[index], @progress[index]))
 }
 
@@ -124,6 +166,9 @@ pub fn Survey.piece_of(self, node: Int) -> Int {
 // Bounds on a node's greatest distance to any node of its piece.
 pub fn Survey.eccentricity(self, node: Int) -> Bounds {
   require 0 <= node < @network.node_count()
+  claim if @network.pieces.get(@network.place(node).piece) is some(piece) and piece.is_laid_out() {
+    result.low <= piece.links.eccentricity(@network.place(node).position) <= result.high
+  }
 
   place = @network.place(node)
   @progress[place.piece].known.eccentricities[place.position]
@@ -132,53 +177,12 @@ pub fn Survey.eccentricity(self, node: Int) -> Bounds {
 // Bounds on the sum of a node's distances to all the nodes of its piece.
 pub fn Survey.total(self, node: Int) -> Bounds {
   require 0 <= node < @network.node_count()
+  claim if @network.pieces.get(@network.place(node).piece) is some(piece)
+      and piece.is_laid_out()
+      and piece.links.has_node(@network.place(node).position) {
+    result.low <= piece.links.total(@network.place(node).position) <= result.high
+  }
 
   place = @network.place(node)
   @progress[place.piece].known.total(place.position)
-}
-
-const blank_report = Report {
-  nodes: [],
-  diameter: Bounds { low: 0, high: 0 },
-  radius: Bounds { low: 0, high: 0 },
-  least_total: Bounds { low: 0, high: 0 },
-  path: [],
-  rim: NodeSet { certain: [], undecided: [] },
-  center: NodeSet { certain: [], undecided: [] },
-  median: NodeSet { certain: [], undecided: [] },
-  searches: 0,
-}
-
-fn report(piece: Piece, progress: Progress) -> Report {
-  known = progress.known
-  nodes = ascending(piece, piece.nodes)
-  least_total = Extreme.least.value(known.totals)
-
-  // While the nodes share their bounds, they're all certain or all undecided.
-  median = if known.has_totals() {
-    set_at(piece, Extreme.least.nodes(known.totals))
-  } else if least_total.is_exact() {
-    NodeSet { certain: nodes, undecided: [] }
-  } else {
-    NodeSet { certain: [], undecided: nodes }
-  }
-
-  Report {
-    nodes,
-    diameter: Extreme.greatest.value(known.eccentricities),
-    radius: Extreme.least.value(known.eccentricities),
-    least_total,
-    path: known.longest_path.map(at => Int(piece.nodes[at])),
-    rim: set_at(piece, Extreme.greatest.nodes(known.eccentricities)),
-    center: set_at(piece, Extreme.least.nodes(known.eccentricities)),
-    median,
-    searches: progress.searches(),
-  }
-}
-
-fn set_at(piece: Piece, positions: NodeSet) -> NodeSet {
-  NodeSet {
-    certain: ascending_nodes(piece, positions.certain),
-    undecided: ascending_nodes(piece, positions.undecided),
-  }
 }
