@@ -57,13 +57,14 @@ pub fn Batch.search(edit self, links: Adjacency, sources: [Int]) {
   require @lanes.size + sources.size <= batch_size
   spec first = old @lanes.size
   spec is_true = links.has_hops() and (old self).is_true(links)
-  claim @lanes.size == first + sources.size
+  claim @lanes.size == first + sources.size and Batch.add_lane.calls.size == sources.size
   claim if is_true { @is_true(links) }
 
   // `seen` has the lanes that have reached each node.
   var arrivals = List<Arrival>(), active = u64(0), seen = List.filled(links.node_count, u64(0))
   spec var before = seen
   for done, source in sources {
+    invariant Batch.add_lane.calls.size == done
     invariant @lanes.size == first + done and seen.size == links.node_count
     invariant @is_started(old self, sources[..done], active, seen)
       and are_arrivals(arrivals, before, seen)

@@ -176,7 +176,7 @@ fn detours_of(links: Adjacency, distances: [Int], radius: u16) -> List<u16> {
 // Searches from each group of nodes, which are given by the fan's numbers, and returns the labels.
 pub fn Fan.search(self, groups: [List<Int>], effort: Int = lane_count) -> List<Label> {
   require groups.size <= lane_count
-  claim result.size == @nodes.size
+  claim result.size == @nodes.size and Fan.start_lane.calls.size == groups.size
   claim if every distance in @distances { distance >= 0 } { @are_capped(result) }
   claim every links: Adjacency {
     if @is_true(links) {
@@ -187,7 +187,7 @@ pub fn Fan.search(self, groups: [List<Int>], effort: Int = lane_count) -> List<L
   var labels = List.filled(@nodes.size, [2 * @radius; lane_count])
   var waiting = List.filled(@nodes.size.ceil_div(64), u64(0))
   for lane, group in groups {
-    invariant @is_started(labels, waiting, groups[..lane])
+    invariant @is_started(labels, waiting, groups[..lane]) and Fan.start_lane.calls.size == lane
 
     @start_lane(edit labels, edit waiting, lane, group)
   }

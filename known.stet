@@ -39,6 +39,14 @@ pub spec fn Finding.is_true(self, links: Adjacency) -> Bool {
     and if @bands is some(bands) { bands.are_of(@search.all_distances()) }
 }
 
+// Makes one search.
+pub fn Finding.of(piece: Piece, source: Int, has_totals: Bool) -> Finding {
+  claim Piece.search.calls.size == 1
+  claim if piece.is_laid_out() { result.is_true(piece.links) }
+
+  Finding.new(piece.search(source), has_totals)
+}
+
 pub fn Finding.new(take search: Search, has_totals: Bool) -> Finding {
   claim result.search == search
   claim every links: Adjacency {
@@ -400,6 +408,7 @@ inline fn narrowed_by_batch(
 // If a search that kept no distances found a longer path than any yet, this goes over it again to
 // trace that path.
 pub fn Known.retrace(edit self, piece: Piece, source: Int, eccentricity: Int) {
+  claim Piece.search.calls.size == Int(eccentricity > old @longest_distance)
   claim @is_within(old self)
   claim if (old self).is_true(piece)
       and piece.links.has_node(source)

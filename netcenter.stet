@@ -56,6 +56,7 @@ pub fn measure(
   goals: [Goal] = Goal.all,
   budget: Size? = none,
 ) -> List<Report> {
+  claim if budget is some(limit) { result.sum(found => found.searches) <= limit }
   claim result.size == network.pieces.size
   claim every index, piece in network.pieces {
     if piece.is_laid_out() { result[index].is_true(piece) }
@@ -101,12 +102,13 @@ pub type Survey {
 }
   // However early the work stops, all that's known of each piece is true.
   claim @progress.size == @network.pieces.size
+  claim @searches == @progress.sum(piece => piece.searches())
   claim every index, piece in @network.pieces {
     if piece.is_laid_out() { @progress[index].is_true(piece) }
   }
 
 pub fn Survey.new(take network: Network) -> Survey {
-  claim identical(result.network, network)
+  claim identical(result.network, network) and result.searches == 0
 
   Survey { progress: network.pieces.map(piece => Progress.new(piece)), network }
 }
@@ -140,6 +142,7 @@ spec fn has_only_narrowed(after: [Progress], before: [Progress]) -> Bool {
 // Returns a report on each connected piece. The largest is first, and ties go by lowest node.
 pub fn Survey.reports(self) -> List<Report> {
   claim result.size == @network.pieces.size
+  claim result.sum(found => found.searches) == @searches
   claim every index, piece in @network.pieces {
     if piece.is_laid_out() { result[index].is_true(piece) }
   }

@@ -1,3 +1,10 @@
+import random
+import ./batch { Batch }
+import ./bench/shapes { Shape }
+import ./fan { Fan }
+import ./helpers { build }
+import ./known { Finding }
+
 // A broom: the handle is 0-1-2-3-4, and the bristles 5, 6, 7 and 8 hang from 4.
 fn broom() -> Network {
   Network.unweighted(9, [(0, 1), (1, 2), (2, 3), (3, 4), (4, 5), (4, 6), (4, 7), (4, 8)])
@@ -56,4 +63,25 @@ test "the longest lengths that are accepted don't overflow" {
   piece = measure(star)[0]
   expect piece.diameter.exact() == 2 * length - 1
   expect piece.least_total.exact() == 49 * (length - 24)
+}
+
+// Counts the searches that a run really makes, which a proof can't do through a parallel loop.
+fn counted_run(edit survey: Survey, goals: [Goal], budget: Size) -> Bool {
+  // A search is made by itself, in a batch's bits or in a fan's lanes.
+  tested claim Finding.of.calls.size + Batch.add_lane.calls.size + Fan.start_lane.calls.size
+    == survey.searches - old survey.searches
+
+  survey.run(goals, budget) is :finished
+}
+
+test "a run makes just the searches that it counts, however its rounds are cut" {
+  (shape, max_length) = each((Shape.social, 1), (:social, 100), (:streets, 100), (:scattered, 1))
+  var survey = Survey.new(build(400, shape.links(400, max_length), each(2, 401)))
+  var rng = random.new(1)
+  for _ in 0..8 {
+    _ = counted_run(edit survey, Goal.all.filter(_ => rng.below(2) == 0), rng.below(9))
+  }
+
+  while not counted_run(edit survey, Goal.all, 1 << rng.below(8)) {}
+  expect survey.searches > 0
 }

@@ -67,6 +67,7 @@ pub fn Piece.suits_batches(self) -> Bool {
 
 pub fn Piece.search(self, source: Int) -> Search {
   require 0 <= source < @nodes.size
+  claim Search.new.calls.size <= 1
   claim if @is_laid_out() { result.source == source and result.is_true(@links) }
 
   if source == @lowest and @first_search is some(search) {

@@ -4,6 +4,7 @@
 import parallel
 import ./batch { Batch }
 import ./cover { Cover }
+import ./fan { Fan }
 import ./follow_ups { Step }
 import ./goals { Goal }
 import ./known { Finding, Known }
@@ -70,11 +71,19 @@ pub fn Rounds.pursue(
 ) -> Bool {
   claim old @searches <= @searches <= max(old @searches, limit)
   claim result or @searches >= limit
+
+  // Each search is made by `advance`, which counts it, unless it retraces one that was counted.
+  claim never uses Search.new except [Rounds.advance, Known.retrace]
+  claim never uses Batch.search except [Rounds.advance]
+  claim never uses Fan.search except [Rounds.advance]
+  claim Known.retrace.calls.size <= @searches - old @searches + Int(old @cut is not none)
   claim result == known.has_met(goals)
   claim known.is_within(old known)
   claim if (old self).is_true(piece, old known) { @is_true(piece, known) }
 
   while @searches < limit {
+    invariant Known.retrace.calls.size + Int(@cut is not none)
+      <= @searches - old @searches + Int(old @cut is not none)
     invariant known.is_within(old known)
       and if (old self).is_true(piece, old known) { @is_true(piece, known) }
 
@@ -91,6 +100,7 @@ fn Rounds.next_round(edit self, piece: Piece, edit known: Known, goals: [Goal]) 
   claim if result is none { known.has_met(goals) }
   claim known.is_within(old known)
   claim @searches == old @searches and @cut is none
+  claim Known.retrace.calls.size <= Int(old @cut is not none)
   claim if (old self).is_true(piece, old known) {
     @has_true_parts(piece, known)
       and if result is some(round) { round.is_true(piece, known, @medians) }
@@ -144,6 +154,16 @@ fn Rounds.next_sweep(edit self, piece: Piece, known: Known, plan: Plan) -> Sweep
 
 // Makes the next `count` of a round's searches.
 fn Rounds.advance(edit self, piece: Piece, edit known: Known, edit round: Round, count: Size) {
+  require count > 0
+
+  // It makes just the searches that it counts, in one call of one of these three.
+  claim search_each.calls.size + Batch.search.calls.size + Sweep.search.calls.size == 1
+  claim before search_each(_, steps, _) { steps.size == count }
+  claim before Batch.search(_, _, sources) { sources.size == count }
+  claim before Sweep.search(_, _, _, _, lanes) { lanes == count }
+  claim never uses Search.new except [search_each]
+  claim never uses Fan.search except [Sweep.search]
+
   claim known.is_within(old known)
   claim @searches == old @searches + count
   claim if (old self).has_true_parts(piece, old known)
@@ -156,10 +176,7 @@ fn Rounds.advance(edit self, piece: Piece, edit known: Known, edit round: Round,
   round.done = end
   match edit round.work {
     :singles(steps, findings, shown) => {
-      has_totals = known.has_totals()
-      findings.append(
-        parallel.map(steps[start..end], step => Finding.new(piece.search(step.source), has_totals))
-      )
+      findings.append(search_each(piece, steps[start..end], known.has_totals()))
       if end < round.size {
         shown += show_early(piece, edit known, round.goals, findings[shown..])
       }
@@ -168,6 +185,19 @@ fn Rounds.advance(edit self, piece: Piece, edit known: Known, edit round: Round,
     :sweep(sweep) =>
       (@medians else panic("a sweep is for the median")).search(piece, edit sweep, count)
   }
+}
+
+fn search_each(piece: Piece, steps: [Step], has_totals: Bool) -> List<Finding> {
+  claim result.size == steps.size
+  claim if piece.is_laid_out() {
+    every finding in result { finding.is_true(piece.links) }
+  }
+
+  parallel.map(steps, step => {
+    claim Search.new.calls.size <= 1
+
+    Finding.of(piece, step.source, has_totals)
+  })
 }
 
 // Shows a caller what a round has found so far, and returns how many findings that was. It stops
@@ -192,6 +222,8 @@ fn show_early(piece: Piece, edit known: Known, goals: [Goal], findings: [Finding
 
 // Learns from the searches that a round has made, which are all of them unless the goals changed.
 fn Rounds.finish(edit self, piece: Piece, edit known: Known, take round: Round) {
+  // Only a round whose searches share their passes is gone over again, and then just one of them.
+  claim Known.retrace.calls.size <= if round.work is :singles(_, _, _) { 0 } else { 1 }
   claim known.is_within(old known)
   claim @searches == old @searches
   claim if (old self).has_true_parts(piece, old known)

@@ -4,6 +4,7 @@ import ./goals { Goal }
 import ./known { Finding, Known }
 import ./medians { prepare_median }
 import ./network { Piece }
+import ./search { Search }
 
 pub type Steps {
   pub readonly searches: Size = 0,
@@ -19,6 +20,8 @@ pub fn Steps.new() -> Steps { Steps {} }
 pub fn Steps.pursue(edit self, piece: Piece, edit known: Known, goals: [Goal], limit: Int) -> Bool {
   claim old @searches <= @searches <= max(old @searches, limit)
   claim result or @searches >= limit
+  claim Piece.search.calls.size == @searches - old @searches
+  claim never uses Search.new except [Piece.search]
   claim result == known.has_met(goals)
   claim known.is_within(old known)
   claim if (old known).is_true(piece) and (old known).has_totals() { known.is_true(piece) }
@@ -57,11 +60,11 @@ fn candidate(known: Known, goal: Goal, wanted: [Goal]) -> Int? {
 
 // Makes one search, which narrows the bounds for every goal and not just its own.
 fn Steps.advance(edit self, piece: Piece, edit known: Known, step: Step) {
-  claim @searches == old @searches + 1
+  claim @searches == old @searches + 1 and Piece.search.calls.size == 1
   claim known.is_within(old known)
   claim if (old known).is_true(piece) and (old known).has_totals() { known.is_true(piece) }
 
-  findings = [Finding.new(piece.search(step.source), true)]
+  findings = [Finding.of(piece, step.source, true)]
   known.learn(piece, findings)
   if step.goal is :median and not @has_prepared_median {
     prepare_median(piece, findings[0].search, edit known)

@@ -70,6 +70,7 @@ pub fn Sweep.search(edit self, piece: Piece, fan: Fan, sectors: read Sectors?, c
   spec is_true =
     fan.is_true(links) and are_true(links, sectors) and (old self).is_true(links, fan, sectors)
   claim if is_true { @is_true(links, fan, sectors) }
+  claim @lanes.size == old @lanes.size + count
 
   start = @lanes.size
   groups = @groups[start..start + count]
@@ -100,7 +101,7 @@ fn search_fan(
 ) -> (List<Lane>, List<Int>) {
   spec links = piece.links
   spec is_true = fan.is_true(links) and are_true(links, sectors)
-  claim result.0.size == groups.size
+  claim result.0.size == groups.size and Fan.start_lane.calls.size == groups.size
   claim if is_true {
     are_low(links, fan, open, result.1)
       and every at in 0..groups.size { result.0[at].is_true(links, fan, sectors, groups[at]) }
