@@ -1,5 +1,5 @@
 // Links, laid out for searching: each node has a row of arcs, one for each of its neighbors.
-part truth, proofs/truth, proofs/rows
+part truth, proofs/truth, proofs/rows, proofs/layout
 
 import parallel
 

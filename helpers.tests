@@ -34,3 +34,12 @@ pub fn plain_distances(size: Size, links: [Link], source: Int) -> List<Int> {
 
   found
 }
+
+// Whether the proofs apply to each of a network's pieces.
+pub fn is_laid_out(network: Network) -> Bool {
+  network.pieces.all(
+    piece => piece.links.check()
+      and piece.nodes.size == piece.links.node_count
+      and 0 <= piece.lowest < piece.nodes.size
+  )
+}

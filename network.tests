@@ -54,8 +54,7 @@ fn check_layout(size: Size, links: [Link], large: Size) {
   for index, piece in network.pieces {
     rows = piece.links
     var lengths = List<Int>(), is_met = List.filled(piece.nodes.size, false)
-    expect rows.node_count == piece.nodes.size and rows.starts.size == rows.node_count + 1
-    expect rows.starts[0] == 0 and rows.starts[rows.node_count] == rows.arcs.size
+    expect rows.check() and rows.node_count == piece.nodes.size
     expect piece.nodes[piece.lowest] == piece.nodes.min()
     expect (piece.kind is :small) == (piece.nodes.size < large)
     expect piece.kind is not :small or piece.nodes.is_sorted()
@@ -77,7 +76,6 @@ fn check_layout(size: Size, links: [Link], large: Size) {
     expect rows.shortest_link == (lengths.min() else 0)
       and rows.longest_link == (lengths.max() else 0)
     expect rows.total_length() == lengths.sum() / 2
-    expect not rows.is_packed() or rows.longest_link * rows.node_count < u32.max_value()
   }
 
   expect found == expected
@@ -108,4 +106,21 @@ test "and so they do over several parts, whether or not the lengths are packed" 
   links.retain(link => link.from % 100 != 7 and link.to % 100 != 7)
   links.push(Link { from: 7, to: 0, length: longest })
   check_layout(size, links, large_size)
+}
+
+test "and when the lengths are as long as a piece may have, packed or not" {
+  (size, length) = each((256, (1 << 24) - 1), (257, (1 << 24) - 1), (2, max_sum / 2))
+  check_layout(size, List.filled_by(size - 1, at => Link { from: at, to: at + 1, length }), 2)
+}
+
+test "the check of a piece's links refuses ones that go one way, repeat or don't connect" {
+  line = Network.unweighted(4, [(0, 1), (1, 2), (2, 3)]).pieces[0].links
+  (starts, targets): (List<Size>, List<u32>) = each(
+    ([0, 1, 3, 5, 6], [1, 0, 2, 1, 3, 1]),
+    ([0, 2, 5, 7, 8], [1, 1, 0, 0, 2, 1, 3, 2]),
+    ([0, 1, 2, 3, 4], [1, 0, 3, 2]),
+  )
+
+  expect line.check()
+  expect not Adjacency { ..line, starts, arcs: targets.map(target => (target << 1) | 1) }.check()
 }

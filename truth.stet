@@ -1,7 +1,8 @@
 // The true distances in a piece, which the claims hold the code to. None of this runs.
 part of adjacency
 
-// No two nodes of a piece are farther apart than this, or the network would have been refused.
+// No two nodes of a piece are farther apart than this, since a piece is refused if its links add up
+// to more.
 pub const max_distance = 1_000_000_000_000_000_000
 
 pub spec fn Adjacency.has_node(self, node: Int) -> Bool { 0 <= node < @node_count }
@@ -99,7 +100,7 @@ pub spec fn Adjacency.total(self, node: Int) -> Int {
 }
 
 // What the proofs take for granted of a piece's links. That building a network gives such links is
-// only tested, by `check_layout` in network.tests.
+// only tested, by `Adjacency.check`.
 pub spec fn Adjacency.is_piece(self) -> Bool {
   opaque
   @has_rows() and @is_two_way() and @is_connected()
@@ -123,14 +124,17 @@ spec fn Adjacency.is_two_way(self) -> Bool {
   opaque
   every node in 0..@node_count {
     every at in 0..@arcs.size {
-      if @has_arc(node, at) {
-        @arc_target(at) != node
-          and @arc_between(node, @arc_target(at)) == at
-          and @is_link(@arc_target(at), node)
-          and @link_length(@arc_target(at), node) == @arc_length(at)
-      }
+      if @has_arc(node, at) { @goes_both_ways(node, at) }
     }
   }
+}
+
+spec fn Adjacency.goes_both_ways(self, node: Int, at: Int) -> Bool {
+  next = @arc_target(at)
+  next != node
+    and @arc_between(node, next) == at
+    and @is_link(next, node)
+    and @link_length(next, node) == @arc_length(at)
 }
 
 // A path joins any two nodes, and its length fits in 32 bits if the lengths are packed.

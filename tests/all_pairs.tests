@@ -1,7 +1,7 @@
 // Checks the package against Floyd and Warshall's all-pairs algorithm, after every search.
 import netcenter { Bounds, Goal, Link, Network, NodeSet, Report, Survey, measure }
 import random
-import ../helpers { build }
+import ../helpers { build, is_laid_out }
 
 // The plain version. `direct` has the shortest link between two nodes, and `apart` their distance.
 type Model { direct: List<List<Int?>>, apart: List<List<Int?>> }
@@ -140,6 +140,7 @@ fn check_search_by_search(size: Int, links: [Link], goals: [Goal]) {
   model = Model.new(size, links)
   for large in [size + 1, 2] {
     network = build(size, links, large)
+    expect is_laid_out(network)
     var survey = Survey.new(network)
     model.check(survey)
     while not checked_run(edit survey, model, goals, 1) {}

@@ -2,6 +2,7 @@
 import netcenter { Goal, Network, Survey, measure }
 import random
 import ../bench/shapes { Shape }
+import ../helpers { is_laid_out }
 import ./truth { Truth, product }
 
 // One of its links is exactly `longest` long.
@@ -17,6 +18,7 @@ fn check_product(a: Truth, b: Truth) {
   rng.shuffle(edit names)
   (links, truth) = product(a, b, names)
   network = Network.weighted(names.size, links)
+  expect is_laid_out(network)
   var survey = Survey.new(network), budget = 3
   while survey.run(Goal.all, budget) is :out_of_budget {
     truth.check_bounds(survey)
