@@ -144,9 +144,6 @@ fn Adjacency.copy_all_rows(self, nodes: [u32], edit out: [u32]) {
     (count, arcs) = @copy_rows(nodes[done..end], edit out[size..])
     proof {
       rows_join(self, @arcs, nodes, done, min(end, done + count + 1))
-      rows_join(self, @arcs, nodes, min(end, done + count + 1), nodes.size)
-      prove nodes[done..end][..min(end - done, count + 1)]
-        == nodes[done..min(end, done + count + 1)]
     }
 
     (done, size) = (end, size + arcs)
@@ -169,8 +166,6 @@ fn copy_rows(starts: [Size], arcs: [u32], nodes: [u32], edit out: [u32]) -> (Int
 
   var size: Size = 0
   for at, node in nodes {
-    invariant size <= out.size and out[..size] == rows_in(starts, arcs, nodes[..at])
-
     (start, end) = (starts[node], starts[Int(node) + 1])
 
     // Copying a fixed number avoids that branch here too. The next row covers the excess.

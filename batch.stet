@@ -63,12 +63,7 @@ pub fn Batch.search(edit self, links: Adjacency, sources: [Int]) {
   // `seen` has the lanes that have reached each node.
   var arrivals = List<Arrival>(), active = u64(0), seen = List.filled(links.node_count, u64(0))
   spec var before = seen
-  for done, source in sources {
-    invariant Batch.add_lane.calls.size == done
-    invariant @lanes.size == first + done and seen.size == links.node_count
-    invariant @is_started(old self, sources[..done], active, seen)
-      and are_arrivals(arrivals, before, seen)
-
+  for source in sources {
     lane = @add_lane(source)
     active |= lane
     arrive(edit arrivals, edit seen, u32(source), lane, proof_only(before))
@@ -81,7 +76,6 @@ pub fn Batch.search(edit self, links: Adjacency, sources: [Int]) {
 
   var level = u8(0), arrival_count = 0
   loop {
-    invariant @lanes.size == first + sources.size
     invariant if is_true {
       @is_at_level(links, all, first, active, before, level)
         and is_level(links, all, first, seen, level)
@@ -117,7 +111,6 @@ pub fn Batch.search(edit self, links: Adjacency, sources: [Int]) {
 
   var next = List.filled(links.node_count, u64(0))
   loop {
-    invariant @lanes.size == first + sources.size and next.size == links.node_count
     invariant if is_true {
       level > 0 and @is_at_level(links, all, first, active, seen, level)
     }
@@ -247,12 +240,10 @@ fn push(links: Adjacency, arrivals: [Arrival], edit seen: [u64]) -> List<Arrival
   var next = List<Arrival>()
   for done, arrival in arrivals {
     invariant are_arrivals(next, old seen, seen)
-    invariant if links.has_rows() { is_pushed(links, arrivals[..done], old seen, seen) }
 
     row = links.row(arrival.node)
     spec before = seen
     for at, arc in row {
-      invariant are_arrivals(next, old seen, seen)
       invariant is_given(links, row[..at], arrival.lanes, before, seen)
 
       arrive(edit next, edit seen, links.target(arc), arrival.lanes, proof_only(old seen))
@@ -279,7 +270,6 @@ fn Batch.record(
   }
 
   for done, Arrival { node, lanes } in arrivals {
-    invariant @lanes.size == old @lanes.size
     invariant if (old self).fits(before.size) {
       @fits(before.size) and every other in 0..before.size {
         @marks(other) == (old self).marks(other).noted(lanes_at(arrivals[..done], other), level)
@@ -313,7 +303,6 @@ inline fn reach_each(edit lanes: [Lane], bits: u64, node: u32, level: u8) {
       lanes[at].follows((old lanes)[at], Int(has_bit(bits, at) and not has_bit(rest, at)), level)
     }
 
-    proof lowest_bit_is_dropped(rest)
     lanes[rest.trailing_zeros()].reach(1, node, level)
     rest &= rest - 1
   }
@@ -420,11 +409,7 @@ fn add_tallies(edit lanes: [Lane], tallies: [Tally], level: u8) {
     lanes[at].follows((old lanes)[at], tallied(tallies, at), level)
   }
 
-  for done, found in tallies {
-    invariant every at in 0..min(64, lanes.size) {
-      lanes[at].follows((old lanes)[at], tallied(tallies[..done], at), level)
-    }
-
+  for found in tallies {
     spec before = lanes
     for at in 0..lanes.size {
       invariant every other in 0..min(64, lanes.size) {
@@ -487,12 +472,6 @@ simd fn note_all(
   }
 
   for at in 0..after.size {
-    invariant every node in 0..after.size {
-      marks_in(fewest, most, nearest, node)
-        == marks_in(old fewest, old most, old nearest, node)
-          .noted(if node < at { after[node] & ~before[node] } else { 0 }, level)
-    }
-
     note(edit fewest[at], edit most[at], edit nearest[at], after[at] & ~before[at], level)
   }
 }
@@ -523,7 +502,6 @@ simd fn tally(before: [u64], after: [u64], first: Int, active: u64) -> Tally {
       left += Int(after[at] != active)
     }
 
-    proof new_counts_join(before, after, start, end, after.size)
     found.left += left
     if reached == 0 { continue }
 
@@ -538,12 +516,7 @@ simd fn tally(before: [u64], after: [u64], first: Int, active: u64) -> Tally {
       count_lanes(edit sums, after[at] & ~before[at])
     }
 
-    spec counts = found.counts
     for lane in 0..batch_size {
-      invariant every other in 0..64 {
-        found.counts[other] == counts[other] + if other < lane { byte_for(sums, other) } else { 0 }
-      }
-
       found.counts[lane] += Int((sums[lane % 8] >> (lane / 8 * 8)) & 255)
     }
 

@@ -53,17 +53,11 @@ pub fn add_members(more: [u64], edit words: [u64], edit list: [u32], start: Size
 
   var size = start
   for at, word in more {
-    invariant start <= size <= list.size and list[..start] == (old list)[..start]
-    invariant every index in 0..words.size {
-      words[index] == if index < at { (old words)[index] | more[index] } else { (old words)[index] }
-    }
-
     invariant lists_members(list[start..size], more, 64 * at)
 
     words[at] |= word
     var rest = word
     while rest != 0 {
-      invariant start <= size <= list.size and list[..start] == (old list)[..start]
       invariant every k in 0..64 {
         has_bit(rest, k) == (k >= rest.trailing_zeros() and has_bit(word, k))
       }

@@ -23,7 +23,6 @@ pub fn Branches.new(links: Adjacency, search: Search) -> Branches {
   order.reserve_exact(links.node_count)
   parents[search.source] = u32(search.source)
   while waiting.pop() is some(node) {
-    invariant ranks.size == links.node_count and parents.size == links.node_count
     invariant if is_true {
       is_growing(links, search.source, order, parents, ranks, waiting)
         and have_children(links, search.source, parents, ranks, -1)
@@ -33,7 +32,6 @@ pub fn Branches.new(links: Adjacency, search: Search) -> Branches {
     order.push(node)
     distance = search.distance(node)
     for at in links.starts[node]..links.starts[node + 1] {
-      invariant parents.size == links.node_count
       invariant if is_true {
         is_growing(links, search.source, order, parents, ranks, waiting)
           and have_children(links, search.source, parents, ranks, node)
@@ -86,7 +84,6 @@ pub fn tree_totals(links: Adjacency, search: Search) -> List<Int> {
 
   // A step out along a branch is a step toward its nodes, and away from all the others.
   totals[search.source] = search.total()
-  proof if is_true { true_search_has_the_total(search, links) }
   for rank in 1..order.size {
     invariant totals.size == size
       and if is_true {

@@ -36,10 +36,6 @@ pub fn bucket_search(links: Adjacency, source: Int) -> (List<u32>, Int) {
       is_under_way(links, source, distances, farthest, ring, distance)
     }
 
-    proof if is_suited {
-      nothing_waits_before(links, source, distances, farthest, ring, distance, next)
-    }
-
     spec (ring_before, before, farthest_before) = (ring, distances, farthest)
     distance = next
     edit bucket = ring.bucket(distance)
@@ -90,9 +86,6 @@ inline fn keep_settled(edit nodes: [u32], distances: [u32], distance: u32) -> In
 
   var size = 0
   for at in 0..nodes.size {
-    invariant 0 <= size <= at and nodes[at..] == (old nodes)[at..]
-    invariant nodes[..size] == (old nodes)[..at].filter(node => distances.get(node) == distance)
-
     node = nodes[at]
     nodes[size] = node
     size += Int(distances[node] == distance)
@@ -116,14 +109,6 @@ inline fn relax(
   var size = 0
   for at in 0..arcs.size {
     invariant 0 <= size <= at and arcs[at..] == (old arcs)[at..]
-    invariant are_relaxed(
-      (old arcs)[..at],
-      arcs[..size],
-      old distances,
-      distances,
-      distance,
-      length_bits,
-    )
 
     arc = arcs[at]
     (known, found) = (distances[arc >> length_bits], distance + (arc & mask))

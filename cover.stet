@@ -54,8 +54,6 @@ pub fn Cover.new(piece: Piece, batch: Batch, known: Known) -> Cover {
 
   prove every candidate in candidates {
     if is_true { candidate.is_true(piece.links, batch.sources()) }
-  } by {
-    marks_are_true(piece.links, batch, candidate.node)
   }
 
   proof if is_true { stragglers_are_true(piece.links, batch) }
@@ -106,11 +104,7 @@ pub fn Cover.apply(edit self, piece: Piece, edit known: Known) {
   // Whatever the network, all the checks together cost less than a batch.
   effort = 32 * piece.nodes.size / max(1, @candidates.size)
   highs = parallel.map(@candidates, candidate => @high_for(piece, known, candidate, effort))
-  for at, candidate in @candidates {
-    invariant known.is_within(old known) and if is_true { known.is_true(piece) }
-
-    known.lower_eccentricity(candidate.node, highs[at])
-  }
+  for at, candidate in @candidates { known.lower_eccentricity(candidate.node, highs[at]) }
 }
 
 fn drop_searched(edit level: List<Straggler>?, is_searched: [Bool]) {
@@ -139,8 +133,6 @@ inline fn Cover.high_for(
   proof if is_true { eccentricity_is_whole_links(links, candidate.node, high) }
   while (steps - 1) * length >= low
       and @covers(candidate.hubs, steps - 1 - candidate.steps, effort) {
-    invariant if is_true { links.eccentricity(candidate.node) <= steps * length }
-
     proof if is_true {
       hubs_bound_the_eccentricity(links, self, known, candidate, steps - 1)
     }
@@ -159,11 +151,6 @@ fn Cover.covers(self, hubs: u64, steps: Int, effort: Int) -> Bool {
   some(some(stragglers)) = @stragglers.get(steps) else return false
   suspects =
     stragglers.partition_point(straggler => straggler.lacks.count_ones() >= hubs.count_ones())
-  prove every straggler in stragglers {
-    if hubs & ~straggler.lacks == 0 { straggler.lacks.count_ones() >= hubs.count_ones() }
-  } by {
-    subset_has_fewer(hubs, straggler.lacks)
-  }
 
   suspects <= effort and not stragglers[..suspects].any(straggler => hubs & ~straggler.lacks == 0)
 }

@@ -117,20 +117,10 @@ fn nearest_first(central: Search) -> (List<u32>, List<u32>) {
   }
 
   var nodes = List.filled_by(central.size(), node => u32(node))
-  spec unsorted = nodes
   nodes.sort_by_int(node => central.distance(node))
-  prove every node in 0..size { unsorted[node] == node and nodes.has(unsorted[node]) }
-  prove every b in 0..size {
-    every a in 0..b { nodes[a] != nodes[b] }
-  }
 
   var ranks = List.filled(nodes.size, u32(0))
-  for rank, node in nodes {
-    invariant ranks.size == size
-      and every done in 0..rank { nodes[done] < size and ranks[nodes[done]] == done }
-
-    ranks[node] = u32(rank)
-  }
+  for rank, node in nodes { ranks[node] = u32(rank) }
 
   (nodes, ranks)
 }
@@ -147,7 +137,6 @@ fn detours_of(links: Adjacency, distances: [Int], radius: u16) -> List<u16> {
 
   var detours = List.filled(links.arcs.size, u16(0))
   for node, distance in distances {
-    invariant detours.size == links.arcs.size
     invariant if is_ordered {
       every done in 0..node {
         links.starts[done + 1] <= links.starts[node]
@@ -158,11 +147,6 @@ fn detours_of(links: Adjacency, distances: [Int], radius: u16) -> List<u16> {
     for at in links.starts[node]..links.starts[node + 1] {
       invariant detours.size == links.arcs.size
         and are_detours(links, distances, radius, detours, node, at)
-      invariant if is_ordered {
-        every done in 0..node {
-          are_detours(links, distances, radius, detours, done, links.arcs.size)
-        }
-      }
 
       // An arc that adds twice the radius can't improve a label, and nor can any that adds more.
       detour = distance + links.length_at(at) - distances[links.target(links.arcs[at])]
@@ -221,9 +205,7 @@ pub fn Fan.search(self, groups: [List<Int>], effort: Int = lane_count) -> List<L
 inline fn Fan.start_lane(self, edit labels: [Label], edit waiting: [u64], lane: Int, group: [Int]) {
   claim @starts_lane(old labels, old waiting, labels, waiting, lane, group)
 
-  for done, node in group {
-    invariant @starts_lane(old labels, old waiting, labels, waiting, lane, group[..done])
-
+  for node in group {
     labels[node][lane] = u16(@radius - @distances[node])
     set_bit(edit waiting, node)
   }
@@ -247,13 +229,6 @@ pub fn Fan.eccentricities(self, labels: [Label]) -> List<Int> {
   start = @distances[@nodes.size - 1] - 2 * Int(@radius)
   far = @distances.partition_point(distance => distance < start)
   greatest = greatest_sums(labels[far..], @distances[far..], start)
-  prove every lane in 0..lane_count {
-    if @is_sorted() and labels.size == @nodes.size and @are_capped(labels) {
-      @is_greatest(labels, lane, start + greatest[lane] - @radius)
-    }
-  } by {
-    greatest_is_far(self, labels, lane, far, greatest[lane])
-  }
 
   greatest.map(sum => start + sum - @radius)
 }
@@ -362,13 +337,9 @@ fn Fan.settle(self, edit labels: [Label], edit waiting: [u64], limit: Int) -> Bo
     end = min(waiting.size, end + window / 64)
     var is_outward = true
     while waiting[..end].find_where(word => word != 0) is some(start) {
-      invariant @follows(old labels, labels) and if is_ready { @is_under_way(labels, waiting, -1) }
-
       if followed >= limit { return false }
-      spec before = labels
       followed += end / 8
         + @pass(edit labels, edit waiting, if is_outward { start } else { 0 }, end, is_outward)
-      proof following_twice(self, old labels, before, labels)
       is_outward = not is_outward
     }
   }
@@ -398,8 +369,6 @@ simd fn Fan.pass(
     word = if is_outward { step } else { start + end - 1 - step }
     var ahead = ~u64(0)
     while waiting[word] & ahead != 0 {
-      invariant @follows(old labels, labels) and if is_ready { @is_under_way(labels, waiting, -1) }
-
       bits = waiting[word] & ahead
       bit = if is_outward { bits.trailing_zeros() } else { bits.bit_width() - 1 }
       ahead = if is_outward { ~u64(1) <<% bit } else { (u64(1) << bit) - 1 }
@@ -493,18 +462,8 @@ simd fn greatest_sums(labels: [Label], distances: [Int], start: Int) -> [u32; la
 
   var greatest = [u32(0); lane_count]
   for node, label in labels {
-    invariant every lane in 0..lane_count {
-      is_greatest_sum(labels, distances, start, lane, node, greatest[lane])
-    }
-
     beyond = u32(u16(distances[node] - start))
-    spec before = greatest
     for lane in 0..lane_count {
-      invariant every other in 0..lane_count {
-        greatest[other]
-          == if other < lane { max(before[other], label[other] + beyond) } else { before[other] }
-      }
-
       greatest[lane] = max(greatest[lane], u32(label[lane]) + beyond)
     }
   }

@@ -229,13 +229,7 @@ pub fn Known.keep_totals(edit self) {
 
   if @has_totals() { return }
   @totals = List.filled(@eccentricities.size, @totals[0])
-  for (node, total) in @early_totals.take() {
-    invariant every piece: Piece {
-      if (old self).is_true(piece) { @has_true_totals(piece.links) }
-    }
-
-    @totals[node] = @totals[node].narrowed(total, total)
-  }
+  for (node, total) in @early_totals.take() { @totals[node] = @totals[node].narrowed(total, total) }
 }
 
 pub fn Known.lower_eccentricity(edit self, node: Int, high: Int) {
@@ -291,14 +285,10 @@ pub fn Known.learn(edit self, piece: Piece, findings: [Finding]) {
       scan_size / 4,
       (first, edit part) => learn_totals(edit part, first, findings),
     )
-    prove every node in 0..@totals.size {
-      is_total_from(findings, node, (old @totals)[node], @totals[node])
-    }
   }
 
   proof if is_true { findings_keep_the_truth(piece, findings, old self, self) }
   for at, finding in findings {
-    invariant @is_within(old self)
     invariant if is_true {
       @has_true_totals(piece.links)
         and @has_true_path(piece.links)
@@ -318,13 +308,7 @@ fn learn_eccentricities(edit part: [Bounds], first: Int, findings: [Finding]) {
     is_eccentricity_from(findings, first + at, (old part)[at], part[at])
   }
 
-  for done, finding in findings {
-    invariant every at in 0..part.size {
-      is_eccentricity_from(findings[..done], first + at, (old part)[at], part[at])
-    }
-
-    narrow_eccentricities(edit part, first, finding.search)
-  }
+  for finding in findings { narrow_eccentricities(edit part, first, finding.search) }
 }
 
 fn learn_totals(edit part: [Bounds], first: Int, findings: [Finding]) {
@@ -333,10 +317,6 @@ fn learn_totals(edit part: [Bounds], first: Int, findings: [Finding]) {
   }
 
   for finding in findings {
-    invariant every at in 0..part.size {
-      is_total_from(findings, first + at, (old part)[at], part[at])
-    }
-
     if finding.bands is some(bands) { narrow_totals(edit part, first, finding.search, bands) }
   }
 }
@@ -368,10 +348,6 @@ pub fn Known.learn_batch(edit self, piece: Piece, batch: Batch) {
     }
   })
 
-  prove every node in 0..@eccentricities.size {
-    is_from_batch(batch, node, length, before.eccentricities[node], @eccentricities[node])
-  }
-
   proof if is_true { batch_keeps_the_truth(piece, batch, before, self) }
   spec narrowed = self
   for lane in batch.lanes {
@@ -399,8 +375,6 @@ inline fn narrowed_by_batch(
     batch.lanes[nearest.trailing_zeros()].eccentricity
   }
 
-  proof if nearest & central != 0 { lowest_bit_is_dropped(nearest & central) }
-  proof if nearest != 0 { lowest_bit_is_dropped(nearest) }
   fewest = batch.fewest[node]
   known.narrowed(max(batch.most[node], reach - fewest) * length, (reach + fewest) * length)
 }

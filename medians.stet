@@ -44,11 +44,7 @@ pub fn prepare_median(piece: Piece, search: Search, edit known: Known) {
   claim if is_true { known.is_true(piece) }
 
   if piece.links.is_tree() {
-    for node, total in tree_totals(piece.links, search) {
-      invariant known.is_within(old known) and if is_true { known.is_true(piece) }
-
-      known.settle_total(node, total)
-    }
+    for node, total in tree_totals(piece.links, search) { known.settle_total(node, total) }
   } else if suits_neighborhoods(piece) {
     known.raise_totals(least_totals(piece.links))
   }

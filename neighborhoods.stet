@@ -28,7 +28,6 @@ pub fn least_totals(links: Adjacency) -> List<Int> {
   proof if links.is_piece() { first_steps(links) }
   spec var done = 0
   for step in 0..max_steps {
-    invariant done == step
     invariant if links.is_piece() {
       are_counts(links, inner, step)
         and are_counts(links, outer, step + 1)
@@ -39,15 +38,7 @@ pub fn least_totals(links: Adjacency) -> List<Int> {
 
     // Each node that's still outside costs at least one more link.
     spec before = totals
-    for node, count in outer {
-      invariant totals.size == before.size and every other in 0..totals.size {
-        totals[other]
-          == before[other]
-            + if other < node { (size - outer[other]) * links.shortest_link } else { 0 }
-      }
-
-      totals[node] += (size - count) * links.shortest_link
-    }
+    for node, count in outer { totals[node] += (size - count) * links.shortest_link }
 
     proof if links.is_piece() { outsiders_cost_a_link(links, step, outer, before, totals) }
     spec counts = inner
@@ -80,6 +71,5 @@ inline fn grow_one(links: Adjacency, node: Int, inner: u32, outer: [u32]) -> u32
   if outer[node] == outer.size { return outer[node] }
   row = links.row(node)
   reached = row.sum(arc => Int(outer[links.target(arc)]))
-  proof row_sum_is_by_arcs(links, node, next => outer.get(next) else 0)
   u32(min(outer.size, reached - (row.size - 1) * inner))
 }

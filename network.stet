@@ -140,7 +140,6 @@ fn Network.split(take rows: Adjacency, large: Size) -> Network {
   pieces = parallel.map(groups, group => {
     nodes = order[group.start..group.end]
     links = rows.renumbered(nodes, positions)
-    proof if links.is_piece() { eccentricities_are_limited(links) }
     Piece {
       nodes: copy nodes,
       links,

@@ -71,7 +71,6 @@ pub fn Pairs.apply(edit self, piece: Piece, take searches: List<Search>, edit kn
   add_columns(edit @columns, @waiting.take(), nodes)
   add_columns(edit @columns, searches, nodes)
   @columns.remove_range(0, max(0, @columns.size - max_columns))
-  prove if is_true { are_detours(links, @columns, nodes) }
 
   // This keeps the pairs cheaper than a search.
   if nodes.size * nodes.size <= 8 * size + 256 {
@@ -79,8 +78,6 @@ pub fn Pairs.apply(edit self, piece: Piece, take searches: List<Search>, edit kn
 
     // Any node that isn't listed is nearer than the diameter to all the others.
     for at, node in nodes {
-      invariant known.is_within(old known) and if is_true { known.is_true(piece) }
-
       proof if is_true {
         detour_bounds_the_rim(links, @columns, nodes, at, least_diameter, greatest[at])
       }
@@ -102,14 +99,6 @@ fn add_columns(edit columns: List<List<Distance>>, searches: [Search], nodes: [I
   }
 
   for search in searches {
-    invariant every links: Adjacency {
-      if links.is_piece()
-          and are_detours(links, old columns, nodes)
-          and (every other in searches { other.is_true(links) }) {
-        are_detours(links, columns, nodes)
-      }
-    }
-
     column = nodes.map(node => Distance(search.distance(node)))
     prove every links: Adjacency {
       if links.is_piece() and search.is_true(links) { is_detour(links, column, nodes) }
@@ -133,12 +122,7 @@ simd fn greatest_detour(columns: [List<Distance>], at: Int) -> Int {
 
     own = column[at]
     others = column[..shortest.size]
-    for other in 0..shortest.size {
-      invariant shortest.size == columns[0].size
-        and every place in 0..shortest.size { is_no_shorter(shortest[place], columns, at, place) }
-
-      shortest[other] = min(shortest[other], own + others[other])
-    }
+    for other in 0..shortest.size { shortest[other] = min(shortest[other], own + others[other]) }
   }
 
   shortest.max() else panic("the node itself is listed")

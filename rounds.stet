@@ -84,6 +84,8 @@ pub fn Rounds.pursue(
   while @searches < limit {
     invariant Known.retrace.calls.size + Int(@cut is not none)
       <= @searches - old @searches + Int(old @cut is not none)
+
+    // A round that's cut short is kept true too, so it doesn't matter where a budget ends.
     invariant known.is_within(old known)
       and if (old self).is_true(piece, old known) { @is_true(piece, known) }
 

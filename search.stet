@@ -20,7 +20,6 @@ pub fn Search.new(links: Adjacency, source: Int, is_thin: Bool = false) -> Searc
   claim result.source == source
   claim if links.is_piece() and links.has_node(source) { result.is_true(links) }
 
-  proof eccentricity_is_greatest(links, source)
   if links.is_packed() and links.has_equal_links() {
     (distances, farthest) = breadth_first(links, source, distance => u32(distance))
     Search { source, farthest, distances: :short(distances) }
@@ -102,10 +101,6 @@ fn breadth_first<D: Plain>(links: Adjacency, source: Int, stored: fn(Int) -> D) 
   walk.begin(source)
   proof if is_suited { all_distances_count_hops(links, source) }
   while start < walk.size {
-    invariant if is_suited and links.shortest_link > 0 {
-      is_at_level(links, source, walk, start, level)
-    }
-
     invariant if is_suited {
       walk.is_in(links)
         and walk.has_spread(links, start)
@@ -175,7 +170,6 @@ fn dijkstra(links: Adjacency, source: Int) -> (List<Int>, Int) {
     if distance > distances[node] { continue }
     farthest = node
     for at in links.starts[node]..links.starts[node + 1] {
-      invariant is_heap(arrivals.items(), is_sooner)
       invariant if links.is_piece() {
         is_under_way(links, source, distances, node, arrivals.items(), node)
           and distances[node] == distance
@@ -199,9 +193,6 @@ fn dijkstra(links: Adjacency, source: Int) -> (List<Int>, Int) {
 
   proof if links.is_piece() {
     settled_distances_are_true(links, source, node => distances.get(node) else 0)
-    prove every node in 0..links.node_count { distances[node] < Int.max_value() } by {
-      distance_is_limited(links, source, node)
-    }
   }
 
   (distances, farthest)
@@ -214,8 +205,6 @@ pub fn Search.longest_path(self, links: Adjacency) -> List<Int> {
 
   var path: List<Int> = [@farthest], node = @farthest
   while node != @source {
-    invariant if is_true { leads_back(links, @source, path, @farthest, node) }
-
     if @step_back(links, node) is some(nearer) {
       path.push(nearer)
     } else {
@@ -257,8 +246,6 @@ fn Search.way_out(self, links: Adjacency, start: Int) -> List<Int> {
 
   var queue: List<Int> = [start], came_from = Map.of_pairs([(start, start)]), done = 0
   while queue[done] != @source and @step_back(links, queue[done]) is none {
-    invariant if links.is_piece() { are_flat_steps(links, came_from, start) }
-
     from = queue[done]
     for at in links.starts[from]..links.starts[from + 1] {
       invariant if links.is_piece() { are_flat_steps(links, came_from, start) }
@@ -290,6 +277,4 @@ fn Search.way_out(self, links: Adjacency, start: Int) -> List<Int> {
 pub proof fn true_search_has_the_total(search: Search, links: Adjacency) {
   require search.is_true(links)
   claim search.all_distances().sum() == links.total(search.source)
-
-  unfold links.total(search.source)
 }

@@ -91,8 +91,6 @@ pub fn Sectors.start(
   sectors.candidates = open.map(node => Candidate { node })
   prove every node in open {
     are_low(links, sectors.sector_of, sectors.scale, node, [0; sector_count])
-  } by {
-    zeros_are_low(links, sectors.sector_of, sectors.scale, node)
   }
 
   sectors.apply(
@@ -124,7 +122,6 @@ inline fn Sectors.least_total(
   claim if is_true { result <= links.total(node) }
 
   var least: Means = [0; sector_count]
-  proof zeros_are_low(links, @sector_of, @scale, node)
   spec before = least
   raise(edit least, means, @scale, at => searches[at].distance(node))
   proof if is_true {

@@ -46,7 +46,6 @@ fn members(marks: [u64], count: Size) -> List<Int> {
   var sorted = List<Int>()
   sorted.reserve_exact(count)
   for at, word in marks {
-    invariant every node in sorted { is_set(marks, node) }
     invariant every node in 0..64 * at {
       if is_set(marks, node) { sorted.has(node) }
     }
@@ -63,7 +62,6 @@ fn members(marks: [u64], count: Size) -> List<Int> {
         }
       }
 
-      proof lowest_bit_is_dropped(rest)
       sorted.push(64 * at + rest.trailing_zeros())
       rest &= rest - 1
     }

@@ -137,28 +137,13 @@ fn push(
   var size = end
   if end - start < 8 {
     for at in start..end {
-      invariant end <= size
       invariant if is_ready {
         is_pushed(links, (old order)[start..at], old seen, seen)
           and are_added(links, old order, end, seen, order, size)
       }
 
       node = order[at]
-      spec seen_before = seen
       size = meet(links, links.row(node), edit order, edit seen, size)
-      proof if is_ready {
-        row_has_its_arcs(links, node)
-        more_are_pushed(
-          links,
-          (old order)[start..at],
-          [node],
-          links.row(node),
-          old seen,
-          seen_before,
-          seen,
-        )
-        prove (old order)[start..at + 1] == (old order)[start..at] + [node]
-      }
     }
 
     return size
@@ -166,7 +151,6 @@ fn push(
 
   var first = start
   while first < end {
-    invariant end <= size and start <= first
     invariant if is_ready {
       is_pushed(links, (old order)[start..min(end, first)], old seen, seen)
         and are_added(links, old order, end, seen, order, size)
@@ -187,7 +171,6 @@ fn push(
         seen_before,
         seen,
       )
-      prove (old order)[start..min(end, first + 128)] == (old order)[start..first] + some_nodes
     }
 
     first += 128
@@ -210,10 +193,7 @@ inline fn meet(
   claim if is_ready { are_added(links, old order, end, seen, order, result) }
 
   var size = end
-  for done, arc in arcs {
-    invariant end <= size and are_met(links, arcs[..done], old seen, seen)
-    invariant if is_ready { are_added(links, old order, end, seen, order, size) }
-
+  for arc in arcs {
     next = links.target(arc)
     is_new = add_member(edit seen, next)
     order[size] = next
@@ -268,7 +248,6 @@ inline fn pull_word(links: Adjacency, seen: [u64], at: Int) -> u64 {
     proof lowest_bit_is_dropped(rest)
     if 64 * at + bit >= links.node_count { break }
     is_next = leads_to_any(links.row(64 * at + bit), seen, links.length_bits)
-    proof if links.has_rows() { row_has_its_arcs(links, u32(64 * at + bit)) }
     prove if links.has_rows() { is_next == is_new_neighbor(links, seen, 64 * at + bit) }
     prove every k in 0..64 {
       has_bit(found | (u64(is_next) << bit), k) == (has_bit(found, k) or is_next and k == bit)

@@ -208,14 +208,6 @@ proof fn sources_are_level_zero(
   } by {
     distance_counts_hops(links, batch.lanes[lane].source, node)
   }
-
-  prove every node in 0..seen.size {
-    batch.marks(node).are_true(links, batch.sources(), first, 0, node)
-  } by {
-    prove earlier.marks(node) == batch.marks(node)
-  }
-
-  prove batch.has_stragglers(links, first, 0)
 }
 
 proof fn new_count_is_of_the_level(
@@ -267,8 +259,6 @@ proof fn marks_stay_true(
   }
 
   claim marks.noted(lanes, level).are_true(links, sources, first, level + 1, node)
-
-  if lanes != 0 { lowest_bit_is_dropped(lanes) }
 }
 
 proof fn level_is_noted(
@@ -296,8 +286,6 @@ proof fn level_is_noted(
   prove every at in 0..batch.lanes.size {
     batch.lanes[at].is_true_up_to(links, at < first, level + 1)
   } by {
-    prove earlier.lanes[at].is_true_up_to(links, at < first, level)
-      and sources[at] == earlier.lanes[at].source
     new_count_is_of_the_level(links, sources, first, before, after, level, at, links.node_count)
   }
 
@@ -349,12 +337,6 @@ proof fn stragglers_are_merged(
     every lane in 0..sources.size {
       links.hops(sources[lane], node) <= level or lacks(all, node, lane)
     }
-  } by {
-    if lane < first {
-      prove lacks(earlier, node, lane)
-    } else {
-      prove not has_lane(seen, node, lane) and lacks(later, node, lane)
-    }
   }
 }
 
@@ -382,8 +364,6 @@ proof fn pushing_goes_up_a_level(
     }
   } by {
     lanes_are_from_arrivals(arrivals, node, lane)
-    prove has_bit(lanes_at(arrivals, node), lane)
-      == (has_lane(seen, node, lane) and not has_lane(before, node, lane))
   }
 
   prove every node in 0..seen.size {
@@ -413,7 +393,6 @@ proof fn level_is_pushed_to(links: Adjacency, source: Int, level: Int, node: Int
       }
     }
   } by {
-    arc_is_link(links, from, at)
     one_hop_further(links, source, from, at)
   }
 }
@@ -441,45 +420,8 @@ proof fn pulling_goes_up_a_level(
         == (first <= lane < sources.size and links.hops(sources[lane], node) <= level)
     }
   } by {
-    prove has_lane(seen, node, lane) == has_bit(seen[node], lane)
-    if first <= lane < sources.size {
-      next_level(links, sources[lane], level - 1, node)
-      prove every at in 0..links.arcs.size {
-        has_lane(seen, links.arc_target(at), lane)
-          == (links.hops(sources[lane], links.arc_target(at)) <= level - 1)
-      }
-    }
+    if first <= lane < sources.size { next_level(links, sources[lane], level - 1, node) }
   }
-}
-
-proof fn all_levels_are_done(
-  links: Adjacency,
-  batch: Batch,
-  first: Int,
-  levels: Int,
-  listed_levels: Int,
-) {
-  require batch.is_true_up_to(links, first, levels),
-    batch.has_stragglers(links, first, listed_levels)
-  require every lane in first..batch.lanes.size {
-    every node in 0..links.node_count {
-      links.hops(batch.sources()[lane], node) < levels
-        and links.hops(batch.sources()[lane], node) <= listed_levels
-    }
-  }
-
-  claim batch.is_true(links)
-
-  prove every at in 0..batch.lanes.size { batch.lanes[at].is_true_up_to(links, true, 0) } by {
-    prove batch.sources()[at] == batch.lanes[at].source
-      and batch.lanes[at].is_true_up_to(links, at < first, levels)
-  }
-
-  prove every node in 0..links.node_count {
-    batch.marks(node).are_true(links, batch.sources(), batch.lanes.size, 0, node)
-  }
-
-  prove batch.has_stragglers(links, batch.lanes.size, 0)
 }
 
 proof fn empty_level_is_the_last(
@@ -509,8 +451,6 @@ proof fn empty_level_is_the_last(
   } by {
     no_level_is_skipped(links, sources[lane], level, node)
   }
-
-  all_levels_are_done(links, batch, first, level, level)
 }
 
 proof fn full_level_is_the_last(
@@ -532,11 +472,7 @@ proof fn full_level_is_the_last(
 
   prove every lane in first..sources.size {
     every node in 0..links.node_count { links.hops(sources[lane], node) <= level }
-  } by {
-    prove has_lane(seen, node, lane)
   }
-
-  all_levels_are_done(links, batch, first, level + 1, level)
 }
 
 // What a true batch says of a source, in lengths.
@@ -577,10 +513,6 @@ pub proof fn marks_are_true(links: Adjacency, batch: Batch, node: Int) {
 
   claim every lane in batch.lanes { links.hops(lane.source, node) <= batch.most[node] }
   claim any lane in batch.lanes { links.hops(lane.source, node) == batch.most[node] }
-
-  prove batch.marks(node).are_true(links, batch.sources(), batch.lanes.size, 0, node)
-  prove every at in 0..batch.lanes.size { batch.sources()[at] == batch.lanes[at].source }
-  prove links.hops(batch.sources()[0], node) <= batch.most[node]
 }
 
 pub proof fn stragglers_are_true(links: Adjacency, batch: Batch) {

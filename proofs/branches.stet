@@ -188,8 +188,6 @@ proof fn branch_joins_its_parent(links: Adjacency, source: Int, branches: Branch
     } by {
       node_joins_its_parent(links, source, branches, rank, top, node)
     }
-
-    cases top == branches.parents[child]
   }
 }
 
@@ -230,7 +228,6 @@ proof fn every_link_is_a_branch(links: Adjacency, source: Int, branches: Branche
     and links.has_node(b)
     and (a != source and branches.parents[a] == b or b != source and branches.parents[b] == a)
 
-  link_goes_back(links, a, b)
   arc_is_link(links, a, links.arc_between(a, b))
   if not (a != source and branches.parents[a] == b or b != source and branches.parents[b] == a) {
     numbers = range_list(0, 2 * links.node_count)
@@ -256,7 +253,6 @@ proof fn every_link_is_a_branch(links: Adjacency, source: Int, branches: Branche
         numbered_arc(source, branches.parents, a, b, x),
         numbered_arc(source, branches.parents, a, b, y),
       )
-      prove p.0 != q.0 or p.1 != q.1
       arc_is_in_one_row(links, p.0, q.0, links.arc_between(p.0, p.1))
     }
 
@@ -350,7 +346,4 @@ proof fn total_follows_the_parent(links: Adjacency, source: Int, branches: Branc
         count - 2 * range_list(0, count).count(node => branches.is_under(1, child, node))
       )
   }
-
-  unfold links.total(child)
-  unfold links.total(parent)
 }

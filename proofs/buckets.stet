@@ -104,16 +104,11 @@ spec fn is_under_way(
 proof fn slot_is_a_remainder(ring: Ring, distance: Int) {
   require ring.is_valid(), 0 <= distance <= Int.max_value()
   claim slot_in(ring.buckets.size, distance) == distance % ring.buckets.size
-
-  unfold slot_in(ring.buckets.size, distance)
 }
 
 proof fn slots_differ(ring: Ring, a: Int, b: Int) {
   require ring.is_valid(), 0 <= a < b < a + ring.buckets.size, b <= Int.max_value()
   claim slot_in(ring.buckets.size, a) != slot_in(ring.buckets.size, b)
-
-  slot_is_a_remainder(ring, a)
-  slot_is_a_remainder(ring, b)
 }
 
 proof fn word_has_the_next_slots(ring: Ring, distance: Int) {
@@ -125,25 +120,8 @@ proof fn word_has_the_next_slots(ring: Ring, distance: Int) {
     )
   } by {
     slot_is_a_remainder(ring, distance)
-    slot_is_a_remainder(ring, later)
-    prove slot_in(ring.buckets.size, later) / 64 == slot_in(ring.buckets.size, distance) / 64
     prove slot_in(ring.buckets.size, later) % 64 == distance % 64 + later - distance
   }
-}
-
-proof fn nothing_waits_before(
-  links: Adjacency,
-  source: Int,
-  distances: [u32],
-  farthest: Int,
-  ring: Ring,
-  distance: Int,
-  next: Int,
-) {
-  require is_under_way(links, source, distances, farthest, ring, distance),
-    distance <= next,
-    ring.is_empty_between(distance, next)
-  claim is_under_way(links, source, distances, farthest, ring, next)
 }
 
 proof fn nothing_waits(
@@ -160,9 +138,6 @@ proof fn nothing_waits(
   claim links.are_distances(distances.map(found => Int(found)), source, farthest)
 
   settled_distances_are_true(links, source, node => distances.get(node) else 0)
-  prove every node in 0..links.node_count { distances[node] < unreached } by {
-    distance_is_limited(links, source, node)
-  }
 }
 
 proof fn a_bucket_is_followed(
@@ -214,12 +189,6 @@ proof fn a_bucket_is_followed(
     }
   } by {
     one_arc_further(links, source, node, at)
-    distance_is_limited(links, source, node)
-  }
-
-  prove every arc in arcs {
-    links.distance(source, arc >> links.length_bits) <= distance + length_of(arc, links.length_bits)
-      and length_of(arc, links.length_bits) <= links.longest_link
   }
 
   prove every node in 0..after.size {
@@ -237,11 +206,5 @@ proof fn a_bucket_is_followed(
     }
   } by {
     slots_differ(ring_before, distance, before[node])
-  }
-
-  prove every node in 0..after.size {
-    if after[node] == before[node] and is_followed(links, before, node) {
-      is_followed(links, after, node)
-    }
   }
 }

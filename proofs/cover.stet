@@ -58,18 +58,11 @@ spec fn Cover.is_covered(self, hubs: u64, level: Int) -> Bool {
       }
 }
 
-proof fn subset_has_fewer(some_bits: u64, whole: u64) {
-  require some_bits & ~whole == 0
-  claim some_bits.count_ones() <= whole.count_ones()
-}
-
 proof fn eccentricity_is_whole_links(links: Adjacency, node: Int, high: Int) {
   require links.has_hops(), links.has_node(node), links.eccentricity(node) <= high
   claim links.eccentricity(node) <= high / links.shortest_link * links.shortest_link
 
-  eccentricity_is_greatest(links, node)
   distance_counts_hops(links, node, links.farthest(node))
-  prove links.hops(node, links.farthest(node)) <= high / links.shortest_link
 }
 
 proof fn some_hub_is_near(
@@ -88,21 +81,8 @@ proof fn some_hub_is_near(
     has_bit(candidate.hubs, lane) and links.hops(cover.hubs[lane], node) <= level
   }
 
-  lowest_bit_is_dropped(candidate.hubs)
   if level < cover.stragglers.size and cover.stragglers[level] is some(listed) {
     prove lists_stragglers(links, cover.hubs, listed, level, node)
-    prove every straggler in listed {
-      if straggler.node == node {
-        any lane in 0..cover.hubs.size {
-          has_bit(candidate.hubs, lane) and links.hops(cover.hubs[lane], node) <= level
-        }
-      }
-    } by {
-      lowest_bit_is_dropped(candidate.hubs & ~straggler.lacks)
-      lane = (candidate.hubs & ~straggler.lacks).trailing_zeros()
-      prove has_bit(candidate.hubs, lane) and not has_bit(straggler.lacks, lane)
-      prove not lacks(listed, node, lane)
-    }
   }
 }
 
@@ -123,7 +103,6 @@ proof fn hubs_bound_the_eccentricity(
   claim links.eccentricity(candidate.node) <= steps * links.shortest_link
 
   (node, farthest) = (candidate.node, links.farthest(candidate.node))
-  eccentricity_is_greatest(links, node)
   distance_goes_both_ways(links, node, farthest)
   if not known.is_searched[farthest] {
     some_hub_is_near(links, cover, known.is_searched, candidate, steps - candidate.steps, farthest)

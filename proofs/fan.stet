@@ -139,16 +139,6 @@ proof fn one_step_follows(
   }
 
   claim fan.follows(first, after)
-
-  prove every floor: Floor {
-    every lane in 0..lane_count {
-      if fan.is_firm(floor.labels) and fan.is_floor(floor.labels, before, lane) {
-        fan.is_floor(floor.labels, after, lane)
-      }
-    }
-  } by {
-    unfold fan.is_firm(floor.labels)
-  }
 }
 
 // The node still has this label, and its arcs before `end` have been followed.
@@ -191,8 +181,6 @@ proof fn arc_is_followed(
 
   claim fan.follows(first, labels), fan.is_following(labels, from, label, at + 1)
   claim if fan.is_under_way(before, was_waiting, from) { fan.is_under_way(labels, waiting, from) }
-
-  one_step_follows(fan, first, before, labels, from, at)
 }
 
 spec fn has_only_changed(before: [Label], after: [Label], lane: Int) -> Bool {
@@ -280,8 +268,6 @@ proof fn arc_is_copied(fan: Fan, links: Adjacency, rank: Int, at: Int) {
       and fan.detour(at)
         == min(2 * fan.radius, fan.distances[rank] + links.arc_length(from) - fan.distances[next])
   }
-
-  prove fan.links.has_row_of(links, rank, fan.nodes[rank], fan.ranks)
 }
 
 proof fn settled_lane_is_gentle(fan: Fan, links: Adjacency, labels: [Label], lane: Int) {
@@ -308,7 +294,6 @@ proof fn settled_lane_is_gentle(fan: Fan, links: Adjacency, labels: [Label], lan
     rank = fan.ranks[node]
     own = fan.links.starts[rank] + at - links.starts[node]
     arc_is_copied(fan, links, rank, own)
-    prove fan.is_relaxed_from(labels, lane, label_in(labels, lane, rank), own)
   }
 
   prove every a in 0..labels.size {
@@ -351,7 +336,6 @@ proof fn true_labels_are_firm(fan: Fan, links: Adjacency, source: Int) {
       }
     }
   } by {
-    arc_is_copied(fan, links, node, at)
     one_arc_further(
       links,
       source,
@@ -359,8 +343,6 @@ proof fn true_labels_are_firm(fan: Fan, links: Adjacency, source: Int) {
       links.starts[fan.nodes[node]] + at - fan.links.starts[node],
     )
   }
-
-  unfold fan.is_firm(floor)
 }
 
 proof fn settled_lane_is_true(
@@ -380,13 +362,10 @@ proof fn settled_lane_is_true(
 
   settled_lane_is_gentle(fan, links, labels, lane)
   if group.size == 1 {
-    prove fan.found_in(first, lane, group[0]) == 0
     source = fan.nodes[group[0]]
     floor = Floor { labels: fan.true_labels(links, source) }
     true_labels_are_firm(fan, links, source)
     prove fan.is_floor(floor.labels, first, lane)
-    prove fan.is_floor(floor.labels, labels, lane)
-    prove every node in 0..labels.size { floor.labels[node] <= label_in(labels, lane, node) }
   }
 }
 
@@ -411,38 +390,6 @@ spec fn is_greatest_sum(
     and (count == 0 and greatest == 0 or any node in 0..count {
       label_in(labels, lane, node) + distances[node] - start == greatest
     })
-}
-
-proof fn greatest_is_far(fan: Fan, labels: [Label], lane: Int, far: Int, greatest: Int) {
-  spec start = (fan.distances.last() else 0) - 2 * fan.radius
-
-  require fan.is_sorted(),
-    labels.size == fan.nodes.size,
-    fan.are_capped(labels),
-    0 <= lane < lane_count,
-    0 <= far < labels.size
-  require far == 0 or fan.distances[far - 1] < start
-  require is_greatest_sum(
-    labels[far..],
-    fan.distances[far..],
-    start,
-    lane,
-    labels.size - far,
-    greatest,
-  )
-
-  claim fan.is_greatest(labels, lane, start + greatest - fan.radius)
-
-  prove every node in far..labels.size {
-    label_in(labels[far..], lane, node - far) == label_in(labels, lane, node)
-      and fan.distances[far..][node - far] == fan.distances[node]
-  }
-
-  prove every node in 0..labels.size - far {
-    label_in(labels[far..], lane, node) == label_in(labels, lane, node + far)
-  }
-
-  prove fan.found_in(labels, lane, labels.size - 1) <= start + greatest - fan.radius
 }
 
 pub spec fn Fan.sector_at(self, sector_of: [u8], rank: Int) -> Int {

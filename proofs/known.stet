@@ -8,7 +8,6 @@ proof fn limit_bounds_all(piece: Piece) {
       and 0 <= piece.links.total(node) <= (piece.nodes.size - 1) * piece.distance_limit
   } by {
     total_is_limited(piece.links, node)
-    eccentricity_by_way_of(piece.links, node, node)
   }
 }
 

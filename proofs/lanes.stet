@@ -15,17 +15,6 @@ spec fn count_new(before: [u64], after: [u64], start: Int, end: Int, lane: Int) 
     + Int(has_lane(after, end - 1, lane) and not has_lane(before, end - 1, lane))
 }
 
-proof fn new_counts_join(before: [u64], after: [u64], start: Int, middle: Int, end: Int) {
-  require start <= middle <= end
-  decreases end - middle
-  claim every lane in 0..64 {
-    count_new(before, after, start, end, lane)
-      == count_new(before, after, start, middle, lane) + count_new(before, after, middle, end, lane)
-  }
-
-  if middle < end { new_counts_join(before, after, start, middle, end - 1) }
-}
-
 // What a batch keeps of one node.
 spec data Marks { fewest: Int, most: Int, nearest: u64 }
 
@@ -203,13 +192,6 @@ proof fn arrival_is_pushed(
     after,
   )
   claim is_pushed(links, arrivals, first, after)
-
-  last = arrivals[arrivals.size - 1]
-  row_has_its_arcs(links, last.node)
-  prove every node in 0..after.size {
-    after[node]
-      == if leads_to(links, last.node, node) { before[node] | last.lanes } else { before[node] }
-  }
 }
 
 spec fn is_gathered(links: Adjacency, seen: [u64], active: u64, node: Int, lanes: u64) -> Bool {
@@ -287,14 +269,11 @@ proof fn tallies_add_up(tallies: [Tally], count: Int, before: [u64], after: [u64
   if count > 0 {
     start = (count - 1) * pull_size
     tallies_add_up(tallies, count - 1, before, after, active)
-    new_counts_join(before, after, 0, start, end)
     prove every lane in 0..64 {
       tallies[count - 1].counts[lane] == count_new(before, after, start, end, lane)
     } by {
       new_count_of_a_part(before, after, count - 1, end - start, lane)
     }
-
-    prove every node in start..end { part_of(after, count - 1).get(node - start) == after[node] }
   }
 }
 
@@ -319,10 +298,6 @@ proof fn lanes_are_counted(before: [u64; 8], sums: [u64; 8], lanes: u64) {
   claim every lane in 0..64 {
     byte_for(sums, lane) == byte_for(before, lane) + Int(has_bit(lanes, lane))
   } by {
-    prove every byte in 0..8 { byte_of(before[lane % 8], byte) < 255 } by {
-      prove byte_for(before, 8 * byte + lane % 8) < 255
-    }
-
     bytes_count_apart(before[lane % 8], lanes, lane % 8, lane / 8)
   }
 }

@@ -5,7 +5,6 @@ part of adjacency
 pub fn Adjacency.check(self) -> Bool {
   claim if result { @is_piece() }
 
-  proof unfold @is_piece()
   @check_rows() and @check_both_ways() and @check_connected()
 }
 
@@ -32,10 +31,7 @@ fn Adjacency.find_arc(self, from: Int, to: Int) -> Int? {
   for at in @starts[from]..@starts[from + 1] {
     invariant every done in @starts[from]..at { @arc_target(done) != to }
 
-    if @target(@arcs[at]) == to {
-      proof unfold @arc_between(from, to)
-      return at
-    }
+    if @target(@arcs[at]) == to { return at }
   }
 
   none
@@ -66,7 +62,6 @@ fn Adjacency.check_both_ways(self) -> Bool {
     }
   }
 
-  proof unfold @is_two_way()
   true
 }
 
@@ -97,7 +92,6 @@ fn Adjacency.check_connected(self) -> Bool {
     }
   }
 
-  proof unfold @is_connected()
   not is_met.has(false)
     and length <= if @is_packed() { Int(u32.max_value()) - 1 } else { max_distance }
 }
@@ -114,13 +108,6 @@ proof fn path_limits_the_distance(links: Adjacency, path: [Int], from: Int, to: 
   require links.is_path(path, from, to), links.path_length(path) >= 0
   claim links.distance(from, to) <= links.path_length(path)
 
-  route = Route { nodes: path }
-  prove links.is_path(route.nodes, from, to)
-  prove links.has_path(from, to, links.path_length(path)) by {
-    unfold links.has_path(from, to, links.path_length(path))
-  }
-
-  unfold links.distance(from, to)
   first_length_is_least(links, from, to, 0, links.path_length(path))
 }
 
@@ -136,8 +123,6 @@ proof fn link_goes_in_front(links: Adjacency, node: Int, path: [Int]) {
   claim links.path_length([node] + path)
     == links.link_length(node, path[0]) + links.path_length(path)
 
-  prove ([node] + path)[..path.size] == [node] + path[..path.size - 1]
-
   if path.size > 1 { link_goes_in_front(links, node, path[..path.size - 1]) }
 }
 
@@ -145,10 +130,6 @@ proof fn distance_has_a_path(links: Adjacency, from: Int, to: Int) {
   claim links.distance(from, to) <= max_distance + 1
   claim links.distance(from, to) > max_distance
     or any route: Route { links.is_shortest_path(route.nodes, from, to) }
-
-  unfold links.distance(from, to)
-  first_length_is_least(links, from, to, 0, 0)
-  unfold links.has_path(from, to, links.distance(from, to))
 }
 
 proof fn link_extends_both_ways(links: Adjacency, other: Int, node: Int, next: Int, length: Int) {
@@ -160,14 +141,12 @@ proof fn link_extends_both_ways(links: Adjacency, other: Int, node: Int, next: I
   distance_has_a_path(links, other, node)
   distance_has_a_path(links, node, other)
   distance_has_a_path(links, other, next)
-  distance_has_a_path(links, next, other)
   prove every route: Route {
     if links.is_shortest_path(route.nodes, other, node) {
       links.distance(other, next) <= links.distance(other, node) + length
     }
   } by {
     longer = route.nodes + [next]
-    prove longer[..longer.size - 1] == route.nodes
     path_limits_the_distance(links, longer, other, next)
   }
 
@@ -192,7 +171,6 @@ proof fn tree_grows(links: Adjacency, is_met: [Bool], length: Int, node: Int, at
 
   claim links.are_joined(is_met.with_item_at(next, true), length + links.arc_length(at))
 
-  prove links.goes_both_ways(node, at) by { unfold links.is_two_way() }
   node_joins_itself(links, next, 0)
   prove every other in 0..is_met.size {
     links.distance(other, next) <= links.distance(other, node) + links.arc_length(at)

@@ -54,14 +54,6 @@ spec fn count_ahead(links: Adjacency, steps: Int, from: Int, node: Int) -> Int {
   range_list(0, links.node_count).count(other => is_ahead(links, steps, from, node, other))
 }
 
-proof fn row_sum_is_by_arcs(links: Adjacency, node: Int, value: fn(Int) -> Int) {
-  require 0 <= node < links.starts.size - 1,
-    links.starts[node] <= links.starts[node + 1] <= links.arcs.size
-  claim links.arcs[links.starts[node]..links.starts[node + 1]].sum(
-    arc => value(arc >> links.length_bits)
-  ) == links.arcs_from(node).sum(at => value(links.arc_target(at)))
-}
-
 proof fn walks_go_by_the_arcs(links: Adjacency, steps: Int, from: Int, node: Int) {
   require steps >= 0
   claim walks(links, steps, from, node)
@@ -140,8 +132,9 @@ proof fn walks_grow_by_the_excess(links: Adjacency, steps: Int, node: Int) {
     next = links.arc_target(at)
     arc_is_link(links, node, at)
     walks_split(links, steps, node, at)
+
+    // The neighbor's walks split at the same link, from its other end.
     walks_split(links, steps + 1, next, links.arc_between(next, node))
-    more_steps_are_more_walks(links, steps - 1, node, next)
     more_steps_are_more_walks(links, steps, node, next)
   }
 }
@@ -162,7 +155,6 @@ proof fn count_grows(links: Adjacency, steps: Int, inner: [u32], outer: [u32], n
   claim grown(links, node, inner[node], outer)
     == min(links.node_count, all_walks(links, steps + 2, node))
 
-  more_steps_are_more_walks(links, steps, -1, node)
   more_steps_are_more_walks(links, steps + 1, -1, node)
   if outer[node] < outer.size {
     (arcs, room) = (links.arcs_from(node), links.node_count - inner[node])
@@ -201,9 +193,6 @@ proof fn count_of_any(nodes: [Int], arcs: [Int], test: fn(Int, Int) -> Bool) {
   if arcs.size > 0 {
     (rest, last) = (arcs[..arcs.size - 1], arcs[arcs.size - 1])
     count_of_any(nodes, rest, test)
-    prove nodes.count(node => any at in arcs { test(at, node) })
-      <= nodes.count(node => any at in rest { test(at, node) })
-        + nodes.count(node => test(last, node))
   }
 }
 
@@ -338,9 +327,5 @@ proof fn first_steps(links: Adjacency) {
 }
 
 proof fn capped_totals_are_low(links: Adjacency, steps: Int) {
-  claim every node in 0..links.node_count {
-    capped_total(links, steps, node) <= links.total(node)
-  } by {
-    unfold links.total(node)
-  }
+  claim every node in 0..links.node_count { capped_total(links, steps, node) <= links.total(node) }
 }

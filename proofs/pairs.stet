@@ -56,7 +56,5 @@ proof fn detour_bounds_the_rim(
   require every other in 0..nodes.size { is_no_shorter(greatest, columns, at, other) }
   claim links.eccentricity(nodes[at]) <= max(least - 1, greatest)
 
-  eccentricity_is_greatest(links, nodes[at])
   eccentricity_by_way_of(links, nodes[at], links.farthest(nodes[at]))
-  distance_is_limited(links, nodes[at], links.farthest(nodes[at]))
 }

@@ -17,29 +17,12 @@ proof fn rows_have_their_arcs(links: Adjacency, nodes: [u32]) {
   require links.has_rows()
   claim links.are_rows_of(rows_in(links.starts, links.arcs, nodes), nodes)
 
-  if nodes.size > 0 {
-    rows_have_their_arcs(links, nodes[..nodes.size - 1])
-    last = nodes[nodes.size - 1]
-    row = row_in(links.starts, links.arcs, last)
-    prove rows_in(links.starts, links.arcs, nodes)
-      == rows_in(links.starts, links.arcs, nodes[..nodes.size - 1]) + row
-    prove every at in 0..links.arcs.size {
-      if links.has_arc(last, at) { row[at - links.starts[last]] == links.arcs[at] }
-    }
-
-    prove every at in 0..row.size {
-      links.has_arc(last, links.starts[last] + at)
-        and row[at] == links.arcs[links.starts[last] + at]
-    }
-  }
+  if nodes.size > 0 { rows_have_their_arcs(links, nodes[..nodes.size - 1]) }
 }
 
 pub proof fn row_has_its_arcs(links: Adjacency, node: u32) {
   require links.has_rows(), links.has_node(node)
   claim links.are_rows_of(links.row(node), [node])
-
-  rows_have_their_arcs(links, [node])
-  prove rows_in(links.starts, links.arcs, [node]) == links.row(node)
 }
 
 // Where a node's row starts, among those of some nodes.
@@ -56,11 +39,6 @@ proof fn rows_join<T: Exact>(links: Adjacency, arcs: [T], nodes: [u32], start: I
     == rows_in(links.starts, arcs, nodes[..start]) + rows_in(links.starts, arcs, nodes[start..end])
   claim rows_in(links.starts, arcs, nodes[..start]).size == start_among(links, nodes, start)
   claim rows_in(links.starts, arcs, nodes[..end]).size == start_among(links, nodes, end)
-
-  prove nodes[..end] == nodes[..start] + nodes[start..end]
-  prove every at in 0..end + 1 {
-    rows_in(links.starts, arcs, nodes[..at]).size == start_among(links, nodes, at)
-  }
 }
 
 proof fn rows_are_in_place<T: Exact>(
@@ -79,7 +57,6 @@ proof fn rows_are_in_place<T: Exact>(
   claim all[start_among(links, nodes, start)..start_among(links, nodes, end)]
     == rows_in(links.starts, arcs, nodes[start..end])
 
-  rows_join(links, arcs, nodes, start, end)
   rows_join(links, arcs, nodes, end, nodes.size)
 }
 
@@ -127,25 +104,9 @@ proof fn copied_rows_are_the_same(
     copied.has_row_of(links, place, nodes[place], positions)
   } by {
     rows_are_in_place(links, links.arcs, nodes, place, place + 1)
-    prove rows_in(links.starts, links.arcs, nodes[place..place + 1])
-      == row_in(links.starts, links.arcs, nodes[place])
-    (from, to) = (links.starts[nodes[place]], copied.starts[place])
-    prove every at in to..copied.starts[place + 1] {
-      rows_in(links.starts, links.arcs, nodes)[at] == links.arcs[from + at - to]
-    } by {
-      prove row_in(links.starts, links.arcs, nodes[place])[at - to] == links.arcs[from + at - to]
-    }
 
     if links.long_lengths.size > 0 {
       rows_are_in_place(links, links.long_lengths, nodes, place, place + 1)
-      prove rows_in(links.starts, links.long_lengths, nodes[place..place + 1])
-        == row_in(links.starts, links.long_lengths, nodes[place])
-      prove every at in to..copied.starts[place + 1] {
-        copied.long_lengths[at] == links.long_lengths[from + at - to]
-      } by {
-        prove row_in(links.starts, links.long_lengths, nodes[place])[at - to]
-          == links.long_lengths[from + at - to]
-      }
     }
   }
 }

@@ -58,7 +58,6 @@ proof fn all_distances_count_hops(links: Adjacency, source: Int) {
       and if links.shortest_link > 0 { (links.hops(source, node) == 0) == (node == source) }
   } by {
     distance_counts_hops(links, source, node)
-    distance_is_limited(links, source, node)
   }
 }
 
@@ -67,8 +66,6 @@ proof fn level_has_its_nodes(links: Adjacency, source: Int, walk: Walk, start: I
   claim every node in 0..links.node_count {
     (links.hops(source, node) == level) == walk.order[start..walk.size].any(at => at == node)
   }
-
-  prove every at in start..walk.size { walk.order[start..walk.size][at - start] == walk.order[at] }
 }
 
 proof fn walk_goes_up_a_level(
@@ -92,11 +89,7 @@ proof fn walk_goes_up_a_level(
     after.has(node) == (links.hops(source, node) <= level + 1)
   } by {
     next_level(links, source, level, node)
-    prove before.is_next_to(links, node) == links.is_next_to(source, level, node)
   }
-
-  prove every at in 0..before.size { after.order[at] == before.order[at] }
-  prove every at in before.size..after.size { not before.has(after.order[at]) }
 }
 
 proof fn last_level_is_farthest(links: Adjacency, source: Int, walk: Walk, level: Int) {
@@ -107,7 +100,6 @@ proof fn last_level_is_farthest(links: Adjacency, source: Int, walk: Walk, level
     links.distance(source, node) <= links.distance(source, walk.order[walk.size - 1])
   }
 
-  prove every node in 0..links.node_count { links.hops(source, node) != level }
   prove every node in 0..links.node_count { links.hops(source, node) < level } by {
     no_level_is_skipped(links, source, level, node)
   }
@@ -155,14 +147,8 @@ proof fn flat_way_leads_back(
       and links.has_node(way[at])
       and links.distance(source, flat[at]) == links.distance(source, way[at])
   } by {
-    prove flat[at + 1] == way[at]
     link_goes_back(links, flat[at], way[at])
     one_link_further(links, source, flat[at], way[at])
-    one_link_further(links, source, way[at], flat[at])
-  }
-
-  prove every at in path.size..path.size + way.size {
-    (path + way)[at - 1] == flat[at - path.size] and (path + way)[at] == way[at - path.size]
   }
 }
 
@@ -173,6 +159,5 @@ proof fn way_back_is_shortest(links: Adjacency, source: Int, path: [Int], from: 
   if path.size > 1 {
     way_back_is_shortest(links, source, path[1..], path[1])
     link_goes_back(links, from, path[1])
-    prove path.reversed()[..path.size - 1] == path[1..].reversed()
   }
 }

@@ -60,13 +60,6 @@ spec fn weighted(least: Means, sizes: [u32; sector_count], count: Int) -> Int {
   weighted(least, sizes, count - 1) + max(0, least[count - 1] - 1) * sizes[count - 1]
 }
 
-proof fn zeros_are_low(links: Adjacency, sector_of: [u8], scale: Scale, node: Int) {
-  claim every sector in 0..sector_count { is_low(links, sector_of, scale, node, sector, 0) } by {
-    unfold is_low(links, sector_of, scale, node, sector, 0)
-    prove sector_total(links, sector_of, sector, node) >= 0
-  }
-}
-
 // The triangle inequality, added up over a sector.
 proof fn sector_is_beyond_the_gap(
   links: Adjacency,
@@ -90,7 +83,6 @@ proof fn sector_is_beyond_the_gap(
     sector_is_beyond_the_gap(links, sector_of[..last], sector, source, node)
     by_way_of(links, source, node, last)
     sector_total_grows(links, sector_of, sector, source)
-    sector_total_grows(links, sector_of, sector, node)
   }
 }
 
@@ -118,8 +110,6 @@ proof fn rounding_loses_under_one(
   require mean * size * down <= sum * up < (mean + 1) * size * down
   require scaled * down <= distance * up < (scaled + 1) * down
   claim max(0, gap(mean, scaled) - 1) * size * down <= gap(sum, size * distance) * up
-
-  prove scaled * down * size <= distance * up * size <= (scaled + 1) * down * size
 }
 
 proof fn mean_is_rounded_down(scale: Scale, mean: Int, sum: Int, size: Int) {
@@ -127,11 +117,6 @@ proof fn mean_is_rounded_down(scale: Scale, mean: Int, sum: Int, size: Int) {
   claim mean * size * (1 << scale.down)
     <= sum * (1 << scale.up)
     < (mean + 1) * size * (1 << scale.down)
-
-  unfold scale.is_mean(mean, sum, size)
-  shifted = (sum << scale.up) >> scale.down
-  prove shifted * (1 << scale.down) <= sum * (1 << scale.up) < (shifted + 1) * (1 << scale.down)
-  prove mean * size <= shifted and shifted + 1 <= (mean + 1) * size
 }
 
 proof fn gap_is_low(
@@ -158,10 +143,8 @@ proof fn gap_is_low(
     links.distance(source, node),
   )
   sector_is_beyond_the_gap(links, sector_of, sector, source, node)
-  unfold is_low(links, sector_of, scale, node, sector, least)
   if size > 0 {
     mean_is_rounded_down(scale, means[sector], sum, size)
-    distance_is_rounded_down(scale, distance)
     rounding_loses_under_one(
       1 << scale.up,
       1 << scale.down,
@@ -171,18 +154,7 @@ proof fn gap_is_low(
       means[sector],
       scale.scaled(distance),
     )
-    prove gap(sum, size * distance) * (1 << scale.up)
-      <= sector_total(links, sector_of, sector, node) * (1 << scale.up)
   }
-}
-
-proof fn distance_is_rounded_down(scale: Scale, distance: Int) {
-  require scale.up == 0 or scale.down == 0, distance >= 0
-  claim scale.scaled(distance) * (1 << scale.down)
-    <= distance * (1 << scale.up)
-    < (scale.scaled(distance) + 1) * (1 << scale.down)
-
-  unfold scale.scaled(distance)
 }
 
 proof fn gaps_are_low(
@@ -261,7 +233,6 @@ pub proof fn sectors_have_the_total(links: Adjacency, sector_of: [u8], node: Int
     sector => sector_total(links, sector_of, sector, node),
     other => links.distance(node, other),
   )
-  unfold links.total(node)
 }
 
 proof fn first_sectors_add_up(

@@ -123,7 +123,6 @@ proof fn lane_bounds_a_total(
 
   node = fan.nodes[rank]
   sum_by_rank(fan, other => links.distance(node, other))
-  unfold links.total(node)
   prove every count in 0..fan.nodes.size + 1 {
     range_list(0, count).sum(other => fan.found_in(labels, lane, other))
         - count * fan.found_in(labels, lane, rank)
@@ -193,8 +192,6 @@ proof fn lane_is_true(
     is_total_of(links, fan, labels, at, lane.sums.sum())
 
   sectors_have_the_lane(fan, labels, sector_list, at, labels.size)
-  prove lane.sums == range_list(0, sector_count)
-    .map(sector => fan.sum_in(labels, sector_list, at, sector, labels.size))
   prove lane.sums.sum() == range_list(0, labels.size).sum(rank => fan.found_in(labels, at, rank))
   prove every rank in 0..labels.size {
     lane.sums.sum() - fan.nodes.size * fan.found_in(labels, at, rank)

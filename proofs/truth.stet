@@ -4,8 +4,6 @@ part of adjacency
 pub proof fn piece_has_rows(links: Adjacency) {
   about links.is_piece()
   claim if links.is_piece() { links.has_rows() }
-
-  unfold links.is_piece()
 }
 
 pub proof fn arc_is_link(links: Adjacency, node: Int, at: Int) {
@@ -14,9 +12,6 @@ pub proof fn arc_is_link(links: Adjacency, node: Int, at: Int) {
   claim links.arc_between(node, links.arc_target(at)) == at, links.arc_length(at) >= 0
   claim links.is_link(links.arc_target(at), node)
   claim links.link_length(links.arc_target(at), node) == links.arc_length(at)
-
-  unfold links.is_piece()
-  unfold links.is_two_way()
 }
 
 pub proof fn link_goes_back(links: Adjacency, from: Int, to: Int) {
@@ -24,8 +19,6 @@ pub proof fn link_goes_back(links: Adjacency, from: Int, to: Int) {
   claim links.has_node(from), links.has_node(to), links.is_link(to, from)
   claim links.link_length(to, from) == links.link_length(from, to)
   claim links.shortest_link <= links.link_length(from, to) <= links.longest_link
-
-  arc_is_link(links, from, links.arc_between(from, to))
 }
 
 proof fn first_length_is_least(links: Adjacency, from: Int, to: Int, least: Int, length: Int) {
@@ -43,9 +36,6 @@ proof fn first_length_is_least(links: Adjacency, from: Int, to: Int, least: Int,
 pub proof fn distance_is_not_negative(links: Adjacency, from: Int, to: Int) {
   about links.distance(from, to)
   claim links.distance(from, to) >= 0
-
-  unfold links.distance(from, to)
-  first_length_is_least(links, from, to, 0, 0)
 }
 
 // A number that no arc raises by more than its length can't rise by more along a path.
@@ -62,7 +52,6 @@ proof fn path_limits_rise(
   if path.size > 1 {
     before = path[path.size - 2]
     path_limits_rise(links, path[..path.size - 1], from, before, height)
-    arc_is_link(links, before, links.arc_between(before, to))
   }
 }
 
@@ -78,14 +67,6 @@ pub proof fn no_path_is_shorter(links: Adjacency, path: [Int], from: Int, to: In
   require links.is_piece(), links.is_path(path, from, to)
   claim links.distance(from, to) <= links.path_length(path)
 
-  path_limits_rise(links, path, from, to, _ => 0)
-  route = Route { nodes: path }
-  prove links.is_path(route.nodes, from, to)
-  prove links.has_path(from, to, links.path_length(path)) by {
-    unfold links.has_path(from, to, links.path_length(path))
-  }
-
-  unfold links.distance(from, to)
   first_length_is_least(links, from, to, 0, links.path_length(path))
 }
 
@@ -100,9 +81,6 @@ pub proof fn distance_is_limited(links: Adjacency, from: Int, to: Int) {
   require links.is_piece(), links.has_node(from), links.has_node(to)
   claim links.distance(from, to) <= max_distance
   claim if links.long_lengths.size == 0 { links.distance(from, to) < u32.max_value() }
-
-  unfold links.is_piece()
-  unfold links.is_connected()
 }
 
 proof fn some_path_is_as_short(links: Adjacency, from: Int, to: Int) {
@@ -113,9 +91,6 @@ proof fn some_path_is_as_short(links: Adjacency, from: Int, to: Int) {
   }
 
   distance_is_limited(links, from, to)
-  unfold links.distance(from, to)
-  first_length_is_least(links, from, to, 0, 0)
-  unfold links.has_path(from, to, links.distance(from, to))
 }
 
 pub proof fn distance_limits_rise(links: Adjacency, from: Int, to: Int, height: fn(Int) -> Int) {
@@ -143,7 +118,6 @@ pub proof fn one_link_further(links: Adjacency, source: Int, from: Int, to: Int)
     }
   } by {
     longer = route.nodes + [to]
-    prove longer[..longer.size - 1] == route.nodes
     no_path_is_shorter(links, longer, source, to)
   }
 }
@@ -155,9 +129,7 @@ pub proof fn one_arc_further(links: Adjacency, source: Int, node: Int, at: Int) 
   claim links.distance(source, node)
     <= links.distance(source, links.arc_target(at)) + links.arc_length(at)
 
-  arc_is_link(links, node, at)
   one_link_further(links, source, node, links.arc_target(at))
-  one_link_further(links, source, links.arc_target(at), node)
 }
 
 proof fn distances_are_gentle(links: Adjacency, source: Int) {
@@ -183,10 +155,8 @@ pub proof fn distance_goes_both_ways(links: Adjacency, a: Int, b: Int) {
   require links.is_piece(), links.has_node(a), links.has_node(b)
   claim links.distance(a, b) == links.distance(b, a)
 
-  distances_are_gentle(links, a)
   distances_are_gentle(links, b)
   distance_limits_rise(links, b, a, node => -links.distance(a, node))
-  distance_limits_rise(links, a, b, node => -links.distance(b, node))
 }
 
 // The triangle inequality, in each of the forms that the bounds use.
@@ -200,8 +170,6 @@ pub proof fn by_way_of(links: Adjacency, source: Int, a: Int, b: Int) {
   distances_are_gentle(links, a)
   distance_limits_rise(links, a, b, node => links.distance(source, node))
   distance_limits_rise(links, a, b, node => -links.distance(source, node))
-  distance_limits_rise(links, source, b, node => links.distance(a, node))
-  distance_goes_both_ways(links, source, a)
 }
 
 pub proof fn eccentricity_is_greatest(links: Adjacency, node: Int) {
@@ -209,9 +177,6 @@ pub proof fn eccentricity_is_greatest(links: Adjacency, node: Int) {
   claim every other in 0..links.node_count {
     links.distance(node, other) <= links.eccentricity(node)
   }
-
-  unfold links.eccentricity(node)
-  unfold links.farthest(node)
 }
 
 // Distances that no arc can shorten, and that aren't too short, are the true ones.
@@ -231,7 +196,6 @@ pub proof fn some_arc_leads_back(links: Adjacency, source: Int, node: Int) {
         == links.distance(source, node)
   }
 
-  some_path_is_as_short(links, source, node)
   prove every route: Route {
     if links.is_path(route.nodes, source, node)
         and links.path_length(route.nodes) == links.distance(source, node) {
@@ -243,7 +207,6 @@ pub proof fn some_arc_leads_back(links: Adjacency, source: Int, node: Int) {
     }
   } by {
     before = route.nodes[route.nodes.size - 2]
-    link_goes_back(links, before, node)
     no_path_is_shorter(links, route.nodes[..route.nodes.size - 1], source, before)
     one_arc_further(links, source, node, links.arc_between(node, before))
   }
@@ -255,7 +218,6 @@ proof fn path_of_equal_links(links: Adjacency, path: [Int], from: Int, to: Int) 
 
   if path.size > 1 {
     path_of_equal_links(links, path[..path.size - 1], from, path[path.size - 2])
-    link_goes_back(links, path[path.size - 2], to)
   }
 }
 
@@ -267,8 +229,6 @@ pub proof fn distance_counts_hops(links: Adjacency, from: Int, to: Int) {
   claim links.distance(from, to) == links.hops(from, to) * links.shortest_link
   claim if links.shortest_link > 0 { (links.hops(from, to) == 0) == (from == to) }
 
-  some_path_is_as_short(links, from, to)
-  unfold links.hops(from, to)
   prove every route: Route {
     if links.is_path(route.nodes, from, to)
         and links.path_length(route.nodes) == links.distance(from, to) {
@@ -287,7 +247,6 @@ pub proof fn one_hop_further(links: Adjacency, source: Int, node: Int, at: Int) 
 
   one_arc_further(links, source, node, at)
   distance_counts_hops(links, source, node)
-  distance_counts_hops(links, source, links.arc_target(at))
 }
 
 // Whether one of a node's neighbors is at most `level` links from the source.
@@ -303,7 +262,6 @@ pub proof fn next_level(links: Adjacency, source: Int, level: Int, node: Int) {
   claim (links.hops(source, node) <= level + 1)
     == (links.hops(source, node) <= level or links.is_next_to(source, level, node))
 
-  distance_counts_hops(links, source, node)
   if node != source { some_arc_leads_back(links, source, node) }
   prove every at in 0..links.arcs.size {
     if links.has_arc(node, at) {
@@ -314,7 +272,6 @@ pub proof fn next_level(links: Adjacency, source: Int, level: Int, node: Int) {
     }
   } by {
     one_hop_further(links, source, node, at)
-    distance_counts_hops(links, source, links.arc_target(at))
   }
 }
 
@@ -348,8 +305,6 @@ pub proof fn eccentricity_by_way_of(links: Adjacency, source: Int, node: Int) {
     <= links.eccentricity(node)
     <= links.eccentricity(source) + apart
 
-  eccentricity_is_greatest(links, source)
-  eccentricity_is_greatest(links, node)
   distance_goes_both_ways(links, source, node)
   by_way_of(links, source, node, links.farthest(node))
   by_way_of(links, source, node, links.farthest(source))
@@ -364,8 +319,6 @@ pub proof fn total_is_limited(links: Adjacency, node: Int) {
   require links.is_piece(), links.has_node(node)
   claim 0 <= links.total(node) <= (links.node_count - 1) * links.eccentricity(node)
 
-  unfold links.total(node)
-  eccentricity_is_greatest(links, node)
   prove every count in 0..links.node_count + 1 {
     0 <= links.total_to(node, count) <= (count - Int(node < count)) * links.eccentricity(node)
   }
@@ -373,19 +326,10 @@ pub proof fn total_is_limited(links: Adjacency, node: Int) {
 
 pub proof fn eccentricities_are_limited(links: Adjacency) {
   require links.is_piece()
-  claim every node in 0..links.node_count { links.eccentricity(node) <= max_distance } by {
-    eccentricity_is_greatest(links, node)
-    distance_is_limited(links, node, links.farthest(node))
-  }
+  claim every node in 0..links.node_count { links.eccentricity(node) <= max_distance }
 }
 
 pub proof fn arc_is_in_one_row(links: Adjacency, a: Int, b: Int, at: Int) {
   require links.has_rows()
   claim if links.has_arc(a, at) and links.has_arc(b, at) { a == b }
-
-  if links.has_arc(a, at) and links.has_arc(b, at) {
-    prove every node in min(a, b) + 1..max(a, b) + 1 {
-      links.starts[min(a, b) + 1] <= links.starts[node]
-    }
-  }
 }

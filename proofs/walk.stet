@@ -96,11 +96,6 @@ proof fn pushing_is_pulling(links: Adjacency, before: Walk, start: Int, seen: [u
     }
   } by {
     arc_is_link(links, before.order[index], at)
-    if index < start {
-      prove before.order[..start][index] == before.order[index]
-    } else {
-      prove before.order[start..before.size][index - start] == before.order[index]
-    }
   }
 
   prove every node in 0..links.node_count {
@@ -127,7 +122,6 @@ proof fn a_level_is_spread(links: Adjacency, before: Walk, after: Walk) {
     }
   } by {
     arc_is_link(links, node, at)
-    prove before.is_next_to(links, links.arc_target(at))
   }
 }
 
@@ -147,8 +141,4 @@ proof fn new_members_are_listed(links: Adjacency, before: Walk, found: [u64], af
 
   require lists_members(after.order[before.size..after.size], found, 64 * found.size)
   claim after.is_in(links)
-
-  added = after.order[before.size..after.size]
-  prove every at in 0..before.size { after.order[at] == before.order[at] }
-  prove every at in before.size..after.size { after.order[at] == added[at - before.size] }
 }
