@@ -9,7 +9,8 @@
 // node.
 //
 // network.stet builds the pieces. steps.stet measures a small one and rounds.stet a large one, and
-// both keep what they learn in known.stet.
+// both keep what they learn in known.stet. The claims hold them to the true distances that
+// truth.stet defines, and the lemmas for each module are in proofs/.
 
 pub module
 
@@ -62,8 +63,10 @@ pub fn measure(
     if piece.is_laid_out() { result[index].is_true(piece) }
   }
 
+  // Only a budget that's all spent can leave a goal unanswered.
   claim every index, piece in network.pieces {
-    if piece.is_laid_out() and budget is none {
+    if piece.is_laid_out()
+        and not (budget is some(limit) and result.sum(found => found.searches) == limit) {
       every goal in goals { result[index].answers(goal) }
     }
   }
@@ -100,9 +103,9 @@ pub type Survey {
   progress: List<Progress>,  // One for each of the network's pieces.
   pub readonly searches: Size = 0,
 }
-  // However early the work stops, all that's known of each piece is true.
   claim @progress.size == @network.pieces.size
   claim @searches == @progress.sum(piece => piece.searches())
+  // However early the work stops, all that's known of each piece is true.
   claim every index, piece in @network.pieces {
     if piece.is_laid_out() { @progress[index].is_true(piece) }
   }
