@@ -71,16 +71,20 @@ These times are from bench/load, on four cores. They cover building the network 
 Short lengths are quickest, so scale fractions no further than you need to. Searches slow down once lengths pass 4,095, or the longest times the number of nodes nears 2^32.
 
 ## What's proved
-These hold for any call that returns. Most are in proved.stet, and the rest are on `Survey.run`.
-- A run never widens a node's bounds. Narrower bounds on the nodes never widen the diameter, radius or least total, or bring back a node that was ruled out.
-- If a single search gives the true distances, the bounds that are drawn from it alone never exclude a node's true eccentricity or total.
-- While the nodes' bounds are true, so are those on the diameter, radius and least total. No member of the center, rim or median is ruled out, and each certain node is a member.
-- A run says `:finished` exactly when the bounds settle all its goals. Its count of searches never passes the budget, and it only gives up when that's spent.
+These hold for any call that returns, on any piece whose links were laid out properly when its network was built. That layout is only tested (see below). A distance is the least length of any path, as truth.stet defines it. The main claims are on `measure` and `Survey` in netcenter.stet, and reports.stet says what they mean by a true report.
+- **The bounds are true,** however early the work stops and however the goals change between runs. That covers each node's eccentricity and total, and the diameter, radius and least total. It covers every kind of search and every kind of bound, in small and large pieces.
+- **No member of the center, rim or median is ruled out,** and each certain node is a member.
+- **The path is a real shortest path,** and its length is `diameter.low`.
+- **A finished answer is exact.** `measure` answers each of its goals exactly, unless it has a budget and has spent all of it. A run says `:finished` exactly when the bounds settle all its goals, and then its reports answer them exactly.
+- **A run never widens a node's bounds.** Narrower bounds on the nodes never widen the diameter, radius or least total, or bring back a node that was ruled out.
+- **The count of searches never passes the budget,** and a run only gives up when that's spent. A small piece makes no search that it doesn't count. A large piece hands out just as many searches to its cores or lanes as it counts. Its only other searches retrace a path, at most once for each round whose searches share their passes.
 
 ## What's only tested
-- The searches themselves, the split into pieces, the starting bounds and the diameter's path.
-- That the other bounds are true. They come from a piece's shape (branches.stet, neighborhoods.stet), from searches that share their passes (batch.stet, fan.stet, sweep.stet), and from several searches together (cover.stet, pairs.stet, sectors.stet). A large piece's answers usually rest on some of these.
-- The code that joins the proved parts and fills in the reports, and that how the work is split into runs doesn't change them.
-- That a run ends within one search for each node.
+- **Building a network** (rows.stet, and most of network.stet): that it refuses just the bad input, that its pieces have the caller's links and no others, and that each node is looked up in its own place. The tests run `Adjacency.check` on the pieces, which is proved to pass only if their links are as the proofs above need them.
+- That each piece gets the answers that it would alone.
+- That the cores make each search that they're handed just once, since a proof can't count the calls of a parallel loop. A test counts the searches of whole runs.
+- That the reports and their lists are in order, and that no list or path has a node twice.
+- That how the work is split into runs, or among cores, doesn't change the reports.
+- That a run ends, within one search for each node and usually far fewer, and doesn't panic. Indexes and overflow are checked at run time where they aren't proved, as is that a low bound never passes a high one.
 
-The tests compare the reports with an all-pairs search after every step, on every unweighted network of up to five nodes and on many weighted and random ones, each both as a small piece and as a large one. They check networks of hundreds of nodes against the graph library's searches, and test/load.sh checks the answers for the table above. Indexes and overflow are checked at run time where they aren't proved, as is that a low bound never passes a high one.
+The tests compare the reports with an all-pairs search after every step, on every unweighted network of up to five nodes and on many weighted and random ones, each both as a small piece and as a large one. They check every node's bounds, the answers and the path on networks of hundreds of nodes, and on ones of 4,095 to 66,049 whose true answers follow from two small ones. Those have lengths on each side of the limits of the buckets, the 16-bit labels and the packed arcs. test/load.sh checks the answers for the table above.
