@@ -236,6 +236,8 @@ pub fn Fan.eccentricities(self, labels: [Label]) -> List<Int> {
 // Returns each lane's sum of distances to the nodes of each sector. If `sector_of` is empty, all
 // the nodes are in the first.
 pub simd fn Fan.sums(self, labels: [Label], sector_of: [u8]) -> List<[Int; sector_count]> {
+  require sector_of.is_empty() or sector_of.size == @nodes.size
+  require (sector_of.max() else 0) < sector_count
   claim result.size == lane_count and every lane in 0..lane_count {
     every sector in 0..sector_count {
       result[lane][sector] == @sum_in(labels, sector_of, lane, sector, labels.size)
