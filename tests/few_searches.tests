@@ -1,5 +1,5 @@
 // A poor choice of sources gives the right answers slowly, so only these tests would notice one.
-import netcenter { Goal, Network, measure }
+import netcenter { Goal, Network, Survey, measure }
 import ../bench/shapes { Shape }
 
 const size = 2500
@@ -33,4 +33,10 @@ test "the median of a street map takes under 10%" {
 test "in a large piece, so does that of a weighted social network" {
   links = Shape.social.links(2 * size, 100)
   expect measure(Network.weighted(2 * size, links), [:median])[0].searches < 2 * size / 10
+}
+
+test "the median of a social network takes as few searches after its diameter as before" {
+  var survey = Survey.new(Network.weighted(2 * size, Shape.social.links(2 * size, 1)))
+  _ = survey.run([:diameter])
+  expect survey.run([:median], budget: 2 * size / 25) == :finished
 }
