@@ -40,3 +40,23 @@ test "the median of a social network takes as few searches after its diameter as
   _ = survey.run([:diameter])
   expect survey.run([:median], budget: 2 * size / 25) == :finished
 }
+
+// Other goals lead to other sources, so the cost may differ by a few rounds. It mustn't grow with
+// the network.
+test "no goal costs much more for coming after another, or after a part of its work" {
+  set_time_limit(120s)
+  (shape, max_length) = each((Shape.social, 1), (:social, 100), (:tree, 1), (:streets, 1))
+  network = Network.weighted(2 * size, shape.links(2 * size, max_length))
+  alone = Goal.all.map(goal => measure(network, [goal])[0].searches)
+  for earlier in Goal.all {
+    for budget in [7, 2 * size] {
+      var begun = Survey.new(network)
+      _ = begun.run([earlier], budget)
+      for at, goal in Goal.all {
+        var survey = copy begun
+        _ = survey.run([goal])
+        expect survey.reports()[0].searches - begun.reports()[0].searches <= 2 * alone[at] + 128
+      }
+    }
+  }
+}
