@@ -31,7 +31,8 @@ pub fn Planner.new() -> Planner { Planner {} }
 // A goal that isn't met, and its best candidates.
 type Need { goal: Goal, best: Shortlist }
 
-// Returns the next round's searches, unless all the goals are met.
+// Returns the next round's searches, unless all the goals are met. They're only a batch if
+// `may_batch`.
 pub fn Planner.next_plan(
   edit self,
   piece: Piece,
@@ -39,6 +40,7 @@ pub fn Planner.next_plan(
   cover: read Cover?,
   goals: [Goal],
   searches: Int,
+  may_batch: Bool,
 ) -> Plan {
   claim if result is :finished { known.has_met(goals) }
   claim if result is :batch(_, _) { piece.suits_batches() }
@@ -61,7 +63,7 @@ pub fn Planner.next_plan(
     steps.clear()
   }
 
-  if piece.suits_batches() and @is_batch_due(piece, known, needs) {
+  if may_batch and piece.suits_batches() and @is_batch_due(piece, known, needs) {
     if @indirect_batch(piece, known, cover, needs) is some(plan) { return plan }
 
     // A batch is quickest if its sources are alike, so this doesn't mix the goals until it has to.

@@ -114,7 +114,10 @@ fn Rounds.next_round(edit self, piece: Piece, edit known: Known, goals: [Goal]) 
   }
 
   if goals.has(:median) { known.keep_totals() }
-  plan = @planner.next_plan(piece, known, @cover, goals, @searches)
+
+  // The bounds on totals start from a round of single searches, however late the median is wanted.
+  may_batch = @medians is not none or not goals.has(:median)
+  plan = @planner.next_plan(piece, known, @cover, goals, @searches, may_batch)
   if @next_sweep(piece, known, plan) is some(sweep) {
     return Round { goals: copy goals, size: sweep.groups.size, work: :sweep(sweep) }
   }
