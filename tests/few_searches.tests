@@ -1,5 +1,5 @@
 // A poor choice of sources gives the right answers slowly, so only these tests would notice one.
-import netcenter { Goal, Network, Survey, measure }
+import netcenter { Goal, Link, Network, Survey, measure }
 import ../bench/shapes { Shape }
 
 const size = 2500
@@ -59,4 +59,15 @@ test "no goal costs much more for coming after another, or after a part of its w
       }
     }
   }
+}
+
+// Hangs a chain of `count` more nodes from the last one.
+fn with_tail(take links: List<Link>, node_count: Int, count: Int) -> Network {
+  for node in node_count..node_count + count { links.push(Link { from: node - 1, to: node }) }
+  Network.weighted(node_count + count, links)
+}
+
+test "a chain of 30 nodes doesn't stop a social network's median from being cheap" {
+  network = with_tail(Shape.social.links(2 * size, 1), 2 * size, 30)
+  expect measure(network, [:median], budget: 2 * size / 25)[0].median.exact() is not none
 }
