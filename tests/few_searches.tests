@@ -71,3 +71,17 @@ test "a chain of 30 nodes doesn't stop a social network's median from being chea
   network = with_tail(Shape.social.links(2 * size, 1), 2 * size, 30)
   expect measure(network, [:median], budget: 2 * size / 25)[0].median.exact() is not none
 }
+
+// Neighborhoods don't see to the end of the longest chain, so it takes a few sweeps of 128.
+test "no goal costs much more for a few outlying nodes, however far out they are" {
+  set_time_limit(120s)
+  (shape, max_length) = each((Shape.social, 1), (:social, 100), (:tree, 1), (:streets, 100))
+  links = shape.links(2 * size, max_length)
+  for goal in Goal.all {
+    without = measure(with_tail(links, 2 * size, 0), [goal])[0].searches
+    for count in [10, 30, 300] {
+      limit = Size(2 * without + 3 * 128)
+      expect measure(with_tail(links, 2 * size, count), [goal], limit)[0].searches < limit
+    }
+  }
+}
