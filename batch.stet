@@ -18,7 +18,7 @@ pub const batch_size = 64
 pub data Lane { source: Int, farthest: Int, eccentricity: Int = 0, total: Int = 0 }
 
 // For each node, this has the fewest and the most links from a source to it, and a bit for each of
-// the lanes that's the fewest away. A shallow piece has far fewer than 255 levels.
+// the lanes that's the fewest away. A piece that suits batches has far fewer than 255 levels.
 pub type Batch {
   pub readonly lanes: List<Lane> = [],
   pub readonly fewest: List<u8>,

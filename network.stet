@@ -41,6 +41,7 @@ pub type Piece {
   pub readonly links: Adjacency,
   pub readonly kind: Kind,
   is_thin: Bool,
+  has_few_levels: Bool,      // Whether even its outliers are only a few links out.
   pub readonly lowest: Int,  // The position of its lowest node.
 
   // No two of its nodes are farther apart than this. A large piece keeps the search that showed it.
@@ -62,7 +63,7 @@ spec fn Piece.has_true_limit(self) -> Bool {
 }
 
 pub fn Piece.suits_batches(self) -> Bool {
-  @kind is :shallow and @links.has_equal_links() and @links.shortest_link > 0
+  @kind is :shallow and @has_few_levels and @links.has_equal_links() and @links.shortest_link > 0
 }
 
 pub fn Piece.search(self, source: Int) -> Search {
@@ -77,7 +78,7 @@ pub fn Piece.search(self, source: Int) -> Search {
   }
 }
 
-// In a shallow piece, such as a social network, every node is a few links from every other. A
+// In a shallow piece, such as a social network, most nodes are a few links from one another. A
 // street map is deep.
 pub type Kind = small | shallow | deep
 
@@ -145,6 +146,7 @@ fn Network.split(take rows: Adjacency, large: Size) -> Network {
       links,
       kind: group.kind,
       is_thin: group.is_thin,
+      has_few_levels: group.has_few_levels,
       lowest: positions[group.lowest],
     }
   })
@@ -166,7 +168,7 @@ internal fn Network.place(self, node: Int) -> Place {
 }
 
 // Where a piece's nodes are in a list of them all.
-type Group { start: u32, end: u32, lowest: u32, kind: Kind, is_thin: Bool }
+type Group { start: u32, end: u32, lowest: u32, kind: Kind, is_thin: Bool, has_few_levels: Bool }
 
 // Returns all the nodes, piece by piece. The largest group is first, and ties go by lowest node.
 fn connected_groups(rows: Adjacency, large: Size) -> (List<u32>, List<Group>) {
@@ -176,14 +178,16 @@ fn connected_groups(rows: Adjacency, large: Size) -> (List<u32>, List<Group>) {
     start = walk.size
     levels = walk.cover(rows, lowest)
     size = walk.size - start
-    is_shallow = levels <= 2 * u64(size).bit_width()
+    has_few_levels = levels.size <= 2 * u64(size).bit_width()
+    is_shallow = has_few_levels or is_bunched(levels, size)
     kind: Kind = if size < large { :small } else if is_shallow { :shallow } else { :deep }
     groups.push(Group {
       start: u32(start),
       end: u32(walk.size),
       lowest: u32(lowest),
       kind,
-      is_thin: size < 6 * levels,
+      is_thin: size < 6 * levels.size,
+      has_few_levels,
     })
   }
 
@@ -199,6 +203,18 @@ fn connected_groups(rows: Adjacency, large: Size) -> (List<u32>, List<Group>) {
 
   groups.sort_by_int(group => Int(group.start) - group.end)
   (order, groups)
+}
+
+// Whether a few levels in a row have nearly all of a piece's nodes, so that the rest are outliers.
+fn is_bunched(levels: [Int], size: Int) -> Bool {
+  span = u64(size).bit_width()
+  var count = 0
+  for at, level in levels {
+    count += level - (levels.get(at - span) else 0)
+    if count >= size - size / 8 { return true }
+  }
+
+  false
 }
 
 // Most arcs lead to a hub, so keeping the hubs together keeps them in the cache. And a loop over a

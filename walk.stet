@@ -37,13 +37,13 @@ pub spec fn Walk.is_in(self, links: Adjacency) -> Bool {
   @seen.size == links.node_count.ceil_div(64) and are_listed(links, @seen, @order, @size)
 }
 
-// Meets all of the piece that `source` is in. Returns how many levels there were.
-pub fn Walk.cover(edit self, links: Adjacency, source: Int) -> Int {
-  var start: Int = @size, levels = 0
+// Meets all of the piece that `source` is in. Returns how many nodes each level has.
+pub fn Walk.cover(edit self, links: Adjacency, source: Int) -> List<Int> {
+  var start: Int = @size, levels = List<Int>()
   @begin(source)
   while start < @size {
+    levels.push(@size - start)
     start = @spread(links, start)
-    levels += 1
   }
 
   levels

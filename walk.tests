@@ -9,7 +9,7 @@ fn levels_from(edit walk: Walk, links: Adjacency, source: Int) -> List<List<u32>
     start = walk.spread(links, start)
   }
 
-  expect covered.cover(links, source) == levels.size and covered == walk
+  expect covered.cover(links, source) == levels.map(level => level.size) and covered == walk
   levels
 }
 
