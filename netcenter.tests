@@ -85,3 +85,18 @@ test "a run makes just the searches that it counts, however its rounds are cut" 
   while not counted_run(edit survey, Goal.all, 1 << rng.below(8)) {}
   expect survey.searches > 0
 }
+
+// Runs a survey to its end, `budget` searches at a time, and returns how many runs that took.
+fn run_in_slices(edit survey: Survey, goals: [Goal], budget: Size) -> Int {
+  // Visiting a piece takes a pass over its nodes, even if there's nothing left to do there.
+  tested claim Progress.pursue.calls.size < survey.progress.size + result
+
+  var runs = 1
+  while survey.run(goals, budget) is :out_of_budget { runs += 1 }
+  runs
+}
+
+test "small budgets don't go over the finished pieces again and again" {
+  var survey = Survey.new(Network.unweighted(200, List.filled_by(100, at => (2 * at, 2 * at + 1))))
+  expect run_in_slices(edit survey, Goal.all, 1) == 200
+}
