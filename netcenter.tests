@@ -100,3 +100,18 @@ test "small budgets don't go over the finished pieces again and again" {
   var survey = Survey.new(Network.unweighted(200, List.filled_by(100, at => (2 * at, 2 * at + 1))))
   expect run_in_slices(edit survey, Goal.all, 1) == 200
 }
+
+type Node = Int where 0 <= it < 30
+type Budget = Int where 1 <= it <= 5
+
+test "each run takes up where the last left off, whatever the pieces, goals and budgets" (
+  links: List<(Node, Node)>,
+  large: Node,
+  jobs: List<(List<Goal>, Budget)>,
+) {
+  var survey = Survey.new(build(30, links.map(((from, to)) => Link { from, to }), large))
+  for (goals, budget) in jobs {
+    _ = run_in_slices(edit survey, goals, budget)
+    expect survey.progress.all(piece => piece.known.meets(goals))
+  }
+}
