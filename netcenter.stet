@@ -102,8 +102,14 @@ pub type Survey {
   network: Network,
   progress: List<Progress>,  // One for each of the network's pieces.
   pub readonly searches: Size = 0,
+
+  // The last run's goals, and how many of the pieces it got past.
+  goals: List<Goal> = [],
+  finished: Size = 0,
 }
   claim @progress.size == @network.pieces.size
+  claim @finished <= @progress.size
+    and every index in 0..@finished { @progress[index].known.has_met(@goals) }
   claim @searches == @progress.sum(piece => piece.searches())
   // However early the work stops, all that's known of each piece is true.
   claim every index, piece in @network.pieces {
@@ -126,12 +132,16 @@ pub fn Survey.run(edit self, goals: [Goal] = Goal.all, budget: Size? = none) -> 
   claim has_only_narrowed(@progress, old @progress)
   claim identical(@network, old @network)
 
+  // Looking over a finished piece takes a pass over its nodes, so this starts where it left off.
+  if goals != @goals { (@goals, @finished) = (copy goals, 0) }
   searches_before = @searches
-  for index in 0..@progress.size {
+  while @finished < @progress.size {
+    index = @finished
     left = budget.map(limit => Size(limit - (@searches - searches_before)))
     (spent, is_met) = @progress[index].pursue(@network.pieces[index], goals, left)
     @searches += spent
     if not is_met { return :out_of_budget }
+    @finished += 1
   }
 
   :finished
