@@ -85,3 +85,19 @@ test "no goal costs much more for a few outlying nodes, however far out they are
     }
   }
 }
+
+// Replaces each node by a team who all know each other, and whose leader has the node's links.
+fn in_teams(shape: Shape, count: Int, team_size: Int) -> List<Link> {
+  var links =
+    shape.links(count, 1).map(link => Link { from: team_size * link.from, to: team_size * link.to })
+  for from in 0..team_size * count {
+    for to in from / team_size * team_size..from { links.push(Link { from, to }) }
+  }
+
+  links
+}
+
+test "the median of a network of small teams takes under 20%" {
+  network = Network.weighted(2 * size, in_teams(:tree, 2 * size / 5, 5))
+  expect measure(network, [:median])[0].searches < 2 * size / 5
+}
