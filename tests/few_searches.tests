@@ -101,3 +101,16 @@ test "the median of a network of small teams takes under 20%" {
   network = Network.weighted(2 * size, in_teams(:tree, 2 * size / 5, 5))
   expect measure(network, [:median])[0].searches < 2 * size / 5
 }
+
+// Equal lengths get searches and bounds of their own, which mustn't shut out better ones.
+test "no goal costs much more for all the lengths being equal, than if one is longer" {
+  set_time_limit(120s)
+  (shape, team_size) = (each(Shape.tree, :social), each(1, 4, 10))
+  var links = in_teams(shape, 2 * size / team_size, team_size)
+  equal = Network.weighted(2 * size, links)
+  links[links.size - 1].length = 2
+  unequal = Network.weighted(2 * size, links)
+  for goal in Goal.all {
+    expect measure(equal, [goal])[0].searches <= 2 * measure(unequal, [goal])[0].searches + 3 * 128
+  }
+}
