@@ -4,7 +4,7 @@
 // is within `b` of at least one of those hubs. For a large enough `b` only a few stragglers aren't
 // within that of all the hubs, so they're all that need checking. And a straggler that has been
 // searched from can be left out, since its exact distance is already in the node's low bound.
-// That holds for single searches and for batches, which are all that such a piece has.
+// That holds for single searches and for batches, so only those mark such a piece's nodes searched.
 part proofs/cover
 
 import parallel

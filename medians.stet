@@ -100,8 +100,13 @@ pub fn Medians.next_sweep(edit self, piece: Piece, known: Known, spare: fn() -> 
   }
 
   if piece.kind is :deep and @sectors is none { return none }
+
+  // A batch is far quicker than a fan. So where they suit, there are only sweeps of groups, and
+  // those only start if the neighborhoods have left much of the piece open.
+  if piece.suits_batches() and (@span <= sweep_size or spare() < sweep_size) { return none }
   nodes = known.open_totals()
   if nodes.size < min_sweep { return none }
+  if piece.suits_batches() and @fan is none and nodes.size <= piece.nodes.size / 8 { return none }
   if not (@fan is some(fan) and fan.ranks[@central.source] < fan.near_count) {
     // In a deep piece, paths from distant sources cross, and a fan would pass over them many times.
     size = piece.nodes.size
@@ -116,6 +121,8 @@ pub fn Medians.next_sweep(edit self, piece: Piece, known: Known, spare: fn() -> 
   @span = min(@span, open.size)
   if piece.kind is :shallow and @span > sweep_size and spare() >= sweep_size {
     Sweep.of_groups(open, @span)
+  } else if piece.suits_batches() {
+    none
   } else {
     Sweep.of_nodes(open)
   }
@@ -133,7 +140,6 @@ pub fn Medians.review_sweep(edit self, piece: Piece, sweep: Sweep, edit known: K
   claim known.is_within(old known)
   claim if (old known).is_true(piece)
       and (old known).has_totals()
-      and not piece.suits_batches()
       and (old self).is_true(piece)
       and (old self).has_true_sweep(piece.links, sweep) {
     known.is_true(piece) and @is_true(piece)

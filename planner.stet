@@ -12,6 +12,13 @@ import ./shortlist { Shortlist, shortlist }
 
 pub type Plan = finished | singles(List<Step>) | batch(steps: List<Step>, is_of_hubs: Bool)
 
+pub fn Plan.is_all_for(self, goal: Goal) -> Bool {
+  match self {
+    :finished => false
+    :singles(steps) | :batch(steps, _) => steps.all(step => step.goal == goal)
+  }
+}
+
 pub type Planner {
   turn: Size = 0,  // The goals take turns, and this is the position in Goal.all of the next one.
   rounds: Size = 0,
@@ -49,22 +56,17 @@ pub fn Planner.next_plan(
     return @opening(piece, known, goals)
   }
 
-  needs = @needs(piece, known, goals, if piece.suits_batches() { batch_size } else { round_size })
+  most = if piece.suits_batches() { batch_size } else { round_size }
+  needs = @needs(piece, known, goals, most)
   if needs.is_empty() { return :finished }
 
-  // A follow-up may be from a node that needed no search. Once searches have been spent on groups,
-  // that could take a run past one for each node.
   var steps = @follow_ups.filter(
     step => needs.any(need => need.goal == step.goal or step.goal.includes(need.goal))
   )
-  if @has_grouped
-      and not steps.is_empty()
-      and searches + known.open_count() + round_size > piece.nodes.size {
-    steps.clear()
-  }
+  if not steps.is_empty() and not @can_spare(most, piece, known, searches) { steps.clear() }
 
   if may_batch and piece.suits_batches() and @is_batch_due(piece, known, needs) {
-    if @indirect_batch(piece, known, cover, needs) is some(plan) { return plan }
+    if @indirect_batch(piece, known, cover, needs, searches) is some(plan) { return plan }
 
     // A batch is quickest if its sources are alike, so this doesn't mix the goals until it has to.
     for need in needs { add_steps(edit steps, need.best.nodes, need.goal, known) }
@@ -80,6 +82,12 @@ pub fn Planner.next_plan(
 
   steps.truncate(round_size)
   :singles(steps)
+}
+
+// Follow-ups and indirect batches may be from nodes that needed no search. Once searches have been
+// spent on groups, `count` more of those could take a run past one for each node.
+fn Planner.can_spare(self, count: Int, piece: Piece, known: Known, searches: Int) -> Bool {
+  not @has_grouped or searches + known.open_count() + count <= piece.nodes.size
 }
 
 // At first the bounds say too little to be worth ranking the nodes by.
@@ -143,9 +151,10 @@ fn Planner.indirect_batch(
   known: Known,
   cover: read Cover?,
   needs: [Need],
+  searches: Int,
 ) -> Plan? {
   count = needs.sum(need => if need.goal.measure is :eccentricity { need.best.count } else { 0 })
-  if count <= batch_size { return none }
+  if count <= batch_size or not @can_spare(batch_size, piece, known, searches) { return none }
   var steps = List<Step>()
   some(hubs) = cover else {
     for node in 0..piece.nodes.size {

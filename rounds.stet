@@ -52,9 +52,7 @@ spec fn Round.is_true(self, piece: Piece, known: Known, medians: Medians?) -> Bo
     :singles(_, findings, _) => every finding in findings { finding.is_true(piece.links) }
     :batch(_, batch, _) =>
       piece.suits_batches() and batch.is_true(piece.links) and batch.lanes.size == @done
-    :sweep(sweep) => not piece.suits_batches()
-      and medians is some(found)
-      and found.has_true_sweep(piece.links, sweep)
+    :sweep(sweep) => medians is some(found) and found.has_true_sweep(piece.links, sweep)
   }
 }
 
@@ -139,17 +137,11 @@ fn Rounds.next_sweep(edit self, piece: Piece, known: Known, plan: Plan) -> Sweep
   claim if (old self).has_true_parts(piece, known) {
     @has_true_parts(piece, known)
       and if result is some(sweep) {
-        not piece.suits_batches()
-          and @medians is some(medians)
-          and medians.has_true_sweep(piece.links, sweep)
+        @medians is some(medians) and medians.has_true_sweep(piece.links, sweep)
       }
   }
 
-  :singles(steps) = plan else return none
-  if piece.suits_batches() or @searches < 5 or steps.any(step => step.goal is not :median) {
-    return none
-  }
-
+  if @searches < 5 or not plan.is_all_for(:median) { return none }
   unspent = piece.nodes.size - @searches
   edit medians = @medians else return none
   sweep = try medians.next_sweep(piece, known, () => unspent - known.open_count())

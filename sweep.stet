@@ -142,7 +142,6 @@ pub fn Sweep.teach(self, piece: Piece, fan: Fan, edit sectors: Sectors?, edit kn
   spec links = piece.links
   spec is_true = (old known).is_true(piece)
     and (old known).has_totals()
-    and not piece.suits_batches()
     and fan.is_true(links)
     and are_true(links, old sectors)
     and @is_true(links, fan, old sectors)
@@ -168,7 +167,13 @@ pub fn Sweep.teach(self, piece: Piece, fan: Fan, edit sectors: Sectors?, edit kn
         and every other in singles { @lanes[other].eccentricity <= known.longest_distance }
     }
 
-    known.settle(fan.nodes[@groups[at][0]], @lanes[at].eccentricity, @lanes[at].sums.sum())
+    // A cover relies on a searched node's distances being in the low bounds, and a fan's aren't.
+    (source, total) = (fan.nodes[@groups[at][0]], @lanes[at].sums.sum())
+    if piece.suits_batches() {
+      known.settle_total(source, total)
+    } else {
+      known.settle(source, @lanes[at].eccentricity, total)
+    }
   }
 
   if edit sectors is some(found) {
