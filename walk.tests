@@ -34,3 +34,28 @@ test "so it does when a level is crowded" {
   expect levels_from(edit walk, links, 0)[1..] == legs
   expect levels_from(edit walk, links, 1501) == [[1501], [1502]]
 }
+
+// A ring in which each node is linked to the `reach` nodes after it.
+fn band(size: Size, reach: Int) -> Adjacency {
+  pairs = List.filled_by(size * reach, at => (at / reach, (at / reach + 1 + at % reach) % size))
+  rows_of(size, pairs, 1, ((from, to)) => Link { from, to })
+}
+
+// How many passes over the arcs a walk can take. A crowded level may read all that are left.
+fn passes(links: Adjacency) -> Int {
+  var walk = Walk.new(links.node_count), start = 0, arcs = 0, arcs_left = links.arcs.size
+  walk.begin(0)
+  while start < walk.size {
+    level = walk.order[start..walk.size]
+    own = level.sum(node => links.degree(node))
+    arcs_left -= own
+    arcs += if is_crowded(links, level, links.node_count - walk.size) { arcs_left } else { own }
+    start = walk.spread(links, start)
+  }
+
+  arcs.ceil_div(links.arcs.size)
+}
+
+test "a walk of a wide network with many links goes over them only a few times" {
+  expect passes(band(6000, 40)) <= 8
+}
