@@ -59,3 +59,8 @@ fn passes(links: Adjacency) -> Int {
 test "a walk of a wide network with many links goes over them only a few times" {
   expect passes(band(6000, 40)) <= 8
 }
+
+test "and so it does however many links each node has, and however many levels there are" {
+  (reach, levels) = (each(1, 3, 10, 30, 100), each(2, 8, 30, 100))
+  expect passes(band(2 * reach * levels, reach)) <= 8
+}
