@@ -113,8 +113,11 @@ pub spec fn Walk.is_next_to(self, links: Adjacency, node: Int) -> Bool {
 // from Beamer, Asanović and Patterson's direction-optimizing search.
 fn is_crowded(links: Adjacency, level: [u32], nodes_left: Int) -> Bool {
   enough = nodes_left / 8 + links.node_count / 64 + 64
-  level.size >= enough
-    or level.size >= enough / 16 and level.sum(node => links.degree(node)) >= 4 * enough
+  if level.size >= enough { return true }
+
+  // Fewer nodes will do if they're hubs, with nearly the arcs of that many average ones.
+  usual_degree = max(4, 2 * links.arcs.size / (3 * links.node_count))
+  level.size >= enough / 16 and level.sum(node => links.degree(node)) >= usual_degree * enough
 }
 
 // Adds the new neighbors of `order[start..end]` after it, and returns where they end.
