@@ -5,6 +5,7 @@
 - **Do links have a direction?** "Disconnected pieces" suggests not, so every link goes both ways.
 - **Are "the most central nodes" a top ten?** They're taken to be all the nodes that tie for the smallest total distance, here called the median.
 - **Should retracing a path count against a budget?** It doesn't, so that the path is always as long as the diameter's lower bound, wherever a budget ends. It costs as much as a single search, at most once for each round whose searches share their passes.
+- **Is the median wanted for social networks with long lengths?** Searches that share their passes only start within 32,767 of a central node. So for 20,000 nodes, lengths up to 10,000 take about 650 searches and 0.1 s, and lengths up to 100,000 take about 6,400 and 10 s. Wider labels would mend that, at about twice the memory for those searches. For now, a caller scales the lengths down.
 
 ## Rules that must always hold
 1. The true value is always within the bounds that I'm given, however early the work stops.
@@ -20,10 +21,10 @@
 - Two kinds of preparation don't count against a budget. Building a network finds its pieces and searches each once, for its starting bounds. Looking for a piece's median also makes up to 32 passes over its links at first, and in a large piece a few more to sort its nodes around a central one.
 - A piece of 4,096 nodes or more is large, and is searched in rounds. A budget can cut a round short, and the next run carries on with it, or ends it if the goals have changed. Until a round is over, it shows nothing if its searches share their passes, and otherwise shows all but those that would meet the goals.
 - A search counts once, whether it starts from one node or from a group. If a round whose searches share their passes finds a new longest path, that one search is gone over again to trace the path, which doesn't count.
-- In a large piece, searches that are made before the median is first wanted don't narrow the totals of any nodes but their sources, and those only show once it is. The median's shared searches only narrow their own sources' eccentricities.
+- In a large piece, searches that are made before the median is first wanted don't narrow the totals of any nodes but their sources, and those only show once it is. The median's shared searches may narrow no eccentricities, even their own sources'.
 - If several paths are as long as the diameter, any one of them may be given.
 - The same network and goals give the same reports, however the work is split into runs.
 - A lone node is a piece, with a diameter of 0. A network with no nodes has no pieces.
 - A link from a node to itself is ignored, and only the shortest link between two nodes counts.
 - So that sums fit in 64 bits, a piece is refused if its links add up to more than 10^18, or if its size times its lowest node's eccentricity does. A network can have up to 2^31 nodes.
-- A negative budget, or asking a survey about a node that doesn't exist, is the caller's bug, and panics.
+- A budget that's negative or over 2^56, or asking a survey about a node that doesn't exist, is the caller's bug, and panics.

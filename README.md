@@ -52,7 +52,7 @@ Ask for just the goals that you need, since the median usually costs far more th
 | Social, with hubs | 68 (5) | 3 (9) | 165 (5) | 131 (11) | 16 (1,038) |
 | Uniformly random | 252 (128) | 132 (25) | 2,565 (129) | 132 (25) | 987 (5,765) |
 
-The worst case is a network whose nodes are all alike, such as a ring, which takes a search from each.
+The worst case is a network whose nodes are all alike, such as a ring, which takes a search from each. The median of a ring with a few random shortcuts can take nearly as many.
 
 A piece of 4,096 nodes or more makes its searches in rounds: four on separate cores, or up to 128 that share their passes over the links, and so cost far less each. All of them count against a budget. Those in a round of more than four only move the bounds once the round is over, so give such a piece a budget of some hundreds if you can. The reports are the same on any number of cores.
 
@@ -68,7 +68,7 @@ These times are from bench/load, on four cores. They cover building the network 
 | Social, lengths from 1 to 100 | 20,000 | All | 40 ms |
 | Tree, lengths from 1 to 100 | 50,000 | All | 15 ms |
 
-Short lengths are quickest, so scale fractions no further than you need to. Searches slow down once lengths pass 4,095, or the longest times the number of nodes nears 2^32.
+Short lengths are quickest, so scale fractions no further than you need to. Searches slow down once lengths pass 4,095, or the longest times the number of nodes nears 2^32. Once most nodes are more than 32,767 from the middle, a social network's median can take a hundred times as long.
 
 ## What's proved
 These hold for any call that returns, on any piece whose links were laid out properly when its network was built. That layout is only tested (see below). A distance is the least length of any path, as truth.stet defines it. The main claims are on `measure` and `Survey` in netcenter.stet, and reports.stet says what they mean by a true report.
@@ -85,6 +85,7 @@ These hold for any call that returns, on any piece whose links were laid out pro
 - That the cores make each search that they're handed just once, since a proof can't count the calls of a parallel loop. A test counts the searches of whole runs.
 - That the reports and their lists are in order, and that no list or path has a node twice.
 - That how the work is split into runs, or among cores, doesn't change the reports.
-- That a run ends, within one search for each node and usually far fewer, and doesn't panic. Indexes and overflow are checked at run time where they aren't proved, as is that a low bound never passes a high one.
+- How many searches a goal takes. A search from every node would meet all the claims, so tests/few_searches.tests checks the counts, also after other goals, with outlying nodes and with equal lengths.
+- That a run ends, within one search for each node, and doesn't panic. Indexes and overflow are checked at run time where they aren't proved, as is that a low bound never passes a high one.
 
 The tests compare the reports with an all-pairs search after every step, on every unweighted network of up to five nodes and on many weighted and random ones, each both as a small piece and as a large one. They check every node's bounds, the answers and the path on networks of hundreds of nodes, and on ones of 4,095 to 66,049 whose true answers follow from two small ones. Those have lengths on each side of the limits of the buckets, the 16-bit labels and the packed arcs. test/load.sh checks the answers for the table above.
