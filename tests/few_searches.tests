@@ -1,6 +1,7 @@
 // A poor choice of sources gives the right answers slowly, so only these tests would notice one.
 import netcenter { Goal, Link, Network, Survey, measure }
 import ../bench/shapes { Shape }
+import ../helpers { build, scaled }
 
 const size = 2500
 
@@ -112,5 +113,18 @@ test "no goal costs much more for all the lengths being equal, than if one is lo
   unequal = Network.weighted(2 * size, links)
   for goal in Goal.all {
     expect measure(equal, [goal])[0].searches <= 2 * measure(unequal, [goal])[0].searches + 3 * 128
+  }
+}
+
+// The largest factor is near the most that these networks' sums allow.
+test "no goal costs much more for the lengths being in a smaller unit" {
+  set_time_limit(120s)
+  links = each(Shape.social, :scattered, :streets, :tree).links(size, each(1, 100))
+  costs = Goal.all.map(goal => measure(build(size, links, 2), [goal])[0].searches)
+  for factor in [300, 100_000, 10_000_000, 1_000_000_000, 30_000_000_000] {
+    network = build(size, scaled(links, factor), 2)
+    for at, goal in Goal.all {
+      expect measure(network, [goal])[0].searches <= costs[at] + costs[at] / 4 + 16
+    }
   }
 }
