@@ -5,7 +5,6 @@
 - **Do links have a direction?** "Disconnected pieces" suggests not, so every link goes both ways.
 - **Are "the most central nodes" a top ten?** They're taken to be all the nodes that tie for the smallest total distance, here called the median.
 - **Should retracing a path count against a budget?** It doesn't, so that the path is always as long as the diameter's lower bound, wherever a budget ends. It costs as much as a single search, at most once for each round whose searches share their passes.
-- **Is the median wanted for social networks with long lengths?** Searches that share their passes only start within 32,767 of a central node. So for 20,000 nodes, lengths up to 10,000 take about 650 searches and 0.1 s, and lengths up to 100,000 take about 6,400 and 10 s. Wider labels would mend that, at about twice the memory for those searches. For now, a caller scales the lengths down.
 
 ## Rules that must always hold
 1. The true value is always within the bounds that I'm given, however early the work stops.

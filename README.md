@@ -68,7 +68,7 @@ These times are from bench/load, on four cores. They cover building the network 
 | Social, lengths from 1 to 100 | 20,000 | All | 40 ms |
 | Tree, lengths from 1 to 100 | 50,000 | All | 15 ms |
 
-Short lengths are quickest, so scale fractions no further than you need to. Searches slow down once lengths pass 4,095, or the longest times the number of nodes nears 2^32. Once most nodes are more than 32,767 from the middle, a social network's median can take a hundred times as long.
+Short lengths are quickest, so scale fractions no further than you need to. Searches slow down once lengths pass 4,095, or the longest times the number of nodes nears 2^32. But a median takes about as many searches in any unit, up to the longest lengths that a network accepts (NOTES.md has that limit). Its shared searches keep 16 bits for each node, or 32 once a candidate is more than 32,767 from the middle, or 64 from 2^31 up. For a social network, each of those steps takes about one and a half times the time and memory. A network like a street map only takes a step once a single link is that long, and from lengths in the thousands up, its median can take up to about seven times as long as with short ones.
 
 ## What's proved
 These hold for any call that returns, on any piece whose links were laid out properly when its network was built. That layout is only tested (see below). A distance is the least length of any path, as truth.stet defines it. The main claims are on `measure` and `Survey` in netcenter.stet, and reports.stet says what they mean by a true report.

@@ -11,14 +11,13 @@ import ./adjacency { Adjacency, by_way_of, distance_limits_rise, one_arc_further
 import ./bits { add_if, clear_bit, is_set, set_bit }
 import ./search { Search }
 import ./sectors { sector_count }
+import ./widths { Long, Width, Word, Words }
 
 pub const lane_count = 32
 
 // A lane keeps how much farther a node is from its sources than from the central node, plus
 // `radius`. That's at most twice the radius, however far away the node is.
-pub type Label = [u16; lane_count]
-
-const max_radius = 32_767
+pub type Label<W> = [W; lane_count]
 
 // A fan has its own numbers for the nodes. `nodes` gives their positions in the piece, and `ranks`
 // goes the other way. Sources have to be within `radius` of the central node.
@@ -26,10 +25,11 @@ pub type Fan {
   pub readonly nodes: List<u32>,
   pub readonly ranks: List<u32>,
   pub readonly near_count: Size,  // How many nodes are within the radius.
-  radius: u16,
+  pub readonly width: Width,      // What its labels need.
+  radius: Long,
   distances: List<Int>,
   links: Adjacency,
-  detours: List<u16>,  // How much each arc adds to a label.
+  detours: Words,  // How much each arc adds to a label.
   central: ProofOnly<Int>,
 }
 
@@ -54,20 +54,20 @@ pub spec fn Fan.found(self, node: Int, label: Int) -> Int {
   (@distances.get(node) else 0) + label - @radius
 }
 
-pub spec fn Fan.found_in(self, labels: [Label], lane: Int, node: Int) -> Int {
+pub spec fn Fan.found_in<W: Word>(self, labels: [Label<W>], lane: Int, node: Int) -> Int {
   @found(node, label_in(labels, lane, node))
 }
 
-pub spec fn label_in(labels: [Label], lane: Int, node: Int) -> Int {
-  if 0 <= node < labels.size and 0 <= lane < lane_count { labels[node][lane] } else { 0 }
+pub spec fn label_in<W: Word>(labels: [Label<W>], lane: Int, node: Int) -> Int {
+  if 0 <= node < labels.size and 0 <= lane < lane_count { labels[node][lane].int() } else { 0 }
 }
 
 // No node is farther from a group than by way of another node. If the group is one node, these are
 // its true distances.
-pub spec fn Fan.is_true_lane(
+pub spec fn Fan.is_true_lane<W: Word>(
   self,
   links: Adjacency,
-  labels: [Label],
+  labels: [Label<W>],
   lane: Int,
   group: [Int],
 ) -> Bool {
@@ -85,18 +85,25 @@ pub spec fn Fan.is_true_lane(
     }
 }
 
-// The radius takes in about `near_count` nodes, if the labels have room.
-pub fn Fan.new(piece_links: Adjacency, central: Search, near_count: Int) -> Fan {
+// The radius takes in about `near_count` nodes. But narrow labels are quicker, so they're never
+// widened for the sake of nodes that are over `reach` from the central one.
+pub fn Fan.new(piece_links: Adjacency, central: Search, near_count: Int, reach: Int) -> Fan {
   spec is_true = piece_links.is_piece() and central.is_true(piece_links)
   claim if is_true { result.is_true(piece_links) }
 
   (nodes, ranks) = nearest_first(central)
   distances = nodes.map(node => central.distance(node))
-  radius = u16(min(max_radius, distances[near_count - 1]))
+  width = Width.holding(2 * min(reach, distances[near_count - 1]))
+  radius = min(width.max_value / 2, distances[near_count - 1])
   links = piece_links.renumbered(nodes, ranks)
   Fan {
     near_count: distances.partition_point(distance => distance <= radius),
-    detours: detours_of(links, distances, radius),
+    detours: match width {
+      :bits16 => :bits16(detours_of<u16>(links, distances, radius))
+      :bits32 => :bits32(detours_of<u32>(links, distances, radius))
+      :bits64 => :bits64(detours_of<Long>(links, distances, radius))
+    },
+    width,
     radius,
     nodes,
     ranks,
@@ -125,7 +132,7 @@ fn nearest_first(central: Search) -> (List<u32>, List<u32>) {
   (nodes, ranks)
 }
 
-fn detours_of(links: Adjacency, distances: [Int], radius: u16) -> List<u16> {
+fn detours_of<W: Word>(links: Adjacency, distances: [Int], radius: Int) -> List<W> {
   spec is_ordered = links.starts.size == distances.size + 1
     and every node in 0..distances.size { links.starts[node] <= links.starts[node + 1] }
   claim result.size == links.arcs.size
@@ -135,7 +142,7 @@ fn detours_of(links: Adjacency, distances: [Int], radius: u16) -> List<u16> {
     }
   }
 
-  var detours = List.filled(links.arcs.size, u16(0))
+  var detours = List.filled(links.arcs.size, W.from_int(0))
   for node, distance in distances {
     invariant if is_ordered {
       every done in 0..node {
@@ -150,7 +157,7 @@ fn detours_of(links: Adjacency, distances: [Int], radius: u16) -> List<u16> {
 
       // An arc that adds twice the radius can't improve a label, and nor can any that adds more.
       detour = distance + links.length_at(at) - distances[links.target(links.arcs[at])]
-      detours[at] = u16(min(detour, 2 * Int(radius)))
+      detours[at] = W.from_int(min(detour, 2 * radius))
     }
   }
 
@@ -158,7 +165,8 @@ fn detours_of(links: Adjacency, distances: [Int], radius: u16) -> List<u16> {
 }
 
 // Searches from each group of nodes, which are given by the fan's numbers, and returns the labels.
-pub fn Fan.search(self, groups: [List<Int>], effort: Int = lane_count) -> List<Label> {
+// W has to be of the fan's width.
+pub fn Fan.search<W: Word>(self, groups: [List<Int>], effort: Int = lane_count) -> List<Label<W>> {
   require groups.size <= lane_count
   claim result.size == @nodes.size and Fan.start_lane.calls.size == groups.size
   claim if every distance in @distances { distance >= 0 } { @are_capped(result) }
@@ -168,7 +176,7 @@ pub fn Fan.search(self, groups: [List<Int>], effort: Int = lane_count) -> List<L
     }
   }
 
-  var labels = List.filled(@nodes.size, [2 * @radius; lane_count])
+  var labels = List.filled(@nodes.size, [W.from_int(2 * @radius); lane_count])
   var waiting = List.filled(@nodes.size.ceil_div(64), u64(0))
   for lane, group in groups {
     invariant @is_started(labels, waiting, groups[..lane]) and Fan.start_lane.calls.size == lane
@@ -177,7 +185,7 @@ pub fn Fan.search(self, groups: [List<Int>], effort: Int = lane_count) -> List<L
   }
 
   spec first = labels
-  if not @settle(edit labels, edit waiting, effort * @detours.size) {
+  if not @settle(edit labels, edit waiting, effort * @detours.size()) {
     for lane in 0..groups.size {
       invariant @follows(first, labels)
         and if @has_own_rows() {
@@ -202,40 +210,50 @@ pub fn Fan.search(self, groups: [List<Int>], effort: Int = lane_count) -> List<L
 }
 
 // Starts one search.
-inline fn Fan.start_lane(self, edit labels: [Label], edit waiting: [u64], lane: Int, group: [Int]) {
+inline fn Fan.start_lane<W: Word>(
+  self,
+  edit labels: [Label<W>],
+  edit waiting: [u64],
+  lane: Int,
+  group: [Int],
+) {
   claim @starts_lane(old labels, old waiting, labels, waiting, lane, group)
 
   for node in group {
-    labels[node][lane] = u16(@radius - @distances[node])
+    labels[node][lane] = W.from_int(@radius - @distances[node])
     set_bit(edit waiting, node)
   }
 }
 
 // The distance to a node from the nearest of a lane's sources, given the node's label.
-pub inline fn Fan.distance(self, node: Int, label: u16) -> Int {
+pub inline fn Fan.distance(self, node: Int, label: Int) -> Int {
   claim result == @found(node, label)
 
-  @distances[node] + label - @radius
+  @distances[node] + (label - @radius)
 }
 
 // Returns each lane's greatest distance.
-pub fn Fan.eccentricities(self, labels: [Label]) -> List<Int> {
+pub fn Fan.eccentricities<W: Word>(self, labels: [Label<W>]) -> List<Int> {
   claim result.size == lane_count
   claim if @is_sorted() and labels.size == @nodes.size and @are_capped(labels) {
     every lane in 0..lane_count { @is_greatest(labels, lane, result[lane]) }
   }
 
   // No node that's nearer than this to the central one can be the farthest.
-  start = @distances[@nodes.size - 1] - 2 * Int(@radius)
-  far = @distances.partition_point(distance => distance < start)
-  greatest = greatest_sums(labels[far..], @distances[far..], start)
+  last = @distances[@nodes.size - 1]
+  far = @distances.partition_point(distance => distance < last - 2 * @radius)
+  greatest = greatest_labels(labels[far..], @distances[far..], last)
 
-  greatest.map(sum => start + sum - @radius)
+  greatest.map(label => last + label.int() - @radius)
 }
 
 // Returns each lane's sum of distances to the nodes of each sector. If `sector_of` is empty, all
 // the nodes are in the first.
-pub simd fn Fan.sums(self, labels: [Label], sector_of: [u8]) -> List<[Int; sector_count]> {
+pub simd fn Fan.sums<W: Word>(
+  self,
+  labels: [Label<W>],
+  sector_of: [u8],
+) -> List<[Int; sector_count]> {
   require sector_of.is_empty() or sector_of.size == @nodes.size
   require (sector_of.max() else 0) < sector_count
   claim result.size == lane_count and every lane in 0..lane_count {
@@ -244,76 +262,45 @@ pub simd fn Fan.sums(self, labels: [Label], sector_of: [u8]) -> List<[Int; secto
     }
   }
 
-  var sums = List.filled(lane_count, [0; sector_count])
-  for block in 0..labels.size.ceil_div(block_size) {
-    invariant sums.size == lane_count and every lane in 0..lane_count {
+  var label_sums = [[0; lane_count]; sector_count], shared = [0; sector_count]
+  for node, label in labels {
+    invariant every lane in 0..lane_count {
       every sector in 0..sector_count {
-        sums[lane][sector]
-          == @sum_in(labels, sector_of, lane, sector, min(labels.size, block * block_size))
+        shared[sector] + label_sums[sector][lane] == @sum_in(labels, sector_of, lane, sector, node)
       }
     }
 
-    start = block * block_size
-    var label_sums = [[u32(0); lane_count]; sector_count], shared = [0; sector_count]
-    for node in start..min(labels.size, start + block_size) {
-      invariant every lane in 0..lane_count {
-        every sector in 0..sector_count {
-          label_sums[sector][lane] <= 65_535 * (node - start)
-            and sums[lane][sector] + shared[sector] + label_sums[sector][lane]
-              == @sum_in(labels, sector_of, lane, sector, node)
-        }
-      }
-
-      sector = if sector_of.is_empty() { 0 } else { sector_of[@nodes[node]] }
-      shared[sector] += @distances[node] - @radius
-      label_sums[sector] = plus_label(label_sums[sector], labels[node])
-    }
-
-    add_sums(edit sums, shared, label_sums)
+    sector = if sector_of.is_empty() { 0 } else { sector_of[@nodes[node]] }
+    shared[sector] += @distances[node] - @radius
+    label_sums[sector] = plus_label(label_sums[sector], label)
   }
 
-  sums
+  List.filled_by(lane_count, lane => {
+    var sums = shared
+    for sector in 0..sector_count { sums[sector] += label_sums[sector][lane] }
+    sums
+  })
 }
 
-// The labels of this many nodes add up to less than 2^32.
-const block_size = 1 << 16
-
-inline fn plus_label(sums: [u32; lane_count], label: Label) -> [u32; lane_count] {
-  claim every lane in 0..lane_count { result[lane] == sums[lane] +% u32(label[lane]) }
+inline fn plus_label<W: Word>(sums: [Int; lane_count], label: Label<W>) -> [Int; lane_count] {
+  claim every lane in 0..lane_count { result[lane] == sums[lane] + label[lane].int() }
 
   var after = sums
-  for lane in 0..lane_count { after[lane] = after[lane] +% u32(label[lane]) }
+  for lane in 0..lane_count { after[lane] += label[lane].int() }
   after
-}
-
-inline fn add_sums(
-  edit sums: [[Int; sector_count]],
-  shared: [Int; sector_count],
-  label_sums: [[u32; lane_count]; sector_count],
-) {
-  claim every lane in 0..min(lane_count, sums.size) {
-    every sector in 0..sector_count {
-      sums[lane][sector] == (old sums)[lane][sector] + shared[sector] + label_sums[sector][lane]
-    }
-  }
-
-  for lane, edit by_sector in sums {
-    for sector in 0..sector_count {
-      by_sector[sector] += shared[sector] + label_sums[sector][lane]
-    }
-  }
 }
 
 // Returns a low bound on a node's total, from each lane's. A node's distance to any other is at
 // least the lane's distance to that one, less the lane's distance to itself.
-pub inline fn Fan.least_total(self, node: Int, label: Label, totals: [Int]) -> Int {
+pub inline fn Fan.least_total<W: Word>(self, node: Int, label: Label<W>, totals: [Int]) -> Int {
   claim result == 0 or any lane in 0..min(lane_count, totals.size) {
-    result == totals[lane] - @nodes.size * @found(node, label[lane])
+    result == totals[lane] - @nodes.size * @found(node, label[lane].int())
   }
 
   var least = 0
+  shared = @distance(node, 0)
   for lane, total in totals {
-    least = max(least, total - @nodes.size * @distance(node, label[lane]))
+    least = max(least, total - @nodes.size * (shared + label[lane].int()))
   }
 
   least
@@ -324,7 +311,7 @@ const window = 2048
 
 // Passes back and forth until no label can improve. Returns false if it gives up after following
 // `limit` arcs, which takes paths that double back again and again.
-fn Fan.settle(self, edit labels: [Label], edit waiting: [u64], limit: Int) -> Bool {
+fn Fan.settle<W: Word>(self, edit labels: [Label<W>], edit waiting: [u64], limit: Int) -> Bool {
   spec is_ready = @is_under_way(old labels, old waiting, -1)
   claim @follows(old labels, labels)
   claim if is_ready and result {
@@ -351,9 +338,9 @@ fn Fan.settle(self, edit labels: [Label], edit waiting: [u64], limit: Int) -> Bo
 
 // Follows the arcs of the waiting nodes in some words of `waiting`, and returns how many those
 // were.
-simd fn Fan.pass(
+simd fn Fan.pass<W: Word>(
   self,
-  edit labels: [Label],
+  edit labels: [Label<W>],
   edit waiting: [u64],
   start: Int,
   end: Int,
@@ -364,7 +351,7 @@ simd fn Fan.pass(
 
   var followed = 0
   (starts, arcs, detours, length_bits) =
-    (@links.starts[..], @links.arcs[..], @detours[..], @links.length_bits)
+    (@links.starts[..], @links.arcs[..], W.unpacked(@detours), @links.length_bits)
   for step in start..end {
     invariant @follows(old labels, labels) and if is_ready { @is_under_way(labels, waiting, -1) }
 
@@ -405,26 +392,27 @@ simd fn Fan.pass(
 }
 
 // Returns whether any lane improved.
-inline fn improve(edit label: Label, from: Label, detour: u16) -> Bool {
-  claim every lane in 0..lane_count { label[lane] == min((old label)[lane], from[lane] + detour) }
+inline fn improve<W: Word>(edit label: Label<W>, from: Label<W>, detour: W) -> Bool {
+  claim every lane in 0..lane_count {
+    label[lane].int() == min((old label)[lane].int(), from[lane].int() + detour.int())
+  }
+
   claim result or every lane in 0..lane_count { label[lane] == (old label)[lane] }
 
   before = label
   var after = before
-  for lane in 0..lane_count {
-    after[lane] = min(before[lane], from[lane].saturating_add(detour))
-  }
+  for lane in 0..lane_count { after[lane] = min(before[lane], from[lane].plus(detour)) }
 
   label = after
   masks.bitmask_x32(lane => after[lane] == before[lane]) != u32.max_value()
 }
 
 // Finishes one lane by Dijkstra's algorithm, from whatever labels it has.
-fn Fan.settle_lane(self, edit labels: [Label], lane: Int) {
+fn Fan.settle_lane<W: Word>(self, edit labels: [Label<W>], lane: Int) {
   claim @follows(old labels, labels) and has_only_changed(old labels, labels, lane)
   claim if @has_own_rows() and labels.size == @nodes.size { @is_settled(labels, lane) }
 
-  var arrivals = Heap<(u16, Int)>()
+  var arrivals = Heap<(W, Int)>()
   for node, label in labels {
     invariant every done in 0..node { is_queued(labels, lane, arrivals.items(), done) }
     invariant are_no_lower(labels, lane, arrivals.items())
@@ -442,10 +430,13 @@ fn Fan.settle_lane(self, edit labels: [Label], lane: Int) {
       invariant @follows(old labels, labels)
         and has_only_changed(old labels, labels, lane)
         and @is_draining(labels, lane, arrivals.items(), node)
-      invariant label_in(labels, lane, node) == label
-        and every done in @links.starts[node]..at { @is_relaxed_from(labels, lane, label, done) }
+      invariant label_in(labels, lane, node) == label.int()
+        and every done in @links.starts[node]..at {
+          @is_relaxed_from(labels, lane, label.int(), done)
+        }
 
-      (next, found) = (Int(@links.target(@links.arcs[at])), label.saturating_add(@detours[at]))
+      next = Int(@links.target(@links.arcs[at]))
+      found = label.plus(W.unpacked(@detours)[at])
       if found < labels[next][lane] {
         spec before = labels
         labels[next][lane] = found
@@ -456,17 +447,18 @@ fn Fan.settle_lane(self, edit labels: [Label], lane: Int) {
   }
 }
 
-// Returns each lane's greatest sum of a label and how far its node is beyond `start`.
-simd fn greatest_sums(labels: [Label], distances: [Int], start: Int) -> [u32; lane_count] {
+// Returns the label that a node at the distance `last` would need, to be as far from each lane's
+// sources as the farthest of these nodes.
+simd fn greatest_labels<W: Word>(labels: [Label<W>], distances: [Int], last: Int) -> Label<W> {
   claim every lane in 0..lane_count {
-    is_greatest_sum(labels, distances, start, lane, labels.size, result[lane])
+    is_greatest_label(labels, distances, last, lane, labels.size, result[lane].int())
   }
 
-  var greatest = [u32(0); lane_count]
+  var greatest = [W.from_int(0); lane_count]
   for node, label in labels {
-    beyond = u32(u16(distances[node] - start))
+    nearer = W.from_int(last - distances[node])
     for lane in 0..lane_count {
-      greatest[lane] = max(greatest[lane], u32(label[lane]) + beyond)
+      greatest[lane] = max(greatest[lane], label[lane].minus(nearer))
     }
   }
 

@@ -5,13 +5,21 @@ import ./helpers { build, distances }
 import ./network { Piece }
 
 fn check_fan(piece: Piece, fan: Fan, groups: [List<Int>], effort: Int) {
-  labels = fan.search(groups, effort)
+  match fan.width {
+    :bits16 => check_lanes<u16>(piece, fan, groups, effort)
+    :bits32 => check_lanes<u32>(piece, fan, groups, effort)
+    :bits64 => check_lanes<Long>(piece, fan, groups, effort)
+  }
+}
+
+fn check_lanes<W: Word>(piece: Piece, fan: Fan, groups: [List<Int>], effort: Int) {
+  labels = fan.search<W>(groups, effort)
   eccentricities = fan.eccentricities(labels)
   sums = fan.sums(labels, List.filled_by(piece.nodes.size, node => u8(node % 2)))
   for lane, group in groups {
     apart = group.map(rank => distances(piece.search(fan.nodes[rank])))
     nearest = List.filled_by(piece.nodes.size, node => apart.map(row => row[node]).min() else 0)
-    expect fan.ranks.map(rank => fan.distance(rank, labels[rank][lane])) == nearest
+    expect fan.ranks.map(rank => fan.distance(rank, labels[rank][lane].int())) == nearest
     expect eccentricities[lane] == nearest.max()
     expect sums[lane][0] == nearest.chunks(2).list().sum(pair => pair[0])
       and sums[lane].sum() == nearest.sum()
@@ -19,10 +27,17 @@ fn check_fan(piece: Piece, fan: Fan, groups: [List<Int>], effort: Int) {
 }
 
 test "a fan finds what its searches would singly, whether or not it gives up on its passes" {
-  // With the longest lengths, the labels only have room for a few nodes around the central one.
-  (shape, max_length) = each((Shape.streets, 1), (:streets, 100), (:social, 100), (:social, 40_000))
+  // With long lengths and no reach, the labels only have room for a few nodes, or just one.
+  (shape, max_length) = each(
+    (Shape.streets, 1),
+    (:streets, 100),
+    (:social, 100),
+    (:social, 40_000),
+    (:streets, 1 << 40),
+    (:social, 1 << 40),
+  )
   piece = build(400, shape.links(400, max_length), 2).pieces[0]
-  fan = Fan.new(piece.links, piece.search(5), piece.nodes.size / 2)
+  fan = Fan.new(piece.links, piece.search(5), piece.nodes.size / 2, each(0, piece.distance_limit))
   var rng = random.new(1)
   groups = List.filled_by(
     each(3, lane_count),
@@ -33,20 +48,25 @@ test "a fan finds what its searches would singly, whether or not it gives up on 
 
 test "and so it does from the very edge of the largest radius that its labels hold" {
   // Node 0 is central. The links between its neighbors add about as much as a label can hold.
+  max_label = each(65_535, 4_294_967_295)
+  max_radius = max_label / 2
   spoke = each(max_radius - 1, max_radius, max_radius + 1)
   var links = List.filled_by(6, at => Link { from: 0, to: at + 1, length: spoke - at / 3 })
-  for at, length in [2 * spoke - 1, 2 * spoke, 65_535, 65_536, 1 << 40] {
+  for at, length in [2 * spoke - 1, 2 * spoke, max_label, max_label + 1, 1 << 40] {
     links.push(Link { from: at + 1, to: at + 2, length })
   }
 
   piece = build(7, links, 8).pieces[0]
-  fan = Fan.new(piece.links, piece.search(0), 7)
-  expect fan.near_count == if spoke > max_radius { 4 } else { 7 }
+  reach = each(max_radius, spoke)
+  fan = Fan.new(piece.links, piece.search(0), 7, reach)
+  expect fan.near_count == if spoke > reach { 4 } else { 7 }
+  expect (fan.width.max_value == max_label) == (reach <= max_radius)
   check_fan(piece, fan, List.filled_by(fan.near_count, rank => [rank].list()), each(0, lane_count))
 }
 
-test "and with the largest labels on more nodes than one block of sums" {
+test "and with the largest labels on so many nodes that their sums outgrow 32 bits" {
   // From one spoke of a star, every other has the largest label, and so has the tail of each.
+  max_radius = each(32_767, 2_147_483_647)
   size = (1 << 17) + 5000
   links = List.filled_by(size - 1, at => if at < 3000 {
     Link { from: 0, to: at + 1, length: max_radius }
@@ -55,5 +75,10 @@ test "and with the largest labels on more nodes than one block of sums" {
   })
 
   piece = build(size, links, size + 1).pieces[0]
-  check_fan(piece, Fan.new(piece.links, piece.search(0), 3001), [[1], [2, 3000]], lane_count)
+  check_fan(
+    piece,
+    Fan.new(piece.links, piece.search(0), 3001, max_radius),
+    [[1], [2, 3000]],
+    lane_count,
+  )
 }

@@ -108,10 +108,7 @@ pub fn Medians.next_sweep(edit self, piece: Piece, known: Known, spare: fn() -> 
   if nodes.size < min_sweep { return none }
   if piece.suits_batches() and @fan is none and nodes.size <= piece.nodes.size / 8 { return none }
   if not (@fan is some(fan) and fan.ranks[@central.source] < fan.near_count) {
-    // In a deep piece, paths from distant sources cross, and a fan would pass over them many times.
-    size = piece.nodes.size
-    @fan =
-      Fan.new(piece.links, @central, if piece.kind is :deep { size.ceil_div(16) } else { size })
+    @fan = @new_fan(piece, nodes)
   }
 
   fan = try @fan
@@ -126,6 +123,19 @@ pub fn Medians.next_sweep(edit self, piece: Piece, known: Known, spare: fn() -> 
   } else {
     Sweep.of_nodes(open)
   }
+}
+
+fn Medians.new_fan(self, piece: Piece, open: [Int]) -> Fan {
+  claim if piece.is_laid_out() and @central.is_true(piece.links) { result.is_true(piece.links) }
+
+  links = piece.links
+  size = piece.nodes.size
+  reach = open.map(node => @central.distance(node)).max() else panic("some nodes are open")
+  if piece.kind is not :deep { return Fan.new(links, @central, size, reach) }
+
+  // In a deep piece, paths from distant sources cross, and a fan would pass over them many times.
+  // The sectors rule out distant nodes anyway, so only long links are worth wider labels.
+  Fan.new(links, @central, size.ceil_div(16), min(reach, links.longest_link))
 }
 
 pub fn Medians.search(self, piece: Piece, edit sweep: Sweep, count: Int) {

@@ -8,6 +8,7 @@ import ./known { Known }
 import ./network { Piece }
 import ./sectors { Sectors, sector_count, sector_total }
 import ./shortlist { nodes_where }
+import ./widths { Long, Word, Words }
 
 pub const sweep_size = 4 * lane_count
 
@@ -21,7 +22,7 @@ pub type Sweep {
 }
 
 // What one search found. `labels` is for the nodes that the sectors keep a record of.
-type Lane { eccentricity: Int, sums: [Int; sector_count], labels: List<u16> }
+type Lane { eccentricity: Int, sums: [Int; sector_count], labels: Words }
 
 // Whether what its searches have found so far is true. Sectors can only use those from single
 // nodes.
@@ -74,10 +75,15 @@ pub fn Sweep.search(edit self, piece: Piece, fan: Fan, sectors: read Sectors?, c
 
   start = @lanes.size
   groups = @groups[start..start + count]
-  results = parallel.filled_by(
-    count.ceil_div(lane_count),
-    part => search_fan(piece, fan, sectors, groups.chunk_up_to(part, lane_count), @open),
-  )
+  results = parallel.filled_by(count.ceil_div(lane_count), part => {
+    own = groups.chunk_up_to(part, lane_count)
+    match fan.width {
+      :bits16 => search_fan<u16>(piece, fan, sectors, own, @open)
+      :bits32 => search_fan<u32>(piece, fan, sectors, own, @open)
+      :bits64 => search_fan<Long>(piece, fan, sectors, own, @open)
+    }
+  })
+
   for part, (lanes, least_totals) in results {
     invariant @lanes.size == start + min(count, part * lane_count)
       and if is_true { @is_true(links, fan, sectors) }
@@ -92,7 +98,7 @@ pub fn Sweep.search(edit self, piece: Piece, fan: Fan, sectors: read Sectors?, c
 }
 
 // Returns what each group's search found, and a low bound on the total of each open node.
-fn search_fan(
+fn search_fan<W: Word>(
   piece: Piece,
   fan: Fan,
   sectors: read Sectors?,
@@ -107,14 +113,14 @@ fn search_fan(
       and every at in 0..groups.size { result.0[at].is_true(links, fan, sectors, groups[at]) }
   }
 
-  labels = fan.search(groups)
+  labels = fan.search<W>(groups)
   eccentricities = fan.eccentricities(labels)
   sums = fan.sums(labels, sector_of(sectors))
   watched = watched_nodes(sectors).map(node => labels[fan.ranks[node]])
   lanes = List.filled_by(groups.size, lane => Lane {
     eccentricity: eccentricities[lane],
     sums: sums[lane],
-    labels: watched.map(label => label[lane]),
+    labels: W.packed(watched.map(label => label[lane])),
   })
 
   totals = lanes.map(lane => lane.sums.sum())
@@ -176,21 +182,37 @@ pub fn Sweep.teach(self, piece: Piece, fan: Fan, edit sectors: Sectors?, edit kn
     }
   }
 
-  if edit sectors is some(found) {
-    means = @lanes.map(lane => found.means(lane.sums))
-    spec sources = range_list(0, @lanes.size).map(at => source_of(fan, @groups.get(at) else []))
-    prove every at in 0..means.size {
-      if is_true { found.are_means(links, sources[at], means[at]) }
-    } by {
-      prove @lanes[at].is_true(links, fan, old sectors, @groups[at]) and @groups[at].size == 1
-    }
+  if edit sectors is some(found) { @teach_sectors(piece, fan, edit found, edit known) }
+}
 
-    found.apply(
-      piece,
-      proof_only(sources),
-      means,
-      edit known,
-      (at, place, node) => fan.distance(fan.ranks[node], @lanes[at].labels[place]),
-    )
+fn Sweep.teach_sectors(self, piece: Piece, fan: Fan, edit sectors: Sectors, edit known: Known) {
+  spec links = piece.links
+  spec is_true = (old known).is_true(piece)
+    and (old known).has_totals()
+    and fan.is_true(links)
+    and (old sectors).is_true(links)
+    and @is_true(links, fan, old sectors)
+  claim known.is_within(old known)
+  claim if is_true { known.is_true(piece) and sectors.is_true(links) }
+
+  means = @lanes.map(lane => sectors.means(lane.sums))
+  spec sources = range_list(0, @lanes.size).map(at => source_of(fan, @groups.get(at) else []))
+  prove every at in 0..means.size {
+    if is_true {
+      sectors.are_means(links, sources[at], means[at]) and every place, node in sectors.watched() {
+        fan.found(fan.ranks.get(node) else 0, @lanes[at].labels.found(place))
+          == links.distance(sources[at], node)
+      }
+    }
+  } by {
+    prove @lanes[at].is_true(links, fan, sectors, @groups[at]) and @groups[at].size == 1
   }
+
+  sectors.apply(
+    piece,
+    proof_only(sources),
+    means,
+    edit known,
+    (at, place, node) => fan.distance(fan.ranks[node], @lanes[at].labels.item(place)),
+  )
 }

@@ -9,22 +9,21 @@ spec fn Fan.is_sorted(self) -> Bool {
 
 spec fn Fan.has_distances(self, links: Adjacency) -> Bool {
   @is_sorted()
-    and @radius <= max_radius
     and links.has_node(@central)
     and every rank in 0..@nodes.size { @distances[rank] == links.distance(@central, @nodes[rank]) }
 }
 
-spec fn are_detours(
+spec fn are_detours<W: Word>(
   links: Adjacency,
   distances: [Int],
   radius: Int,
-  detours: [u16],
+  detours: [W],
   node: Int,
   end: Int,
 ) -> Bool {
   every at in 0..min(end, detours.size) {
     if links.has_arc(node, at) {
-      detours[at] == min(
+      detours[at].int() == min(
         2 * radius,
         (distances.get(node) else 0)
           + links.arc_length(at)
@@ -35,27 +34,37 @@ spec fn are_detours(
 }
 
 spec fn Fan.has_detours(self) -> Bool {
-  @detours.size == @links.arcs.size and every node in 0..@distances.size {
-    are_detours(@links, @distances, @radius, @detours, node, @links.arcs.size)
+  @detours.size() == @links.arcs.size and every node in 0..@distances.size {
+    match @detours {
+      :bits16(words) => are_detours(@links, @distances, @radius, words, node, @links.arcs.size)
+      :bits32(words) => are_detours(@links, @distances, @radius, words, node, @links.arcs.size)
+      :bits64(words) => are_detours(@links, @distances, @radius, words, node, @links.arcs.size)
+    }
   }
 }
 
 spec fn Fan.has_own_rows(self) -> Bool { @links.starts.size == @nodes.size + 1 }
 
-pub spec fn Fan.are_capped(self, labels: [Label]) -> Bool {
+pub spec fn Fan.are_capped<W: Word>(self, labels: [Label<W>]) -> Bool {
   every node in 0..labels.size {
     every lane in 0..lane_count { label_in(labels, lane, node) <= 2 * @radius }
   }
 }
 
-spec fn Fan.detour(self, at: Int) -> Int { @detours.get(at) else 0 }
+spec fn Fan.detour(self, at: Int) -> Int { @detours.found(at) }
 
-spec fn Fan.is_relaxed_from(self, labels: [Label], lane: Int, label: Int, at: Int) -> Bool {
+spec fn Fan.is_relaxed_from<W: Word>(
+  self,
+  labels: [Label<W>],
+  lane: Int,
+  label: Int,
+  at: Int,
+) -> Bool {
   label_in(labels, lane, @links.arc_target(at)) <= label + @detour(at)
 }
 
 // Whether following a node's arcs would improve no label in a lane.
-spec fn Fan.is_relaxed(self, labels: [Label], lane: Int, node: Int) -> Bool {
+spec fn Fan.is_relaxed<W: Word>(self, labels: [Label<W>], lane: Int, node: Int) -> Bool {
   every at in 0..@links.arcs.size {
     if @links.has_arc(node, at) {
       @is_relaxed_from(labels, lane, label_in(labels, lane, node), at)
@@ -63,12 +72,12 @@ spec fn Fan.is_relaxed(self, labels: [Label], lane: Int, node: Int) -> Bool {
   }
 }
 
-spec fn Fan.is_settled(self, labels: [Label], lane: Int) -> Bool {
+spec fn Fan.is_settled<W: Word>(self, labels: [Label<W>], lane: Int) -> Bool {
   every node in 0..labels.size { @is_relaxed(labels, lane, node) }
 }
 
 // Each node is waiting, or has had its arcs followed, or is the `current` one.
-spec fn Fan.is_under_way(self, labels: [Label], waiting: [u64], current: Int) -> Bool {
+spec fn Fan.is_under_way<W: Word>(self, labels: [Label<W>], waiting: [u64], current: Int) -> Bool {
   every node in 0..labels.size {
     every lane in 0..lane_count {
       node == current or is_set(waiting, node) or @is_relaxed(labels, lane, node)
@@ -77,7 +86,7 @@ spec fn Fan.is_under_way(self, labels: [Label], waiting: [u64], current: Int) ->
 }
 
 // Whether some floor that no arc breaks through is under the labels of a lane.
-spec fn Fan.is_floor(self, floor: [Int], labels: [Label], lane: Int) -> Bool {
+spec fn Fan.is_floor<W: Word>(self, floor: [Int], labels: [Label<W>], lane: Int) -> Bool {
   floor.size == labels.size
     and every node in 0..floor.size { floor[node] <= label_in(labels, lane, node) }
 }
@@ -96,7 +105,7 @@ spec fn Fan.is_firm(self, floor: [Int]) -> Bool {
 spec data Floor { labels: List<Int> }
 
 // Whether the labels have only fallen, and only as far as following arcs can take them.
-spec fn Fan.follows(self, before: [Label], after: [Label]) -> Bool {
+spec fn Fan.follows<W: Word>(self, before: [Label<W>], after: [Label<W>]) -> Bool {
   after.size == before.size
     and (every node in 0..after.size {
       every lane in 0..lane_count { label_in(after, lane, node) <= label_in(before, lane, node) }
@@ -110,16 +119,21 @@ spec fn Fan.follows(self, before: [Label], after: [Label]) -> Bool {
     }
 }
 
-proof fn following_twice(fan: Fan, first: [Label], second: [Label], third: [Label]) {
+proof fn following_twice<W: Word>(
+  fan: Fan,
+  first: [Label<W>],
+  second: [Label<W>],
+  third: [Label<W>],
+) {
   require fan.follows(first, second), fan.follows(second, third)
   claim fan.follows(first, third)
 }
 
-proof fn one_step_follows(
+proof fn one_step_follows<W: Word>(
   fan: Fan,
-  first: [Label],
-  before: [Label],
-  after: [Label],
+  first: [Label<W>],
+  before: [Label<W>],
+  after: [Label<W>],
   from: Int,
   at: Int,
 ) {
@@ -142,22 +156,29 @@ proof fn one_step_follows(
 }
 
 // The node still has this label, and its arcs before `end` have been followed.
-spec fn Fan.is_following(self, labels: [Label], node: Int, label: Label, end: Int) -> Bool {
+spec fn Fan.is_following<W: Word>(
+  self,
+  labels: [Label<W>],
+  node: Int,
+  label: Label<W>,
+  end: Int,
+) -> Bool {
   0 <= node < labels.size and node < @links.starts.size and every lane in 0..lane_count {
-    label_in(labels, lane, node) == label[lane]
-      and every at in @links.starts[node]..end { @is_relaxed_from(labels, lane, label[lane], at) }
+    label_in(labels, lane, node) == label[lane].int() and every at in @links.starts[node]..end {
+      @is_relaxed_from(labels, lane, label[lane].int(), at)
+    }
   }
 }
 
-proof fn arc_is_followed(
+proof fn arc_is_followed<W: Word>(
   fan: Fan,
-  first: [Label],
-  before: [Label],
+  first: [Label<W>],
+  before: [Label<W>],
   was_waiting: [u64],
-  labels: [Label],
+  labels: [Label<W>],
   waiting: [u64],
   from: Int,
-  label: Label,
+  label: Label<W>,
   at: Int,
 ) {
   spec next = fan.links.arc_target(at)
@@ -169,7 +190,7 @@ proof fn arc_is_followed(
   require labels.size == before.size, 0 <= next < labels.size, waiting.size == was_waiting.size
   require every node in 0..labels.size { node == next or labels[node] == before[node] }
   require every lane in 0..lane_count {
-    labels[next][lane] == min(before[next][lane], label[lane] + fan.detour(at))
+    labels[next][lane].int() == min(before[next][lane].int(), label[lane].int() + fan.detour(at))
   }
 
   require every node in 0..64 * waiting.size {
@@ -183,7 +204,7 @@ proof fn arc_is_followed(
   claim if fan.is_under_way(before, was_waiting, from) { fan.is_under_way(labels, waiting, from) }
 }
 
-spec fn has_only_changed(before: [Label], after: [Label], lane: Int) -> Bool {
+spec fn has_only_changed<W: Word>(before: [Label<W>], after: [Label<W>], lane: Int) -> Bool {
   after.size == before.size and every node in 0..after.size {
     every other in 0..lane_count {
       other == lane or label_in(after, other, node) == label_in(before, other, node)
@@ -191,21 +212,21 @@ spec fn has_only_changed(before: [Label], after: [Label], lane: Int) -> Bool {
   }
 }
 
-spec fn is_queued(labels: [Label], lane: Int, arrivals: [(u16, Int)], node: Int) -> Bool {
+spec fn is_queued<W: Word>(labels: [Label<W>], lane: Int, arrivals: [(W, Int)], node: Int) -> Bool {
   any arrival in arrivals {
-    arrival.1 == node and arrival.0 == label_in(labels, lane, node)
+    arrival.1 == node and arrival.0.int() == label_in(labels, lane, node)
   }
 }
 
-spec fn are_no_lower(labels: [Label], lane: Int, arrivals: [(u16, Int)]) -> Bool {
-  every arrival in arrivals { arrival.0 >= label_in(labels, lane, arrival.1) }
+spec fn are_no_lower<W: Word>(labels: [Label<W>], lane: Int, arrivals: [(W, Int)]) -> Bool {
+  every arrival in arrivals { arrival.0.int() >= label_in(labels, lane, arrival.1) }
 }
 
-spec fn Fan.is_draining(
+spec fn Fan.is_draining<W: Word>(
   self,
-  labels: [Label],
+  labels: [Label<W>],
   lane: Int,
-  arrivals: [(u16, Int)],
+  arrivals: [(W, Int)],
   current: Int,
 ) -> Bool {
   are_no_lower(labels, lane, arrivals) and every node in 0..labels.size {
@@ -213,11 +234,11 @@ spec fn Fan.is_draining(
   }
 }
 
-spec fn Fan.starts_lane(
+spec fn Fan.starts_lane<W: Word>(
   self,
-  before: [Label],
+  before: [Label<W>],
   was_waiting: [u64],
-  labels: [Label],
+  labels: [Label<W>],
   waiting: [u64],
   lane: Int,
   group: [Int],
@@ -233,7 +254,7 @@ spec fn Fan.starts_lane(
     }
 }
 
-spec fn Fan.has_started(self, labels: [Label], lane: Int, group: [Int]) -> Bool {
+spec fn Fan.has_started<W: Word>(self, labels: [Label<W>], lane: Int, group: [Int]) -> Bool {
   (every node in group {
     0 <= node < labels.size and @found_in(labels, lane, node) == 0
   })
@@ -242,7 +263,12 @@ spec fn Fan.has_started(self, labels: [Label], lane: Int, group: [Int]) -> Bool 
     }
 }
 
-spec fn Fan.is_started(self, labels: [Label], waiting: [u64], groups: [List<Int>]) -> Bool {
+spec fn Fan.is_started<W: Word>(
+  self,
+  labels: [Label<W>],
+  waiting: [u64],
+  groups: [List<Int>],
+) -> Bool {
   labels.size == @nodes.size
     and (every lane in 0..groups.size { @has_started(labels, lane, groups[lane]) })
     and every node in 0..labels.size {
@@ -270,7 +296,12 @@ proof fn arc_is_copied(fan: Fan, links: Adjacency, rank: Int, at: Int) {
   }
 }
 
-proof fn settled_lane_is_gentle(fan: Fan, links: Adjacency, labels: [Label], lane: Int) {
+proof fn settled_lane_is_gentle<W: Word>(
+  fan: Fan,
+  links: Adjacency,
+  labels: [Label<W>],
+  lane: Int,
+) {
   require fan.is_true(links),
     labels.size == fan.nodes.size,
     fan.are_capped(labels),
@@ -345,11 +376,11 @@ proof fn true_labels_are_firm(fan: Fan, links: Adjacency, source: Int) {
   }
 }
 
-proof fn settled_lane_is_true(
+proof fn settled_lane_is_true<W: Word>(
   fan: Fan,
   links: Adjacency,
-  first: [Label],
-  labels: [Label],
+  first: [Label<W>],
+  labels: [Label<W>],
   lane: Int,
   group: [Int],
 ) {
@@ -369,26 +400,25 @@ proof fn settled_lane_is_true(
   }
 }
 
-pub spec fn Fan.is_greatest(self, labels: [Label], lane: Int, greatest: Int) -> Bool {
+pub spec fn Fan.is_greatest<W: Word>(self, labels: [Label<W>], lane: Int, greatest: Int) -> Bool {
   (every node in 0..labels.size { @found_in(labels, lane, node) <= greatest })
     and any node in 0..labels.size { @found_in(labels, lane, node) == greatest }
 }
 
-spec fn is_greatest_sum(
-  labels: [Label],
+spec fn is_greatest_label<W: Word>(
+  labels: [Label<W>],
   distances: [Int],
-  start: Int,
+  last: Int,
   lane: Int,
   count: Int,
   greatest: Int,
 ) -> Bool {
   count <= distances.size
     and (every node in 0..count {
-      distances[node] >= start
-        and label_in(labels, lane, node) + distances[node] - start <= greatest
+      label_in(labels, lane, node) + distances[node] - last <= greatest
     })
-    and (count == 0 and greatest == 0 or any node in 0..count {
-      label_in(labels, lane, node) + distances[node] - start == greatest
+    and (greatest == 0 or any node in 0..count {
+      label_in(labels, lane, node) + distances[node] - last == greatest
     })
 }
 
@@ -397,9 +427,9 @@ pub spec fn Fan.sector_at(self, sector_of: [u8], rank: Int) -> Int {
 }
 
 // The sum of a lane's distances to the nodes of a sector, among the first `count`.
-pub spec fn Fan.sum_in(
+pub spec fn Fan.sum_in<W: Word>(
   self,
-  labels: [Label],
+  labels: [Label<W>],
   sector_of: [u8],
   lane: Int,
   sector: Int,

@@ -23,16 +23,23 @@ spec fn Lane.is_true(self, links: Adjacency, fan: Fan, sectors: Sectors?, group:
         (every sector in 0..sector_count {
           @sums[sector] == sector_total(links, found.sector_of, sector, source)
         })
-          and @labels.size == found.watched().size
+          and @labels.size() == found.watched().size
           and every place, node in found.watched() {
-            fan.found(fan.ranks.get(node) else 0, @labels[place]) == links.distance(source, node)
+            fan.found(fan.ranks.get(node) else 0, @labels.found(place))
+              == links.distance(source, node)
           }
       }
   }
 }
 
 // Whether a lane's total bounds each node's, as `Fan.least_total` takes it to.
-spec fn is_total_of(links: Adjacency, fan: Fan, labels: [Label], lane: Int, total: Int) -> Bool {
+spec fn is_total_of<W: Word>(
+  links: Adjacency,
+  fan: Fan,
+  labels: [Label<W>],
+  lane: Int,
+  total: Int,
+) -> Bool {
   every rank in 0..fan.nodes.size {
     total - fan.nodes.size * fan.found_in(labels, lane, rank) <= links.total(fan.nodes[rank])
   }
@@ -79,9 +86,9 @@ proof fn sum_by_rank(fan: Fan, value: fn(Int) -> Int) {
   )
 }
 
-proof fn sectors_have_the_lane(
+proof fn sectors_have_the_lane<W: Word>(
   fan: Fan,
-  labels: [Label],
+  labels: [Label<W>],
   sector_list: [u8],
   lane: Int,
   count: Int,
@@ -104,10 +111,10 @@ proof fn sectors_have_the_lane(
   }
 }
 
-proof fn lane_bounds_a_total(
+proof fn lane_bounds_a_total<W: Word>(
   links: Adjacency,
   fan: Fan,
-  labels: [Label],
+  labels: [Label<W>],
   lane: Int,
   group: [Int],
   rank: Int,
@@ -130,10 +137,10 @@ proof fn lane_bounds_a_total(
   }
 }
 
-proof fn lane_has_the_sector(
+proof fn lane_has_the_sector<W: Word>(
   links: Adjacency,
   fan: Fan,
-  labels: [Label],
+  labels: [Label<W>],
   lane: Int,
   group: [Int],
   sector_list: [u8],
@@ -163,11 +170,11 @@ proof fn lane_has_the_sector(
   }
 }
 
-proof fn lane_is_true(
+proof fn lane_is_true<W: Word>(
   links: Adjacency,
   fan: Fan,
   sectors: Sectors?,
-  labels: [Label],
+  labels: [Label<W>],
   at: Int,
   group: [Int],
   lane: Lane,
@@ -183,8 +190,8 @@ proof fn lane_is_true(
   }
 
   require if sectors is some(found) {
-    lane.labels.size == found.watched().size and every place, node in found.watched() {
-      lane.labels[place] == label_in(labels, at, fan.ranks.get(node) else 0)
+    lane.labels.size() == found.watched().size and every place, node in found.watched() {
+      lane.labels.found(place) == label_in(labels, at, fan.ranks.get(node) else 0)
     }
   }
 
