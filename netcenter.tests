@@ -2,8 +2,7 @@ import random
 import ./batch { Batch }
 import ./bench/shapes { Shape }
 import ./fan { Fan }
-import ./helpers { build }
-import ./known { Finding }
+import ./helpers { build, portable_social }
 
 // A broom: the handle is 0-1-2-3-4, and the bristles 5, 6, 7 and 8 hang from 4.
 fn broom() -> Network {
@@ -68,7 +67,7 @@ test "the longest lengths that are accepted don't overflow" {
 // Counts the searches that a run really makes, which a proof can't do through a parallel loop.
 fn counted_run(edit survey: Survey, goals: [Goal], budget: Size) -> Bool {
   // A search is made by itself, in a batch's bits or in a fan's lanes.
-  tested claim Finding.of.calls.size + Batch.add_lane.calls.size + Fan.start_lane.calls.size
+  tested claim Piece.search.calls.size + Batch.add_lane.calls.size + Fan.start_lane.calls.size
     == survey.searches - old survey.searches
 
   survey.run(goals, budget) is :finished
@@ -84,6 +83,32 @@ test "a run makes just the searches that it counts, however its rounds are cut" 
 
   while not counted_run(edit survey, Goal.all, 1 << rng.below(8)) {}
   expect survey.searches > 0
+}
+
+test "a budget with no room to trace the longest path leaves that for the next run" {
+  var survey = Survey.new(Network.weighted(6000, portable_social(6000, 1)))
+  _ = counted_run(edit survey, [:diameter], 133)
+  early = survey.reports()[0]
+  expect survey.searches == 133 and early.searches == 133
+  expect early.diameter.has(7) and early.path.size - 1 == early.diameter.low
+
+  expect survey.run([:diameter]) == :finished
+  last = survey.reports()[0]
+  expect survey.searches == 134 and last.searches == 134
+  expect last.diameter.exact() == 7 and last.path.size - 1 == 7
+}
+
+test "runs of one search each trace the same path as a single run, at the same count" {
+  network = Network.weighted(6000, portable_social(6000, 1))
+  var survey = Survey.new(network), is_finished = false
+  while not is_finished {
+    before = survey.searches
+    is_finished = counted_run(edit survey, [:diameter], 1)
+    piece = survey.reports()[0]
+    expect survey.searches == before + 1 and piece.path.size - 1 == piece.diameter.low
+  }
+
+  expect survey.reports() == measure(network, [:diameter])
 }
 
 // Runs a survey to its end, `budget` searches at a time, and returns how many runs that took.
