@@ -17,12 +17,23 @@ pub module
 part reports
 
 import ./adjacency
+import ./batch { Batch }
 import ./bounds { encloses }
+import ./fan { Fan }
 import ./goals as questions
 import ./network as networks { Piece }
 import ./progress { Progress }
 import ./ranking
+import ./rounds { Rounds }
+import ./search { Search }
 import ./sorting { ascending, ascending_nodes }
+import ./steps { Steps }
+
+// Once a network is built, the only searches are those that these two count. A report makes none.
+claim never uses Search.new except [Steps.pursue, Rounds.pursue, Network.build]
+claim never uses Search.new except [Piece.search, Network.build]
+claim never uses Batch.search except [Rounds.pursue]
+claim never uses Fan.search except [Rounds.pursue]
 
 pub type Bounds = bounds.Bounds
 pub type Goal = questions.Goal

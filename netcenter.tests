@@ -85,6 +85,19 @@ test "a run makes just the searches that it counts, however its rounds are cut" 
   expect survey.searches > 0
 }
 
+// Each of these networks has a batch or a sweep that finds a longer path than any before it.
+test "and so it does wherever a budget ends, whatever the next run's goals" {
+  set_time_limit(120s)
+  (size, max_length, goal) = each((216, 1, Goal.diameter), (90, 100, :median))
+  var survey = Survey.new(build(size, Shape.scattered.links(size, max_length), 2))
+  while not counted_run(edit survey, [goal], 1) {
+    for next in Goal.all {
+      var other = copy survey
+      _ = counted_run(edit other, [next], 1)
+    }
+  }
+}
+
 test "a budget with no room to trace the longest path leaves that for the next run" {
   var survey = Survey.new(Network.weighted(6000, portable_social(6000, 1)))
   _ = counted_run(edit survey, [:diameter], 133)

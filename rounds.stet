@@ -70,8 +70,8 @@ pub fn Rounds.pursue(
   claim old @searches <= @searches <= max(old @searches, limit)
   claim result or @searches >= limit
 
-  // Each search is made by `advance`, which counts it, unless it retraces one that was counted.
-  claim never uses Search.new except [Rounds.advance, Known.retrace]
+  // Each search is made by `advance`, which counts it.
+  claim never uses Search.new except [Rounds.advance]
   claim never uses Batch.search except [Rounds.advance]
   claim never uses Fan.search except [Rounds.advance]
   claim Known.retrace.calls.size <= @searches - old @searches + Int(old @cut is not none)
