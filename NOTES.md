@@ -4,7 +4,6 @@
 - **Are fractional lengths wanted?** SPEC.md speaks of "integer answers", and of no others. Lengths are whole numbers, so that every bound and tie is exact. A caller scales fractions, as from kilometers to meters.
 - **Do links have a direction?** "Disconnected pieces" suggests not, so every link goes both ways.
 - **Are "the most central nodes" a top ten?** They're taken to be all the nodes that tie for the smallest total distance, here called the median.
-- **Should retracing a path count against a budget?** It doesn't, so that the path is always as long as the diameter's lower bound, wherever a budget ends. It costs as much as a single search, at most once for each round whose searches share their passes.
 
 ## Rules that must always hold
 1. The true value is always within the bounds that I'm given, however early the work stops.
@@ -13,13 +12,14 @@
 4. A finished answer is the one that a search from every node would give.
 5. Each disconnected piece is measured as if it were the whole network.
 6. The diameter's path is a real shortest path, and is as long as the diameter's lower bound.
-7. A run never makes more searches than my budget.
+7. A run never makes more searches than my budget, and the count that I'm shown is the number that it made, those that trace a path included.
 
 ## Other rules
 - A budget is for one run, and all the pieces share it. Larger pieces are finished first, so a small budget may leave the small ones with only their starting bounds.
 - Two kinds of preparation don't count against a budget. Building a network finds its pieces and searches each once, for its starting bounds. Looking for a piece's median also makes up to 32 passes over its links at first, and in a large piece a few more to sort its nodes around a central one.
 - A piece of 4,096 nodes or more is large, and is searched in rounds. A budget can cut a round short, and the next run carries on with it, or ends it if the goals have changed. Until a round is over, it shows nothing if its searches share their passes, and otherwise shows all but those that would meet the goals.
-- A search counts once, whether it starts from one node or from a group. If a round whose searches share their passes finds a new longest path, that one search is gone over again to trace the path, which doesn't count.
+- A search counts once, whether it starts from one node or from a group. A large piece's search from its lowest node counts too, though it reuses the one that building the network made.
+- If a round whose searches share their passes finds a new longest path, the round takes one more search to trace it. That counts like any other, so a piece can have more searches than nodes. If the budget has no room for it, the round still shows nothing, and the piece's next search traces the path, whatever that run's goals are.
 - In a large piece, searches that are made before the median is first wanted don't narrow the totals of any nodes but their sources, and those only show once it is. The median's shared searches may narrow no eccentricities, even their own sources'.
 - If several paths are as long as the diameter, any one of them may be given.
 - The same network and goals give the same reports, however the work is split into runs.

@@ -54,7 +54,7 @@ Ask for just the goals that you need, since the median usually costs far more th
 
 The worst case is a network whose nodes are all alike, such as a ring, which takes a search from each. The median of a ring with a few random shortcuts can take nearly as many.
 
-A piece of 4,096 nodes or more makes its searches in rounds: four on separate cores, or up to 128 that share their passes over the links, and so cost far less each. All of them count against a budget. Those in a round of more than four only move the bounds once the round is over, so give such a piece a budget of some hundreds if you can. The reports are the same on any number of cores.
+A piece of 4,096 nodes or more makes its searches in rounds: four on separate cores, or up to 128 that share their passes over the links, and so cost far less each. All of them count against a budget, and so does the extra search that such a round takes to trace a new longest path. Those in a round of more than four only move the bounds once the round is over, so give such a piece a budget of some hundreds if you can. The reports are the same on any number of cores.
 
 ## How fast
 These times are from bench/load, on four cores. They cover building the network from its links, measuring it and reading the reports.
@@ -77,7 +77,7 @@ These hold for any call that returns, on any piece whose links were laid out pro
 - **The path is a real shortest path,** and its length is `diameter.low`.
 - **A finished answer is exact.** `measure` answers each of its goals exactly, unless it has a budget and has spent all of it. A run says `:finished` exactly when the bounds settle all its goals, and then its reports answer them exactly.
 - **A run never widens a node's bounds.** Narrower bounds on the nodes never widen the diameter, radius or least total, or bring back a node that was ruled out.
-- **The count of searches never passes the budget,** and a run only gives up when that's spent. A small piece makes no search that it doesn't count. A large piece hands out just as many searches to its cores or lanes as it counts. Its only other searches retrace a path, at most once for each round whose searches share their passes.
+- **The count of searches never passes the budget,** and a run only gives up when that's spent. A small piece makes no search that it doesn't count. A large piece counts each search that it hands out to its cores or lanes, and each that traces a path, and it makes no others. Nor does reading a report. (NOTES.md lists the two kinds of preparation that aren't counted.)
 
 ## What's only tested
 - **Building a network** (rows.stet, and most of network.stet): that it refuses just the bad input, that its pieces have the caller's links and no others, and that each node is looked up in its own place. The tests run `Adjacency.check` on the pieces, which is proved to pass only if their links are as the proofs above need them.
@@ -86,6 +86,6 @@ These hold for any call that returns, on any piece whose links were laid out pro
 - That the reports and their lists are in order, and that no list or path has a node twice.
 - That how the work is split into runs, or among cores, doesn't change the reports.
 - How many searches a goal takes. A search from every node would meet all the claims, so tests/few_searches.tests checks the counts, also after other goals, with outlying nodes and with equal lengths.
-- That a run ends, within one search for each node, and doesn't panic. Indexes and overflow are checked at run time where they aren't proved, as is that a low bound never passes a high one.
+- That a run ends, within one search for each node apart from those that trace a path, and doesn't panic. Indexes and overflow are checked at run time where they aren't proved, as is that a low bound never passes a high one.
 
 The tests compare the reports with an all-pairs search after every step, on every unweighted network of up to five nodes and on many weighted and random ones, each both as a small piece and as a large one. They check every node's bounds, the answers and the path on networks of hundreds of nodes, and on ones of 4,095 to 66,049 whose true answers follow from two small ones. Those have lengths on each side of the limits of the buckets, the 16-bit labels and the packed arcs. test/load.sh checks the answers for the table above.

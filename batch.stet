@@ -136,6 +136,19 @@ pub fn Batch.search(edit self, links: Adjacency, sources: [Int]) {
   }
 }
 
+// Whether no lane has found a distance over `longest`.
+pub spec fn Batch.is_traced(self, links: Adjacency, longest: Int) -> Bool {
+  every lane in @lanes { lane.eccentricity * links.shortest_link <= longest }
+}
+
+// Returns the source of the greatest distance, if that's over `longest`.
+pub fn Batch.untraced(self, links: Adjacency, longest: Int) -> Int? {
+  claim (result is none) == @is_traced(links, longest)
+
+  best = try @lanes.min_by(lane => -lane.eccentricity * links.shortest_link)
+  if best.eccentricity * links.shortest_link > longest { best.source } else { none }
+}
+
 // Starts one search, and returns its bit.
 inline fn Batch.add_lane(edit self, source: Int) -> u64 {
   claim @lanes == old @lanes + [Lane { source, farthest: source }]

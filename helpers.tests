@@ -1,4 +1,5 @@
 import ./adjacency { Adjacency, Link }
+import ./netcenter { Survey }
 import ./network { Network }
 import ./search { Search }
 
@@ -42,6 +43,13 @@ pub fn is_laid_out(network: Network) -> Bool {
       and piece.nodes.size == piece.links.node_count
       and 0 <= piece.lowest < piece.nodes.size
   )
+}
+
+// Apart from those that trace a path, no piece has more searches than nodes.
+pub fn check_search_counts(survey: Survey) {
+  for at, piece in survey.reports() {
+    expect piece.searches - survey.retraces(at) <= piece.nodes.size
+  }
 }
 
 // A social network that's easy to build in any language, so that other programs can supply its

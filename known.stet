@@ -324,15 +324,16 @@ fn learn_totals(edit part: [Bounds], first: Int, findings: [Finding]) {
 // Narrows every node's eccentricity by its nearest and farthest sources, and settles theirs.
 pub fn Known.learn_batch(edit self, piece: Piece, batch: Batch) {
   spec links = piece.links
-  spec is_true = (old self).is_true(piece) and links.has_hops() and batch.is_true(links)
+  spec is_true = (old self).is_true(piece)
+    and links.has_hops()
+    and batch.is_true(links)
+    and batch.is_traced(links, old @longest_distance)
   claim @is_within(old self)
   claim if is_true { @is_true(piece) }
 
   length = piece.links.shortest_link
   least = batch.lanes.map(lane => lane.eccentricity).min() else return
-  longest = batch.lanes.min_by(lane => -lane.eccentricity) else return
   proof if is_true { lanes_are_true(links, batch) }
-  @retrace(piece, longest.source, longest.eccentricity * length)
 
   var central = u64(0)
   for at, lane in batch.lanes {
@@ -379,20 +380,18 @@ inline fn narrowed_by_batch(
   known.narrowed(max(batch.most[node], reach - fewest) * length, (reach + fewest) * length)
 }
 
-// If a search that kept no distances found a longer path than any yet, this goes over it again to
-// trace that path.
-pub fn Known.retrace(edit self, piece: Piece, source: Int, eccentricity: Int) {
-  claim Piece.search.calls.size == Int(eccentricity > old @longest_distance)
+// Makes a search again, to trace a longest path that was found by one that kept no distances.
+pub fn Known.retrace(edit self, piece: Piece, source: Int) {
+  claim Piece.search.calls.size == 1
   claim @is_within(old self)
-  claim if (old self).is_true(piece)
-      and piece.links.has_node(source)
-      and eccentricity == piece.links.eccentricity(source) {
-    @is_true(piece) and eccentricity <= @longest_distance
+  claim if (old self).is_true(piece) {
+    @is_true(piece) and piece.links.eccentricity(source) <= @longest_distance
   }
 
-  if eccentricity <= @longest_distance { return }
+  search = piece.search(source)
+  eccentricity = search.eccentricity()
   @eccentricities[source] = @eccentricities[source].narrowed(eccentricity, eccentricity)
-  @offer_path(piece, piece.search(source))
+  @offer_path(piece, search)
 }
 
 // Takes in a search that kept no distances, after the longest of its round has been retraced.

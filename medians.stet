@@ -146,12 +146,19 @@ pub fn Medians.search(self, piece: Piece, edit sweep: Sweep, count: Int) {
   sweep.search(piece, @fan else panic("a sweep has a fan"), @sectors, count)
 }
 
+pub fn Medians.untraced(self, sweep: Sweep, known: Known) -> Int? {
+  claim (result is none) == sweep.is_traced(known.longest_distance)
+
+  sweep.untraced(@fan else panic("a sweep has a fan"), known.longest_distance)
+}
+
 pub fn Medians.review_sweep(edit self, piece: Piece, sweep: Sweep, edit known: Known) {
   claim known.is_within(old known)
   claim if (old known).is_true(piece)
       and (old known).has_totals()
       and (old self).is_true(piece)
-      and (old self).has_true_sweep(piece.links, sweep) {
+      and (old self).has_true_sweep(piece.links, sweep)
+      and sweep.is_traced(old known.longest_distance) {
     known.is_true(piece) and @is_true(piece)
   }
 

@@ -183,6 +183,9 @@ pub fn Survey.reports(self) -> List<Report> {
   List.filled_by(@progress.size, index => report(@network.pieces[index], @progress[index]))
 }
 
+// How many of a piece's searches only traced a path. Tests hold the rest to one for each node.
+internal fn Survey.retraces(self, piece: Int) -> Size { @progress[piece].retraces() }
+
 // The position in `reports()` of the piece that a node is in.
 pub fn Survey.piece_of(self, node: Int) -> Int {
   require 0 <= node < @network.node_count()

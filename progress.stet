@@ -36,13 +36,17 @@ pub fn Progress.searches(self) -> Size {
   }
 }
 
+// How many of its searches only traced a path.
+pub fn Progress.retraces(self) -> Size {
+  if @method is :rounds(rounds) { rounds.retraces } else { 0 }
+}
+
 // Searches until the goals are met, or it has made `budget` searches. Returns how many it made, and
 // whether the goals are met.
 pub fn Progress.pursue(edit self, piece: Piece, goals: [Goal], budget: Size?) -> (Size, Bool) {
   claim if budget is some(limit) { result.0 <= limit }
   claim result.1 or budget is some(limit) and result.0 == limit
   claim @searches() == (old self).searches() + result.0
-  claim Known.retrace.calls.size <= result.0 + 1
   claim result.1 == @known.has_met(goals)
   claim @known.is_within(old @known)
   claim if (old self).is_true(piece) { @is_true(piece) }

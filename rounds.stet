@@ -1,6 +1,9 @@
 // Makes a large piece's searches, in rounds of several that run at once.
 //
 // What's searched next depends only on whole rounds, so it doesn't matter where a budget cuts one.
+//
+// Searches that share their passes keep no paths. If one finds a longer distance than any yet, its
+// round needs one more search to trace that path, and nothing is learned from the round till then.
 import parallel
 import ./batch { Batch }
 import ./cover { Cover }
@@ -17,11 +20,12 @@ import ./sweep { Sweep }
 
 pub type Rounds {
   pub readonly searches: Size = 0,
+  pub readonly retraces: Size = 0,  // How many of those only traced a path.
   planner: Planner,
   pairs: Pairs,
   cover: Cover? = none,
   medians: Medians? = none,
-  cut: Round? = none,  // One that a budget cut short.
+  cut: Round? = none,  // One that a budget cut short, or that has a path to trace.
 }
 
 type Round { goals: List<Goal>, size: Size, done: Size = 0, work: Work }
@@ -56,7 +60,19 @@ spec fn Round.is_true(self, piece: Piece, known: Known, medians: Medians?) -> Bo
   }
 }
 
+// Whether `known` has a path as long as any that the round found and didn't keep.
+spec fn Round.is_traced(self, piece: Piece, known: Known) -> Bool {
+  match @work {
+    :singles(_, _, _) => true
+    :batch(_, batch, _) => batch.is_traced(piece.links, known.longest_distance)
+    :sweep(sweep) => sweep.is_traced(known.longest_distance)
+  }
+}
+
 pub fn Rounds.new() -> Rounds { Rounds { planner: Planner.new(), pairs: Pairs.new() } }
+
+// How many searches it has made to narrow the bounds. These are kept within one for each node.
+fn Rounds.planned(self) -> Int { @searches - @retraces }
 
 // Searches until the goals are met, or it has made `limit` searches in all. Returns whether they're
 // met.
@@ -70,37 +86,48 @@ pub fn Rounds.pursue(
   claim old @searches <= @searches <= max(old @searches, limit)
   claim result or @searches >= limit
 
-  // Each search is made by `advance`, which counts it.
-  claim never uses Search.new except [Rounds.advance]
+  // Each search is made by `advance` or `retrace`, which count it.
+  claim never uses Search.new except [Rounds.advance, Rounds.retrace]
   claim never uses Batch.search except [Rounds.advance]
   claim never uses Fan.search except [Rounds.advance]
-  claim Known.retrace.calls.size <= @searches - old @searches + Int(old @cut is not none)
+  claim Rounds.advance.calls.size + Known.retrace.calls.size <= @searches - old @searches
   claim result == known.has_met(goals)
   claim known.is_within(old known)
   claim if (old self).is_true(piece, old known) { @is_true(piece, known) }
 
+  spec var advanced = 0
   while @searches < limit {
-    invariant Known.retrace.calls.size + Int(@cut is not none)
-      <= @searches - old @searches + Int(old @cut is not none)
+    invariant @searches == old @searches + advanced + Known.retrace.calls.size
+      and Rounds.advance.calls.size <= advanced
 
     // A round that's cut short is kept true too, so it doesn't matter where a budget ends.
     invariant known.is_within(old known)
       and if (old self).is_true(piece, old known) { @is_true(piece, known) }
 
     var round = @next_round(piece, edit known, goals) else return true
-    @advance(piece, edit known, edit round, min(limit - @searches, round.size - round.done))
-    if round.done == round.size { @finish(piece, edit known, round) } else { @cut = round }
+    if round.done < round.size {
+      count = min(limit - @searches, round.size - round.done)
+      @advance(piece, edit known, edit round, count)
+      spec advanced += count
+    } else if @untraced(piece, known, round) is some(source) {
+      @retrace(piece, edit known, source)
+    }
+
+    if round.done == round.size and @untraced(piece, known, round) is none {
+      @finish(piece, edit known, round)
+    } else {
+      @cut = round
+    }
   }
 
   known.meets(goals)
 }
 
-// Returns none if the goals are met.
+// Returns none if no round is under way, and the goals are met.
 fn Rounds.next_round(edit self, piece: Piece, edit known: Known, goals: [Goal]) -> Round? {
   claim if result is none { known.has_met(goals) }
   claim known.is_within(old known)
   claim @searches == old @searches and @cut is none
-  claim Known.retrace.calls.size <= Int(old @cut is not none)
   claim if (old self).is_true(piece, old known) {
     @has_true_parts(piece, known)
       and if result is some(round) { round.is_true(piece, known, @medians) }
@@ -108,14 +135,16 @@ fn Rounds.next_round(edit self, piece: Piece, edit known: Known, goals: [Goal]) 
 
   if take @cut.take() is some(cut) {
     if cut.goals == goals { return cut }
-    @finish(piece, edit known, cut)
+
+    // A round for other goals ends with the searches that it has made.
+    return Round { ..cut, size: cut.done }
   }
 
   if goals.has(:median) { known.keep_totals() }
 
   // The bounds on totals start from a round of single searches, however late the median is wanted.
   may_batch = @medians is not none or not goals.has(:median)
-  plan = @planner.next_plan(piece, known, @cover, goals, @searches, may_batch)
+  plan = @planner.next_plan(piece, known, @cover, goals, @planned(), may_batch)
   if @next_sweep(piece, known, plan) is some(sweep) {
     return Round { goals: copy goals, size: sweep.groups.size, work: :sweep(sweep) }
   }
@@ -141,8 +170,8 @@ fn Rounds.next_sweep(edit self, piece: Piece, known: Known, plan: Plan) -> Sweep
       }
   }
 
-  if @searches < 5 or not plan.is_all_for(:median) { return none }
-  unspent = piece.nodes.size - @searches
+  if @planned() < 5 or not plan.is_all_for(:median) { return none }
+  unspent = piece.nodes.size - @planned()
   edit medians = @medians else return none
   sweep = try medians.next_sweep(piece, known, () => unspent - known.open_count())
   @planner.has_grouped |= sweep.groups.any(group => group.size > 1)
@@ -217,14 +246,35 @@ fn show_early(piece: Piece, edit known: Known, goals: [Goal], findings: [Finding
   findings.size
 }
 
+// Returns the source of a round's longest path, if that's longer than any that has been traced.
+fn Rounds.untraced(self, piece: Piece, known: Known, round: Round) -> Int? {
+  claim (result is none) == round.is_traced(piece, known)
+
+  match round.work {
+    :singles(_, _, _) => none
+    :batch(_, batch, _) => batch.untraced(piece.links, known.longest_distance)
+    :sweep(sweep) => (@medians else panic("a sweep is for the median")).untraced(sweep, known)
+  }
+}
+
+fn Rounds.retrace(edit self, piece: Piece, edit known: Known, source: Int) {
+  claim @searches == old @searches + 1 and @retraces == old @retraces + 1
+  claim Known.retrace.calls.size == 1 and Piece.search.calls.size == 1
+  claim known.is_within(old known)
+  claim if (old self).has_true_parts(piece, old known) { @has_true_parts(piece, known) }
+
+  @searches += 1
+  @retraces += 1
+  known.retrace(piece, source)
+}
+
 // Learns from the searches that a round has made, which are all of them unless the goals changed.
 fn Rounds.finish(edit self, piece: Piece, edit known: Known, take round: Round) {
-  // Only a round whose searches share their passes is gone over again, and then just one of them.
-  claim Known.retrace.calls.size <= if round.work is :singles(_, _, _) { 0 } else { 1 }
   claim known.is_within(old known)
   claim @searches == old @searches
   claim if (old self).has_true_parts(piece, old known)
-      and round.is_true(piece, old known, old @medians) {
+      and round.is_true(piece, old known, old @medians)
+      and round.is_traced(piece, old known) {
     @has_true_parts(piece, known)
   }
 

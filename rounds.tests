@@ -1,4 +1,5 @@
 import ./adjacency { Link }
+import ./bench/shapes { Shape }
 import ./helpers { build }
 
 fn ring() -> Piece {
@@ -33,4 +34,21 @@ test "totals that weren't wanted at first don't need a second search" {
   var rounds = Rounds.new(), known = Known.new(piece)
   expect rounds.pursue(piece, edit known, [:rim], 99) and not known.has_totals()
   expect rounds.pursue(piece, edit known, [:median], 99) and rounds.searches == 41
+}
+
+test "a batch's or a sweep's new longest path waits for a run with room, whatever its goals" {
+  (size, max_length, goal) = each((90, 1, Goal.diameter), (216, 1, :diameter), (90, 100, :median))
+  piece = build(size, Shape.scattered.links(size, max_length), 2).pieces[0]
+  var rounds = Rounds.new(), known = Known.new(piece)
+  while not (rounds.cut is some(round) and round.done == round.size) {
+    expect not rounds.pursue(piece, edit known, [goal], rounds.searches + 1)
+  }
+
+  (searches, longest) = (rounds.searches, known.longest_distance)
+  next = each(Goal.all)
+  _ = rounds.pursue(piece, edit known, [next], searches)
+  expect rounds.searches == searches and known.longest_distance == longest
+  _ = rounds.pursue(piece, edit known, [next], searches + 1)
+  expect rounds.searches == searches + 1 and known.longest_distance > longest
+  expect rounds.cut is none
 }

@@ -144,6 +144,24 @@ inline fn watched_nodes(sectors: read Sectors?) -> List<Int> {
   if sectors is some(found) { found.nodes() } else { [] }
 }
 
+// Whether no search from a single node has found a distance over `longest`.
+pub spec fn Sweep.is_traced(self, longest: Int) -> Bool {
+  every at in 0..min(@lanes.size, @groups.size) {
+    if @groups[at].size == 1 { @lanes[at].eccentricity <= longest }
+  }
+}
+
+// Returns the source of the greatest such distance, if there is one.
+pub fn Sweep.untraced(self, fan: Fan, longest: Int) -> Int? {
+  claim (result is none) == @is_traced(longest)
+
+  best = try @singles().min_by(at => -@lanes[at].eccentricity)
+  if @lanes[best].eccentricity > longest { Int(fan.nodes[@groups[best][0]]) } else { none }
+}
+
+// The lanes that started from one node. A group doesn't give any one node's eccentricity or total.
+fn Sweep.singles(self) -> List<Int> { nodes_where(@lanes.size, at => @groups[at].size == 1) }
+
 pub fn Sweep.teach(self, piece: Piece, fan: Fan, edit sectors: Sectors?, edit known: Known) {
   spec links = piece.links
   spec is_true = (old known).is_true(piece)
@@ -151,6 +169,7 @@ pub fn Sweep.teach(self, piece: Piece, fan: Fan, edit sectors: Sectors?, edit kn
     and fan.is_true(links)
     and are_true(links, old sectors)
     and @is_true(links, fan, old sectors)
+    and @is_traced(old known.longest_distance)
   claim known.is_within(old known) and (sectors is none) == (old sectors is none)
   claim if is_true { known.is_true(piece) and are_true(links, sectors) }
 
@@ -160,12 +179,7 @@ pub fn Sweep.teach(self, piece: Piece, fan: Fan, edit sectors: Sectors?, edit kn
     known.raise_total(fan.nodes[node], @least_totals[at])
   }
 
-  // A search from a group doesn't give any one node's eccentricity or total.
-  singles = nodes_where(@lanes.size, at => @groups[at].size == 1)
-  if singles.min_by(at => -@lanes[at].eccentricity) is some(at) {
-    known.retrace(piece, fan.nodes[@groups[at][0]], @lanes[at].eccentricity)
-  }
-
+  singles = @singles()
   for at in singles {
     invariant known.is_within(old known)
     invariant if is_true {

@@ -1,7 +1,8 @@
 // Checks the package against Floyd and Warshall's all-pairs algorithm, after every search.
 import netcenter { Bounds, Goal, Link, Network, NodeSet, Report, Survey, measure }
 import random
-import ../helpers { build, is_laid_out }
+import ../bench/shapes { Shape }
+import ../helpers { build, check_search_counts, is_laid_out }
 
 // The plain version. `direct` has the shortest link between two nodes, and `apart` their distance.
 type Model { direct: List<List<Int?>>, apart: List<List<Int?>> }
@@ -45,6 +46,7 @@ fn Model.check(self, survey: Survey) {
   reports = survey.reports()
   expect reports.sum(report => report.nodes.size) == @apart.size
   expect reports.sum(report => report.searches) == survey.searches
+  check_search_counts(survey)
   for node in 0..@apart.size {
     expect reports[survey.piece_of(node)].nodes == @piece(node)
     expect survey.eccentricity(node).has(@eccentricity(node))
@@ -64,7 +66,6 @@ fn Model.check(self, survey: Survey) {
     check_answer(report.radius, report.center, report.nodes, eccentricities, least(eccentricities))
     check_answer(report.least_total, report.median, report.nodes, totals, least(totals))
     @check_path(report)
-    expect report.searches <= report.nodes.size
   }
 }
 
@@ -185,6 +186,22 @@ test "larger random networks, for each goal alone" {
   }
 }
 
+test "the reports are true while a path waits to be traced, and after any other run" {
+  set_time_limit(120s)
+  (max_length, goal) = each((1, Goal.diameter), (100, :median))
+  links = Shape.scattered.links(90, max_length)
+  model = Model.new(90, links)
+  var survey = Survey.new(build(90, links, 2))
+  while not checked_run(edit survey, model, [goal], 1) {
+    for next in Goal.all {
+      var other = copy survey
+      _ = checked_run(edit other, model, [next], 1)
+    }
+  }
+
+  expect survey.reports() == measure(build(90, links, 2), [goal])
+}
+
 type Node = Int where 0 <= it < 10
 type Budget = Int where 0 <= it <= 3
 
@@ -197,7 +214,9 @@ test "any links, under any series of goals and budgets" (
   model = Model.new(10, links)
   var survey = Survey.new(build(10, links, large))
   for (goals, budget) in runs { _ = checked_run(edit survey, model, goals, budget) }
-  expect checked_run(edit survey, model, Goal.all, 10)
+
+  // Each search might need another to trace its path.
+  expect checked_run(edit survey, model, Goal.all, 20)
 }
 
 test "each piece is measured as if it were the whole network" (

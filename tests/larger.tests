@@ -11,7 +11,9 @@ const size = 500
 test "each kind of network gets the answers that a search from every node gives" {
   links = each(Shape.all).links(size, each(1, 100))
   truth = Truth.new(size, links)
-  truth.check_answers(measure(Network.weighted(size, links)))
+  reports = measure(Network.weighted(size, links))
+  truth.check_answers(reports)
+  expect reports.all(piece => piece.searches <= piece.nodes.size)
 
   // So it does as a large piece, under budgets that cut its rounds.
   network = build(size, links, 2)
@@ -42,7 +44,8 @@ test "and so does any damaged one, if the goals change in the middle of its roun
     truth.check_bounds(survey)
   }
 
-  expect survey.run(Goal.all, count) == :finished
+  // Each search might need another to trace its path.
+  expect survey.run(Goal.all, 2 * count) == :finished
   truth.check_bounds(survey)
   truth.check_answers(survey.reports())
 }

@@ -1,5 +1,6 @@
 // The true answers for a network, from a plain search that shares no code with the package.
 import netcenter { Link, Report, Survey }
+import ../helpers { check_search_counts }
 
 pub type Truth {
   rows: List<Map<Int, Int>>,  // Each node's neighbors, and the shortest link to each.
@@ -88,7 +89,6 @@ pub fn Truth.check_answers(self, reports: [Report]) {
     expect piece.rim.exact() == piece.nodes.filter(node => @eccentricities[node] == diameter)
     expect piece.center.exact() == piece.nodes.filter(node => @eccentricities[node] == radius)
     expect piece.median.exact() == piece.nodes.filter(node => @totals[node] == least_total)
-    expect piece.searches <= piece.nodes.size
     @check_path(piece)
   }
 }
@@ -99,6 +99,7 @@ pub fn Truth.check_bounds(self, survey: Survey) {
   }
 
   for piece in survey.reports() { @check_path(piece) }
+  check_search_counts(survey)
 }
 
 fn Truth.check_path(self, piece: Report) {
