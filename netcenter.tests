@@ -51,6 +51,25 @@ test "a budget of just enough searches finishes" {
   expect survey.run(budget: measure(broom())[0].searches) == :finished
 }
 
+fn line_of_three() -> Network { Network.unweighted(3, [(0, 1), (1, 2)]) }
+
+fn measure_within(budget: Int) -> List<Report> { measure(line_of_three(), Goal.all, budget) }
+
+fn run_within(edit survey: Survey, budget: Int) -> Outcome { survey.run(Goal.all, budget) }
+
+test "the largest Int is a budget of as many searches as it takes" {
+  [piece] = measure_within(Int.max_value()) else panic("one piece")
+  expect piece.diameter.exact() == 2 and piece.rim.exact() == [0, 2]
+  expect piece.radius.exact() == 1 and piece.center.exact() == [1] and piece.median.exact() == [1]
+}
+
+test "so it is for a survey that has already made searches" {
+  var survey = Survey.new(line_of_three())
+  expect run_within(edit survey, 1) == :out_of_budget
+  expect run_within(edit survey, Int.max_value()) == :finished
+  expect survey.reports() == measure(line_of_three())
+}
+
 test "the longest lengths that are accepted don't overflow" {
   length = 1_000_000_000_000_000_000 / 50
   star = Network.weighted(50, List.filled_by(49, leaf => Link {
