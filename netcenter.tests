@@ -172,3 +172,26 @@ test "each run takes up where the last left off, whatever the pieces, goals and 
     expect survey.progress.all(piece => piece.known.meets(goals))
   }
 }
+
+type Shift = Int where 0 <= it <= 54
+
+// These budgets run from about 500, which is plenty for 30 nodes, up to the largest Int.
+test "a budget that's more than enough is the same as none, whatever was spent before" (
+  links: List<(Node, Node)>,
+  large: Node,
+  spent: Node,
+  goals: List<Goal>,
+  shift: Shift,
+  less: Node,
+) {
+  network = build(30, links.map(((from, to)) => Link { from, to }), large)
+  var begun = Survey.new(network)
+  _ = begun.run(Goal.all, spent)
+  var unlimited = copy begun
+  _ = unlimited.run(goals)
+  for budget in [(Int.max_value() >> shift) - less, Int.max_value() - less] {
+    var survey = copy begun
+    expect survey.run(goals, budget) == :finished and survey.reports() == unlimited.reports()
+    expect measure(network, goals, budget) == measure(network, goals)
+  }
+}
