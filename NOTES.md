@@ -26,4 +26,4 @@
 - A lone node is a piece, with a diameter of 0. A network with no nodes has no pieces.
 - A link from a node to itself is ignored, and only the shortest link between two nodes counts.
 - So that sums fit in 64 bits, a piece is refused if its links add up to more than 10^18, or if its size times its lowest node's eccentricity does. A network can have up to 2^31 nodes.
-- A budget that's negative or over 2^56, or asking a survey about a node that doesn't exist, is the caller's bug, and panics.
+- A budget can be any Int from 0 up. A negative one, or asking a survey about a node that doesn't exist, is the caller's bug, and panics.

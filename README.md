@@ -40,7 +40,7 @@ A node's *eccentricity* is its greatest distance to any node of its piece, and i
 
 Each measurement is a `Bounds`, with a `low` and a `high`. Each set is a `NodeSet`, which lists the nodes that are `certain` and those that are still `undecided`. On either, `exact()` returns the answer, or none if it isn't known yet.
 
-`measure` and `Survey.run` both take a list of goals (all five by default) and a budget of searches (no limit by default). `run` returns `:finished` or `:out_of_budget`. A survey also has `eccentricity(node)`, `total(node)` and `piece_of(node)`.
+`measure` and `Survey.run` both take a list of goals (all five by default) and a budget of searches (any Int from 0 up, and no limit by default). `run` returns `:finished` or `:out_of_budget`. A survey also has `eccentricity(node)`, `total(node)` and `piece_of(node)`.
 
 ## How many searches
 Ask for just the goals that you need, since the median usually costs far more than the rest. These counts are from bench/main.stet, for 20,000 nodes, with equal lengths and (in brackets) lengths from 1 to 100.

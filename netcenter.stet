@@ -22,7 +22,7 @@ import ./bounds { encloses }
 import ./fan { Fan }
 import ./goals as questions
 import ./network as networks { Piece }
-import ./progress { Progress }
+import ./progress as progresses { Progress }
 import ./ranking
 import ./rounds { Rounds }
 import ./search { Search }
@@ -36,6 +36,7 @@ claim never uses Batch.search except [Rounds.pursue]
 claim never uses Fan.search except [Rounds.pursue]
 
 pub type Bounds = bounds.Bounds
+pub type Budget = progresses.Budget
 pub type Goal = questions.Goal
 pub type InvalidNetwork = networks.InvalidNetwork
 pub type Link = adjacency.Link
@@ -66,7 +67,7 @@ pub type Outcome = finished | out_of_budget
 pub fn measure(
   take network: Network,
   goals: [Goal] = Goal.all,
-  budget: Size? = none,
+  budget: Budget? = none,
 ) -> List<Report> {
   claim if budget is some(limit) { result.sum(found => found.searches) <= limit }
   claim result.size == network.pieces.size
@@ -135,7 +136,7 @@ pub fn Survey.new(take network: Network) -> Survey {
 
 // Searches until the goals are met in every piece, or this call has made `budget` searches. Larger
 // pieces are finished first.
-pub fn Survey.run(edit self, goals: [Goal] = Goal.all, budget: Size? = none) -> Outcome {
+pub fn Survey.run(edit self, goals: [Goal] = Goal.all, budget: Budget? = none) -> Outcome {
   claim if budget is some(limit) { @searches <= old @searches + limit }
   claim if result is :out_of_budget { budget is some(limit) and @searches == old @searches + limit }
 
@@ -148,7 +149,7 @@ pub fn Survey.run(edit self, goals: [Goal] = Goal.all, budget: Size? = none) -> 
   searches_before = @searches
   while @finished < @progress.size {
     index = @finished
-    left = budget.map(limit => Size(limit - (@searches - searches_before)))
+    left = budget.map(limit => Budget(limit - (@searches - searches_before)))
     (spent, is_met) = @progress[index].pursue(@network.pieces[index], goals, left)
     @searches += spent
     if not is_met { return :out_of_budget }

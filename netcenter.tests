@@ -1,4 +1,6 @@
 import random
+import sim
+import tasks
 import ./batch { Batch }
 import ./bench/shapes { Shape }
 import ./fan { Fan }
@@ -68,6 +70,16 @@ test "so it is for a survey that has already made searches" {
   expect run_within(edit survey, 1) == :out_of_budget
   expect run_within(edit survey, Int.max_value()) == :finished
   expect survey.reports() == measure(line_of_three())
+}
+
+test "a negative budget is the caller's bug" {
+  sim.allow_panics(2)
+  budget = each(-1, Int.min_value())
+  expect tasks.isolated(() => measure_within(budget)) fails tasks.StopReport { .. }
+  expect tasks.isolated(() => {
+    var survey = Survey.new(line_of_three())
+    run_within(edit survey, budget)
+  }) fails tasks.StopReport { .. }
 }
 
 test "the longest lengths that are accepted don't overflow" {
@@ -159,12 +171,12 @@ test "small budgets don't go over the finished pieces again and again" {
 }
 
 type Node = Int where 0 <= it < 30
-type Budget = Int where 1 <= it <= 5
+type SmallBudget = Int where 1 <= it <= 5
 
 test "each run takes up where the last left off, whatever the pieces, goals and budgets" (
   links: List<(Node, Node)>,
   large: Node,
-  jobs: List<(List<Goal>, Budget)>,
+  jobs: List<(List<Goal>, SmallBudget)>,
 ) {
   var survey = Survey.new(build(30, links.map(((from, to)) => Link { from, to }), large))
   for (goals, budget) in jobs {

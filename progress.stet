@@ -5,6 +5,9 @@ import ./network { Piece }
 import ./rounds { Rounds }
 import ./steps { Steps }
 
+// The most searches that a run may make.
+pub type Budget = Int where it >= 0
+
 pub type Progress { pub readonly known: Known, method: Method }
 
 // A network can have millions of small pieces, so what only a large one needs is kept apart.
@@ -43,7 +46,7 @@ pub fn Progress.retraces(self) -> Size {
 
 // Searches until the goals are met, or it has made `budget` searches. Returns how many it made, and
 // whether the goals are met.
-pub fn Progress.pursue(edit self, piece: Piece, goals: [Goal], budget: Size?) -> (Size, Bool) {
+pub fn Progress.pursue(edit self, piece: Piece, goals: [Goal], budget: Budget?) -> (Size, Bool) {
   claim if budget is some(limit) { result.0 <= limit }
   claim result.1 or budget is some(limit) and result.0 == limit
   claim @searches() == (old self).searches() + result.0
@@ -52,7 +55,9 @@ pub fn Progress.pursue(edit self, piece: Piece, goals: [Goal], budget: Size?) ->
   claim if (old self).is_true(piece) { @is_true(piece) }
 
   before = @searches()
-  limit = budget.map(more => before + more) else Int.max_value()
+
+  // No count of searches can reach the largest Int, so a limit beyond that is the same as none.
+  limit = budget?.checked_add(before) else Int.max_value()
   is_met = match edit @method {
     :steps(steps) => steps.pursue(piece, edit @known, goals, limit)
     :rounds(rounds) => rounds.pursue(piece, edit @known, goals, limit)
