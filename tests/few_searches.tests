@@ -1,7 +1,7 @@
 // A poor choice of sources gives the right answers slowly, so only these tests would notice one.
 import netcenter { Goal, Link, Network, Survey, measure }
 import ../bench/shapes { Shape }
-import ../helpers { build, scaled }
+import ../helpers { build, check_search_counts, scaled }
 
 const size = 2500
 
@@ -127,4 +127,12 @@ test "no goal costs much more for the lengths being in a smaller unit" {
       expect measure(network, [goal])[0].searches <= costs[at] + costs[at] / 4 + 16
     }
   }
+}
+
+test "other goals after a dear median still take at most one search for each node" {
+  var links = Shape.scattered.links(83, 1)
+  links[7].length = 512
+  var survey = Survey.new(build(83, links, 2))
+  expect survey.run([:median]) == :finished and survey.run() == :finished
+  check_search_counts(survey)
 }
