@@ -1,5 +1,6 @@
 // A poor choice of sources gives the right answers slowly, so only these tests would notice one.
 import netcenter { Goal, Link, Network, Survey, measure }
+import random
 import ../bench/shapes { Shape }
 import ../helpers { build, check_search_counts, scaled }
 
@@ -134,5 +135,18 @@ test "other goals after a dear median still take at most one search for each nod
   links[7].length = 512
   var survey = Survey.new(build(83, links, 2))
   expect survey.run([:median]) == :finished and survey.run() == :finished
+  check_search_counts(survey)
+}
+
+// Nearly equal lengths make the median dear, and one long link keeps batches out of it.
+test "so do any goals in any order, each run to its end" (seed: u64, goals: List<Goal>) {
+  set_time_limit(120s)
+  var rng = random.new(seed)
+  count = 60 + rng.below(100)
+  var links = Shape.all[rng.below(Shape.all.size)].links(count, 1 + rng.below(2))
+  links[rng.below(links.size)].length <<= rng.below(14)
+  var survey = Survey.new(build(count, links, 2))
+  for goal in goals { _ = survey.run([goal]) }
+  expect survey.run() == :finished
   check_search_counts(survey)
 }
