@@ -60,8 +60,10 @@ pub fn Planner.next_plan(
   needs = @needs(piece, known, goals, most)
   if needs.is_empty() { return :finished }
 
+  // A sweep may have searched from a follow-up's source since it was chosen.
   var steps = @follow_ups.filter(
-    step => needs.any(need => need.goal == step.goal or step.goal.includes(need.goal))
+    step => not known.is_searched[step.source]
+      and needs.any(need => need.goal == step.goal or step.goal.includes(need.goal))
   )
   if not steps.is_empty() and not @can_spare(most, piece, known, searches) { steps.clear() }
 
