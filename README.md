@@ -88,4 +88,4 @@ These hold for any call that returns, on any piece whose links were laid out pro
 - How many searches a goal takes. A search from every node would meet all the claims, so tests/few_searches.tests checks the counts, also after other goals, with outlying nodes and with equal lengths.
 - That a run ends, within one search for each node apart from those that trace a path, and doesn't panic. Indexes and overflow are checked at run time where they aren't proved, as is that a low bound never passes a high one.
 
-The tests compare the reports with an all-pairs search after every step, on every unweighted network of up to five nodes and on many weighted and random ones, each both as a small piece and as a large one. They check every node's bounds, the answers and the path on networks of hundreds of nodes, and on ones of 4,095 to 66,049 whose true answers follow from two small ones. Those have lengths on each side of the limits of the buckets, the 16-bit labels and the packed arcs. test/load.sh checks the answers for the table above.
+The tests compare the reports with an all-pairs search after every step, on every unweighted network of up to five nodes and on many weighted and random ones, each both as a small piece and as a large one. They check every node's bounds, the answers and the path on networks of hundreds of nodes, and on ones of 4,095 to 66,049 whose true answers follow from two small ones. Those have lengths on each side of the limits of the buckets, the 16-bit labels and the packed arcs, and the smaller ones go up to the longest lengths that a network accepts. test/load.sh checks the answers for the table above.

@@ -3,7 +3,7 @@ import graph
 import netcenter { Goal, Link, Network, Survey, measure }
 import random
 import ../bench/shapes { Shape }
-import ../helpers { build }
+import ../helpers { build, scaled }
 import ./truth { Truth }
 
 const size = 500
@@ -46,6 +46,24 @@ test "and so does any damaged one, if the goals change in the middle of its roun
 
   // Each search might need another to trace its path.
   expect survey.run(Goal.all, 2 * count) == :finished
+  truth.check_bounds(survey)
+  truth.check_answers(survey.reports())
+}
+
+test "and any whose lengths are up to the longest that it accepts" (seed: u64) {
+  set_time_limit(120s)
+  var rng = random.new(seed)
+  count = 60 + rng.below(200)
+  var links = Shape.all[rng.below(Shape.all.size)].links(count, [1, 100, 100_000][rng.below(3)])
+  links[rng.below(links.size)].length *= 1 << rng.below(14)
+  widest = Truth.new(count, links).eccentricities.max() else panic("there are nodes")
+  most = 1_000_000_000_000_000_000 / max(links.sum(link => link.length), count * widest)
+  links = scaled(links, if rng.below(2) == 0 { most } else { max(1, most >> rng.below(40)) })
+  truth = Truth.new(count, links)
+
+  var survey = Survey.new(build(count, links, 2))
+  while survey.run([:median], 1 + rng.below(60)) is :out_of_budget { truth.check_bounds(survey) }
+  expect survey.run() == :finished
   truth.check_bounds(survey)
   truth.check_answers(survey.reports())
 }
