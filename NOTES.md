@@ -1,17 +1,15 @@
 # Notes
 
 ## Open questions
-- **Are fractional lengths wanted?** SPEC.md speaks of "integer answers", and of no others. Lengths are whole numbers, so that every bound and tie is exact. A caller scales fractions, as from kilometers to meters.
-- **Do links have a direction?** "Disconnected pieces" suggests not, so every link goes both ways.
-- **Are "the most central nodes" a top ten?** They're taken to be all the nodes that tie for the smallest total distance, here called the median.
+None.
 
 ## Rules that must always hold
 1. The true value is always within the bounds that I'm given, however early the work stops.
 2. More work never widens a bound.
 3. A node is left out of the center, the rim or the median only when its bounds prove that it can't belong.
-4. A finished answer is the one that a search from every node would give.
+4. A finished answer is the one that a search from every node would give, however long the lengths are and however the work was split into runs.
 5. Each disconnected piece is measured as if it were the whole network.
-6. The diameter's path is a real shortest path, and is as long as the diameter's lower bound.
+6. Wherever a budget ends, the diameter's path is a real shortest path, and is as long as the diameter's lower bound.
 7. A run never makes more searches than my budget, and the count that I'm shown is the number that it made, those that trace a path included.
 
 ## Other rules
@@ -25,5 +23,5 @@
 - The same network and goals give the same reports, however the work is split into runs.
 - A lone node is a piece, with a diameter of 0. A network with no nodes has no pieces.
 - A link from a node to itself is ignored, and only the shortest link between two nodes counts.
-- So that sums fit in 64 bits, a piece is refused if its links add up to more than 10^18, or if its size times its lowest node's eccentricity does. A network can have up to 2^31 nodes.
+- A network can have up to 2^31 nodes.
 - A budget can be any Int from 0 up. A negative one, or asking a survey about a node that doesn't exist, is the caller's bug, and panics.

@@ -24,7 +24,7 @@ fn main() {
 }
 ```
 
-Nodes are numbered from 0, and links go both ways. For lengths, use `Network.weighted(count, [Link { from, to, length }])`. They're whole numbers from 0 up, so scale any fractions. Bad input fails with an `InvalidNetwork`. demo/main.stet has named nodes and lengths.
+Nodes are numbered from 0, and links go both ways. For lengths, use `Network.weighted(count, [Link { from, to, length }])`. They're whole numbers from 0 up, so scale any fractions. So that sums fit in 64 bits, a piece is refused if its links add up to more than 10^18, or if its size times its lowest node's eccentricity does. Bad input fails with an `InvalidNetwork`. demo/main.stet has named nodes and lengths.
 
 ## What you get
 A node's *eccentricity* is its greatest distance to any node of its piece, and its *total* is the sum of its distances to them all.
@@ -35,7 +35,7 @@ A node's *eccentricity* is its greatest distance to any node of its piece, and i
 | `radius` | The least eccentricity | `:radius` or `:center` |
 | `rim` | The nodes whose eccentricity is the diameter | `:rim` |
 | `center` | The nodes whose eccentricity is the radius | `:center` |
-| `median`, `least_total` | The nodes with the smallest total, and that total | `:median` |
+| `median`, `least_total` | All the nodes that tie for the smallest total, and that total | `:median` |
 | `nodes`, `searches` | The piece's nodes, and how many searches it has had | |
 
 Each measurement is a `Bounds`, with a `low` and a `high`. Each set is a `NodeSet`, which lists the nodes that are `certain` and those that are still `undecided`. On either, `exact()` returns the answer, or none if it isn't known yet.
@@ -50,9 +50,9 @@ Ask for just the goals that you need, since the median usually costs far more th
 | Street map | 9 (13) | 13 (13) | 9 (13) | 14 (13) | 275 (290) |
 | Tree | 6 (5) | 7 (9) | 15 (5) | 11 (9) | 1 (1) |
 | Social, with hubs | 68 (5) | 3 (9) | 165 (5) | 131 (11) | 16 (1,038) |
-| Uniformly random | 252 (128) | 132 (25) | 2,565 (129) | 132 (25) | 987 (5,765) |
+| Uniformly random | 253 (128) | 133 (25) | 2,566 (129) | 133 (25) | 987 (5,765) |
 
-The worst case is a network whose nodes are all alike, such as a ring, which takes a search from each. The median of a ring with a few random shortcuts can take nearly as many.
+The worst case is a network whose nodes are all alike, such as a ring, which takes a search from each. The median of a ring with a few random shortcuts can take nearly as many. So can that of many similar groups with few links between them: 100 social groups of 300 nodes, with equal lengths and joined by 1,500 random links, take about 29,900 searches.
 
 A piece of 4,096 nodes or more makes its searches in rounds: four on separate cores, or up to 128 that share their passes over the links, and so cost far less each. All of them count against a budget, and so does the extra search that such a round takes to trace a new longest path. Those in a round of more than four only move the bounds once the round is over, so give such a piece a budget of some hundreds if you can. The reports are the same on any number of cores.
 
@@ -68,7 +68,7 @@ These times are from bench/load, on four cores. They cover building the network 
 | Social, lengths from 1 to 100 | 20,000 | All | 40 ms |
 | Tree, lengths from 1 to 100 | 50,000 | All | 15 ms |
 
-Short lengths are quickest, so scale fractions no further than you need to. Searches slow down once lengths pass 4,095, or the longest times the number of nodes nears 2^32. But a median takes about as many searches in any unit, up to the longest lengths that a network accepts (NOTES.md has that limit). Its shared searches keep 16 bits for each node, or 32 once a candidate is more than 32,767 from the middle, or 64 from 2^31 up. For a social network, each of those steps takes about one and a half times the time and memory. A network like a street map only takes a step once a single link is that long, and from lengths in the thousands up, its median can take up to about seven times as long as with short ones.
+Short lengths are quickest, so scale fractions no further than you need to. Searches slow down once lengths pass 4,095, or the longest times the number of nodes nears 2^32. But a median takes about as many searches in any unit, up to the longest lengths that a network accepts. Its shared searches keep 16 bits for each node, or 32 once a candidate is more than 32,767 from the middle, or 64 from 2^31 up. For a social network, each of those steps takes about one and a half times the time and memory. A network like a street map only takes a step once a single link is that long, and from lengths in the thousands up, its median can take up to about seven times as long as with short ones.
 
 ## What's proved
 These hold for any call that returns, on any piece whose links were laid out properly when its network was built. That layout is only tested (see below). A distance is the least length of any path, as truth.stet defines it. The main claims are on `measure` and `Survey` in netcenter.stet, and reports.stet says what they mean by a true report.
@@ -77,7 +77,7 @@ These hold for any call that returns, on any piece whose links were laid out pro
 - **The path is a real shortest path,** and its length is `diameter.low`.
 - **A finished answer is exact.** `measure` answers each of its goals exactly, unless it has a budget and has spent all of it. A run says `:finished` exactly when the bounds settle all its goals, and then its reports answer them exactly.
 - **A run never widens a node's bounds.** Narrower bounds on the nodes never widen the diameter, radius or least total, or bring back a node that was ruled out.
-- **The count of searches never passes the budget,** and a run only gives up when that's spent. A small piece makes no search that it doesn't count. A large piece counts each search that it hands out to its cores or lanes, and each that traces a path, and it makes no others. Nor does reading a report. (NOTES.md lists the two kinds of preparation that aren't counted.)
+- **The count of searches never passes the budget,** and a run only gives up when that's spent. A small piece makes no search that it doesn't count. A large piece counts each search that it hands out to its cores or lanes, and each that traces a path, and it makes no others. Reading a report makes none. NOTES.md lists the two kinds of preparation that aren't counted.
 
 ## What's only tested
 - **Building a network** (rows.stet, and most of network.stet): that it refuses just the bad input, that its pieces have the caller's links and no others, and that each node is looked up in its own place. The tests run `Adjacency.check` on the pieces, which is proved to pass only if their links are as the proofs above need them.
@@ -85,7 +85,7 @@ These hold for any call that returns, on any piece whose links were laid out pro
 - That the cores make each search that they're handed just once, since a proof can't count the calls of a parallel loop. A test counts the searches of whole runs.
 - That the reports and their lists are in order, and that no list or path has a node twice.
 - That how the work is split into runs, or among cores, doesn't change the reports.
-- How many searches a goal takes. A search from every node would meet all the claims, so tests/few_searches.tests checks the counts, also after other goals, with outlying nodes and with equal lengths.
+- How many searches a goal takes. A search from every node would meet all the claims, so tests/few_searches.tests checks the counts, also after other goals, with outlying nodes, with equal lengths and with long ones.
 - That a run ends, within one search for each node apart from those that trace a path, and doesn't panic. Indexes and overflow are checked at run time where they aren't proved, as is that a low bound never passes a high one.
 
 The tests compare the reports with an all-pairs search after every step, on every unweighted network of up to five nodes and on many weighted and random ones, each both as a small piece and as a large one. They check every node's bounds, the answers and the path on networks of hundreds of nodes, and on ones of 4,095 to 66,049 whose true answers follow from two small ones. Those have lengths on each side of the limits of the buckets, the 16-bit labels and the packed arcs, and the smaller ones go up to the longest lengths that a network accepts. test/load.sh checks the answers for the table above.
