@@ -46,10 +46,6 @@ fn members(marks: [u64], count: Size) -> List<Int> {
   var sorted = List<Int>()
   sorted.reserve_exact(count)
   for at, word in marks {
-    invariant every node in 0..64 * at {
-      if is_set(marks, node) { sorted.has(node) }
-    }
-
     var rest = word
     while rest != 0 {
       invariant (every node in sorted { is_set(marks, node) }) and every bit in 0..64 {

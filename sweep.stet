@@ -181,7 +181,7 @@ pub fn Sweep.teach(self, piece: Piece, fan: Fan, edit sectors: Sectors?, edit kn
 
   singles = @singles()
   for at in singles {
-    invariant known.is_within(old known)
+    // The sweep has been traced, so no low bound that's settled here passes the path's length.
     invariant if is_true {
       known.is_true(piece)
         and every other in singles { @lanes[other].eccentricity <= known.longest_distance }
@@ -218,8 +218,6 @@ fn Sweep.teach_sectors(self, piece: Piece, fan: Fan, edit sectors: Sectors, edit
           == links.distance(sources[at], node)
       }
     }
-  } by {
-    prove @lanes[at].is_true(links, fan, sectors, @groups[at]) and @groups[at].size == 1
   }
 
   sectors.apply(

@@ -292,11 +292,6 @@ proof fn level_is_noted(
   prove every node in 0..links.node_count {
     batch.marks(node).are_true(links, sources, first, level + 1, node)
   } by {
-    prove every lane in 0..64 {
-      has_bit(after[node] & ~before[node], lane)
-        == (has_lane(after, node, lane) and not has_lane(before, node, lane))
-    }
-
     marks_stay_true(
       links,
       sources,
@@ -332,7 +327,6 @@ proof fn stragglers_are_merged(
   require has_each_once(all), includes(all, earlier + later)
   claim has_level(links, sources, sources.size, all, level)
 
-  prove includes(all, earlier) and includes(all, later)
   prove every node in 0..seen.size {
     every lane in 0..sources.size {
       links.hops(sources[lane], node) <= level or lacks(all, node, lane)

@@ -283,7 +283,6 @@ proof fn distance_follows_the_parent(
   by_way_of(links, source, parent, child)
   by_way_of(links, source, child, parent)
   one_link_further(links, parent, parent, child)
-  one_link_further(links, child, child, parent)
   if branches.is_under(1, child, parent) {
     those_under_come_later(links, source, branches, child, parent)
   }
@@ -301,7 +300,6 @@ proof fn distance_follows_the_parent(
       }
     }
   } by {
-    arc_is_link(links, node, at)
     one_arc_further(links, parent, node, at)
     one_arc_further(links, child, node, at)
     every_link_is_a_branch(links, source, branches, node, links.arc_target(at))

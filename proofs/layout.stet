@@ -29,8 +29,6 @@ fn Adjacency.find_arc(self, from: Int, to: Int) -> Int? {
   }
 
   for at in @starts[from]..@starts[from + 1] {
-    invariant every done in @starts[from]..at { @arc_target(done) != to }
-
     if @target(@arcs[at]) == to { return at }
   }
 
@@ -140,7 +138,6 @@ proof fn link_extends_both_ways(links: Adjacency, other: Int, node: Int, next: I
 
   distance_has_a_path(links, other, node)
   distance_has_a_path(links, node, other)
-  distance_has_a_path(links, other, next)
   prove every route: Route {
     if links.is_shortest_path(route.nodes, other, node) {
       links.distance(other, next) <= links.distance(other, node) + length

@@ -130,7 +130,6 @@ proof fn walks_grow_by_the_excess(links: Adjacency, steps: Int, node: Int) {
         == walks(links, steps + 1, node, next) - walks(links, steps - 1, node, next)
   } by {
     next = links.arc_target(at)
-    arc_is_link(links, node, at)
     walks_split(links, steps, node, at)
 
     // The neighbor's walks split at the same link, from its other end.

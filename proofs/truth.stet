@@ -89,8 +89,6 @@ proof fn some_path_is_as_short(links: Adjacency, from: Int, to: Int) {
     links.is_path(route.nodes, from, to)
       and links.path_length(route.nodes) == links.distance(from, to)
   }
-
-  distance_is_limited(links, from, to)
 }
 
 pub proof fn distance_limits_rise(links: Adjacency, from: Int, to: Int, height: fn(Int) -> Int) {
