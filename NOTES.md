@@ -4,24 +4,26 @@
 None.
 
 ## Rules that must always hold
-1. The true value is always within the bounds that I'm given, however early the work stops.
-2. More work never widens a bound.
-3. A node is left out of the center, the rim or the median only when its bounds prove that it can't belong.
-4. A finished answer is the one that a search from every node would give, however long the lengths are and however the work was split into runs.
+1. The true value is always within the bounds that I'm given, however early the work stops. That includes a ranking's ranks, totals and cutoff.
+2. More work never widens a bound, unsettles a certain node or brings back one that was ruled out.
+3. A node is left out of the center, the rim, the median or a ranking only when its bounds prove that it can't belong, and every certain node belongs.
+4. A finished answer is the one that a search from every node would give, ties included, however long the lengths are and however the work was split into runs.
 5. Each disconnected piece is measured as if it were the whole network.
 6. Wherever a budget ends, the diameter's path is a real shortest path, and is as long as the diameter's lower bound.
 7. A run never makes more searches than my budget, and the count that I'm shown is the number that it made, those that trace a path included.
 
 ## Other rules
-- A budget is for one run, and all the pieces share it. Larger pieces are finished first, so a small budget may leave the small ones with only their starting bounds.
-- Two kinds of preparation don't count against a budget. Building a network finds its pieces and searches each once, for its starting bounds. Looking for a piece's median also makes up to 32 passes over its links at first, and in a large piece a few more to sort its nodes around a central one.
-- A piece of 4,096 nodes or more is large, and is searched in rounds. A budget can cut a round short, and the next run carries on with it, or ends it if the goals have changed. Until a round is over, it shows nothing if its searches share their passes, and otherwise shows all but those that would meet the goals.
+- A budget is for one run, and all the pieces share it, as do the run's goals and its top k. Larger pieces are finished first, so a small budget may leave the small ones with only their starting bounds.
+- Two kinds of preparation don't count against a budget. Building a network finds its pieces and searches each once, for its starting bounds. Looking for a piece's median or top k also makes up to 32 passes over its links at first, and in a large piece a few more to sort its nodes around a central one.
+- A piece of 4,096 nodes or more is large, and is searched in rounds. A budget can cut a round short, and the next run carries on with it, or ends it if the goals or k have changed. Until a round is over, it shows nothing if its searches share their passes, and otherwise shows all but those that would meet the goals.
 - A search counts once, whether it starts from one node or from a group. A large piece's search from its lowest node counts too, though it reuses the one that building the network made.
 - If a round whose searches share their passes finds a new longest path, the round takes one more search to trace it. That counts like any other, so a piece can have more searches than nodes. If the budget has no room for it, the round still shows nothing, and the piece's next search traces the path, whatever that run's goals are.
-- In a large piece, searches that are made before the median is first wanted don't narrow the totals of any nodes but their sources, and those only show once it is. The median's shared searches may narrow no eccentricities, even their own sources'.
+- In a large piece, searches that are made before the median or a top k is first wanted don't narrow the totals of any nodes but their sources, and those only show once it is, in a ranking too. The shared searches for those may narrow no eccentricities, even their own sources'.
 - If several paths are as long as the diameter, any one of them may be given.
-- The same network and goals give the same reports, however the work is split into runs.
+- The same network and requests give the same reports, rankings and counts, however the work is split into runs.
+- Once a top k has finished, asking next for a smaller k or the median takes no search.
+- Reading a ranking makes no search and changes nothing, whatever its k and whatever the runs asked for.
 - A lone node is a piece, with a diameter of 0. A network with no nodes has no pieces.
 - A link from a node to itself is ignored, and only the shortest link between two nodes counts.
 - A network can have up to 2^31 nodes.
-- A budget can be any Int from 0 up. A negative one, or asking a survey about a node that doesn't exist, is the caller's bug, and panics.
+- A budget can be any Int from 0 up, and a k any Int from 1 up. A smaller budget or k, or asking a survey about a node that doesn't exist, is the caller's bug, and panics.
