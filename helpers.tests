@@ -1,5 +1,5 @@
 import ./adjacency { Adjacency, Link }
-import ./netcenter { Survey }
+import ./netcenter { Bounds, Contender, Ranking, Standing, Survey }
 import ./network { Network }
 import ./search { Search }
 
@@ -34,6 +34,72 @@ pub fn plain_distances(size: Size, links: [Link], source: Int) -> List<Int> {
   }
 
   found
+}
+
+// The plain version of a ranking, which compares each node's bounds with every other's.
+pub fn plain_ranking(nodes: [Int], totals: [Bounds], top: Int) -> Ranking {
+  var entries = List<Contender>()
+  for at, total in totals {
+    var best = 1, worst = 1
+    for other_at, other in totals {
+      if other.high < total.low { best += 1 }
+      if other_at != at and other.low < total.high { worst += 1 }
+    }
+
+    if best > top { continue }
+    rank = Bounds { low: best, high: worst }
+    entries.push(Contender { node: nodes[at], total, rank, is_certain: worst <= top })
+  }
+
+  last = min(top, totals.size) - 1
+  Ranking {
+    cutoff: Bounds {
+      low: totals.map(total => total.low).sorted()[last],
+      high: totals.map(total => total.high).sorted()[last],
+    },
+    entries: entries.sorted_by(entry => (entry.total.high, entry.total.low, entry.node)),
+  }
+}
+
+// Checks a ranking against the true totals of a piece's nodes.
+pub fn check_ranking(ranking: Ranking, nodes: [Int], totals: [Int], top: Int) {
+  ordered = totals.sorted()
+  expect ranking.cutoff.has(ordered[min(top, ordered.size) - 1])
+  entries = Map.of(ranking.entries, entry => (entry.node, entry))
+  expect nodes.count(node => entries.has(node)) == ranking.entries.size
+
+  var members = List<Standing>()
+  for at, node in nodes {
+    (total, rank) = (totals[at], 1 + ordered.partition_point(other => other < totals[at]))
+    if rank <= top { members.push(Standing { node, rank, total }) }
+    if entries.get(node) is some(entry) {
+      expect entry.total.has(total) and entry.rank.has(rank)
+      expect rank <= top or not entry.is_certain
+    } else {
+      expect rank > top
+    }
+  }
+
+  if ranking.exact() is some(found) {
+    expect found == members.sorted_by(member => (member.total, member.node))
+    expect ranking.cutoff.is_exact() and ranking.entries.all(entry => entry.rank.is_exact())
+  }
+}
+
+pub fn is_within(after: Bounds, before: Bounds) -> Bool {
+  before.low <= after.low and after.high <= before.high
+}
+
+pub fn check_ranking_narrowed(after: Ranking, before: Ranking) {
+  expect is_within(after.cutoff, before.cutoff)
+  earlier = Map.of(before.entries, entry => (entry.node, entry))
+  for entry in after.entries {
+    was = earlier.get(entry.node) else panic("a node that was ruled out is back")
+    expect is_within(entry.total, was.total) and is_within(entry.rank, was.rank)
+  }
+
+  certain = Set.of(after.entries.filter(entry => entry.is_certain).map(entry => entry.node))
+  expect before.entries.all(entry => certain.has(entry.node) or not entry.is_certain)
 }
 
 // Whether the proofs apply to each of a network's pieces.

@@ -28,6 +28,7 @@ import ./rounds { Rounds }
 import ./search { Search }
 import ./sorting { ascending, ascending_nodes }
 import ./steps { Steps }
+import ./top as tops
 
 // Once a network is built, the only searches are those that these two count. A report makes none.
 claim never uses Search.new except [Steps.pursue, Rounds.pursue, Network.build]
@@ -37,11 +38,15 @@ claim never uses Fan.search except [Rounds.pursue]
 
 pub type Bounds = bounds.Bounds
 pub type Budget = progresses.Budget
+pub type Contender = tops.Contender
 pub type Goal = questions.Goal
 pub type InvalidNetwork = networks.InvalidNetwork
 pub type Link = adjacency.Link
 pub type Network = networks.Network
 pub type NodeSet = ranking.NodeSet
+pub type Ranking = tops.Ranking
+pub type Standing = tops.Standing
+pub type Top = tops.Top
 
 // The types of Goal's columns.
 pub type Extreme = ranking.Extreme
@@ -182,6 +187,12 @@ pub fn Survey.reports(self) -> List<Report> {
   }
 
   List.filled_by(@progress.size, index => report(@network.pieces[index], @progress[index]))
+}
+
+// Returns what's known of each piece's top k, in the order of `reports()`. It makes no search, and
+// needn't be for a k that a run asked for.
+pub fn Survey.rankings(self, top: Top) -> List<Ranking> {
+  List.filled_by(@progress.size, index => ranking_of(@network.pieces[index], @progress[index], top))
 }
 
 // How many of a piece's searches only traced a path. Tests hold the rest to one for each node.

@@ -112,6 +112,11 @@ fn report(piece: Piece, progress: Progress) -> Report {
   }
 }
 
+fn ranking_of(piece: Piece, progress: Progress, top: Top) -> Ranking {
+  totals = List.filled_by(piece.nodes.size, at => progress.known.total(at))
+  Ranking.new(piece.nodes, totals, top)
+}
+
 // Returns the bounds on an extreme, and the nodes that have it.
 fn answer(piece: Piece, extreme: Extreme, known: [Bounds]) -> (Bounds, NodeSet) {
   require known.size > 0

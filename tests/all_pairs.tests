@@ -2,7 +2,10 @@
 import netcenter { Bounds, Goal, Link, Network, NodeSet, Report, Survey, measure }
 import random
 import ../bench/shapes { Shape }
-import ../helpers { build, check_search_counts, is_laid_out }
+import ../helpers {
+  build, check_ranking, check_ranking_narrowed, check_search_counts, is_laid_out, is_within,
+  plain_ranking,
+}
 
 // The plain version. `direct` has the shortest link between two nodes, and `apart` their distance.
 type Model { direct: List<List<Int?>>, apart: List<List<Int?>> }
@@ -67,6 +70,17 @@ fn Model.check(self, survey: Survey) {
     check_answer(report.least_total, report.median, report.nodes, totals, least(totals))
     @check_path(report)
   }
+
+  @check_rankings(survey, 2)
+}
+
+fn Model.check_rankings(self, survey: Survey, top: Int) {
+  rankings = survey.rankings(top)
+  for at, report in survey.reports() {
+    nodes = report.nodes
+    expect rankings[at] == plain_ranking(nodes, nodes.map(node => survey.total(node)), top)
+    check_ranking(rankings[at], nodes, nodes.map(node => @total(node)), top)
+  }
 }
 
 fn check_answer(bounds: Bounds, set: NodeSet, nodes: [Int], values: [Int], best: Int) {
@@ -92,10 +106,6 @@ fn Model.check_path(self, report: Report) {
   expect @apart[path[0]][path[path.size - 1]] == length
 }
 
-fn is_within(after: Bounds, before: Bounds) -> Bool {
-  before.low <= after.low and after.high <= before.high
-}
-
 fn is_as_decided(after: NodeSet, before: NodeSet) -> Bool {
   before.certain.all(node => after.certain.has(node))
     and after.undecided.all(node => before.undecided.has(node))
@@ -113,6 +123,13 @@ fn check_nothing_widened(after: Survey, before: Survey) {
       expect is_within(after.total(node), before.total(node))
     }
   }
+
+  check_rankings_narrowed(after, before, 2)
+}
+
+fn check_rankings_narrowed(after: Survey, before: Survey, top: Int) {
+  earlier = before.rankings(top)
+  for at, now in after.rankings(top) { check_ranking_narrowed(now, earlier[at]) }
 }
 
 fn is_answered(report: Report, goal: Goal) -> Bool {
