@@ -1,6 +1,7 @@
 // The questions that can be asked of a piece, and which nodes stand in the way of each answer.
 import ./bounds { Bounds }
 import ./ranking { Extreme, can_tie }
+import ./top { Top, highest_cutoff, is_ranked }
 
 pub type Measure = eccentricity | total
 
@@ -11,6 +12,14 @@ pub table Goal | measure: Measure | extreme: Extreme | needs_nodes: Bool {
   rim          | :eccentricity    | :greatest        | true
   center       | :eccentricity    | :least           | true
   median       | :total           | :least           | true
+}
+
+// What a run asks for. The median is the top 1, so a top k is sought as the goal `:median`, taken
+// as far as `top`.
+pub data Request { goals: List<Goal>, top: Top = 1 }
+
+pub fn Request.of_top(top: Top, goals: [Goal]) -> Request {
+  Request { goals: Goal.all.filter(goal => goal is :median or goals.has(goal)), top }
 }
 
 // Whether bounds on the goal's measure give its exact answer.
@@ -24,28 +33,44 @@ internal spec fn Goal.is_met(self, bounds: [Bounds]) -> Bool {
     }
 }
 
+// The same, if the median is taken as far as `top`.
+internal spec fn Goal.is_met_for(self, bounds: [Bounds], top: Int) -> Bool {
+  if self is :median and top > 1 { is_ranked(bounds, top) } else { @is_met(bounds) }
+}
+
+// Returns a range that has the value of each node in the goal's answer.
+internal fn Goal.target(self, bounds: [Bounds], top: Top) -> Bounds {
+  require bounds.size > 0
+
+  if self is :median and top > 1 {
+    Bounds { low: 0, high: highest_cutoff(bounds, top) }
+  } else {
+    @extreme.value(bounds)
+  }
+}
+
 // Whether meeting this goal also meets another one.
 internal fn Goal.includes(self, other: Goal) -> Bool {
   @needs_nodes and not other.needs_nodes and @measure == other.measure and @extreme == other.extreme
 }
 
-// The same as `is_met`, for code that runs.
-internal fn Goal.is_settled(self, bounds: [Bounds]) -> Bool {
+// The same as `is_met_for`, for code that runs.
+internal fn Goal.is_settled(self, bounds: [Bounds], top: Top) -> Bool {
   require bounds.size > 0
-  claim result == @is_met(bounds)
+  claim result == @is_met_for(bounds, top)
 
-  best = @extreme.value(bounds)
-  best.is_exact() and not bounds.any(known => @is_held_up_by(known, best))
+  best = @target(bounds, top)
+  not bounds.any(known => @is_held_up_by(known, best))
 }
 
 // Returns the most promising node whose bounds are too wide for the goal, or none if it's met. Of
 // equally promising nodes, the bounds on `totals` suggest which is more central or more remote.
-internal fn Goal.best_candidate(self, bounds: [Bounds], totals: [Bounds]) -> Int? {
+internal fn Goal.best_candidate(self, bounds: [Bounds], totals: [Bounds], top: Top) -> Int? {
   require bounds.size > 0, totals.size == bounds.size
-  claim (result is none) == @is_met(bounds)
+  claim (result is none) == @is_met_for(bounds, top)
   claim if result is some(node) { 0 <= node < bounds.size and not bounds[node].is_exact() }
 
-  best = @extreme.value(bounds)
+  best = @target(bounds, top)
   var chosen: Int? = none, chosen_rank = (0, 0)
   for node, known in bounds {
     invariant (chosen is none) == every seen in 0..node { not @is_held_up_by(bounds[seen], best) }

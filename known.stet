@@ -8,11 +8,12 @@ import ./adjacency {
 import ./batch { Batch, lane_is_true, marks_are_true }
 import ./bits { lowest_bit_is_dropped }
 import ./bounds { Bounds, is_no_wider, raise_lows }
-import ./goals { Goal, Measure }
+import ./goals { Goal, Measure, Request }
 import ./network { Piece }
 import ./ranking { Extreme }
 import ./search { Search, true_search_has_the_total }
 import ./shortlist { nodes_where, scan_size }
+import ./top { Top }
 import ./triangle {
   Bands, narrow_eccentricities, narrow_totals, search_bounds_the_total, total_by_source,
   total_of_gaps,
@@ -155,14 +156,14 @@ pub fn Known.bounds(self, measure: Measure) -> [Bounds] {
   }
 }
 
-pub spec fn Known.has_met(self, goals: [Goal]) -> Bool {
-  every goal in goals { goal.is_met(@bounds(goal.measure)) }
+pub spec fn Known.has_met(self, request: Request) -> Bool {
+  every goal in request.goals { goal.is_met_for(@bounds(goal.measure), request.top) }
 }
 
-pub fn Known.meets(self, goals: [Goal]) -> Bool {
-  claim result == @has_met(goals)
+pub fn Known.meets(self, request: Request) -> Bool {
+  claim result == @has_met(request)
 
-  goals.all(goal => goal.is_settled(@bounds(goal.measure)))
+  request.goals.all(goal => goal.is_settled(@bounds(goal.measure), request.top))
 }
 
 pub data Extremes { radius: Bounds, diameter: Bounds }
@@ -187,19 +188,20 @@ pub fn Known.open_eccentricities(self) -> List<Int> {
   nodes_where(@eccentricities.size, node => extremes.leave_open(@eccentricities[node]))
 }
 
-pub fn Known.least_total(self) -> Bounds { Extreme.least.value(@totals) }
+// Returns a range that has the total of each node in the top k.
+pub fn Known.top_totals(self, top: Top) -> Bounds { Goal.median.target(@totals, top) }
 
-// Returns the nodes that have yet to be placed in or out of the median.
-pub fn Known.open_totals(self) -> List<Int> {
+// Returns the nodes that have yet to be placed in or out of the top k.
+pub fn Known.open_totals(self, top: Top) -> List<Int> {
   claim every node in result { 0 <= node < @totals.size }
 
-  least = @least_total()
+  least = @top_totals(top)
   nodes_where(@totals.size, node => Goal.median.is_held_up_by(@totals[node], least))
 }
 
-// How many nodes might yet need a search of their own, for any goal.
-pub fn Known.open_count(self) -> Int {
-  (extremes, least) = (@extremes(), @least_total())
+// How many nodes might yet need a search of their own, for any goal or the top k.
+pub fn Known.open_count(self, top: Top) -> Int {
+  (extremes, least) = (@extremes(), @top_totals(top))
   nodes_where(
     @eccentricities.size,
     node => extremes.leave_open(@eccentricities[node])

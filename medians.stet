@@ -10,6 +10,7 @@ import ./network { Piece }
 import ./search { Search }
 import ./sectors { Sectors }
 import ./sweep { Sweep, are_true, sweep_size }
+import ./top { Top }
 
 // `central` is the search with the least total so far.
 pub type Medians {
@@ -64,7 +65,7 @@ pub fn Medians.new(finding: Finding) -> Medians {
 }
 
 // Takes in a round of a large piece's single searches, after `known` has.
-pub fn Medians.review(edit self, piece: Piece, findings: [Finding], edit known: Known) {
+pub fn Medians.review(edit self, piece: Piece, findings: [Finding], edit known: Known, top: Top) {
   claim known.is_within(old known)
   claim if (old known).is_true(piece)
       and (old known).has_totals()
@@ -82,7 +83,7 @@ pub fn Medians.review(edit self, piece: Piece, findings: [Finding], edit known: 
   if edit @sectors is some(sectors) {
     sectors.add_searches(piece, @waiting.take(), edit known)
   } else if @waiting.size >= max_waiting {
-    @sectors = Sectors.start(piece, @central, @waiting.take(), edit known)
+    @sectors = Sectors.start(piece, @central, @waiting.take(), edit known, top)
   }
 }
 
@@ -94,7 +95,13 @@ const min_sweep = 12
 
 // Returns a sweep of the open nodes near the central one, if there are enough. A search from a
 // group may settle nothing, so there are only groups if `spare` searches allow for that.
-pub fn Medians.next_sweep(edit self, piece: Piece, known: Known, spare: fn() -> Int) -> Sweep? {
+pub fn Medians.next_sweep(
+  edit self,
+  piece: Piece,
+  known: Known,
+  top: Top,
+  spare: fn() -> Int,
+) -> Sweep? {
   claim if piece.is_laid_out() and (old self).is_true(piece) {
     @is_true(piece) and if result is some(sweep) { @has_true_sweep(piece.links, sweep) }
   }
@@ -104,7 +111,7 @@ pub fn Medians.next_sweep(edit self, piece: Piece, known: Known, spare: fn() -> 
   // A batch is far quicker than a fan. So where they suit, there are only sweeps of groups, and
   // those only start if the neighborhoods have left much of the piece open.
   if piece.suits_batches() and (@span <= sweep_size or spare() < sweep_size) { return none }
-  nodes = known.open_totals()
+  nodes = known.open_totals(top)
   if nodes.size < min_sweep { return none }
   if piece.suits_batches() and @fan is none and nodes.size <= piece.nodes.size / 8 { return none }
   if not (@fan is some(fan) and fan.ranks[@central.source] < fan.near_count) {
@@ -152,7 +159,7 @@ pub fn Medians.untraced(self, sweep: Sweep, known: Known) -> Int? {
   sweep.untraced(@fan else panic("a sweep has a fan"), known.longest_distance)
 }
 
-pub fn Medians.review_sweep(edit self, piece: Piece, sweep: Sweep, edit known: Known) {
+pub fn Medians.review_sweep(edit self, piece: Piece, sweep: Sweep, edit known: Known, top: Top) {
   claim known.is_within(old known)
   claim if (old known).is_true(piece)
       and (old known).has_totals()
@@ -166,7 +173,7 @@ pub fn Medians.review_sweep(edit self, piece: Piece, sweep: Sweep, edit known: K
   sweep.teach(piece, fan, edit @sectors, edit known)
 
   // Groups that mostly fail are made smaller, and any others larger.
-  least = known.least_total()
+  least = known.top_totals(top)
   members = sweep.groups.flatten()
   settled =
     members.count(rank => not Goal.median.is_held_up_by(known.totals[fan.nodes[rank]], least))

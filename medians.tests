@@ -9,7 +9,7 @@ fn width_for(size: Int, links: [Link]) -> Text {
   var known = Known.new(piece)
   known.keep_totals()
   known.learn(piece, [finding])
-  Medians.new(finding).new_fan(piece, known.open_totals()).width.name
+  Medians.new(finding).new_fan(piece, known.open_totals(1)).width.name
 }
 
 test "labels are only as wide as the lengths need" {

@@ -16,11 +16,12 @@ pub module
 
 part reports
 
+import parallel
 import ./adjacency
 import ./batch { Batch }
 import ./bounds { encloses }
 import ./fan { Fan }
-import ./goals as questions
+import ./goals as questions { Request }
 import ./network as networks { Piece }
 import ./progress as progresses { Progress }
 import ./ranking
@@ -65,6 +66,8 @@ pub data Report {
   searches: Int,
 }
 
+pub data RankedReport { report: Report, ranking: Ranking }
+
 pub type Outcome = finished | out_of_budget
 
 // Returns a report on each connected piece, largest first. The answers to `goals` are exact, unless
@@ -91,9 +94,10 @@ pub fn measure(
   if budget is none {
     // With no budget to share, the pieces can be measured at once, and each forgotten when it's
     // done.
+    request = Request { goals: copy goals }
     var reports = List.filled(network.pieces.size, blank_report)
     reports.parallel_each((index, edit found) => {
-      found = measure_piece(network.pieces[index], goals)
+      found = measure_piece(network.pieces[index], request)
     })
 
     return reports
@@ -104,14 +108,40 @@ pub fn measure(
   survey.reports()
 }
 
-fn measure_piece(piece: Piece, goals: [Goal]) -> Report {
+fn measure_piece(piece: Piece, request: Request) -> Report {
   claim if piece.is_laid_out() {
-    result.is_true(piece) and every goal in goals { result.answers(goal) }
+    result.is_true(piece) and every goal in request.goals { result.answers(goal) }
   }
 
   var progress = Progress.new(piece)
-  _ = progress.pursue(piece, goals, none)
+  _ = progress.pursue(piece, request, none)
   report(piece, progress)
+}
+
+// The same as `measure`, but it also finds each piece's top k, and has no other goals by default.
+pub fn measure_top(
+  take network: Network,
+  top: Top,
+  goals: [Goal] = [],
+  budget: Budget? = none,
+) -> List<RankedReport> {
+  if budget is none {
+    request = Request.of_top(top, goals)
+    return parallel.map(network.pieces, piece => rank_piece(piece, request))
+  }
+
+  var survey = Survey.new(network)
+  _ = survey.run_top(top, goals, budget)
+  List.filled_by(
+    survey.progress.size,
+    index => ranked_report(survey.network.pieces[index], survey.progress[index], top),
+  )
+}
+
+fn rank_piece(piece: Piece, request: Request) -> RankedReport {
+  var progress = Progress.new(piece)
+  _ = progress.pursue(piece, request, none)
+  ranked_report(piece, progress, request.top)
 }
 
 // A measurement that can be read at any point, and then continued.
@@ -120,13 +150,13 @@ pub type Survey {
   progress: List<Progress>,  // One for each of the network's pieces.
   pub readonly searches: Size = 0,
 
-  // The last run's goals, and how many of the pieces it got past.
-  goals: List<Goal> = [],
+  // The last run's request, and how many of the pieces it got past.
+  request: Request = Request { goals: [] },
   finished: Size = 0,
 }
   claim @progress.size == @network.pieces.size
   claim @finished <= @progress.size
-    and every index in 0..@finished { @progress[index].known.has_met(@goals) }
+    and every index in 0..@finished { @progress[index].known.has_met(@request) }
   claim @searches == @progress.sum(piece => piece.searches())
   // However early the work stops, all that's known of each piece is true.
   claim every index, piece in @network.pieces {
@@ -145,17 +175,36 @@ pub fn Survey.run(edit self, goals: [Goal] = Goal.all, budget: Budget? = none) -
   claim if budget is some(limit) { @searches <= old @searches + limit }
   claim if result is :out_of_budget { budget is some(limit) and @searches == old @searches + limit }
 
-  claim (result is :finished) == every piece in @progress { piece.known.has_met(goals) }
+  claim (result is :finished) == every piece in @progress {
+    every goal in goals { goal.is_met(piece.known.bounds(goal.measure)) }
+  }
+
+  claim has_only_narrowed(@progress, old @progress)
+  claim identical(@network, old @network)
+
+  @pursue(Request { goals: copy goals }, budget)
+}
+
+// The same as `run`, but it also finds each piece's top k, and has no other goals by default.
+pub fn Survey.run_top(edit self, top: Top, goals: [Goal] = [], budget: Budget? = none) -> Outcome {
+  @pursue(Request.of_top(top, goals), budget)
+}
+
+fn Survey.pursue(edit self, request: Request, budget: Budget?) -> Outcome {
+  claim if budget is some(limit) { @searches <= old @searches + limit }
+  claim if result is :out_of_budget { budget is some(limit) and @searches == old @searches + limit }
+
+  claim (result is :finished) == every piece in @progress { piece.known.has_met(request) }
   claim has_only_narrowed(@progress, old @progress)
   claim identical(@network, old @network)
 
   // Looking over a finished piece takes a pass over its nodes, so this starts where it left off.
-  if goals != @goals { (@goals, @finished) = (copy goals, 0) }
+  if request != @request { (@request, @finished) = (request, 0) }
   searches_before = @searches
   while @finished < @progress.size {
     index = @finished
     left = budget.map(limit => Budget(limit - (@searches - searches_before)))
-    (spent, is_met) = @progress[index].pursue(@network.pieces[index], goals, left)
+    (spent, is_met) = @progress[index].pursue(@network.pieces[index], request, left)
     @searches += spent
     if not is_met { return :out_of_budget }
     @finished += 1

@@ -181,7 +181,7 @@ test "each run takes up where the last left off, whatever the pieces, goals and 
   var survey = Survey.new(build(30, links.map(((from, to)) => Link { from, to }), large))
   for (goals, budget) in jobs {
     _ = run_in_slices(edit survey, goals, budget)
-    expect survey.progress.all(piece => piece.known.meets(goals))
+    expect survey.progress.all(piece => piece.known.meets(Request { goals }))
   }
 }
 

@@ -4,11 +4,12 @@
 import ./batch { Lane, batch_size }
 import ./cover { Cover }
 import ./follow_ups { Step, follow_up }
-import ./goals { Goal }
+import ./goals { Goal, Request }
 import ./known { Finding, Known }
 import ./network { Piece }
 import ./ranking { Extreme }
 import ./shortlist { Shortlist, shortlist }
+import ./top { Top }
 
 pub type Plan = finished | singles(List<Step>) | batch(steps: List<Step>, is_of_hubs: Bool)
 
@@ -45,19 +46,19 @@ pub fn Planner.next_plan(
   piece: Piece,
   known: Known,
   cover: read Cover?,
-  goals: [Goal],
+  request: Request,
   searches: Int,
   may_batch: Bool,
 ) -> Plan {
-  claim if result is :finished { known.has_met(goals) }
+  claim if result is :finished { known.has_met(request) }
   claim if result is :batch(_, _) { piece.suits_batches() }
 
   if @rounds == 0 or @rounds == 1 and piece.kind is :shallow {
-    return @opening(piece, known, goals)
+    return @opening(piece, known, request)
   }
 
   most = if piece.suits_batches() { batch_size } else { round_size }
-  needs = @needs(piece, known, goals, most)
+  needs = @needs(piece, known, request, most)
   if needs.is_empty() { return :finished }
 
   // A sweep may have searched from a follow-up's source since it was chosen.
@@ -65,10 +66,14 @@ pub fn Planner.next_plan(
     step => not known.is_searched[step.source]
       and needs.any(need => need.goal == step.goal or step.goal.includes(need.goal))
   )
-  if not steps.is_empty() and not @can_spare(most, piece, known, searches) { steps.clear() }
+  if not steps.is_empty() and not @can_spare(most, piece, known, request.top, searches) {
+    steps.clear()
+  }
 
   if may_batch and piece.suits_batches() and @is_batch_due(piece, known, needs) {
-    if @indirect_batch(piece, known, cover, needs, searches) is some(plan) { return plan }
+    if @indirect_batch(piece, known, cover, needs, request.top, searches) is some(plan) {
+      return plan
+    }
 
     // A batch is quickest if its sources are alike, so this doesn't mix the goals until it has to.
     for need in needs { add_steps(edit steps, need.best.nodes, need.goal, known) }
@@ -88,17 +93,26 @@ pub fn Planner.next_plan(
 
 // Follow-ups and indirect batches may be from nodes that needed no search. Once searches have been
 // spent on groups, `count` more of those could take a run past one for each node.
-fn Planner.can_spare(self, count: Int, piece: Piece, known: Known, searches: Int) -> Bool {
-  not @has_grouped or searches + known.open_count() + count <= piece.nodes.size
+fn Planner.can_spare(
+  self,
+  count: Int,
+  piece: Piece,
+  known: Known,
+  top: Top,
+  searches: Int,
+) -> Bool {
+  not @has_grouped or searches + known.open_count(top) + count <= piece.nodes.size
 }
 
 // At first the bounds say too little to be worth ranking the nodes by.
-fn Planner.opening(self, piece: Piece, known: Known, goals: [Goal]) -> Plan {
-  claim if result is :finished { known.has_met(goals) }
+fn Planner.opening(self, piece: Piece, known: Known, request: Request) -> Plan {
+  claim if result is :finished { known.has_met(request) }
   claim result is not :batch(_, _)
 
-  goal = Goal.all.first_where(goal => is_distinct(goal, goals) and not known.meets([goal]))
-    else return :finished
+  goal = Goal.all.first_where(
+    goal => is_distinct(goal, request.goals)
+      and not goal.is_settled(known.bounds(goal.measure), request.top)
+  ) else return :finished
   if @rounds == 0 { return :singles([Step.new(piece.lowest, goal, known)]) }
 
   // In a shallow piece the hubs are central, and the rim has few links and is far from any source.
@@ -121,14 +135,14 @@ fn is_distinct(goal: Goal, wanted: [Goal]) -> Bool {
 }
 
 // Returns the goals that aren't met, starting with the one whose turn it is.
-fn Planner.needs(self, piece: Piece, known: Known, goals: [Goal], limit: Int) -> List<Need> {
-  claim if result.is_empty() { known.has_met(goals) }
+fn Planner.needs(self, piece: Piece, known: Known, request: Request, limit: Int) -> List<Need> {
+  claim if result.is_empty() { known.has_met(request) }
 
   var needs = List<Need>()
   for offset in 0..Goal.all.size {
     goal = Goal.all[(@turn + offset) % Goal.all.size]
-    if not is_distinct(goal, goals) { continue }
-    best = candidates(piece, known, goal, limit)
+    if not is_distinct(goal, request.goals) { continue }
+    best = candidates(piece, known, goal, request.top, limit)
     if best.count > 0 { needs.push(Need { goal, best }) }
   }
 
@@ -137,8 +151,8 @@ fn Planner.needs(self, piece: Piece, known: Known, goals: [Goal], limit: Int) ->
   if piece.kind is :deep
       and @rounds < 5
       and needs.any(need => need.goal is :median)
-      and not goals.any(goal => goal is :center | :radius) {
-    best = candidates(piece, known, :center, 1)
+      and not request.goals.any(goal => goal is :center | :radius) {
+    best = candidates(piece, known, :center, request.top, 1)
     if best.count > 0 { needs.insert(0, Need { goal: :center, best }) }
   }
 
@@ -153,10 +167,11 @@ fn Planner.indirect_batch(
   known: Known,
   cover: read Cover?,
   needs: [Need],
+  top: Top,
   searches: Int,
 ) -> Plan? {
   count = needs.sum(need => if need.goal.measure is :eccentricity { need.best.count } else { 0 })
-  if count <= batch_size or not @can_spare(batch_size, piece, known, searches) { return none }
+  if count <= batch_size or not @can_spare(batch_size, piece, known, top, searches) { return none }
   var steps = List<Step>()
   some(hubs) = cover else {
     for node in 0..piece.nodes.size {
@@ -192,11 +207,11 @@ fn add_steps(edit steps: List<Step>, sources: [Int], goal: Goal, known: Known) {
 }
 
 // Returns the most promising of the nodes whose bounds are too wide for the goal.
-fn candidates(piece: Piece, known: Known, goal: Goal, limit: Int) -> Shortlist {
-  claim result.count > 0 or goal.is_met(known.bounds(goal.measure))
+fn candidates(piece: Piece, known: Known, goal: Goal, top: Top, limit: Int) -> Shortlist {
+  claim result.count > 0 or goal.is_met_for(known.bounds(goal.measure), top)
 
   bounds = known.bounds(goal.measure)
-  best = goal.extreme.value(bounds)
+  best = goal.target(bounds, top)
   links = piece.links
   match goal.extreme {
     :least => shortlist(

@@ -1,5 +1,5 @@
 // How far one piece's measurement has got.
-import ./goals { Goal }
+import ./goals { Request }
 import ./known { Known }
 import ./network { Piece }
 import ./rounds { Rounds }
@@ -44,13 +44,13 @@ pub fn Progress.retraces(self) -> Size {
   if @method is :rounds(rounds) { rounds.retraces } else { 0 }
 }
 
-// Searches until the goals are met, or it has made `budget` searches. Returns how many it made, and
-// whether the goals are met.
-pub fn Progress.pursue(edit self, piece: Piece, goals: [Goal], budget: Budget?) -> (Size, Bool) {
+// Searches until the request is met, or it has made `budget` searches. Returns how many it made,
+// and whether it's met.
+pub fn Progress.pursue(edit self, piece: Piece, request: Request, budget: Budget?) -> (Size, Bool) {
   claim if budget is some(limit) { result.0 <= limit }
   claim result.1 or budget is some(limit) and result.0 == limit
   claim @searches() == (old self).searches() + result.0
-  claim result.1 == @known.has_met(goals)
+  claim result.1 == @known.has_met(request)
   claim @known.is_within(old @known)
   claim if (old self).is_true(piece) { @is_true(piece) }
 
@@ -59,8 +59,8 @@ pub fn Progress.pursue(edit self, piece: Piece, goals: [Goal], budget: Budget?) 
   // No count of searches can reach the largest Int, so a limit beyond that is the same as none.
   limit = budget?.checked_add(before) else Int.max_value()
   is_met = match edit @method {
-    :steps(steps) => steps.pursue(piece, edit @known, goals, limit)
-    :rounds(rounds) => rounds.pursue(piece, edit @known, goals, limit)
+    :steps(steps) => steps.pursue(piece, edit @known, request, limit)
+    :rounds(rounds) => rounds.pursue(piece, edit @known, request, limit)
   }
 
   (@searches() - before, is_met)

@@ -112,6 +112,10 @@ fn report(piece: Piece, progress: Progress) -> Report {
   }
 }
 
+fn ranked_report(piece: Piece, progress: Progress, top: Top) -> RankedReport {
+  RankedReport { report: report(piece, progress), ranking: ranking_of(piece, progress, top) }
+}
+
 fn ranking_of(piece: Piece, progress: Progress, top: Top) -> Ranking {
   totals = List.filled_by(piece.nodes.size, at => progress.known.total(at))
   Ranking.new(piece.nodes, totals, top)

@@ -9,7 +9,7 @@ import ./batch { Batch }
 import ./cover { Cover }
 import ./fan { Fan }
 import ./follow_ups { Step }
-import ./goals { Goal }
+import ./goals { Request }
 import ./known { Finding, Known }
 import ./medians { Medians, prepare_median }
 import ./network { Piece }
@@ -17,6 +17,7 @@ import ./pairs { Pairs }
 import ./planner { Plan, Planner }
 import ./search { Search }
 import ./sweep { Sweep }
+import ./top { Top }
 
 pub type Rounds {
   pub readonly searches: Size = 0,
@@ -28,7 +29,7 @@ pub type Rounds {
   cut: Round? = none,  // One that a budget cut short, or that has a path to trace.
 }
 
-type Round { goals: List<Goal>, size: Size, done: Size = 0, work: Work }
+type Round { request: Request, size: Size, done: Size = 0, work: Work }
 
 // A round's searches, and what they've found so far. The first `shown` of some single searches have
 // been learned from.
@@ -52,7 +53,7 @@ spec fn Rounds.has_true_parts(self, piece: Piece, known: Known) -> Bool {
 }
 
 spec fn Round.is_true(self, piece: Piece, known: Known, medians: Medians?) -> Bool {
-  (not @goals.has(:median) or known.has_totals()) and match @work {
+  (not @request.goals.has(:median) or known.has_totals()) and match @work {
     :singles(_, findings, _) => every finding in findings { finding.is_true(piece.links) }
     :batch(_, batch, _) =>
       piece.suits_batches() and batch.is_true(piece.links) and batch.lanes.size == @done
@@ -74,13 +75,13 @@ pub fn Rounds.new() -> Rounds { Rounds { planner: Planner.new(), pairs: Pairs.ne
 // How many searches it has made to narrow the bounds. These are kept within one for each node.
 fn Rounds.planned(self) -> Int { @searches - @retraces }
 
-// Searches until the goals are met, or it has made `limit` searches in all. Returns whether they're
+// Searches until the request is met, or it has made `limit` searches in all. Returns whether it's
 // met.
 pub fn Rounds.pursue(
   edit self,
   piece: Piece,
   edit known: Known,
-  goals: [Goal],
+  request: Request,
   limit: Int,
 ) -> Bool {
   claim old @searches <= @searches <= max(old @searches, limit)
@@ -91,7 +92,7 @@ pub fn Rounds.pursue(
   claim never uses Batch.search except [Rounds.advance]
   claim never uses Fan.search except [Rounds.advance]
   claim Rounds.advance.calls.size + Known.retrace.calls.size <= @searches - old @searches
-  claim result == known.has_met(goals)
+  claim result == known.has_met(request)
   claim known.is_within(old known)
   claim if (old self).is_true(piece, old known) { @is_true(piece, known) }
 
@@ -104,7 +105,7 @@ pub fn Rounds.pursue(
     invariant known.is_within(old known)
       and if (old self).is_true(piece, old known) { @is_true(piece, known) }
 
-    var round = @next_round(piece, edit known, goals) else return true
+    var round = @next_round(piece, edit known, request) else return true
     if round.done < round.size {
       count = min(limit - @searches, round.size - round.done)
       @advance(piece, edit known, edit round, count)
@@ -120,12 +121,12 @@ pub fn Rounds.pursue(
     }
   }
 
-  known.meets(goals)
+  known.meets(request)
 }
 
-// Returns none if no round is under way, and the goals are met.
-fn Rounds.next_round(edit self, piece: Piece, edit known: Known, goals: [Goal]) -> Round? {
-  claim if result is none { known.has_met(goals) }
+// Returns none if no round is under way, and the request is met.
+fn Rounds.next_round(edit self, piece: Piece, edit known: Known, request: Request) -> Round? {
+  claim if result is none { known.has_met(request) }
   claim known.is_within(old known)
   claim @searches == old @searches and @cut is none
   claim if (old self).is_true(piece, old known) {
@@ -134,26 +135,26 @@ fn Rounds.next_round(edit self, piece: Piece, edit known: Known, goals: [Goal]) 
   }
 
   if take @cut.take() is some(cut) {
-    if cut.goals == goals { return cut }
+    if cut.request == request { return cut }
 
-    // A round for other goals ends with the searches that it has made.
+    // A round for another request ends with the searches that it has made.
     return Round { ..cut, size: cut.done }
   }
 
-  if goals.has(:median) { known.keep_totals() }
+  if request.goals.has(:median) { known.keep_totals() }
 
   // The bounds on totals start from a round of single searches, however late the median is wanted.
-  may_batch = @medians is not none or not goals.has(:median)
-  plan = @planner.next_plan(piece, known, @cover, goals, @planned(), may_batch)
-  if @next_sweep(piece, known, plan) is some(sweep) {
-    return Round { goals: copy goals, size: sweep.groups.size, work: :sweep(sweep) }
+  may_batch = @medians is not none or not request.goals.has(:median)
+  plan = @planner.next_plan(piece, known, @cover, request, @planned(), may_batch)
+  if @next_sweep(piece, known, plan, request.top) is some(sweep) {
+    return Round { request, size: sweep.groups.size, work: :sweep(sweep) }
   }
 
   match take plan {
     :finished => none
-    :singles(steps) => Round { goals: copy goals, size: steps.size, work: :singles(steps, [], 0) }
+    :singles(steps) => Round { request, size: steps.size, work: :singles(steps, [], 0) }
     :batch(steps, is_of_hubs) => Round {
-      goals: copy goals,
+      request,
       size: steps.size,
       work: :batch(steps, Batch.new(piece.nodes.size), is_of_hubs),
     }
@@ -162,7 +163,7 @@ fn Rounds.next_round(edit self, piece: Piece, edit known: Known, goals: [Goal]) 
 
 // A sweep says little of eccentricities, so it only replaces a plan that's all for the median, and
 // waits until the planner has had time to find a central node.
-fn Rounds.next_sweep(edit self, piece: Piece, known: Known, plan: Plan) -> Sweep? {
+fn Rounds.next_sweep(edit self, piece: Piece, known: Known, plan: Plan, top: Top) -> Sweep? {
   claim if (old self).has_true_parts(piece, known) {
     @has_true_parts(piece, known)
       and if result is some(sweep) {
@@ -173,7 +174,7 @@ fn Rounds.next_sweep(edit self, piece: Piece, known: Known, plan: Plan) -> Sweep
   if @planned() < 5 or not plan.is_all_for(:median) { return none }
   unspent = piece.nodes.size - @planned()
   edit medians = @medians else return none
-  sweep = try medians.next_sweep(piece, known, () => unspent - known.open_count())
+  sweep = try medians.next_sweep(piece, known, top, () => unspent - known.open_count(top))
   @planner.has_grouped |= sweep.groups.any(group => group.size > 1)
   sweep
 }
@@ -204,7 +205,7 @@ fn Rounds.advance(edit self, piece: Piece, edit known: Known, edit round: Round,
     :singles(steps, findings, shown) => {
       findings.append(search_each(piece, steps[start..end], known.has_totals()))
       if end < round.size {
-        shown += show_early(piece, edit known, round.goals, findings[shown..])
+        shown += show_early(piece, edit known, round.request, findings[shown..])
       }
     }
     :batch(steps, batch, _) => batch.search(piece.links, steps[start..end].map(step => step.source))
@@ -229,7 +230,7 @@ fn search_each(piece: Piece, steps: [Step], has_totals: Bool) -> List<Finding> {
 // Shows a caller what a round has found so far, and returns how many findings that was. It stops
 // before one that would meet the goals, or the run would end where a larger budget would have gone
 // on.
-fn show_early(piece: Piece, edit known: Known, goals: [Goal], findings: [Finding]) -> Size {
+fn show_early(piece: Piece, edit known: Known, request: Request, findings: [Finding]) -> Size {
   claim known.is_within(old known)
   claim if (old known).is_true(piece)
       and (every finding in findings { finding.is_true(piece.links) }) {
@@ -239,7 +240,7 @@ fn show_early(piece: Piece, edit known: Known, goals: [Goal], findings: [Finding
   for at in 0..findings.size {
     var tried = known
     tried.learn(piece, findings[at..at + 1])
-    if tried.meets(goals) { return at }
+    if tried.meets(request) { return at }
     known = tried
   }
 
@@ -268,7 +269,7 @@ fn Rounds.retrace(edit self, piece: Piece, edit known: Known, source: Int) {
   known.retrace(piece, source)
 }
 
-// Learns from the searches that a round has made, which are all of them unless the goals changed.
+// Learns from the searches that a round has made, which are all of them unless the request changed.
 fn Rounds.finish(edit self, piece: Piece, edit known: Known, take round: Round) {
   claim known.is_within(old known)
   claim @searches == old @searches
@@ -281,9 +282,12 @@ fn Rounds.finish(edit self, piece: Piece, edit known: Known, take round: Round) 
   match take round.work {
     :singles(steps, findings, shown) => {
       known.learn(piece, findings[shown..])
-      if round.goals.has(:median) { @bound_totals(piece, edit known, findings) }
+      if round.request.goals.has(:median) {
+        @bound_totals(piece, edit known, findings, round.request.top)
+      }
+
       @planner.review(piece, known, steps, findings)
-      if not piece.suits_batches() and round.goals.any(goal => goal.extreme is :greatest) {
+      if not piece.suits_batches() and round.request.goals.any(goal => goal.extreme is :greatest) {
         @pairs.apply(piece, searches_of(findings), edit known)
       }
     }
@@ -298,14 +302,14 @@ fn Rounds.finish(edit self, piece: Piece, edit known: Known, take round: Round) 
     }
     :sweep(sweep) => {
       edit medians = @medians else panic("a sweep is for the median")
-      medians.review_sweep(piece, sweep, edit known)
+      medians.review_sweep(piece, sweep, edit known, round.request.top)
     }
   }
 
   if edit @cover is some(cover) { cover.apply(piece, edit known) }
 }
 
-fn Rounds.bound_totals(edit self, piece: Piece, edit known: Known, findings: [Finding]) {
+fn Rounds.bound_totals(edit self, piece: Piece, edit known: Known, findings: [Finding], top: Top) {
   claim known.is_within(old known)
   claim @searches == old @searches
   claim if (old self).has_true_parts(piece, old known)
@@ -320,7 +324,7 @@ fn Rounds.bound_totals(edit self, piece: Piece, edit known: Known, findings: [Fi
   }
 
   if not piece.links.is_tree() and edit @medians is some(medians) {
-    medians.review(piece, findings, edit known)
+    medians.review(piece, findings, edit known, top)
   }
 }
 

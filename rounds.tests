@@ -1,6 +1,9 @@
 import ./adjacency { Link }
 import ./bench/shapes { Shape }
+import ./goals { Goal }
 import ./helpers { build }
+
+fn asking(goals: [Goal]) -> Request { Request { goals: copy goals } }
 
 fn ring() -> Piece {
   build(41, List.filled_by(41, node => Link { from: node, to: (node + 1) % 41 }), 2).pieces[0]
@@ -9,7 +12,7 @@ fn ring() -> Piece {
 test "a ring takes one search from each node, four at once after the first" {
   piece = ring()
   var rounds = Rounds.new(), known = Known.new(piece), sizes = List<Int>()
-  while rounds.next_round(piece, edit known, Goal.all) is some(planned) {
+  while rounds.next_round(piece, edit known, asking(Goal.all)) is some(planned) {
     var round = copy planned
     sizes.push(round.size)
     rounds.advance(piece, edit known, edit round, round.size)
@@ -24,7 +27,7 @@ test "a search that a budget cuts off from its round is shown at once" {
   piece = ring()
   var rounds = Rounds.new(), known = Known.new(piece)
   for searches in 1..10 {
-    expect not rounds.pursue(piece, edit known, [:rim], searches)
+    expect not rounds.pursue(piece, edit known, asking([:rim]), searches)
     expect known.eccentricities.count(bounds => bounds.is_exact()) >= searches
   }
 }
@@ -32,8 +35,8 @@ test "a search that a budget cuts off from its round is shown at once" {
 test "totals that weren't wanted at first don't need a second search" {
   piece = ring()
   var rounds = Rounds.new(), known = Known.new(piece)
-  expect rounds.pursue(piece, edit known, [:rim], 99) and not known.has_totals()
-  expect rounds.pursue(piece, edit known, [:median], 99) and rounds.searches == 41
+  expect rounds.pursue(piece, edit known, asking([:rim]), 99) and not known.has_totals()
+  expect rounds.pursue(piece, edit known, asking([:median]), 99) and rounds.searches == 41
 }
 
 test "a batch's or a sweep's new longest path waits for a run with room, whatever its goals" {
@@ -41,14 +44,14 @@ test "a batch's or a sweep's new longest path waits for a run with room, whateve
   piece = build(size, Shape.scattered.links(size, max_length), 2).pieces[0]
   var rounds = Rounds.new(), known = Known.new(piece)
   while not (rounds.cut is some(round) and round.done == round.size) {
-    expect not rounds.pursue(piece, edit known, [goal], rounds.searches + 1)
+    expect not rounds.pursue(piece, edit known, asking([goal]), rounds.searches + 1)
   }
 
   (searches, longest) = (rounds.searches, known.longest_distance)
   next = each(Goal.all)
-  _ = rounds.pursue(piece, edit known, [next], searches)
+  _ = rounds.pursue(piece, edit known, asking([next]), searches)
   expect rounds.searches == searches and known.longest_distance == longest
-  _ = rounds.pursue(piece, edit known, [next], searches + 1)
+  _ = rounds.pursue(piece, edit known, asking([next]), searches + 1)
   expect rounds.searches == searches + 1 and known.longest_distance > longest
   expect rounds.cut is none
 }

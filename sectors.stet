@@ -14,6 +14,7 @@ import ./goals { Goal }
 import ./known { Known }
 import ./network { Piece }
 import ./search { Search }
+import ./top { Top }
 
 pub const sector_count = 64
 
@@ -24,6 +25,7 @@ pub type Sectors {
   pub readonly sector_of: List<u8>,
   sizes: [u32; sector_count],
   scale: Scale,
+  pub readonly top: Top,  // The candidates are the nodes that are open for this k.
   candidates: List<Candidate> = [],
 }
 
@@ -66,6 +68,7 @@ pub fn Sectors.start(
   central: Search,
   searches: [Search],
   edit known: Known,
+  top: Top,
 ) -> Sectors? {
   spec links = piece.links
   spec is_true = (old known).is_true(piece)
@@ -76,8 +79,8 @@ pub fn Sectors.start(
     known.is_true(piece) and if result is some(sectors) { sectors.is_true(links) }
   }
 
-  var sectors = Sectors.new(piece, central)
-  nodes = known.open_totals()
+  var sectors = Sectors.new(piece, central, top)
+  nodes = known.open_totals(top)
   means = parallel.map(searches, search => sectors.means_from(piece, search))
   lows = parallel.map(nodes, node => sectors.least_total(piece, searches, means, node))
   for at, node in nodes {
@@ -86,7 +89,7 @@ pub fn Sectors.start(
     known.raise_total(node, lows[at])
   }
 
-  open = known.open_totals()
+  open = known.open_totals(top)
   if open.size > piece.nodes.size / 4 { return none }
   sectors.candidates = open.map(node => Candidate { node })
   prove every node in open {
@@ -136,7 +139,7 @@ inline fn Sectors.least_total(
 }
 
 // The sectors are runs of the branches from a central node, since a branch lies in one direction.
-fn Sectors.new(piece: Piece, central: Search) -> Sectors {
+fn Sectors.new(piece: Piece, central: Search, top: Top) -> Sectors {
   claim result.candidates.size == 0 and result.is_true(piece.links)
 
   order = Branches.new(piece.links, central).order
@@ -154,7 +157,8 @@ fn Sectors.new(piece: Piece, central: Search) -> Sectors {
   }
 
   spare_bits = 30 - u64(piece.distance_limit).bit_width()
-  Sectors { sector_of, sizes, scale: Scale { up: max(0, spare_bits), down: max(0, -spare_bits) } }
+  scale = Scale { up: max(0, spare_bits), down: max(0, -spare_bits) }
+  Sectors { sector_of, sizes, scale, top }
 }
 
 // The nodes that `apply` will ask about, in order.
@@ -245,7 +249,7 @@ pub fn Sectors.apply(
     known.raise_total(candidate.node, lows[at])
   }
 
-  least = known.least_total()
+  least = known.top_totals(@top)
   @candidates.retain(candidate => Goal.median.is_held_up_by(known.totals[candidate.node], least))
 }
 

@@ -13,9 +13,9 @@ test "a few searches together rule out more than they do apart, and keep every t
   var known = Known.new(piece)
   known.keep_totals()
   known.learn(piece, findings)
-  open_before = known.open_totals()
+  open_before = known.open_totals(1)
   searches = findings.map(finding => finding.search)
-  expect Sectors.start(piece, central.search, searches, edit known) is not none
-  expect known.open_totals().size < open_before.size / 2
+  expect Sectors.start(piece, central.search, searches, edit known, 1) is not none
+  expect known.open_totals(1).size < open_before.size / 2
   for node, finding in all { expect known.totals[node].has(finding.total) }
 }

@@ -1,6 +1,6 @@
 // Makes a small piece's searches, one at a time.
 import ./follow_ups { Step, follow_up }
-import ./goals { Goal }
+import ./goals { Goal, Request }
 import ./known { Finding, Known }
 import ./medians { prepare_median }
 import ./network { Piece }
@@ -15,18 +15,24 @@ pub type Steps {
 
 pub fn Steps.new() -> Steps { Steps {} }
 
-// Searches until the goals are met, or it has made `limit` searches in all. Returns whether they're
+// Searches until the request is met, or it has made `limit` searches in all. Returns whether it's
 // met.
-pub fn Steps.pursue(edit self, piece: Piece, edit known: Known, goals: [Goal], limit: Int) -> Bool {
+pub fn Steps.pursue(
+  edit self,
+  piece: Piece,
+  edit known: Known,
+  request: Request,
+  limit: Int,
+) -> Bool {
   claim old @searches <= @searches <= max(old @searches, limit)
   claim result or @searches >= limit
   claim Piece.search.calls.size == @searches - old @searches
   claim never uses Search.new except [Piece.search]
-  claim result == known.has_met(goals)
+  claim result == known.has_met(request)
   claim known.is_within(old known)
   claim if (old known).is_true(piece) and (old known).has_totals() { known.is_true(piece) }
 
-  while @next_step(known, goals) is some(step) {
+  while @next_step(known, request) is some(step) {
     if @searches >= limit { return false }
     @advance(piece, edit known, step)
   }
@@ -35,24 +41,24 @@ pub fn Steps.pursue(edit self, piece: Piece, edit known: Known, goals: [Goal], l
 }
 
 // Returns the search to make next, or none if all the goals are met.
-fn Steps.next_step(self, known: Known, goals: [Goal]) -> Step? {
-  claim (result is none) == known.has_met(goals)
+fn Steps.next_step(self, known: Known, request: Request) -> Step? {
+  claim (result is none) == known.has_met(request)
 
-  if @follow_up is some((source, goal)) and candidate(known, goal, goals) is not none {
+  if @follow_up is some((source, goal)) and candidate(known, goal, request) is not none {
     return Step { ..Step.new(source, goal, known), is_follow_up: true }
   }
 
   for offset in 0..Goal.all.size {
     goal = Goal.all[(@turn + offset) % Goal.all.size]
-    if candidate(known, goal, goals) is some(source) { return Step.new(source, goal, known) }
+    if candidate(known, goal, request) is some(source) { return Step.new(source, goal, known) }
   }
 
   none
 }
 
-fn candidate(known: Known, goal: Goal, wanted: [Goal]) -> Int? {
-  if wanted.has(goal) {
-    goal.best_candidate(known.bounds(goal.measure), known.totals)
+fn candidate(known: Known, goal: Goal, request: Request) -> Int? {
+  if request.goals.has(goal) {
+    goal.best_candidate(known.bounds(goal.measure), known.totals, request.top)
   } else {
     none
   }

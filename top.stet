@@ -46,6 +46,20 @@ internal fn Ranking.new(nodes: [u32], totals: [Bounds], top: Top) -> Ranking {
   Ranking { cutoff, entries }
 }
 
+// Whether each node either has an exact total, or is certainly beaten by `top` others.
+pub spec fn is_ranked(totals: [Bounds], top: Int) -> Bool {
+  totals.size > 0 and every total in totals {
+    total.is_exact() or totals.count(other => other.high < total.low) >= top
+  }
+}
+
+// Returns the high bound on the cutoff. A node is ruled out just when its low bound is over this.
+pub fn highest_cutoff(totals: [Bounds], top: Top) -> Int {
+  require totals.size > 0
+
+  in_order(totals.map(total => total.high))[min(top, totals.size) - 1]
+}
+
 fn in_order(take values: List<Int>) -> List<Int> {
   values.sort_by_int(value => value)
   values

@@ -1,5 +1,5 @@
 // Checks the package against Floyd and Warshall's all-pairs algorithm, after every search.
-import netcenter { Bounds, Goal, Link, Network, NodeSet, Report, Survey, measure }
+import netcenter { Bounds, Goal, Link, Network, NodeSet, Report, Survey, measure, measure_top }
 import random
 import ../bench/shapes { Shape }
 import ../helpers {
@@ -154,6 +154,42 @@ fn checked_run(edit survey: Survey, model: Model, goals: [Goal], budget: Size) -
   is_finished
 }
 
+// The same, for a run that also asks for a top k.
+fn checked_top_run(
+  edit survey: Survey,
+  model: Model,
+  top: Int,
+  goals: [Goal],
+  budget: Size,
+) -> Bool {
+  before = survey
+  is_finished = survey.run_top(top, goals, budget) == :finished
+  spent = survey.searches - before.searches
+  expect if is_finished { spent <= budget } else { spent == budget }
+  expect is_finished
+    == (survey.rankings(top).all(ranking => ranking.exact() is not none)
+      and survey.reports().all(report => goals.all(goal => is_answered(report, goal))))
+  model.check(survey)
+  model.check_rankings(survey, top)
+  check_nothing_widened(survey, before)
+  check_rankings_narrowed(survey, before, top)
+  is_finished
+}
+
+fn check_top_search_by_search(size: Int, links: [Link], top: Int, goals: [Goal]) {
+  model = Model.new(size, links)
+  for large in [size + 1, 2] {
+    network = build(size, links, large)
+    var survey = Survey.new(network)
+    while not checked_top_run(edit survey, model, top, goals, 1) {}
+    for budget in [none, some(survey.searches)] {
+      pieces = measure_top(network, top, goals, budget)
+      expect pieces.map(piece => piece.report) == survey.reports()
+      expect pieces.map(piece => piece.ranking) == survey.rankings(top)
+    }
+  }
+}
+
 fn check_search_by_search(size: Int, links: [Link], goals: [Goal]) {
   model = Model.new(size, links)
   for large in [size + 1, 2] {
@@ -181,6 +217,7 @@ fn check_every_network(size: Int, lengths: [Int]) {
     }
 
     check_search_by_search(size, links, Goal.all)
+    for top in 1..=size { check_top_search_by_search(size, links, top, []) }
   }
 }
 
@@ -200,6 +237,7 @@ test "larger random networks, for each goal alone" {
     })
 
     check_search_by_search(size, links, [Goal.all[seed % Goal.all.size]])
+    check_top_search_by_search(size, links, 1 + seed, Goal.all.filter(_ => rng.below(4) == 0))
   }
 }
 
@@ -234,6 +272,25 @@ test "any links, under any series of goals and budgets" (
 
   // Each search might need another to trace its path.
   expect checked_run(edit survey, model, Goal.all, 20)
+}
+
+test "and under any series in which some runs ask for a top k" (
+  drawn: List<(Node, Node, u32)>,
+  runs: List<(Node, List<Goal>, Budget)>,
+  large: Node,
+) {
+  links = drawn.map(((from, to, length)) => Link { from, to, length })
+  model = Model.new(10, links)
+  var survey = Survey.new(build(10, links, large))
+  for (top, goals, budget) in runs {
+    _ = if top == 0 {
+      checked_run(edit survey, model, goals, budget)
+    } else {
+      checked_top_run(edit survey, model, top, goals, budget)
+    }
+  }
+
+  expect checked_top_run(edit survey, model, Int.max_value(), Goal.all, 20)
 }
 
 test "each piece is measured as if it were the whole network" (
