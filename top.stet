@@ -57,7 +57,11 @@ pub spec fn is_ranked(totals: [Bounds], top: Int) -> Bool {
 pub fn highest_cutoff(totals: [Bounds], top: Top) -> Int {
   require totals.size > 0
 
-  in_order(totals.map(total => total.high))[min(top, totals.size) - 1]
+  // A sample's cutoff is no lower than the whole piece's, and leaves few nodes to sort.
+  count = min(top, totals.size)
+  stride = (totals.size / count).isqrt()
+  limit = in_order(List.filled_by(totals.size / stride, at => totals[at * stride].high))[count - 1]
+  in_order(totals.filter(total => total.high <= limit).map(total => total.high))[count - 1]
 }
 
 fn in_order(take values: List<Int>) -> List<Int> {

@@ -35,5 +35,6 @@ test "any bounds give the ranking that its definition does" (
   for top in [1 + less, totals.size, Int.max_value() - less] {
     expect Ranking.new(nodes.map(node => u32(node)), totals, top)
       == plain_ranking(nodes, totals, top)
+    expect highest_cutoff(totals, top) == plain_ranking(nodes, totals, top).cutoff.high
   }
 }
