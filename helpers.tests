@@ -134,6 +134,22 @@ pub fn portable_social(size: Int, max_length: Int) -> List<Link> {
   links
 }
 
+// A square grid of streets that's as easy to build.
+pub fn portable_grid(width: Int, max_length: Int) -> List<Link> {
+  var state = 1, links = List<Link>()
+  for from in 0..width * width {
+    if from % width > 0 {
+      links.push(Link { from, to: from - 1, length: draw(edit state) % max_length + 1 })
+    }
+
+    if from >= width {
+      links.push(Link { from, to: from - width, length: draw(edit state) % max_length + 1 })
+    }
+  }
+
+  links
+}
+
 fn draw(edit state: Int) -> Int {
   state = state * 48_271 % 2_147_483_647
   state

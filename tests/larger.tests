@@ -1,9 +1,9 @@
 // Checks networks that are too large for all_pairs.tests, against a search from every node.
 import graph
-import netcenter { Goal, Link, Network, Survey, measure }
+import netcenter { Goal, Link, Network, Survey, measure, measure_top }
 import random
 import ../bench/shapes { Shape }
-import ../helpers { build, scaled }
+import ../helpers { build, check_ranking_narrowed, scaled }
 import ./truth { Truth }
 
 const size = 500
@@ -65,6 +65,61 @@ test "and any whose lengths are up to the longest that it accepts" (seed: u64) {
   while survey.run([:median], 1 + rng.below(60)) is :out_of_budget { truth.check_bounds(survey) }
   expect survey.run() == :finished
   truth.check_bounds(survey)
+  truth.check_answers(survey.reports())
+}
+
+test "each kind gets the top k that a search from every node gives, however its rounds are cut" {
+  set_time_limit(120s)
+  links = each(Shape.all).links(size, each(1, 100))
+  truth = Truth.new(size, links)
+  network = build(size, links, 2)
+  for (top, goals) in [(7, List<Goal>()), (40, Goal.all.list()), (size, List<Goal>())] {
+    var survey = Survey.new(network), budget = 1
+    while survey.run_top(top, goals, budget) is :out_of_budget {
+      truth.check_rankings(survey, top)
+      budget += 6
+    }
+
+    truth.check_bounds(survey)
+    truth.check_rankings(survey, top)
+    expect survey.rankings(top).all(ranking => ranking.exact() is not none)
+    pieces = measure_top(network, top, goals)
+    expect pieces.map(piece => piece.report) == survey.reports()
+    expect pieces.map(piece => piece.ranking) == survey.rankings(top)
+  }
+}
+
+test "and so does any damaged one, if k and the goals change in the middle of its rounds" (
+  seed: u64,
+) {
+  set_time_limit(120s)
+  var rng = random.new(seed)
+  count = 100 + rng.below(400)
+  shape = Shape.all[rng.below(Shape.all.size)]
+  (max_length, less) = [(1, 0), (1, 0), (3, 1), (100, 0), (50_000, 0), (1 << 31, 0)][rng.below(6)]
+  kept = shape.links(count, max_length).filter(_ => rng.below(30) > 0)
+  links = kept.map(link => Link { ..link, length: link.length - less })
+  truth = Truth.new(count, links)
+
+  var survey = Survey.new(build(count, links, 2))
+  for _ in 0..8 {
+    (top, budget) = (1 + rng.below(1 << rng.below(7)), 1 << rng.below(8))
+    goals = Goal.all.filter(_ => rng.below(4) == 0)
+    before = survey.rankings(top)
+    _ = if rng.below(4) == 0 {
+      survey.run(goals, budget)
+    } else {
+      survey.run_top(top, goals, budget)
+    }
+
+    truth.check_values(survey)
+    truth.check_rankings(survey, top)
+    for at, ranking in survey.rankings(top) { check_ranking_narrowed(ranking, before[at]) }
+  }
+
+  // Each search might need another to trace its path.
+  expect survey.run_top(30, Goal.all, 2 * count) == :finished
+  truth.check_rankings(survey, 30)
   truth.check_answers(survey.reports())
 }
 

@@ -1,7 +1,8 @@
 // The top k of some networks whose answers were worked out elsewhere.
-import netcenter { Link, Network, Ranking, Standing, Survey, measure_top }
+import netcenter { Goal, Link, Network, RankedReport, Ranking, Standing, Survey, measure_top }
 import sim
 import tasks
+import ../helpers { check_ranking_narrowed, portable_grid, portable_social }
 
 fn fork() -> Network {
   Network.unweighted(6, [(0, 1), (1, 2), (2, 3), (3, 4), (3, 5)])
@@ -60,3 +61,97 @@ test "before any search, all six of six nodes are certain, but there's no exact 
 }
 
 expect Survey.new(Network.unweighted(0, [])).rankings(1).is_empty()
+
+fn grid(width: Int, max_length: Int) -> Network {
+  Network.weighted(width * width, portable_grid(width, max_length))
+}
+
+fn social(max_length: Int) -> Network {
+  Network.weighted(20_000, portable_social(20_000, max_length))
+}
+
+test "the grid is the one that the answers are for" {
+  links = portable_grid(150, 100)
+  expect links.first() == Link { from: 1, to: 0, length: 72 }
+  expect links.last() == Link { from: 22_499, to: 22_349, length: 26 }
+}
+
+test "the top 5 of an even grid has twelve nodes" {
+  inner = [2414, 2415, 2484, 2485].map(node => "{node} (1, 171500)")
+  outer = [2344, 2345, 2413, 2416, 2483, 2486, 2554, 2555].map(node => "{node} (5, 171640)")
+  expect described(grid(70, 1), 5) == ["{(inner + outer).join(", ")} up to 171640"]
+}
+
+// Checks the sums of a top 100's nodes and totals, and its first three entries and its last.
+fn check_hundred(piece: RankedReport, nodes: Int, totals: Int, ends: Str) {
+  found = standings(piece.ranking)
+  expect found.size == 100 and piece.report.searches < 4000
+  expect found.sum(entry => entry.node) == nodes and found.sum(entry => entry.total) == totals
+  expect "{listed(found[..3])} to {listed(found[99..])}" == ends
+}
+
+test "the top 100 of a street grid" {
+  set_time_limit(120s)
+  check_hundred(
+    measure_top(grid(150, 100), 100)[0],
+    1_217_512,
+    4_467_398_914,
+    "12225 (1, 44182404), 12825 (2, 44200784), 12824 (3, 44213345) to 11020 (100, 45141218)",
+  )
+}
+
+test "the top 100 of a social network with equal lengths" {
+  set_time_limit(120s)
+  check_hundred(
+    measure_top(social(1), 100)[0],
+    28_949,
+    6_787_269,
+    "0 (1, 54396), 2 (2, 55000), 1 (3, 58369) to 466 (100, 70865)",
+  )
+}
+
+test "the top 100 of one with long lengths, and all five goals in the same call" {
+  set_time_limit(120s)
+  [piece] = measure_top(social(1_000_000), 100, Goal.all) else panic("one piece")
+  check_hundred(
+    piece,
+    608_389,
+    1_305_345_756_949,
+    "1 (1, 12471082082), 0 (2, 12521718428), 12075 (3, 12533106452) to 4500 (100, 13417571414)",
+  )
+
+  report = piece.report
+  expect report.diameter.exact() == 3_217_006 and report.rim.exact() == [11_066, 19_601]
+  expect report.radius.exact() == 1_653_820 and report.center.exact() == [109]
+  expect report.median.exact() == [1]
+}
+
+test "a top 10 in runs of 50 searches, then the top 100, and then less for nothing" {
+  set_time_limit(120s)
+  network = social(10_000)
+  var survey = Survey.new(network), is_finished = false
+  while not is_finished {
+    (searches, before) = (survey.searches, survey.rankings(10)[0])
+    is_finished = survey.run_top(10, budget: 50) is :finished
+    expect survey.searches <= searches + 50
+
+    // Each has the next within it, so they're all true if the last is.
+    check_ranking_narrowed(survey.rankings(10)[0], before)
+  }
+
+  [ten] = survey.rankings(10) else panic("one piece")
+  expect standings(ten).map(entry => entry.node)
+    == [0, 3214, 7985, 14_951, 4, 10, 699, 970, 6706, 19_159]
+  expect standings(ten).map(entry => entry.rank) == List.filled_by(10, at => at + 1)
+  expect ten.cutoff.exact() == 118_376_230
+  expect measure_top(network, 10) == [RankedReport { report: survey.reports()[0], ranking: ten }]
+
+  expect survey.run_top(100) == :finished
+  hundred = standings(survey.rankings(100)[0])
+  expect hundred.size == 100 and hundred.sum(entry => entry.node) == 585_963
+  expect listed(hundred[99..]) == "116 (100, 126132963)"
+
+  searches = survey.searches
+  expect survey.run_top(10) == :finished and survey.run([:median]) == :finished
+  expect survey.searches == searches
+}

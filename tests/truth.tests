@@ -1,6 +1,6 @@
 // The true answers for a network, from a plain search that shares no code with the package.
 import netcenter { Link, Report, Survey }
-import ../helpers { check_search_counts }
+import ../helpers { check_ranking, check_search_counts }
 
 pub type Truth {
   rows: List<Map<Int, Int>>,  // Each node's neighbors, and the shortest link to each.
@@ -94,12 +94,24 @@ pub fn Truth.check_answers(self, reports: [Report]) {
 }
 
 pub fn Truth.check_bounds(self, survey: Survey) {
+  @check_values(survey)
+  check_search_counts(survey)
+}
+
+// The same, for a survey that may have had more searches than nodes, because its k has risen.
+pub fn Truth.check_values(self, survey: Survey) {
   for node, total in @totals {
     expect survey.eccentricity(node).has(@eccentricities[node]) and survey.total(node).has(total)
   }
 
   for piece in survey.reports() { @check_path(piece) }
-  check_search_counts(survey)
+}
+
+pub fn Truth.check_rankings(self, survey: Survey, top: Int) {
+  rankings = survey.rankings(top)
+  for at, piece in survey.reports() {
+    check_ranking(rankings[at], piece.nodes, piece.nodes.map(node => @totals[node]), top)
+  }
 }
 
 fn Truth.check_path(self, piece: Report) {
