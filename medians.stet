@@ -106,6 +106,8 @@ pub fn Medians.next_sweep(
     @is_true(piece) and if result is some(sweep) { @has_true_sweep(piece.links, sweep) }
   }
 
+  // Sectors keep no record of the nodes that a smaller k ruled out, so a larger one starts afresh.
+  if @sectors is some(sectors) and sectors.top < top { @sectors = none }
   if piece.kind is :deep and @sectors is none { return none }
 
   // A batch is far quicker than a fan. So where they suit, there are only sweeps of groups, and

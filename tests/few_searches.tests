@@ -1,5 +1,5 @@
 // A poor choice of sources gives the right answers slowly, so only these tests would notice one.
-import netcenter { Goal, Link, Network, Survey, measure }
+import netcenter { Goal, Link, Network, Survey, measure, measure_top }
 import random
 import ../bench/shapes { Shape }
 import ../helpers { build, check_search_counts, scaled }
@@ -149,4 +149,15 @@ test "so do any goals in any order, each run to its end" (seed: u64, goals: List
   for goal in goals { _ = survey.run([goal]) }
   expect survey.run() == :finished
   check_search_counts(survey)
+}
+
+test "the top 100 costs no more for coming after the median" {
+  set_time_limit(120s)
+  shape = each(Shape.streets, :grid)
+  network = Network.weighted(8 * size, shape.links(8 * size, each(1, 100, 30_000)))
+  var survey = Survey.new(network)
+  _ = survey.run([:median])
+  before = survey.reports()[0].searches
+  _ = survey.run_top(100)
+  expect survey.reports()[0].searches - before <= measure_top(network, 100)[0].report.searches
 }
