@@ -2,6 +2,7 @@
 // piece.
 import ./adjacency { Adjacency }
 import ./branches { tree_totals }
+import ./clusters { Clusters }
 import ./fan { Fan }
 import ./goals { Goal }
 import ./known { Finding, Known }
@@ -19,7 +20,8 @@ pub type Medians {
   waiting: List<Search> = [],
   sectors: Sectors? = none,
   fan: Fan? = none,
-  span: Int = Int.max_value(),  // How many nodes the next groups may cover.
+  span: Int = Int.max_value(),  // How many nodes the median's next groups may cover.
+  clusters: Clusters? = none,   // A top k's groups come from these instead.
 }
 
 // Whether all that it keeps is true of the piece.
@@ -110,9 +112,12 @@ pub fn Medians.next_sweep(
   if @sectors is some(sectors) and sectors.top < top { @sectors = none }
   if piece.kind is :deep and @sectors is none { return none }
 
-  // A batch is far quicker than a fan. So where they suit, there are only sweeps of groups, and
-  // those only start if the neighborhoods have left much of the piece open.
-  if piece.suits_batches() and (@span <= sweep_size or spare() < sweep_size) { return none }
+  // A batch is far quicker than a fan. So where they suit, there are only sweeps of groups for the
+  // median, and those only start if the neighborhoods have left much of the piece open.
+  if piece.suits_batches() and (top > 1 or @span <= sweep_size or spare() < sweep_size) {
+    return none
+  }
+
   nodes = known.open_totals(top)
   if nodes.size < min_sweep { return none }
   if piece.suits_batches() and @fan is none and nodes.size <= piece.nodes.size / 8 { return none }
@@ -124,6 +129,14 @@ pub fn Medians.next_sweep(
   var open = nodes.map(node => Int(fan.ranks[node])).filter(rank => rank < fan.near_count)
   if open.size < min_sweep { return none }
   open.sort_by_int(rank => rank)
+  if top > 1 {
+    if piece.kind is :deep or spare() < sweep_size { return Sweep.of_nodes(open) }
+    if @clusters is none { @clusters = Clusters.new(piece.nodes.size) }
+    near = open.map(rank => Int(fan.nodes[rank]))
+    groups = (try @clusters).best_groups(piece.links, @central, known.totals, near, sweep_size)
+    return Sweep.new(groups.map(group => group.map(node => Int(fan.ranks[node]))), open)
+  }
+
   @span = min(@span, open.size)
   if piece.kind is :shallow and @span > sweep_size and spare() >= sweep_size {
     Sweep.of_groups(open, @span)
@@ -173,6 +186,15 @@ pub fn Medians.review_sweep(edit self, piece: Piece, sweep: Sweep, edit known: K
 
   fan = @fan else panic("a sweep has a fan")
   sweep.teach(piece, fan, edit @sectors, edit known)
+
+  if top > 1 {
+    edit clusters = @clusters else return
+    for group in sweep.searched() {
+      clusters.split(piece.links, group.map(rank => Int(fan.nodes[rank])))
+    }
+
+    return
+  }
 
   // Groups that mostly fail are made smaller, and any others larger.
   least = known.top_totals(top)

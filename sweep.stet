@@ -44,13 +44,19 @@ pub spec fn Sweep.is_new(self) -> Bool {
     and every least in @least_totals { least == 0 }
 }
 
+pub fn Sweep.new(take groups: List<List<Int>>, take open: List<Int>) -> Sweep {
+  claim result.is_new() and result.groups == groups
+
+  Sweep { groups, least_totals: List.filled(open.size, 0), open }
+}
+
 // Searches from single nodes, spread evenly through the open ones.
 pub fn Sweep.of_nodes(take open: List<Int>) -> Sweep {
   claim result.is_new() and result.is_of_nodes()
 
   count = min(open.size, sweep_size)
   groups = List.filled_by(count, at => [open[at * open.size / count]].list())
-  Sweep { groups, least_totals: List.filled(open.size, 0), open }
+  Sweep.new(groups, open)
 }
 
 // Divides the first `span` of the open nodes into groups. If a whole group is farther from the rest
@@ -62,8 +68,11 @@ pub fn Sweep.of_groups(take open: List<Int>, span: Int) -> Sweep {
   ends =
     List.filled_by(sweep_size + 1, at => at + (span - sweep_size) * at * at / sweep_size.pow(2))
   groups = List.filled_by(sweep_size, at => copy open[ends[at]..ends[at + 1]])
-  Sweep { groups, least_totals: List.filled(open.size, 0), open }
+  Sweep.new(groups, open)
 }
+
+// The groups that it has searched from so far.
+pub fn Sweep.searched(self) -> [List<Int>] { @groups[..@lanes.size] }
 
 // Searches from the next `count` groups.
 pub fn Sweep.search(edit self, piece: Piece, fan: Fan, sectors: read Sectors?, count: Int) {

@@ -161,3 +161,10 @@ test "the top 100 costs no more for coming after the median" {
   _ = survey.run_top(100)
   expect survey.reports()[0].searches - before <= measure_top(network, 100)[0].report.searches
 }
+
+test "the top 100 of a weighted social network takes under 15%, however long its lengths" {
+  set_time_limit(120s)
+  links = Shape.social.links(8 * size, each(3, 100, 1_000_000, 1_000_000_000_000))
+  expect measure_top(Network.weighted(8 * size, links), 100)[0].report.searches
+    < 8 * size * 15 / 100
+}
