@@ -1,6 +1,7 @@
 import random
 import ./adjacency { Link }
-import ./helpers { connected, distances }
+import ./bench/shapes { Shape }
+import ./helpers { connected, distances, plain_distances, scaled }
 import ./search { Search }
 
 fn social(size: Int) -> Adjacency {
@@ -72,4 +73,22 @@ test "and on any network, from any sources" (seed: u64) {
 
   sources = List.filled_by(1 + rng.below(batch_size), _ => rng.below(size))
   check_batch(connected(size, links), sources, rng.below(sources.size + 1))
+}
+
+test "a group's total is the sum of each node's distance from its nearest member" {
+  (size, length) = (each(70, pull_size + 300), each(1, 7))
+  given = scaled(Shape.social.links(size, 1), length)
+  groups = List.filled_by(
+    each(1, 5, batch_size),
+    lane => List.filled_by(1 + lane % 3, at => (lane + 31 * at) % 70),
+  )
+  apart = List.filled_by(70, source => plain_distances(size, given, source))
+  expect group_totals(connected(size, given), groups) == groups.map(group => {
+    List
+      .filled_by(
+        size,
+        node => group.map(source => apart[source][node]).min() else panic("it has a node"),
+      )
+      .sum()
+  })
 }

@@ -11,7 +11,8 @@ import ./bounds { Bounds }
 import ./search { Search }
 
 // A node with many links can make its whole group central, so a group's weight is the number of its
-// links. `limits` has the most that each node's next group may weigh.
+// links. `limits` has the most that each node's next group may weigh, and is empty until a
+// group has been split.
 pub type Clusters { limits: List<Int> }
 
 // The open nodes are shared among at least about this many groups.
@@ -20,8 +21,10 @@ const min_groups = 256
 // A group that isn't ruled out is split into about this many.
 const split_count = 3
 
-pub fn Clusters.new(size: Size) -> Clusters {
-  Clusters { limits: List.filled(size, Int.max_value()) }
+pub fn Clusters.new() -> Clusters { Clusters { limits: [] } }
+
+fn Clusters.limit(self, node: Int) -> Int {
+  if @limits.is_empty() { Int.max_value() } else { @limits[node] }
 }
 
 // Returns up to `count` groups of open nodes. Those that are likeliest to have a member of the top
@@ -37,10 +40,10 @@ pub fn Clusters.best_groups(
   share = weight_of(links, open).ceil_div(min_groups)
   var groups = List<List<Int>>(), weight = 0, limit = 0
   for node in by_likeness(links, central, open) {
-    (weight, limit) = (weight + links.degree(node), min(limit, @limits[node]))
+    (weight, limit) = (weight + links.degree(node), min(limit, @limit(node)))
     if groups.is_empty() or weight > limit {
       groups.push([])
-      (weight, limit) = (links.degree(node), min(share, @limits[node]))
+      (weight, limit) = (links.degree(node), min(share, @limit(node)))
     }
 
     groups[groups.size - 1].push(node)
@@ -53,6 +56,7 @@ pub fn Clusters.best_groups(
 
 // Takes in a group that has been searched from.
 pub fn Clusters.split(edit self, links: Adjacency, group: [Int]) {
+  @limits.grow_to(links.node_count, Int.max_value())
   limit = weight_of(links, group) / split_count
   for node in group { @limits[node] = limit }
 }

@@ -5,7 +5,7 @@ test "each open node is in one group, and groups that are searched from get down
   piece = build(3000, Shape.social.links(3000, each(1, 100)), 2).pieces[0]
   (central, totals) = (piece.search(0), List.filled(3000, Bounds { low: 0, high: 9 }))
   open = List.filled_by(2000, at => at + 1000)
-  var clusters = Clusters.new(3000), counts = List<Int>()
+  var clusters = Clusters.new(), counts = List<Int>()
   for _ in 0..4 {
     groups = clusters.best_groups(piece.links, central, totals, open, 3000)
     expect groups.flatten().sorted() == open

@@ -1,6 +1,7 @@
 // Raises the low bounds on totals further than single searches can, in whatever way suits the
 // piece.
 import ./adjacency { Adjacency }
+import ./batch { batch_size }
 import ./branches { tree_totals }
 import ./clusters { Clusters }
 import ./fan { Fan }
@@ -20,8 +21,8 @@ pub type Medians {
   waiting: List<Search> = [],
   sectors: Sectors? = none,
   fan: Fan? = none,
-  span: Int = Int.max_value(),  // How many nodes the median's next groups may cover.
-  clusters: Clusters? = none,   // A top k's groups come from these instead.
+  span: Int = Int.max_value(),          // How many nodes the median's next groups may cover.
+  clusters: Clusters = Clusters.new(),  // A top k's groups come from these instead.
 }
 
 // Whether all that it keeps is true of the piece.
@@ -131,9 +132,8 @@ pub fn Medians.next_sweep(
   open.sort_by_int(rank => rank)
   if top > 1 {
     if piece.kind is :deep or spare() < sweep_size { return Sweep.of_nodes(open) }
-    if @clusters is none { @clusters = Clusters.new(piece.nodes.size) }
     near = open.map(rank => Int(fan.nodes[rank]))
-    groups = (try @clusters).best_groups(piece.links, @central, known.totals, near, sweep_size)
+    groups = @clusters.best_groups(piece.links, @central, known.totals, near, sweep_size)
     return Sweep.new(groups.map(group => group.map(node => Int(fan.ranks[node]))), open)
   }
 
@@ -144,6 +144,47 @@ pub fn Medians.next_sweep(
     none
   } else {
     Sweep.of_nodes(open)
+  }
+}
+
+// Returns the groups for a batch that would rule nodes out of a top k, if there are enough. Nodes
+// that are best searched alone are left to the planner's batches, which settle their totals.
+pub fn Medians.next_groups(
+  self,
+  piece: Piece,
+  known: Known,
+  top: Top,
+  spare: fn() -> Int,
+) -> List<List<Int>>? {
+  if top == 1 or not piece.suits_batches() { return none }
+
+  // Until k of the best nodes have been found, the cutoff is too high to rule out a group.
+  cutoff = known.top_totals(top).high
+  if known.totals.count(total => total.is_exact() and total.high <= cutoff) < top { return none }
+  if spare() < batch_size { return none }
+  var groups = @clusters.best_groups(
+    piece.links,
+    @central,
+    known.totals,
+    known.open_totals(top),
+    2 * batch_size,
+  )
+  groups.retain(group => group.size > 1)
+  groups.truncate(batch_size)
+  if groups.size < batch_size / 2 { none } else { groups }
+}
+
+// Takes in the totals of the first few groups.
+pub fn Medians.review_groups(
+  edit self,
+  piece: Piece,
+  groups: [List<Int>],
+  totals: [Int],
+  edit known: Known,
+) {
+  for at, total in totals {
+    for node in groups[at] { known.raise_total(node, total) }
+    @clusters.split(piece.links, groups[at])
   }
 }
 
@@ -188,9 +229,8 @@ pub fn Medians.review_sweep(edit self, piece: Piece, sweep: Sweep, edit known: K
   sweep.teach(piece, fan, edit @sectors, edit known)
 
   if top > 1 {
-    edit clusters = @clusters else return
     for group in sweep.searched() {
-      clusters.split(piece.links, group.map(rank => Int(fan.nodes[rank])))
+      @clusters.split(piece.links, group.map(rank => Int(fan.nodes[rank])))
     }
 
     return

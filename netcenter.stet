@@ -18,7 +18,7 @@ part reports
 
 import parallel
 import ./adjacency
-import ./batch { Batch }
+import ./batch { Batch, group_totals }
 import ./bounds { encloses }
 import ./fan { Fan }
 import ./goals as questions { Request }
@@ -35,6 +35,7 @@ import ./top as tops
 claim never uses Search.new except [Steps.pursue, Rounds.pursue, Network.build]
 claim never uses Search.new except [Piece.search, Network.build]
 claim never uses Batch.search except [Rounds.pursue]
+claim never uses group_totals except [Rounds.pursue]
 claim never uses Fan.search except [Rounds.pursue]
 
 pub type Bounds = bounds.Bounds

@@ -1,7 +1,7 @@
 import random
 import sim
 import tasks
-import ./batch { Batch }
+import ./batch { Batch, start_group }
 import ./bench/shapes { Shape }
 import ./fan { Fan }
 import ./helpers { build, portable_social }
@@ -96,12 +96,21 @@ test "the longest lengths that are accepted don't overflow" {
 }
 
 // Counts the searches that a run really makes, which a proof can't do through a parallel loop.
-fn counted_run(edit survey: Survey, goals: [Goal], budget: Size) -> Bool {
+fn counted_run(edit survey: Survey, goals: [Goal], budget: Size, top: Top? = none) -> Bool {
   // A search is made by itself, in a batch's bits or in a fan's lanes.
-  tested claim Piece.search.calls.size + Batch.add_lane.calls.size + Fan.start_lane.calls.size
+  tested claim Piece.search.calls.size
+      + Batch.add_lane.calls.size
+      + start_group.calls.size
+      + Fan.start_lane.calls.size
     == survey.searches - old survey.searches
 
-  survey.run(goals, budget) is :finished
+  outcome = if top is some(k) {
+    survey.run_top(k, goals, budget)
+  } else {
+    survey.run(goals, budget)
+  }
+
+  outcome is :finished
 }
 
 test "a run makes just the searches that it counts, however its rounds are cut" {
@@ -114,6 +123,15 @@ test "a run makes just the searches that it counts, however its rounds are cut" 
 
   while not counted_run(edit survey, Goal.all, 1 << rng.below(8)) {}
   expect survey.searches > 0
+}
+
+test "so does a run for a top k, which also searches from groups" {
+  set_time_limit(120s)
+  (shape, max_length) = each((Shape.social, 1), (:social, 100), (:streets, 100))
+  network = build(3000, shape.links(3000, max_length), 2)
+  var survey = Survey.new(network), rng = random.new(1)
+  while not counted_run(edit survey, [], 1 + rng.below(50), 100) {}
+  expect survey.reports() == measure_top(network, 100).map(piece => piece.report)
 }
 
 // Each of these networks has a batch or a sweep that finds a longer path than any before it.

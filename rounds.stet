@@ -5,7 +5,7 @@
 // Searches that share their passes keep no paths. If one finds a longer distance than any yet, its
 // round needs one more search to trace that path, and nothing is learned from the round till then.
 import parallel
-import ./batch { Batch }
+import ./batch { Batch, group_totals }
 import ./cover { Cover }
 import ./fan { Fan }
 import ./follow_ups { Step }
@@ -37,6 +37,7 @@ type Work =
   | singles(steps: List<Step>, findings: List<Finding>, shown: Size)
   | batch(steps: List<Step>, batch: Batch, is_of_hubs: Bool)
   | sweep(Sweep)
+  | groups(groups: List<List<Int>>, totals: List<Int>)
 
 // Whether what's known of the piece is true, and so is all that's kept for later rounds.
 pub spec fn Rounds.is_true(self, piece: Piece, known: Known) -> Bool {
@@ -58,13 +59,14 @@ spec fn Round.is_true(self, piece: Piece, known: Known, medians: Medians?) -> Bo
     :batch(_, batch, _) =>
       piece.suits_batches() and batch.is_true(piece.links) and batch.lanes.size == @done
     :sweep(sweep) => medians is some(found) and found.has_true_sweep(piece.links, sweep)
+    :groups(_, _) => true
   }
 }
 
 // Whether `known` has a path as long as any that the round found and didn't keep.
 spec fn Round.is_traced(self, piece: Piece, known: Known) -> Bool {
   match @work {
-    :singles(_, _, _) => true
+    :singles(_, _, _) | :groups(_, _) => true
     :batch(_, batch, _) => batch.is_traced(piece.links, known.longest_distance)
     :sweep(sweep) => sweep.is_traced(known.longest_distance)
   }
@@ -90,6 +92,7 @@ pub fn Rounds.pursue(
   // Each search is made by `advance` or `retrace`, which count it.
   claim never uses Search.new except [Rounds.advance, Rounds.retrace]
   claim never uses Batch.search except [Rounds.advance]
+  claim never uses group_totals except [Rounds.advance]
   claim never uses Fan.search except [Rounds.advance]
   claim Rounds.advance.calls.size + Known.retrace.calls.size <= @searches - old @searches
   claim result == known.has_met(request)
@@ -150,6 +153,10 @@ fn Rounds.next_round(edit self, piece: Piece, edit known: Known, request: Reques
     return Round { request, size: sweep.groups.size, work: :sweep(sweep) }
   }
 
+  if @next_groups(piece, known, plan, request.top) is some(groups) {
+    return Round { request, size: groups.size, work: :groups(groups, []) }
+  }
+
   match take plan {
     :finished => none
     :singles(steps) => Round { request, size: steps.size, work: :singles(steps, [], 0) }
@@ -179,14 +186,34 @@ fn Rounds.next_sweep(edit self, piece: Piece, known: Known, plan: Plan, top: Top
   sweep
 }
 
+// The same, for a batch of groups.
+fn Rounds.next_groups(
+  edit self,
+  piece: Piece,
+  known: Known,
+  plan: Plan,
+  top: Top,
+) -> List<List<Int>>? {
+  if not plan.is_all_for(:median) { return none }
+  unspent = piece.nodes.size - @planned()
+  groups = try (try @medians).next_groups(piece, known, top, () => unspent - known.open_count(top))
+  @planner.has_grouped = true
+  groups
+}
+
 // Makes the next `count` of a round's searches.
 fn Rounds.advance(edit self, piece: Piece, edit known: Known, edit round: Round, count: Size) {
   require count > 0
 
-  // It makes just the searches that it counts, in one call of one of these three.
-  claim search_each.calls.size + Batch.search.calls.size + Sweep.search.calls.size == 1
+  // It makes just the searches that it counts, in one call of one of these four.
+  claim search_each.calls.size
+      + Batch.search.calls.size
+      + group_totals.calls.size
+      + Sweep.search.calls.size
+    == 1
   claim before search_each(_, steps, _) { steps.size == count }
   claim before Batch.search(_, _, sources) { sources.size == count }
+  claim before group_totals(_, groups) { groups.size == count }
   claim before Sweep.search(_, _, _, _, lanes) { lanes == count }
   claim never uses Search.new except [search_each]
   claim never uses Fan.search except [Sweep.search]
@@ -209,6 +236,7 @@ fn Rounds.advance(edit self, piece: Piece, edit known: Known, edit round: Round,
       }
     }
     :batch(steps, batch, _) => batch.search(piece.links, steps[start..end].map(step => step.source))
+    :groups(groups, totals) => totals.append(group_totals(piece.links, groups[start..end]))
     :sweep(sweep) =>
       (@medians else panic("a sweep is for the median")).search(piece, edit sweep, count)
   }
@@ -252,7 +280,7 @@ fn Rounds.untraced(self, piece: Piece, known: Known, round: Round) -> Int? {
   claim (result is none) == round.is_traced(piece, known)
 
   match round.work {
-    :singles(_, _, _) => none
+    :singles(_, _, _) | :groups(_, _) => none
     :batch(_, batch, _) => batch.untraced(piece.links, known.longest_distance)
     :sweep(sweep) => (@medians else panic("a sweep is for the median")).untraced(sweep, known)
   }
@@ -303,6 +331,10 @@ fn Rounds.finish(edit self, piece: Piece, edit known: Known, take round: Round) 
     :sweep(sweep) => {
       edit medians = @medians else panic("a sweep is for the median")
       medians.review_sweep(piece, sweep, edit known, round.request.top)
+    }
+    :groups(groups, totals) => {
+      edit medians = @medians else panic("groups are for a top k")
+      medians.review_groups(piece, groups, totals, edit known)
     }
   }
 

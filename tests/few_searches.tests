@@ -168,3 +168,9 @@ test "the top 100 of a weighted social network takes under 15%, however long its
   expect measure_top(Network.weighted(8 * size, links), 100)[0].report.searches
     < 8 * size * 15 / 100
 }
+
+test "with equal lengths it takes under 4%" {
+  set_time_limit(120s)
+  network = Network.weighted(16 * size, Shape.social.links(16 * size, 1))
+  expect measure_top(network, 100)[0].report.searches < 16 * size / 25
+}

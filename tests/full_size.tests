@@ -1,5 +1,5 @@
 // Checks every node's bounds in networks that are large as a caller builds them.
-import netcenter { Goal, Network, Survey, measure }
+import netcenter { Goal, Network, Survey, measure, measure_top }
 import random
 import ../bench/shapes { Shape }
 import ../helpers { is_laid_out }
@@ -56,4 +56,22 @@ test "a deep and a shallow piece of more nodes than 16 bits can count" {
   set_time_limit(120s)
   (shape, longest) = each((Shape.line, 100), (:social, 1))
   check_product(factor(shape, 257, longest), factor(shape, 257, longest))
+}
+
+test "the top 100 of a deep or a shallow piece, after its top 10" {
+  set_time_limit(120s)
+  (shape, longest) = (each(Shape.line, :social), each(1, 3, 1 << 30))
+  names = List.filled_by(80 * 81, node => node * 1009 % (80 * 81))
+  (links, truth) = product(factor(shape, 80, longest), factor(shape, 81, longest), names)
+  network = Network.weighted(names.size, links)
+  var survey = Survey.new(network)
+  for top in [10, 100] {
+    while survey.run_top(top, budget: 101) is :out_of_budget {
+      truth.check_values(survey)
+      truth.check_rankings(survey, top)
+    }
+
+    truth.check_rankings(survey, top)
+    expect survey.rankings(top)[0].exact() == measure_top(network, top)[0].ranking.exact()
+  }
 }
