@@ -21,7 +21,8 @@ None.
 - In a large piece, searches that are made before the median or a top k is first wanted don't narrow the totals of any nodes but their sources, and those only show once it is, in a ranking too. The shared searches for those may narrow no eccentricities, even their own sources'.
 - If several paths are as long as the diameter, any one of them may be given.
 - The same network and requests give the same reports, rankings and counts, however the work is split into runs.
-- Once a top k has finished, asking next for a smaller k or the median takes no search.
+- Once a top k has finished, asking next for a smaller k or the median takes no search. From a survey's first top k on, a run leaves a piece alone if its bounds already answer the request, even if a round there was cut short or has a path to trace.
+- A search from a group may settle no node, and a larger k can bring back the nodes that it ruled out. So a survey whose k has risen from one run to a later one can have more searches than nodes. A run with no top k counts as a k of 1.
 - Reading a ranking makes no search and changes nothing, whatever its k and whatever the runs asked for.
 - A lone node is a piece, with a diameter of 0. A network with no nodes has no pieces.
 - A link from a node to itself is ignored, and only the shortest link between two nodes counts.

@@ -154,6 +154,7 @@ pub type Survey {
   // The last run's request, and how many of the pieces it got past.
   request: Request = Request { goals: [] },
   finished: Size = 0,
+  has_ranked: Bool = false,  // Whether any run has asked for a top k.
 }
   claim @progress.size == @network.pieces.size
   claim @finished <= @progress.size
@@ -188,6 +189,7 @@ pub fn Survey.run(edit self, goals: [Goal] = Goal.all, budget: Budget? = none) -
 
 // The same as `run`, but it also finds each piece's top k, and has no other goals by default.
 pub fn Survey.run_top(edit self, top: Top, goals: [Goal] = [], budget: Budget? = none) -> Outcome {
+  @has_ranked = true
   @pursue(Request.of_top(top, goals), budget)
 }
 
@@ -204,6 +206,14 @@ fn Survey.pursue(edit self, request: Request, budget: Budget?) -> Outcome {
   searches_before = @searches
   while @finished < @progress.size {
     index = @finished
+
+    // A round that an earlier run left may have a path to trace. A finished top k promises that
+    // less takes no search, so that waits until the piece needs more.
+    if @has_ranked and @progress[index].known.meets(request) {
+      @finished += 1
+      continue
+    }
+
     left = budget.map(limit => Budget(limit - (@searches - searches_before)))
     (spent, is_met) = @progress[index].pursue(@network.pieces[index], request, left)
     @searches += spent

@@ -2,7 +2,8 @@
 import netcenter { Goal, Link, Network, RankedReport, Ranking, Standing, Survey, measure_top }
 import sim
 import tasks
-import ../helpers { check_ranking_narrowed, portable_grid, portable_social }
+import ../bench/shapes { Shape }
+import ../helpers { build, check_ranking_narrowed, portable_grid, portable_social }
 
 fn fork() -> Network {
   Network.unweighted(6, [(0, 1), (1, 2), (2, 3), (3, 4), (3, 5)])
@@ -154,4 +155,18 @@ test "a top 10 in runs of 50 searches, then the top 100, and then less for nothi
   searches = survey.searches
   expect survey.run_top(10) == :finished and survey.run([:median]) == :finished
   expect survey.searches == searches
+}
+
+// A round for the diameter can be left with a path to trace, which a run would otherwise do first.
+test "after a top k has finished, less takes no search, wherever a budget cut an earlier round" {
+  set_time_limit(120s)
+  size = each(90, 150, 216, 300)
+  var survey = Survey.new(build(size, each(Shape.scattered, :social).links(size, 1), 2))
+  expect survey.run_top(3) == :finished
+  while survey.run([:diameter], budget: 1) is :out_of_budget {
+    var other = copy survey
+    expect other.run_top(3, budget: 0) == :finished
+    expect other.run([:median]) == :finished and other.run_top(2) == :finished
+    expect other.searches == survey.searches
+  }
 }
