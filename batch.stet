@@ -2,7 +2,7 @@
 //
 // In a shallow piece the searches spend most of their time on the same few levels, so this costs as
 // much as about ten single ones. It's from Then and others' multi-source search.
-part group_batch, proofs/batch, proofs/lanes
+part group_batch, proofs/batch, proofs/group_batch, proofs/lanes
 
 import parallel
 import ./adjacency {

@@ -1,7 +1,7 @@
 // The questions that can be asked of a piece, and which nodes stand in the way of each answer.
 import ./bounds { Bounds }
 import ./ranking { Extreme, can_tie }
-import ./top { Top, highest_cutoff, is_ranked }
+import ./top { Top, best_rank, highest_cutoff, is_ranked }
 
 pub type Measure = eccentricity | total
 
@@ -19,6 +19,11 @@ pub table Goal | measure: Measure | extreme: Extreme | needs_nodes: Bool {
 pub data Request { goals: List<Goal>, top: Top = 1 }
 
 pub fn Request.of_top(top: Top, goals: [Goal]) -> Request {
+  claim result.top == top
+  claim every goal: Goal {
+    result.goals.has(goal) == (goal is :median or goals.has(goal))
+  }
+
   Request { goals: Goal.all.filter(goal => goal is :median or goals.has(goal)), top }
 }
 
@@ -38,9 +43,21 @@ internal spec fn Goal.is_met_for(self, bounds: [Bounds], top: Int) -> Bool {
   if self is :median and top > 1 { is_ranked(bounds, top) } else { @is_met(bounds) }
 }
 
+// The median is the top 1, so any top k that's ranked has settled it.
+pub proof fn median_is_the_top_one(goal: Goal, bounds: [Bounds], top: Top) {
+  claim if goal is :median { goal.is_met_for(bounds, top) == is_ranked(bounds, top) }
+  claim if goal.is_met_for(bounds, top) { goal.is_met(bounds) }
+
+  if bounds.size > 0 {
+    least = Extreme.least.value(bounds)
+    prove every known in bounds { can_tie(known, least) == (best_rank(bounds, known) == 1) }
+  }
+}
+
 // Returns a range that has the value of each node in the goal's answer.
 internal fn Goal.target(self, bounds: [Bounds], top: Top) -> Bounds {
   require bounds.size > 0
+  claim @is_met_for(bounds, top) == every known in bounds { not @is_held_up_by(known, result) }
 
   if self is :median and top > 1 {
     Bounds { low: 0, high: highest_cutoff(bounds, top) }

@@ -8,12 +8,12 @@ import ./adjacency {
 import ./batch { Batch, lane_is_true, marks_are_true }
 import ./bits { lowest_bit_is_dropped }
 import ./bounds { Bounds, is_no_wider, raise_lows }
-import ./goals { Goal, Measure, Request }
+import ./goals { Goal, Measure, Request, median_is_the_top_one }
 import ./network { Piece }
 import ./ranking { Extreme }
 import ./search { Search, true_search_has_the_total }
 import ./shortlist { nodes_where, scan_size }
-import ./top { Top }
+import ./top { Top, is_ranked }
 import ./triangle {
   Bands, narrow_eccentricities, narrow_totals, search_bounds_the_total, total_by_source,
   total_of_gaps,
@@ -138,6 +138,11 @@ pub fn Known.has_totals(self) -> Bool { @totals.size == @eccentricities.size }
 
 pub fn Known.total(self, node: Int) -> Bounds {
   @totals[if @has_totals() { node } else { 0 }]
+}
+
+pub spec fn Known.each_total(self) -> [Bounds] {
+  range_list(0, @eccentricities.size)
+    .map(node => @totals[if node < @totals.size { node } else { 0 }])
 }
 
 // A guess at how far out a node is, to break ties.

@@ -1,7 +1,7 @@
 // Raises the low bounds on totals further than single searches can, in whatever way suits the
 // piece.
 import ./adjacency { Adjacency }
-import ./batch { batch_size }
+import ./batch { are_group_lows, batch_size }
 import ./branches { tree_totals }
 import ./clusters { Clusters }
 import ./fan { Fan }
@@ -156,6 +156,8 @@ pub fn Medians.next_groups(
   top: Top,
   spare: fn() -> Int,
 ) -> List<List<Int>>? {
+  claim if result is not none { piece.suits_batches() }
+
   if top == 1 or not piece.suits_batches() { return none }
 
   // Until k of the best nodes have been found, the cutoff is too high to rule out a group.
@@ -182,8 +184,22 @@ pub fn Medians.review_groups(
   totals: [Int],
   edit known: Known,
 ) {
+  spec is_true = (old known).is_true(piece)
+    and (old known).has_totals()
+    and are_group_lows(piece.links, groups, totals)
+  claim known.is_within(old known)
+  claim if is_true { known.is_true(piece) }
+  claim if (old self).is_true(piece) { @is_true(piece) }
+
   for at, total in totals {
-    for node in groups[at] { known.raise_total(node, total) }
+    invariant known.is_within(old known) and if is_true { known.is_true(piece) }
+
+    for node in groups[at] {
+      invariant known.is_within(old known) and if is_true { known.is_true(piece) }
+
+      known.raise_total(node, total)
+    }
+
     @clusters.split(piece.links, groups[at])
   }
 }

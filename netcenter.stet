@@ -22,6 +22,7 @@ import ./batch { Batch, group_totals }
 import ./bounds { encloses }
 import ./fan { Fan }
 import ./goals as questions { Request }
+import ./known as knowns { less_is_met }
 import ./network as networks { Piece }
 import ./progress as progresses { Progress }
 import ./ranking
@@ -29,7 +30,9 @@ import ./rounds { Rounds }
 import ./search { Search }
 import ./sorting { ascending, ascending_nodes }
 import ./steps { Steps }
-import ./top as tops
+import ./top as tops {
+  is_ranked, ranked_totals_give_an_exact_ranking, true_bounds_give_a_true_ranking,
+}
 
 // Once a network is built, the only searches are those that these two count. A report makes none.
 claim never uses Search.new except [Steps.pursue, Rounds.pursue, Network.build]
@@ -67,6 +70,7 @@ pub data Report {
   searches: Int,
 }
 
+// A report on a piece, and what's known of its top k.
 pub data RankedReport { report: Report, ranking: Ranking }
 
 pub type Outcome = finished | out_of_budget
@@ -126,6 +130,19 @@ pub fn measure_top(
   goals: [Goal] = [],
   budget: Budget? = none,
 ) -> List<RankedReport> {
+  claim if budget is some(limit) { result.sum(found => found.report.searches) <= limit }
+  claim result.size == network.pieces.size
+  claim every index, piece in network.pieces {
+    if piece.is_laid_out() { result[index].is_true(piece, top) }
+  }
+
+  claim every index, piece in network.pieces {
+    if piece.is_laid_out()
+        and not (budget is some(limit) and result.sum(found => found.report.searches) == limit) {
+      result[index].answers(goals)
+    }
+  }
+
   if budget is none {
     request = Request.of_top(top, goals)
     return parallel.map(network.pieces, piece => rank_piece(piece, request))
@@ -140,6 +157,10 @@ pub fn measure_top(
 }
 
 fn rank_piece(piece: Piece, request: Request) -> RankedReport {
+  claim if piece.is_laid_out() and request.goals.has(:median) {
+    result.is_true(piece, request.top) and result.answers(request.goals)
+  }
+
   var progress = Progress.new(piece)
   _ = progress.pursue(piece, request, none)
   ranked_report(piece, progress, request.top)
@@ -184,13 +205,66 @@ pub fn Survey.run(edit self, goals: [Goal] = Goal.all, budget: Budget? = none) -
   claim has_only_narrowed(@progress, old @progress)
   claim identical(@network, old @network)
 
+  // Once a top k has finished, the median takes no search.
+  claim every top: Top {
+    if old @has_ranked and goals == [Goal.median] and have_ranked(old @progress, top, []) {
+      @searches == old @searches
+    }
+  }
+
+  prove every top: Top {
+    every piece in @progress {
+      if is_ranked(piece.known.totals, top) { Goal.median.is_met(piece.known.totals) }
+    }
+  } by {
+    less_is_met(piece.known, top)
+  }
+
   @pursue(Request { goals: copy goals }, budget)
 }
 
 // The same as `run`, but it also finds each piece's top k, and has no other goals by default.
 pub fn Survey.run_top(edit self, top: Top, goals: [Goal] = [], budget: Budget? = none) -> Outcome {
+  claim if budget is some(limit) { @searches <= old @searches + limit }
+  claim if result is :out_of_budget { budget is some(limit) and @searches == old @searches + limit }
+
+  claim (result is :finished) == have_ranked(@progress, top, goals)
+  claim has_only_narrowed(@progress, old @progress)
+  claim identical(@network, old @network)
+
+  // Earlier work is kept, so a request that's answered already takes no search.
+  claim @has_ranked and if have_ranked(old @progress, top, goals) { @searches == old @searches }
+
   @has_ranked = true
-  @pursue(Request.of_top(top, goals), budget)
+  request = Request.of_top(top, goals)
+  proof requests_are_ranked(@progress, request, goals)
+  outcome = @pursue(request, budget)
+  proof requests_are_ranked(@progress, request, goals)
+  outcome
+}
+
+spec fn have_ranked(pieces: [Progress], top: Int, goals: [Goal]) -> Bool {
+  every piece in pieces {
+    is_ranked(piece.known.totals, top)
+      and every goal in goals { goal.is_met(piece.known.bounds(goal.measure)) }
+  }
+}
+
+proof fn requests_are_ranked(pieces: [Progress], request: Request, goals: [Goal]) {
+  require every goal: Goal {
+    request.goals.has(goal) == (goal is :median or goals.has(goal))
+  }
+
+  claim have_ranked(pieces, request.top, goals)
+    == every piece in pieces { piece.known.has_met(request) }
+
+  prove every piece in pieces {
+    piece.known.has_met(request)
+      == (is_ranked(piece.known.totals, request.top)
+        and every goal in goals { goal.is_met(piece.known.bounds(goal.measure)) })
+  } by {
+    less_is_met(piece.known, request.top)
+  }
 }
 
 fn Survey.pursue(edit self, request: Request, budget: Budget?) -> Outcome {
@@ -199,7 +273,10 @@ fn Survey.pursue(edit self, request: Request, budget: Budget?) -> Outcome {
 
   claim (result is :finished) == every piece in @progress { piece.known.has_met(request) }
   claim has_only_narrowed(@progress, old @progress)
-  claim identical(@network, old @network)
+  claim identical(@network, old @network) and @has_ranked == old @has_ranked
+  claim if @has_ranked and (every piece in old @progress { piece.known.has_met(request) }) {
+    @searches == old @searches and identical(@progress, old @progress)
+  }
 
   // Looking over a finished piece takes a pass over its nodes, so this starts where it left off.
   if request != @request { (@request, @finished) = (request, 0) }
@@ -252,6 +329,22 @@ pub fn Survey.reports(self) -> List<Report> {
 // Returns what's known of each piece's top k, in the order of `reports()`. It makes no search, and
 // needn't be for a k that a run asked for.
 pub fn Survey.rankings(self, top: Top) -> List<Ranking> {
+  claim result.size == @network.pieces.size
+  claim every index, piece in @network.pieces {
+    if piece.is_laid_out() {
+      result[index].follows(piece.nodes, @progress[index].known.each_total(), top)
+        and result[index].is_true(piece.nodes, true_values(piece, :total), top)
+    }
+  }
+
+  // So a run for the top k has finished just when these have, and then all their numbers are exact.
+  claim every index, piece in @network.pieces {
+    if piece.is_laid_out() {
+      result[index].is_finished() == is_ranked(@progress[index].known.totals, top)
+        and result[index].is_exact() == result[index].is_finished()
+    }
+  }
+
   List.filled_by(@progress.size, index => ranking_of(@network.pieces[index], @progress[index], top))
 }
 

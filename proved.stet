@@ -2,6 +2,10 @@
 import ./bounds { Bounds, encloses, is_no_wider }
 import ./goals { Goal }
 import ./ranking { Extreme }
+import ./top {
+  Ranking, Top, best_rank, is_ranked, narrower_bounds_narrow_a_rank,
+  narrower_bounds_narrow_the_cutoff, worst_rank,
+}
 
 // In the next three laws, `values` are the nodes' true eccentricities or their true total
 // distances.
@@ -44,4 +48,50 @@ pub proof fn narrowing_loses_nothing(extreme: Extreme, before: [Bounds], after: 
   claim every node in 0..after.size {
     if extreme.nodes(after).may_have(node) { extreme.nodes(before).may_have(node) }
   }
+}
+
+// Nor does it widen a ranking's bounds, unsettle a certain node or bring one back.
+pub proof fn narrowing_loses_no_rank(
+  nodes: [u32],
+  before: [Bounds],
+  after: [Bounds],
+  top: Top,
+  was: Ranking,
+  now: Ranking,
+) {
+  require is_no_wider(after, before),
+    was.follows(nodes, before, top),
+    now.follows(nodes, after, top)
+  claim was.cutoff.low <= now.cutoff.low and now.cutoff.high <= was.cutoff.high
+  claim every entry in now.entries {
+    any earlier in was.entries {
+      earlier.node == entry.node
+        and earlier.total.low <= entry.total.low
+        and entry.total.high <= earlier.total.high
+        and earlier.rank.low <= entry.rank.low
+        and entry.rank.high <= earlier.rank.high
+    }
+  }
+
+  claim every earlier in was.entries {
+    if earlier.is_certain {
+      any entry in now.entries { entry.node == earlier.node and entry.is_certain }
+    }
+  }
+
+  narrower_bounds_narrow_the_cutoff(nodes, before, after, top, was, now)
+  prove every at in 0..after.size {
+    best_rank(before, before[at])
+      <= best_rank(after, after[at])
+      <= worst_rank(after, after[at])
+      <= worst_rank(before, before[at])
+  } by {
+    narrower_bounds_narrow_a_rank(before, after, at)
+  }
+}
+
+// Once a top k is ranked, so is any smaller one, and a run for that makes no search.
+pub proof fn less_is_ranked_too(totals: [Bounds], top: Top, less: Top) {
+  require is_ranked(totals, top), less <= top
+  claim is_ranked(totals, less)
 }

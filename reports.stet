@@ -112,13 +112,50 @@ fn report(piece: Piece, progress: Progress) -> Report {
   }
 }
 
+spec fn RankedReport.is_true(self, piece: Piece, top: Int) -> Bool {
+  @report.is_true(piece) and @ranking.is_true(piece.nodes, true_values(piece, :total), top)
+}
+
+spec fn RankedReport.answers(self, goals: [Goal]) -> Bool {
+  @ranking.is_exact() and every goal in goals { @report.answers(goal) }
+}
+
 fn ranked_report(piece: Piece, progress: Progress, top: Top) -> RankedReport {
+  claim if progress.known.is_true(piece) { result.is_true(piece, top) }
+  claim every request: Request {
+    if progress.known.is_true(piece)
+        and request.top == top
+        and request.goals.has(:median)
+        and progress.known.has_met(request) {
+      result.answers(request.goals)
+    }
+  }
+
+  claim result.report.searches == progress.searches()
+
+  proof less_is_met(progress.known, top)
   RankedReport { report: report(piece, progress), ranking: ranking_of(piece, progress, top) }
 }
 
 fn ranking_of(piece: Piece, progress: Progress, top: Top) -> Ranking {
+  spec known = progress.known
+  claim if known.is_true(piece) {
+    result.follows(piece.nodes, known.each_total(), top)
+      and result.is_true(piece.nodes, true_values(piece, :total), top)
+      and result.is_finished() == is_ranked(known.totals, top)
+      and result.is_exact() == is_ranked(known.totals, top)
+  }
+
   totals = List.filled_by(piece.nodes.size, at => progress.known.total(at))
-  Ranking.new(piece.nodes, totals, top)
+  found = Ranking.new(piece.nodes, totals, top)
+  proof if known.is_true(piece) {
+    prove totals == known.each_total()
+    true_bounds_give_a_true_ranking(found, piece.nodes, totals, true_values(piece, :total), top)
+    ranked_totals_give_an_exact_ranking(found, piece.nodes, totals, top)
+    prove is_ranked(totals, top) == is_ranked(known.totals, top)
+  }
+
+  found
 }
 
 // Returns the bounds on an extreme, and the nodes that have it.

@@ -5,7 +5,7 @@
 // Searches that share their passes keep no paths. If one finds a longer distance than any yet, its
 // round needs one more search to trace that path, and nothing is learned from the round till then.
 import parallel
-import ./batch { Batch, group_totals }
+import ./batch { Batch, are_group_lows, group_totals }
 import ./cover { Cover }
 import ./fan { Fan }
 import ./follow_ups { Step }
@@ -59,7 +59,10 @@ spec fn Round.is_true(self, piece: Piece, known: Known, medians: Medians?) -> Bo
     :batch(_, batch, _) =>
       piece.suits_batches() and batch.is_true(piece.links) and batch.lanes.size == @done
     :sweep(sweep) => medians is some(found) and found.has_true_sweep(piece.links, sweep)
-    :groups(_, _) => true
+    :groups(groups, totals) => piece.suits_batches()
+      and medians is not none
+      and totals.size == @done
+      and are_group_lows(piece.links, groups, totals)
   }
 }
 
@@ -194,6 +197,8 @@ fn Rounds.next_groups(
   plan: Plan,
   top: Top,
 ) -> List<List<Int>>? {
+  claim if result is not none { piece.suits_batches() and @medians is not none }
+
   if not plan.is_all_for(:median) { return none }
   unspent = piece.nodes.size - @planned()
   groups = try (try @medians).next_groups(piece, known, top, () => unspent - known.open_count(top))
