@@ -1,11 +1,12 @@
-// Prints how many searches each goal takes in the largest piece of some made-up networks.
-import netcenter { Goal, Network, Survey }
+// Prints how many searches each goal, the top 10 and the top 100 take in the largest piece of some
+// made-up networks.
+import netcenter { Goal, Network, Outcome, Survey }
 import ./shapes { Shape }
 
-fn cost(network: Network, goals: [Goal], budget: Size) -> Text {
+fn cost(network: Network, run: fn(edit Survey) -> Outcome) -> Text {
   start = Clock.monotonic()
   var survey = Survey.new(network)
-  mark = if survey.run(goals, budget) is :finished { "" } else { ", out of budget" }
+  mark = if run(edit survey) is :finished { "" } else { ", out of budget" }
   "{survey.reports()[0].searches} ({(Clock.monotonic() - start).ms()} ms{mark})"
 }
 
@@ -19,7 +20,15 @@ fn main() -> u8 {
     start = Clock.monotonic()
     network = Network.weighted(size, links)
     built = "built in {(Clock.monotonic() - start).ms()} ms"
-    costs = Goal.all.map(goal => "{goal.name} {cost(network, [goal], budget)}")
+    var costs = List<Text>()
+    for goal in Goal.all {
+      costs.push("{goal.name} {cost(network, (edit survey) => survey.run([goal], budget))}")
+    }
+
+    for top in [10, 100] {
+      costs.push("top {top} {cost(network, (edit survey) => survey.run_top(top, [], budget))}")
+    }
+
     Console.print("{shape.name}: {built}, {costs.join(", ")}")
   }
 

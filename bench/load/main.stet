@@ -1,7 +1,7 @@
 // Times the package as a caller uses it: builds a network from a list of links, measures it with no
 // budget and reads the reports. Answers go to standard output, so that two builds can be compared,
 // and times go to standard error. Name some of the jobs to run only those.
-import netcenter { Goal, Link, Network, NodeSet, Report, measure }
+import netcenter { Goal, Link, Network, NodeSet, Report, measure, measure_top }
 import random
 import ../shapes { Shape }
 
@@ -58,9 +58,24 @@ fn run(job: Job) {
   )
 }
 
+// Ranks the top 100 of a job's network, with no other goals.
+fn rank(job: Job) {
+  links = shuffled_links(job)
+  start = Clock.monotonic()
+  pieces = measure_top(Network.weighted(job.size, links), 100)
+  found = pieces.flat_map(piece => piece.ranking.exact() else panic("there's no budget"))
+  end = Clock.monotonic()
+
+  sums = "nodes {found.sum(entry => entry.node)}, ranks {found.sum(entry => entry.rank)}"
+  Console.print("{job.name} top 100: {sums}, totals {found.sum(entry => entry.total)}")
+  Log.line("{job.name} top 100: {(end - start).ms()} ms, {pieces[0].report.searches} searches")
+}
+
 fn main() {
   names = Env.args()
   for job in Job.all {
-    if names.is_empty() or names.any(name => name == job.name) { run(job) }
+    if not names.is_empty() and not names.any(name => name == job.name) { continue }
+    run(job)
+    if job.wants_median { rank(job) }
   }
 }
