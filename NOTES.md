@@ -1,7 +1,7 @@
 # Notes
 
 ## Open questions
-None.
+- The top 100 is meant to take time of the same order as the median. In a social network with equal lengths it takes about 8 times as long at 100,000 nodes, but 20 to 35 times from 300,000 up, where the median needs only 10 to 30 searches. With lengths of 1 and 2 it's 15 to 30 times. Is that acceptable? README.md gives the counts and times. Closing the gap would take a new kind of bound.
 
 ## Rules that must always hold
 1. The true value is always within the bounds that I'm given, however early the work stops. That includes a ranking's ranks, totals and cutoff.

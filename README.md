@@ -4,7 +4,7 @@ A Stet package that finds a network's exact diameter, radius, center, rim and mo
 Add it to your project with `stet add DIR local/netcenter`, where DIR is this folder.
 
 ```stet
-import local/netcenter { Network, Survey, measure }
+import local/netcenter { Network, Survey, measure, measure_top }
 
 fn main() {
   network = Network.unweighted(6, [(0, 1), (1, 2), (2, 3), (3, 4), (3, 5)])
@@ -21,6 +21,16 @@ fn main() {
   Console.print("{survey.reports()[0].diameter}")  // 4 to 8
   _ = survey.run([:diameter])
   Console.print("{survey.reports()[0].diameter}")  // 4
+
+  // The three most central nodes, in order. Without a budget, the answer is always exact.
+  ranking = measure_top(network, 3)[0].ranking
+  for entry in ranking.exact() else panic("there's no budget") {
+    Console.print("{entry.node} ({entry.rank}, {entry.total})")  // 2 (1, 8), 3 (1, 8), 1 (3, 10)
+  }
+
+  // A survey can work toward a top k too, and be read for any k at any time.
+  _ = survey.run_top(3, [:center], budget: 50)
+  Console.print("{survey.rankings(2)[0].cutoff}")  // 8
 }
 ```
 
@@ -42,15 +52,28 @@ Each measurement is a `Bounds`, with a `low` and a `high`. Each set is a `NodeSe
 
 `measure` and `Survey.run` both take a list of goals (all five by default) and a budget of searches (any Int from 0 up, and no limit by default). `run` returns `:finished` or `:out_of_budget`. A survey also has `eccentricity(node)`, `total(node)` and `piece_of(node)`.
 
+## The top k
+A node's *rank* is 1 plus the number of nodes in its piece with a smaller total, so ties share one, as in 1, 1, 3. A piece's *top k* is all its nodes of rank k or better. A tie is never cut, so there may be more than k, and the top 1 is the median. A k is any Int from 1 up.
+
+`measure_top(network, k)` returns a `report` and a `ranking` for each piece, and `survey.run_top(k)` is the same request as a run. After k, both take goals (none by default, or `Goal.all` for the five) and a budget, which the goals and the top k share. `survey.rankings(k)` reads each piece's ranking, in the order of `reports()`. It makes no search, and takes about as long as sorting the nodes.
+
+| In a ranking | What it is |
+|-|-|
+| `cutoff` | Bounds on the piece's k-th smallest total, or its greatest if it has fewer nodes |
+| `entries` | Each node that isn't ruled out: its `node`, bounds on its `total` and its `rank`, and whether it `is_certain`. They go by the total's high bound, then its low bound, then by node |
+| `exact()` | Each member's `node`, `rank` and `total`, or none until every entry is certain and has an exact total. By then the cutoff is exact too |
+
+k and the goals can change between runs, and earlier work is kept. Once the top 100 has finished, asking next for the top 10 or the median takes no search.
+
 ## How many searches
 Ask for just the goals that you need, since the median usually costs far more than the rest. These counts are from bench/main.stet, for 20,000 nodes, with equal lengths and (in brackets) lengths from 1 to 100.
 
-| Network | Diameter | Radius | Rim | Center | Median |
-|-|-:|-:|-:|-:|-:|
-| Street map | 9 (13) | 13 (13) | 9 (13) | 14 (13) | 275 (290) |
-| Tree | 6 (5) | 7 (9) | 15 (5) | 11 (9) | 1 (1) |
-| Social, with hubs | 68 (5) | 3 (9) | 165 (5) | 131 (11) | 16 (1,038) |
-| Uniformly random | 253 (128) | 133 (25) | 2,566 (129) | 133 (25) | 987 (5,765) |
+| Network | Diameter | Radius | Rim | Center | Median | Top 10 | Top 100 |
+|-|-:|-:|-:|-:|-:|-:|-:|
+| Street map | 9 (13) | 13 (13) | 9 (13) | 14 (13) | 275 (290) | 304 (340) | 597 (679) |
+| Tree | 6 (5) | 7 (9) | 15 (5) | 11 (9) | 1 (1) | 1 (1) | 1 (1) |
+| Social, with hubs | 68 (5) | 3 (9) | 165 (5) | 131 (11) | 16 (1,038) | 303 (890) | 837 (1,285) |
+| Uniformly random | 253 (128) | 133 (25) | 2,566 (129) | 133 (25) | 987 (5,765) | 2,535 (6,761) | 4,374 (8,778) |
 
 The worst case is a network whose nodes are all alike, such as a ring, which takes a search from each. The median of a ring with a few random shortcuts can take nearly as many. So can that of many similar groups with few links between them: 100 social groups of 300 nodes, with equal lengths and joined by 1,500 random links, take about 29,900 searches.
 
@@ -67,25 +90,33 @@ These times are from bench/load, on four cores. They cover building the network 
 | Social, equal lengths | 100,000 | All | 35 ms |
 | Social, lengths from 1 to 100 | 20,000 | All | 40 ms |
 | Tree, lengths from 1 to 100 | 50,000 | All | 15 ms |
+| Street map, lengths from 1 to 100 | 100,000 | Top 100 | 230 ms |
+| Social, equal lengths | 100,000 | Top 100 | 140 ms |
+| Social, lengths from 1 to 100 | 20,000 | Top 100 | 75 ms |
+
+The top 100 usually takes one to three times as long as the median. The gap is wider in a social network whose lengths are equal or nearly so, since one hub settles its median quickly, while thousands of nodes are close to the cutoff. With equal lengths it's about 8 times at 100,000 nodes, and 35 times at a million (4,043 searches in 5.5 s, against 29 in 0.16 s). With lengths of 1 and 2 it's 15 to 30 times, and a million nodes take 13,102 searches and 100 s.
 
 Short lengths are quickest, so scale fractions no further than you need to. Searches slow down once lengths pass 4,095, or the longest times the number of nodes nears 2^32. But a median takes about as many searches in any unit, up to the longest lengths that a network accepts. Its shared searches keep 16 bits for each node, or 32 once a candidate is more than 32,767 from the middle, or 64 from 2^31 up. For a social network, each of those steps takes about one and a half times the time and memory. A network like a street map only takes a step once a single link is that long, and from lengths in the thousands up, its median can take up to about seven times as long as with short ones.
 
 ## What's proved
-These hold for any call that returns, on any piece whose links were laid out properly when its network was built. That layout is only tested (see below). A distance is the least length of any path, as truth.stet defines it. The main claims are on `measure` and `Survey` in netcenter.stet, and reports.stet says what they mean by a true report.
+These hold for any call that returns, on any piece whose links were laid out properly when its network was built. That layout is only tested (see below). A distance is the least length of any path, as truth.stet defines it. The main claims are on `measure`, `measure_top` and `Survey` in netcenter.stet. reports.stet says what they mean by a true report, and top.stet by a true ranking.
 - **The bounds are true,** however early the work stops and however the goals change between runs. That covers each node's eccentricity and total, and the diameter, radius and least total. It covers every kind of search and every kind of bound, in small and large pieces.
 - **No member of the center, rim or median is ruled out,** and each certain node is a member.
 - **The path is a real shortest path,** and its length is `diameter.low`.
 - **A finished answer is exact.** `measure` answers each of its goals exactly, unless it has a budget and has spent all of it. A run says `:finished` exactly when the bounds settle all its goals, and then its reports answer them exactly.
 - **A run never widens a node's bounds.** Narrower bounds on the nodes never widen the diameter, radius or least total, or bring back a node that was ruled out.
-- **The count of searches never passes the budget,** and a run only gives up when that's spent. A small piece makes no search that it doesn't count. A large piece counts each search that it hands out to its cores or lanes, and each that traces a path, and it makes no others. Reading a report makes none. NOTES.md lists the two kinds of preparation that aren't counted.
+- **A ranking is true,** for any k and however early the work stops. Each true rank, total and cutoff is within its bounds, each certain node belongs, and no node that belongs is left out. A survey's ranking has just the entries, ranks and cutoff that its bounds on the totals give.
+- **A finished ranking is exact,** ties included. `measure_top` finishes it and its goals, unless it has spent all of a budget. `run_top` says `:finished` exactly when its goals are settled and every entry is certain and has an exact total.
+- **Narrower totals never widen a ranking,** unsettle a certain node or bring one back. Once a run for a top k has finished, a next run for just a smaller k or the median makes no search.
+- **The count of searches never passes the budget,** and a run only gives up when that's spent. A small piece makes no search that it doesn't count. A large piece counts each search that it hands out to its cores or lanes, and each that traces a path, and it makes no others. Reading a report or a ranking makes none. NOTES.md lists the two kinds of preparation that aren't counted.
 
 ## What's only tested
 - **Building a network** (rows.stet, and most of network.stet): that it refuses just the bad input, that its pieces have the caller's links and no others, and that each node is looked up in its own place. The tests run `Adjacency.check` on the pieces, which is proved to pass only if their links are as the proofs above need them.
 - That each piece gets the answers that it would alone.
 - That the cores make each search that they're handed just once, since a proof can't count the calls of a parallel loop. A test counts the searches of whole runs.
-- That the reports and their lists are in order, and that no list or path has a node twice.
-- That how the work is split into runs, or among cores, doesn't change the reports.
-- How many searches a goal takes. A search from every node would meet all the claims, so tests/few_searches.tests checks the counts, also after other goals, with outlying nodes, with equal lengths and with long ones.
-- That a run ends, within one search for each node apart from those that trace a path, and doesn't panic. Indexes and overflow are checked at run time where they aren't proved, as is that a low bound never passes a high one.
+- That the reports, the rankings and their lists are in order, and that no list or path has a node twice.
+- That how the work is split into runs, or among cores, doesn't change the reports or the rankings.
+- How many searches a goal or a top k takes. A search from every node would meet all the claims, so tests/few_searches.tests checks the counts, also after other goals, with outlying nodes, with equal lengths and with long ones.
+- That a run ends and doesn't panic, and that a piece takes at most one search for each node, apart from those that trace a path. A survey whose k rises between runs can take more (NOTES.md). Indexes and overflow are checked at run time where they aren't proved, as is that a low bound never passes a high one.
 
-The tests compare the reports with an all-pairs search after every step, on every unweighted network of up to five nodes and on many weighted and random ones, each both as a small piece and as a large one. They check every node's bounds, the answers and the path on networks of hundreds of nodes, and on ones of 4,095 to 66,049 whose true answers follow from two small ones. Those have lengths on each side of the limits of the buckets, the 16-bit labels and the packed arcs, and the smaller ones go up to the longest lengths that a network accepts. test/load.sh checks the answers for the table above.
+The tests compare the reports and rankings with an all-pairs search after every step, on every unweighted network of up to five nodes and on many weighted and random ones, each both as a small piece and as a large one. They check every node's bounds, the answers and the path on networks of hundreds of nodes, and on ones of 4,095 to 66,049 whose true answers follow from two small ones. Those have lengths on each side of the limits of the buckets, the 16-bit labels and the packed arcs, and the smaller ones go up to the longest lengths that a network accepts. test/load.sh checks the answers for the table above, and tests/rankings.tests has rankings that were worked out elsewhere.
