@@ -1,7 +1,7 @@
 // The questions that can be asked of a piece, and which nodes stand in the way of each answer.
 import ./bounds { Bounds }
 import ./ranking { Extreme, can_tie }
-import ./top { Top, best_rank, highest_cutoff, is_ranked }
+import ./top { Top, highest_cutoff, is_ranked }
 
 pub type Measure = eccentricity | total
 
@@ -41,17 +41,6 @@ internal spec fn Goal.is_met(self, bounds: [Bounds]) -> Bool {
 // The same, if the median is taken as far as `top`.
 internal spec fn Goal.is_met_for(self, bounds: [Bounds], top: Int) -> Bool {
   if self is :median and top > 1 { is_ranked(bounds, top) } else { @is_met(bounds) }
-}
-
-// The median is the top 1, so any top k that's ranked has settled it.
-pub proof fn median_is_the_top_one(goal: Goal, bounds: [Bounds], top: Top) {
-  claim if goal is :median { goal.is_met_for(bounds, top) == is_ranked(bounds, top) }
-  claim if goal.is_met_for(bounds, top) { goal.is_met(bounds) }
-
-  if bounds.size > 0 {
-    least = Extreme.least.value(bounds)
-    prove every known in bounds { can_tie(known, least) == (best_rank(bounds, known) == 1) }
-  }
 }
 
 // Returns a range that has the value of each node in the goal's answer.

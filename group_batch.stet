@@ -17,13 +17,7 @@ pub fn group_totals(links: Adjacency, groups: [List<Int>]) -> List<Int> {
 
   size = links.node_count
   var seen = List.filled(size, u64(0)), active = u64(0)
-  for lane, group in groups {
-    invariant seen.size == size and is_active(active, 0, lane) and every done in 0..lane {
-      every node in groups[done] { has_lane(seen, node, done) }
-    }
-
-    active |= start_group(edit seen, lane, group)
-  }
+  for lane, group in groups { active |= start_group(edit seen, lane, group) }
 
   proof if links.has_hops() { members_are_level_zero(links, groups, seen) }
   spec var level = 0
@@ -31,7 +25,6 @@ pub fn group_totals(links: Adjacency, groups: [List<Int>]) -> List<Int> {
   everyone = List.filled(size, active)
   var totals = List.filled(groups.size, 0), next = List.filled(size, u64(0))
   loop {
-    invariant level >= 0 and totals.size == groups.size and seen.size == size and next.size == size
     invariant if links.has_hops() {
       has_reached(links, groups, seen, level) and are_capped_lows(links, groups, totals, level)
     }
@@ -67,13 +60,7 @@ pub fn start_group(edit seen: [u64], lane: Int, group: [Int]) -> u64 {
   claim keeps_lanes(seen, old seen)
 
   bit = u64(1) << lane
-  for done, node in group {
-    invariant keeps_lanes(seen, old seen)
-      and every member in group[..done] { has_lane(seen, member, lane) }
-
-    seen[node] |= bit
-  }
-
+  for node in group { seen[node] |= bit }
   bit
 }
 

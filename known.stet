@@ -8,7 +8,7 @@ import ./adjacency {
 import ./batch { Batch, lane_is_true, marks_are_true }
 import ./bits { lowest_bit_is_dropped }
 import ./bounds { Bounds, is_no_wider, raise_lows }
-import ./goals { Goal, Measure, Request, median_is_the_top_one }
+import ./goals { Goal, Measure, Request }
 import ./network { Piece }
 import ./ranking { Extreme }
 import ./search { Search, true_search_has_the_total }

@@ -194,12 +194,7 @@ pub fn Medians.review_groups(
   for at, total in totals {
     invariant known.is_within(old known) and if is_true { known.is_true(piece) }
 
-    for node in groups[at] {
-      invariant known.is_within(old known) and if is_true { known.is_true(piece) }
-
-      known.raise_total(node, total)
-    }
-
+    for node in groups[at] { known.raise_total(node, total) }
     @clusters.split(piece.links, groups[at])
   }
 }

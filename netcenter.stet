@@ -216,8 +216,6 @@ pub fn Survey.run(edit self, goals: [Goal] = Goal.all, budget: Budget? = none) -
     every piece in @progress {
       if is_ranked(piece.known.totals, top) { Goal.median.is_met(piece.known.totals) }
     }
-  } by {
-    less_is_met(piece.known, top)
   }
 
   @pursue(Request { goals: copy goals }, budget)

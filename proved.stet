@@ -2,10 +2,7 @@
 import ./bounds { Bounds, encloses, is_no_wider }
 import ./goals { Goal }
 import ./ranking { Extreme }
-import ./top {
-  Ranking, Top, best_rank, is_ranked, narrower_bounds_narrow_a_rank,
-  narrower_bounds_narrow_the_cutoff, worst_rank,
-}
+import ./top { Ranking, Top, best_rank, is_ranked, narrower_bounds_narrow_the_cutoff, worst_rank }
 
 // In the next three laws, `values` are the nodes' true eccentricities or their true total
 // distances.
@@ -85,8 +82,6 @@ pub proof fn narrowing_loses_no_rank(
       <= best_rank(after, after[at])
       <= worst_rank(after, after[at])
       <= worst_rank(before, before[at])
-  } by {
-    narrower_bounds_narrow_a_rank(before, after, at)
   }
 }
 

@@ -182,7 +182,5 @@ fn in_order(take values: List<Int>) -> List<Int> {
 fn count_below(ordered: [Int], limit: Int) -> Int {
   claim if is_ordered(ordered) { result == ordered.count(value => value < limit) }
 
-  count = ordered.partition_point(value => value < limit)
-  proof if is_ordered(ordered) { count_of_a_start(ordered, count, value => value < limit) }
-  count
+  ordered.partition_point(value => value < limit)
 }

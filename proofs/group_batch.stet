@@ -48,10 +48,7 @@ proof fn capped_hops_are_low(links: Adjacency, member: Int, count: Int, level: I
     <= capped_hops(links, member, count, level) * links.shortest_link
     <= range_list(0, count).sum(node => links.distance(member, node))
 
-  if count > 0 {
-    capped_hops_are_low(links, member, count - 1, level)
-    distance_counts_hops(links, member, count - 1)
-  }
+  if count > 0 { capped_hops_are_low(links, member, count - 1, level) }
 }
 
 proof fn members_are_level_zero(links: Adjacency, groups: [List<Int>], seen: [u64]) {
@@ -63,8 +60,6 @@ proof fn members_are_level_zero(links: Adjacency, groups: [List<Int>], seen: [u6
   claim has_reached(links, groups, seen, 0)
   claim every member in 0..links.node_count {
     capped_hops(links, member, links.node_count, 0) * links.shortest_link >= 0
-  } by {
-    capped_hops_are_low(links, member, links.node_count, 0)
   }
 
   prove every member in 0..seen.size {
@@ -86,7 +81,6 @@ proof fn capped_lows_are_low(links: Adjacency, groups: [List<Int>], totals: [Int
     capped_hops(links, member, links.node_count, level) * links.shortest_link <= links.total(member)
   } by {
     capped_hops_are_low(links, member, links.node_count, level)
-    unfold links.total(member)
   }
 }
 
@@ -138,11 +132,6 @@ proof fn unreached_cost_a_link(
     }
   } by {
     unreached_are_further(links, member, lane, seen, everyone, size, level)
-    scaling_keeps_order(
-      capped_hops(links, member, size, level) + counts[lane],
-      capped_hops(links, member, size, level + 1),
-      length,
-    )
   }
 }
 
