@@ -54,7 +54,7 @@ pub fn Planner.next_plan(
   claim if result is :batch(_, _) { piece.suits_batches() }
 
   if @rounds == 0 or @rounds == 1 and piece.kind is :shallow {
-    return @opening(piece, known, request)
+    if @opening(piece, known, request) is some(plan) { return plan }
   }
 
   most = if piece.suits_batches() { batch_size } else { round_size }
@@ -104,16 +104,20 @@ fn Planner.can_spare(
   not @has_grouped or searches + known.open_count(top) + count <= piece.nodes.size
 }
 
-// At first the bounds say too little to be worth ranking the nodes by.
-fn Planner.opening(self, piece: Piece, known: Known, request: Request) -> Plan {
-  claim if result is :finished { known.has_met(request) }
-  claim result is not :batch(_, _)
+// At first the bounds say too little to be worth ranking the nodes by. Returns none if the usual
+// first sources have all been searched from already.
+fn Planner.opening(self, piece: Piece, known: Known, request: Request) -> Plan? {
+  claim if result is some(:finished) { known.has_met(request) }
+  claim result is not some(:batch(_, _))
 
   goal = Goal.all.first_where(
     goal => is_distinct(goal, request.goals)
       and not goal.is_settled(known.bounds(goal.measure), request.top)
   ) else return :finished
-  if @rounds == 0 { return :singles([Step.new(piece.lowest, goal, known)]) }
+  if @rounds == 0 {
+    if known.is_searched[piece.lowest] { return none }
+    return :singles([Step.new(piece.lowest, goal, known)])
+  }
 
   // In a shallow piece the hubs are central, and the rim has few links and is far from any source.
   var steps = List<Step>()
@@ -126,7 +130,7 @@ fn Planner.opening(self, piece: Piece, known: Known, request: Request) -> Plan {
     }
   }
 
-  :singles(steps)
+  if steps.is_empty() { none } else { :singles(steps) }
 }
 
 // Whether a goal is wanted, and isn't part of another that is.

@@ -55,3 +55,18 @@ test "a batch's or a sweep's new longest path waits for a run with room, whateve
   expect rounds.searches == searches + 1 and known.longest_distance > longest
   expect rounds.cut is none
 }
+
+test "the first rounds do without the sources that have been searched from already" {
+  piece = build(200, Shape.social.links(200, each(1, 100)), 2).pieces[0]
+  var rounds = Rounds.new(), known = Known.new(piece)
+  known.keep_totals()
+  sources = each([0, 1].list(), [0, 1, piece.lowest].list())
+  known.learn(piece, sources.map(source => Finding.of(piece, source, true)))
+  for _ in 0..2 {
+    var round = rounds.next_round(piece, edit known, asking(Goal.all)) else panic("goals are open")
+    :singles(steps, _, _) | :batch(steps, _, _) = round.work else panic("it's too soon for groups")
+    expect not steps.is_empty() and not steps.any(step => known.is_searched[step.source])
+    rounds.advance(piece, edit known, edit round, round.size)
+    rounds.finish(piece, edit known, round)
+  }
+}

@@ -44,7 +44,9 @@ pub fn Steps.pursue(
 fn Steps.next_step(self, known: Known, request: Request) -> Step? {
   claim (result is none) == known.has_met(request)
 
-  if @follow_up is some((source, goal)) and candidate(known, goal, request) is not none {
+  if @follow_up is some((source, goal))
+      and not known.is_searched[source]
+      and candidate(known, goal, request) is not none {
     return Step { ..Step.new(source, goal, known), is_follow_up: true }
   }
 

@@ -27,3 +27,14 @@ test "a ring, where all nodes are alike, needs one search from each" {
   ring = Network.unweighted(9, List.filled_by(9, node => (node, (node + 1) % 9)))
   expect sources(ring, Goal.all).size == 9
 }
+
+test "a follow-up is dropped if its source has been searched from since it was chosen" {
+  piece = Network.unweighted(9, List.filled_by(9, node => (node, (node + 1) % 9))).pieces[0]
+  request = Request { goals: [:radius] }
+  var steps = Steps.new(), known = Known.new(piece)
+  expect not steps.pursue(piece, edit known, request, 1)
+  (source, _) = steps.follow_up else panic("the farthest node is next")
+  known.learn(piece, [Finding.of(piece, source, true)])
+  next = steps.next_step(known, request) else panic("the radius is open")
+  expect next.source != source
+}
