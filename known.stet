@@ -23,7 +23,7 @@ pub type Known {
   pub readonly eccentricities: List<Bounds>,
 
   // Bounding the totals takes a third of a search's time, so in a large piece all the nodes share
-  // one entry until the median is wanted. Till then, the sources' totals wait in `early_totals`.
+  // one entry until a total is wanted. Till then, the sources' totals wait in `early_totals`.
   pub readonly totals: List<Bounds>,
   early_totals: List<(Int, Int)> = [],
   pub readonly longest_path: List<Int>,
@@ -138,6 +138,11 @@ pub fn Known.has_totals(self) -> Bool { @totals.size == @eccentricities.size }
 
 pub fn Known.total(self, node: Int) -> Bounds {
   @totals[if @has_totals() { node } else { 0 }]
+}
+
+// Whether a node's eccentricity and total are both exact.
+pub fn Known.is_settled(self, node: Int) -> Bool {
+  @eccentricities[node].is_exact() and @total(node).is_exact()
 }
 
 pub spec fn Known.each_total(self) -> [Bounds] {

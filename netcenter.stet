@@ -23,7 +23,7 @@ import ./bounds { encloses }
 import ./fan { Fan }
 import ./goals as questions { Request }
 import ./known as knowns { less_is_met }
-import ./network as networks { Piece }
+import ./network as networks { Piece, Place }
 import ./progress as progresses { Progress }
 import ./ranking
 import ./rounds { Rounds }
@@ -34,8 +34,8 @@ import ./top as tops {
   is_ranked, ranked_totals_give_an_exact_ranking, true_bounds_give_a_true_ranking,
 }
 
-// Once a network is built, the only searches are those that these two count. A report makes none.
-claim never uses Search.new except [Steps.pursue, Rounds.pursue, Network.build]
+// Once a network is built, the only searches are those that these three count. A report makes none.
+claim never uses Search.new except [Steps.pursue, Rounds.pursue, Progress.settle, Network.build]
 claim never uses Search.new except [Piece.search, Network.build]
 claim never uses Batch.search except [Rounds.pursue]
 claim never uses group_totals except [Rounds.pursue]
@@ -172,7 +172,7 @@ pub type Survey {
   progress: List<Progress>,  // One for each of the network's pieces.
   pub readonly searches: Size = 0,
 
-  // The last run's request, and how many of the pieces it got past.
+  // The last request for goals or a top k, and how many of the pieces its runs got past.
   request: Request = Request { goals: [] },
   finished: Size = 0,
   has_ranked: Bool = false,  // Whether any run has asked for a top k.
@@ -294,6 +294,23 @@ fn Survey.pursue(edit self, request: Request, budget: Budget?) -> Outcome {
     @searches += spent
     if not is_met { return :out_of_budget }
     @finished += 1
+  }
+
+  :finished
+}
+
+// Gives each of `nodes` an exact eccentricity and an exact total, in that order, until this call
+// has made `budget` searches. Each takes one search, unless both are exact already.
+pub fn Survey.run_nodes(edit self, nodes: [Int], budget: Budget? = none) -> Outcome {
+  require nodes.all(node => 0 <= node < @network.node_count())
+
+  searches_before = @searches
+  for node in nodes {
+    Place { piece, position } = @network.place(node)
+    left = budget.map(limit => Budget(limit - (@searches - searches_before)))
+    (spent, is_settled) = @progress[piece].settle(@network.pieces[piece], position, left)
+    @searches += spent
+    if not is_settled { return :out_of_budget }
   }
 
   :finished

@@ -1,6 +1,6 @@
 // How far one piece's measurement has got.
 import ./goals { Request }
-import ./known { Known }
+import ./known { Finding, Known }
 import ./network { Piece }
 import ./rounds { Rounds }
 import ./steps { Steps }
@@ -8,7 +8,11 @@ import ./steps { Steps }
 // The most searches that a run may make.
 pub type Budget = Int where it >= 0
 
-pub type Progress { pub readonly known: Known, method: Method }
+pub type Progress {
+  pub readonly known: Known,
+  method: Method,
+  pub readonly named_searches: Size = 0,  // The method neither makes these nor counts them.
+}
 
 // A network can have millions of small pieces, so what only a large one needs is kept apart.
 type Method = steps(Steps) | rounds(Box<Rounds>)
@@ -32,7 +36,9 @@ pub fn Progress.new(piece: Piece) -> Progress {
   Progress { known: Known.new(piece), method }
 }
 
-pub fn Progress.searches(self) -> Size {
+pub fn Progress.searches(self) -> Size { @method_searches() + @named_searches }
+
+fn Progress.method_searches(self) -> Size {
   match @method {
     :steps(steps) => steps.searches
     :rounds(rounds) => rounds.searches
@@ -54,7 +60,7 @@ pub fn Progress.pursue(edit self, piece: Piece, request: Request, budget: Budget
   claim @known.is_within(old @known)
   claim if (old self).is_true(piece) { @is_true(piece) }
 
-  before = @searches()
+  before = @method_searches()
 
   // No count of searches can reach the largest Int, so a limit beyond that is the same as none.
   limit = budget?.checked_add(before) else Int.max_value()
@@ -63,5 +69,20 @@ pub fn Progress.pursue(edit self, piece: Piece, request: Request, budget: Budget
     :rounds(rounds) => rounds.pursue(piece, edit @known, request, limit)
   }
 
-  (@searches() - before, is_met)
+  (@method_searches() - before, is_met)
+}
+
+// Makes a node's eccentricity and total exact, unless that takes a search and the budget is 0.
+// Returns how many searches it made, and whether they're exact. A round that's under way is left as
+// it is.
+pub fn Progress.settle(edit self, piece: Piece, node: Int, budget: Budget?) -> (Size, Bool) {
+  // An earlier search from the node has found its total, even if that doesn't show yet.
+  if @known.is_searched[node] { @known.keep_totals() }
+  if @known.is_settled(node) { return (0, true) }
+  if budget == 0 { return (0, false) }
+
+  @known.keep_totals()
+  @known.learn(piece, [Finding.of(piece, node, true)])
+  @named_searches += 1
+  (1, true)
 }
