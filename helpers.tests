@@ -111,11 +111,31 @@ pub fn is_laid_out(network: Network) -> Bool {
   )
 }
 
-// Apart from those that trace a path, no piece has more searches than nodes.
+// Apart from those that trace a path or are for named nodes, no piece has more searches than nodes.
 pub fn check_search_counts(survey: Survey) {
   for at, piece in survey.reports() {
-    expect piece.searches - survey.retraces(at) <= piece.nodes.size
+    expect piece.searches - survey.retraces(at) - survey.named_searches(at) <= piece.nodes.size
   }
+}
+
+pub fn is_settled(survey: Survey, node: Int) -> Bool {
+  survey.eccentricity(node).is_exact() and survey.total(node).is_exact()
+}
+
+// Makes a run for some nodes, and checks its outcome, its order and its cost. Returns whether it
+// finished.
+pub fn name_nodes(edit survey: Survey, nodes: [Int], budget: Size) -> Bool {
+  before = survey
+  is_finished = survey.run_nodes(nodes, budget) == :finished
+  spent = survey.searches - before.searches
+  expect if is_finished { spent <= budget } else { spent == budget }
+
+  // Each search was for a different node, which needed one and had none ahead of it that still
+  // does.
+  done = nodes.find_where(node => not is_settled(survey, node)) else nodes.size
+  expect is_finished == (done == nodes.size)
+  expect spent <= Set.of(nodes[..done].filter(node => not is_settled(before, node))).size
+  is_finished
 }
 
 // A social network that's easy to build in any language, so that other programs can supply its

@@ -363,8 +363,11 @@ pub fn Survey.rankings(self, top: Top) -> List<Ranking> {
   List.filled_by(@progress.size, index => ranking_of(@network.pieces[index], @progress[index], top))
 }
 
-// How many of a piece's searches only traced a path. Tests hold the rest to one for each node.
+// How many of a piece's searches only traced a path, and how many were for named nodes. Tests hold
+// the rest to one for each node.
 internal fn Survey.retraces(self, piece: Int) -> Size { @progress[piece].retraces() }
+
+internal fn Survey.named_searches(self, piece: Int) -> Size { @progress[piece].named_searches }
 
 // The position in `reports()` of the piece that a node is in.
 pub fn Survey.piece_of(self, node: Int) -> Int {

@@ -134,6 +134,23 @@ test "so does a run for a top k, which also searches from groups" {
   expect survey.reports() == measure_top(network, 100).map(piece => piece.report)
 }
 
+fn counted_naming(edit survey: Survey, nodes: [Int], budget: Size) -> Bool {
+  tested claim Piece.search.calls.size == survey.searches - old survey.searches
+
+  survey.run_nodes(nodes, budget) is :finished
+}
+
+test "so does a run for named nodes, even while a round is cut short or has a path to trace" {
+  set_time_limit(120s)
+  (size, max_length, goal) = each((216, 1, Goal.diameter), (90, 100, :median))
+  var survey = Survey.new(build(size, Shape.scattered.links(size, max_length), 2))
+  while not counted_run(edit survey, [goal], 1) {
+    var other = copy survey
+    expect counted_naming(edit other, [7, 50], 2)
+    expect counted_run(edit other, [goal], 2 * size)
+  }
+}
+
 // Each of these networks has a batch or a sweep that finds a longer path than any before it.
 test "and so it does wherever a budget ends, whatever the next run's goals" {
   set_time_limit(120s)

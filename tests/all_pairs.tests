@@ -4,7 +4,7 @@ import random
 import ../bench/shapes { Shape }
 import ../helpers {
   build, check_ranking, check_ranking_narrowed, check_search_counts, is_laid_out, is_within,
-  plain_ranking,
+  name_nodes, plain_ranking,
 }
 
 // The plain version. `direct` has the shortest link between two nodes, and `apart` their distance.
@@ -176,6 +176,33 @@ fn checked_top_run(
   is_finished
 }
 
+// The same, for a run that names some nodes.
+fn checked_nodes_run(edit survey: Survey, model: Model, nodes: [Int], budget: Size) -> Bool {
+  before = survey
+  is_finished = name_nodes(edit survey, nodes, budget)
+  model.check(survey)
+  check_nothing_widened(survey, before)
+  is_finished
+}
+
+// Names the nodes one search at a time, and goes on to all the goals from each point on the way.
+fn check_nodes_search_by_search(size: Int, links: [Link], nodes: [Int]) {
+  model = Model.new(size, links)
+  for large in [size + 1, 2] {
+    network = build(size, links, large)
+    var survey = Survey.new(network), is_finished = false
+    while not is_finished {
+      is_finished = checked_nodes_run(edit survey, model, nodes, 1)
+      var other = copy survey
+      expect checked_run(edit other, model, Goal.all, 2 * size)
+      expect large <= size or other.searches <= size
+    }
+
+    var whole = Survey.new(network)
+    expect whole.run_nodes(nodes) == :finished and whole.reports() == survey.reports()
+  }
+}
+
 fn check_top_search_by_search(size: Int, links: [Link], top: Int, goals: [Goal]) {
   model = Model.new(size, links)
   for large in [size + 1, 2] {
@@ -218,6 +245,7 @@ fn check_every_network(size: Int, lengths: [Int]) {
 
     check_search_by_search(size, links, Goal.all)
     for top in 1..=size { check_top_search_by_search(size, links, top, []) }
+    check_nodes_search_by_search(size, links, List.filled_by(size, at => size - 1 - at))
   }
 }
 
@@ -238,6 +266,7 @@ test "larger random networks, for each goal alone" {
 
     check_search_by_search(size, links, [Goal.all[seed % Goal.all.size]])
     check_top_search_by_search(size, links, 1 + seed, Goal.all.filter(_ => rng.below(4) == 0))
+    check_nodes_search_by_search(size, links, List.filled_by(5, _ => rng.below(size)))
   }
 }
 
@@ -291,6 +320,27 @@ test "and under any series in which some runs ask for a top k" (
   }
 
   expect checked_top_run(edit survey, model, Int.max_value(), Goal.all, 20)
+}
+
+test "and under any series in which nodes are named between the other runs" (
+  drawn: List<(Node, Node, u32)>,
+  runs: List<(List<Node>, Budget, Node, List<Goal>, Budget)>,
+  large: Node,
+) {
+  links = drawn.map(((from, to, length)) => Link { from, to, length })
+  model = Model.new(10, links)
+  var survey = Survey.new(build(10, links, large))
+  for (nodes, nodes_budget, top, goals, budget) in runs {
+    _ = if top < 5 {
+      checked_run(edit survey, model, goals, budget)
+    } else {
+      checked_top_run(edit survey, model, top - 4, goals, budget)
+    }
+
+    _ = checked_nodes_run(edit survey, model, nodes.map(node => Int(node)), nodes_budget)
+  }
+
+  expect checked_top_run(edit survey, model, 3, Goal.all, 20)
 }
 
 test "each piece is measured as if it were the whole network" (

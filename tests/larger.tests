@@ -3,7 +3,7 @@ import graph
 import netcenter { Goal, Link, Network, Survey, measure, measure_top }
 import random
 import ../bench/shapes { Shape }
-import ../helpers { build, check_ranking_narrowed, scaled }
+import ../helpers { build, check_ranking_narrowed, name_nodes, scaled }
 import ./truth { Truth }
 
 const size = 500
@@ -115,6 +115,37 @@ test "and so does any damaged one, if k and the goals change in the middle of it
     truth.check_values(survey)
     truth.check_rankings(survey, top)
     for at, ranking in survey.rankings(top) { check_ranking_narrowed(ranking, before[at]) }
+  }
+
+  // Each search might need another to trace its path.
+  expect survey.run_top(30, Goal.all, 2 * count) == :finished
+  truth.check_rankings(survey, 30)
+  truth.check_answers(survey.reports())
+}
+
+test "and so does any damaged one, if nodes are named in the middle of its rounds" (seed: u64) {
+  set_time_limit(120s)
+  var rng = random.new(seed)
+  count = 100 + rng.below(300)
+  shape = Shape.all[rng.below(Shape.all.size)]
+  (max_length, less) = [(1, 0), (1, 0), (3, 1), (100, 0), (50_000, 0), (1 << 31, 0)][rng.below(6)]
+  kept = shape.links(count, max_length).filter(_ => rng.below(30) > 0)
+  links = kept.map(link => Link { ..link, length: link.length - less })
+  truth = Truth.new(count, links)
+
+  // The request stays the same, so each run carries on with the round that the last one left.
+  var survey = Survey.new(build(count, links, 2))
+  (top, goals) = ([0, 0, 1, 30][rng.below(4)], Goal.all.filter(_ => rng.below(2) == 0))
+  for _ in 0..8 {
+    // A social network's hubs have low numbers, and are the sources that the rounds would choose.
+    nodes = List.filled_by(rng.below(6), _ => rng.below(1 + ((count - 1) >> rng.below(8))))
+    _ = name_nodes(edit survey, nodes, rng.below(6))
+    truth.check_values(survey)
+    truth.check_rankings(survey, 30)
+
+    budget = rng.below(1 << rng.below(8))
+    _ = if top == 0 { survey.run(goals, budget) } else { survey.run_top(top, goals, budget) }
+    truth.check_bounds(survey)
   }
 
   // Each search might need another to trace its path.
