@@ -283,8 +283,10 @@ fn Survey.pursue(edit self, request: Request, budget: Budget?) -> Outcome {
     index = @finished
 
     // A round that an earlier run left may have a path to trace. A finished top k promises that
-    // less takes no search, so that waits until the piece needs more.
-    if @has_ranked and @progress[index].known.meets(request) {
+    // less takes no search, so that waits until the piece needs more. So does the rest of a round
+    // whose request has been met by the searches for named nodes.
+    if (@has_ranked or @progress[index].named_searches > 0)
+        and @progress[index].known.meets(request) {
       @finished += 1
       continue
     }

@@ -2,7 +2,8 @@
 import netcenter { Goal, Link, Network, Survey }
 import sim
 import tasks
-import ../helpers { portable_grid, portable_social }
+import ../bench/shapes { Shape }
+import ../helpers { build, portable_grid, portable_social }
 
 fn fork() -> Network {
   Network.unweighted(6, [(0, 1), (1, 2), (2, 3), (3, 4), (3, 5)])
@@ -122,4 +123,18 @@ test "a source whose total hasn't been shown yet takes no second search" {
   expect not survey.total(0).is_exact()
   expect survey.run_nodes([0], budget: 0) == :finished
   expect survey.total(0).exact() == 54_396
+}
+
+// If a run went on with the round, a budget of 0 would finish with fewer searches than a larger
+// one.
+test "once named nodes have answered a request, its cut round takes no more searches" {
+  set_time_limit(120s)
+  (max_length, goal) = each((1, Goal.diameter), (100, :median))
+  var survey = Survey.new(build(90, Shape.scattered.links(90, max_length), 2))
+  while survey.run([goal], budget: 1) is :out_of_budget {
+    var other = copy survey
+    _ = settle(edit other, List.filled_by(90, node => node))
+    searches = other.searches
+    expect other.run([goal]) == :finished and other.searches == searches
+  }
 }
