@@ -63,6 +63,24 @@ test "no goal costs much more for coming after another, or after a part of its w
   }
 }
 
+// The planner never searches from a settled node, so naming the best ones takes away its choices.
+test "no goal costs much more for coming after some named nodes, even the most central" {
+  set_time_limit(120s)
+  (shape, max_length) = each((Shape.social, 1), (:social, 100), (:tree, 1), (:streets, 100))
+  network = Network.weighted(2 * size, shape.links(2 * size, max_length))
+  alone = Goal.all.map(goal => measure(network, [goal])[0].searches)
+  central = measure_top(network, 20)[0].ranking.entries.map(entry => entry.node)
+  for nodes in [central, [size].list()] {
+    var begun = Survey.new(network)
+    _ = begun.run_nodes(nodes)
+    for at, goal in Goal.all {
+      var survey = copy begun
+      _ = survey.run([goal])
+      expect survey.reports()[0].searches - begun.reports()[0].searches <= 2 * alone[at] + 128
+    }
+  }
+}
+
 // Hangs a chain of `count` more nodes from the last one.
 fn with_tail(take links: List<Link>, node_count: Int, count: Int) -> Network {
   for node in node_count..node_count + count { links.push(Link { from: node - 1, to: node }) }
