@@ -13,7 +13,7 @@ import ./network { Piece }
 import ./ranking { Extreme }
 import ./search { Search, true_search_has_the_total }
 import ./shortlist { nodes_where, scan_size }
-import ./top { Top, is_ranked }
+import ./top { Top, best_rank, is_ranked }
 import ./triangle {
   Bands, narrow_eccentricities, narrow_totals, search_bounds_the_total, total_by_source,
   total_of_gaps,
@@ -29,7 +29,9 @@ pub type Known {
   pub readonly longest_path: List<Int>,
   pub readonly longest_distance: Int = 0,
   pub readonly is_searched: List<Bool>,
-} where totals.size > 0
+}
+  where 0 < totals.size <= eccentricities.size
+    and (totals.size == 1 or totals.size == eccentricities.size)
 
 // A search, with what's best worked out on the core that made it.
 pub data Finding { search: Search, bands: Bands?, total: Int }
@@ -43,7 +45,9 @@ pub spec fn Finding.is_true(self, links: Adjacency) -> Bool {
 // Makes one search.
 pub fn Finding.of(piece: Piece, source: Int, has_totals: Bool) -> Finding {
   claim Piece.search.calls.size == 1
-  claim if piece.is_laid_out() { result.is_true(piece.links) }
+  claim if piece.is_laid_out() {
+    result.is_true(piece.links) and result.search.source == source
+  }
 
   Finding.new(piece.search(source), has_totals)
 }
@@ -141,7 +145,13 @@ pub fn Known.total(self, node: Int) -> Bounds {
 }
 
 // Whether a node's eccentricity and total are both exact.
+pub spec fn Known.has_settled(self, node: Int) -> Bool {
+  0 <= node < @eccentricities.size and @eccentricities[node].is_exact() and @total(node).is_exact()
+}
+
 pub fn Known.is_settled(self, node: Int) -> Bool {
+  claim result == @has_settled(node)
+
   @eccentricities[node].is_exact() and @total(node).is_exact()
 }
 
@@ -283,6 +293,9 @@ pub fn Known.learn(edit self, piece: Piece, findings: [Finding]) {
     and every finding in findings { finding.is_true(piece.links) }
   claim @is_within(old self)
   claim if is_true { @is_true(piece) }
+  claim if is_true and @has_totals() {
+    every finding in findings { @has_settled(finding.search.source) }
+  }
 
   @eccentricities.parallel_chunks(
     scan_size / 4,
@@ -306,6 +319,12 @@ pub fn Known.learn(edit self, piece: Piece, findings: [Finding]) {
         and @has_true_path(piece.links)
         and (every done in findings[..at] { done.search.reach() <= @longest_distance })
         and if piece.suits_batches() { @has_searched_distances(piece.links) }
+    }
+
+    invariant if @has_totals() {
+      every done in 0..at {
+        @totals.get(findings[done].search.source) is some(total) and total.is_exact()
+      }
     }
 
     proof if is_true { true_search_has_the_total(finding.search, piece.links) }
@@ -430,6 +449,8 @@ pub fn Known.settle_total(edit self, node: Int, total: Int) {
   claim every links: Adjacency {
     if (old self).has_true_totals(links) and total == links.total(node) { @has_true_totals(links) }
   }
+
+  claim if @has_totals() { @total(node).is_exact() }
 
   if @has_totals() {
     @totals[node] = @totals[node].narrowed(total, total)

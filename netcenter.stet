@@ -22,7 +22,7 @@ import ./batch { Batch, group_totals }
 import ./bounds { encloses }
 import ./fan { Fan }
 import ./goals as questions { Request }
-import ./known as knowns { less_is_met }
+import ./known as knowns { less_is_met, narrowing_keeps_it_met }
 import ./network as networks { Piece, Place }
 import ./progress as progresses { Progress }
 import ./ranking
@@ -305,17 +305,65 @@ fn Survey.pursue(edit self, request: Request, budget: Budget?) -> Outcome {
 // has made `budget` searches. Each takes one search, unless both are exact already.
 pub fn Survey.run_nodes(edit self, nodes: [Int], budget: Budget? = none) -> Outcome {
   require nodes.all(node => 0 <= node < @network.node_count())
+  spec is_laid_out = every piece in old @network.pieces { piece.is_laid_out() }
+  claim if budget is some(limit) { @searches <= old @searches + limit }
+  claim if result is :out_of_budget { budget is some(limit) and @searches == old @searches + limit }
+
+  claim if is_laid_out {
+    (result is :finished) == every node in nodes { @has_settled(node) }
+  }
+
+  claim has_only_narrowed(@progress, old @progress)
+  claim identical(@network, old @network)
+
+  // Each search is for a different node that needed one, and is ahead of all that still do.
+  claim every end in 0..=nodes.size {
+    if is_laid_out and (end == nodes.size or not @has_settled(nodes[end])) {
+      @searches <= old @searches + (old self).count_unsettled(nodes[..end])
+    }
+  }
 
   searches_before = @searches
-  for node in nodes {
+  for done, node in nodes {
+    invariant has_only_narrowed(@progress, old @progress) and identical(@network, old @network)
+    invariant if is_laid_out {
+      (every earlier in nodes[..done] { @has_settled(earlier) })
+        and @searches <= old @searches + (old self).count_unsettled(nodes[..done])
+    }
+
+    spec before = self
     Place { piece, position } = @network.place(node)
     left = budget.map(limit => Budget(limit - (@searches - searches_before)))
     (spent, is_settled) = @progress[piece].settle(@network.pieces[piece], position, left)
     @searches += spent
+    proof narrowing_keeps_it_met(before.progress[piece].known, @progress[piece].known, @request)
+    proof settled_nodes_stay_settled(old self, before)
+    proof settled_nodes_stay_settled(before, self)
     if not is_settled { return :out_of_budget }
   }
 
   :finished
+}
+
+spec fn Survey.has_settled(self, node: Int) -> Bool {
+  0 <= node < @network.node_count()
+    and @progress.get(@network.place(node).piece) is some(piece)
+    and piece.known.has_settled(@network.place(node).position)
+}
+
+// A node that's listed twice counts once.
+spec fn Survey.count_unsettled(self, nodes: [Int]) -> Int {
+  last = nodes.last() else return 0
+  earlier = nodes[..nodes.size - 1]
+  @count_unsettled(earlier) + if earlier.has(last) or @has_settled(last) { 0 } else { 1 }
+}
+
+proof fn settled_nodes_stay_settled(before: Survey, after: Survey) {
+  require has_only_narrowed(after.progress, before.progress),
+    identical(after.network, before.network)
+  claim every node: Int {
+    if before.has_settled(node) { after.has_settled(node) }
+  }
 }
 
 spec fn has_only_narrowed(after: [Progress], before: [Progress]) -> Bool {
@@ -396,6 +444,11 @@ pub fn Survey.total(self, node: Int) -> Bounds {
       and piece.is_laid_out()
       and piece.links.has_node(@network.place(node).position) {
     result.low <= piece.links.total(@network.place(node).position) <= result.high
+  }
+
+  // So what `run_nodes` calls settled is just what a caller sees.
+  claim if @eccentricity(node) returns other {
+    @has_settled(node) == (result.is_exact() and other.is_exact())
   }
 
   place = @network.place(node)

@@ -87,6 +87,7 @@ pub data Place { piece: u32, position: u32 }
 
 // Nodes that are numbered from 0, and the two-way links between them.
 pub type Network { internal pieces: List<Piece>, piece_numbers: List<u32>, positions: List<u32> }
+  claim @piece_numbers.size == @positions.size
 
 // Builds a network whose links all have a length of 1.
 pub fn Network.unweighted(node_count: Int, links: [(Int, Int)]) -> Network fails InvalidNetwork {

@@ -36,7 +36,7 @@ pub fn Progress.new(piece: Piece) -> Progress {
   Progress { known: Known.new(piece), method }
 }
 
-pub fn Progress.searches(self) -> Size { @method_searches() + @named_searches }
+pub fn Progress.searches(self) -> Int { @method_searches() + @named_searches }
 
 fn Progress.method_searches(self) -> Size {
   match @method {
@@ -76,6 +76,14 @@ pub fn Progress.pursue(edit self, piece: Piece, request: Request, budget: Budget
 // Returns how many searches it made, and whether they're exact. A round that's under way is left as
 // it is.
 pub fn Progress.settle(edit self, piece: Piece, node: Int, budget: Budget?) -> (Size, Bool) {
+  claim Piece.search.calls.size == result.0 and result.0 <= 1
+  claim if (old @known).has_settled(node) { result.0 == 0 }
+  claim if budget is some(limit) { result.0 <= limit }
+  claim result.1 or budget == 0 and not @known.has_settled(node)
+  claim @searches() == (old self).searches() + result.0
+  claim @known.is_within(old @known)
+  claim if (old self).is_true(piece) { @is_true(piece) and result.1 == @known.has_settled(node) }
+
   // An earlier search from the node has found its total, even if that doesn't show yet.
   if @known.is_searched[node] { @known.keep_totals() }
   if @known.is_settled(node) { return (0, true) }

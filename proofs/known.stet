@@ -23,6 +23,7 @@ spec fn is_eccentricity_from(
     and (every finding in findings {
       after.low >= finding.search.found(node)
         and after.low >= finding.search.reach() - finding.search.found(node)
+        and after.high <= finding.search.reach() + finding.search.found(node)
     })
     and (after.low == before.low or any finding in findings {
       after.low
@@ -72,6 +73,7 @@ proof fn findings_keep_the_truth(piece: Piece, findings: [Finding], before: Know
   }
 
   claim after.has_true_eccentricities(links), after.has_true_totals(links)
+  claim every finding in findings { after.eccentricities[finding.search.source].is_exact() }
   claim every bounds in after.eccentricities {
     bounds.low <= before.longest_distance
       or any finding in findings { bounds.low <= finding.search.reach() }
@@ -205,4 +207,35 @@ pub proof fn less_is_met(known: Known, top: Top) {
   claim every goal: Goal {
     if goal.is_met_for(known.bounds(goal.measure), top) { goal.is_met(known.bounds(goal.measure)) }
   }
+}
+
+// So a search for a named node leaves a finished piece finished.
+pub proof fn narrowing_keeps_it_met(before: Known, after: Known, request: Request) {
+  require after.is_within(before)
+  claim if before.has_met(request) { after.has_met(request) }
+
+  prove every goal in request.goals {
+    if goal.is_met_for(before.bounds(goal.measure), request.top) {
+      goal.is_met_for(after.bounds(goal.measure), request.top)
+    }
+  } by {
+    if goal.measure is :eccentricity or before.totals.size == after.totals.size {
+      narrower_bounds_meet_the_goal(
+        goal,
+        before.bounds(goal.measure),
+        after.bounds(goal.measure),
+        request.top,
+      )
+    } else {
+      prove before.totals[0].is_exact()
+      prove every total in after.totals { total == before.totals[0] }
+    }
+  }
+}
+
+proof fn narrower_bounds_meet_the_goal(goal: Goal, before: [Bounds], after: [Bounds], top: Int) {
+  require is_no_wider(after, before), goal.is_met_for(before, top)
+  claim goal.is_met_for(after, top)
+
+  prove every at in 0..after.size { best_rank(before, before[at]) <= best_rank(after, after[at]) }
 }
