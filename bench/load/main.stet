@@ -1,7 +1,7 @@
 // Times the package as a caller uses it: builds a network from a list of links, measures it with no
 // budget and reads the reports. Answers go to standard output, so that two builds can be compared,
 // and times go to standard error. Name some of the jobs to run only those.
-import netcenter { Goal, Link, Network, NodeSet, Report, measure, measure_top }
+import netcenter { Goal, Link, Network, NodeSet, Report, Survey, measure, measure_top }
 import random
 import ../shapes { Shape }
 
@@ -71,11 +71,25 @@ fn rank(job: Job) {
   Log.line("{job.name} top 100: {(end - start).ms()} ms, {pieces[0].report.searches} searches")
 }
 
+// Settles ten nodes of a job's network, in a new survey. The time leaves out building the network.
+fn settle(job: Job) {
+  var survey = Survey.new(Network.weighted(job.size, shuffled_links(job)))
+  nodes = List.filled_by(10, at => (at + 1) * job.size / 11)
+  start = Clock.monotonic()
+  _ = survey.run_nodes(nodes)
+  end = Clock.monotonic()
+
+  eccentricities = nodes.sum(node => survey.eccentricity(node).exact() else panic("it was named"))
+  totals = nodes.sum(node => survey.total(node).exact() else panic("it was named"))
+  Console.print("{job.name} ten nodes: eccentricities {eccentricities}, totals {totals}")
+  Log.line("{job.name} ten nodes: {(end - start).ms()} ms, {survey.searches} searches")
+}
+
 fn main() {
   names = Env.args()
   for job in Job.all {
     if not names.is_empty() and not names.any(name => name == job.name) { continue }
     run(job)
-    if job.wants_median { rank(job) }
+    if job.wants_median { rank(job) } else { settle(job) }
   }
 }
