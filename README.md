@@ -31,6 +31,10 @@ fn main() {
   // A survey can work toward a top k too, and be read for any k at any time.
   _ = survey.run_top(3, [:center], budget: 50)
   Console.print("{survey.rankings(2)[0].cutoff}")  // 8
+
+  // Exact values for the nodes that you name, with at most one search each.
+  _ = survey.run_nodes([4, 1])
+  Console.print("{survey.eccentricity(4)} {survey.total(4)}")  // 4 12
 }
 ```
 
@@ -65,6 +69,13 @@ A node's *rank* is 1 plus the number of nodes in its piece with a smaller total,
 
 k and the goals can change between runs, and earlier work is kept. Once the top 100 has finished, asking next for the top 10 or the median takes no search.
 
+## Named nodes
+Most nodes are left with ranges, even once every goal is met. To compare a site of your own with the best one, name it. `survey.run_nodes(nodes)` *settles* each node in a list, which makes its `eccentricity(node)` and `total(node)` exact. It takes a budget like any other run, and returns `:finished` just when they're all settled.
+
+It goes in the order of the list, whichever pieces the nodes are in. A node that's settled already takes no search, and any other takes at most one, so give the same list again to carry on after `:out_of_budget`. A node that doesn't exist is the caller's bug, and panics.
+
+You can name nodes at any point, even after a budget has cut another run short. Their values show at once, and their searches narrow the other nodes' bounds, the reports and the rankings too.
+
 ## How many searches
 Ask for just the goals that you need, since the median usually costs far more than the rest. These counts are from bench/main.stet, for 20,000 nodes, with equal lengths and (in brackets) lengths from 1 to 100.
 
@@ -77,7 +88,7 @@ Ask for just the goals that you need, since the median usually costs far more th
 
 The worst case is a network whose nodes are all alike, such as a ring, which takes a search from each. The median of a ring with a few random shortcuts can take nearly as many. So can that of many similar groups with few links between them: 100 social groups of 300 nodes, with equal lengths and joined by 1,500 random links, take about 29,900 searches.
 
-A piece of 4,096 nodes or more makes its searches in rounds: four on separate cores, or up to 128 that share their passes over the links, and so cost far less each. All of them count against a budget, and so does the extra search that such a round takes to trace a new longest path. Those in a round of more than four only move the bounds once the round is over, so give such a piece a budget of some hundreds if you can. The reports are the same on any number of cores.
+A piece of 4,096 nodes or more makes its searches for goals or a top k in rounds: four on separate cores, or up to 128 that share their passes over the links, and so cost far less each. All of them count against a budget, and so does the extra search that such a round takes to trace a new longest path. Those in a round of more than four only move the bounds once the round is over, so give such a piece a budget of some hundreds if you can. The reports are the same on any number of cores.
 
 ## How fast
 These times are from bench/load, on four cores. They cover building the network from its links, measuring it and reading the reports.
@@ -96,6 +107,8 @@ These times are from bench/load, on four cores. They cover building the network 
 
 The top 100 usually takes one to three times as long as the median. The gap is wider in a social network whose lengths are equal or nearly so, since one hub settles its median quickly, while thousands of nodes are close to the cutoff. With equal lengths it's about 8 times at 100,000 nodes, and 35 times at a million (4,043 searches in 5.5 s, against 29 in 0.16 s). With lengths of 1 and 2 it's 15 to 30 times, and a million nodes take 13,102 searches and 100 s.
 
+Named nodes are searched from one at a time, and each takes up to about twice as long as a bare search. Ten of them take 390 ms in the million-node street map, and 125 ms in the social network. From then on a large piece bounds its totals in each single search, as it does once a median is wanted, which adds about a third to those searches' time.
+
 Short lengths are quickest, so scale fractions no further than you need to. Searches slow down once lengths pass 4,095, or the longest times the number of nodes nears 2^32. But a median takes about as many searches in any unit, up to the longest lengths that a network accepts. Its shared searches keep 16 bits for each node, or 32 once a candidate is more than 32,767 from the middle, or 64 from 2^31 up. For a social network, each of those steps takes about one and a half times the time and memory. A network like a street map only takes a step once a single link is that long, and from lengths in the thousands up, its median can take up to about seven times as long as with short ones.
 
 ## What's proved
@@ -108,15 +121,17 @@ These hold for any call that returns, on any piece whose links were laid out pro
 - **A ranking is true,** for any k and however early the work stops. Each true rank, total and cutoff is within its bounds, each certain node belongs, and no node that belongs is left out. A survey's ranking has just the entries, ranks and cutoff that its bounds on the totals give.
 - **A finished ranking is exact,** ties included. `measure_top` finishes it and its goals, unless it has spent all of a budget. `run_top` says `:finished` exactly when its goals are settled and every entry is certain and has an exact total.
 - **Narrower totals never widen a ranking,** unsettle a certain node or bring one back. Once a run for a top k has finished, a next run for just a smaller k or the median makes no search.
-- **The count of searches never passes the budget,** and a run only gives up when that's spent. A small piece makes no search that it doesn't count. A large piece counts each search that it hands out to its cores or lanes, and each that traces a path, and it makes no others. Reading a report or a ranking makes none. NOTES.md lists the two kinds of preparation that aren't counted.
+- **Named nodes are settled in order, with at most one search each.** `run_nodes` says `:finished` exactly when each has an exact eccentricity and total, and those are true like any other bounds. It makes no more searches than there were different unsettled nodes in the list, counting only those ahead of the first that it leaves unsettled. Finding a node's place in its piece is only tested.
+- **The count of searches never passes the budget,** and a run only gives up when that's spent. A small piece makes no search that it doesn't count. A large piece counts each search that it hands out to its cores or lanes, each that traces a path and each for a named node, and it makes no others. Reading a report or a ranking makes none. NOTES.md lists the two kinds of preparation that aren't counted.
 
 ## What's only tested
 - **Building a network** (rows.stet, and most of network.stet): that it refuses just the bad input, that its pieces have the caller's links and no others, and that each node is looked up in its own place. The tests run `Adjacency.check` on the pieces, which is proved to pass only if their links are as the proofs above need them.
 - That each piece gets the answers that it would alone.
 - That the cores make each search that they're handed just once, since a proof can't count the calls of a parallel loop. A test counts the searches of whole runs.
 - That the reports, the rankings and their lists are in order, and that no list or path has a node twice.
+- That a named node's total shows in its report's least total, and that naming nodes doesn't make later goals much dearer.
 - That how the work is split into runs, or among cores, doesn't change the reports or the rankings.
 - How many searches a goal or a top k takes. A search from every node would meet all the claims, so tests/few_searches.tests checks the counts, also after other goals, with outlying nodes, with equal lengths and with long ones.
-- That a run ends and doesn't panic, and that a piece takes at most one search for each node, apart from those that trace a path. A survey whose k rises between runs can take more (NOTES.md). Indexes and overflow are checked at run time where they aren't proved, as is that a low bound never passes a high one.
+- That a run ends and doesn't panic, and that a piece takes at most one search for each node, apart from those that trace a path or are for named nodes. A survey whose k rises between runs can take more (NOTES.md). Indexes and overflow are checked at run time where they aren't proved, as is that a low bound never passes a high one.
 
-The tests compare the reports and rankings with an all-pairs search after every step, on every unweighted network of up to five nodes and on many weighted and random ones, each both as a small piece and as a large one. They check every node's bounds, the answers and the path on networks of hundreds of nodes, and on ones of 4,095 to 66,049 whose true answers follow from two small ones. Those have lengths on each side of the limits of the buckets, the 16-bit labels and the packed arcs, and the smaller ones go up to the longest lengths that a network accepts. test/load.sh checks the answers for the table above, and tests/rankings.tests has rankings that were worked out elsewhere.
+The tests compare the reports and rankings with an all-pairs search after every step, on every unweighted network of up to five nodes and on many weighted and random ones, each both as a small piece and as a large one. They check every node's bounds, the answers and the path on networks of hundreds of nodes, and on ones of 4,095 to 66,049 whose true answers follow from two small ones. Those have lengths on each side of the limits of the buckets, the 16-bit labels and the packed arcs, and the smaller ones go up to the longest lengths that a network accepts. test/load.sh checks the answers for the table above and the ten named nodes, and tests/rankings.tests and tests/named_nodes.tests have rankings and values that were worked out elsewhere. Nodes are also named between the steps of other runs, in the middle of their rounds too.
