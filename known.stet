@@ -13,7 +13,7 @@ import ./network { Piece }
 import ./ranking { Extreme }
 import ./search { Search, true_search_has_the_total }
 import ./shortlist { nodes_where, scan_size }
-import ./top { Top, best_rank, is_ranked }
+import ./top { Top, is_ranked }
 import ./triangle {
   Bands, narrow_eccentricities, narrow_totals, search_bounds_the_total, total_by_source,
   total_of_gaps,

@@ -218,24 +218,5 @@ pub proof fn narrowing_keeps_it_met(before: Known, after: Known, request: Reques
     if goal.is_met_for(before.bounds(goal.measure), request.top) {
       goal.is_met_for(after.bounds(goal.measure), request.top)
     }
-  } by {
-    if goal.measure is :eccentricity or before.totals.size == after.totals.size {
-      narrower_bounds_meet_the_goal(
-        goal,
-        before.bounds(goal.measure),
-        after.bounds(goal.measure),
-        request.top,
-      )
-    } else {
-      prove before.totals[0].is_exact()
-      prove every total in after.totals { total == before.totals[0] }
-    }
   }
-}
-
-proof fn narrower_bounds_meet_the_goal(goal: Goal, before: [Bounds], after: [Bounds], top: Int) {
-  require is_no_wider(after, before), goal.is_met_for(before, top)
-  claim goal.is_met_for(after, top)
-
-  prove every at in 0..after.size { best_rank(before, before[at]) <= best_rank(after, after[at]) }
 }
