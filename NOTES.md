@@ -22,7 +22,7 @@ None.
 - A piece of 4,096 nodes or more is large, and is searched in rounds. A budget can cut a round short, and the next run carries on with it, or ends it if the goals or k have changed. Until a round is over, it shows nothing if its searches share their passes, and otherwise shows all but those that would meet the goals.
 - A search counts once, whether it starts from one node or from a group. A large piece's search from its lowest node counts too, though it reuses the one that building the network made.
 - If a round whose searches share their passes finds a new longest path, the round takes one more search to trace it. That counts like any other, so a piece can have more searches than nodes. If the budget has no room for it, the round still shows nothing, and the piece's next search that isn't for a named node traces the path, whatever that run's goals are.
-- In a large piece, searches that are made before a total is first wanted, for the median, a top k or a named node, don't narrow the totals of any nodes but their sources. Those only show once it is, in a ranking too, and naming one of them takes no search. The shared searches for those may narrow no eccentricities, even their own sources'.
+- In a large piece, searches that are made before a total is first wanted, for the median, a top k or a named node, don't narrow the totals of any nodes but their sources. Those only show once it is, in a ranking too, and naming such a source takes no search. The shared searches for the median or a top k may narrow no eccentricities, even their own sources'.
 - If several paths are as long as the diameter, any one of them may be given.
 - The same network and requests give the same reports, rankings and counts, however the work is split into runs.
 - Once a top k has finished, asking next for a smaller k or the median takes no search. From a survey's first top k on, or a piece's first search for a named node, a run leaves a piece alone if its bounds already answer the request, even if a round there was cut short or has a path to trace.
