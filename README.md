@@ -112,24 +112,25 @@ Named nodes are searched from one at a time, and each takes up to about twice as
 Short lengths are quickest, so scale fractions no further than you need to. Searches slow down once lengths pass 4,095, or the longest times the number of nodes nears 2^32. But a median takes about as many searches in any unit, up to the longest lengths that a network accepts. Its shared searches keep 16 bits for each node, or 32 once a candidate is more than 32,767 from the middle, or 64 from 2^31 up. For a social network, each of those steps takes about one and a half times the time and memory. A network like a street map only takes a step once a single link is that long, and from lengths in the thousands up, its median can take up to about seven times as long as with short ones.
 
 ## What's proved
-These hold for any call that returns, on any piece whose links were laid out properly when its network was built. That layout is only tested (see below). A distance is the least length of any path, as truth.stet defines it. The main claims are on `measure`, `measure_top` and `Survey` in netcenter.stet. reports.stet says what they mean by a true report, and top.stet by a true ranking.
-- **The bounds are true,** however early the work stops and however the goals change between runs. That covers each node's eccentricity and total, and the diameter, radius and least total. It covers every kind of search and every kind of bound, in small and large pieces.
+These hold for any call that returns. They all assume that the network was built properly, so that its pieces have your links and each node is looked up in its own place. That's only tested (see below). A distance is the least length of any path, as truth.stet defines it. The main claims are on `measure`, `measure_top` and `Survey` in netcenter.stet. reports.stet says what they mean by a true report, and top.stet by a true ranking.
+- **The bounds are true,** however early the work stops and however the goals change between runs. That covers each node's eccentricity and total, and the diameter, radius and least total, in pieces of any size.
 - **No member of the center, rim or median is ruled out,** and each certain node is a member.
 - **The path is a real shortest path,** and its length is `diameter.low`.
 - **A finished answer is exact.** `measure` answers each of its goals exactly, unless it has a budget and has spent all of it. A run says `:finished` exactly when the bounds settle all its goals, and then its reports answer them exactly.
-- **A run never widens a node's bounds.** Narrower bounds on the nodes never widen the diameter, radius or least total, or bring back a node that was ruled out.
-- **A ranking is true,** for any k and however early the work stops. Each true rank, total and cutoff is within its bounds, each certain node belongs, and no node that belongs is left out. A survey's ranking has just the entries, ranks and cutoff that its bounds on the totals give.
+- **More work never widens a bound.** That's proved for each node's eccentricity and total, and for rankings, where it never unsettles a certain node or brings one back either. For reports it's only tested (see below).
+- **A ranking is true,** for any k and however early the work stops. Each true rank, total and cutoff is within its bounds, each certain node belongs, and no node that belongs is left out. A survey's ranking says all that its bounds on the totals show.
 - **A finished ranking is exact,** ties included. `measure_top` finishes it and its goals, unless it has spent all of a budget. `run_top` says `:finished` exactly when its goals are settled and every entry is certain and has an exact total.
-- **Narrower totals never widen a ranking,** unsettle a certain node or bring one back. Once a run for a top k has finished, a next run for just a smaller k or the median makes no search.
-- **Named nodes are settled in order, with at most one search each.** `run_nodes` says `:finished` exactly when each has an exact eccentricity and total, and those are true like any other bounds. It makes no more searches than there were different unsettled nodes in the list, counting only those ahead of the first that it leaves unsettled. Finding a node's place in its piece is only tested.
-- **The count of searches never passes the budget,** and a run only gives up when that's spent. A small piece makes no search that it doesn't count. A large piece counts each search that it hands out to its cores or lanes, each that traces a path and each for a named node, and it makes no others. Reading a report or a ranking makes none. NOTES.md lists the two kinds of preparation that aren't counted.
+- **A finished top k answers any smaller one.** A next run for just a smaller k or the median makes no search.
+- **Named nodes are settled in order, with at most one search each.** `run_nodes` says `:finished` exactly when each has an exact eccentricity and total, and those are true like any other bounds. Repeats and nodes that are settled already cost no search. If the budget runs out, only the nodes ahead of the first unsettled one have cost any.
+- **The count of searches never passes the budget,** and a run only gives up when that's spent. Every search that a run starts is counted, including those that trace a path or are for a named node. That a large piece's cores repeat none of them is only tested. Reading a report or a ranking makes none. NOTES.md lists the two kinds of preparation that aren't counted.
 
 ## What's only tested
 - **Building a network** (rows.stet, and most of network.stet): that it refuses just the bad input, that its pieces have the caller's links and no others, and that each node is looked up in its own place. The tests run `Adjacency.check` on the pieces, which is proved to pass only if their links are as the proofs above need them.
 - That each piece gets the answers that it would alone.
 - That the cores make each search that they're handed just once, since a proof can't count the calls of a parallel loop. A test counts the searches of whole runs.
+- That an unfinished report says all that the nodes' bounds show. So it's only tested that more work never widens a report's diameter, radius or least total, or brings back a node that it ruled out, and that a named node's total shows in its least total. The rules for working those out are proved, but not that a report follows them.
 - That the reports, the rankings and their lists are in order, and that no list or path has a node twice.
-- That a named node's total shows in its report's least total, and that naming nodes doesn't make later goals much dearer.
+- That naming nodes doesn't make later goals much dearer.
 - That how the work is split into runs, or among cores, doesn't change the reports or the rankings.
 - How many searches a goal or a top k takes. A search from every node would meet all the claims, so tests/few_searches.tests checks the counts, also after other goals, with outlying nodes, with equal lengths and with long ones.
 - That a run ends and doesn't panic, and that a piece takes at most one search for each node, apart from those that trace a path or are for named nodes. A survey whose k rises between runs can take more (NOTES.md). Indexes and overflow are checked at run time where they aren't proved, as is that a low bound never passes a high one.
