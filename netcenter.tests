@@ -2,9 +2,10 @@ import random
 import sim
 import tasks
 import ./batch { Batch, start_group }
+import ./bench/portable { portable_social }
 import ./bench/shapes { Shape }
 import ./fan { Fan }
-import ./helpers { build, portable_social }
+import ./helpers { build }
 
 // A broom: the handle is 0-1-2-3-4, and the bristles 5, 6, 7 and 8 hang from 4.
 fn broom() -> Network {

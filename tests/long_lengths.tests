@@ -1,6 +1,7 @@
 // Social networks whose lengths have many digits, with answers that were worked out elsewhere.
 import netcenter { Link, Network, measure }
-import ../helpers { portable_social, scaled }
+import ../bench/portable { portable_social }
+import ../helpers { scaled }
 
 test "the network is the one that the answers are for" {
   links = portable_social(20_000, 1_000_000)

@@ -2,8 +2,9 @@
 import netcenter { Goal, Link, Network, RankedReport, Ranking, Standing, Survey, measure_top }
 import sim
 import tasks
+import ../bench/portable { portable_grid, portable_social }
 import ../bench/shapes { Shape }
-import ../helpers { build, check_ranking_narrowed, portable_grid, portable_social }
+import ../helpers { build, check_ranking_narrowed }
 
 fn fork() -> Network {
   Network.unweighted(6, [(0, 1), (1, 2), (2, 3), (3, 4), (3, 5)])

@@ -1,0 +1,38 @@
+// Networks that are easy to build in any language, so that other programs can supply their answers.
+import netcenter { Link }
+
+// A social network. Each newcomer has three links, and prefers the nodes that have many already.
+pub fn portable_social(size: Int, max_length: Int) -> List<Link> {
+  var state = 1, ends: List<Int> = [0], links = List<Link>()
+  for from in 1..size {
+    for _ in 0..3 {
+      to = ends[draw(edit state) % ends.size]
+      links.push(Link { from, to, length: draw(edit state) % max_length + 1 })
+    }
+
+    for link in links.last_items(3) { ends.extend([from, link.to]) }
+  }
+
+  links
+}
+
+// A square grid of streets.
+pub fn portable_grid(width: Int, max_length: Int) -> List<Link> {
+  var state = 1, links = List<Link>()
+  for from in 0..width * width {
+    if from % width > 0 {
+      links.push(Link { from, to: from - 1, length: draw(edit state) % max_length + 1 })
+    }
+
+    if from >= width {
+      links.push(Link { from, to: from - width, length: draw(edit state) % max_length + 1 })
+    }
+  }
+
+  links
+}
+
+fn draw(edit state: Int) -> Int {
+  state = state * 48_271 % 2_147_483_647
+  state
+}
