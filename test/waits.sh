@@ -1,0 +1,12 @@
+#!/bin/sh
+# Runs bench/waits, which has networks of up to three million nodes, through an optimized build.
+set -e
+folder=$(mktemp -d)
+trap 'rm -rf "$folder"' EXIT
+stet build bench/waits/main.stet -o "$folder/waits"
+"$folder/waits" > "$folder/answers"
+diff - "$folder/answers" <<'END'
+grid of 1500: finished, median [1112227], total 42762922928
+grid of 1800: finished, median [1593864], total 73743766927
+in proportion: true
+END
