@@ -82,3 +82,21 @@ test "and with the largest labels on so many nodes that their sums outgrow 32 bi
     lane_count,
   )
 }
+
+// Searches from the nodes at some ranks, and may follow each arc `effort` times on average.
+fn search_within(fan: Fan, ranks: [Int], effort: Int) {
+  tested claim Fan.settle_lane.calls.size == 0
+
+  _ = fan.search<u16>(ranks.map(rank => [rank].list()), effort)
+}
+
+// Giving up makes no answer wrong and takes no more searches, but it takes far longer.
+test "a fan settles a street map of any size in a few passes, even from the edge of its radius" {
+  set_time_limit(120s)
+  (shape, width) = each((Shape.grid, 100), (:streets, 300), (:grid, 300), (:grid, 600))
+  network = build(width * width, shape.links(width * width, 100), 2)
+  (piece, middle) = (network.pieces[0], network.place(width * (width + 1) / 2))
+  expect middle.piece == 0
+  fan = Fan.new(piece.links, piece.search(middle.position), piece.nodes.size / 16, 100)
+  search_within(fan, List.filled_by(lane_count, at => fan.near_count * (127 - at) / 128), 5)
+}
