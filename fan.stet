@@ -166,7 +166,7 @@ fn detours_of<W: Word>(links: Adjacency, distances: [Int], radius: Int) -> List<
 
 // Searches from each group of nodes, which are given by the fan's numbers, and returns the labels.
 // W has to be of the fan's width.
-pub fn Fan.search<W: Word>(self, groups: [List<Int>], effort: Int = lane_count) -> List<Label<W>> {
+pub fn Fan.search<W: Word>(self, groups: [List<Int>], effort: Int = max_passes) -> List<Label<W>> {
   require groups.size <= lane_count
   claim result.size == @nodes.size and Fan.start_lane.calls.size == groups.size
   claim if every distance in @distances { distance >= 0 } { @are_capped(result) }
@@ -306,8 +306,13 @@ pub inline fn Fan.least_total<W: Word>(self, node: Int, label: Label<W>, totals:
   least
 }
 
-// The passes reach this many more nodes each time that those before them have settled.
-const window = 2048
+// The passes reach a window more of the nodes each time that those before them have settled. Each
+// pass looks over all that they've reached, so a larger piece has wider windows, and not more.
+const min_window = 2048
+const max_windows = 256
+
+// Finishing a lane by itself takes as long as about ten passes, so it's a last resort.
+const max_passes = 8 * lane_count
 
 // Passes back and forth until no label can improve. Returns false if it gives up after following
 // `limit` arcs, which takes paths that double back again and again.
@@ -318,12 +323,17 @@ fn Fan.settle<W: Word>(self, edit labels: [Label<W>], edit waiting: [u64], limit
     every lane in 0..lane_count { @is_settled(labels, lane) }
   }
 
+  // Within a small radius, as a deep piece has, paths run every way. So the nodes up to the last
+  // source are settled together, or each window that had one would unsettle all those before it.
+  is_narrow = @near_count <= @nodes.size / 8
+  first_end = waiting.find_last_where(word => is_narrow and word != 0) else 0
+  window = max(min_window / 64, waiting.size / max_windows)
   var followed = @pass(edit labels, edit waiting, 0, waiting.size, false), end = 0
   while end < waiting.size {
     invariant @follows(old labels, labels) and if is_ready { @is_under_way(labels, waiting, -1) }
     invariant 0 <= end <= waiting.size and every word in waiting[..end] { word == 0 }
 
-    end = min(waiting.size, end + window / 64)
+    end = min(waiting.size, max(end, first_end) + window)
     var is_outward = true
     while waiting[..end].find_where(word => word != 0) is some(start) {
       if followed >= limit { return false }
