@@ -205,6 +205,13 @@ pub fn Survey.run(edit self, goals: [Goal] = Goal.all, budget: Budget? = none) -
   claim has_only_narrowed(@progress, old @progress)
   claim identical(@network, old @network)
 
+  // A run that would finish with no budget at all does the same with any other.
+  claim if every piece in old @progress {
+    every goal in goals { goal.is_met(piece.known.bounds(goal.measure)) }
+  } {
+    @searches == old @searches and identical(@progress, old @progress)
+  }
+
   // Once a top k has finished, the median takes no search.
   claim every top: Top {
     if old @has_ranked and goals == [Goal.median] and have_ranked(old @progress, top, []) {
