@@ -25,7 +25,7 @@ None.
 - In a large piece, searches that are made before a total is first wanted, for the median, a top k or a named node, don't narrow the totals of any nodes but their sources. Those only show once it is, in a ranking too, and naming such a source takes no search. The shared searches for the median or a top k may narrow no eccentricities, even their own sources'.
 - If several paths are as long as the diameter, any one of them may be given.
 - The same network and requests give the same reports, rankings and counts, however the work is split into runs.
-- Once a top k has finished, asking next for a smaller k or the median takes no search. From a survey's first top k on, or a piece's first search for a named node, a run leaves a piece alone if its bounds already answer the request, even if a round there was cut short or has a path to trace.
+- Once a top k has finished, asking next for a smaller k or the median takes no search. A run leaves a piece alone if its bounds already answer the request, even if a round there was cut short or has a path to trace.
 - A search from a group may settle no node, and a larger k can bring back the nodes that it ruled out. So a survey whose k has risen from one run to a later one can have more searches than nodes. A run with no top k counts as a k of 1. Searches for named nodes can also take a large piece past one for each node.
 - Reading a ranking makes no search and changes nothing, whatever its k and whatever the runs asked for.
 - A lone node is a piece, with a diameter of 0. A network with no nodes has no pieces.

@@ -175,7 +175,6 @@ pub type Survey {
   // The last request for goals or a top k, and how many of the pieces its runs got past.
   request: Request = Request { goals: [] },
   finished: Size = 0,
-  has_ranked: Bool = false,  // Whether any run has asked for a top k.
 }
   claim @progress.size == @network.pieces.size
   claim @finished <= @progress.size
@@ -214,9 +213,7 @@ pub fn Survey.run(edit self, goals: [Goal] = Goal.all, budget: Budget? = none) -
 
   // Once a top k has finished, the median takes no search.
   claim every top: Top {
-    if old @has_ranked and goals == [Goal.median] and have_ranked(old @progress, top, []) {
-      @searches == old @searches
-    }
+    if goals == [Goal.median] and have_ranked(old @progress, top, []) { @searches == old @searches }
   }
 
   prove every top: Top {
@@ -238,9 +235,10 @@ pub fn Survey.run_top(edit self, top: Top, goals: [Goal] = [], budget: Budget? =
   claim identical(@network, old @network)
 
   // Earlier work is kept, so a request that's answered already takes no search.
-  claim @has_ranked and if have_ranked(old @progress, top, goals) { @searches == old @searches }
+  claim if have_ranked(old @progress, top, goals) {
+    @searches == old @searches and identical(@progress, old @progress)
+  }
 
-  @has_ranked = true
   request = Request.of_top(top, goals)
   proof requests_are_ranked(@progress, request, goals)
   outcome = @pursue(request, budget)
@@ -278,8 +276,8 @@ fn Survey.pursue(edit self, request: Request, budget: Budget?) -> Outcome {
 
   claim (result is :finished) == every piece in @progress { piece.known.has_met(request) }
   claim has_only_narrowed(@progress, old @progress)
-  claim identical(@network, old @network) and @has_ranked == old @has_ranked
-  claim if @has_ranked and (every piece in old @progress { piece.known.has_met(request) }) {
+  claim identical(@network, old @network)
+  claim if every piece in old @progress { piece.known.has_met(request) } {
     @searches == old @searches and identical(@progress, old @progress)
   }
 
@@ -289,11 +287,9 @@ fn Survey.pursue(edit self, request: Request, budget: Budget?) -> Outcome {
   while @finished < @progress.size {
     index = @finished
 
-    // A round that an earlier run left may have a path to trace. A finished top k promises that
-    // less takes no search, so that waits until the piece needs more. So does the rest of a round
-    // whose request has been met by the searches for named nodes.
-    if (@has_ranked or @progress[index].named_searches > 0)
-        and @progress[index].known.meets(request) {
+    // With a budget of 0 this piece would be finished as it stands, so it is with any other. A
+    // round that an earlier run left waits until the piece needs more.
+    if @progress[index].known.meets(request) {
       @finished += 1
       continue
     }
