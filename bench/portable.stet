@@ -1,16 +1,16 @@
 // Networks that are easy to build in any language, so that other programs can supply their answers.
 import netcenter { Link }
 
-// A social network. Each newcomer has three links, and prefers the nodes that have many already.
-pub fn portable_social(size: Int, max_length: Int) -> List<Link> {
+// A social network. Each newcomer has a few links, and prefers the nodes that have many already.
+pub fn portable_social(size: Int, max_length: Int, links_each: Size = 3) -> List<Link> {
   var state = 1, ends: List<Int> = [0], links = List<Link>()
   for from in 1..size {
-    for _ in 0..3 {
+    for _ in 0..links_each {
       to = ends[draw(edit state) % ends.size]
       links.push(Link { from, to, length: draw(edit state) % max_length + 1 })
     }
 
-    for link in links.last_items(3) { ends.extend([from, link.to]) }
+    for link in links.last_items(links_each) { ends.extend([from, link.to]) }
   }
 
   links

@@ -9,4 +9,7 @@ diff - "$folder/answers" <<'END'
 grid of 1500: finished, median [1112227], total 42762922928
 grid of 1800: finished, median [1593864], total 73743766927
 in proportion: true
+sparse after the diameter: finished, diameter 12, rim of 2 nodes that add up to 1860229
+sparse after all goals: finished, diameter 12, rim of 2 nodes that add up to 1860229
+social after the diameter: finished, diameter 9, rim of 70 nodes that add up to 24066312
 END

@@ -1,7 +1,7 @@
 // Measures networks that are too large for the tests, and that a poor method would take minutes
 // over. Answers go to standard output, and times to standard error.
-import netcenter { Link, Network, Survey }
-import ../portable { portable_grid }
+import netcenter { Goal, Link, Network, Survey }
+import ../portable { portable_grid, portable_social }
 
 // Returns how long the median took, which leaves out building the network.
 fn print_median(name: Str, size: Int, links: [Link]) -> Duration {
@@ -23,4 +23,30 @@ fn street_maps() {
   Console.print("in proportion: {larger < smaller * 8}")
 }
 
-fn main() { street_maps() }
+// Each budget is about three times what the rim takes in a new survey.
+fn first_looks() {
+  sparse = Network.weighted(1_000_000, portable_social(1_000_000, 1, links_each: 2))
+  print_rim("sparse after the diameter", after_look(sparse, [:diameter], 6), 2000)
+  print_rim("sparse after all goals", after_look(sparse, Goal.all, 10), 2000)
+  social = Network.weighted(400_000, portable_social(400_000, 1))
+  print_rim("social after the diameter", after_look(social, [:diameter], 6), 27_000)
+}
+
+fn after_look(take network: Network, goals: [Goal], budget: Size) -> Survey {
+  var survey = Survey.new(network)
+  _ = survey.run(goals, budget)
+  survey
+}
+
+fn print_rim(name: Str, take survey: Survey, budget: Size) {
+  outcome = survey.run([:rim], budget)
+  piece = survey.reports()[0]
+  rim = "{piece.rim.certain.size} nodes that add up to {piece.rim.certain.sum()}"
+  Console.print("{name}: {outcome}, diameter {piece.diameter}, rim of {rim}")
+  Log.line("{name}: {survey.searches} searches")
+}
+
+fn main() {
+  street_maps()
+  first_looks()
+}
