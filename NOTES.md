@@ -20,6 +20,7 @@ None.
 - A named node's search is no part of a round, and shows at once. A round that was cut short waits for the next run for goals or a top k, and may search from that node too.
 - Two kinds of preparation don't count against a budget. Building a network finds its pieces and searches each once, for its starting bounds. Looking for a piece's median or top k also makes up to 32 passes over its links at first, and in a large piece a few more to sort its nodes around a central one.
 - A piece of 4,096 nodes or more is large, and is searched in rounds. A budget can cut a round short, and the next run carries on with it, or ends it if the goals or k have changed. Until a round is over, it shows nothing if its searches share their passes, and otherwise shows all but those that would meet the goals.
+- A large piece whose lengths are equal may search a second time from up to 64 of its hubs, if earlier runs used them for something else. It only does so with searches to spare, so that doesn't take it past one for each node.
 - A search counts once, whether it starts from one node or from a group. A large piece's search from its lowest node counts too, though it reuses the one that building the network made.
 - If a round whose searches share their passes finds a new longest path, the round takes one more search to trace it. That counts like any other, so a piece can have more searches than nodes. If the budget has no room for it, the round still shows nothing, and the piece's next search that isn't for a named node traces the path, whatever that run's goals are.
 - In a large piece, searches that are made before a total is first wanted, for the median, a top k or a named node, don't narrow the totals of any nodes but their sources. Those only show once it is, in a ranking too, and naming such a source takes no search. The shared searches for the median or a top k may narrow no eccentricities, even their own sources'.

@@ -249,7 +249,7 @@ pub fn Medians.review_sweep(edit self, piece: Piece, sweep: Sweep, edit known: K
 
   // Groups that mostly fail are made smaller, and any others larger.
   least = known.top_totals(top)
-  members = sweep.groups.flatten()
+  members = sweep.searched().flatten()
   settled =
     members.count(rank => not Goal.median.is_held_up_by(known.totals[fan.nodes[rank]], least))
   @span = if settled < members.size / 4 { @span / 4 } else { 2 * max(@span, sweep_size) }

@@ -11,7 +11,10 @@ import ./ranking { Extreme }
 import ./shortlist { Shortlist, shortlist }
 import ./top { Top }
 
-pub type Plan = finished | singles(List<Step>) | batch(steps: List<Step>, is_of_hubs: Bool)
+pub type Plan = finished | singles(List<Step>) | batch(steps: List<Step>, sources: Sources)
+
+// What a batch searches from.
+pub type Sources = hubs | remote | candidates
 
 pub fn Plan.is_all_for(self, goal: Goal) -> Bool {
   match self {
@@ -24,11 +27,21 @@ pub type Planner {
   turn: Size = 0,  // The goals take turns, and this is the position in Goal.all of the next one.
   rounds: Size = 0,
   follow_ups: List<Step> = [],
-  pub has_grouped: Bool = false,  // Whether any search has been from a group of nodes.
 
-  // How many eccentricities were open before the last batch of remote nodes.
-  open_before_remote: Int = Int.max_value(),
+  // Whether any search has been from a group of nodes, or from a hub for the second time.
+  pub has_extra_searches: Bool = false,
+
+  // The hubs and the remote nodes that batches have searched from, however those were cut.
+  hubs: List<Int> = [],
+  remote_count: Size = 0,
+
+  // Remote nodes may settle much for some goals and little for others.
+  trials: Map<List<Goal>, Trial> = Map(),
 }
+
+// How searching from remote nodes is going. A trial starts with `open` eccentricities in the way,
+// and with `remote_count` at `start`.
+type Trial = running(open: Int, start: Int) | failed
 
 // How many searches a large piece makes at once. Taking it from the number of cores would make the
 // reports differ between machines.
@@ -71,14 +84,12 @@ pub fn Planner.next_plan(
   }
 
   if may_batch and piece.suits_batches() and @is_batch_due(piece, known, needs) {
-    if @indirect_batch(piece, known, cover, needs, request.top, searches) is some(plan) {
-      return plan
-    }
+    if @indirect_batch(piece, known, cover, needs, request, searches) is some(plan) { return plan }
 
     // A batch is quickest if its sources are alike, so this doesn't mix the goals until it has to.
     for need in needs { add_steps(edit steps, need.best.nodes, need.goal, known) }
     steps.truncate(batch_size)
-    return :batch(steps, false)
+    return :batch(steps, :candidates)
   }
 
   for place in 0..round_size {
@@ -91,8 +102,8 @@ pub fn Planner.next_plan(
   :singles(steps)
 }
 
-// Follow-ups and indirect batches may be from nodes that needed no search. Once searches have been
-// spent on groups, `count` more of those could take a run past one for each node.
+// Follow-ups and indirect batches may be from nodes that needed no search. Once there have been
+// extra searches, `count` more of those could take a run past one for each node.
 fn Planner.can_spare(
   self,
   count: Int,
@@ -101,7 +112,12 @@ fn Planner.can_spare(
   top: Top,
   searches: Int,
 ) -> Bool {
-  not @has_grouped or searches + known.open_count(top) + count <= piece.nodes.size
+  not @has_extra_searches or count <= spare_searches(piece, known, top, searches)
+}
+
+// How many searches could settle nothing, and still leave one for each node that's open.
+pub fn spare_searches(piece: Piece, known: Known, top: Top, searches: Int) -> Int {
+  piece.nodes.size - searches - known.open_count(top)
 }
 
 // At first the bounds say too little to be worth ranking the nodes by. Returns none if the usual
@@ -171,29 +187,50 @@ fn Planner.indirect_batch(
   known: Known,
   cover: read Cover?,
   needs: [Need],
-  top: Top,
+  request: Request,
   searches: Int,
 ) -> Plan? {
   count = needs.sum(need => if need.goal.measure is :eccentricity { need.best.count } else { 0 })
-  if count <= batch_size or not @can_spare(batch_size, piece, known, top, searches) { return none }
-  var steps = List<Step>()
-  some(hubs) = cover else {
-    for node in 0..piece.nodes.size {
-      if steps.size == batch_size { break }
-      if not known.is_searched[node] { steps.push(Step.new(node, :center, known)) }
-    }
-
-    return :batch(steps, true)
-  }
-
-  if count > @open_before_remote - batch_size {
-    @open_before_remote = 0
+  if count <= batch_size or not @can_spare(batch_size, piece, known, request.top, searches) {
     return none
   }
 
-  @open_before_remote = count
+  some(hubs) = cover else return :batch(@hub_steps(piece, known, request.top, searches), :hubs)
+  if not @is_remote_worthwhile(request, count) { return none }
+  var steps = List<Step>()
   add_steps(edit steps, hubs.most_remote(known, batch_size), :rim, known)
-  if steps.is_empty() { none } else { :batch(steps, false) }
+  if steps.is_empty() { none } else { :batch(steps, :remote) }
+}
+
+// A cover is only as good as its hubs. So their batch starts with those of one that was cut short.
+// If other rounds have taken many more, it searches from those again, given plenty to spare.
+fn Planner.hub_steps(edit self, piece: Piece, known: Known, top: Top, searches: Int) -> List<Step> {
+  taken = known.is_searched.first_items(batch_size).count(is_searched => is_searched) - @hubs.size
+  may_repeat =
+    taken > 2 * round_size and spare_searches(piece, known, top, searches) >= 4 * batch_size
+  @has_extra_searches |= may_repeat
+  var steps = List<Step>()
+  add_steps(edit steps, @hubs, :center, known)
+  for node in 0..piece.nodes.size {
+    if steps.size == batch_size { break }
+    if may_repeat or not known.is_searched[node] { add_steps(edit steps, [node], :center, known) }
+  }
+
+  steps
+}
+
+// Whether remote nodes still settle at least one of the `open` eccentricities for each search. They
+// do so in bursts, so a trial takes a whole batch, and more if there's much at stake.
+fn Planner.is_remote_worthwhile(edit self, request: Request, open: Int) -> Bool {
+  goals =
+    Goal.all.filter(goal => goal.measure is :eccentricity and is_distinct(goal, request.goals))
+  next = Trial.running(open, @remote_count)
+  edit trial = @trials.get_or_insert(goals, next)
+  if trial is :running(open_before, start) and @remote_count - start >= max(batch_size, open / 32) {
+    trial = if open_before - open >= @remote_count - start { next } else { :failed }
+  }
+
+  trial is not :failed
 }
 
 // A batch takes a pass for each level, so the more levels there are, the longer single searches are
@@ -244,8 +281,21 @@ pub fn Planner.review(edit self, piece: Piece, known: Known, steps: [Step], find
   }
 }
 
-pub fn Planner.review_batch(edit self, piece: Piece, known: Known, steps: [Step], lanes: [Lane]) {
+pub fn Planner.review_batch(
+  edit self,
+  piece: Piece,
+  known: Known,
+  steps: [Step],
+  sources: Sources,
+  lanes: [Lane],
+) {
   @end_round(steps[..lanes.size])
+  if sources is :hubs {
+    @hubs = lanes.map(lane => lane.source)
+    return
+  }
+
+  if sources is :remote { @remote_count += lanes.size }
 
   // A node that several central candidates turned out to be too far from may rule out many more.
   var misses = Map<Int, Int>()
@@ -259,7 +309,7 @@ pub fn Planner.review_batch(edit self, piece: Piece, known: Known, steps: [Step]
   }
 }
 
-pub fn Planner.end_round(edit self, steps: [Step]) {
+fn Planner.end_round(edit self, steps: [Step]) {
   @rounds += 1
   @turn = (Int(steps[steps.size - 1].goal) + 1) % Goal.all.size
   @follow_ups.clear()

@@ -14,7 +14,7 @@ import ./known { Finding, Known }
 import ./medians { Medians, prepare_median }
 import ./network { Piece }
 import ./pairs { Pairs }
-import ./planner { Plan, Planner }
+import ./planner { Plan, Planner, Sources, spare_searches }
 import ./search { Search }
 import ./sweep { Sweep }
 import ./top { Top }
@@ -24,6 +24,7 @@ pub type Rounds {
   pub readonly retraces: Size = 0,  // How many of those only traced a path.
   planner: Planner,
   pairs: Pairs,
+  hubs: Batch? = none,  // A batch of hubs that was ended early, and has yet to be filled up.
   cover: Cover? = none,
   medians: Medians? = none,
   cut: Round? = none,  // One that a budget cut short, or that has a path to trace.
@@ -35,7 +36,7 @@ type Round { request: Request, size: Size, done: Size = 0, work: Work }
 // been learned from.
 type Work =
   | singles(steps: List<Step>, findings: List<Finding>, shown: Size)
-  | batch(steps: List<Step>, batch: Batch, is_of_hubs: Bool)
+  | batch(steps: List<Step>, batch: Batch, sources: Sources)
   | sweep(Sweep)
   | groups(groups: List<List<Int>>, totals: List<Int>)
 
@@ -47,6 +48,7 @@ pub spec fn Rounds.is_true(self, piece: Piece, known: Known) -> Bool {
 spec fn Rounds.has_true_parts(self, piece: Piece, known: Known) -> Bool {
   known.is_true(piece)
     and @pairs.is_true(piece.links, known.longest_distance)
+    and (if @hubs is some(batch) { batch.is_true(piece.links) })
     and (if @cover is some(cover) {
       piece.suits_batches() and cover.is_true(piece.links, known.is_searched)
     })
@@ -163,10 +165,15 @@ fn Rounds.next_round(edit self, piece: Piece, edit known: Known, request: Reques
   match take plan {
     :finished => none
     :singles(steps) => Round { request, size: steps.size, work: :singles(steps, [], 0) }
-    :batch(steps, is_of_hubs) => Round {
-      request,
-      size: steps.size,
-      work: :batch(steps, Batch.new(piece.nodes.size), is_of_hubs),
+    :batch(steps, sources) => {
+      begun = if sources is :hubs { @hubs.take() } else { none }
+      batch = begun else Batch.new(piece.nodes.size)
+      Round {
+        request,
+        size: steps.size,
+        done: batch.lanes.size,
+        work: :batch(steps, batch, sources),
+      }
     }
   }
 }
@@ -182,10 +189,11 @@ fn Rounds.next_sweep(edit self, piece: Piece, known: Known, plan: Plan, top: Top
   }
 
   if @planned() < 5 or not plan.is_all_for(:median) { return none }
-  unspent = piece.nodes.size - @planned()
+  searches = @planned()
   edit medians = @medians else return none
-  sweep = try medians.next_sweep(piece, known, top, () => unspent - known.open_count(top))
-  @planner.has_grouped |= sweep.groups.any(group => group.size > 1)
+  sweep =
+    try medians.next_sweep(piece, known, top, () => spare_searches(piece, known, top, searches))
+  @planner.has_extra_searches |= sweep.groups.any(group => group.size > 1)
   sweep
 }
 
@@ -200,9 +208,14 @@ fn Rounds.next_groups(
   claim if result is not none { piece.suits_batches() and @medians is not none }
 
   if not plan.is_all_for(:median) { return none }
-  unspent = piece.nodes.size - @planned()
-  groups = try (try @medians).next_groups(piece, known, top, () => unspent - known.open_count(top))
-  @planner.has_grouped = true
+  searches = @planned()
+  groups = try (try @medians).next_groups(
+    piece,
+    known,
+    top,
+    () => spare_searches(piece, known, top, searches),
+  )
+  @planner.has_extra_searches = true
   groups
 }
 
@@ -324,13 +337,13 @@ fn Rounds.finish(edit self, piece: Piece, edit known: Known, take round: Round) 
         @pairs.apply(piece, searches_of(findings), edit known)
       }
     }
-    :batch(steps, batch, is_of_hubs) => {
+    :batch(steps, batch, sources) => {
       known.learn_batch(piece, batch)
-      if is_of_hubs {
-        @planner.end_round(steps[..round.done])
+      @planner.review_batch(piece, known, steps, sources, batch.lanes)
+      if sources is :hubs and round.done < steps.size {
+        @hubs = batch
+      } else if sources is :hubs {
         @cover = Cover.new(piece, batch, known)
-      } else {
-        @planner.review_batch(piece, known, steps, batch.lanes)
       }
     }
     :sweep(sweep) => {
