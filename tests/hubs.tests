@@ -1,7 +1,9 @@
 // A hub is so much nearer to all its spokes than they are to each other that the usual bounds from
 // a search rule none of them out.
-import netcenter { Link, Network, measure, measure_top }
+import netcenter { Link, Network, Survey, measure, measure_top }
+import random
 import ../bench/portable { portable_hub }
+import ../helpers { build }
 
 fn with_link(size: Int, length: Int) -> Network {
   Network.weighted(size, portable_hub(size, 100) + [Link { from: 1, to: 2, length }])
@@ -22,4 +24,26 @@ test "so does its top 10, which has all the shortest spokes" {
   expect hub.node == 0 and hub.rank == 1 and hub.total == 1_009_682
   expect ties.size == 178 and ties.sum(tie => tie.node) == 1_683_293
   expect ties.all(tie => tie.rank == 2 and tie.total == 1_029_680)
+}
+
+test "any few hubs with a few more links take under 20%, whatever came first" (seed: u64) {
+  set_time_limit(120s)
+  var rng = random.new(seed)
+  (size, hubs) = (1500 + rng.below(1000), 1 + rng.below(4))
+  (least, spread) = [(1, 3), (1, 100), (100, 100), (1, 1 << 30)][rng.below(4)]
+  var names = List.filled_by(size, node => node), pairs = List<(Int, Int)>()
+  rng.shuffle(edit names)
+  for node in 1..size { pairs.push((node, rng.below(min(node, hubs)))) }
+  for _ in 0..=rng.below(20) { pairs.push((rng.below(size), rng.below(size))) }
+  var links = pairs.map(((from, to)) => Link {
+    from: names[from],
+    to: names[to],
+    length: least + rng.below(spread),
+  })
+
+  links[links.size - 1].length = 1
+
+  var survey = Survey.new(build(size, links, [2, size + 1][rng.below(2)]))
+  _ = survey.run([:diameter], rng.below(8))
+  expect survey.run_top([1, 10][rng.below(2)], budget: size / 5) == :finished
 }
