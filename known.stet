@@ -3,7 +3,7 @@ part proofs/known
 
 import ./adjacency {
   Adjacency, distance_counts_hops, distance_goes_both_ways, eccentricity_by_way_of,
-  total_is_limited,
+  leaf_follows_its_neighbor, total_is_limited,
 }
 import ./batch { Batch, lane_is_true, marks_are_true }
 import ./bits { lowest_bit_is_dropped }
@@ -285,6 +285,28 @@ pub fn Known.raise_totals(edit self, lows: [Int]) {
   }
 
   raise_lows(edit @totals, lows)
+}
+
+// A leaf is a node with one link. Its way to every other node is through its neighbor, so its total
+// follows from that one's. A search from either says far less of a hub's other leaves.
+pub fn Known.bound_leaves(edit self, piece: Piece) {
+  spec is_true = (old self).is_true(piece) and (old self).has_totals()
+  claim @is_within(old self)
+  claim if is_true { @is_true(piece) }
+
+  // A tree's totals are exact already, and where batches suit, the neighborhoods do as well.
+  links = piece.links
+  if links.is_tree() or piece.suits_batches() { return }
+  for node in 0..links.node_count {
+    invariant @is_within(old self) and if is_true { @is_true(piece) }
+
+    if links.degree(node) != 1 { continue }
+    at = links.starts[node]
+    proof if is_true { leaf_follows_its_neighbor(links, node) }
+    neighbor = @totals[links.target(links.arcs[at])]
+    extra = (links.node_count - 2) * links.length_at(at)
+    @totals[node] = @totals[node].narrowed(neighbor.low + extra, neighbor.high + extra)
+  }
 }
 
 // Narrows every node's bounds by each search. Learning the same thing twice does no harm.

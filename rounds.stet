@@ -356,6 +356,7 @@ fn Rounds.finish(edit self, piece: Piece, edit known: Known, take round: Round) 
     }
   }
 
+  if round.request.goals.has(:median) { known.bound_leaves(piece) }
   if edit @cover is some(cover) { cover.apply(piece, edit known) }
 }
 

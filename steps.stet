@@ -79,6 +79,8 @@ fn Steps.advance(edit self, piece: Piece, edit known: Known, step: Step) {
     @has_prepared_median = true
   }
 
+  if step.goal is :median { known.bound_leaves(piece) }
+
   @searches += 1
   @turn = u8((Int(step.goal) + 1) % Goal.all.size)
   @follow_up =

@@ -35,7 +35,11 @@ pub fn portable_grid(width: Int, max_length: Int) -> List<Link> {
 // A hub and its spokes.
 pub fn portable_hub(size: Int, max_length: Int) -> List<Link> {
   var state = 1
-  List.filled_by(size - 1, at => Link { from: at + 1, to: 0, length: draw(edit state) % max_length + 1 })
+  List.filled_by(size - 1, at => Link {
+    from: at + 1,
+    to: 0,
+    length: draw(edit state) % max_length + 1,
+  })
 }
 
 fn draw(edit state: Int) -> Int {

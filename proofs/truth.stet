@@ -331,3 +331,28 @@ pub proof fn arc_is_in_one_row(links: Adjacency, a: Int, b: Int, at: Int) {
   require links.has_rows()
   claim if links.has_arc(a, at) and links.has_arc(b, at) { a == b }
 }
+
+pub proof fn leaf_follows_its_neighbor(links: Adjacency, leaf: Int) {
+  require links.is_piece(), links.has_node(leaf), links.starts[leaf + 1] == links.starts[leaf] + 1
+
+  spec at = Int(links.starts.get(leaf) else 0)
+  spec (neighbor, length) = (links.arc_target(at), links.arc_length(at))
+  claim links.total(leaf) == links.total(neighbor) + (links.node_count - 2) * length
+
+  prove every other in 0..links.node_count {
+    if other != leaf {
+      links.distance(leaf, other) == links.distance(neighbor, other) + length
+    }
+  } by {
+    some_arc_leads_back(links, other, leaf)
+    distance_goes_both_ways(links, other, leaf)
+    distance_goes_both_ways(links, other, neighbor)
+  }
+
+  arc_is_link(links, leaf, at)
+  distance_goes_both_ways(links, leaf, neighbor)
+  prove every count in 0..links.node_count + 1 {
+    links.total_to(leaf, count)
+      == links.total_to(neighbor, count) + (count - 2 * Int(leaf < count)) * length
+  }
+}

@@ -12,4 +12,5 @@ in proportion: true
 sparse after the diameter: finished, diameter 12, rim of 2 nodes that add up to 1860229
 sparse after all goals: finished, diameter 12, rim of 2 nodes that add up to 1860229
 social after the diameter: finished, diameter 9, rim of 70 nodes that add up to 24066312
+hub: finished, median [0], total 20195287
 END
