@@ -1,6 +1,7 @@
 // A link is closed by giving it a huge length, so that no shortest path uses it.
-import netcenter { Link, Network, measure, measure_top }
+import netcenter { Goal, Link, Network, measure, measure_top }
 import ../bench/portable { portable_ferries, portable_grid }
+import ../bench/shapes { Shape }
 
 fn with_closed_ferries() -> Network {
   ferries = portable_ferries(300 * 300, 1000, 1_000_000)
@@ -34,4 +35,32 @@ test "a ferry that's the only way to a node counts, however long it is" {
 test "closed ferries still count toward the most that a piece's links may add up to" {
   ferries = portable_ferries(70 * 70, 3, 400_000_000_000_000_000)
   expect Network.weighted(70 * 70, portable_grid(70, 100) + ferries) fails :too_long(0)
+}
+
+// The last node is an island, whose one link is in use. It may swap numbers with the first.
+fn with_island(links: [Link], size: Int, length: Int, is_lowest: Bool) -> Network {
+  all = links + [Link { from: size, to: size / 3, length }]
+  if not is_lowest { return Network.weighted(size + 1, all) }
+  Network.weighted(size + 1, all.map(link => Link {
+    ..link,
+    from: size - link.from,
+    to: size - link.to,
+  }))
+}
+
+test "links that no shortest path uses change no answer, and make no goal much dearer" {
+  set_time_limit(120s)
+  (shape, size, max_length) =
+    each((Shape.grid, 14_400, 100), (:grid, 14_400, 1), (:social, 8000, 1))
+  (island, is_lowest) = if shape is :grid { each((1, false), (1 << 40, true)) } else { (1, false) }
+  links = shape.links(size, max_length)
+  plain = measure(with_island(links, size, island, is_lowest))[0]
+  diameter = measure(Network.weighted(size, links), [:diameter])[0].diameter.low
+  for length in [2 * diameter + 3, 1 << 40] {
+    network = with_island(links + portable_ferries(size, 500, length), size, island, is_lowest)
+    piece = measure(network, Goal.all, plain.searches * 3 / 2)[0]
+    expect piece.diameter == plain.diameter and piece.rim == plain.rim
+    expect piece.radius == plain.radius and piece.center == plain.center
+    expect piece.least_total == plain.least_total and piece.median == plain.median
+  }
 }
