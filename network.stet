@@ -3,6 +3,7 @@ import parallel
 import ./adjacency {
   Adjacency, Link, eccentricities_are_limited, eccentricity_by_way_of, max_distance, part_size,
 }
+import ./branches { Branches }
 import ./rows { rows_of }
 import ./search { Search }
 import ./walk { Walk }
@@ -108,6 +109,29 @@ internal fn Network.build<T>(
   link_of: pure fn(T) -> Link,
 ) -> Network fails InvalidNetwork {
   if not 0 <= node_count <= max_nodes { fail :bad_node_count(node_count) }
+  var network = Network.lay_out(node_count, items, large, link_of)
+  if not network.pieces.any(piece => piece.has_closed_links()) { return network }
+
+  // Closed links would decide how a piece is laid out and searched, so this starts again without
+  // them. They've had their say in whether the network is refused.
+  limits = network.pieces.take().map(piece => piece.distance_limit)
+  var open = items.map(link_of)
+  open.retain(link => link.length <= limits[network.piece_numbers[link.from]])
+  Network.lay_out(node_count, open, large, link => link)
+}
+
+// A link is closed if it's longer than any distance in its piece, so that no shortest path uses it.
+// A small piece has too little to gain from dropping one.
+fn Piece.has_closed_links(self) -> Bool {
+  @kind is not :small and @links.longest_link > @distance_limit
+}
+
+fn Network.lay_out<T>(
+  node_count: Size,
+  items: [T],
+  large: Size,
+  link_of: pure fn(T) -> Link,
+) -> Network fails InvalidNetwork {
   longest = parallel.filled_by(items.size.ceil_div(part_size), part => {
     var most = 0
     for item in items.chunk_up_to(part, part_size) {
@@ -180,7 +204,7 @@ fn connected_groups(rows: Adjacency, large: Size) -> (List<u32>, List<Group>) {
     levels = walk.cover(rows, lowest)
     size = walk.size - start
     has_few_levels = levels.size <= 2 * u64(size).bit_width()
-    is_shallow = has_few_levels or is_bunched(levels, size)
+    is_shallow = has_few_levels or is_bunched(levels, size, u64(size).bit_width())
     kind: Kind = if size < large { :small } else if is_shallow { :shallow } else { :deep }
     groups.push(Group {
       start: u32(start),
@@ -206,9 +230,8 @@ fn connected_groups(rows: Adjacency, large: Size) -> (List<u32>, List<Group>) {
   (order, groups)
 }
 
-// Whether a few levels in a row have nearly all of a piece's nodes, so that the rest are outliers.
-fn is_bunched(levels: [Int], size: Int) -> Bool {
-  span = u64(size).bit_width()
+// Whether `span` levels in a row have nearly all of a piece's nodes, so that the rest are outliers.
+fn is_bunched(levels: [Int], size: Int, span: Int) -> Bool {
   var count = 0
   for at, level in levels {
     count += level - (levels.get(at - span) else 0)
@@ -246,5 +269,25 @@ fn Piece.find_limit(edit self) fails InvalidNetwork {
   }
 
   @distance_limit = 2 * reach
+  if @kind is :shallow and has_deep_paths(@links, search) { @kind = :deep }
   if @kind is not :small { @first_search = Box.of(search) }
+}
+
+// Long links can put a street map's nodes a few links apart, though its shortest paths have many.
+// Counting those takes a pass, so it's only done if some link is far longer than is usual.
+fn has_deep_paths(links: Adjacency, search: Search) -> Bool {
+  if links.has_equal_links() { return false }
+  sample = List.filled_by(16, at => links.length_at(at * links.arcs.size / 16))
+  if links.longest_link / 32 <= sample.sorted()[4] { return false }
+
+  (size, branches) = (links.node_count, Branches.new(links, search))
+  var depths = List.filled(size, u32(0)), levels: List<Int> = [1]
+  for node in branches.order[1..] {
+    depths[node] = depths[branches.parents[node]] + 1
+    levels.grow_to(depths[node] + 1, 0)
+    levels[depths[node]] += 1
+  }
+
+  // Unequal lengths spread even a social network over more levels than its links do.
+  not is_bunched(levels, size, 3 * u64(size).bit_width())
 }

@@ -1,4 +1,5 @@
 import random
+import ./helpers { plain_distances }
 
 test "pieces come largest first, and then by their lowest nodes" {
   network = Network.unweighted(8, [(7, 5), (6, 1), (3, 5), (4, 0)])
@@ -78,14 +79,19 @@ fn check_layout(size: Size, links: [Link], large: Size) {
     expect rows.total_length() == lengths.sum() / 2
   }
 
-  expect found == expected
+  // A link may only be left out if there's a shorter way round.
+  expect found.all((pair, length) => expected.get(pair) == length)
+  for (from, to), length in expected {
+    expect found.has((from, to)) or plain_distances(size, links, from)[to] < length
+  }
+
   expect network.pieces.sum(piece => piece.nodes.size) == size
   expect network.pieces.map(piece => (-piece.nodes.size, piece.nodes[piece.lowest])).is_sorted()
 }
 
 type Node = Int where 0 <= it < 12
 
-test "the pieces have the caller's links, and no others" (
+test "the pieces have the caller's links that a shortest path could use, and no others" (
   drawn: List<(Node, Node, u32)>,
   large: Node,
 ) {
@@ -123,4 +129,11 @@ test "the check of a piece's links refuses ones that go one way, repeat or don't
 
   expect line.check()
   expect not Adjacency { ..line, starts, arcs: targets.map(target => (target << 1) | 1) }.check()
+}
+
+test "a large piece is laid out as if it had no closed links" {
+  ring = List.filled_by(40, at => Link { from: at, to: (at + 1) % 40, length: 3 })
+  closed = [Link { from: 0, to: 20, length: 121 }, Link { from: 5, to: 30, length: 1 << 50 }]
+  piece = Network.build(40, ring + closed, 2, link => link).pieces[0]
+  expect piece.links == Network.build(40, ring, 2, link => link).pieces[0].links
 }

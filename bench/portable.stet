@@ -35,7 +35,11 @@ pub fn portable_grid(width: Int, max_length: Int) -> List<Link> {
 // Links between any two nodes, such as ferries.
 pub fn portable_ferries(size: Int, count: Size, length: Int) -> List<Link> {
   var state = 1
-  List.filled_by(count, _ => Link { from: draw(edit state) % size, to: draw(edit state) % size, length })
+  List.filled_by(count, _ => Link {
+    from: draw(edit state) % size,
+    to: draw(edit state) % size,
+    length,
+  })
 }
 
 // A hub and its spokes.

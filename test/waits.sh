@@ -13,4 +13,5 @@ sparse after the diameter: finished, diameter 12, rim of 2 nodes that add up to 
 sparse after all goals: finished, diameter 12, rim of 2 nodes that add up to 1860229
 social after the diameter: finished, diameter 9, rim of 70 nodes that add up to 24066312
 hub: finished, median [0], total 20195287
+ferries: finished, median [124244], total 1603527035
 END

@@ -10,13 +10,13 @@ fn with_closed_ferries() -> Network {
 }
 
 test "the median of a street map with 1,000 closed ferries takes under 1,000 searches" {
-  set_time_limit(300s)
+  set_time_limit(120s)
   piece = measure(with_closed_ferries(), [:median], budget: 1000)[0]
   expect piece.median.exact() == [43_956] and piece.least_total.exact() == 348_046_551
 }
 
 test "its top 10 takes under 1,500" {
-  set_time_limit(300s)
+  set_time_limit(120s)
   ranking = measure_top(with_closed_ferries(), 10, budget: 1500)[0].ranking
   found = ranking.exact() else panic("it ran out of budget")
   expect found.size == 10 and found.sum(entry => entry.node) == 446_458

@@ -1,7 +1,7 @@
 // Measures networks that are too large for the tests, and that a poor method would take minutes
 // over. Answers go to standard output, and times to standard error.
 import netcenter { Goal, Link, Network, Survey }
-import ../portable { portable_grid, portable_hub, portable_social }
+import ../portable { portable_ferries, portable_grid, portable_hub, portable_social }
 
 // Returns how long the median took, which leaves out building the network.
 fn print_median(name: Str, size: Int, links: [Link]) -> Duration {
@@ -51,4 +51,6 @@ fn main() {
   first_looks()
   one_more_link = portable_hub(400_000, 100) + [Link { from: 1, to: 2, length: 1 }]
   _ = print_median("hub", 400_000, one_more_link)
+  closed_ferries = portable_grid(500, 100) + portable_ferries(500 * 500, 3000, 1_000_000)
+  _ = print_median("ferries", 500 * 500, closed_ferries)
 }
