@@ -1,4 +1,5 @@
 import ./adjacency { Link }
+import ./bench/portable { portable_social }
 import ./bench/shapes { Shape }
 import ./goals { Goal }
 import ./helpers { build }
@@ -69,4 +70,34 @@ test "the first rounds do without the sources that have been searched from alrea
     rounds.advance(piece, edit known, edit round, round.size)
     rounds.finish(piece, edit known, round)
   }
+}
+
+// Searches for the rim until one more hub has been searched from. Returns how many of their batch
+// are done, and all its sources.
+fn reach_hubs(piece: Piece, edit rounds: Rounds, edit known: Known) -> (Int, List<Int>) {
+  loop {
+    expect not rounds.pursue(piece, edit known, asking([:rim]), rounds.searches + 1)
+    if rounds.cut is some(round) and round.work is :batch(steps, _, :hubs) {
+      return (round.done, steps.map(step => step.source))
+    }
+  }
+}
+
+test "a batch of hubs that another request ended goes on from where it was" {
+  piece = build(3000, portable_social(3000, 1), 2).pieces[0]
+  var rounds = Rounds.new(), known = Known.new(piece)
+  (_, first) = reach_hubs(piece, edit rounds, edit known)
+  _ = rounds.pursue(piece, edit known, asking([:rim]), rounds.searches + 9)
+  _ = rounds.pursue(piece, edit known, asking([:median]), rounds.searches + 2)
+  expect rounds.cover is none
+  (done, sources) = reach_hubs(piece, edit rounds, edit known)
+  expect done == 11 and sources.size == 64 and sources[..10] == first[..10]
+}
+
+test "hubs that a top k has used are searched again, within one search for each node" {
+  piece = build(3000, portable_social(3000, 1), 2).pieces[0]
+  var rounds = Rounds.new(), known = Known.new(piece)
+  expect rounds.pursue(piece, edit known, Request.of_top(20, []), 3000) and known.is_searched[9]
+  expect reach_hubs(piece, edit rounds, edit known).1 == List.filled_by(64, node => node)
+  expect rounds.pursue(piece, edit known, asking(Goal.all), 3000)
 }
