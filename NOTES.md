@@ -18,7 +18,7 @@ None.
 - A budget is for one run, and all the pieces share it, as do the run's goals and its top k. Larger pieces are finished first, so a small budget may leave the small ones with only their starting bounds.
 - A run for named nodes goes by the order of its list instead, whichever pieces they're in, and stops at the first that needs a search that the budget has no room for. It's finished just when each has an exact eccentricity and total. One whose values are exact when its turn comes takes no search.
 - A named node's search is no part of a round, and shows at once. A round that was cut short waits for the next run for goals or a top k, and may search from that node too.
-- Two kinds of preparation don't count against a budget. Building a network finds its pieces and searches each once, for its starting bounds. If a large piece has a link that's over twice its lowest node's eccentricity, it does all that again without such links, which no shortest path can use. They still count toward the most that a piece's links may add up to. Looking for a piece's median or top k also makes up to 32 passes over its links at first, and in a large piece a few more to sort its nodes around a central one.
+- Two kinds of preparation don't count against a budget. Building a network finds its pieces and searches each once, for its starting bounds. If a large piece has a link that's over twice its lowest node's eccentricity, it does all that again without such links, which no shortest path can use. They still count toward the most that a piece's links may add up to. Looking for a piece's median or top k also makes up to 32 passes over its links at first, in a large piece a few more to sort its nodes around a central one, and a pass over its nodes after each search or round.
 - A piece of 4,096 nodes or more is large, and is searched in rounds. A budget can cut a round short, and the next run carries on with it, or ends it if the goals or k have changed. Until a round is over, it shows nothing if its searches share their passes, and otherwise shows all but those that would meet the goals.
 - A large piece whose lengths are equal may search a second time from up to 64 of its hubs, if earlier runs used them for something else. It only does so with searches to spare, so that doesn't take it past one for each node.
 - A search counts once, whether it starts from one node or from a group. A large piece's search from its lowest node counts too, though it reuses the one that building the network made.

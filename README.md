@@ -38,7 +38,7 @@ fn main() {
 }
 ```
 
-Nodes are numbered from 0, and links go both ways. For lengths, use `Network.weighted(count, [Link { from, to, length }])`. They're whole numbers from 0 up, so scale any fractions. So that sums fit in 64 bits, a piece is refused if its links add up to more than 10^18, or if its size times its lowest node's eccentricity does. Bad input fails with an `InvalidNetwork`. demo/main.stet has named nodes and lengths.
+Nodes are numbered from 0, and links go both ways. For lengths, use `Network.weighted(count, [Link { from, to, length }])`. They're whole numbers from 0 up, so scale any fractions. So that sums fit in 64 bits, a piece is refused if its links add up to more than 10^18, or if its size times its lowest node's eccentricity does. You can close a link by giving it a huge length, within that sum. Bad input fails with an `InvalidNetwork`. demo/main.stet has named nodes and lengths.
 
 ## What you get
 A node's *eccentricity* is its greatest distance to any node of its piece, and its *total* is the sum of its distances to them all.
@@ -81,12 +81,18 @@ Ask for just the goals that you need, since the median usually costs far more th
 
 | Network | Diameter | Radius | Rim | Center | Median | Top 10 | Top 100 |
 |-|-:|-:|-:|-:|-:|-:|-:|
-| Street map | 9 (13) | 13 (13) | 9 (13) | 14 (13) | 275 (290) | 304 (340) | 597 (679) |
+| Street map | 9 (13) | 13 (13) | 9 (13) | 14 (13) | 224 (240) | 305 (315) | 559 (623) |
 | Tree | 6 (5) | 7 (9) | 15 (5) | 11 (9) | 1 (1) | 1 (1) | 1 (1) |
-| Social, with hubs | 68 (5) | 3 (9) | 165 (5) | 131 (11) | 16 (1,038) | 303 (890) | 837 (1,285) |
-| Uniformly random | 253 (128) | 133 (25) | 2,566 (129) | 133 (25) | 987 (5,765) | 2,535 (6,761) | 4,374 (8,778) |
+| Social, with hubs | 68 (5) | 3 (9) | 165 (5) | 131 (11) | 16 (901) | 303 (911) | 837 (1,285) |
+| Uniformly random | 253 (128) | 133 (25) | 2,566 (129) | 133 (25) | 987 (5,765) | 2,535 (6,766) | 4,374 (8,845) |
 
 The worst case is a network whose nodes are all alike, such as a ring, which takes a search from each. The median of a ring with a few random shortcuts can take nearly as many. So can that of many similar groups with few links between them: 100 social groups of 300 nodes, with equal lengths and joined by 1,500 random links, take about 29,900 searches.
+
+Two more cases are dear in a large social network:
+- **The rim, with equal lengths,** if thousands of nodes are on it or close to it. A million nodes with three links each and a rim of 11,674 take 84,000 searches and over a minute, against the 330 ms of the table below.
+- **The diameter, with nearly equal lengths.** 400,000 nodes with lengths from 1,001 to 1,100 take 24,500 searches and three minutes, against 25 searches with lengths from 1 to 100.
+
+A first look with a small budget is cheap: a later goal usually takes no more searches than it would in a new survey, give or take a few rounds.
 
 A piece of 4,096 nodes or more makes its searches for goals or a top k in rounds: four on separate cores, or up to 128 that share their passes over the links, and so cost far less each. All of them count against a budget, and so does the extra search that such a round takes to trace a new longest path. Those in a round of more than four only move the bounds once the round is over, so give such a piece a budget of some hundreds if you can. The reports are the same on any number of cores.
 
@@ -109,10 +115,16 @@ The top 100 usually takes one to three times as long as the median. The gap is w
 
 Named nodes are searched from one at a time, and each takes up to about twice as long as a bare search. Ten of them take 390 ms in the million-node street map, and 125 ms in the social network. From then on a large piece bounds its totals in each single search, as it does once a median is wanted, which adds about a third to those searches' time.
 
-Short lengths are quickest, so scale fractions no further than you need to. Searches slow down once lengths pass 4,095, or the longest times the number of nodes nears 2^32. But a median takes about as many searches in any unit, up to the longest lengths that a network accepts. Its shared searches keep 16 bits for each node, or 32 once a candidate is more than 32,767 from the middle, or 64 from 2^31 up. For a social network, each of those steps takes about one and a half times the time and memory. A network like a street map only takes a step once a single link is that long, and from lengths in the thousands up, its median can take up to about seven times as long as with short ones.
+A street map's median keeps about in proportion to its size: a grid takes 1.3 s with a million nodes, 5 s with 3.2 million and 9 s with 4.4 million.
+
+Number your nodes without gaps. Each unused number is a lone piece, which takes about 900 bytes across a network, a survey and its reports, so ten million take 9 GB.
+
+A large piece drops any link that's over twice its lowest node's eccentricity, since no shortest path can use it. That makes building about five times as slow, and then the piece is as quick as if the link weren't there. Long links that stay, such as a ferry that's in use, slow it like any other long length.
+
+Short lengths are quickest, so scale fractions no further than you need to. Searches slow down once lengths pass 4,095, or the longest times the number of nodes nears 2^32. But a median takes about as many searches in any unit, up to the longest lengths that a network accepts. Its shared searches keep 16 bits for each node, or 32 once a candidate is more than 32,767 from the middle, or 64 from 2^31 up. For a social network, each of those steps takes about one and a half times the time and memory. A network like a street map only takes a step once a single link is that long. But from lengths in the thousands up, its median can take far longer than with short ones: a grid of a million nodes takes 18 s with lengths up to 10,000, and minutes if they're spread over the powers of 2 up to a million.
 
 ## What's proved
-These hold for any call that returns. They all assume that the network was built properly, so that its pieces have your links and each node is looked up in its own place. That's only tested (see below). A distance is the least length of any path, as truth.stet defines it. The main claims are on `measure`, `measure_top` and `Survey` in netcenter.stet. reports.stet says what they mean by a true report, and top.stet by a true ranking.
+These hold for any call that returns. They all assume that the network was built properly, so that its pieces have all your links that a shortest path could use, and each node is looked up in its own place. That's only tested (see below). A distance is the least length of any path, as truth.stet defines it. The main claims are on `measure`, `measure_top` and `Survey` in netcenter.stet. reports.stet says what they mean by a true report, and top.stet by a true ranking.
 - **The bounds are true,** however early the work stops and however the goals change between runs. That covers each node's eccentricity and total, and the diameter, radius and least total, in pieces of any size.
 - **No member of the center, rim or median is ruled out,** and each certain node is a member.
 - **The path is a real shortest path,** and its length is `diameter.low`.
@@ -120,19 +132,19 @@ These hold for any call that returns. They all assume that the network was built
 - **More work never widens a bound.** That's proved for each node's eccentricity and total, and for rankings, where it never unsettles a certain node or brings one back either. For reports it's only tested (see below).
 - **A ranking is true,** for any k and however early the work stops. Each true rank, total and cutoff is within its bounds, each certain node belongs, and no node that belongs is left out. A survey's ranking says all that its bounds on the totals show.
 - **A finished ranking is exact,** ties included. `measure_top` finishes it and its goals, unless it has spent all of a budget. `run_top` says `:finished` exactly when its goals are settled and every entry is certain and has an exact total.
-- **A finished top k answers any smaller one.** A next run for just a smaller k or the median makes no search.
+- **A request that's answered already costs nothing.** If every piece's bounds settle a run's goals and top k, it makes no search and moves no bound, whatever its budget. A finished top k answers any smaller one, and the median.
 - **Named nodes are settled in order, with at most one search each.** `run_nodes` says `:finished` exactly when each has an exact eccentricity and total, and those are true like any other bounds. Repeats and nodes that are settled already cost no search. If the budget runs out, only the nodes ahead of the first unsettled one have cost any.
 - **The count of searches never passes the budget,** and a run only gives up when that's spent. Every search that a run starts is counted, including those that trace a path or are for a named node. That a large piece's cores repeat none of them is only tested. Reading a report or a ranking makes none. NOTES.md lists the two kinds of preparation that aren't counted.
 
 ## What's only tested
-- **Building a network** (rows.stet, and most of network.stet): that it refuses just the bad input, that its pieces have the caller's links and no others, and that each node is looked up in its own place. The tests run `Adjacency.check` on the pieces, which is proved to pass only if their links are as the proofs above need them.
+- **Building a network** (rows.stet, and most of network.stet): that it refuses just the bad input, that its pieces have the caller's links and no others, that it only drops a link if there's a shorter way round, and that each node is looked up in its own place. The tests run `Adjacency.check` on the pieces, which is proved to pass only if their links are as the proofs above need them.
 - That each piece gets the answers that it would alone.
 - That the cores make each search that they're handed just once, since a proof can't count the calls of a parallel loop. A test counts the searches of whole runs.
 - That an unfinished report says all that the nodes' bounds show. So it's only tested that more work never widens a report's diameter, radius or least total, or brings back a node that it ruled out, and that a named node's total shows in its least total. The rules for working those out are proved, but not that a report follows them.
 - That the reports, the rankings and their lists are in order, and that no list or path has a node twice.
-- That naming nodes doesn't make later goals much dearer.
+- That naming nodes or taking a first look doesn't make later goals much dearer.
 - That how the work is split into runs, or among cores, doesn't change the reports or the rankings.
-- How many searches a goal or a top k takes. A search from every node would meet all the claims, so tests/few_searches.tests checks the counts, also after other goals, with outlying nodes, with equal lengths and with long ones.
+- How many searches a goal or a top k takes. A search from every node would meet all the claims, so tests/few_searches.tests checks the counts, also after other goals, with outlying nodes, with equal lengths and with long ones. The tests beside it cover first looks, hubs and closed links, and test/waits.sh has those at full size, with the time for a large street map.
 - That a run ends and doesn't panic, and that a piece takes at most one search for each node, apart from those that trace a path or are for named nodes. A survey whose k rises between runs can take more (NOTES.md). Indexes and overflow are checked at run time where they aren't proved, as is that a low bound never passes a high one.
 
 The tests compare the reports and rankings with an all-pairs search after every step, on every unweighted network of up to five nodes and on many weighted and random ones, each both as a small piece and as a large one. They check every node's bounds, the answers and the path on networks of hundreds of nodes, and on ones of 4,095 to 66,049 whose true answers follow from two small ones. Those have lengths on each side of the limits of the buckets, the 16-bit labels and the packed arcs, and the smaller ones go up to the longest lengths that a network accepts. test/load.sh checks the answers for the table above and the ten named nodes, and tests/rankings.tests and tests/named_nodes.tests have rankings and values that were worked out elsewhere. Nodes are also named between the steps of other runs, in the middle of their rounds too.
