@@ -106,6 +106,7 @@ pub fn Rounds.pursue(
 
   spec var advanced = 0
   while @searches < limit {
+    // The count rises by just what's been advanced or retraced.
     invariant @searches == old @searches + advanced + Known.retrace.calls.size
       and Rounds.advance.calls.size <= advanced
 

@@ -326,12 +326,6 @@ proof fn stragglers_are_merged(
 
   require has_each_once(all), includes(all, earlier + later)
   claim has_level(links, sources, sources.size, all, level)
-
-  prove every node in 0..seen.size {
-    every lane in 0..sources.size {
-      links.hops(sources[lane], node) <= level or lacks(all, node, lane)
-    }
-  }
 }
 
 proof fn pushing_goes_up_a_level(

@@ -76,8 +76,6 @@ pub proof fn ranked_totals_give_an_exact_ranking(
     prove every entry in ranking.entries { entry.total.is_exact() and entry.rank.is_exact() } by {
       ranked_node_has_one_rank(totals, top, entry.total)
     }
-
-    cutoff_rules_out(totals, top, ranking.cutoff.high)
   }
 }
 

@@ -346,11 +346,9 @@ pub proof fn leaf_follows_its_neighbor(links: Adjacency, leaf: Int) {
   } by {
     some_arc_leads_back(links, other, leaf)
     distance_goes_both_ways(links, other, leaf)
-    distance_goes_both_ways(links, other, neighbor)
   }
 
   arc_is_link(links, leaf, at)
-  distance_goes_both_ways(links, leaf, neighbor)
   prove every count in 0..links.node_count + 1 {
     links.total_to(leaf, count)
       == links.total_to(neighbor, count) + (count - 2 * Int(leaf < count)) * length
