@@ -30,7 +30,7 @@ test "any few hubs with a few more links take under 20%, whatever came first" (s
   set_time_limit(120s)
   var rng = random.new(seed)
   (size, hubs) = (1500 + rng.below(1000), 1 + rng.below(4))
-  (least, spread) = [(1, 3), (1, 100), (100, 100), (1, 1 << 30)][rng.below(4)]
+  (least, spread) = [(1, 1), (1, 3), (1, 100), (100, 100), (1, 1 << 30)][rng.below(5)]
   var names = List.filled_by(size, node => node), pairs = List<(Int, Int)>()
   rng.shuffle(edit names)
   for node in 1..size { pairs.push((node, rng.below(min(node, hubs)))) }
