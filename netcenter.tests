@@ -54,6 +54,29 @@ test "a budget of just enough searches finishes" {
   expect survey.run(budget: measure(broom())[0].searches) == :finished
 }
 
+fn pair_line_and_lone_node() -> Network {
+  links = [(0, 1, 7), (2, 3, 1), (3, 4, 2), (4, 5, 3)]
+  Network.weighted(7, links.map(((from, to, length)) => Link { from, to, length }))
+}
+
+test "a budget goes to the largest piece first, and the others keep their starting bounds" {
+  var survey = Survey.new(pair_line_and_lone_node())
+  expect survey.run(Goal.all, budget: 1) == :out_of_budget
+  pieces = survey.reports()
+  expect pieces.map(piece => piece.nodes) == [[2, 3, 4, 5], [0, 1], [6]]
+  expect pieces.map(piece => piece.searches) == [1, 0, 0]
+  expect pieces.map(piece => "{piece.diameter}") == ["6 to 12", "0 to 14", "0"]
+  expect pieces[1].path == [0]
+}
+
+test "asking about a node that doesn't exist is the caller's bug" {
+  sim.allow_panics(3)
+  (survey, node) = (Survey.new(pair_line_and_lone_node()), each(7, -1))
+  expect tasks.isolated(() => survey.eccentricity(node)) fails tasks.StopReport { .. }
+  expect tasks.isolated(() => survey.total(node)) fails tasks.StopReport { .. }
+  expect tasks.isolated(() => survey.piece_of(node)) fails tasks.StopReport { .. }
+}
+
 fn line_of_three() -> Network { Network.unweighted(3, [(0, 1), (1, 2)]) }
 
 fn measure_within(budget: Int) -> List<Report> { measure(line_of_three(), Goal.all, budget) }

@@ -42,6 +42,19 @@ test "a refusal names the link" {
     == "the link from 0 to 9 names an unknown node"
 }
 
+fn refusal(node_count: Int, links: [Link]) -> Text {
+  _ = Network.weighted(node_count, links) catch e { return "{e}" }
+  panic("it was accepted")
+}
+
+test "a refusal says what's wrong with the count, the length or the piece" {
+  expect refusal(-1, []) == "a network can have 0 to 2147483648 nodes, not -1"
+  expect refusal(2, [Link { from: 0, to: 1, length: -1 }])
+    == "the link from 0 to 1 has a negative length"
+  expect refusal(3, [Link { from: 1, to: 2, length: 1_000_000_000_000_000_000 }])
+    == "the distances around node 1 are too long to add up in 64 bits"
+}
+
 // Checks all that the proofs take for granted of a piece, and that it's the caller's network.
 fn check_layout(size: Size, links: [Link], large: Size) {
   network = Network.build(size, links, large, link => link)
@@ -136,4 +149,12 @@ test "a large piece is laid out as if it had no closed links" {
   closed = [Link { from: 0, to: 20, length: 121 }, Link { from: 5, to: 30, length: 1 << 50 }]
   piece = Network.build(40, ring + closed, 2, link => link).pieces[0]
   expect piece.links == Network.build(40, ring, 2, link => link).pieces[0].links
+}
+
+test "a small piece loses its closed links just when a large piece has one" {
+  triangle = [Link { from: 5, to: 6 }, Link { from: 6, to: 7 }, Link { from: 5, to: 7, length: 9 }]
+  (length, links_left) = each((8, 3), (9, 2))
+  ring = List.filled_by(4, at => Link { from: at, to: at + 1 }) + [Link { from: 4, to: 0, length }]
+  network = Network.build(8, ring + triangle, 5, link => link)
+  expect network.pieces[1].links.link_count() == links_left
 }

@@ -52,6 +52,16 @@ pub fn portable_hub(size: Int, max_length: Int) -> List<Link> {
   })
 }
 
+// A ring of hubs, with each of the other nodes on a spoke from one of them.
+pub fn portable_ring_of_hubs(size: Int, hubs: Int, max_length: Int) -> List<Link> {
+  var state = 1
+  List.filled_by(size, from => Link {
+    from,
+    to: if from < hubs { (from + 1) % hubs } else { draw(edit state) % hubs },
+    length: draw(edit state) % max_length + 1,
+  })
+}
+
 fn draw(edit state: Int) -> Int {
   state = state * 48_271 % 2_147_483_647
   state

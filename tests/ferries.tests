@@ -37,6 +37,48 @@ test "closed ferries still count toward the most that a piece's links may add up
   expect Network.weighted(70 * 70, portable_grid(70, 100) + ferries) fails :too_long(0)
 }
 
+// The link is in use at the first length, ties with the line at the second, and is closed at the
+// last.
+test "a link between a long line's ends only counts while it's shorter than the line" {
+  length = each(4094, 4095, 8190, 8191)
+  line = List.filled_by(4095, from => Link { from, to: from + 1 })
+  piece = measure(Network.weighted(4096, line + [Link { from: 0, to: 4095, length }]))[0]
+  if length == 4094 {
+    expect piece.diameter.exact() == 4094 and piece.rim.exact() == [0, 1, 4094, 4095]
+  } else {
+    expect piece.diameter.exact() == 4095 and piece.rim.exact() == [0, 4095]
+  }
+
+  expect piece.radius.exact() == 2048 and piece.center.exact() == [2047, 2048]
+  expect piece.median.exact() == [2047, 2048] and piece.least_total.exact() == 4_194_304
+}
+
+test "a closed ferry in a street map changes no answer there, or in a small piece beside it" {
+  var more = [(4900, 4901, 2), (4901, 4902, 3), (4902, 4903, 4), (4900, 4903, 1000)].list()
+  if each(false, true) { more.push((10, 4000, 1_000_000)) }
+  links = portable_grid(70, 100) + more.map(((from, to, length)) => Link { from, to, length })
+  [streets, small] = measure(Network.weighted(4904, links)) else panic("two pieces")
+  expect streets.diameter.exact() == 3422
+  expect streets.median.exact() == [2132] and streets.least_total.exact() == 4_707_705
+  expect small.diameter.exact() == 9
+  expect small.center.exact() == [4902] and small.radius.exact() == 5
+  expect small.median.exact() == [4901, 4902] and small.least_total.exact() == 12
+}
+
+test "all five goals and the top 10 of a street map whose ferries are in use" {
+  set_time_limit(120s)
+  links = portable_grid(100, 100) + portable_ferries(10_000, 200, 2000)
+  piece = measure_top(Network.weighted(10_000, links), 10, Goal.all)[0]
+  report = piece.report
+  expect report.diameter.exact() == 3743 and report.rim.exact() == [2, 9990]
+  expect report.radius.exact() == 2558 and report.center.exact() == [5151]
+  expect report.median.exact() == [4248] and report.least_total.exact() == 13_453_696
+
+  found = piece.ranking.exact() else panic("there's no budget")
+  expect found.size == 10 and found.sum(entry => entry.node) == 42_784
+  expect piece.ranking.cutoff.exact() == 13_543_069
+}
+
 // The last node is an island, whose one link is in use. It may swap numbers with the first.
 fn with_island(links: [Link], size: Int, length: Int, is_lowest: Bool) -> Network {
   all = links + [Link { from: size, to: size / 3, length }]

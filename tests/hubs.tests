@@ -1,8 +1,8 @@
 // A hub is so much nearer to all its spokes than they are to each other that the usual bounds from
 // a search rule none of them out.
-import netcenter { Link, Network, Survey, measure, measure_top }
+import netcenter { Goal, Link, Network, Survey, measure, measure_top }
 import random
-import ../bench/portable { portable_hub }
+import ../bench/portable { portable_hub, portable_ring_of_hubs }
 import ../helpers { build }
 
 fn with_link(size: Int, length: Int) -> Network {
@@ -24,6 +24,33 @@ test "so does its top 10, which has all the shortest spokes" {
   expect hub.node == 0 and hub.rank == 1 and hub.total == 1_009_682
   expect ties.size == 178 and ties.sum(tie => tie.node) == 1_683_293
   expect ties.all(tie => tie.rank == 2 and tie.total == 1_029_680)
+}
+
+test "the spokes of no length tie with their hub, and the next shortest with one another" {
+  set_time_limit(120s)
+  spokes = portable_hub(5000, 100).map(link => Link { ..link, length: link.length - 1 })
+  piece = measure_top(Network.weighted(5000, spokes + [Link { from: 1, to: 2 }]), 60, Goal.all)[0]
+  report = piece.report
+  expect report.diameter.exact() == 198 and report.radius.exact() == 99
+  expect report.least_total.exact() == 247_129
+  for set in [report.center, report.median] {
+    expect set.exact() is some(nodes) and nodes.size == 44 and nodes.sum() == 111_121
+  }
+
+  found = piece.ranking.exact() else panic("there's no budget")
+  expect found.size == 89 and found.sum(entry => entry.node) == 228_186
+  expect found.last_items(45).all(tie => tie.rank == 45 and tie.total == 252_127)
+}
+
+test "the top 3, the diameter and the center of a ring of hubs" {
+  set_time_limit(120s)
+  network = Network.weighted(10_000, portable_ring_of_hubs(10_000, 100, 100))
+  piece = measure_top(network, 3, [:diameter, :center])[0]
+  found = piece.ranking.exact() else panic("there's no budget")
+  expect found.map(entry => (entry.node, entry.total))
+    == [(77, 13_613_893), (78, 13_614_207), (76, 13_616_517)]
+  expect piece.report.diameter.exact() == 2890
+  expect piece.report.center.exact() == [31] and piece.report.radius.exact() == 2744
 }
 
 test "any few hubs with a few more links take under 20%, whatever came first" (seed: u64) {
