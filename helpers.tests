@@ -1,5 +1,5 @@
 import ./adjacency { Adjacency, Link }
-import ./netcenter { Bounds, Contender, Ranking, Standing, Survey }
+import ./netcenter { Bounds, Contender, Goal, Ranking, Standing, Survey, measure }
 import ./network { Network }
 import ./search { Search }
 
@@ -15,6 +15,18 @@ pub fn connected(size: Size, links: [Link]) -> Adjacency {
 
 pub fn distances(search: Search) -> List<Int> {
   List.filled_by(search.size(), node => search.distance(node))
+}
+
+// The plain version of the rows: the shortest length for each ordered pair of different nodes.
+pub fn plain_arcs(links: [Link]) -> Map<(Int, Int), Int> {
+  var arcs = Map<(Int, Int), Int>()
+  for link in links.filter(link => link.from != link.to) {
+    for pair in [(link.from, link.to), (link.to, link.from)] {
+      arcs[pair] = min(link.length, arcs.get(pair) else link.length)
+    }
+  }
+
+  arcs
 }
 
 // The plain version of a search, which follows every link until no distance shrinks.
@@ -86,6 +98,10 @@ pub fn check_ranking(ranking: Ranking, nodes: [Int], totals: [Int], top: Int) {
   }
 }
 
+pub fn ranges(pairs: [(Int, Int)]) -> List<Bounds> {
+  pairs.map(((low, high)) => Bounds { low, high })
+}
+
 pub fn is_within(after: Bounds, before: Bounds) -> Bool {
   before.low <= after.low and after.high <= before.high
 }
@@ -116,6 +132,12 @@ pub fn check_search_counts(survey: Survey) {
   for at, piece in survey.reports() {
     expect piece.searches - survey.retraces(at) - survey.named_searches(at) <= piece.nodes.size
   }
+}
+
+// The most searches that a goal may take after other runs. Those lead to other sources, so its cost
+// may differ by a few rounds from that in a new survey. It mustn't grow with the network.
+pub fn allowance(network: Network, goal: Goal) -> Size {
+  2 * measure(network, [goal])[0].searches + 128
 }
 
 pub fn is_settled(survey: Survey, node: Int) -> Bool {

@@ -1,5 +1,5 @@
 import random
-import ./helpers { plain_distances }
+import ./helpers { plain_arcs, plain_distances }
 
 test "pieces come largest first, and then by their lowest nodes" {
   network = Network.unweighted(8, [(7, 5), (6, 1), (3, 5), (4, 0)])
@@ -58,13 +58,8 @@ test "a refusal says what's wrong with the count, the length or the piece" {
 // Checks all that the proofs take for granted of a piece, and that it's the caller's network.
 fn check_layout(size: Size, links: [Link], large: Size) {
   network = Network.build(size, links, large, link => link)
-  var expected = Map<(Int, Int), Int>(), found = Map<(Int, Int), Int>()
-  for link in links.filter(link => link.from != link.to) {
-    for pair in [(link.from, link.to), (link.to, link.from)] {
-      expected[pair] = min(link.length, expected.get(pair) else link.length)
-    }
-  }
-
+  expected = plain_arcs(links)
+  var found = Map<(Int, Int), Int>()
   for index, piece in network.pieces {
     rows = piece.links
     var lengths = List<Int>(), is_met = List.filled(piece.nodes.size, false)

@@ -1,4 +1,4 @@
-fn ranges(pairs: [(Int, Int)]) -> List<Bounds> { pairs.map(((low, high)) => Bounds { low, high }) }
+import ./helpers { ranges }
 
 test "a node that could still tie isn't ruled out" {
   bounds = ranges([(3, 3), (3, 6), (4, 5), (6, 8)])

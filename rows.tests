@@ -1,16 +1,5 @@
 import random
-
-// The plain version: the shortest length for each ordered pair of different nodes.
-fn plain_arcs(links: [Link]) -> Map<(Int, Int), Int> {
-  var arcs = Map<(Int, Int), Int>()
-  for link in links.filter(link => link.from != link.to) {
-    for pair in [(link.from, link.to), (link.to, link.from)] {
-      arcs[pair] = min(link.length, arcs.get(pair) else link.length)
-    }
-  }
-
-  arcs
-}
+import ./helpers { plain_arcs }
 
 fn check_rows(node_count: Size, links: [Link]) {
   rows = rows_of(node_count, links, links.map(link => link.length).max() else 0, link => link)

@@ -1,6 +1,4 @@
-import ./helpers { plain_ranking }
-
-fn ranges(pairs: [(Int, Int)]) -> List<Bounds> { pairs.map(((low, high)) => Bounds { low, high }) }
+import ./helpers { plain_ranking, ranges }
 
 fn described(ranking: Ranking) -> List<Text> {
   ranking.entries.map(

@@ -2,7 +2,7 @@
 import netcenter { Goal, Link, Network, Survey, measure, measure_top }
 import random
 import ../bench/shapes { Shape }
-import ../helpers { build, check_search_counts, scaled }
+import ../helpers { allowance, build, check_search_counts, scaled }
 
 const size = 2500
 
@@ -43,13 +43,11 @@ test "the median of a social network takes as few searches after its diameter as
   expect survey.run([:median], budget: 2 * size / 25) == :finished
 }
 
-// Other goals lead to other sources, so the cost may differ by a few rounds. It mustn't grow with
-// the network.
 test "no goal costs much more for coming after another, or after a part of its work" {
   set_time_limit(120s)
   (shape, max_length) = each((Shape.social, 1), (:social, 100), (:tree, 1), (:streets, 1))
   network = Network.weighted(2 * size, shape.links(2 * size, max_length))
-  alone = Goal.all.map(goal => measure(network, [goal])[0].searches)
+  limits = Goal.all.map(goal => allowance(network, goal))
   for earlier in Goal.all {
     for budget in [7, 2 * size] {
       var begun = Survey.new(network)
@@ -57,7 +55,7 @@ test "no goal costs much more for coming after another, or after a part of its w
       for at, goal in Goal.all {
         var survey = copy begun
         _ = survey.run([goal])
-        expect survey.reports()[0].searches - begun.reports()[0].searches <= 2 * alone[at] + 128
+        expect survey.reports()[0].searches - begun.reports()[0].searches <= limits[at]
       }
     }
   }
@@ -68,7 +66,7 @@ test "no goal costs much more for coming after some named nodes, even the most c
   set_time_limit(120s)
   (shape, max_length) = each((Shape.social, 1), (:social, 100), (:tree, 1), (:streets, 100))
   network = Network.weighted(2 * size, shape.links(2 * size, max_length))
-  alone = Goal.all.map(goal => measure(network, [goal])[0].searches)
+  limits = Goal.all.map(goal => allowance(network, goal))
   central = measure_top(network, 20)[0].ranking.entries.map(entry => entry.node)
   for nodes in [central, [size].list()] {
     var begun = Survey.new(network)
@@ -76,7 +74,7 @@ test "no goal costs much more for coming after some named nodes, even the most c
     for at, goal in Goal.all {
       var survey = copy begun
       _ = survey.run([goal])
-      expect survey.reports()[0].searches - begun.reports()[0].searches <= 2 * alone[at] + 128
+      expect survey.reports()[0].searches - begun.reports()[0].searches <= limits[at]
     }
   }
 }

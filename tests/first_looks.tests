@@ -1,13 +1,9 @@
 // What earlier runs did, and where their budgets cut them, mustn't make a later answer much dearer.
-import netcenter { Goal, Network, Survey, measure }
+import netcenter { Goal, Network, Survey }
 import random
 import ../bench/portable { portable_social }
 import ../bench/shapes { Shape }
-
-// The cost may differ by a few rounds, since other goals lead to other sources.
-fn allowance(network: Network, goal: Goal) -> Size {
-  2 * measure(network, [goal])[0].searches + 128
-}
+import ../helpers { allowance }
 
 // The budgets end in the opening, among the hubs, among the remote nodes and after them.
 test "the rim costs little more for any first look, wherever its budget ends" {

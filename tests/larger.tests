@@ -4,6 +4,7 @@ import netcenter { Goal, Link, Network, Survey, measure, measure_top }
 import random
 import ../bench/shapes { Shape }
 import ../helpers { build, check_ranking_narrowed, name_nodes, scaled }
+import ./networks { damaged_links }
 import ./truth { Truth }
 
 const size = 500
@@ -32,10 +33,7 @@ test "and so does any damaged one, if the goals change in the middle of its roun
   set_time_limit(120s)
   var rng = random.new(seed)
   count = 100 + rng.below(200)
-  shape = Shape.all[rng.below(Shape.all.size)]
-  (max_length, less) = [(1, 0), (1, 0), (3, 1), (100, 0), (50_000, 0), (1 << 31, 0)][rng.below(6)]
-  kept = shape.links(count, max_length).filter(_ => rng.below(30) > 0)
-  links = kept.map(link => Link { ..link, length: link.length - less })
+  links = damaged_links(count, edit rng)
   truth = Truth.new(count, links)
 
   var survey = Survey.new(build(count, links, 2))
@@ -95,10 +93,7 @@ test "and so does any damaged one, if k and the goals change in the middle of it
   set_time_limit(120s)
   var rng = random.new(seed)
   count = 100 + rng.below(400)
-  shape = Shape.all[rng.below(Shape.all.size)]
-  (max_length, less) = [(1, 0), (1, 0), (3, 1), (100, 0), (50_000, 0), (1 << 31, 0)][rng.below(6)]
-  kept = shape.links(count, max_length).filter(_ => rng.below(30) > 0)
-  links = kept.map(link => Link { ..link, length: link.length - less })
+  links = damaged_links(count, edit rng)
   truth = Truth.new(count, links)
 
   var survey = Survey.new(build(count, links, 2))
@@ -127,10 +122,7 @@ test "and so does any damaged one, if nodes are named in the middle of its round
   set_time_limit(120s)
   var rng = random.new(seed)
   count = 100 + rng.below(300)
-  shape = Shape.all[rng.below(Shape.all.size)]
-  (max_length, less) = [(1, 0), (1, 0), (3, 1), (100, 0), (50_000, 0), (1 << 31, 0)][rng.below(6)]
-  kept = shape.links(count, max_length).filter(_ => rng.below(30) > 0)
-  links = kept.map(link => Link { ..link, length: link.length - less })
+  links = damaged_links(count, edit rng)
   truth = Truth.new(count, links)
 
   // The request stays the same, so each run carries on with the round that the last one left.

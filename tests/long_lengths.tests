@@ -2,6 +2,7 @@
 import netcenter { Link, Network, measure }
 import ../bench/portable { portable_social }
 import ../helpers { scaled }
+import ./networks { social }
 
 test "the network is the one that the answers are for" {
   links = portable_social(20_000, 1_000_000)
@@ -11,8 +12,7 @@ test "the network is the one that the answers are for" {
 
 test "a median with lengths of six digits takes under 2,000 searches" {
   set_time_limit(120s)
-  network = Network.weighted(20_000, portable_social(20_000, 1_000_000))
-  piece = measure(network, [:median], budget: 1999)[0]
+  piece = measure(social(1_000_000), [:median], budget: 1999)[0]
   expect piece.median.exact() == [1] and piece.least_total.exact() == 12_471_082_082
 }
 
@@ -26,7 +26,7 @@ test "so does one with lengths of four digits, as they are or times 100" {
 
 test "all five goals, with lengths of six digits" {
   set_time_limit(120s)
-  piece = measure(Network.weighted(20_000, portable_social(20_000, 1_000_000)))[0]
+  piece = measure(social(1_000_000))[0]
   expect piece.diameter.exact() == 3_217_006 and piece.rim.exact() == [11_066, 19_601]
   expect piece.radius.exact() == 1_653_820 and piece.center.exact() == [109]
   expect piece.median.exact() == [1] and piece.least_total.exact() == 12_471_082_082

@@ -1,18 +1,10 @@
 // Runs for named nodes, in networks whose answers were worked out elsewhere.
-import netcenter { Goal, Link, Network, Survey }
+import netcenter { Goal, Network, Survey }
 import sim
 import tasks
-import ../bench/portable { portable_grid, portable_social }
 import ../bench/shapes { Shape }
 import ../helpers { build }
-
-fn fork() -> Network {
-  Network.unweighted(6, [(0, 1), (1, 2), (2, 3), (3, 4), (3, 5)])
-}
-
-fn social(max_length: Int) -> Network {
-  Network.weighted(20_000, portable_social(20_000, max_length))
-}
+import ./networks { fork, grid, social, three_pieces }
 
 fn after(take network: Network, goals: [Goal]) -> Survey {
   var survey = Survey.new(network)
@@ -60,11 +52,6 @@ test "a node that doesn't exist is the caller's bug, even if the budget ends bef
   }) fails tasks.StopReport { .. }
 }
 
-fn three_pieces() -> Network {
-  links = [(0, 1, 0), (1, 2, 5), (2, 3, 1), (0, 3, 10), (4, 5, 7)]
-  Network.weighted(7, links.map(((from, to, length)) => Link { from, to, length }))
-}
-
 test "nodes whose values are exact already take no search" {
   var survey = after(three_pieces(), [:diameter])
   expect settle(edit survey, [6, 5, 3]) == 0
@@ -80,7 +67,7 @@ test "the list's order counts, and not the pieces' sizes" {
 
 test "a large piece's values show at once with no median, and a later top 100 is exact" {
   set_time_limit(120s)
-  var survey = after(Network.weighted(22_500, portable_grid(150, 100)), [:diameter])
+  var survey = after(grid(150, 100), [:diameter])
   expect settle(edit survey, [5000]) == 1
   expect values(survey, [5000]) == "(5145, 54320296)"
   expect settle(edit survey, [12_225]) == 1

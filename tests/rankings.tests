@@ -2,13 +2,10 @@
 import netcenter { Goal, Link, Network, RankedReport, Ranking, Standing, Survey, measure_top }
 import sim
 import tasks
-import ../bench/portable { portable_grid, portable_social }
+import ../bench/portable { portable_grid }
 import ../bench/shapes { Shape }
 import ../helpers { build, check_ranking_narrowed }
-
-fn fork() -> Network {
-  Network.unweighted(6, [(0, 1), (1, 2), (2, 3), (3, 4), (3, 5)])
-}
+import ./networks { fork, grid, social, three_pieces }
 
 fn standings(ranking: Ranking) -> List<Standing> { ranking.exact() else panic("it has finished") }
 
@@ -43,10 +40,7 @@ test "a k under 1 is the caller's bug" {
 }
 
 test "each piece has its own top k" {
-  links = [(0, 1, 0), (1, 2, 5), (2, 3, 1), (0, 3, 10), (4, 5, 7)].map(
-    ((from, to, length)) => Link { from, to, length }
-  )
-  expect described(Network.weighted(7, links), 2) == [
+  expect described(three_pieces(), 2) == [
     "0 (1, 11), 1 (1, 11), 2 (1, 11) up to 11",
     "4 (1, 7), 5 (1, 7) up to 7",
     "6 (1, 0) up to 0",
@@ -63,14 +57,6 @@ test "before any search, all six of six nodes are certain, but there's no exact 
 }
 
 expect Survey.new(Network.unweighted(0, [])).rankings(1).is_empty()
-
-fn grid(width: Int, max_length: Int) -> Network {
-  Network.weighted(width * width, portable_grid(width, max_length))
-}
-
-fn social(max_length: Int) -> Network {
-  Network.weighted(20_000, portable_social(20_000, max_length))
-}
 
 test "the grid is the one that the answers are for" {
   links = portable_grid(150, 100)

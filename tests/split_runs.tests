@@ -1,9 +1,9 @@
 // How the work is split into runs mustn't change anything that a caller can read.
-import netcenter { Goal, Link, Network, Outcome, Survey }
+import netcenter { Goal, Link, Outcome, Survey }
 import random
-import ../bench/portable { portable_grid }
 import ../bench/shapes { Shape }
 import ../helpers { build }
+import ./networks { grid }
 
 fn check_same(a: Survey, b: Survey) {
   expect a.reports() == b.reports() and a.searches == b.searches
@@ -14,7 +14,7 @@ fn check_same(a: Survey, b: Survey) {
 }
 
 test "a run with a budget of 0 doesn't change what the next run for the radius leaves" {
-  var whole = Survey.new(Network.weighted(150 * 150, portable_grid(150, 100)))
+  var whole = Survey.new(grid(150, 100))
   _ = whole.run(Goal.all, budget: 50)
   var split = copy whole
   expect whole.run([:radius]) == :finished
