@@ -1,5 +1,5 @@
 import ./adjacency { Adjacency, Link }
-import ./netcenter { Bounds, Contender, Goal, Ranking, Standing, Survey, measure }
+import ./netcenter { Bounds, Contender, Goal, Outcome, Ranking, Standing, Survey, measure }
 import ./network { Network }
 import ./search { Search }
 
@@ -142,6 +142,17 @@ pub fn allowance(network: Network, goal: Goal) -> Size {
 
 pub fn is_settled(survey: Survey, node: Int) -> Bool {
   survey.eccentricity(node).is_exact() and survey.total(node).is_exact()
+}
+
+// What a run asks for.
+pub type Job = goals(List<Goal>) | top(Int, List<Goal>) | nodes(List<Int>)
+
+pub fn Job.run(self, edit survey: Survey, budget: Int) -> Outcome {
+  match self {
+    :goals(goals) => survey.run(goals, budget)
+    :top(top, goals) => survey.run_top(top, goals, budget)
+    :nodes(nodes) => survey.run_nodes(nodes, budget)
+  }
 }
 
 // Makes a run for some nodes, and checks its outcome, its order and its cost. Returns whether it

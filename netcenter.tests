@@ -5,7 +5,7 @@ import ./batch { Batch, start_group }
 import ./bench/portable { portable_social }
 import ./bench/shapes { Shape }
 import ./fan { Fan }
-import ./helpers { build }
+import ./helpers { Job, build }
 
 // A broom: the handle is 0-1-2-3-4, and the bristles 5, 6, 7 and 8 hang from 4.
 fn broom() -> Network {
@@ -120,7 +120,7 @@ test "the longest lengths that are accepted don't overflow" {
 }
 
 // Counts the searches that a run really makes, which a proof can't do through a parallel loop.
-fn counted_run(edit survey: Survey, goals: [Goal], budget: Size, top: Top? = none) -> Bool {
+fn counted_run(edit survey: Survey, job: Job, budget: Size) -> Bool {
   // A search is made by itself, in a batch's bits or in a fan's lanes.
   tested claim Piece.search.calls.size
       + Batch.add_lane.calls.size
@@ -128,13 +128,12 @@ fn counted_run(edit survey: Survey, goals: [Goal], budget: Size, top: Top? = non
       + Fan.start_lane.calls.size
     == survey.searches - old survey.searches
 
-  outcome = if top is some(k) {
-    survey.run_top(k, goals, budget)
-  } else {
-    survey.run(goals, budget)
+  // Named nodes are always searched from by themselves.
+  tested claim if job is :nodes(_) {
+    Piece.search.calls.size == survey.searches - old survey.searches
   }
 
-  outcome is :finished
+  job.run(edit survey, budget) is :finished
 }
 
 test "a run makes just the searches that it counts, however its rounds are cut" {
@@ -142,10 +141,10 @@ test "a run makes just the searches that it counts, however its rounds are cut" 
   var survey = Survey.new(build(400, shape.links(400, max_length), each(2, 401)))
   var rng = random.new(1)
   for _ in 0..8 {
-    _ = counted_run(edit survey, Goal.all.filter(_ => rng.below(2) == 0), rng.below(9))
+    _ = counted_run(edit survey, :goals(Goal.all.filter(_ => rng.below(2) == 0)), rng.below(9))
   }
 
-  while not counted_run(edit survey, Goal.all, 1 << rng.below(8)) {}
+  while not counted_run(edit survey, :goals(Goal.all), 1 << rng.below(8)) {}
   expect survey.searches > 0
 }
 
@@ -154,24 +153,18 @@ test "so does a run for a top k, which also searches from groups" {
   (shape, max_length) = each((Shape.social, 1), (:social, 100), (:streets, 100))
   network = build(3000, shape.links(3000, max_length), 2)
   var survey = Survey.new(network), rng = random.new(1)
-  while not counted_run(edit survey, [], 1 + rng.below(50), 100) {}
+  while not counted_run(edit survey, :top(100, []), 1 + rng.below(50)) {}
   expect survey.reports() == measure_top(network, 100).map(piece => piece.report)
-}
-
-fn counted_naming(edit survey: Survey, nodes: [Int], budget: Size) -> Bool {
-  tested claim Piece.search.calls.size == survey.searches - old survey.searches
-
-  survey.run_nodes(nodes, budget) is :finished
 }
 
 test "so does a run for named nodes, even while a round is cut short or has a path to trace" {
   set_time_limit(120s)
   (size, max_length, goal) = each((216, 1, Goal.diameter), (90, 100, :median))
   var survey = Survey.new(build(size, Shape.scattered.links(size, max_length), 2))
-  while not counted_run(edit survey, [goal], 1) {
+  while not counted_run(edit survey, :goals([goal]), 1) {
     var other = copy survey
-    expect counted_naming(edit other, [7, 50], 2)
-    expect counted_run(edit other, [goal], 2 * size)
+    expect counted_run(edit other, :nodes([7, 50]), 2)
+    expect counted_run(edit other, :goals([goal]), 2 * size)
   }
 }
 
@@ -180,17 +173,17 @@ test "and so it does wherever a budget ends, whatever the next run's goals" {
   set_time_limit(120s)
   (size, max_length, goal) = each((216, 1, Goal.diameter), (90, 100, :median))
   var survey = Survey.new(build(size, Shape.scattered.links(size, max_length), 2))
-  while not counted_run(edit survey, [goal], 1) {
+  while not counted_run(edit survey, :goals([goal]), 1) {
     for next in Goal.all {
       var other = copy survey
-      _ = counted_run(edit other, [next], 1)
+      _ = counted_run(edit other, :goals([next]), 1)
     }
   }
 }
 
 test "a budget with no room to trace the longest path leaves that for the next run" {
   var survey = Survey.new(Network.weighted(6000, portable_social(6000, 1)))
-  _ = counted_run(edit survey, [:diameter], 133)
+  _ = counted_run(edit survey, :goals([:diameter]), 133)
   early = survey.reports()[0]
   expect survey.searches == 133 and early.searches == 133
   expect early.diameter.has(7) and early.path.size - 1 == early.diameter.low
@@ -206,7 +199,7 @@ test "runs of one search each trace the same path as a single run, at the same c
   var survey = Survey.new(network), is_finished = false
   while not is_finished {
     before = survey.searches
-    is_finished = counted_run(edit survey, [:diameter], 1)
+    is_finished = counted_run(edit survey, :goals([:diameter]), 1)
     piece = survey.reports()[0]
     expect survey.searches == before + 1 and piece.path.size - 1 == piece.diameter.low
   }

@@ -3,8 +3,8 @@ import netcenter { Bounds, Goal, Link, Network, NodeSet, Report, Survey, measure
 import random
 import ../bench/shapes { Shape }
 import ../helpers {
-  build, check_ranking, check_ranking_narrowed, check_search_counts, is_laid_out, is_within,
-  name_nodes, plain_ranking,
+  Job, build, check_ranking, check_ranking_narrowed, check_search_counts, is_laid_out, is_settled,
+  is_within, name_nodes, plain_ranking,
 }
 
 // The plain version. `direct` has the shortest link between two nodes, and `apart` their distance.
@@ -142,46 +142,34 @@ fn is_answered(report: Report, goal: Goal) -> Bool {
   }
 }
 
-// Makes one run, and checks all the rules in NOTES.md. Returns whether it finished.
-fn checked_run(edit survey: Survey, model: Model, goals: [Goal], budget: Size) -> Bool {
-  before = survey
-  is_finished = survey.run(goals, budget) == :finished
-  spent = survey.searches - before.searches
-  expect if is_finished { spent <= budget } else { spent == budget }
-  expect is_finished == survey.reports().all(report => goals.all(goal => is_answered(report, goal)))
-  model.check(survey)
-  check_nothing_widened(survey, before)
-  is_finished
+fn is_done(survey: Survey, job: Job) -> Bool {
+  match job {
+    :goals(goals) => survey.reports().all(report => goals.all(goal => is_answered(report, goal)))
+    :top(top, goals) => survey.rankings(top).all(ranking => ranking.exact() is not none)
+      and is_done(survey, :goals(goals))
+    :nodes(nodes) => nodes.all(node => is_settled(survey, node))
+  }
 }
 
-// The same, for a run that also asks for a top k.
-fn checked_top_run(
-  edit survey: Survey,
-  model: Model,
-  top: Int,
-  goals: [Goal],
-  budget: Size,
-) -> Bool {
+// Makes one run, and checks the rules that must always hold. Returns whether it finished.
+fn checked_run(edit survey: Survey, model: Model, job: Job, budget: Size) -> Bool {
   before = survey
-  is_finished = survey.run_top(top, goals, budget) == :finished
+  is_finished = if job is :nodes(nodes) {
+    name_nodes(edit survey, nodes, budget)
+  } else {
+    job.run(edit survey, budget) == :finished
+  }
+
   spent = survey.searches - before.searches
   expect if is_finished { spent <= budget } else { spent == budget }
-  expect is_finished
-    == (survey.rankings(top).all(ranking => ranking.exact() is not none)
-      and survey.reports().all(report => goals.all(goal => is_answered(report, goal))))
+  expect is_finished == is_done(survey, job)
   model.check(survey)
-  model.check_rankings(survey, top)
   check_nothing_widened(survey, before)
-  check_rankings_narrowed(survey, before, top)
-  is_finished
-}
+  if job is :top(top, _) {
+    model.check_rankings(survey, top)
+    check_rankings_narrowed(survey, before, top)
+  }
 
-// The same, for a run that names some nodes.
-fn checked_nodes_run(edit survey: Survey, model: Model, nodes: [Int], budget: Size) -> Bool {
-  before = survey
-  is_finished = name_nodes(edit survey, nodes, budget)
-  model.check(survey)
-  check_nothing_widened(survey, before)
   is_finished
 }
 
@@ -192,9 +180,9 @@ fn check_nodes_search_by_search(size: Int, links: [Link], nodes: [Int]) {
     network = build(size, links, large)
     var survey = Survey.new(network), is_finished = false
     while not is_finished {
-      is_finished = checked_nodes_run(edit survey, model, nodes, 1)
+      is_finished = checked_run(edit survey, model, :nodes(nodes), 1)
       var other = copy survey
-      expect checked_run(edit other, model, Goal.all, 2 * size)
+      expect checked_run(edit other, model, :goals(Goal.all), 2 * size)
       expect large <= size or other.searches <= size
     }
 
@@ -208,7 +196,7 @@ fn check_top_search_by_search(size: Int, links: [Link], top: Int, goals: [Goal])
   for large in [size + 1, 2] {
     network = build(size, links, large)
     var survey = Survey.new(network)
-    while not checked_top_run(edit survey, model, top, goals, 1) {}
+    while not checked_run(edit survey, model, :top(top, goals), 1) {}
     for budget in [none, some(survey.searches)] {
       pieces = measure_top(network, top, goals, budget)
       expect pieces.map(piece => piece.report) == survey.reports()
@@ -224,7 +212,7 @@ fn check_search_by_search(size: Int, links: [Link], goals: [Goal]) {
     expect is_laid_out(network)
     var survey = Survey.new(network)
     model.check(survey)
-    while not checked_run(edit survey, model, goals, 1) {}
+    while not checked_run(edit survey, model, :goals(goals), 1) {}
     expect survey.reports() == measure(network, goals)
   }
 }
@@ -276,10 +264,10 @@ test "the reports are true while a path waits to be traced, and after any other 
   links = Shape.scattered.links(90, max_length)
   model = Model.new(90, links)
   var survey = Survey.new(build(90, links, 2))
-  while not checked_run(edit survey, model, [goal], 1) {
+  while not checked_run(edit survey, model, :goals([goal]), 1) {
     for next in Goal.all {
       var other = copy survey
-      _ = checked_run(edit other, model, [next], 1)
+      _ = checked_run(edit other, model, :goals([next]), 1)
     }
   }
 
@@ -297,10 +285,10 @@ test "any links, under any series of goals and budgets" (
   links = drawn.map(((from, to, length)) => Link { from, to, length })
   model = Model.new(10, links)
   var survey = Survey.new(build(10, links, large))
-  for (goals, budget) in runs { _ = checked_run(edit survey, model, goals, budget) }
+  for (goals, budget) in runs { _ = checked_run(edit survey, model, :goals(goals), budget) }
 
   // Each search might need another to trace its path.
-  expect checked_run(edit survey, model, Goal.all, 20)
+  expect checked_run(edit survey, model, :goals(Goal.all), 20)
 }
 
 test "and under any series in which some runs ask for a top k" (
@@ -312,14 +300,11 @@ test "and under any series in which some runs ask for a top k" (
   model = Model.new(10, links)
   var survey = Survey.new(build(10, links, large))
   for (top, goals, budget) in runs {
-    _ = if top == 0 {
-      checked_run(edit survey, model, goals, budget)
-    } else {
-      checked_top_run(edit survey, model, top, goals, budget)
-    }
+    job: Job = if top == 0 { :goals(goals) } else { :top(top, goals) }
+    _ = checked_run(edit survey, model, job, budget)
   }
 
-  expect checked_top_run(edit survey, model, Int.max_value(), Goal.all, 20)
+  expect checked_run(edit survey, model, :top(Int.max_value(), Goal.all), 20)
 }
 
 test "and under any series in which nodes are named between the other runs" (
@@ -331,16 +316,12 @@ test "and under any series in which nodes are named between the other runs" (
   model = Model.new(10, links)
   var survey = Survey.new(build(10, links, large))
   for (nodes, nodes_budget, top, goals, budget) in runs {
-    _ = if top < 5 {
-      checked_run(edit survey, model, goals, budget)
-    } else {
-      checked_top_run(edit survey, model, top - 4, goals, budget)
-    }
-
-    _ = checked_nodes_run(edit survey, model, nodes.map(node => Int(node)), nodes_budget)
+    job: Job = if top < 5 { :goals(goals) } else { :top(top - 4, goals) }
+    _ = checked_run(edit survey, model, job, budget)
+    _ = checked_run(edit survey, model, :nodes(nodes.map(node => Int(node))), nodes_budget)
   }
 
-  expect checked_top_run(edit survey, model, 3, Goal.all, 20)
+  expect checked_run(edit survey, model, :top(3, Goal.all), 20)
 }
 
 test "each piece is measured as if it were the whole network" (

@@ -3,7 +3,7 @@ import graph
 import netcenter { Goal, Link, Network, Survey, measure, measure_top }
 import random
 import ../bench/shapes { Shape }
-import ../helpers { build, check_ranking_narrowed, name_nodes, scaled }
+import ../helpers { Job, build, check_ranking_narrowed, name_nodes, scaled }
 import ./networks { damaged_links }
 import ./truth { Truth }
 
@@ -101,12 +101,8 @@ test "and so does any damaged one, if k and the goals change in the middle of it
     (top, budget) = (1 + rng.below(1 << rng.below(7)), 1 << rng.below(8))
     goals = Goal.all.filter(_ => rng.below(4) == 0)
     before = survey.rankings(top)
-    _ = if rng.below(4) == 0 {
-      survey.run(goals, budget)
-    } else {
-      survey.run_top(top, goals, budget)
-    }
-
+    job: Job = if rng.below(4) == 0 { :goals(goals) } else { :top(top, goals) }
+    _ = job.run(edit survey, budget)
     truth.check_values(survey)
     truth.check_rankings(survey, top)
     for at, ranking in survey.rankings(top) { check_ranking_narrowed(ranking, before[at]) }
@@ -128,6 +124,7 @@ test "and so does any damaged one, if nodes are named in the middle of its round
   // The request stays the same, so each run carries on with the round that the last one left.
   var survey = Survey.new(build(count, links, 2))
   (top, goals) = ([0, 0, 1, 30][rng.below(4)], Goal.all.filter(_ => rng.below(2) == 0))
+  job: Job = if top == 0 { :goals(goals) } else { :top(top, goals) }
   for _ in 0..8 {
     // A social network's hubs have low numbers, and are the sources that the rounds would choose.
     nodes = List.filled_by(rng.below(6), _ => rng.below(1 + ((count - 1) >> rng.below(8))))
@@ -135,8 +132,7 @@ test "and so does any damaged one, if nodes are named in the middle of its round
     truth.check_values(survey)
     truth.check_rankings(survey, 30)
 
-    budget = rng.below(1 << rng.below(8))
-    _ = if top == 0 { survey.run(goals, budget) } else { survey.run_top(top, goals, budget) }
+    _ = job.run(edit survey, rng.below(1 << rng.below(8)))
     truth.check_bounds(survey)
   }
 

@@ -1,8 +1,8 @@
 // How the work is split into runs mustn't change anything that a caller can read.
-import netcenter { Goal, Link, Outcome, Survey }
+import netcenter { Goal, Link, Survey }
 import random
 import ../bench/shapes { Shape }
-import ../helpers { build }
+import ../helpers { Job, build }
 import ./networks { grid }
 
 fn check_same(a: Survey, b: Survey) {
@@ -22,16 +22,6 @@ test "a run with a budget of 0 doesn't change what the next run for the radius l
   expect split.run([:radius]) == :finished
   expect whole.reports()[0].radius.exact() == 3799
   check_same(split, whole)
-}
-
-type Job = goals(List<Goal>) | top(Int, List<Goal>) | nodes(List<Int>)
-
-fn Job.run(self, edit survey: Survey, budget: Int) -> Outcome {
-  match self {
-    :goals(goals) => survey.run(goals, budget)
-    :top(top, goals) => survey.run_top(top, goals, budget)
-    :nodes(nodes) => survey.run_nodes(nodes, budget)
-  }
 }
 
 test "nor does any way to split each of a series of runs, in one piece or several" (seed: u64) {
