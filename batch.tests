@@ -53,17 +53,19 @@ test "a batch finds what its searches would singly, however it's cut" {
   check_batch(social(600), List.filled_by(count, lane => 599 - 9 * lane), each(0, 1, count / 2))
 }
 
-test "and so it does over several parts" {
+test "a batch finds what its searches would singly, over several parts of a piece" {
   check_batch(social(pull_size + 300), [0, 7, pull_size + 299], 1)
 }
 
-test "and when every lane reaches more nodes at once than a byte can count" {
+test "a batch is right when every lane reaches more nodes at once than a byte can count" {
   size = each(255, 256, 257, 258, 600)
   star = connected(size, List.filled_by(size - 1, leaf => Link { from: leaf, to: size - 1 }))
   check_batch(star, List.filled_by(batch_size, lane => size - 1 - lane), 7)
 }
 
-test "and on any network, from any sources" (seed: u64) {
+test "a batch finds what its searches would singly, on any network and from any sources" (
+  seed: u64,
+) {
   var rng = random.new(seed)
   (size, spread) = (2 + rng.below(200), 1 << rng.below(8))
   links = List.filled_by(size - 1 + rng.below(size), at => Link {

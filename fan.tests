@@ -46,7 +46,7 @@ test "a fan finds what its searches would singly, whether or not it gives up on 
   check_fan(piece, fan, groups, each(0, lane_count))
 }
 
-test "and so it does from the very edge of the largest radius that its labels hold" {
+test "a fan is right from the very edge of the largest radius that its labels hold" {
   // Node 0 is central. The links between its neighbors add about as much as a label can hold.
   max_label = each(65_535, 4_294_967_295)
   max_radius = max_label / 2
@@ -64,7 +64,7 @@ test "and so it does from the very edge of the largest radius that its labels ho
   check_fan(piece, fan, List.filled_by(fan.near_count, rank => [rank].list()), each(0, lane_count))
 }
 
-test "and with the largest labels on so many nodes that their sums outgrow 32 bits" {
+test "a fan is right with the largest labels on so many nodes that their sums outgrow 32 bits" {
   // From one spoke of a star, every other has the largest label, and so has the tail of each.
   max_radius = each(32_767, 2_147_483_647)
   size = (1 << 17) + 5000

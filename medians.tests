@@ -18,7 +18,7 @@ test "labels are only as wide as the lengths need" {
     == ["bits16", "bits32", "bits64"]
 }
 
-test "neither an outlier nor a long way over short links makes them wider" {
+test "neither an outlier nor a long way over short links makes the labels wider" {
   outlier = Link { from: 499, to: 500, length: 1_000_000_000 }
   expect width_for(501, Shape.social.links(500, 100) + [outlier]) == "bits16"
   expect width_for(5000, Shape.line.links(5000, 10_000)) == "bits16"

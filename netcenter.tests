@@ -89,7 +89,7 @@ test "the largest Int is a budget of as many searches as it takes" {
   expect piece.radius.exact() == 1 and piece.center.exact() == [1] and piece.median.exact() == [1]
 }
 
-test "so it is for a survey that has already made searches" {
+test "the largest Int is budget enough for a survey that has already made searches" {
   var survey = Survey.new(line_of_three())
   expect run_within(edit survey, 1) == :out_of_budget
   expect run_within(edit survey, Int.max_value()) == :finished
@@ -148,7 +148,7 @@ test "a run makes just the searches that it counts, however its rounds are cut" 
   expect survey.searches > 0
 }
 
-test "so does a run for a top k, which also searches from groups" {
+test "a run for a top k makes just the searches that it counts, those from groups included" {
   set_time_limit(120s)
   (shape, max_length) = each((Shape.social, 1), (:social, 100), (:streets, 100))
   network = build(3000, shape.links(3000, max_length), 2)
@@ -157,7 +157,7 @@ test "so does a run for a top k, which also searches from groups" {
   expect survey.reports() == measure_top(network, 100).map(piece => piece.report)
 }
 
-test "so does a run for named nodes, even while a round is cut short or has a path to trace" {
+test "naming nodes makes just the searches that it counts, even in a cut or untraced round" {
   set_time_limit(120s)
   (size, max_length, goal) = each((216, 1, Goal.diameter), (90, 100, :median))
   var survey = Survey.new(build(size, Shape.scattered.links(size, max_length), 2))
@@ -169,7 +169,7 @@ test "so does a run for named nodes, even while a round is cut short or has a pa
 }
 
 // Each of these networks has a batch or a sweep that finds a longer path than any before it.
-test "and so it does wherever a budget ends, whatever the next run's goals" {
+test "a run for any goal makes just the searches that it counts, wherever the last one ended" {
   set_time_limit(120s)
   (size, max_length, goal) = each((216, 1, Goal.diameter), (90, 100, :median))
   var survey = Survey.new(build(size, Shape.scattered.links(size, max_length), 2))

@@ -106,7 +106,7 @@ test "the pieces have the caller's links that a shortest path could use, and no 
   check_layout(12, drawn.map(((from, to, length)) => Link { from, to, length }), large)
 }
 
-test "and so they do over several parts, whether or not the lengths are packed" {
+test "pieces of several parts have the caller's links, whether or not the lengths are packed" {
   // 16 bits are left for a length. The links either go anywhere, or only to nearby nodes.
   (size, longest) = (2 * part_size + 5, each(0xffff, 0x1_0000))
   spread = each(size, 20)
@@ -122,7 +122,7 @@ test "and so they do over several parts, whether or not the lengths are packed" 
   check_layout(size, links, large_size)
 }
 
-test "and when the lengths are as long as a piece may have, packed or not" {
+test "a piece has the caller's links when they're as long as it may have, packed or not" {
   (size, length) = each((256, (1 << 24) - 1), (257, (1 << 24) - 1), (2, max_sum / 2))
   check_layout(size, List.filled_by(size - 1, at => Link { from: at, to: at + 1, length }), 2)
 }

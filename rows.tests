@@ -19,7 +19,7 @@ test "each pair of nodes keeps its shortest link" (drawn: List<(Node, Node, u32)
   check_rows(8, drawn.map(((from, to, length)) => Link { from, to, length }))
 }
 
-test "and so it does across several blocks of nodes and batches of links" {
+test "each pair keeps its shortest link across several blocks of nodes and batches of links" {
   // 16 bits are left for a length, so the second limit is the least that doesn't fit.
   longest = each(0xffff, 0x1_0000)
   node_count = 2 * part_size + 5

@@ -25,7 +25,7 @@ test "a path doesn't circle among links of no length" {
   expect Search.new(links, 0).longest_path(links) == [0, 2, 3]
 }
 
-test "nor does it stay in a dead end of them" {
+test "a path doesn't stay in a dead end of links of no length" {
   links = connected(4, [link(0, 1, 0), link(1, 2, 1), link(1, 3, 1)])
   expect Search.new(links, 3).longest_path(links) == [3, 1, 2]
 }
@@ -50,7 +50,7 @@ test "each way of searching agrees with the plain one" (seed: u64) {
   expect search.eccentricity() == distances(search).max()
 }
 
-test "and so it does on each side of the limits of the buckets" {
+test "a search agrees with the plain one on each side of the limits of the buckets" {
   // They take 256 nodes or more, and lengths under 4,096 and under four times the nodes.
   (size, longest, has_buckets) = each(
     (255, 63, false),

@@ -23,7 +23,7 @@ test "a walk goes level by level, and stays in its piece" {
   expect walk.size == 6
 }
 
-test "so it does when a level is crowded" {
+test "a walk goes level by level when a level is crowded" {
   // Node 0 has 500 legs of three links each, and the last two nodes are a piece of their own.
   var pairs = List.filled_by(1500, at => (at + 1, max(0, at + 1 - 500)))
   pairs.push((1501, 1502))
@@ -60,7 +60,7 @@ test "a walk of a wide network with many links goes over them only a few times" 
   expect passes(band(6000, 40)) <= 8
 }
 
-test "and so it does however many links each node has, and however many levels there are" {
+test "a walk goes over the links only a few times, however many links and levels there are" {
   (reach, levels) = (each(1, 3, 10, 30, 100), each(2, 8, 30, 100))
   expect passes(band(2 * reach * levels, reach)) <= 8
 }

@@ -237,11 +237,15 @@ fn check_every_network(size: Int, lengths: [Int]) {
   }
 }
 
-test "every unweighted network of up to five nodes" { check_every_network(each(0..6), [1]) }
+test "every unweighted network of up to five nodes agrees with all pairs" {
+  check_every_network(each(0..6), [1])
+}
 
-test "every network of four nodes with lengths of 0, 1 and 2" { check_every_network(4, [0, 1, 2]) }
+test "every network of four nodes with lengths of 0, 1 and 2 agrees with all pairs" {
+  check_every_network(4, [0, 1, 2])
+}
 
-test "larger random networks, for each goal alone" {
+test "larger random networks agree with all pairs, for each goal alone" {
   (shortest, spread) = each((1, 1), (7, 1), (0, 3), (20, 3), (1, 1_000_000_000_000))
   for seed in 0..20 {
     var rng = random.new(u64(seed))
@@ -277,7 +281,7 @@ test "the reports are true while a path waits to be traced, and after any other 
 type Node = Int where 0 <= it < 10
 type Budget = Int where 0 <= it <= 3
 
-test "any links, under any series of goals and budgets" (
+test "any links agree with all pairs, under any series of goals and budgets" (
   drawn: List<(Node, Node, u32)>,
   runs: List<(List<Goal>, Budget)>,
   large: Node,
@@ -291,7 +295,7 @@ test "any links, under any series of goals and budgets" (
   expect checked_run(edit survey, model, :goals(Goal.all), 20)
 }
 
-test "and under any series in which some runs ask for a top k" (
+test "any links agree with all pairs, when some runs of a series ask for a top k" (
   drawn: List<(Node, Node, u32)>,
   runs: List<(Node, List<Goal>, Budget)>,
   large: Node,
@@ -307,7 +311,7 @@ test "and under any series in which some runs ask for a top k" (
   expect checked_run(edit survey, model, :top(Int.max_value(), Goal.all), 20)
 }
 
-test "and under any series in which nodes are named between the other runs" (
+test "any links agree with all pairs, when nodes are named between the other runs" (
   drawn: List<(Node, Node, u32)>,
   runs: List<(List<Node>, Budget, Node, List<Goal>, Budget)>,
   large: Node,

@@ -15,7 +15,7 @@ test "the median of a street map with 1,000 closed ferries takes under 1,000 sea
   expect piece.median.exact() == [43_956] and piece.least_total.exact() == 348_046_551
 }
 
-test "its top 10 takes under 1,500" {
+test "the top 10 of a street map with 1,000 closed ferries takes under 1,500 searches" {
   set_time_limit(120s)
   ranking = measure_top(with_closed_ferries(), 10, budget: 1500)[0].ranking
   found = ranking.exact() else panic("it ran out of budget")

@@ -15,12 +15,12 @@ test "the diameter and radius take searches from under 2% of the nodes" {
   expect searches(shape, each(1, 100), [:diameter, :radius]) < size / 50
 }
 
-test "so do the center and rim of a wide network" {
+test "the center and rim of a wide network take searches from under 2% of the nodes" {
   shape = each(Shape.line, :grid, :streets, :tree)
   expect searches(shape, each(1, 100), [:center, :rim]) < size / 50
 }
 
-test "so does the median of a social network or a tree" {
+test "the median of a social network or a tree takes searches from under 2% of the nodes" {
   expect searches(each(Shape.social, :tree), 1, [:median]) < size / 50
 }
 
@@ -32,7 +32,7 @@ test "the median of a street map takes under 10%" {
   expect searches(:streets, each(1, 100), [:median]) < size / 10
 }
 
-test "in a large piece, so does that of a weighted social network" {
+test "the median of a large weighted social network takes searches from under 10% of the nodes" {
   links = Shape.social.links(2 * size, 100)
   expect measure(Network.weighted(2 * size, links), [:median])[0].searches < 2 * size / 10
 }
@@ -155,7 +155,10 @@ test "other goals after a dear median still take at most one search for each nod
 }
 
 // Nearly equal lengths make the median dear, and one long link keeps batches out of it.
-test "so do any goals in any order, each run to its end" (seed: u64, goals: List<Goal>) {
+test "any goals in any order, each run to its end, take at most one search for each node" (
+  seed: u64,
+  goals: List<Goal>,
+) {
   set_time_limit(120s)
   var rng = random.new(seed)
   count = 60 + rng.below(100)
@@ -185,7 +188,7 @@ test "the top 100 of a weighted social network takes under 15%, however long its
     < 8 * size * 15 / 100
 }
 
-test "with equal lengths it takes under 4%" {
+test "the top 100 of a social network with equal lengths takes searches from under 4% of the nodes" {
   set_time_limit(120s)
   network = Network.weighted(16 * size, Shape.social.links(16 * size, 1))
   expect measure_top(network, 100)[0].report.searches < 16 * size / 25

@@ -21,7 +21,7 @@ test "the rim costs little more for any first look, wherever its budget ends" {
   }
 }
 
-test "nor does any goal, for any series of looks" (seed: u64) {
+test "no goal costs much more for coming after any series of looks" (seed: u64) {
   set_time_limit(120s)
   var rng = random.new(seed)
   size = 5000 + 1000 * rng.below(8)

@@ -16,7 +16,7 @@ test "the median of a hub and spokes with one more link takes under 1,000 search
   expect piece.median.exact() == [0] and piece.least_total.exact() == total
 }
 
-test "so does its top 10, which has all the shortest spokes" {
+test "a hub with one more link has all its shortest spokes in its top 10, within 1,000 searches" {
   set_time_limit(120s)
   ranking = measure_top(with_link(20_000, 1000), 10, budget: 1000)[0].ranking
   found = ranking.exact() else panic("it ran out of budget")

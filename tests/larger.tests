@@ -29,7 +29,7 @@ test "each kind of network gets the answers that a search from every node gives"
   expect survey.reports() == measure(network)
 }
 
-test "and so does any damaged one, if the goals change in the middle of its rounds" (seed: u64) {
+test "any damaged network gets the true answers, if the goals change mid-round" (seed: u64) {
   set_time_limit(120s)
   var rng = random.new(seed)
   count = 100 + rng.below(200)
@@ -48,7 +48,7 @@ test "and so does any damaged one, if the goals change in the middle of its roun
   truth.check_answers(survey.reports())
 }
 
-test "and any whose lengths are up to the longest that it accepts" (seed: u64) {
+test "any network gets the true answers, with lengths up to the longest it accepts" (seed: u64) {
   set_time_limit(120s)
   var rng = random.new(seed)
   count = 60 + rng.below(200)
@@ -87,9 +87,7 @@ test "each kind gets the top k that a search from every node gives, however its 
   }
 }
 
-test "and so does any damaged one, if k and the goals change in the middle of its rounds" (
-  seed: u64,
-) {
+test "any damaged network gets the true top k, if k and the goals change mid-round" (seed: u64) {
   set_time_limit(120s)
   var rng = random.new(seed)
   count = 100 + rng.below(400)
@@ -114,7 +112,7 @@ test "and so does any damaged one, if k and the goals change in the middle of it
   truth.check_answers(survey.reports())
 }
 
-test "and so does any damaged one, if nodes are named in the middle of its rounds" (seed: u64) {
+test "any damaged network gets the true answers, if nodes are named mid-round" (seed: u64) {
   set_time_limit(120s)
   var rng = random.new(seed)
   count = 100 + rng.below(300)
@@ -142,7 +140,7 @@ test "and so does any damaged one, if nodes are named in the middle of its round
   truth.check_answers(survey.reports())
 }
 
-test "the plain search that these rest on agrees with the graph library's" {
+test "the tests' plain search agrees with the graph library's" {
   links = each(Shape.all).links(100, 100)
   reference = graph.Network.undirected(100, links.map(link => (link.from, link.to)))
     else panic("the links are valid")

@@ -4,7 +4,7 @@ import ../bench/portable { portable_social }
 import ../helpers { scaled }
 import ./networks { social }
 
-test "the network is the one that the answers are for" {
+test "the social network is the one that the answers for long lengths are for" {
   links = portable_social(20_000, 1_000_000)
   expect links.first() == Link { from: 1, to: 0, length: 605_795 }
   expect links.last() == Link { from: 19_999, to: 340, length: 151_534 }
@@ -16,7 +16,7 @@ test "a median with lengths of six digits takes under 2,000 searches" {
   expect piece.median.exact() == [1] and piece.least_total.exact() == 12_471_082_082
 }
 
-test "so does one with lengths of four digits, as they are or times 100" {
+test "a median with lengths of four digits, or 100 times those, takes under 2,000 searches" {
   set_time_limit(120s)
   factor = each(1, 100)
   network = Network.weighted(20_000, scaled(portable_social(20_000, 10_000), factor))

@@ -98,7 +98,7 @@ test "the top 100 of a social network with equal lengths" {
   )
 }
 
-test "the top 100 of one with long lengths, and all five goals in the same call" {
+test "the top 100 of a social network with long lengths, and all five goals in the same call" {
   set_time_limit(120s)
   [piece] = measure_top(social(1_000_000), 100, Goal.all) else panic("one piece")
   check_hundred(

@@ -24,7 +24,7 @@ test "a run with a budget of 0 doesn't change what the next run for the radius l
   check_same(split, whole)
 }
 
-test "nor does any way to split each of a series of runs, in one piece or several" (seed: u64) {
+test "no way to split a series of runs changes what they leave, in any pieces" (seed: u64) {
   set_time_limit(120s)
   var rng = random.new(seed), size = 0, links = List<Link>()
   max_length = [1, 1, 100][rng.below(3)]
