@@ -124,7 +124,7 @@ A large piece drops any link that's over twice its lowest node's eccentricity, s
 Short lengths are quickest, so scale fractions no further than you need to. Searches slow down once lengths pass 4,095, or the longest times the number of nodes nears 2^32. But a median takes about as many searches in any unit, up to the longest lengths that a network accepts. Its shared searches keep 16 bits for each node, or 32 once a candidate is more than 32,767 from the middle, or 64 from 2^31 up. For a social network, each of those steps takes about one and a half times the time and memory. A network like a street map only takes a step once a single link is that long. But from lengths in the thousands up, its median can take far longer than with short ones: a grid of a million nodes takes 18 s with lengths up to 10,000, and minutes if they're spread over the powers of 2 up to a million.
 
 ## What's proved
-These hold for any call that returns. They all assume that the network was built properly, so that its pieces have all your links that a shortest path could use, and each node is looked up in its own place. That's only tested (see below). A distance is the least length of any path, as truth.stet defines it. The main claims are on `measure`, `measure_top` and `Survey` in netcenter.stet. reports.stet says what they mean by a true report, and top.stet by a true ranking.
+These hold for any call that returns. They all assume that the network was built properly, so that its pieces have all your links that a shortest path could use, and each node is looked up in its own place. That's only tested (see below). A distance is the least length of any path, as truth.stet defines it. The main claims are on `measure`, `measure_top` and `Survey` in netcenter.stet. reports.stet says what they mean by a true report, and ranking.stet by a true ranking.
 - **The bounds are true,** however early the work stops and however the goals change between runs. That covers each node's eccentricity and total, and the diameter, radius and least total, in pieces of any size.
 - **No member of the center, rim or median is ruled out,** and each certain node is a member.
 - **The path is a real shortest path,** and its length is `diameter.low`.

@@ -1,7 +1,7 @@
 // The questions that can be asked of a piece, and which nodes stand in the way of each answer.
 import ./bounds { Bounds }
-import ./ranking { Extreme, can_tie }
-import ./top { Top, highest_cutoff, is_ranked }
+import ./extreme { Extreme, can_tie }
+import ./ranking { Top, highest_cutoff, is_ranked }
 
 pub type Measure = eccentricity | total
 

@@ -8,12 +8,12 @@ import ./adjacency {
 import ./batch { Batch, lane_is_true, marks_are_true }
 import ./bits { lowest_bit_is_dropped }
 import ./bounds { Bounds, is_no_wider, raise_lows }
+import ./extreme { Extreme }
 import ./goals { Goal, Measure, Request }
 import ./network { Piece }
-import ./ranking { Extreme }
+import ./ranking { Top, is_ranked }
 import ./search { Search, true_search_has_the_total }
 import ./shortlist { nodes_where, scan_size }
-import ./top { Top, is_ranked }
 import ./triangle {
   Bands, narrow_eccentricities, narrow_totals, search_bounds_the_total, total_by_source,
   total_of_gaps,

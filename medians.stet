@@ -9,10 +9,10 @@ import ./goals { Goal }
 import ./known { Finding, Known }
 import ./neighborhoods { least_totals }
 import ./network { Piece }
+import ./ranking { Top }
 import ./search { Search }
 import ./sectors { Sectors }
 import ./sweep { Sweep, are_true, sweep_size }
-import ./top { Top }
 
 // `central` is the search with the least total so far.
 pub type Medians {

@@ -20,19 +20,19 @@ import parallel
 import ./adjacency
 import ./batch { Batch, group_totals }
 import ./bounds { encloses }
+import ./extreme as extremes
 import ./fan { Fan }
 import ./goals as questions { Request }
 import ./known as knowns { less_is_met, narrowing_keeps_it_met }
 import ./network as networks { Piece, Place }
 import ./progress as progresses { Progress }
-import ./ranking
+import ./ranking as rankings {
+  is_ranked, ranked_totals_give_an_exact_ranking, true_bounds_give_a_true_ranking,
+}
 import ./rounds { Rounds }
 import ./search { Search }
 import ./sorting { ascending, ascending_nodes }
 import ./steps { Steps }
-import ./top as tops {
-  is_ranked, ranked_totals_give_an_exact_ranking, true_bounds_give_a_true_ranking,
-}
 
 // Once a network is built, the only searches are those that these three count. A report makes none.
 claim never uses Search.new except [Steps.pursue, Rounds.pursue, Progress.settle, Network.build]
@@ -43,18 +43,18 @@ claim never uses Fan.search except [Rounds.pursue]
 
 pub type Bounds = bounds.Bounds
 pub type Budget = progresses.Budget
-pub type Contender = tops.Contender
+pub type Contender = rankings.Contender
 pub type Goal = questions.Goal
 pub type InvalidNetwork = networks.InvalidNetwork
 pub type Link = adjacency.Link
 pub type Network = networks.Network
-pub type NodeSet = ranking.NodeSet
-pub type Ranking = tops.Ranking
-pub type Standing = tops.Standing
-pub type Top = tops.Top
+pub type NodeSet = extremes.NodeSet
+pub type Ranking = rankings.Ranking
+pub type Standing = rankings.Standing
+pub type Top = rankings.Top
 
 // The types of Goal's columns.
-pub type Extreme = ranking.Extreme
+pub type Extreme = extremes.Extreme
 pub type Measure = questions.Measure
 
 // What's known about one connected piece. Every list but `path` is in ascending order.

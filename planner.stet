@@ -3,13 +3,13 @@
 // The choice of source decides how many searches are needed, but can't make an answer wrong.
 import ./batch { Lane, batch_size }
 import ./cover { Cover }
+import ./extreme { Extreme }
 import ./follow_ups { Step, follow_up }
 import ./goals { Goal, Request }
 import ./known { Finding, Known }
 import ./network { Piece }
-import ./ranking { Extreme }
+import ./ranking { Top }
 import ./shortlist { Shortlist, shortlist }
-import ./top { Top }
 
 pub type Plan = finished | singles(List<Step>) | batch(steps: List<Step>, sources: Sources)
 

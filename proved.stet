@@ -1,8 +1,10 @@
 // The laws that span several functions. The package's users can't import this file.
 import ./bounds { Bounds, encloses, is_no_wider }
+import ./extreme as ranking { Extreme }
 import ./goals { Goal }
-import ./ranking { Extreme }
-import ./top { Ranking, Top, best_rank, is_ranked, narrower_bounds_narrow_the_cutoff, worst_rank }
+import ./ranking as top {
+  Ranking, Top, best_rank, is_ranked, narrower_bounds_narrow_the_cutoff, worst_rank,
+}
 
 // In the next three laws, `values` are the nodes' true eccentricities or their true total
 // distances.

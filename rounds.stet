@@ -15,9 +15,9 @@ import ./medians { Medians, prepare_median }
 import ./network { Piece }
 import ./pairs { Pairs }
 import ./planner { Plan, Planner, Sources, spare_searches }
+import ./ranking { Top }
 import ./search { Search }
 import ./sweep { Sweep }
-import ./top { Top }
 
 pub type Rounds {
   pub readonly searches: Size = 0,

@@ -13,8 +13,8 @@ import ./branches { Branches }
 import ./goals { Goal }
 import ./known { Known }
 import ./network { Piece }
+import ./ranking { Top }
 import ./search { Search }
-import ./top { Top }
 
 pub const sector_count = 64
 

@@ -188,7 +188,7 @@ test "the top 100 of a weighted social network takes under 15%, however long its
     < 8 * size * 15 / 100
 }
 
-test "the top 100 of a social network with equal lengths takes searches from under 4% of the nodes" {
+test "the top 100 of a social network with equal lengths takes under 4%" {
   set_time_limit(120s)
   network = Network.weighted(16 * size, Shape.social.links(16 * size, 1))
   expect measure_top(network, 100)[0].report.searches < 16 * size / 25

@@ -1,5 +1,5 @@
 // Why a ranking is true, and what more work does to it.
-part of top
+part of ranking
 
 spec fn is_ordered(values: [Int]) -> Bool {
   every b in 0..values.size {
