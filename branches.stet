@@ -8,8 +8,8 @@ import ./adjacency {
 import ./search { Search, true_search_has_the_total }
 
 // `order` starts with the source, and lists each node just before the others of its branch.
-// `ranks` is where each node is in that order.
-pub data Branches { order: List<u32>, parents: List<u32>, ranks: ProofOnly<List<Int>> }
+// `indexes` is where each node is in that order.
+pub data Branches { order: List<u32>, parents: List<u32>, indexes: ProofOnly<List<Int>> }
 
 const no_parent = u32.max_value()
 
@@ -19,22 +19,27 @@ pub fn Branches.new(links: Adjacency, search: Search) -> Branches {
 
   var order = List<u32>(), parents = List.filled(links.node_count, no_parent)
   var waiting: List<u32> = [u32(search.source)]
-  spec var ranks = range_list(0, links.node_count).map(_ => -1)
+  spec var indexes = range_list(0, links.node_count).map(_ => -1)
   order.reserve_exact(links.node_count)
   parents[search.source] = u32(search.source)
   while waiting.pop() is some(node) {
     invariant if is_true {
-      is_growing(links, search.source, order, parents, ranks, waiting)
-        and have_children(links, search.source, parents, ranks, -1)
+      is_growing(links, search.source, order, parents, indexes, waiting)
+        and have_children(links, search.source, parents, indexes, -1)
     }
 
-    spec ranks = if node < ranks.size { ranks.with_item_at(node, order.size) } else { ranks }
+    spec indexes = if node < indexes.size {
+      indexes.with_item_at(node, order.size)
+    } else {
+      indexes
+    }
+
     order.push(node)
     distance = search.distance(node)
     for at in links.starts[node]..links.starts[node + 1] {
       invariant if is_true {
-        is_growing(links, search.source, order, parents, ranks, waiting)
-          and have_children(links, search.source, parents, ranks, node)
+        is_growing(links, search.source, order, parents, indexes, waiting)
+          and have_children(links, search.source, parents, indexes, node)
           and every done in links.starts[node]..at {
             is_taken(links, search.source, parents, node, done)
           }
@@ -50,10 +55,10 @@ pub fn Branches.new(links: Adjacency, search: Search) -> Branches {
   }
 
   proof if is_true {
-    every_node_is_reached(links, search.source, order, parents, ranks)
+    every_node_is_reached(links, search.source, order, parents, indexes)
   }
 
-  Branches { order, parents, ranks: proof_only(ranks) }
+  Branches { order, parents, indexes: proof_only(indexes) }
 }
 
 // Returns each node's exact total, in a piece that has no cycles.
@@ -69,30 +74,30 @@ pub fn tree_totals(links: Adjacency, search: Search) -> List<Int> {
   (order, parents, size) = (branches.order[..], branches.parents[..], links.node_count)
   var sizes = List.filled(size, u32(1)), totals = List.filled(size, 0)
   proof if is_true { each_starts_alone(links, search.source, branches) }
-  for rank in reverse 1..order.size {
+  for index in reverse 1..order.size {
     invariant sizes.size == size
       and if is_true {
-        every node in 0..size { sizes[node] == branches.count_under(rank, node) }
+        every node in 0..size { sizes[node] == branches.count_under(index, node) }
       }
 
     proof if is_true {
-      branch_joins_its_parent(links, search.source, branches, rank)
+      branch_joins_its_parent(links, search.source, branches, index)
     }
 
-    sizes[parents[order[rank]]] += sizes[order[rank]]
+    sizes[parents[order[index]]] += sizes[order[index]]
   }
 
   // A step out along a branch is a step toward its nodes, and away from all the others.
   totals[search.source] = search.total()
-  for rank in 1..order.size {
+  for index in 1..order.size {
     invariant totals.size == size
       and if is_true {
         every node in 0..size {
-          if branches.ranks[node] < rank { totals[node] == links.total(node) }
+          if branches.indexes[node] < index { totals[node] == links.total(node) }
         }
       }
 
-    node = order[rank]
+    node = order[index]
     proof if is_true {
       total_follows_the_parent(links, search.source, branches, node)
     }

@@ -19,11 +19,11 @@ pub const lane_count = 32
 // `radius`. That's at most twice the radius, however far away the node is.
 pub type Label<W> = [W; lane_count]
 
-// A fan has its own numbers for the nodes. `nodes` gives their positions in the piece, and `ranks`
-// goes the other way. Sources have to be within `radius` of the central node.
+// A fan has its own numbers for the nodes. `nodes` gives their positions in the piece, and
+// `numbers` goes the other way. Sources have to be within `radius` of the central node.
 pub type Fan {
   pub readonly nodes: List<u32>,
-  pub readonly ranks: List<u32>,
+  pub readonly numbers: List<u32>,
   pub readonly near_count: Size,  // How many nodes are within the radius.
   pub readonly width: Width,      // What its labels need.
   radius: Long,
@@ -38,15 +38,15 @@ pub spec fn Fan.is_true(self, links: Adjacency) -> Bool {
   links.is_piece()
     and @is_numbering(links.node_count)
     and @has_distances(links)
-    and @links.is_copy_of(links, @nodes, @ranks)
+    and @links.is_copy_of(links, @nodes, @numbers)
     and @has_detours()
 }
 
 pub spec fn Fan.is_numbering(self, size: Int) -> Bool {
   @nodes.size == size
-    and @ranks.size == size
-    and (every rank in 0..size { @nodes[rank] < size and @ranks[@nodes[rank]] == rank })
-    and every node in 0..size { @ranks[node] < size and @nodes[@ranks[node]] == node }
+    and @numbers.size == size
+    and (every number in 0..size { @nodes[number] < size and @numbers[@nodes[number]] == number })
+    and every node in 0..size { @numbers[node] < size and @nodes[@numbers[node]] == node }
 }
 
 // The same as `distance`, for any numbers.
@@ -91,11 +91,11 @@ pub fn Fan.new(piece_links: Adjacency, central: Search, near_count: Int, reach: 
   spec is_true = piece_links.is_piece() and central.is_true(piece_links)
   claim if is_true { result.is_true(piece_links) }
 
-  (nodes, ranks) = nearest_first(central)
+  (nodes, numbers) = nearest_first(central)
   distances = nodes.map(node => central.distance(node))
   width = Width.holding(2 * min(reach, distances[near_count - 1]))
   radius = min(width.max_value / 2, distances[near_count - 1])
-  links = piece_links.renumbered(nodes, ranks)
+  links = piece_links.renumbered(nodes, numbers)
   Fan {
     near_count: distances.partition_point(distance => distance <= radius),
     detours: match width {
@@ -106,7 +106,7 @@ pub fn Fan.new(piece_links: Adjacency, central: Search, near_count: Int, reach: 
     width,
     radius,
     nodes,
-    ranks,
+    numbers,
     distances,
     links,
     central: proof_only(central.source),
@@ -117,7 +117,10 @@ pub fn Fan.new(piece_links: Adjacency, central: Search, near_count: Int, reach: 
 fn nearest_first(central: Search) -> (List<u32>, List<u32>) {
   spec size = central.size()
   claim result.0.size == size and result.1.size == size
-  claim every rank in 0..size { result.0[rank] < size and result.1[result.0[rank]] == rank }
+  claim every number in 0..size {
+    result.0[number] < size and result.1[result.0[number]] == number
+  }
+
   claim every node in 0..size { result.1[node] < size and result.0[result.1[node]] == node }
   claim every b in 0..size {
     every a in 0..b { central.found(result.0[a]) <= central.found(result.0[b]) }
@@ -126,10 +129,10 @@ fn nearest_first(central: Search) -> (List<u32>, List<u32>) {
   var nodes = List.filled_by(central.size(), node => u32(node))
   nodes.sort_by_int(node => central.distance(node))
 
-  var ranks = List.filled(nodes.size, u32(0))
-  for rank, node in nodes { ranks[node] = u32(rank) }
+  var numbers = List.filled(nodes.size, u32(0))
+  for number, node in nodes { numbers[node] = u32(number) }
 
-  (nodes, ranks)
+  (nodes, numbers)
 }
 
 fn detours_of<W: Word>(links: Adjacency, distances: [Int], radius: Int) -> List<W> {

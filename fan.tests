@@ -17,9 +17,9 @@ fn check_lanes<W: Word>(piece: Piece, fan: Fan, groups: [List<Int>], effort: Int
   eccentricities = fan.eccentricities(labels)
   sums = fan.sums(labels, List.filled_by(piece.nodes.size, node => u8(node % 2)))
   for lane, group in groups {
-    apart = group.map(rank => distances(piece.search(fan.nodes[rank])))
+    apart = group.map(number => distances(piece.search(fan.nodes[number])))
     nearest = List.filled_by(piece.nodes.size, node => apart.map(row => row[node]).min() else 0)
-    expect fan.ranks.map(rank => fan.distance(rank, labels[rank][lane].int())) == nearest
+    expect fan.numbers.map(number => fan.distance(number, labels[number][lane].int())) == nearest
     expect eccentricities[lane] == nearest.max()
     expect sums[lane][0] == nearest.chunks(2).list().sum(pair => pair[0])
       and sums[lane].sum() == nearest.sum()
@@ -61,7 +61,12 @@ test "a fan is right from the very edge of the largest radius that its labels ho
   fan = Fan.new(piece.links, piece.search(0), 7, reach)
   expect fan.near_count == if spoke > reach { 4 } else { 7 }
   expect (fan.width.max_value == max_label) == (reach <= max_radius)
-  check_fan(piece, fan, List.filled_by(fan.near_count, rank => [rank].list()), each(0, lane_count))
+  check_fan(
+    piece,
+    fan,
+    List.filled_by(fan.near_count, number => [number].list()),
+    each(0, lane_count),
+  )
 }
 
 test "a fan is right with the largest labels on so many nodes that their sums outgrow 32 bits" {
@@ -83,11 +88,12 @@ test "a fan is right with the largest labels on so many nodes that their sums ou
   )
 }
 
-// Searches from the nodes at some ranks, and may follow each arc `effort` times on average.
-fn search_within(fan: Fan, ranks: [Int], effort: Int) {
+// Searches from the nodes with some of the fan's numbers, and may follow each arc `effort` times on
+// average.
+fn search_within(fan: Fan, numbers: [Int], effort: Int) {
   tested claim Fan.settle_lane.calls.size == 0
 
-  _ = fan.search<u16>(ranks.map(rank => [rank].list()), effort)
+  _ = fan.search<u16>(numbers.map(number => [number].list()), effort)
 }
 
 // Giving up makes no answer wrong and takes no more searches, but it takes far longer.

@@ -77,17 +77,17 @@ internal fn Goal.best_candidate(self, bounds: [Bounds], totals: [Bounds], top: T
   claim if result is some(node) { 0 <= node < bounds.size and not bounds[node].is_exact() }
 
   best = @target(bounds, top)
-  var chosen: Int? = none, chosen_rank = (0, 0)
+  var chosen: Int? = none, chosen_key = (0, 0)
   for node, known in bounds {
     invariant (chosen is none) == every seen in 0..node { not @is_held_up_by(bounds[seen], best) }
 
     if not @is_held_up_by(known, best) { continue }
-    rank = match @extreme {
+    key = match @extreme {
       :least => (known.low, totals[node].high)
       :greatest => (-known.high, -totals[node].high)
     }
 
-    if chosen is none or rank < chosen_rank { (chosen, chosen_rank) = (some(node), rank) }
+    if chosen is none or key < chosen_key { (chosen, chosen_key) = (some(node), key) }
   }
 
   chosen

@@ -21,7 +21,7 @@ pub type Medians {
   waiting: List<Search> = [],
   sectors: Sectors? = none,
   fan: Fan? = none,
-  span: Int = Int.max_value(),          // How many nodes the median's next groups may cover.
+  span: Int = Int.max_value(),          // How many nodes the median's next groups may have.
   clusters: Clusters = Clusters.new(),  // A top k's groups come from these instead.
 }
 
@@ -122,19 +122,19 @@ pub fn Medians.next_sweep(
   nodes = known.open_totals(top)
   if nodes.size < min_sweep { return none }
   if piece.suits_batches() and @fan is none and nodes.size <= piece.nodes.size / 8 { return none }
-  if not (@fan is some(fan) and fan.ranks[@central.source] < fan.near_count) {
+  if not (@fan is some(fan) and fan.numbers[@central.source] < fan.near_count) {
     @fan = @new_fan(piece, nodes)
   }
 
   fan = try @fan
-  var open = nodes.map(node => Int(fan.ranks[node])).filter(rank => rank < fan.near_count)
+  var open = nodes.map(node => Int(fan.numbers[node])).filter(number => number < fan.near_count)
   if open.size < min_sweep { return none }
-  open.sort_by_int(rank => rank)
+  open.sort_by_int(number => number)
   if top > 1 {
     if piece.kind is :deep or spare() < sweep_size { return Sweep.of_nodes(open) }
-    near = open.map(rank => Int(fan.nodes[rank]))
+    near = open.map(number => Int(fan.nodes[number]))
     groups = @clusters.best_groups(piece.links, @central, known.totals, near, sweep_size)
-    return Sweep.new(groups.map(group => group.map(node => Int(fan.ranks[node]))), open)
+    return Sweep.new(groups.map(group => group.map(node => Int(fan.numbers[node]))), open)
   }
 
   @span = min(@span, open.size)
@@ -241,7 +241,7 @@ pub fn Medians.review_sweep(edit self, piece: Piece, sweep: Sweep, edit known: K
 
   if top > 1 {
     for group in sweep.searched() {
-      @clusters.split(piece.links, group.map(rank => Int(fan.nodes[rank])))
+      @clusters.split(piece.links, group.map(number => Int(fan.nodes[number])))
     }
 
     return
@@ -251,6 +251,6 @@ pub fn Medians.review_sweep(edit self, piece: Piece, sweep: Sweep, edit known: K
   least = known.top_totals(top)
   members = sweep.searched().flatten()
   settled =
-    members.count(rank => not Goal.median.is_held_up_by(known.totals[fan.nodes[rank]], least))
+    members.count(number => not Goal.median.is_held_up_by(known.totals[fan.nodes[number]], least))
   @span = if settled < members.size / 4 { @span / 4 } else { 2 * max(@span, sweep_size) }
 }

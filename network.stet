@@ -201,7 +201,7 @@ fn connected_groups(rows: Adjacency, large: Size) -> (List<u32>, List<Group>) {
   for lowest in 0..rows.node_count {
     if walk.has_met(lowest) { continue }
     start = walk.size
-    levels = walk.cover(rows, lowest)
+    levels = walk.meet_piece(rows, lowest)
     size = walk.size - start
     has_few_levels = levels.size <= 2 * u64(size).bit_width()
     is_shallow = has_few_levels or is_bunched(levels, size, u64(size).bit_width())
@@ -244,14 +244,14 @@ fn is_bunched(levels: [Int], size: Int, span: Int) -> Bool {
 // Most arcs lead to a hub, so keeping the hubs together keeps them in the cache. And a loop over a
 // row is well predicted if the row before it was as long.
 fn put_hubs_first(rows: Adjacency, edit nodes: [u32]) {
-  ranks = parallel.map(nodes, node => u8(255 - min(255, rows.degree(node))))
+  bins = parallel.map(nodes, node => u8(255 - min(255, rows.degree(node))))
   var next = [0; 256], size = 0
-  for rank in ranks { next[rank] += 1 }
+  for bin in bins { next[bin] += 1 }
   for edit count in next { (count, size) = (size, size + count) }
   unsorted = copy nodes
-  for at, rank in ranks {
-    nodes[next[rank]] = unsorted[at]
-    next[rank] += 1
+  for at, bin in bins {
+    nodes[next[bin]] = unsorted[at]
+    next[bin] += 1
   }
 }
 

@@ -120,7 +120,7 @@ pub fn spare_searches(piece: Piece, known: Known, top: Top, searches: Int) -> In
   piece.nodes.size - searches - known.open_count(top)
 }
 
-// At first the bounds say too little to be worth ranking the nodes by. Returns none if the usual
+// At first the bounds say too little to be worth choosing the sources by. Returns none if the usual
 // first sources have all been searched from already.
 fn Planner.opening(self, piece: Piece, known: Known, request: Request) -> Plan? {
   claim if result is some(:finished) { known.has_met(request) }

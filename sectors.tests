@@ -3,7 +3,7 @@ import ./helpers { build }
 import ./known { Finding }
 
 test "a few searches together rule out more than they do apart, and keep every true total" {
-  // The longer lengths make the scale negative.
+  // The longest lengths make the scale shift distances down, and the others up.
   piece = build(900, Shape.streets.links(900, each(1, 100, 1 << 40)), 2).pieces[0]
   size = piece.nodes.size
   all = List.filled_by(size, node => Finding.new(piece.search(node), true))

@@ -41,7 +41,7 @@ pub data Shortlist { nodes: List<Int>, count: Int }
 
 type Entry { score: Int, tie_break: (Int, Int), node: Int }
 
-fn Entry.rank(self) -> (Int, (Int, Int)) { (@score, @tie_break) }
+fn Entry.key(self) -> (Int, (Int, Int)) { (@score, @tie_break) }
 
 // Lists up to `limit` of the nodes in `0..size` that are eligible, lowest score first. Ties go by
 // `tie_break`, and then by lowest node.
@@ -109,9 +109,9 @@ fn best_in(
 
 inline fn offer(edit best: List<Entry>, entry: Entry, limit: Int) {
   if best.size == limit {
-    if entry.rank() >= best[limit - 1].rank() { return }
+    if entry.key() >= best[limit - 1].key() { return }
     best.pop()
   }
 
-  best.insert(best.partition_point(other => other.rank() <= entry.rank()), entry)
+  best.insert(best.partition_point(other => other.key() <= entry.key()), entry)
 }

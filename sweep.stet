@@ -125,7 +125,7 @@ fn search_fan<W: Word>(
   labels = fan.search<W>(groups)
   eccentricities = fan.eccentricities(labels)
   sums = fan.sums(labels, sector_of(sectors))
-  watched = watched_nodes(sectors).map(node => labels[fan.ranks[node]])
+  watched = watched_nodes(sectors).map(node => labels[fan.numbers[node]])
   lanes = List.filled_by(groups.size, lane => Lane {
     eccentricity: eccentricities[lane],
     sums: sums[lane],
@@ -223,7 +223,7 @@ fn Sweep.teach_sectors(self, piece: Piece, fan: Fan, edit sectors: Sectors, edit
   prove every at in 0..means.size {
     if is_true {
       sectors.are_means(links, sources[at], means[at]) and every place, node in sectors.watched() {
-        fan.found(fan.ranks.get(node) else 0, @lanes[at].labels.found(place))
+        fan.found(fan.numbers.get(node) else 0, @lanes[at].labels.found(place))
           == links.distance(sources[at], node)
       }
     }
@@ -234,6 +234,6 @@ fn Sweep.teach_sectors(self, piece: Piece, fan: Fan, edit sectors: Sectors, edit
     proof_only(sources),
     means,
     edit known,
-    (at, place, node) => fan.distance(fan.ranks[node], @lanes[at].labels.item(place)),
+    (at, place, node) => fan.distance(fan.numbers[node], @lanes[at].labels.item(place)),
   )
 }

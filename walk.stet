@@ -38,7 +38,7 @@ pub spec fn Walk.is_in(self, links: Adjacency) -> Bool {
 }
 
 // Meets all of the piece that `source` is in. Returns how many nodes each level has.
-pub fn Walk.cover(edit self, links: Adjacency, source: Int) -> List<Int> {
+pub fn Walk.meet_piece(edit self, links: Adjacency, source: Int) -> List<Int> {
   var start: Int = @size, levels = List<Int>()
   @begin(source)
   while start < @size {

@@ -2,14 +2,14 @@ import ./adjacency { Link }
 import ./rows { rows_of }
 
 fn levels_from(edit walk: Walk, links: Adjacency, source: Int) -> List<List<u32>> {
-  var levels = List<List<u32>>(), start: Int = walk.size, covered = copy walk
+  var levels = List<List<u32>>(), start: Int = walk.size, whole = copy walk
   walk.begin(source)
   while start < walk.size {
     levels.push(walk.order[start..walk.size].sorted())
     start = walk.spread(links, start)
   }
 
-  expect covered.cover(links, source) == levels.map(level => level.size) and covered == walk
+  expect whole.meet_piece(links, source) == levels.map(level => level.size) and whole == walk
   levels
 }
 

@@ -10,59 +10,61 @@ spec fn is_child(links: Adjacency, source: Int, parent: Int, node: Int) -> Bool 
 // The order has each node once, after its parent.
 spec fn Branches.spans(self, links: Adjacency, source: Int) -> Bool {
   @parents.size == links.node_count
-    and @ranks.size == links.node_count
+    and @indexes.size == links.node_count
     and links.has_node(source)
-    and @ranks[source] == 0
-    and (every rank in 0..@order.size {
-      links.has_node(@order[rank]) and @ranks[@order[rank]] == rank
+    and @indexes[source] == 0
+    and (every index in 0..@order.size {
+      links.has_node(@order[index]) and @indexes[@order[index]] == index
     })
     and every node in 0..links.node_count {
-      0 <= @ranks[node] < @order.size
-        and @order[@ranks[node]] == node
+      0 <= @indexes[node] < @order.size
+        and @order[@indexes[node]] == node
         and if node != source {
           links.has_node(@parents[node])
-            and @ranks[@parents[node]] < @ranks[node]
+            and @indexes[@parents[node]] < @indexes[node]
             and is_child(links, source, @parents[node], node)
         }
     }
 }
 
-// A node that has a parent is either in the order or waiting, and then its rank is -1.
+// A node that has a parent is either in the order or waiting, and then its index is -1.
 spec fn is_growing(
   links: Adjacency,
   source: Int,
   order: [u32],
   parents: [u32],
-  ranks: [Int],
+  indexes: [Int],
   waiting: [u32],
 ) -> Bool {
   parents.size == links.node_count
-    and ranks.size == links.node_count
+    and indexes.size == links.node_count
     and links.has_node(source)
     and parents[source] == source
     and (if order.size == 0 {
       waiting.size == 1 and waiting[0] == source
     } else {
-      ranks[source] == 0
+      indexes[source] == 0
     })
-    and (every rank in 0..order.size { links.has_node(order[rank]) and ranks[order[rank]] == rank })
+    and (every index in 0..order.size {
+      links.has_node(order[index]) and indexes[order[index]] == index
+    })
     and (every node in waiting {
-      links.has_node(node) and ranks[node] == -1 and parents[node] != no_parent
+      links.has_node(node) and indexes[node] == -1 and parents[node] != no_parent
     })
     and (every b in 0..waiting.size {
       every a in 0..b { waiting[a] != waiting[b] }
     })
     and every node in 0..links.node_count {
-      (ranks[node] == -1
-          or 0 <= ranks[node] < order.size
-            and order[ranks[node]] == node
+      (indexes[node] == -1
+          or 0 <= indexes[node] < order.size
+            and order[indexes[node]] == node
             and parents[node] != no_parent)
         and if parents[node] != no_parent {
-          (ranks[node] >= 0 or any other in waiting { other == node })
+          (indexes[node] >= 0 or any other in waiting { other == node })
             and if node != source {
               links.has_node(parents[node])
-                and ranks[parents[node]] >= 0
-                and (ranks[node] == -1 or ranks[parents[node]] < ranks[node])
+                and indexes[parents[node]] >= 0
+                and (indexes[node] == -1 or indexes[parents[node]] < indexes[node])
                 and is_child(links, source, parents[node], node)
             }
         }
@@ -80,12 +82,12 @@ spec fn have_children(
   links: Adjacency,
   source: Int,
   parents: [u32],
-  ranks: [Int],
+  indexes: [Int],
   current: Int,
 ) -> Bool {
-  every node in 0..ranks.size {
+  every node in 0..indexes.size {
     every at in 0..links.arcs.size {
-      if node != current and ranks[node] >= 0 and links.has_arc(node, at) {
+      if node != current and indexes[node] >= 0 and links.has_arc(node, at) {
         is_taken(links, source, parents, node, at)
       }
     }
@@ -98,12 +100,12 @@ proof fn every_node_is_reached(
   source: Int,
   order: [u32],
   parents: [u32],
-  ranks: [Int],
+  indexes: [Int],
 ) {
   require links.is_piece(),
-    is_growing(links, source, order, parents, ranks, []),
-    have_children(links, source, parents, ranks, -1)
-  claim every node in 0..ranks.size { ranks[node] >= 0 }
+    is_growing(links, source, order, parents, indexes, []),
+    have_children(links, source, parents, indexes, -1)
+  claim every node in 0..indexes.size { indexes[node] >= 0 }
 
   prove every node in 0..links.node_count {
     every at in 0..links.arcs.size {
@@ -119,18 +121,18 @@ proof fn every_node_is_reached(
   settled_distances_are_true(
     links,
     source,
-    node => links.distance(source, node) + if (ranks.get(node) else 0) < 0 { 1 } else { 0 },
+    node => links.distance(source, node) + if (indexes.get(node) else 0) < 0 { 1 } else { 0 },
   )
 }
 
-// Whether `node` is in the branch of `top`, by way of nodes whose rank is `least` or more.
+// Whether `node` is in the branch of `top`, by way of nodes whose index is `least` or more.
 spec fn Branches.is_under(self, least: Int, top: Int, node: Int) -> Bool {
-  decreases max(0, @ranks.get(node) else 0)
+  decreases max(0, @indexes.get(node) else 0)
 
   if node == top { return true }
-  rank = @ranks.get(node) else 0
+  index = @indexes.get(node) else 0
   parent = Int(@parents.get(node) else 0)
-  rank >= least and 0 <= (@ranks.get(parent) else 0) < rank and @is_under(least, top, parent)
+  index >= least and 0 <= (@indexes.get(parent) else 0) < index and @is_under(least, top, parent)
 }
 
 spec fn Branches.count_under(self, least: Int, top: Int) -> Int {
@@ -155,38 +157,38 @@ proof fn node_joins_its_parent(
   links: Adjacency,
   source: Int,
   branches: Branches,
-  rank: Int,
+  index: Int,
   top: Int,
   node: Int,
 ) {
-  require branches.spans(links, source), 1 <= rank < branches.order.size, links.has_node(node)
-  decreases branches.ranks[node]
+  require branches.spans(links, source), 1 <= index < branches.order.size, links.has_node(node)
+  decreases branches.indexes[node]
 
-  spec child = branches.order[rank]
-  claim Int(branches.is_under(rank, top, node))
-    == Int(branches.is_under(rank + 1, top, node))
-      + Int(top == branches.parents[child] and branches.is_under(rank + 1, child, node))
+  spec child = branches.order[index]
+  claim Int(branches.is_under(index, top, node))
+    == Int(branches.is_under(index + 1, top, node))
+      + Int(top == branches.parents[child] and branches.is_under(index + 1, child, node))
 
-  if branches.ranks[node] >= rank {
-    node_joins_its_parent(links, source, branches, rank, top, branches.parents[node])
+  if branches.indexes[node] >= index {
+    node_joins_its_parent(links, source, branches, index, top, branches.parents[node])
   }
 }
 
-proof fn branch_joins_its_parent(links: Adjacency, source: Int, branches: Branches, rank: Int) {
-  require branches.spans(links, source), 1 <= rank < branches.order.size
+proof fn branch_joins_its_parent(links: Adjacency, source: Int, branches: Branches, index: Int) {
+  require branches.spans(links, source), 1 <= index < branches.order.size
 
-  spec child = branches.order[rank]
+  spec child = branches.order[index]
   claim every top in 0..links.node_count {
-    branches.count_under(rank, top)
-      == branches.count_under(rank + 1, top)
-        + if top == branches.parents[child] { branches.count_under(rank + 1, child) } else { 0 }
+    branches.count_under(index, top)
+      == branches.count_under(index + 1, top)
+        + if top == branches.parents[child] { branches.count_under(index + 1, child) } else { 0 }
   } by {
     prove every node in 0..links.node_count {
-      Int(branches.is_under(rank, top, node))
-        == Int(branches.is_under(rank + 1, top, node))
-          + Int(top == branches.parents[child] and branches.is_under(rank + 1, child, node))
+      Int(branches.is_under(index, top, node))
+        == Int(branches.is_under(index + 1, top, node))
+          + Int(top == branches.parents[child] and branches.is_under(index + 1, child, node))
     } by {
-      node_joins_its_parent(links, source, branches, rank, top, node)
+      node_joins_its_parent(links, source, branches, index, top, node)
     }
   }
 }
@@ -202,8 +204,8 @@ proof fn those_under_come_later(
     links.has_node(top),
     links.has_node(node),
     branches.is_under(1, top, node)
-  decreases branches.ranks[node]
-  claim branches.ranks[top] <= branches.ranks[node]
+  decreases branches.indexes[node]
+  claim branches.indexes[top] <= branches.indexes[node]
 
   if node != top {
     those_under_come_later(links, source, branches, top, branches.parents[node])

@@ -8,9 +8,9 @@ spec fn Fan.is_sorted(self) -> Bool {
 }
 
 spec fn Fan.has_distances(self, links: Adjacency) -> Bool {
-  @is_sorted()
-    and links.has_node(@central)
-    and every rank in 0..@nodes.size { @distances[rank] == links.distance(@central, @nodes[rank]) }
+  @is_sorted() and links.has_node(@central) and every number in 0..@nodes.size {
+    @distances[number] == links.distance(@central, @nodes[number])
+  }
 }
 
 spec fn are_detours<W: Word>(
@@ -280,19 +280,20 @@ spec fn Fan.is_started<W: Word>(
 }
 
 // Each of the piece's arcs is one of the fan's, and the other way around.
-proof fn arc_is_copied(fan: Fan, links: Adjacency, rank: Int, at: Int) {
-  require fan.is_true(links), 0 <= rank < fan.nodes.size
+proof fn arc_is_copied(fan: Fan, links: Adjacency, number: Int, at: Int) {
+  require fan.is_true(links), 0 <= number < fan.nodes.size
 
-  spec from =
-    (links.starts.get(fan.nodes.get(rank) else 0) else 0) + at - (fan.links.starts.get(rank) else 0)
-  claim fan.links.has_arc(rank, at) == links.has_arc(fan.nodes[rank], from)
-  claim if fan.links.has_arc(rank, at) {
+  spec from = (links.starts.get(fan.nodes.get(number) else 0) else 0)
+    + at
+    - (fan.links.starts.get(number) else 0)
+  claim fan.links.has_arc(number, at) == links.has_arc(fan.nodes[number], from)
+  claim if fan.links.has_arc(number, at) {
     next = fan.links.arc_target(at)
     at < fan.links.arcs.size
       and 0 <= next < fan.nodes.size
       and fan.nodes[next] == links.arc_target(from)
       and fan.detour(at)
-        == min(2 * fan.radius, fan.distances[rank] + links.arc_length(from) - fan.distances[next])
+        == min(2 * fan.radius, fan.distances[number] + links.arc_length(from) - fan.distances[next])
   }
 }
 
@@ -317,14 +318,14 @@ proof fn settled_lane_is_gentle<W: Word>(
   prove every node in 0..links.node_count {
     every at in 0..links.arcs.size {
       if links.has_arc(node, at) {
-        fan.found_in(labels, lane, fan.ranks.get(links.arc_target(at)) else 0)
-          <= fan.found_in(labels, lane, fan.ranks.get(node) else 0) + links.arc_length(at)
+        fan.found_in(labels, lane, fan.numbers.get(links.arc_target(at)) else 0)
+          <= fan.found_in(labels, lane, fan.numbers.get(node) else 0) + links.arc_length(at)
       }
     }
   } by {
-    rank = fan.ranks[node]
-    own = fan.links.starts[rank] + at - links.starts[node]
-    arc_is_copied(fan, links, rank, own)
+    number = fan.numbers[node]
+    own = fan.links.starts[number] + at - links.starts[node]
+    arc_is_copied(fan, links, number, own)
   }
 
   prove every a in 0..labels.size {
@@ -337,14 +338,15 @@ proof fn settled_lane_is_gentle<W: Word>(
       links,
       fan.nodes[a],
       fan.nodes[b],
-      node => fan.found_in(labels, lane, fan.ranks.get(node) else 0),
+      node => fan.found_in(labels, lane, fan.numbers.get(node) else 0),
     )
   }
 }
 
 // The labels that a source's true distances would have.
 spec fn Fan.true_labels(self, links: Adjacency, source: Int) -> [Int] {
-  range_list(0, @nodes.size).map(rank => links.distance(source, @nodes[rank]) - @found(rank, 0))
+  range_list(0, @nodes.size)
+    .map(number => links.distance(source, @nodes[number]) - @found(number, 0))
 }
 
 proof fn true_labels_are_firm(fan: Fan, links: Adjacency, source: Int) {
@@ -356,8 +358,8 @@ proof fn true_labels_are_firm(fan: Fan, links: Adjacency, source: Int) {
 
   claim fan.is_firm(floor), every label in floor { 0 <= label <= 2 * fan.radius }
 
-  prove every rank in 0..floor.size { 0 <= floor[rank] <= 2 * fan.radius } by {
-    by_way_of(links, fan.central, source, fan.nodes[rank])
+  prove every number in 0..floor.size { 0 <= floor[number] <= 2 * fan.radius } by {
+    by_way_of(links, fan.central, source, fan.nodes[number])
   }
 
   prove every node in 0..floor.size {
@@ -422,8 +424,8 @@ spec fn is_greatest_label<W: Word>(
     })
 }
 
-pub spec fn Fan.sector_at(self, sector_of: [u8], rank: Int) -> Int {
-  sector_of.get(@nodes.get(rank) else 0) else 0
+pub spec fn Fan.sector_at(self, sector_of: [u8], number: Int) -> Int {
+  sector_of.get(@nodes.get(number) else 0) else 0
 }
 
 // The sum of a lane's distances to the nodes of a sector, among the first `count`.

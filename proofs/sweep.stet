@@ -25,7 +25,7 @@ spec fn Lane.is_true(self, links: Adjacency, fan: Fan, sectors: Sectors?, group:
         })
           and @labels.size() == found.watched().size
           and every place, node in found.watched() {
-            fan.found(fan.ranks.get(node) else 0, @labels.found(place))
+            fan.found(fan.numbers.get(node) else 0, @labels.found(place))
               == links.distance(source, node)
           }
       }
@@ -40,39 +40,39 @@ spec fn is_total_of<W: Word>(
   lane: Int,
   total: Int,
 ) -> Bool {
-  every rank in 0..fan.nodes.size {
-    total - fan.nodes.size * fan.found_in(labels, lane, rank) <= links.total(fan.nodes[rank])
+  every number in 0..fan.nodes.size {
+    total - fan.nodes.size * fan.found_in(labels, lane, number) <= links.total(fan.nodes[number])
   }
 }
 
 // A sum over all the nodes is the same in the fan's order.
-proof fn sum_by_rank(fan: Fan, value: fn(Int) -> Int) {
+proof fn sum_by_number(fan: Fan, value: fn(Int) -> Int) {
   spec all = range_list(0, fan.nodes.size)
 
   require fan.is_numbering(fan.nodes.size)
 
-  claim all.sum(rank => value(fan.nodes.get(rank) else 0)) == all.sum(value)
+  claim all.sum(number => value(fan.nodes.get(number) else 0)) == all.sum(value)
 
-  prove every rank in all {
-    all.sum(node => if (fan.nodes.get(rank) else 0) == node { value(node) } else { 0 })
-      == value(fan.nodes[rank])
+  prove every number in all {
+    all.sum(node => if (fan.nodes.get(number) else 0) == node { value(node) } else { 0 })
+      == value(fan.nodes[number])
   } by {
     sum_differs_at(
       all,
-      fan.nodes[rank],
-      node => if (fan.nodes.get(rank) else 0) == node { value(node) } else { 0 },
+      fan.nodes[number],
+      node => if (fan.nodes.get(number) else 0) == node { value(node) } else { 0 },
       _ => 0,
     )
   }
 
   prove every node in all {
-    all.sum(rank => if (fan.nodes.get(rank) else 0) == node { value(node) } else { 0 })
+    all.sum(number => if (fan.nodes.get(number) else 0) == node { value(node) } else { 0 })
       == value(node)
   } by {
     sum_differs_at(
       all,
-      fan.ranks[node],
-      rank => if (fan.nodes.get(rank) else 0) == node { value(node) } else { 0 },
+      fan.numbers[node],
+      number => if (fan.nodes.get(number) else 0) == node { value(node) } else { 0 },
       _ => 0,
     )
   }
@@ -80,8 +80,8 @@ proof fn sum_by_rank(fan: Fan, value: fn(Int) -> Int) {
   sum_by_rows_or_columns(
     all,
     all,
-    (rank, node) => if (fan.nodes.get(rank) else 0) == node { value(node) } else { 0 },
-    rank => value(fan.nodes.get(rank) else 0),
+    (number, node) => if (fan.nodes.get(number) else 0) == node { value(node) } else { 0 },
+    number => value(fan.nodes.get(number) else 0),
     value,
   )
 }
@@ -98,7 +98,7 @@ proof fn sectors_have_the_lane<W: Word>(
   require count >= 0, every sector in sector_list { sector < sector_count }
 
   claim sectors.sum(sector => fan.sum_in(labels, sector_list, lane, sector, count))
-    == range_list(0, count).sum(rank => fan.found_in(labels, lane, rank))
+    == range_list(0, count).sum(number => fan.found_in(labels, lane, number))
 
   if count > 0 {
     sectors_have_the_lane(fan, labels, sector_list, lane, count - 1)
@@ -117,22 +117,23 @@ proof fn lane_bounds_a_total<W: Word>(
   labels: [Label<W>],
   lane: Int,
   group: [Int],
-  rank: Int,
+  number: Int,
 ) {
   spec total = range_list(0, fan.nodes.size).sum(other => fan.found_in(labels, lane, other))
 
   require fan.is_true(links),
     fan.is_true_lane(links, labels, lane, group),
-    0 <= rank < fan.nodes.size
+    0 <= number < fan.nodes.size
 
-  claim total - fan.nodes.size * fan.found_in(labels, lane, rank) <= links.total(fan.nodes[rank])
-  claim if group.size == 1 and group[0] == rank { total == links.total(fan.nodes[rank]) }
+  claim total - fan.nodes.size * fan.found_in(labels, lane, number)
+    <= links.total(fan.nodes[number])
+  claim if group.size == 1 and group[0] == number { total == links.total(fan.nodes[number]) }
 
-  node = fan.nodes[rank]
-  sum_by_rank(fan, other => links.distance(node, other))
+  node = fan.nodes[number]
+  sum_by_number(fan, other => links.distance(node, other))
   prove every count in 0..fan.nodes.size + 1 {
     range_list(0, count).sum(other => fan.found_in(labels, lane, other))
-        - count * fan.found_in(labels, lane, rank)
+        - count * fan.found_in(labels, lane, number)
       <= range_list(0, count).sum(other => links.distance(node, fan.nodes.get(other) else 0))
   }
 }
@@ -154,7 +155,7 @@ proof fn lane_has_the_sector<W: Word>(
     == sector_total(links, sector_list, sector, source_of(fan, group))
 
   source = source_of(fan, group)
-  sum_by_rank(fan, node => if (sector_list.get(node) else 0) == sector {
+  sum_by_number(fan, node => if (sector_list.get(node) else 0) == sector {
     links.distance(source, node)
   } else {
     0
@@ -162,8 +163,8 @@ proof fn lane_has_the_sector<W: Word>(
 
   prove every count in 0..labels.size + 1 {
     fan.sum_in(labels, sector_list, lane, sector, count)
-      == range_list(0, count).sum(rank => if fan.sector_at(sector_list, rank) == sector {
-        links.distance(source, fan.nodes.get(rank) else 0)
+      == range_list(0, count).sum(number => if fan.sector_at(sector_list, number) == sector {
+        links.distance(source, fan.nodes.get(number) else 0)
       } else {
         0
       })
@@ -191,7 +192,7 @@ proof fn lane_is_true<W: Word>(
 
   require if sectors is some(found) {
     lane.labels.size() == found.watched().size and every place, node in found.watched() {
-      lane.labels.found(place) == label_in(labels, at, fan.ranks.get(node) else 0)
+      lane.labels.found(place) == label_in(labels, at, fan.numbers.get(node) else 0)
     }
   }
 
@@ -199,19 +200,21 @@ proof fn lane_is_true<W: Word>(
     is_total_of(links, fan, labels, at, lane.sums.sum())
 
   sectors_have_the_lane(fan, labels, sector_list, at, labels.size)
-  prove lane.sums.sum() == range_list(0, labels.size).sum(rank => fan.found_in(labels, at, rank))
-  prove every rank in 0..labels.size {
-    lane.sums.sum() - fan.nodes.size * fan.found_in(labels, at, rank)
-      <= links.total(fan.nodes[rank])
+  prove lane.sums.sum()
+    == range_list(0, labels.size).sum(number => fan.found_in(labels, at, number))
+  prove every number in 0..labels.size {
+    lane.sums.sum() - fan.nodes.size * fan.found_in(labels, at, number)
+      <= links.total(fan.nodes[number])
   } by {
-    lane_bounds_a_total(links, fan, labels, at, group, rank)
+    lane_bounds_a_total(links, fan, labels, at, group, number)
   }
 
   if group.size == 1 {
     source = source_of(fan, group)
     lane_bounds_a_total(links, fan, labels, at, group, group[0])
     eccentricity_is_greatest(links, source)
-    prove fan.found_in(labels, at, fan.ranks[links.farthest(source)]) == links.eccentricity(source)
+    prove fan.found_in(labels, at, fan.numbers[links.farthest(source)])
+      == links.eccentricity(source)
     if sectors is some(found) {
       prove every sector in 0..sector_count {
         lane.sums[sector] == sector_total(links, found.sector_of, sector, source)
