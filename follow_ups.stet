@@ -21,7 +21,7 @@ pub fn follow_up(piece: Piece, known: Known, step: Step, search: Search) -> Int?
   reach = search.eccentricity()
   if step.is_follow_up {
     // With several searches to a round, there's room to follow these up too.
-    if piece.kind is not :deep or known.eccentricities[search.farthest].is_exact() { return none }
+    if piece.kind() is not :deep or known.eccentricities[search.farthest].is_exact() { return none }
   } else if step.goal.extreme is :greatest and reach < step.expected.high {
     return inward_from(piece, known, search)
   }

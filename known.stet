@@ -125,14 +125,14 @@ spec fn Known.has_distances_from(self, links: Adjacency, source: Int) -> Bool {
 
 pub fn Known.new(piece: Piece) -> Known {
   claim if piece.is_laid_out() { result.is_true(piece) }
-  claim if piece.kind is :small { result.has_totals() }
+  claim if piece.kind() is :small { result.has_totals() }
 
   proof if piece.is_laid_out() { limit_bounds_all(piece) }
   size = piece.nodes.size
   total = Bounds { low: 0, high: (size - 1) * piece.distance_limit }
   Known {
     eccentricities: List.filled(size, Bounds { low: 0, high: piece.distance_limit }),
-    totals: List.filled(if piece.kind is :small { size } else { 1 }, total),
+    totals: List.filled(if piece.kind() is :small { size } else { 1 }, total),
     longest_path: [piece.lowest],
     is_searched: List.filled(size, false),
   }

@@ -30,7 +30,7 @@ pub spec fn Medians.is_true(self, piece: Piece) -> Bool {
   @central.is_true(piece.links)
     and (every search in @waiting { search.is_true(piece.links) })
     and are_true(piece.links, @sectors)
-    and (@sectors is none or piece.kind is :deep)
+    and (@sectors is none or piece.kind() is :deep)
     and if @fan is some(fan) { fan.is_true(piece.links) }
 }
 
@@ -56,7 +56,7 @@ pub fn prepare_median(piece: Piece, search: Search, edit known: Known) {
 
 // Those bounds count each link as the shortest, and only look a few links out.
 fn suits_neighborhoods(piece: Piece) -> Bool {
-  match piece.kind {
+  match piece.kind() {
     :small => true
     :shallow => piece.links.longest_link / 4 < piece.links.shortest_link
     :deep => false
@@ -81,7 +81,7 @@ pub fn Medians.review(edit self, piece: Piece, findings: [Finding], edit known: 
     (@central, @central_total) = (best.search, best.total)
   }
 
-  if piece.kind is not :deep { return }
+  if piece.kind() is not :deep { return }
   @waiting.append(findings.map(finding => finding.search))
   if edit @sectors is some(sectors) {
     sectors.add_searches(piece, @waiting.take(), edit known)
@@ -111,7 +111,7 @@ pub fn Medians.next_sweep(
 
   // Sectors keep no record of the nodes that a smaller k ruled out, so a larger one starts afresh.
   if @sectors is some(sectors) and sectors.top < top { @sectors = none }
-  if piece.kind is :deep and @sectors is none { return none }
+  if piece.kind() is :deep and @sectors is none { return none }
 
   // A batch is far quicker than a fan. So where they suit, there are only sweeps of groups for the
   // median, and those only start if the neighborhoods have left much of the piece open.
@@ -131,14 +131,14 @@ pub fn Medians.next_sweep(
   if open.size < min_sweep { return none }
   open.sort_by_int(number => number)
   if top > 1 {
-    if piece.kind is :deep or spare() < sweep_size { return Sweep.of_nodes(open) }
+    if piece.kind() is :deep or spare() < sweep_size { return Sweep.of_nodes(open) }
     near = open.map(number => Int(fan.nodes[number]))
     groups = @clusters.best_groups(piece.links, @central, known.totals, near, sweep_size)
     return Sweep.new(groups.map(group => group.map(node => Int(fan.numbers[node]))), open)
   }
 
   @span = min(@span, open.size)
-  if piece.kind is :shallow and @span > sweep_size and spare() >= sweep_size {
+  if piece.kind() is :shallow and @span > sweep_size and spare() >= sweep_size {
     Sweep.of_groups(open, @span)
   } else if piece.suits_batches() {
     none
@@ -205,7 +205,7 @@ fn Medians.new_fan(self, piece: Piece, open: [Int]) -> Fan {
   links = piece.links
   size = piece.nodes.size
   reach = open.map(node => @central.distance(node)).max() else panic("some nodes are open")
-  if piece.kind is not :deep { return Fan.new(links, @central, size, reach) }
+  if piece.kind() is not :deep { return Fan.new(links, @central, size, reach) }
 
   // In a deep piece, paths from distant sources cross, and a fan would pass over them many times.
   // The sectors rule out distant nodes anyway, so only long links are worth wider labels.

@@ -3,7 +3,7 @@ import parallel
 import ./adjacency {
   Adjacency, Link, eccentricities_are_limited, eccentricity_by_way_of, max_distance, part_size,
 }
-import ./branches { Branches }
+import ./piece_shape { Kind, PieceShape }
 import ./rows { rows_of }
 import ./search { Search }
 import ./walk { Walk }
@@ -11,8 +11,9 @@ import ./walk { Walk }
 // A node's number is stored in 32 bits, with one to spare for a length.
 const max_nodes = 1 << 31
 
+// The most that a piece's links, or its size times its lowest node's eccentricity, may come to.
 // Working out a bound adds up at most eight numbers of this size, which fits in an Int.
-const max_sum = 1_000_000_000_000_000_000
+const max_sum = max_distance
 
 // Why a network was refused. `too_long` holds the lowest node of the piece that's too long.
 pub type InvalidNetwork =
@@ -40,9 +41,7 @@ const large_size = 4096
 pub type Piece {
   pub readonly nodes: List<u32>,
   pub readonly links: Adjacency,
-  pub readonly kind: Kind,
-  is_thin: Bool,
-  has_few_levels: Bool,      // Whether even its outliers are only a few links out.
+  pub readonly shape: PieceShape,
   pub readonly lowest: Int,  // The position of its lowest node.
 
   // No two of its nodes are farther apart than this. A large piece keeps the search that showed it.
@@ -63,9 +62,9 @@ spec fn Piece.has_true_limit(self) -> Bool {
     }
 }
 
-pub fn Piece.suits_batches(self) -> Bool {
-  @kind is :shallow and @has_few_levels and @links.has_equal_links() and @links.shortest_link > 0
-}
+pub fn Piece.kind(self) -> Kind { @shape.kind() }
+
+pub fn Piece.suits_batches(self) -> Bool { @shape.suits_batches(@links) }
 
 pub fn Piece.search(self, source: Int) -> Search {
   require 0 <= source < @nodes.size
@@ -75,13 +74,9 @@ pub fn Piece.search(self, source: Int) -> Search {
   if source == @lowest and @first_search is some(search) {
     search.value
   } else {
-    Search.new(@links, source, @is_thin)
+    Search.new(@links, source, @shape.is_thin)
   }
 }
-
-// In a shallow piece, such as a social network, most nodes are a few links from one another. A
-// street map is deep.
-pub type Kind = small | shallow | deep
 
 // Where a node of the network is among the pieces.
 pub data Place { piece: u32, position: u32 }
@@ -110,10 +105,11 @@ internal fn Network.build<T>(
 ) -> Network fails InvalidNetwork {
   if not 0 <= node_count <= max_nodes { fail :bad_node_count(node_count) }
   var network = Network.lay_out(node_count, items, large, link_of)
-  if not network.pieces.any(piece => piece.has_closed_links()) { return network }
+  if not network.pieces.any(piece => piece.is_worth_rebuilding()) { return network }
 
   // Closed links would decide how a piece is laid out and searched, so this starts again without
-  // them. They've had their say in whether the network is refused.
+  // them. They've had their say in whether the network is refused. Every piece loses its own, small
+  // pieces too.
   limits = network.pieces.take().map(piece => piece.distance_limit)
   var open = items.map(link_of)
   open.retain(link => link.length <= limits[network.piece_numbers[link.from]])
@@ -121,9 +117,9 @@ internal fn Network.build<T>(
 }
 
 // A link is closed if it's longer than any distance in its piece, so that no shortest path uses it.
-// A small piece has too little to gain from dropping one.
-fn Piece.has_closed_links(self) -> Bool {
-  @kind is not :small and @links.longest_link > @distance_limit
+// Only a large piece gains enough from losing one to pay for a second start.
+fn Piece.is_worth_rebuilding(self) -> Bool {
+  @kind() is not :small and @links.longest_link > @distance_limit
 }
 
 fn Network.lay_out<T>(
@@ -144,7 +140,7 @@ fn Network.lay_out<T>(
   var network = Network.split(rows_of(node_count, items, longest.max() else 0, link_of), large)
 
   // The whole network's rows have been freed by now, which leaves room for these searches.
-  network.pieces.parallel_each((_, edit piece) => piece.find_limit())
+  network.pieces.parallel_each((_, edit piece) => piece.make_first_search())
   network
 }
 
@@ -166,14 +162,7 @@ fn Network.split(take rows: Adjacency, large: Size) -> Network {
   pieces = parallel.map(groups, group => {
     nodes = order[group.start..group.end]
     links = rows.renumbered(nodes, positions)
-    Piece {
-      nodes: copy nodes,
-      links,
-      kind: group.kind,
-      is_thin: group.is_thin,
-      has_few_levels: group.has_few_levels,
-      lowest: positions[group.lowest],
-    }
+    Piece { nodes: copy nodes, links, shape: group.shape, lowest: positions[group.lowest] }
   })
 
   Network { pieces, piece_numbers, positions }
@@ -193,7 +182,7 @@ internal fn Network.place(self, node: Int) -> Place {
 }
 
 // Where a piece's nodes are in a list of them all.
-type Group { start: u32, end: u32, lowest: u32, kind: Kind, is_thin: Bool, has_few_levels: Bool }
+type Group { start: u32, end: u32, lowest: u32, shape: PieceShape }
 
 // Returns all the nodes, piece by piece. The largest group is first, and ties go by lowest node.
 fn connected_groups(rows: Adjacency, large: Size) -> (List<u32>, List<Group>) {
@@ -201,44 +190,22 @@ fn connected_groups(rows: Adjacency, large: Size) -> (List<u32>, List<Group>) {
   for lowest in 0..rows.node_count {
     if walk.has_met(lowest) { continue }
     start = walk.size
-    levels = walk.meet_piece(rows, lowest)
-    size = walk.size - start
-    has_few_levels = levels.size <= 2 * u64(size).bit_width()
-    is_shallow = has_few_levels or is_bunched(levels, size, u64(size).bit_width())
-    kind: Kind = if size < large { :small } else if is_shallow { :shallow } else { :deep }
-    groups.push(Group {
-      start: u32(start),
-      end: u32(walk.size),
-      lowest: u32(lowest),
-      kind,
-      is_thin: size < 6 * levels.size,
-      has_few_levels,
-    })
+    shape = PieceShape.of_levels(walk.meet_piece(rows, lowest), large)
+    groups.push(Group { start: u32(start), end: u32(walk.size), lowest: u32(lowest), shape })
   }
 
   var order = walk.into_order()
   for group in groups {
     edit nodes = order[group.start..group.end]
-    match group.kind {
-      :small => nodes.sort()
-      :shallow => put_hubs_first(rows, edit nodes)
-      :deep => {}
+    match group.shape.node_order() {
+      :ascending => nodes.sort()
+      :hubs_first => put_hubs_first(rows, edit nodes)
+      :as_walked => {}
     }
   }
 
   groups.sort_by_int(group => Int(group.start) - group.end)
   (order, groups)
-}
-
-// Whether `span` levels in a row have nearly all of a piece's nodes, so that the rest are outliers.
-fn is_bunched(levels: [Int], size: Int, span: Int) -> Bool {
-  var count = 0
-  for at, level in levels {
-    count += level - (levels.get(at - span) else 0)
-    if count >= size - size / 8 { return true }
-  }
-
-  false
 }
 
 // Most arcs lead to a hub, so keeping the hubs together keeps them in the cache. And a loop over a
@@ -255,11 +222,10 @@ fn put_hubs_first(rows: Adjacency, edit nodes: [u32]) {
   }
 }
 
-fn Piece.find_limit(edit self) fails InvalidNetwork {
-  if @links.total_length() > max_sum { fail :too_long(@nodes[@lowest]) }
-  search = Search.new(@links, @lowest, @is_thin)
+// Searches from the lowest node, which limits the piece's distances and completes its shape.
+fn Piece.make_first_search(edit self) fails InvalidNetwork {
+  search = @checked_search()
   reach = search.eccentricity()
-  if reach > max_sum / @nodes.size { fail :too_long(@nodes[@lowest]) }
 
   // Any two nodes can meet by way of the lowest.
   prove every node in 0..@links.node_count {
@@ -269,25 +235,14 @@ fn Piece.find_limit(edit self) fails InvalidNetwork {
   }
 
   @distance_limit = 2 * reach
-  if @kind is :shallow and has_deep_paths(@links, search) { @kind = :deep }
-  if @kind is not :small { @first_search = Box.of(search) }
+  @shape.add_search(@links, search)
+  if @kind() is not :small { @first_search = Box.of(search) }
 }
 
-// Long links can put a street map's nodes a few links apart, though its shortest paths have many.
-// Counting those takes a pass, so it's only done if some link is far longer than is usual.
-fn has_deep_paths(links: Adjacency, search: Search) -> Bool {
-  if links.has_equal_links() { return false }
-  sample = List.filled_by(16, at => links.length_at(at * links.arcs.size / 16))
-  if links.longest_link / 32 <= sample.sorted()[4] { return false }
-
-  (size, branches) = (links.node_count, Branches.new(links, search))
-  var depths = List.filled(size, u32(0)), levels: List<Int> = [1]
-  for node in branches.order[1..] {
-    depths[node] = depths[branches.parents[node]] + 1
-    levels.grow_to(depths[node] + 1, 0)
-    levels[depths[node]] += 1
-  }
-
-  // Unequal lengths spread even a social network over more levels than its links do.
-  not is_bunched(levels, size, 3 * u64(size).bit_width())
+// Returns the search from the lowest node, unless the piece is too long for its sums to fit.
+fn Piece.checked_search(self) -> Search fails InvalidNetwork {
+  if @links.total_length() > max_sum { fail :too_long(@nodes[@lowest]) }
+  search = Search.new(@links, @lowest, @shape.is_thin)
+  if search.eccentricity() > max_sum / @nodes.size { fail :too_long(@nodes[@lowest]) }
+  search
 }

@@ -65,8 +65,8 @@ fn check_layout(size: Size, links: [Link], large: Size) {
     var lengths = List<Int>(), is_met = List.filled(piece.nodes.size, false)
     expect rows.check() and rows.node_count == piece.nodes.size
     expect piece.nodes[piece.lowest] == piece.nodes.min()
-    expect (piece.kind is :small) == (piece.nodes.size < large)
-    expect piece.kind is not :small or piece.nodes.is_sorted()
+    expect (piece.kind() is :small) == (piece.nodes.size < large)
+    expect piece.kind() is not :small or piece.nodes.is_sorted()
 
     // Following the rows from one node meets all the piece's nodes, and so all its arcs.
     var waiting: List<Int> = [0]

@@ -9,14 +9,14 @@ part proofs/pairs
 import parallel
 import ./adjacency {
   Adjacency, by_way_of, distance_is_limited, eccentricity_by_way_of, eccentricity_is_greatest,
+  max_distance,
 }
 import ./known { Known }
 import ./network { Piece }
 import ./search { Search }
 import ./shortlist { nodes_where }
 
-// A piece's size times its reach is at most 10^18, so no distance is more than that.
-type Distance = Int where 0 <= it <= 1_000_000_000_000_000_000
+type Distance = Int where 0 <= it <= max_distance
 
 // `nodes` has all that could be on the rim, once they're few. `columns` has each recent source's
 // distances to them. Until then, `waiting` has the last round's searches.

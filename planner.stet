@@ -66,7 +66,7 @@ pub fn Planner.next_plan(
   claim if result is :finished { known.has_met(request) }
   claim if result is :batch(_, _) { piece.suits_batches() }
 
-  if @rounds == 0 or @rounds == 1 and piece.kind is :shallow {
+  if @rounds == 0 or @rounds == 1 and piece.kind() is :shallow {
     if @opening(piece, known, request) is some(plan) { return plan }
   }
 
@@ -168,7 +168,7 @@ fn Planner.needs(self, piece: Piece, known: Known, request: Request, limit: Int)
 
   // The candidates for the median are the nodes that least is known of, and few are ruled out until
   // a good one is found. So at first the center is sought too, since it's usually near one.
-  if piece.kind is :deep
+  if piece.kind() is :deep
       and @rounds < 5
       and needs.any(need => need.goal is :median)
       and not request.goals.any(goal => goal is :center | :radius) {

@@ -27,7 +27,7 @@ pub spec fn Progress.is_true(self, piece: Piece) -> Bool {
 pub fn Progress.new(piece: Piece) -> Progress {
   claim if piece.is_laid_out() { result.is_true(piece) }
 
-  method: Method = if piece.kind is :small {
+  method: Method = if piece.kind() is :small {
     :steps(Steps.new())
   } else {
     :rounds(Box.of(Rounds.new()))

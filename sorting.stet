@@ -9,7 +9,7 @@ pub fn ascending_nodes(piece: Piece, positions: [Int]) -> List<Int> {
     any at in positions { piece.nodes.get(at) is some(found) and found == node }
   }
 
-  if piece.kind is :small { return positions.map(at => Int(piece.nodes[at])) }
+  if piece.kind() is :small { return positions.map(at => Int(piece.nodes[at])) }
   ascending(piece, positions.map(at => piece.nodes[at]))
 }
 
@@ -20,7 +20,7 @@ pub fn ascending(piece: Piece, nodes: [u32]) -> List<Int> {
   }
 
   // A small piece's nodes are in order already.
-  if piece.kind is :small { return nodes.map(node => Int(node)) }
+  if piece.kind() is :small { return nodes.map(node => Int(node)) }
   words = Int(nodes.max() else 0) / 64 + 1
   if words > 4 * nodes.size { return nodes.map(node => Int(node)).sorted() }
 
