@@ -9,6 +9,7 @@ import ./goals { Goal }
 import ./known { Finding, Known }
 import ./neighborhoods { least_totals }
 import ./network { Piece }
+import ./quota { Quota }
 import ./ranking { Top }
 import ./search { Search }
 import ./sectors { Sectors }
@@ -97,14 +98,8 @@ const max_waiting = 16
 const min_sweep = 12
 
 // Returns a sweep of the open nodes near the central one, if there are enough. A search from a
-// group may settle nothing, so there are only groups if `spare` searches allow for that.
-pub fn Medians.next_sweep(
-  edit self,
-  piece: Piece,
-  known: Known,
-  top: Top,
-  spare: fn() -> Int,
-) -> Sweep? {
+// group may settle nothing, so there are only groups if the quota has room.
+pub fn Medians.next_sweep(edit self, piece: Piece, known: Known, quota: Quota, top: Top) -> Sweep? {
   claim if piece.is_laid_out() and (old self).is_true(piece) {
     @is_true(piece) and if result is some(sweep) { @has_true_sweep(piece.links, sweep) }
   }
@@ -115,7 +110,8 @@ pub fn Medians.next_sweep(
 
   // A batch is far quicker than a fan. So where they suit, there are only sweeps of groups for the
   // median, and those only start if the neighborhoods have left much of the piece open.
-  if piece.suits_batches() and (top > 1 or @span <= sweep_size or spare() < sweep_size) {
+  if piece.suits_batches()
+      and (top > 1 or @span <= sweep_size or not quota.has_room(sweep_size, piece, known, top)) {
     return none
   }
 
@@ -131,14 +127,19 @@ pub fn Medians.next_sweep(
   if open.size < min_sweep { return none }
   open.sort_by_int(number => number)
   if top > 1 {
-    if piece.kind() is :deep or spare() < sweep_size { return Sweep.of_nodes(open) }
+    if piece.kind() is :deep or not quota.has_room(sweep_size, piece, known, top) {
+      return Sweep.of_nodes(open)
+    }
+
     near = open.map(number => Int(fan.nodes[number]))
     groups = @clusters.best_groups(piece.links, @central, known.totals, near, sweep_size)
     return Sweep.new(groups.map(group => group.map(node => Int(fan.numbers[node]))), open)
   }
 
   @span = min(@span, open.size)
-  if piece.kind() is :shallow and @span > sweep_size and spare() >= sweep_size {
+  if piece.kind() is :shallow
+      and @span > sweep_size
+      and quota.has_room(sweep_size, piece, known, top) {
     Sweep.of_groups(open, @span)
   } else if piece.suits_batches() {
     none
@@ -153,8 +154,8 @@ pub fn Medians.next_groups(
   self,
   piece: Piece,
   known: Known,
+  quota: Quota,
   top: Top,
-  spare: fn() -> Int,
 ) -> List<List<Int>>? {
   claim if result is not none { piece.suits_batches() }
 
@@ -163,7 +164,7 @@ pub fn Medians.next_groups(
   // Until k of the best nodes have been found, the cutoff is too high to rule out a group.
   cutoff = known.top_totals(top).high
   if known.totals.count(total => total.is_exact() and total.high <= cutoff) < top { return none }
-  if spare() < batch_size { return none }
+  if not quota.has_room(batch_size, piece, known, top) { return none }
   var groups = @clusters.best_groups(
     piece.links,
     @central,

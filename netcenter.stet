@@ -418,7 +418,7 @@ pub fn Survey.rankings(self, top: Top) -> List<Ranking> {
 
 // How many of a piece's searches only traced a path, and how many were for named nodes. Tests hold
 // the rest to one for each node.
-internal fn Survey.retraces(self, piece: Int) -> Size { @progress[piece].retraces() }
+internal fn Survey.retraces(self, piece: Int) -> Int { @progress[piece].retraces() }
 
 internal fn Survey.named_searches(self, piece: Int) -> Size { @progress[piece].named_searches }
 

@@ -8,6 +8,7 @@ import ./follow_ups { Step, follow_up }
 import ./goals { Goal, Request }
 import ./known { Finding, Known }
 import ./network { Piece }
+import ./quota { Quota }
 import ./ranking { Top }
 import ./shortlist { Shortlist, shortlist }
 
@@ -27,9 +28,6 @@ pub type Planner {
   turn: Size = 0,  // The goals take turns, and this is the position in Goal.all of the next one.
   rounds: Size = 0,
   follow_ups: List<Step> = [],
-
-  // Whether any search has been from a group of nodes, or from a hub for the second time.
-  pub has_extra_searches: Bool = false,
 
   // The hubs and the remote nodes that batches have searched from, however those were cut.
   hubs: List<Int> = [],
@@ -59,8 +57,8 @@ pub fn Planner.next_plan(
   piece: Piece,
   known: Known,
   cover: read Cover?,
+  edit quota: Quota,
   request: Request,
-  searches: Int,
   may_batch: Bool,
 ) -> Plan {
   claim if result is :finished { known.has_met(request) }
@@ -79,12 +77,14 @@ pub fn Planner.next_plan(
     step => not known.is_searched[step.source]
       and needs.any(need => need.goal == step.goal or step.goal.includes(need.goal))
   )
-  if not steps.is_empty() and not @can_spare(most, piece, known, request.top, searches) {
+  if not steps.is_empty() and not quota.allows_indirect(most, piece, known, request.top) {
     steps.clear()
   }
 
   if may_batch and piece.suits_batches() and @is_batch_due(piece, known, needs) {
-    if @indirect_batch(piece, known, cover, needs, request, searches) is some(plan) { return plan }
+    if @indirect_batch(piece, known, cover, edit quota, needs, request) is some(plan) {
+      return plan
+    }
 
     // A batch is quickest if its sources are alike, so this doesn't mix the goals until it has to.
     for need in needs { add_steps(edit steps, need.best.nodes, need.goal, known) }
@@ -100,24 +100,6 @@ pub fn Planner.next_plan(
 
   steps.truncate(round_size)
   :singles(steps)
-}
-
-// Follow-ups and indirect batches may be from nodes that needed no search. Once there have been
-// extra searches, `count` more of those could take a run past one for each node.
-fn Planner.can_spare(
-  self,
-  count: Int,
-  piece: Piece,
-  known: Known,
-  top: Top,
-  searches: Int,
-) -> Bool {
-  not @has_extra_searches or count <= spare_searches(piece, known, top, searches)
-}
-
-// How many searches could settle nothing, and still leave one for each node that's open.
-pub fn spare_searches(piece: Piece, known: Known, top: Top, searches: Int) -> Int {
-  piece.nodes.size - searches - known.open_count(top)
 }
 
 // At first the bounds say too little to be worth choosing the sources by. Returns none if the usual
@@ -186,16 +168,16 @@ fn Planner.indirect_batch(
   piece: Piece,
   known: Known,
   cover: read Cover?,
+  edit quota: Quota,
   needs: [Need],
   request: Request,
-  searches: Int,
 ) -> Plan? {
   count = needs.sum(need => if need.goal.measure is :eccentricity { need.best.count } else { 0 })
-  if count <= batch_size or not @can_spare(batch_size, piece, known, request.top, searches) {
+  if count <= batch_size or not quota.allows_indirect(batch_size, piece, known, request.top) {
     return none
   }
 
-  some(hubs) = cover else return :batch(@hub_steps(piece, known, request.top, searches), :hubs)
+  some(hubs) = cover else return :batch(@hub_steps(piece, known, edit quota, request.top), :hubs)
   if not @is_remote_worthwhile(request, count) { return none }
   var steps = List<Step>()
   add_steps(edit steps, hubs.most_remote(known, batch_size), :rim, known)
@@ -204,11 +186,9 @@ fn Planner.indirect_batch(
 
 // A cover is only as good as its hubs. So their batch starts with those of one that was cut short.
 // If other rounds have taken many more, it searches from those again, given plenty to spare.
-fn Planner.hub_steps(edit self, piece: Piece, known: Known, top: Top, searches: Int) -> List<Step> {
+fn Planner.hub_steps(self, piece: Piece, known: Known, edit quota: Quota, top: Top) -> List<Step> {
   taken = known.is_searched.first_items(batch_size).count(is_searched => is_searched) - @hubs.size
-  may_repeat =
-    taken > 2 * round_size and spare_searches(piece, known, top, searches) >= 4 * batch_size
-  @has_extra_searches |= may_repeat
+  may_repeat = taken > 2 * round_size and quota.grant_repeats(4 * batch_size, piece, known, top)
   var steps = List<Step>()
   add_steps(edit steps, @hubs, :center, known)
   for node in 0..piece.nodes.size {

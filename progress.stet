@@ -46,8 +46,8 @@ fn Progress.method_searches(self) -> Size {
 }
 
 // How many of its searches only traced a path.
-pub fn Progress.retraces(self) -> Size {
-  if @method is :rounds(rounds) { rounds.retraces } else { 0 }
+pub fn Progress.retraces(self) -> Int {
+  if @method is :rounds(rounds) { rounds.retraces() } else { 0 }
 }
 
 // Searches until the request is met, or it has made `budget` searches. Returns how many it made,

@@ -14,14 +14,15 @@ import ./known { Finding, Known }
 import ./medians { Medians, prepare_median }
 import ./network { Piece }
 import ./pairs { Pairs }
-import ./planner { Plan, Planner, Sources, spare_searches }
+import ./planner { Plan, Planner, Sources }
+import ./quota { Quota }
 import ./ranking { Top }
 import ./search { Search }
 import ./sweep { Sweep }
 
 pub type Rounds {
   pub readonly searches: Size = 0,
-  pub readonly retraces: Size = 0,  // How many of those only traced a path.
+  quota: Quota,
   planner: Planner,
   pairs: Pairs,
   hubs: Batch? = none,  // A batch of hubs that was ended early, and has yet to be filled up.
@@ -77,10 +78,12 @@ spec fn Round.is_traced(self, piece: Piece, known: Known) -> Bool {
   }
 }
 
-pub fn Rounds.new() -> Rounds { Rounds { planner: Planner.new(), pairs: Pairs.new() } }
+pub fn Rounds.new() -> Rounds {
+  Rounds { quota: Quota.new(), planner: Planner.new(), pairs: Pairs.new() }
+}
 
-// How many searches it has made to narrow the bounds. These are kept within one for each node.
-fn Rounds.planned(self) -> Int { @searches - @retraces }
+// How many of its searches only traced a path.
+pub fn Rounds.retraces(self) -> Int { @searches - @quota.used }
 
 // Searches until the request is met, or it has made `limit` searches in all. Returns whether it's
 // met.
@@ -154,7 +157,7 @@ fn Rounds.next_round(edit self, piece: Piece, edit known: Known, request: Reques
 
   // The bounds on totals start from a round of single searches, however late the median is wanted.
   may_batch = @medians is not none or not request.goals.has(:median)
-  plan = @planner.next_plan(piece, known, @cover, request, @planned(), may_batch)
+  plan = @planner.next_plan(piece, known, @cover, edit @quota, request, may_batch)
   if @next_sweep(piece, known, plan, request.top) is some(sweep) {
     return Round { request, size: sweep.groups.size, work: :sweep(sweep) }
   }
@@ -189,12 +192,10 @@ fn Rounds.next_sweep(edit self, piece: Piece, known: Known, plan: Plan, top: Top
       }
   }
 
-  if @planned() < 5 or not plan.is_all_for(:median) { return none }
-  searches = @planned()
+  if @quota.used < 5 or not plan.is_all_for(:median) { return none }
   edit medians = @medians else return none
-  sweep =
-    try medians.next_sweep(piece, known, top, () => spare_searches(piece, known, top, searches))
-  @planner.has_extra_searches |= sweep.groups.any(group => group.size > 1)
+  sweep = try medians.next_sweep(piece, known, @quota, top)
+  @quota.note_groups(sweep.groups)
   sweep
 }
 
@@ -209,14 +210,8 @@ fn Rounds.next_groups(
   claim if result is not none { piece.suits_batches() and @medians is not none }
 
   if not plan.is_all_for(:median) { return none }
-  searches = @planned()
-  groups = try (try @medians).next_groups(
-    piece,
-    known,
-    top,
-    () => spare_searches(piece, known, top, searches),
-  )
-  @planner.has_extra_searches = true
+  groups = try (try @medians).next_groups(piece, known, @quota, top)
+  @quota.note_groups(groups)
   groups
 }
 
@@ -246,6 +241,7 @@ fn Rounds.advance(edit self, piece: Piece, edit known: Known, edit round: Round,
 
   (start, end) = (round.done, round.done + count)
   @searches += count
+  @quota.spend(count)
   round.done = end
   match edit round.work {
     :singles(steps, findings, shown) => {
@@ -306,13 +302,12 @@ fn Rounds.untraced(self, piece: Piece, known: Known, round: Round) -> Int? {
 }
 
 fn Rounds.retrace(edit self, piece: Piece, edit known: Known, source: Int) {
-  claim @searches == old @searches + 1 and @retraces == old @retraces + 1
+  claim @searches == old @searches + 1 and @retraces() == (old self).retraces() + 1
   claim Known.retrace.calls.size == 1 and Piece.search.calls.size == 1
   claim known.is_within(old known)
   claim if (old self).has_true_parts(piece, old known) { @has_true_parts(piece, known) }
 
   @searches += 1
-  @retraces += 1
   known.retrace(piece, source)
 }
 
