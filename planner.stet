@@ -2,10 +2,10 @@
 //
 // The choice of source decides how many searches are needed, but can't make an answer wrong.
 import ./batch { Lane, batch_size }
-import ./cover { Cover }
 import ./extreme { Extreme }
 import ./follow_ups { Step, follow_up }
 import ./goals { Goal, Request }
+import ./hubs { Hubs }
 import ./known { Finding, Known }
 import ./network { Piece }
 import ./quota { Quota }
@@ -28,10 +28,7 @@ pub type Planner {
   turn: Size = 0,  // The goals take turns, and this is the position in Goal.all of the next one.
   rounds: Size = 0,
   follow_ups: List<Step> = [],
-
-  // The hubs and the remote nodes that batches have searched from, however those were cut.
-  hubs: List<Int> = [],
-  remote_count: Size = 0,
+  remote_count: Size = 0,  // How many remote nodes batches have searched from.
 
   // Remote nodes may settle much for some goals and little for others.
   trials: Map<List<Goal>, Trial> = Map(),
@@ -56,7 +53,7 @@ pub fn Planner.next_plan(
   edit self,
   piece: Piece,
   known: Known,
-  cover: read Cover?,
+  hubs: Hubs,
   edit quota: Quota,
   request: Request,
   may_batch: Bool,
@@ -82,9 +79,7 @@ pub fn Planner.next_plan(
   }
 
   if may_batch and piece.suits_batches() and @is_batch_due(piece, known, needs) {
-    if @indirect_batch(piece, known, cover, edit quota, needs, request) is some(plan) {
-      return plan
-    }
+    if @indirect_batch(piece, known, hubs, edit quota, needs, request) is some(plan) { return plan }
 
     // A batch is quickest if its sources are alike, so this doesn't mix the goals until it has to.
     for need in needs { add_steps(edit steps, need.best.nodes, need.goal, known) }
@@ -167,7 +162,7 @@ fn Planner.indirect_batch(
   edit self,
   piece: Piece,
   known: Known,
-  cover: read Cover?,
+  hubs: Hubs,
   edit quota: Quota,
   needs: [Need],
   request: Request,
@@ -177,20 +172,24 @@ fn Planner.indirect_batch(
     return none
   }
 
-  some(hubs) = cover else return :batch(@hub_steps(piece, known, edit quota, request.top), :hubs)
+  :covered(cover) = hubs else return :batch(
+    hub_steps(piece, known, hubs.begun_sources(), edit quota, request.top),
+    :hubs,
+  )
+
   if not @is_remote_worthwhile(request, count) { return none }
   var steps = List<Step>()
-  add_steps(edit steps, hubs.most_remote(known, batch_size), :rim, known)
+  add_steps(edit steps, cover.most_remote(known, batch_size), :rim, known)
   if steps.is_empty() { none } else { :batch(steps, :remote) }
 }
 
-// A cover is only as good as its hubs. So their batch starts with those of one that was cut short.
-// If other rounds have taken many more, it searches from those again, given plenty to spare.
-fn Planner.hub_steps(self, piece: Piece, known: Known, edit quota: Quota, top: Top) -> List<Step> {
-  taken = known.is_searched.first_items(batch_size).count(is_searched => is_searched) - @hubs.size
+// The hubs' batch starts with those that it has `begun` with. If other rounds have taken many more,
+// it searches from those again, given plenty to spare.
+fn hub_steps(piece: Piece, known: Known, begun: [Int], edit quota: Quota, top: Top) -> List<Step> {
+  taken = known.is_searched.first_items(batch_size).count(is_searched => is_searched) - begun.size
   may_repeat = taken > 2 * round_size and quota.grant_repeats(4 * batch_size, piece, known, top)
   var steps = List<Step>()
-  add_steps(edit steps, @hubs, :center, known)
+  add_steps(edit steps, begun, :center, known)
   for node in 0..piece.nodes.size {
     if steps.size == batch_size { break }
     if may_repeat or not known.is_searched[node] { add_steps(edit steps, [node], :center, known) }
@@ -270,11 +269,7 @@ pub fn Planner.review_batch(
   lanes: [Lane],
 ) {
   @end_round(steps[..lanes.size])
-  if sources is :hubs {
-    @hubs = lanes.map(lane => lane.source)
-    return
-  }
-
+  if sources is :hubs { return }
   if sources is :remote { @remote_count += lanes.size }
 
   // A node that several central candidates turned out to be too far from may rule out many more.

@@ -6,10 +6,10 @@
 // round needs one more search to trace that path, and nothing is learned from the round till then.
 import parallel
 import ./batch { Batch, are_group_lows, group_totals }
-import ./cover { Cover }
 import ./fan { Fan }
 import ./follow_ups { Step }
 import ./goals { Request }
+import ./hubs { Hubs }
 import ./known { Finding, Known }
 import ./medians { Medians, prepare_median }
 import ./network { Piece }
@@ -25,8 +25,7 @@ pub type Rounds {
   quota: Quota,
   planner: Planner,
   pairs: Pairs,
-  hubs: Batch? = none,  // A batch of hubs that was ended early, and has yet to be filled up.
-  cover: Cover? = none,
+  hubs: Hubs = :unsearched,
   medians: Medians? = none,
   cut: Round? = none,  // One that a budget cut short, or that has a path to trace.
 }
@@ -49,10 +48,7 @@ pub spec fn Rounds.is_true(self, piece: Piece, known: Known) -> Bool {
 spec fn Rounds.has_true_parts(self, piece: Piece, known: Known) -> Bool {
   known.is_true(piece)
     and @pairs.is_true(piece.links, known.longest_distance)
-    and (if @hubs is some(batch) { batch.is_true(piece.links) })
-    and (if @cover is some(cover) {
-      piece.suits_batches() and cover.is_true(piece.links, known.is_searched)
-    })
+    and @hubs.is_true(piece, known)
     and if @medians is some(medians) { known.has_totals() and medians.is_true(piece) }
 }
 
@@ -157,7 +153,7 @@ fn Rounds.next_round(edit self, piece: Piece, edit known: Known, request: Reques
 
   // The bounds on totals start from a round of single searches, however late the median is wanted.
   may_batch = @medians is not none or not request.goals.has(:median)
-  plan = @planner.next_plan(piece, known, @cover, edit @quota, request, may_batch)
+  plan = @planner.next_plan(piece, known, @hubs, edit @quota, request, may_batch)
   if @next_sweep(piece, known, plan, request.top) is some(sweep) {
     return Round { request, size: sweep.groups.size, work: :sweep(sweep) }
   }
@@ -170,8 +166,7 @@ fn Rounds.next_round(edit self, piece: Piece, edit known: Known, request: Reques
     :finished => none
     :singles(steps) => Round { request, size: steps.size, work: :singles(steps, [], 0) }
     :batch(steps, sources) => {
-      begun = if sources is :hubs { @hubs.take() } else { none }
-      batch = begun else Batch.new(piece.nodes.size)
+      batch = if sources is :hubs { @hubs.take_batch(piece) } else { Batch.new(piece.nodes.size) }
       Round {
         request,
         size: steps.size,
@@ -336,11 +331,7 @@ fn Rounds.finish(edit self, piece: Piece, edit known: Known, take round: Round) 
     :batch(steps, batch, sources) => {
       known.learn_batch(piece, batch)
       @planner.review_batch(piece, known, steps, sources, batch.lanes)
-      if sources is :hubs and round.done < steps.size {
-        @hubs = batch
-      } else if sources is :hubs {
-        @cover = Cover.new(piece, batch, known)
-      }
+      if sources is :hubs { @hubs = Hubs.of_batch(piece, batch, steps.size, known) }
     }
     :sweep(sweep) => {
       edit medians = @medians else panic("a sweep is for the median")
@@ -353,7 +344,7 @@ fn Rounds.finish(edit self, piece: Piece, edit known: Known, take round: Round) 
   }
 
   if round.request.goals.has(:median) { known.bound_leaves(piece) }
-  if edit @cover is some(cover) { cover.apply(piece, edit known) }
+  @hubs.narrow(piece, edit known)
 }
 
 fn Rounds.bound_totals(edit self, piece: Piece, edit known: Known, findings: [Finding], top: Top) {

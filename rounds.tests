@@ -89,7 +89,7 @@ test "a batch of hubs that another request ended goes on from where it was" {
   (_, first) = reach_hubs(piece, edit rounds, edit known)
   _ = rounds.pursue(piece, edit known, asking([:rim]), rounds.searches + 9)
   _ = rounds.pursue(piece, edit known, asking([:median]), rounds.searches + 2)
-  expect rounds.cover is none
+  expect rounds.hubs is :begun(_)
   (done, sources) = reach_hubs(piece, edit rounds, edit known)
   expect done == 11 and sources.size == 64 and sources[..10] == first[..10]
 }
