@@ -294,10 +294,7 @@ pub fn Known.bound_leaves(edit self, piece: Piece) {
   claim @is_within(old self)
   claim if is_true { @is_true(piece) }
 
-  // A tree's totals are exact already. Where batches suit, the neighborhoods do as well unless most
-  // nodes are leaves, and there the nodes are in order of their links.
   links = piece.links
-  if links.is_tree() or piece.suits_batches() and links.degree(links.node_count / 2) > 1 { return }
   for node in 0..links.node_count {
     invariant @is_within(old self) and if is_true { @is_true(piece) }
 

@@ -19,8 +19,9 @@ pub type PieceShape {
   has_few_levels: Bool,        // Whether even its outliers are only a few links out.
   has_bunched_levels: Bool,    // Whether all but its outliers are.
 
-  // Its first search shows this, once it has been laid out.
+  // These wait until it has been laid out and searched.
   has_deep_paths: Bool = false,
+  pub readonly is_star_like: Bool = false,  // Whether it suits batches, and is half leaves or more.
 }
 
 // Takes the size of each level. A piece is large from `large` nodes up.
@@ -42,6 +43,7 @@ pub fn PieceShape.add_search(edit self, links: Adjacency, search: Search) {
   // Counting those takes a pass, so it's only done where it could change the kind.
   @has_deep_paths =
     @is_large and @has_bunched_levels and has_long_links(links) and are_paths_deep(links, search)
+  @is_star_like = @suits_batches(links) and 2 * leaf_count(links) >= links.node_count
 }
 
 // The order is needed before the first search, so it goes by the levels alone.
@@ -98,4 +100,11 @@ fn are_paths_deep(links: Adjacency, search: Search) -> Bool {
 
   // Unequal lengths spread even a social network over more levels than its links do.
   not is_bunched(levels, size, 3 * u64(size).bit_width())
+}
+
+// A leaf is a node with one link.
+fn leaf_count(links: Adjacency) -> Int {
+  var count = 0
+  for node in 0..links.node_count { count += Int(links.degree(node) == 1) }
+  count
 }

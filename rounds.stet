@@ -11,10 +11,10 @@ import ./follow_ups { Step }
 import ./goals { Request }
 import ./hubs { Hubs }
 import ./known { Finding, Known }
-import ./medians { Medians, prepare_median }
+import ./medians { Medians, infer_totals, prepare_median }
 import ./network { Piece }
 import ./pairs { Pairs }
-import ./planner { Plan, Planner, Sources }
+import ./planner { Planner, Sources }
 import ./quota { Quota }
 import ./ranking { Top }
 import ./search { Search }
@@ -154,12 +154,10 @@ fn Rounds.next_round(edit self, piece: Piece, edit known: Known, request: Reques
   // The bounds on totals start from a round of single searches, however late the median is wanted.
   may_batch = @medians is not none or not request.goals.has(:median)
   plan = @planner.next_plan(piece, known, @hubs, edit @quota, request, may_batch)
-  if @next_sweep(piece, known, plan, request.top) is some(sweep) {
-    return Round { request, size: sweep.groups.size, work: :sweep(sweep) }
-  }
 
-  if @next_groups(piece, known, plan, request.top) is some(groups) {
-    return Round { request, size: groups.size, work: :groups(groups, []) }
+  // The medians' searches say little of eccentricities, so they only replace those for the median.
+  if plan.is_all_for(:median) and take @shared_round(piece, known, request) is some(round) {
+    return round
   }
 
   match take plan {
@@ -177,37 +175,23 @@ fn Rounds.next_round(edit self, piece: Piece, edit known: Known, request: Reques
   }
 }
 
-// A sweep says little of eccentricities, so it only replaces a plan that's all for the median, and
-// waits until the planner has had time to find a central node.
-fn Rounds.next_sweep(edit self, piece: Piece, known: Known, plan: Plan, top: Top) -> Sweep? {
+fn Rounds.shared_round(edit self, piece: Piece, known: Known, request: Request) -> Round? {
   claim if (old self).has_true_parts(piece, known) {
     @has_true_parts(piece, known)
-      and if result is some(sweep) {
-        @medians is some(medians) and medians.has_true_sweep(piece.links, sweep)
-      }
+      and if result is some(round) { round.is_true(piece, known, @medians) }
   }
 
-  if @quota.used < 5 or not plan.is_all_for(:median) { return none }
   edit medians = @medians else return none
-  sweep = try medians.next_sweep(piece, known, @quota, top)
-  @quota.note_groups(sweep.groups)
-  sweep
-}
-
-// The same, for a batch of groups.
-fn Rounds.next_groups(
-  edit self,
-  piece: Piece,
-  known: Known,
-  plan: Plan,
-  top: Top,
-) -> List<List<Int>>? {
-  claim if result is not none { piece.suits_batches() and @medians is not none }
-
-  if not plan.is_all_for(:median) { return none }
-  groups = try (try @medians).next_groups(piece, known, @quota, top)
-  @quota.note_groups(groups)
-  groups
+  match take try medians.next_shared(piece, known, @quota, request.top) {
+    :sweep(sweep) => {
+      @quota.note_groups(sweep.groups)
+      Round { request, size: sweep.groups.size, work: :sweep(sweep) }
+    }
+    :groups(groups) => {
+      @quota.note_groups(groups)
+      Round { request, size: groups.size, work: :groups(groups, []) }
+    }
+  }
 }
 
 // Makes the next `count` of a round's searches.
@@ -316,17 +300,11 @@ fn Rounds.finish(edit self, piece: Piece, edit known: Known, take round: Round) 
     @has_true_parts(piece, known)
   }
 
+  request = round.request
   match take round.work {
     :singles(steps, findings, shown) => {
       known.learn(piece, findings[shown..])
-      if round.request.goals.has(:median) {
-        @bound_totals(piece, edit known, findings, round.request.top)
-      }
-
-      @planner.review(piece, known, steps, findings)
-      if not piece.suits_batches() and round.request.goals.any(goal => goal.extreme is :greatest) {
-        @pairs.apply(piece, searches_of(findings), edit known)
-      }
+      @review_singles(piece, edit known, request, steps, findings)
     }
     :batch(steps, batch, sources) => {
       known.learn_batch(piece, batch)
@@ -335,7 +313,7 @@ fn Rounds.finish(edit self, piece: Piece, edit known: Known, take round: Round) 
     }
     :sweep(sweep) => {
       edit medians = @medians else panic("a sweep is for the median")
-      medians.review_sweep(piece, sweep, edit known, round.request.top)
+      medians.review_sweep(piece, sweep, edit known, request.top)
     }
     :groups(groups, totals) => {
       edit medians = @medians else panic("groups are for a top k")
@@ -343,8 +321,29 @@ fn Rounds.finish(edit self, piece: Piece, edit known: Known, take round: Round) 
     }
   }
 
-  if round.request.goals.has(:median) { known.bound_leaves(piece) }
+  @infer(piece, edit known, request)
+}
+
+// Narrows the bounds that follow from others, whichever kind of round has moved those.
+fn Rounds.infer(edit self, piece: Piece, edit known: Known, request: Request) {
+  if request.goals.has(:median) { infer_totals(piece, edit known) }
   @hubs.narrow(piece, edit known)
+}
+
+// Single searches keep their distances, so the medians, the planner and the pairs can all use them.
+fn Rounds.review_singles(
+  edit self,
+  piece: Piece,
+  edit known: Known,
+  request: Request,
+  steps: [Step],
+  take findings: List<Finding>,
+) {
+  if request.goals.has(:median) { @bound_totals(piece, edit known, findings, request.top) }
+  @planner.review(piece, known, steps, findings)
+  if not piece.suits_batches() and request.goals.any(goal => goal.extreme is :greatest) {
+    @pairs.apply(piece, searches_of(findings), edit known)
+  }
 }
 
 fn Rounds.bound_totals(edit self, piece: Piece, edit known: Known, findings: [Finding], top: Top) {
@@ -361,9 +360,7 @@ fn Rounds.bound_totals(edit self, piece: Piece, edit known: Known, findings: [Fi
     @medians = Medians.new(findings[0])
   }
 
-  if not piece.links.is_tree() and edit @medians is some(medians) {
-    medians.review(piece, findings, edit known, top)
-  }
+  if edit @medians is some(medians) { medians.review(piece, findings, edit known, top) }
 }
 
 fn searches_of(take findings: List<Finding>) -> List<Search> {

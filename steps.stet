@@ -2,7 +2,7 @@
 import ./follow_ups { Step, follow_up }
 import ./goals { Goal, Request }
 import ./known { Finding, Known }
-import ./medians { prepare_median }
+import ./medians { infer_totals, prepare_median }
 import ./network { Piece }
 import ./search { Search }
 
@@ -79,7 +79,7 @@ fn Steps.advance(edit self, piece: Piece, edit known: Known, step: Step) {
     @has_prepared_median = true
   }
 
-  if step.goal is :median { known.bound_leaves(piece) }
+  if step.goal is :median { infer_totals(piece, edit known) }
 
   @searches += 1
   @turn = u8((Int(step.goal) + 1) % Goal.all.size)
