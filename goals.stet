@@ -18,6 +18,8 @@ pub table Goal | measure: Measure | extreme: Extreme | needs_nodes: Bool {
 // as far as `top`.
 pub data Request { goals: List<Goal>, top: Top = 1 }
 
+pub fn Request.of_goals(goals: [Goal]) -> Request { Request { goals: copy goals } }
+
 pub fn Request.of_top(top: Top, goals: [Goal]) -> Request {
   claim result.top == top
   claim every goal: Goal {

@@ -14,7 +14,7 @@
 
 pub module
 
-part reports
+part reports, proofs/netcenter
 
 import parallel
 import ./adjacency
@@ -98,8 +98,8 @@ pub fn measure(
 
   if budget is none {
     // With no budget to share, the pieces can be measured at once, and each forgotten when it's
-    // done.
-    request = Request { goals: copy goals }
+    // done. `blank_report` says why this fills in a list, where `measure_top` maps.
+    request = Request.of_goals(goals)
     var reports = List.filled(network.pieces.size, blank_report)
     reports.parallel_each((index, edit found) => {
       found = measure_piece(network.pieces[index], request)
@@ -111,16 +111,6 @@ pub fn measure(
   var survey = Survey.new(network)
   _ = survey.run(goals, budget)
   survey.reports()
-}
-
-fn measure_piece(piece: Piece, request: Request) -> Report {
-  claim if piece.is_laid_out() {
-    result.is_true(piece) and every goal in request.goals { result.answers(goal) }
-  }
-
-  var progress = Progress.new(piece)
-  _ = progress.pursue(piece, request, none)
-  report(piece, progress)
 }
 
 // The same as `measure`, but it also finds each piece's top k, and has no other goals by default.
@@ -156,16 +146,6 @@ pub fn measure_top(
   )
 }
 
-fn rank_piece(piece: Piece, request: Request) -> RankedReport {
-  claim if piece.is_laid_out() and request.goals.has(:median) {
-    result.is_true(piece, request.top) and result.answers(request.goals)
-  }
-
-  var progress = Progress.new(piece)
-  _ = progress.pursue(piece, request, none)
-  ranked_report(piece, progress, request.top)
-}
-
 // A measurement that can be read at any point, and then continued.
 pub type Survey {
   network: Network,
@@ -197,23 +177,20 @@ pub fn Survey.run(edit self, goals: [Goal] = Goal.all, budget: Budget? = none) -
   claim if budget is some(limit) { @searches <= old @searches + limit }
   claim if result is :out_of_budget { budget is some(limit) and @searches == old @searches + limit }
 
-  claim (result is :finished) == every piece in @progress {
-    every goal in goals { goal.is_met(piece.known.bounds(goal.measure)) }
-  }
-
+  claim (result is :finished) == have_met(@progress, Request.of_goals(goals))
   claim has_only_narrowed(@progress, old @progress)
   claim identical(@network, old @network)
 
   // A run that would finish with no budget at all does the same with any other.
-  claim if every piece in old @progress {
-    every goal in goals { goal.is_met(piece.known.bounds(goal.measure)) }
-  } {
+  claim if have_met(old @progress, Request.of_goals(goals)) {
     @searches == old @searches and identical(@progress, old @progress)
   }
 
   // Once a top k has finished, the median takes no search.
   claim every top: Top {
-    if goals == [Goal.median] and have_ranked(old @progress, top, []) { @searches == old @searches }
+    if goals == [Goal.median] and have_met(old @progress, Request.of_top(top, [])) {
+      @searches == old @searches
+    }
   }
 
   prove every top: Top {
@@ -222,7 +199,7 @@ pub fn Survey.run(edit self, goals: [Goal] = Goal.all, budget: Budget? = none) -
     }
   }
 
-  @pursue(Request { goals: copy goals }, budget)
+  @pursue(Request.of_goals(goals), budget)
 }
 
 // The same as `run`, but it also finds each piece's top k, and has no other goals by default.
@@ -230,78 +207,16 @@ pub fn Survey.run_top(edit self, top: Top, goals: [Goal] = [], budget: Budget? =
   claim if budget is some(limit) { @searches <= old @searches + limit }
   claim if result is :out_of_budget { budget is some(limit) and @searches == old @searches + limit }
 
-  claim (result is :finished) == have_ranked(@progress, top, goals)
+  claim (result is :finished) == have_met(@progress, Request.of_top(top, goals))
   claim has_only_narrowed(@progress, old @progress)
   claim identical(@network, old @network)
 
   // Earlier work is kept, so a request that's answered already takes no search.
-  claim if have_ranked(old @progress, top, goals) {
+  claim if have_met(old @progress, Request.of_top(top, goals)) {
     @searches == old @searches and identical(@progress, old @progress)
   }
 
-  request = Request.of_top(top, goals)
-  proof requests_are_ranked(@progress, request, goals)
-  outcome = @pursue(request, budget)
-  proof requests_are_ranked(@progress, request, goals)
-  outcome
-}
-
-spec fn have_ranked(pieces: [Progress], top: Int, goals: [Goal]) -> Bool {
-  every piece in pieces {
-    is_ranked(piece.known.totals, top)
-      and every goal in goals { goal.is_met(piece.known.bounds(goal.measure)) }
-  }
-}
-
-proof fn requests_are_ranked(pieces: [Progress], request: Request, goals: [Goal]) {
-  require every goal: Goal {
-    request.goals.has(goal) == (goal is :median or goals.has(goal))
-  }
-
-  claim have_ranked(pieces, request.top, goals)
-    == every piece in pieces { piece.known.has_met(request) }
-
-  prove every piece in pieces {
-    piece.known.has_met(request)
-      == (is_ranked(piece.known.totals, request.top)
-        and every goal in goals { goal.is_met(piece.known.bounds(goal.measure)) })
-  } by {
-    less_is_met(piece.known, request.top)
-  }
-}
-
-fn Survey.pursue(edit self, request: Request, budget: Budget?) -> Outcome {
-  claim if budget is some(limit) { @searches <= old @searches + limit }
-  claim if result is :out_of_budget { budget is some(limit) and @searches == old @searches + limit }
-
-  claim (result is :finished) == every piece in @progress { piece.known.has_met(request) }
-  claim has_only_narrowed(@progress, old @progress)
-  claim identical(@network, old @network)
-  claim if every piece in old @progress { piece.known.has_met(request) } {
-    @searches == old @searches and identical(@progress, old @progress)
-  }
-
-  // Looking over a finished piece takes a pass over its nodes, so this starts where it left off.
-  if request != @request { (@request, @finished) = (request, 0) }
-  searches_before = @searches
-  while @finished < @progress.size {
-    index = @finished
-
-    // With a budget of 0 this piece would be finished as it stands, so it is with any other. A
-    // round that an earlier run left waits until the piece needs more.
-    if @progress[index].known.meets(request) {
-      @finished += 1
-      continue
-    }
-
-    left = budget.map(limit => Budget(limit - (@searches - searches_before)))
-    (spent, is_met) = @progress[index].pursue(@network.pieces[index], request, left)
-    @searches += spent
-    if not is_met { return :out_of_budget }
-    @finished += 1
-  }
-
-  :finished
+  @pursue(Request.of_top(top, goals), budget)
 }
 
 // Gives each of `nodes` an exact eccentricity and an exact total, in that order, until this call
@@ -348,32 +263,6 @@ pub fn Survey.run_nodes(edit self, nodes: [Int], budget: Budget? = none) -> Outc
   :finished
 }
 
-spec fn Survey.has_settled(self, node: Int) -> Bool {
-  0 <= node < @network.node_count()
-    and @progress.get(@network.place(node).piece) is some(piece)
-    and piece.known.has_settled(@network.place(node).position)
-}
-
-// A node that's listed twice counts once.
-spec fn Survey.count_unsettled(self, nodes: [Int]) -> Int {
-  last = nodes.last() else return 0
-  earlier = nodes[..nodes.size - 1]
-  @count_unsettled(earlier) + if earlier.has(last) or @has_settled(last) { 0 } else { 1 }
-}
-
-proof fn settled_nodes_stay_settled(before: Survey, after: Survey) {
-  require has_only_narrowed(after.progress, before.progress),
-    identical(after.network, before.network)
-  claim every node: Int {
-    if before.has_settled(node) { after.has_settled(node) }
-  }
-}
-
-spec fn has_only_narrowed(after: [Progress], before: [Progress]) -> Bool {
-  after.size == before.size
-    and every index in 0..after.size { after[index].known.is_within(before[index].known) }
-}
-
 // Returns a report on each connected piece. The largest is first, and ties go by lowest node.
 pub fn Survey.reports(self) -> List<Report> {
   claim result.size == @network.pieces.size
@@ -416,12 +305,6 @@ pub fn Survey.rankings(self, top: Top) -> List<Ranking> {
   List.filled_by(@progress.size, index => ranking_of(@network.pieces[index], @progress[index], top))
 }
 
-// How many of a piece's searches only traced a path, and how many were for named nodes. Tests hold
-// the rest to one for each node.
-internal fn Survey.retraces(self, piece: Int) -> Int { @progress[piece].retraces() }
-
-internal fn Survey.named_searches(self, piece: Int) -> Size { @progress[piece].named_searches }
-
 // The position in `reports()` of the piece that a node is in.
 pub fn Survey.piece_of(self, node: Int) -> Int {
   require 0 <= node < @network.node_count()
@@ -456,4 +339,64 @@ pub fn Survey.total(self, node: Int) -> Bounds {
 
   place = @network.place(node)
   @progress[place.piece].known.total(place.position)
+}
+
+// How many of a piece's searches only traced a path, and how many were for named nodes. Tests hold
+// the rest to one for each node.
+internal fn Survey.retraces(self, piece: Int) -> Int { @progress[piece].retraces() }
+
+internal fn Survey.named_searches(self, piece: Int) -> Size { @progress[piece].named_searches }
+
+fn measure_piece(piece: Piece, request: Request) -> Report {
+  claim if piece.is_laid_out() {
+    result.is_true(piece) and every goal in request.goals { result.answers(goal) }
+  }
+
+  var progress = Progress.new(piece)
+  _ = progress.pursue(piece, request, none)
+  report(piece, progress)
+}
+
+fn rank_piece(piece: Piece, request: Request) -> RankedReport {
+  claim if piece.is_laid_out() and request.goals.has(:median) {
+    result.is_true(piece, request.top) and result.answers(request.goals)
+  }
+
+  var progress = Progress.new(piece)
+  _ = progress.pursue(piece, request, none)
+  ranked_report(piece, progress, request.top)
+}
+
+fn Survey.pursue(edit self, request: Request, budget: Budget?) -> Outcome {
+  claim if budget is some(limit) { @searches <= old @searches + limit }
+  claim if result is :out_of_budget { budget is some(limit) and @searches == old @searches + limit }
+
+  claim (result is :finished) == have_met(@progress, request)
+  claim has_only_narrowed(@progress, old @progress)
+  claim identical(@network, old @network)
+  claim if have_met(old @progress, request) {
+    @searches == old @searches and identical(@progress, old @progress)
+  }
+
+  // Looking over a finished piece takes a pass over its nodes, so this starts where it left off.
+  if request != @request { (@request, @finished) = (request, 0) }
+  searches_before = @searches
+  while @finished < @progress.size {
+    index = @finished
+
+    // With a budget of 0 this piece would be finished as it stands, so it is with any other. A
+    // round that an earlier run left waits until the piece needs more.
+    if @progress[index].known.meets(request) {
+      @finished += 1
+      continue
+    }
+
+    left = budget.map(limit => Budget(limit - (@searches - searches_before)))
+    (spent, is_met) = @progress[index].pursue(@network.pieces[index], request, left)
+    @searches += spent
+    if not is_met { return :out_of_budget }
+    @finished += 1
+  }
+
+  :finished
 }

@@ -1,7 +1,8 @@
 // The laws that span several functions. The package's users can't import this file.
 import ./bounds { Bounds, encloses, is_no_wider }
 import ./extreme as ranking { Extreme }
-import ./goals { Goal }
+import ./goals { Goal, Request }
+import ./known as knowns { Known, less_is_met }
 import ./ranking as top {
   Ranking, Top, best_rank, is_ranked, narrower_bounds_narrow_the_cutoff, worst_rank,
 }
@@ -85,6 +86,16 @@ pub proof fn narrowing_loses_no_rank(
       <= worst_rank(after, after[at])
       <= worst_rank(before, before[at])
   }
+}
+
+// A run's claims speak of its request being met. That's just when its goals are, and any top k that
+// it asks for is ranked.
+pub proof fn a_met_request_is_answered(known: Known, top: Top, goals: [Goal]) {
+  spec has_goals = every goal in goals { goal.is_met(known.bounds(goal.measure)) }
+  claim known.has_met(Request.of_goals(goals)) == has_goals
+  claim known.has_met(Request.of_top(top, goals)) == (has_goals and is_ranked(known.totals, top))
+
+  less_is_met(known, top)
 }
 
 // Once a top k is ranked, so is any smaller one, and a run for that makes no search.

@@ -60,6 +60,9 @@ spec fn Report.answers(self, goal: Goal) -> Bool {
   }
 }
 
+// `measure` writes its reports over a list of these. For millions of lone nodes, `parallel.map`
+// takes half as much memory again, and more time. `measure_top` does map, since its larger blanks
+// would save memory but not time.
 const blank_report = Report {
   nodes: [],
   diameter: Bounds { low: 0, high: 0 },

@@ -4,8 +4,6 @@ import ./bench/shapes { Shape }
 import ./goals { Goal }
 import ./helpers { build }
 
-fn asking(goals: [Goal]) -> Request { Request { goals: copy goals } }
-
 fn ring() -> Piece {
   build(41, List.filled_by(41, node => Link { from: node, to: (node + 1) % 41 }), 2).pieces[0]
 }
@@ -13,7 +11,7 @@ fn ring() -> Piece {
 test "a ring takes one search from each node, four at once after the first" {
   piece = ring()
   var rounds = Rounds.new(), known = Known.new(piece), sizes = List<Int>()
-  while rounds.next_round(piece, edit known, asking(Goal.all)) is some(planned) {
+  while rounds.next_round(piece, edit known, Request.of_goals(Goal.all)) is some(planned) {
     var round = copy planned
     sizes.push(round.size)
     rounds.advance(piece, edit known, edit round, round.size)
@@ -28,7 +26,7 @@ test "a search that a budget cuts off from its round is shown at once" {
   piece = ring()
   var rounds = Rounds.new(), known = Known.new(piece)
   for searches in 1..10 {
-    expect not rounds.pursue(piece, edit known, asking([:rim]), searches)
+    expect not rounds.pursue(piece, edit known, Request.of_goals([:rim]), searches)
     expect known.eccentricities.count(bounds => bounds.is_exact()) >= searches
   }
 }
@@ -36,8 +34,8 @@ test "a search that a budget cuts off from its round is shown at once" {
 test "totals that weren't wanted at first don't need a second search" {
   piece = ring()
   var rounds = Rounds.new(), known = Known.new(piece)
-  expect rounds.pursue(piece, edit known, asking([:rim]), 99) and not known.has_totals()
-  expect rounds.pursue(piece, edit known, asking([:median]), 99) and rounds.searches == 41
+  expect rounds.pursue(piece, edit known, Request.of_goals([:rim]), 99) and not known.has_totals()
+  expect rounds.pursue(piece, edit known, Request.of_goals([:median]), 99) and rounds.searches == 41
 }
 
 test "a batch's or a sweep's new longest path waits for a run with room, whatever its goals" {
@@ -45,14 +43,14 @@ test "a batch's or a sweep's new longest path waits for a run with room, whateve
   piece = build(size, Shape.scattered.links(size, max_length), 2).pieces[0]
   var rounds = Rounds.new(), known = Known.new(piece)
   while not (rounds.cut is some(round) and round.done == round.size) {
-    expect not rounds.pursue(piece, edit known, asking([goal]), rounds.searches + 1)
+    expect not rounds.pursue(piece, edit known, Request.of_goals([goal]), rounds.searches + 1)
   }
 
   (searches, longest) = (rounds.searches, known.longest_distance)
   next = each(Goal.all)
-  _ = rounds.pursue(piece, edit known, asking([next]), searches)
+  _ = rounds.pursue(piece, edit known, Request.of_goals([next]), searches)
   expect rounds.searches == searches and known.longest_distance == longest
-  _ = rounds.pursue(piece, edit known, asking([next]), searches + 1)
+  _ = rounds.pursue(piece, edit known, Request.of_goals([next]), searches + 1)
   expect rounds.searches == searches + 1 and known.longest_distance > longest
   expect rounds.cut is none
 }
@@ -64,7 +62,8 @@ test "the first rounds do without the sources that have been searched from alrea
   sources = each([0, 1].list(), [0, 1, piece.lowest].list())
   known.learn(piece, sources.map(source => Finding.of(piece, source, true)))
   for _ in 0..2 {
-    var round = rounds.next_round(piece, edit known, asking(Goal.all)) else panic("goals are open")
+    var round =
+      rounds.next_round(piece, edit known, Request.of_goals(Goal.all)) else panic("goals are open")
     :singles(steps, _, _) | :batch(steps, _, _) = round.work else panic("it's too soon for groups")
     expect not steps.is_empty() and not steps.any(step => known.is_searched[step.source])
     rounds.advance(piece, edit known, edit round, round.size)
@@ -76,7 +75,7 @@ test "the first rounds do without the sources that have been searched from alrea
 // are done, and all its sources.
 fn reach_hubs(piece: Piece, edit rounds: Rounds, edit known: Known) -> (Int, List<Int>) {
   loop {
-    expect not rounds.pursue(piece, edit known, asking([:rim]), rounds.searches + 1)
+    expect not rounds.pursue(piece, edit known, Request.of_goals([:rim]), rounds.searches + 1)
     if rounds.cut is some(round) and round.work is :batch(steps, _, :hubs) {
       return (round.done, steps.map(step => step.source))
     }
@@ -87,8 +86,8 @@ test "a batch of hubs that another request ended goes on from where it was" {
   piece = build(3000, portable_social(3000, 1), 2).pieces[0]
   var rounds = Rounds.new(), known = Known.new(piece)
   (_, first) = reach_hubs(piece, edit rounds, edit known)
-  _ = rounds.pursue(piece, edit known, asking([:rim]), rounds.searches + 9)
-  _ = rounds.pursue(piece, edit known, asking([:median]), rounds.searches + 2)
+  _ = rounds.pursue(piece, edit known, Request.of_goals([:rim]), rounds.searches + 9)
+  _ = rounds.pursue(piece, edit known, Request.of_goals([:median]), rounds.searches + 2)
   expect rounds.hubs is :begun(_)
   (done, sources) = reach_hubs(piece, edit rounds, edit known)
   expect done == 11 and sources.size == 64 and sources[..10] == first[..10]
@@ -99,5 +98,5 @@ test "hubs that a top k has used are searched again, within one search for each 
   var rounds = Rounds.new(), known = Known.new(piece)
   expect rounds.pursue(piece, edit known, Request.of_top(20, []), 3000) and known.is_searched[9]
   expect reach_hubs(piece, edit rounds, edit known).1 == List.filled_by(64, node => node)
-  expect rounds.pursue(piece, edit known, asking(Goal.all), 3000)
+  expect rounds.pursue(piece, edit known, Request.of_goals(Goal.all), 3000)
 }

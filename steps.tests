@@ -4,7 +4,7 @@ import ./network { Network }
 fn sources(network: Network, goals: [Goal]) -> List<Int> {
   piece = network.pieces[0]
   var steps = Steps.new(), known = Known.new(piece), found = List<Int>()
-  while steps.next_step(known, Request { goals: copy goals }) is some(step) {
+  while steps.next_step(known, Request.of_goals(goals)) is some(step) {
     expect not found.has(step.source)
     found.push(step.source)
     steps.advance(piece, edit known, step)
