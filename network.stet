@@ -190,7 +190,8 @@ fn connected_groups(rows: Adjacency, large: Size) -> (List<u32>, List<Group>) {
   for lowest in 0..rows.node_count {
     if walk.has_met(lowest) { continue }
     start = walk.size
-    shape = PieceShape.of_levels(walk.meet_piece(rows, lowest), large)
+    levels = walk.meet_piece(rows, lowest)
+    shape = PieceShape.of_levels(levels, walk.size - start, large)
     groups.push(Group { start: u32(start), end: u32(walk.size), lowest: u32(lowest), shape })
   }
 
@@ -240,7 +241,7 @@ fn Piece.make_first_search(edit self) fails InvalidNetwork {
 }
 
 // Returns the search from the lowest node, unless the piece is too long for its sums to fit.
-fn Piece.checked_search(self) -> Search fails InvalidNetwork {
+inline fn Piece.checked_search(self) -> Search fails InvalidNetwork {
   if @links.total_length() > max_sum { fail :too_long(@nodes[@lowest]) }
   search = Search.new(@links, @lowest, @shape.is_thin)
   if search.eccentricity() > max_sum / @nodes.size { fail :too_long(@nodes[@lowest]) }

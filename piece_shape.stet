@@ -11,30 +11,36 @@ pub type Kind = small | shallow | deep
 // How a piece's nodes are numbered.
 pub type NodeOrder = ascending | hubs_first | as_walked
 
-// What's been seen of a piece. A level is the nodes that are some number of links from its lowest.
+// A level is the nodes that are some number of links from a piece's lowest. A large piece may have
+// few of them, or have all but its outliers bunched in a few, or be spread over many.
+type Levels = too_small_to_matter | few | bunched | many
+
+// What's been seen of a piece. There can be millions of pieces, so this is kept to four bytes.
 pub type PieceShape {
   // The walk that finds the piece shows these.
-  is_large: Bool,
+  levels: Levels,
   pub readonly is_thin: Bool,  // Whether its levels are as narrow as a ring's.
-  has_few_levels: Bool,        // Whether even its outliers are only a few links out.
-  has_bunched_levels: Bool,    // Whether all but its outliers are.
 
   // These wait until it has been laid out and searched.
   has_deep_paths: Bool = false,
   pub readonly is_star_like: Bool = false,  // Whether it suits batches, and is half leaves or more.
 }
 
-// Takes the size of each level. A piece is large from `large` nodes up.
-pub fn PieceShape.of_levels(levels: [Int], large: Size) -> PieceShape {
-  size = levels.sum()
+// `counts` has how many of the piece's `size` nodes are in each level. A piece is large from
+// `large` nodes up.
+pub fn PieceShape.of_levels(counts: [Int], size: Int, large: Size) -> PieceShape {
   doublings = u64(size).bit_width()
-  has_few_levels = levels.size <= 2 * doublings
-  PieceShape {
-    is_large: size >= large,
-    is_thin: size < 6 * levels.size,
-    has_few_levels,
-    has_bunched_levels: has_few_levels or is_bunched(levels, size, doublings),
+  levels: Levels = if size < large {
+    :too_small_to_matter
+  } else if counts.size <= 2 * doublings {
+    :few
+  } else if is_bunched(counts, size, doublings) {
+    :bunched
+  } else {
+    :many
   }
+
+  PieceShape { levels, is_thin: size < 6 * counts.size }
 }
 
 // Takes in the piece's links as they're laid out, and the search from its lowest node.
@@ -42,23 +48,30 @@ pub fn PieceShape.add_search(edit self, links: Adjacency, search: Search) {
   // Long links can put a street map's nodes a few links apart, though its shortest paths have many.
   // Counting those takes a pass, so it's only done where it could change the kind.
   @has_deep_paths =
-    @is_large and @has_bunched_levels and has_long_links(links) and are_paths_deep(links, search)
+    @levels is :few | :bunched and has_long_links(links) and are_paths_deep(links, search)
   @is_star_like = @suits_batches(links) and 2 * leaf_count(links) >= links.node_count
 }
 
 // The order is needed before the first search, so it goes by the levels alone.
 pub fn PieceShape.node_order(self) -> NodeOrder {
-  if not @is_large { :ascending } else if @has_bunched_levels { :hubs_first } else { :as_walked }
+  match @levels {
+    :too_small_to_matter => :ascending
+    :few | :bunched => :hubs_first
+    :many => :as_walked
+  }
 }
 
 pub fn PieceShape.kind(self) -> Kind {
-  if not @is_large { return :small }
-  if @has_bunched_levels and not @has_deep_paths { :shallow } else { :deep }
+  match @levels {
+    :too_small_to_matter => :small
+    :few | :bunched => if @has_deep_paths { :deep } else { :shallow }
+    :many => :deep
+  }
 }
 
 // A batch counts links instead of adding up lengths, and takes a pass for each level.
 pub fn PieceShape.suits_batches(self, links: Adjacency) -> Bool {
-  @kind() is :shallow and @has_few_levels and links.has_equal_links() and links.shortest_link > 0
+  @kind() is :shallow and @levels is :few and links.has_equal_links() and links.shortest_link > 0
 }
 
 // Whether `span` levels in a row have nearly all of a piece's nodes, so that the rest are outliers.
