@@ -133,17 +133,12 @@ pub fn measure_top(
     }
   }
 
-  if budget is none {
-    request = Request.of_top(top, goals)
-    return parallel.map(network.pieces, piece => rank_piece(piece, request))
-  }
+  request = Request.of_top(top, goals)
+  if budget is none { return parallel.map(network.pieces, piece => rank_piece(piece, request)) }
 
   var survey = Survey.new(network)
-  _ = survey.run_top(top, goals, budget)
-  List.filled_by(
-    survey.progress.size,
-    index => ranked_report(survey.network.pieces[index], survey.progress[index], top),
-  )
+  _ = survey.pursue(request, budget)
+  survey.ranked_reports(request)
 }
 
 // A measurement that can be read at any point, and then continued.
@@ -365,6 +360,25 @@ fn rank_piece(piece: Piece, request: Request) -> RankedReport {
   var progress = Progress.new(piece)
   _ = progress.pursue(piece, request, none)
   ranked_report(piece, progress, request.top)
+}
+
+fn Survey.ranked_reports(self, request: Request) -> List<RankedReport> {
+  claim result.size == @network.pieces.size
+  claim result.sum(found => found.report.searches) == @searches
+  claim every index, piece in @network.pieces {
+    if piece.is_laid_out() { result[index].is_true(piece, request.top) }
+  }
+
+  claim every index, piece in @network.pieces {
+    if piece.is_laid_out() and request.goals.has(:median) and have_met(@progress, request) {
+      result[index].answers(request.goals)
+    }
+  }
+
+  List.filled_by(
+    @progress.size,
+    index => ranked_report(@network.pieces[index], @progress[index], request.top),
+  )
 }
 
 fn Survey.pursue(edit self, request: Request, budget: Budget?) -> Outcome {
