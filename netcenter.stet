@@ -8,9 +8,8 @@
 // of its distances to them all. Each search from one node narrows the bounds on both for every
 // node.
 //
-// network.stet builds the pieces. steps.stet measures a small one and rounds.stet a large one, and
-// both keep what they learn in known.stet. The claims hold them to the true distances that
-// truth.stet defines, and the lemmas for each module are in proofs/.
+// ARCHITECTURE.md says where each module fits. The claims here hold them to the true distances that
+// truth.stet defines. Their terms are in reports.stet and proofs/netcenter.stet.
 
 pub module
 
@@ -134,7 +133,9 @@ pub fn measure_top(
   }
 
   request = Request.of_top(top, goals)
-  if budget is none { return parallel.map(network.pieces, piece => rank_piece(piece, request)) }
+  if budget is none {
+    return parallel.map(network.pieces, piece => rank_piece(piece, request))
+  }
 
   var survey = Survey.new(network)
   _ = survey.pursue(request, budget)
